@@ -1,0 +1,72 @@
+// Rectangles of one-meter cells, and grids that hold a value for each cell of one.
+//
+// Cells are numbered on the survey's own grid, so a cell has the same x and y in every tile. A grid
+// has no rule for its edge: a step that looks at neighbors returns a smaller grid, and reading
+// outside one panics. So a border that's too narrow can't show up as a seam.
+
+// The cells with west <= x < east and south <= y < north.
+pub data Rect { west: Int, south: Int, east: Int, north: Int }
+
+pub fn Rect.width(self) -> Int { @east - @west }
+pub fn Rect.height(self) -> Int { @north - @south }
+pub fn Rect.cell_count(self) -> Int { @width() * @height() }
+
+pub fn Rect.has(self, x: Int, y: Int) -> Bool { @west <= x < @east and @south <= y < @north }
+
+pub fn Rect.grown(self, by: Int) -> Rect {
+  Rect { west: @west - by, south: @south - by, east: @east + by, north: @north + by }
+}
+
+// Returns the smallest rectangle that holds both.
+pub fn Rect.joined(self, other: Rect) -> Rect {
+  Rect {
+    west: min(@west, other.west),
+    south: min(@south, other.south),
+    east: max(@east, other.east),
+    north: max(@north, other.north),
+  }
+}
+
+// The cells are stored row by row, from the south.
+pub type Grid<T> { pub readonly area: Rect, cells: List<T> }
+
+pub fn Grid.of<T>(area: Rect, take cells: List<T>) -> Grid<T> {
+  require cells.size == area.cell_count()
+
+  Grid { area, cells }
+}
+
+pub fn Grid.filled<T: Plain>(area: Rect, value: T) -> Grid<T> {
+  Grid { area, cells: List.filled(area.cell_count(), value) }
+}
+
+pub inline fn Grid.filled_by<T>(area: Rect, value_at: fn(Int, Int) -> T) -> Grid<T> {
+  var cells = List<T>()
+  cells.reserve(area.cell_count())
+  for y in area.south..area.north {
+    for x in area.west..area.east { cells.push(value_at(x, y)) }
+  }
+
+  Grid { area, cells }
+}
+
+pub inline fn Grid.at(self, x: Int, y: Int) -> edit T {
+  require @area.has(x, y)
+
+  @cells[(y - @area.south) * @area.width() + (x - @area.west)]
+}
+
+// Returns the cells of row y, from `west` up to `east`.
+pub inline fn Grid.row(self, y: Int, west: Int, east: Int) -> edit [T] {
+  require @area.south <= y < @area.north, @area.west <= west <= east <= @area.east
+
+  start = (y - @area.south) * @area.width() + (west - @area.west)
+  @cells[start..start + (east - west)]
+}
+
+test "a cell is found by the survey's coordinates" {
+  var grid = Grid.filled_by(Rect { west: -2, south: 5, east: 1, north: 7 }, (x, y) => 10 * y + x)
+  grid.at(0, 6) = 0
+  expect grid.at(-2, 5) == 48
+  expect grid.row(6, -1, 1) == [59, 0]
+}
