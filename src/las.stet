@@ -1,0 +1,115 @@
+// Reads the LAS format, versions 1.0 to 1.4, with any of its eleven kinds of point record.
+must not panic
+
+import ./points { Point }
+
+pub table Problem | message: Str {
+  not_las         | "it isn't a LAS file"
+  compressed      | "it's compressed (LAZ), so unpack it to LAS first"
+  unknown_version | "only LAS 1.0 to 1.4, with point formats 0 to 10, can be read"
+  bad_header      | "its header is damaged"
+  cut_short       | "it ends before its last point"
+  uncounted       | "it holds more points than its header says"
+  off_the_earth   | "it has a point whose coordinates aren't on Earth"
+}
+
+// No version has a longer header than this.
+pub const max_header_size = 375
+
+const header_size_by_version = [227, 227, 227, 235, max_header_size]
+const record_size_by_format = [20, 28, 26, 34, 57, 63, 30, 36, 38, 59, 67]
+
+type RecordSize = Int where 20 <= it <= 0xffff
+
+// Turns a record's whole number into meters.
+data Axis { scale: F64, offset: F64 }
+
+// The header's bounds and counts by return are often stale, so they aren't used.
+pub type Header {
+  pub readonly points_at: Size,
+  pub readonly point_count: Size,
+  pub readonly record_size: RecordSize,
+  has_wide_class: Bool,  // formats 6 to 10
+  x: Axis,
+  y: Axis,
+  z: Axis,
+}
+
+// `start` is the first `max_header_size` bytes of the file, or all of a shorter one.
+pub fn read_header(start: [u8], file_size: Size) -> Header {
+  // Every point that a header promises is in the file.
+  claim if succeeds {
+    result.points_at + result.point_count * result.record_size <= file_size
+  }
+
+  if not start.starts_with("LASF") { fail Problem.not_las }
+  if start.size < 227 { fail Problem.cut_short }
+
+  (version, format) = (Int(start[25]), Int(start[104]))
+  if format >= 64 { fail Problem.compressed }
+  if start[24] != 1 { fail Problem.unknown_version }
+  header_size = header_size_by_version.get(version) else fail Problem.unknown_version
+  least_record_size = record_size_by_format.get(format) else fail Problem.unknown_version
+  if start.size < header_size { fail Problem.cut_short }
+
+  points_at = Int(start.load_le32(96))
+  record_size = RecordSize.of(Int(start.load_le16(105))) else fail Problem.bad_header
+  if points_at < header_size or record_size < least_record_size { fail Problem.bad_header }
+
+  // Later versions may keep waveforms and other records after the points.
+  var points_end = file_size, count = u64(start.load_le32(107))
+  if version >= 3 { points_end = end_before(start, 227, points_end) }
+  if version >= 4 {
+    points_end = end_before(start, 235, points_end)
+    wide_count = start.le64(247) else fail Problem.cut_short
+    if wide_count != 0 { count = wide_count }
+  }
+
+  if points_end < points_at { fail Problem.cut_short }
+  point_count = (points_end - points_at) / record_size
+  if count > u64(point_count) { fail Problem.cut_short }
+  if count < u64(point_count) { fail Problem.uncounted }
+
+  Header {
+    points_at,
+    point_count,
+    record_size,
+    has_wide_class: format >= 6,
+    x: read_axis(start, 131),
+    y: read_axis(start, 139),
+    z: read_axis(start, 147),
+  }
+}
+
+// Returns the offset that the header holds at `at`, if it's set and comes before `end`.
+fn end_before(start: [u8], at: Int, end: Size) -> Size {
+  claim if succeeds { result <= end }
+
+  offset = start.le64(at) else fail Problem.cut_short
+  if 0 < offset < u64(end) { Int(offset) } else { end }
+}
+
+fn read_axis(start: [u8], at: Size) -> Axis {
+  scale = F64.from_bits(start.le64(at) else fail Problem.cut_short)
+  offset = F64.from_bits(start.le64(at + 24) else fail Problem.cut_short)
+  if scale == 0.0 or not scale.is_finite() or not offset.is_finite() { fail Problem.bad_header }
+  Axis { scale, offset }
+}
+
+inline fn Axis.meters(self, stored: u32) -> F64 { F64(i32.wrap(stored)) * @scale + @offset }
+
+// Returns none for a point that the surveyor marked as withheld or as noise. Any other class that
+// it was given is ignored.
+pub inline fn Header.read_point(self, record: [u8]) -> Point? {
+  if record.size < 20 { fail Problem.cut_short }
+
+  is_withheld = (record[15] & if @has_wide_class { 0x04 } else { 0x80 }) != 0
+  class = if @has_wide_class { record[16] } else { record[15] & 0x1f }
+  if is_withheld or class is 7 | 18 { return none }
+
+  x = @x.meters(record.load_le32(0))
+  y = @y.meters(record.load_le32(4))
+  z = @z.meters(record.load_le32(8))
+  point = Point.from_meters(x, y, z) else fail Problem.off_the_earth
+  point
+}

@@ -1,0 +1,68 @@
+// These files are laid out by hand from the LAS specification.
+
+const record_sizes = [20, 28, 26, 34, 57, 63, 30, 36, 38, 59, 67]
+
+// Returns a file with one point at (500012.34, 6599995, -1.5), after a gap as other records leave.
+fn sample(version: Int, format: Int, extra_bytes: Int = 0) -> List<u8> {
+  size = record_sizes[format] + extra_bytes
+  var file = List.filled(400 + size, u8(0))
+  file[..4].copy_from("LASF")
+  (file[24], file[25], file[104]) = (1, u8(version), u8(format))
+  file.store_le32(96, 400)
+  file.store_le16(105, u16(size))
+  if version == 4 { file.store_le64(247, 1) } else { file.store_le32(107, 1) }
+  for index, number in [0.01, 0.01, 0.001, 500_000.0, 6_600_000.0, 0.0] {
+    file.store_le64(131 + 8 * index, number.bits())
+  }
+
+  for index, stored in [1234, -500, -1500] { file.store_le32(400 + 4 * index, u32.wrap(stored)) }
+  file
+}
+
+fn read_all(file: [u8]) -> List<Point?> {
+  header = read_header(file.first_items(max_header_size), file.size)
+  records = file[header.points_at..][..header.point_count * header.record_size]
+  records.chunks(header.record_size).map(record => header.read_point(record))
+}
+
+fn changed(take file: List<u8>, at: Int, bytes: [u8]) -> List<u8> {
+  file[at..at + bytes.size].copy_from(bytes)
+  file
+}
+
+const the_point = Point { x: 16_000_394, y: 211_199_840, z: -150 }
+
+test "every version and point format is read" {
+  expect read_all(sample(each(0..5), each(0..11), each(0, 3))) == [the_point]
+}
+
+test "withheld points and noise are left out, and other classes aren't" {
+  expect read_all(changed(sample(2, 1), 415, [each(0x82, 7, 0x27)])) == [none]
+  expect read_all(changed(sample(2, 1), 415, [0x64, 7])) == [the_point]
+  expect read_all(changed(sample(4, 6), 415, [0x04, 2])) == [none]
+  expect read_all(changed(sample(4, 6), 415, [0, each(7, 18)])) == [none]
+  expect read_all(changed(sample(4, 6), 415, [0x8b, 39])) == [the_point]
+}
+
+test "records after the points aren't taken for points" {
+  file = sample(4, 6) + List.filled(100, u8(9))
+  expect read_all(changed(file, each(227, 235), u64(430).le_bytes())) == [the_point]
+  expect read_all(file) fails :uncounted
+}
+
+test "a file that's cut anywhere is refused" {
+  expect read_all(sample(each(2, 4), 0)[..each(4..420)]) fails :cut_short
+}
+
+test "a damaged header is refused" {
+  file = sample(2, 1)
+  expect read_all("x y z\n") fails :not_las
+  expect read_all(changed(file, 104, [0x81])) fails :compressed
+  expect read_all(changed(file, 104, [11])) fails :unknown_version
+  expect read_all(changed(file, 25, [5])) fails :unknown_version
+  expect read_all(changed(file, 105, [27])) fails :bad_header
+  expect read_all(changed(file, 96, [100, 0])) fails :bad_header
+  expect read_all(changed(file, 107, [0])) fails :uncounted
+  expect read_all(changed(file, 131, u64(0).le_bytes())) fails :bad_header
+  expect read_all(changed(file, 131, F64(1.0e9).bits().le_bytes())) fails :off_the_earth
+}

@@ -1,0 +1,46 @@
+// Laser points, in whole numbers, so that no result depends on the order of a sum.
+
+// A cell is a meter wide, and a point's place in it is kept to about 3 cm.
+const step_bits = 5
+pub const steps_per_cell = 1 << step_bits
+
+// Steps east or north. This reaches 67,000 km, which covers eastings that begin with a zone number.
+pub type Position = i32
+
+// Centimeters, up to 167 km either way. An F32 holds each of these exactly.
+pub const max_height = (1 << 24) - 1
+pub type Height = i32 where -max_height <= it <= max_height
+
+pub data Point { x: Position, y: Position, z: Height }
+
+// Returns none for a place that isn't on Earth.
+pub inline fn Point.from_meters(x: F64, y: F64, z: F64) -> Point? {
+  height = try (z * 100.0 + 0.5).floor().to_int(-max_height, max_height)
+  Point { x: try position_of(x), y: try position_of(y), z: i32(height) }
+}
+
+inline fn position_of(meters: F64) -> Position? {
+  // Scaling can leave a whole number of meters a hair short, which would be in the wrong cell.
+  steps = (meters * F64(steps_per_cell) + 0.0001).floor()
+  i32(try steps.to_int(i32.min_value(), i32.max_value()))
+}
+
+pub inline fn Point.cell_x(self) -> Int { Int(@x) >> step_bits }
+pub inline fn Point.cell_y(self) -> Int { Int(@y) >> step_bits }
+
+// Returns how many meters east or north of its cell's center a position is.
+pub inline fn off_center(position: Position) -> F32 {
+  (F32(Int(position) & (steps_per_cell - 1)) + 0.5) / F32(steps_per_cell) - 0.5
+}
+
+fn cell_of(x: F64, y: F64) -> (Int, Int)? {
+  point = try Point.from_meters(x, y, 0.0)
+  (point.cell_x(), point.cell_y())
+}
+
+expect Point.from_meters(1.5, -2.0, 12.345678) == Point { x: 48, y: -64, z: 1235 }
+expect cell_of(0.999, -0.001) == (0, -1)
+expect cell_of(6_999_999.999999999, 33_500_000.0) == (7_000_000, 33_500_000)
+expect cell_of(1.0e8, 0.0) is none
+expect Point.from_meters(0.0, 0.0, F64.infinity()) is none
+expect off_center(0) == -off_center(-1)
