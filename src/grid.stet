@@ -28,16 +28,16 @@ pub fn Rect.joined(self, other: Rect) -> Rect {
 }
 
 // The cells are stored row by row, from the south.
-pub type Grid<T> { pub readonly area: Rect, cells: List<T> }
+pub type Grid<T> { pub readonly area: Rect, values: List<T> }
 
 pub fn Grid.of<T>(area: Rect, take cells: List<T>) -> Grid<T> {
   require cells.size == area.cell_count()
 
-  Grid { area, cells }
+  Grid { area, values: cells }
 }
 
 pub fn Grid.filled<T: Plain>(area: Rect, value: T) -> Grid<T> {
-  Grid { area, cells: List.filled(area.cell_count(), value) }
+  Grid { area, values: List.filled(area.cell_count(), value) }
 }
 
 pub inline fn Grid.filled_by<T>(area: Rect, value_at: fn(Int, Int) -> T) -> Grid<T> {
@@ -47,13 +47,13 @@ pub inline fn Grid.filled_by<T>(area: Rect, value_at: fn(Int, Int) -> T) -> Grid
     for x in area.west..area.east { cells.push(value_at(x, y)) }
   }
 
-  Grid { area, cells }
+  Grid { area, values: cells }
 }
 
 pub inline fn Grid.at(self, x: Int, y: Int) -> edit T {
   require @area.has(x, y)
 
-  @cells[(y - @area.south) * @area.width() + (x - @area.west)]
+  @values[(y - @area.south) * @area.width() + (x - @area.west)]
 }
 
 // Returns the cells of row y, from `west` up to `east`.
@@ -61,7 +61,16 @@ pub inline fn Grid.row(self, y: Int, west: Int, east: Int) -> edit [T] {
   require @area.south <= y < @area.north, @area.west <= west <= east <= @area.east
 
   start = (y - @area.south) * @area.width() + (west - @area.west)
-  @cells[start..start + (east - west)]
+  @values[start..start + (east - west)]
+}
+
+pub fn Grid.cells(self) -> edit [T] { @values[..] }
+
+pub fn Grid.cropped<T: Plain>(self, area: Rect) -> Grid<T> {
+  var cells = List<T>()
+  cells.reserve(area.cell_count())
+  for y in area.south..area.north { cells.extend(@row(y, area.west, area.east)) }
+  Grid.of(area, cells)
 }
 
 test "a cell is found by the survey's coordinates" {

@@ -1,7 +1,7 @@
 // Laser points, in whole numbers, so that no result depends on the order of a sum.
 
 // A cell is a meter wide, and a point's place in it is kept to about 3 cm.
-const step_bits = 5
+pub const step_bits = 5
 pub const steps_per_cell = 1 << step_bits
 
 // Steps east or north. This reaches 67,000 km, which covers eastings that begin with a zone number.
@@ -29,8 +29,8 @@ pub inline fn Point.cell_x(self) -> Int { Int(@x) >> step_bits }
 pub inline fn Point.cell_y(self) -> Int { Int(@y) >> step_bits }
 
 // Returns how many meters east or north of its cell's center a position is.
-pub inline fn off_center(position: Position) -> F32 {
-  (F32(Int(position) & (steps_per_cell - 1)) + 0.5) / F32(steps_per_cell) - 0.5
+pub inline fn off_center(position: Int) -> F32 {
+  (F32(position & (steps_per_cell - 1)) + 0.5) / F32(steps_per_cell) - 0.5
 }
 
 fn cell_of(x: F64, y: F64) -> (Int, Int)? {

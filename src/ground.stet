@@ -1,0 +1,118 @@
+// Finds the cells whose lowest point is on the ground, by progressive morphological filtering
+// (Zhang and others, 2003).
+import ./grid { Grid, Rect }
+import ./morphology
+import ./points { Point }
+
+// An opening shaves off every bump that's narrower than its window. A cell that loses more than
+// `max_drop` centimeters in one pass is an object. A hill loses only a little in each, so it stays.
+data Pass { radius: Int, max_drop: Int }
+
+const passes = [
+  Pass { radius: 1, max_drop: 35 },
+  Pass { radius: 2, max_drop: 55 },
+  Pass { radius: 3, max_drop: 70 },
+  Pass { radius: 4, max_drop: 80 },
+  Pass { radius: 6, max_drop: 150 },
+  Pass { radius: 8, max_drop: 170 },
+  Pass { radius: 12, max_drop: 260 },
+  Pass { radius: 16, max_drop: 280 },
+]
+
+// An opening erodes and then dilates, so it looks twice as far as its radius.
+const opening_reach = 2 * passes[passes.size - 1].radius
+
+// A ground cell is a false echo if it's this many centimeters from all the others near it.
+const stray_gap = 100
+const stray_radius = 2
+
+// How many cells away a point can change what `find` says of a cell.
+pub const reach = opening_reach + stray_radius
+
+// The height of a cell with no point. It's above every real one, so an erosion passes over it.
+const vacant: i32 = 1 << 30
+
+const no_point = Int.max_value()
+
+// The lowest point in each cell. A key has the height above the place within the cell, so a tie is
+// settled by place, and never by which point came first.
+pub type Lows { keys: Grid<Int> }
+
+pub fn Lows.new(area: Rect) -> Lows { Lows { keys: Grid.filled(area, no_point) } }
+
+pub inline fn Lows.add(edit self, point: Point) {
+  steps = points.steps_per_cell
+  key = (Int(point.z) * steps + (Int(point.x) & (steps - 1))) * steps + (Int(point.y) & (steps - 1))
+  edit lowest = @keys.at(point.cell_x(), point.cell_y())
+  lowest = min(lowest, key)
+}
+
+inline fn height_of(key: Int) -> i32 {
+  if key == no_point { vacant } else { i32(key >> (2 * points.step_bits)) }
+}
+
+// A measurement of the ground: meters from its cell's center, and its height in centimeters.
+pub data Sample { east: F32, north: F32, z: F32 }
+
+inline fn sample_of(key: Int) -> Sample {
+  Sample {
+    east: points.off_center(key >> points.step_bits),
+    north: points.off_center(key),
+    z: F32(height_of(key)),
+  }
+}
+
+// Returns each cell's lowest point if it's ground, for an area that's smaller by `reach`.
+pub fn find(lows: Lows) -> Grid<Sample?> {
+  heights = without_objects(Grid.filled_by(lows.keys.area, (x, y) => height_of(lows.keys.at(x, y))))
+  Grid.filled_by(heights.area.grown(-stray_radius), (x, y) => {
+    if heights.at(x, y) == vacant or is_stray(heights, x, y) { return none }
+    sample_of(lows.keys.at(x, y))
+  })
+}
+
+// Opening by a small square and then a large one is the same as opening by the large one alone. So
+// every pass starts from the measured heights, and the passes' reaches don't add up.
+fn without_objects(take heights: Grid<i32>) -> Grid<i32> {
+  area = heights.area.grown(-opening_reach)
+  var kept = heights.cropped(area), previous = copy kept, eroded = heights, eroded_by = 0
+  for pass in passes {
+    eroded = morphology.erode(eroded, pass.radius, done: eroded_by)
+    eroded_by = pass.radius
+    opened = morphology.dilate(eroded.cropped(area.grown(pass.radius)), pass.radius)
+    remove_dropped(previous.cells(), opened.cells(), pass.max_drop, edit kept.cells())
+    previous = opened
+  }
+
+  kept
+}
+
+simd fn remove_dropped(before: [i32], after: [i32], max_drop: Int, edit kept: [i32]) {
+  require before.size == kept.size, after.size == kept.size
+
+  for i in 0..kept.size {
+    kept[i] = if Int(before[i]) - Int(after[i]) > max_drop { vacant } else { kept[i] }
+  }
+}
+
+// This comes after the openings. Before them, a lone return from under a thick canopy would look
+// like a false echo, and without it the canopy would pass for ground.
+fn is_stray(heights: Grid<i32>, x: Int, y: Int) -> Bool {
+  height = Int(heights.at(x, y))
+  var above = 0, below = 0
+  for row in y - stray_radius..=y + stray_radius {
+    for at, other in heights.row(row, x - stray_radius, x + stray_radius + 1) {
+      if other == vacant or (row == y and at == stray_radius) { continue }
+      if Int(other) > height + stray_gap {
+        above += 1
+      } else if Int(other) < height - stray_gap {
+        below += 1
+      } else {
+        return false
+      }
+    }
+  }
+
+  // With neighbors both above and below, it's on a rock face.
+  (above == 0) != (below == 0)
+}
