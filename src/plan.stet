@@ -1,0 +1,57 @@
+// Cuts the map into tiles, and subdivides the crowded ones.
+import ./bins { Index }
+import ./grid { Rect }
+
+pub type Positive = Int where it >= 1
+
+// - `side`: meters along a tile that isn't crowded.
+// - `max_points`: a tile with more is halved, until it lies within one bin.
+pub data Tiling { side: Positive, max_points: Positive }
+
+// The tiles come in bands from the north, which is the order that a picture is written in.
+pub fn tiles(area: Rect, tiling: Tiling, index: Index) -> List<Rect> {
+  // Each cell of the map is in exactly one tile, and no other cell is in any.
+  claim every x: Int, y: Int { result.count(tile => tile.has(x, y)) == Int(area.has(x, y)) }
+
+  (first, second) = split(area, tiling, index) else return [area]
+  tiles(first, tiling, index) + tiles(second, tiling, index)
+}
+
+fn split(area: Rect, tiling: Tiling, index: Index) -> (Rect, Rect)? {
+  if halves(area, tiling.side) is some(both) { return both }
+  if index.points_near(area) > tiling.max_points { crowded_halves(area) } else { none }
+}
+
+// Cuts into bands first, and then cuts each band.
+fn halves(area: Rect, unit: Positive) -> (Rect, Rect)? {
+  north_and_south(area, unit) else west_and_east(area, unit)
+}
+
+// Cutting the longer side keeps a tile square, so that it borrows less. A cut inside a bin would
+// only make both halves read all of it.
+fn crowded_halves(area: Rect) -> (Rect, Rect)? {
+  if area.width() > area.height() {
+    west_and_east(area, bins.side) else north_and_south(area, bins.side)
+  } else {
+    halves(area, bins.side)
+  }
+}
+
+fn north_and_south(area: Rect, unit: Positive) -> (Rect, Rect)? {
+  y = try cut_between(area.south, area.north, unit)
+  (Rect { ..area, south: y }, Rect { ..area, north: y })
+}
+
+fn west_and_east(area: Rect, unit: Positive) -> (Rect, Rect)? {
+  x = try cut_between(area.west, area.east, unit)
+  (Rect { ..area, east: x }, Rect { ..area, west: x })
+}
+
+// Returns the middle one of the multiples of `unit` that lie strictly between the two.
+fn cut_between(low: Int, high: Int, unit: Positive) -> Int? {
+  claim if result is some(cut) { low < cut < high }
+
+  (first, last) = (low.floor_div(unit) + 1, (high - 1).floor_div(unit))
+  if first > last { return none }
+  (first + (last - first) / 2) * unit
+}
