@@ -1,0 +1,131 @@
+// Reads LAS files into a scratch file of binned points, and fetches them from there for each tile.
+import cores
+import io
+import ./bins { Index, Sorter }
+import ./grid { Rect }
+import ./las { Header }
+import ./points { Point }
+
+// A thread sorts this much of a file at a time, and reads it in parts that fit its cache.
+const piece_bytes = 32 << 20
+const read_bytes = 256 << 10
+
+pub type BadFile { name: Text, problem: Text }
+
+BadFile is Shown {
+  fn text(self) -> Text { "{@name}: {@problem}" }
+}
+
+// A file is opened again for each piece, since a survey may have more files than can be open.
+pub type Source { path: Path, name: Text, stat: io.Stat, header: Header }
+
+// Checks every file's header, so that a bad one is refused before the long work begins.
+pub fn open(paths: [Path]) -> List<Source> {
+  var sources = List<Source>(), seen = Set<(Int, Int)>()
+  for path in paths {
+    file = io.open(path)
+    (name, stat) = (file.name, file.stat())
+    if stat.kind is not :file { fail file.error(:not_file) }
+    if seen.has((stat.device, stat.inode)) {
+      fail BadFile { name, problem: "it's named twice, so its points would be counted twice" }
+    }
+
+    seen.add((stat.device, stat.inode))
+    start = file.read_exact(0, min(stat.size, las.max_header_size)) else fail file.error(:changed)
+    header = las.read_header(start, stat.size) catch e { fail BadFile { name, problem: e.message } }
+    sources.push(Source { path, name, stat, header })
+  }
+
+  sources
+}
+
+// `count` points of one source from its `first`, and their room in the scratch file.
+data Piece { source: Size, first: Size, count: Size, scratch_at: Size }
+
+fn pieces_of(sources: [Source], max_bytes: Int) -> List<Piece> {
+  var pieces = List<Piece>(), scratch_at = 0
+  for at, source in sources {
+    total = source.header.point_count
+    per_piece = max_bytes.ceil_div(source.header.record_size)
+    for first in 0..total by per_piece {
+      count = min(per_piece, total - first)
+      pieces.push(Piece { source: at, first, count, scratch_at })
+      scratch_at += count * bins.stored_size
+    }
+  }
+
+  pieces
+}
+
+// `point_count` is what the headers say, and includes the points that were withheld.
+pub type Survey {
+  scratch: io.File,
+  pub readonly index: Index,
+  pub readonly point_count: Size,
+  pub readonly withheld: Size,
+}
+
+data Sorted { index: Index, withheld: Size }
+
+pub fn load(
+  sources: [Source],
+  take scratch: io.File,
+  max_piece_bytes: Int = piece_bytes,
+) -> Survey {
+  sorted = cores.fold(
+    pieces_of(sources, max_piece_bytes),
+    :in_order,
+    Sorted { index: Index.new(), withheld: 0 },
+    piece => sort_piece(sources[piece.source], piece, scratch),
+    (edit all, take part) => {
+      all.index.merge(part.index)
+      all.withheld += part.withheld
+    },
+  )
+  point_count = sources.sum(source => source.header.point_count)
+  Survey { scratch, index: sorted.index, point_count, withheld: sorted.withheld }
+}
+
+fn sort_piece(source: Source, piece: Piece, scratch: io.File) -> Sorted {
+  (file, header) = (io.open(source.path), source.header)
+  per_read = min(read_bytes / header.record_size, piece.count)
+  var buffer = List.filled(per_read * header.record_size, u8(0))
+  var sorter = Sorter.new(), withheld = 0
+  for done in 0..piece.count by per_read {
+    edit records = buffer[..min(per_read, piece.count - done) * header.record_size]
+    read_fully(file, header.points_at + (piece.first + done) * header.record_size, edit records)
+    withheld += sort_records(header, records, edit sorter) catch e {
+      fail BadFile { name: source.name, problem: e.message }
+    }
+  }
+
+  if file.stat() != source.stat { fail file.error(:changed) }
+
+  (stored, index) = sorter.finish(piece.scratch_at)
+  scratch.write_at(piece.scratch_at, stored)
+  Sorted { index, withheld }
+}
+
+// Returns how many were withheld.
+simd fn sort_records(header: Header, records: [u8], edit sorter: Sorter) -> Size {
+  var withheld = 0
+  for record in records.chunks(header.record_size) {
+    if header.read_point(record) is some(point) { sorter.add(point) } else { withheld += 1 }
+  }
+
+  withheld
+}
+
+fn read_fully(file: io.File, at: Int, edit buffer: [u8]) {
+  if file.read_at(at, edit buffer) < buffer.size { fail file.error(:changed) }
+}
+
+// Visits each point in `area` once, along with others that share their bins.
+pub inline fn Survey.each_point_near(self, area: Rect, visit: fn(Point)) {
+  var buffer = List<u8>()
+  @index.each_run(area, (bin, run) => {
+    buffer.grow_to(run.size, 0)
+    read_fully(@scratch, run.at, edit buffer[..run.size])
+    bin.each_point(buffer[..run.size], visit)
+  })
+}

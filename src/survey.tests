@@ -1,0 +1,44 @@
+import file_changes
+import system { FakeDisk }
+import ./landscape { Landscape }
+import ./sample
+
+with Fs, Disk, FileInfo, FileControl = FakeDisk.new()
+
+fn make(path: Path, side: sample.Side) -> Int { sample.save(path, Landscape { seed: 1 }, side, 1) }
+
+fn points_of(path: Path) -> List<Point> {
+  file = io.read(path)
+  header = las.read_header(file, file.size)
+  file[header.points_at..].chunks(header.record_size)
+    .filter_map(record => header.read_point(record))
+}
+
+fn in_order(survey: [Point]) -> List<Point> {
+  survey.sorted_by(point => (point.x, point.y, point.z))
+}
+
+test "every point of every file is stored once, whatever the size of a piece" {
+  count = make("a.las", 120) + make("b.las", 9)
+  var marked = io.read("b.las")
+  marked[marked.size - 5] = 7
+  io.save("b.las", marked)
+
+  survey = load(open(["a.las", "b.las"]), file_changes.create_unnamed("."), each(999, 1 << 20))
+  var found = List<Point>()
+  survey.each_point_near(survey.index.extent else panic("no points"), point => found.push(point))
+  expect in_order(found) == in_order(points_of("a.las") + points_of("b.las"))
+  expect (survey.point_count, survey.withheld, found.size) == (count, 1, count - 1)
+}
+
+test "a file that's named twice is refused" {
+  _ = make("a.las", 2)
+  expect open(["a.las", "./a.las"]) fails BadFile { .. }
+}
+
+test "a file that changes after its header was read is refused" {
+  _ = make("a.las", 4)
+  sources = open(["a.las"])
+  _ = make("a.las", each(3, 5))
+  expect load(sources, file_changes.create_unnamed(".")) fails io.Error { reason: :changed, .. }
+}
