@@ -1,12 +1,35 @@
 // The command line.
 import cli
+import cores
+import file_changes
 import io
+import system
+import ./draft
+import ./grid { Rect }
 import ./landscape { Landscape }
+import ./picture
+import ./plan { Positive, Tiling }
+import ./report
 import ./sample
+import ./survey
 
 // Drafts an orienteering map from airborne laser points.
 type Command =
-  | sample(Sample)  // make up a survey, to try the program on
+  | draw(files: Files, Draw)  // draw a map from LAS files
+  | sample(Sample)            // make up a survey, to try the program on
+
+type Files = List<cli.File> where it.size > 0
+type Meters = Decimal(2)
+type ContourInterval = Meters where it.units > 0, "has to be above 0"
+
+data Draw {
+  out: cli.File,  // where map.png and map.pgw go
+  contours: ContourInterval = Meters.units(500),  // the height between contours
+  tile: Positive = 512,  // the side of a tile
+  tile_points: Positive = 3_000_000,  // subdivide a tile that has more points than this
+  threads: Positive?,  // use no more threads than this
+  max_area: Positive = 2000,  // refuse a map of more square kilometers than this
+}
 
 data Sample {
   out: cli.File,                // the LAS file to write
@@ -16,7 +39,52 @@ data Sample {
 }
 
 Command is cli.Cli
+
+Draw is cli.Cli {
+  out as "-o --out FOLDER", contours as "--contours METERS", tile as "--tile METERS"
+}
+
 Sample is cli.Cli { out as "-o --out FILE", side as "--side METERS" }
+
+type Refusal = no_points | too_wide(Rect)
+
+Refusal is Shown {
+  fn text(self) -> Text {
+    match self {
+      :no_points => "there are no points to draw"
+      :too_wide(area) => {
+        "the points reach from {area.west}, {area.south} to {area.east}, {area.north}, "
+          + "so look for a stray point or file, or else raise --max-area"
+      }
+    }
+  }
+}
+
+fn draw_map(files: Files, options: Draw) {
+  if options.threads is some(threads) { cores.at_most(threads) }
+  sources = survey.open(files.map(file => file.path()))
+
+  // The scratch file goes beside the map, since the temporary folder is often kept in memory.
+  folder = options.out.path()
+  io.make_folders(folder)
+  loaded = survey.load(sources, file_changes.create_unnamed(folder))
+
+  area = loaded.index.extent else fail Refusal.no_points
+  if area.cell_count().ceil_div(1_000_000) > options.max_area { fail Refusal.too_wide(area) }
+
+  tiling = Tiling { side: options.tile, max_points: options.tile_points }
+  drafted = draft.draw(loaded, area, tiling, options.contours.units)
+  summary = report.summary(drafted)
+  save_map(folder, (take drafted.picture).into_png(), picture.world_file(area))
+  io.write_stdout(summary)
+}
+
+// In this order, a crash can't leave a picture with another map's place.
+fn save_map(folder: Path, png: [u8], world_file: Str) {
+  io.remove("{folder}/map.pgw")
+  io.save("{folder}/map.png", png)
+  io.save("{folder}/map.pgw", world_file)
+}
 
 fn make_sample(options: Sample) {
   land = Landscape { seed: options.seed }
@@ -27,9 +95,10 @@ fn make_sample(options: Sample) {
 fn main() -> u8 {
   command = cli.read<Command>("forestmap") catch e { return cli.report(e) }
   match command {
+    :draw(files, options) => draw_map(files, options)
     :sample(options) => make_sample(options)
   } catch e {
-    return io.report(1, "forestmap: {e}")
+    return io.report(1, "forestmap: {system.unquoted_line("{e}")}")
   }
 
   0

@@ -1,5 +1,5 @@
 // These tests run the real main on a simulated machine.
-import server/scenarios { CommandResult, read_file_bytes, run_command }
+import server/scenarios { CommandResult, read_file_bytes, run_command, write_file }
 import ./las
 
 fn with_tool(scene: fn()) { scenarios.run(main, autostart: false, scene) }
@@ -15,5 +15,70 @@ test "a sample is a LAS file that holds the points that it reports" with scenari
     expect header.point_count == 1200
     last = header.read_point(file.last_items(header.record_size)) else panic("it isn't withheld")
     expect (last.cell_x(), last.cell_y()) == (500_019, 6_600_019)
+  })
+}
+
+// Draws into the folder `out`, and returns all that comes of it.
+fn drawn(arguments: Str) -> (Text, List<u8>, List<u8>) {
+  result = run_command("draw -o out {arguments}")
+  expect (result.exit_code, result.stderr) == (0, "")
+  (result.stdout, saved("out/map.png"), saved("out/map.pgw"))
+}
+
+fn refusal(message: Str) -> CommandResult {
+  CommandResult { exit_code: 1, stderr: "forestmap: {message}\n" }
+}
+
+test "a map is placed on the survey's grid, and accounts for every point and cell" with scenarios {
+  with_tool(() => {
+    _ = run_command("sample -o a.las --side 20 --density 3")
+    (summary, png, world_file) = drawn("a.las")
+    totals = summary.lines().filter(line => not line.starts_with(" "))
+    expect totals.map(line => line.words().last()) == ["1,200", "400"]
+    expect (png.be32(16), png.be32(20)) == (20, 20)
+    expect world_file.utf8() == "1\n0\n0\n-1\n500000.5\n6600019.5\n"
+  })
+}
+
+test "the result is the same for any tile size, subdivision or thread count" with scenarios {
+  set_time_limit(120s)
+  with_tool(() => {
+    _ = run_command("sample -o a.las --side 130 --density 2")
+    whole = drawn("a.las --tile 9223372036854775807 --threads 1")
+    for options in ["--tile 37", "--tile 64 --threads 3", "--tile-points 1"] {
+      expect drawn("a.las {options}") == whole
+    }
+  })
+}
+
+test "a survey that can't be drawn leaves the last map as it was" with scenarios {
+  with_tool(() => {
+    _ = run_command("sample -o a.las --side 8")
+    (_, png, world_file) = drawn("a.las")
+    var file = saved("a.las")
+    write_file("short.las", file[..file.size - 1])
+    expect run_command("draw -o out a.las short.las")
+      == refusal("short.las: it ends before its last point")
+    expect run_command("draw -o out a.las b.las") == refusal("\"b.las\": no such file or folder")
+
+    file.store_le32(227, 2_000_000_000)
+    write_file("stray.las", file)
+    expect run_command("draw -o out stray.las --max-area 100") == refusal(
+      "the points reach from 500000, 6600000 to 20500001, 6600008, "
+        + "so look for a stray point or file, or else raise --max-area"
+    )
+
+    file.store_le32(107, 0)
+    write_file("empty.las", file[..227])
+    expect run_command("draw -o out empty.las") == refusal("there are no points to draw")
+    expect (saved("out/map.png"), saved("out/map.pgw")) == (png, world_file)
+  })
+}
+
+test "a wrong command line exits with 2" with scenarios {
+  with_tool(() => {
+    for options in ["", "a.las --tile 0", "a.las --threads 0", "a.las --contours 0"] {
+      expect run_command("draw -o out {options}").exit_code == 2
+    }
   })
 }

@@ -1,0 +1,42 @@
+// Drafts the whole map: plans the tiles, draws them on all cores, and joins them.
+import cores
+import ./classes { Census }
+import ./cover
+import ./grid { Grid, Rect }
+import ./inks { Ink }
+import ./picture { Picture }
+import ./plan { Tiling }
+import ./relief
+import ./survey { Survey }
+import ./tile { Sheet, Tile }
+
+pub data Draft { picture: Picture, census: Census }
+
+// `area` has to hold all of the survey's points.
+pub fn draw(survey: Survey, area: Rect, tiling: Tiling, interval: relief.Interval) -> Draft {
+  var draft = cores.fold(
+    plan.tiles(area, tiling, survey.index),
+    :in_order,
+    Draft { picture: Picture.new(area), census: Census.new() },
+    core => draw_tile(survey, core, interval),
+    (edit joined, take sheet) => {
+      joined.picture.add(sheet.inks)
+      joined.census.merge(sheet.census)
+    },
+  )
+
+  draft.census.add(:withheld, survey.withheld)
+  if draft.census.total() != survey.point_count { panic("a point was lost or counted twice") }
+  draft
+}
+
+fn draw_tile(survey: Survey, core: Rect, interval: relief.Interval) -> Sheet {
+  window = core.grown(tile.border)
+  if survey.index.points_near(window) == 0 {
+    return Sheet { inks: Grid.filled(core, Ink.unknown), census: Census.new() }
+  }
+
+  var work = Tile.new(core, expected_points: survey.index.points_near(core.grown(cover.reach)))
+  survey.each_point_near(window, point => work.add(point))
+  work.draw(interval)
+}
