@@ -75,16 +75,35 @@ pub fn find(lows: Lows) -> Grid<Sample?> {
 // every pass starts from the measured heights, and the passes' reaches don't add up.
 fn without_objects(take heights: Grid<i32>) -> Grid<i32> {
   area = heights.area.grown(-opening_reach)
-  var kept = heights.cropped(area), previous = copy kept, eroded = heights, eroded_by = 0
+  var kept = heights.cropped(area), previous = copy kept
+  nearest = morphology.erode(heights, 1)
+  var eroded = copy nearest, eroded_by = 1
   for pass in passes {
     eroded = morphology.erode(eroded, pass.radius, done: eroded_by)
     eroded_by = pass.radius
-    opened = morphology.dilate(eroded.cropped(area.grown(pass.radius)), pass.radius)
+
+    var windows = eroded.cropped(area.grown(pass.radius))
+    (west, east) = (windows.area.west, windows.area.east)
+    for y in windows.area.south..windows.area.north {
+      ignore_void(nearest.row(y, west, east), edit windows.row(y, west, east))
+    }
+
+    opened = morphology.dilate(windows, pass.radius)
     remove_dropped(previous.cells(), opened.cells(), pass.max_drop, edit kept.cells())
     previous = opened
   }
 
   kept
+}
+
+// A window only counts if there's a point next to its center. One that lay out over a lake could
+// hold nothing but a crown on the shore, which would then be its own ground.
+simd fn ignore_void(nearest: [i32], edit windows: [i32]) {
+  require nearest.size == windows.size
+
+  for i in 0..windows.size {
+    windows[i] = if nearest[i] == vacant { -vacant } else { windows[i] }
+  }
 }
 
 simd fn remove_dropped(before: [i32], after: [i32], max_drop: Int, edit kept: [i32]) {

@@ -35,6 +35,15 @@ test "a bush, a thicket and a wide crown are shaved off a slope" {
   expect has_ground_where(found, (x, y) => max(x.abs(), y.abs()) > radius)
 }
 
+test "a crown that hangs out over water isn't ground" {
+  found = ground_of((x, y) => if x <= 0 { 0 } else if x <= 4 and y.abs() <= 2 { 900 } else { none })
+  expect has_ground_where(found, (x, _) => x <= 0)
+}
+
+test "a slope that rises to the edge of the survey is kept" {
+  expect has_ground_where(ground_of((x, _) => if x <= 0 { 50 * x } else { none }), (x, _) => x <= 0)
+}
+
 test "an echo from below the ground is dropped, and takes no ground with it" {
   found = ground_of((x, y) => if (x, y) == (0, 0) { -2000 } else { 0 })
   expect has_ground_where(found, (x, y) => (x, y) != (0, 0))
@@ -52,17 +61,15 @@ test "of two lowest points in a cell, the same one is kept in either order" {
   expect sample_of(lows.keys.at(0, 0)) == Sample { east: -0.390625, north: 0.140625, z: -7.0 }
 }
 
-// The textbook filter along a line: each pass opens what the last one left, a cell at a time.
+// The filter along a line, a window at a time.
 fn plain_filter(line: [Int?]) -> List<Int?> {
   var kept = copy line, surface = copy line
   for pass in passes {
     opened = List.filled_by(line.size, at => {
-      _ = try line[at]
       List
-        .filled_by(2 * pass.radius + 1, shift => {
-          window = surface[max(at + shift - 2 * pass.radius, 0)..min(at + shift + 1, line.size)]
-          window.filter_map(height => height).min() else panic("the window has its own cell")
-        })
+        .filled_by(2 * pass.radius + 1, shift => at - pass.radius + shift)
+        .filter(center => lowest_near(line, center, 1) is not none)
+        .filter_map(center => lowest_near(line, center, pass.radius))
         .max()
     })
 
@@ -80,7 +87,14 @@ fn plain_filter(line: [Int?]) -> List<Int?> {
   kept
 }
 
-test "the filter matches the textbook's on ridges that run either way" (seed: u16, turned: Bool) {
+fn lowest_near(line: [Int?], center: Int, radius: Int) -> Int? {
+  List
+    .filled_by(2 * radius + 1, shift => center - radius + shift)
+    .filter_map(at => try line.get(at))
+    .min()
+}
+
+test "the filter matches a plain one on ridges that run either way" (seed: u16, turned: Bool) {
   var rng = random.new(seed), line = List<Int?>(), level = 0
   for _ in 0..100 {
     level += rng.between(-60, 60) * if rng.chance(0.1) { 6 } else { 1 }
