@@ -22,12 +22,18 @@ const passes = [
 // An opening erodes and then dilates, so it looks twice as far as its radius.
 const opening_reach = 2 * passes[passes.size - 1].radius
 
+// Wide windows also shave off the top of a spur between cliffs. So a cell that's `smooth` is won
+// back if it's next to ground that's within `max_step` centimeters, for up to `regrow_reach` cells.
+const smooth_radius = 2
+const max_step = 30
+const regrow_reach = 16
+
 // A ground cell is a false echo if it's this many centimeters from all the others near it.
 const stray_gap = 100
 const stray_radius = 2
 
 // How many cells away a point can change what `find` says of a cell.
-pub const reach = opening_reach + stray_radius
+pub const reach = opening_reach + regrow_reach + stray_radius
 
 // The height of a cell with no point. It's above every real one, so an erosion passes over it.
 const vacant: i32 = 1 << 30
@@ -64,18 +70,22 @@ inline fn sample_of(key: Int) -> Sample {
 
 // Returns each cell's lowest point if it's ground, for an area that's smaller by `reach`.
 pub fn find(lows: Lows) -> Grid<Sample?> {
-  heights = without_objects(Grid.filled_by(lows.keys.area, (x, y) => height_of(lows.keys.at(x, y))))
+  measured = Grid.filled_by(lows.keys.area, (x, y) => height_of(lows.keys.at(x, y)))
+  heights = regrow(open_in_passes(measured))
   Grid.filled_by(heights.area.grown(-stray_radius), (x, y) => {
     if heights.at(x, y) == vacant or is_stray(heights, x, y) { return none }
     sample_of(lows.keys.at(x, y))
   })
 }
 
+// The heights of the cells that survived every pass, and of those that survived the narrow ones.
+data Survivors { ground: Grid<i32>, smooth: Grid<i32> }
+
 // Opening by a small square and then a large one is the same as opening by the large one alone. So
 // every pass starts from the measured heights, and the passes' reaches don't add up.
-fn without_objects(take heights: Grid<i32>) -> Grid<i32> {
+fn open_in_passes(take heights: Grid<i32>) -> Survivors {
   area = heights.area.grown(-opening_reach)
-  var kept = heights.cropped(area), previous = copy kept
+  var kept = heights.cropped(area), smooth = copy kept, previous = copy kept
   nearest = morphology.erode(heights, 1)
   var eroded = copy nearest, eroded_by = 1
   for pass in passes {
@@ -91,9 +101,10 @@ fn without_objects(take heights: Grid<i32>) -> Grid<i32> {
     opened = morphology.dilate(windows, pass.radius)
     remove_dropped(previous.cells(), opened.cells(), pass.max_drop, edit kept.cells())
     previous = opened
+    if pass.radius == smooth_radius { smooth = copy kept }
   }
 
-  kept
+  Survivors { ground: kept, smooth }
 }
 
 // A window only counts if there's a point next to its center. One that lay out over a lake could
@@ -112,6 +123,33 @@ simd fn remove_dropped(before: [i32], after: [i32], max_drop: Int, edit kept: [i
   for i in 0..kept.size {
     kept[i] = if Int(before[i]) - Int(after[i]) > max_drop { vacant } else { kept[i] }
   }
+}
+
+// Each round looks only at the ground from before it, so the ground spreads by one cell at most.
+fn regrow(take survivors: Survivors) -> Grid<i32> {
+  var ground = take survivors.ground, waiting = List<(Int, Int, i32)>()
+  inner = ground.area.grown(-1)
+  for y in inner.south..inner.north {
+    for x in inner.west..inner.east {
+      height = survivors.smooth.at(x, y)
+      if height != ground.at(x, y) { waiting.push((x, y, height)) }
+    }
+  }
+
+  for _ in 0..regrow_reach {
+    joining = waiting.filter(((x, y, height)) => is_step_from_ground(ground, x, y, height))
+    if joining.is_empty() { break }
+    for (x, y, height) in joining { ground.at(x, y) = height }
+    waiting.retain(((x, y, _)) => ground.at(x, y) == vacant)
+  }
+
+  ground.cropped(ground.area.grown(-regrow_reach))
+}
+
+fn is_step_from_ground(ground: Grid<i32>, x: Int, y: Int, height: Int) -> Bool {
+  [y - 1, y, y + 1].any(row => {
+    ground.row(row, x - 1, x + 2).any(other => (height - other).abs() <= max_step)
+  })
 }
 
 // This comes after the openings. Before them, a lone return from under a thick canopy would look

@@ -35,6 +35,15 @@ test "a bush, a thicket and a wide crown are shaved off a slope" {
   expect has_ground_where(found, (x, y) => max(x.abs(), y.abs()) > radius)
 }
 
+test "a spur with cliffs on three sides is ground, but a tree on it isn't" {
+  found = ground_of((x, y) => {
+    if (x, y) == (5, 0) { return 2000 }
+    if x < -2 or (x < 10 and y.abs() <= 4) { 700 } else { 0 }
+  })
+
+  expect has_ground_where(found, (x, y) => (x, y) != (5, 0))
+}
+
 test "a crown that hangs out over water isn't ground" {
   found = ground_of((x, y) => if x <= 0 { 0 } else if x <= 4 and y.abs() <= 2 { 900 } else { none })
   expect has_ground_where(found, (x, _) => x <= 0)
@@ -108,5 +117,5 @@ test "the filter matches a plain one on ridges that run either way" (seed: u16, 
     if line.get(if turned { y } else { x }) is some(some(z)) { i32(z) } else { vacant }
   })
 
-  expect without_objects(heights).cells() == plain_filter(line).map(z => i32(z else vacant))
+  expect open_in_passes(heights).ground.cells() == plain_filter(line).map(z => i32(z else vacant))
 }
