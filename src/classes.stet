@@ -18,12 +18,15 @@ const head: F32 = 200.0
 
 const noise_depth: F32 = 100.0
 
+// Low bushes that passed for ground make a plane rough too, but seldom this rough.
+const rock_roughness: F32 = 40.0
+
 pub inline fn classify(point: Point, ground: Plane?) -> Class {
   plane = ground else return :unplaced
   clearance = plane.clearance(point)
 
   // A plane fits a rock face badly, and the rock that sticks out of it isn't a bush.
-  doubt = 2.0 * plane.roughness
+  doubt = if plane.roughness > rock_roughness { 2.0 * plane.roughness } else { 0.0 }
   if clearance < -max(noise_depth, doubt) { return :noise }
   if clearance <= max(shin, doubt) { return :ground }
   if clearance <= head { :undergrowth } else { :canopy }
@@ -64,6 +67,7 @@ expect [-101, -100, 30, 31, 200, 201].map(z => class_at(i32(z)))
   == [:noise, :ground, :ground, :undergrowth, :undergrowth, :canopy]
 
 expect class_at(-150, roughness: 80.0) == :ground and class_at(150, roughness: 80.0) == :ground
+expect class_at(60, roughness: 40.0) == :undergrowth
 expect classify(Point { x: 0, y: 0, z: 0 }, none) == :unplaced
 
 test "the uphill side of a steep cell is still ground" {

@@ -11,7 +11,7 @@ pub type Cover = unknown | open | forest | slow | walk | fight
 pub const reach = 3
 
 // With fewer points than this on the ground or at running height, a share would be mostly luck.
-const min_low_returns = 12
+const min_low_returns = 20
 
 pub data Returns { ground: Size = 0, undergrowth: Size = 0, canopy: Size = 0 }
 
@@ -63,11 +63,11 @@ fn slide_along(columns: [Returns], edit out: [Returns]) {
 spec fn is_easy(cover: Cover) -> Bool { cover is :open | :forest }
 
 pub fn grade(is_ground_known: Bool, nearby: Returns) -> Cover {
-  claim (result == :unknown) == (not is_ground_known or nearby.ground + nearby.undergrowth < 12)
+  claim (result == :unknown) == (not is_ground_known or nearby.ground + nearby.undergrowth < 20)
 
   // Nobody is sent running where the laser hardly saw the ground, or mostly saw bushes.
   claim if is_easy(result) {
-    is_ground_known and nearby.ground >= 10 and nearby.ground > 5 * nearby.undergrowth
+    is_ground_known and nearby.ground >= 19 and nearby.ground > 5 * nearby.undergrowth
   }
 
   low = nearby.ground + nearby.undergrowth
@@ -76,6 +76,9 @@ pub fn grade(is_ground_known: Bool, nearby: Returns) -> Cover {
   stopped = 100 * nearby.undergrowth
   if stopped >= 55 * low { return :fight }
   if stopped >= 35 * low { return :walk }
-  if stopped >= 15 * low { return :slow }
+
+  // To be called easy, it has to stay easy with one more point in a bush, which matters if they're
+  // few.
+  if stopped + 100 >= 15 * low { return :slow }
   if 10 * nearby.canopy < low + nearby.canopy { :open } else { :forest }
 }

@@ -11,7 +11,7 @@ pub data Spot { ground: F64, is_lake: Bool, is_clearing: Bool, thickness: F64 }
 pub type Target = ground | bush | tree | false_echo
 pub data Echo { x: F64, y: F64, z: F64, target: Target }
 
-const lake_level = 105.0
+const lake_level = 104.0
 const tree_spacing = 5.0
 
 pub fn Landscape.spot(self, x: F64, y: F64) -> Spot {

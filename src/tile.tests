@@ -80,6 +80,24 @@ test "neither a lake nor a real thicket is drawn as easy running" {
   expect lake_cells > 500 and thicket_cells > 500
 }
 
+test "even a thin survey shows hardly any of a thicket as easy running" {
+  set_time_limit(120s)
+  var thicket_cells = 0, easy = 0
+  for seed in 1..4 {
+    (land, area) = (Landscape { seed: u64(seed) }, square(0, 0, 200))
+    sheet = draw_all(area, scan(land, area, 1).map(echo => point_of(echo)))
+    for y in area.south..area.north {
+      for x in area.west..area.east {
+        if land.spot(F64(x), F64(y)).thickness < 0.55 { continue }
+        thicket_cells += 1
+        easy += Int(sheet.inks.at(x, y) is :open | :forest)
+      }
+    }
+  }
+
+  expect thicket_cells > 2000 and 200 * easy < thicket_cells
+}
+
 // A point in each `spacing`th cell each way, on level ground.
 fn level_ground(area: Rect, spacing: Int) -> List<Point> {
   var survey = List<Point>()
