@@ -44,6 +44,11 @@ test "a spur with cliffs on three sides is ground, but a tree on it isn't" {
   expect has_ground_where(found, (x, y) => (x, y) != (5, 0))
 }
 
+test "ground is won back no farther than the border allows for" {
+  found = ground_of((x, y) => if x < -10 or y.abs() <= 4 { 700 } else { 0 })
+  expect found.row(0, -12, 13).count(cell => cell is not none) == 2 + regrow_reach
+}
+
 test "a crown that hangs out over water isn't ground" {
   found = ground_of((x, y) => if x <= 0 { 0 } else if x <= 4 and y.abs() <= 2 { 900 } else { none })
   expect has_ground_where(found, (x, _) => x <= 0)

@@ -135,3 +135,35 @@ test "two tiles join up to the one that covers both" {
   expect Class.all.all(class => a.census.of(class) + b.census.of(class) == whole.census.of(class))
   expect whole.census.total() == survey.size
 }
+
+// Long, narrow plateaus, pits and gaps, which make each step look as far as it can.
+fn rugged_survey(area: Rect, edit rng: random.Rng) -> List<Point> {
+  blocks = List.filled_by(25, _ => {
+    (west, south) = (rng.between(area.west, area.east), rng.between(area.south, area.north))
+    block = Rect { west, south, east: west + rng.below(70), north: south + rng.below(40) }
+    (block, rng.between(-300, 900))
+  })
+
+  level_ground(area, 1).filter_map(point => {
+    (x, y) = (point.cell_x(), point.cell_y())
+    if rng.chance(0.2) or blocks[0].0.has(x, y) { return none }
+    rise = blocks.sum(((block, height)) => if block.has(x, y) { height } else { 0 })
+    z = rise + 9 * x + rng.below(if rng.chance(0.2) { 400 } else { 3 })
+    Point { x: point.x + i32(rng.below(32)), y: point.y + i32(rng.below(32)), z: i32(z) }
+  })
+}
+
+test "in rugged land, a tile is the same as its part of the whole, in any order of points" {
+  set_time_limit(120s)
+  var rng = random.new(each(0..12))
+  area = square(-80, -80, 160)
+  var survey = rugged_survey(area, edit rng)
+  whole = draw_all(area, survey)
+  rng.shuffle(edit survey)
+  for side in [1, 7, 30] {
+    core = square(rng.between(-80, 50), rng.between(-80, 50), side)
+    part = draw_all(core, survey)
+    expect part.inks == whole.inks.cropped(core)
+    expect part.census.total() == survey.count(point => is_in(core, point))
+  }
+}
