@@ -82,3 +82,21 @@ test "a wrong command line exits with 2" with scenarios {
     }
   })
 }
+
+test "whatever fails, a picture is whole, and is never placed by another's world file"
+    with scenarios {
+  set_time_limit(120s)
+  with_tool(() => {
+    _ = run_command("sample -o a.las --side 4")
+    _ = run_command("sample -o b.las --side 5")
+    (_, new_png, new_place) = drawn("b.las")
+    (_, old_png, old_place) = drawn("a.las")
+    result = simulate(() => run_command("draw -o out b.las"))
+    (png, place) = (saved("out/map.png"), read_file_bytes("out/map.pgw"))
+    if result.exit_code == 0 { expect png == new_png and place == new_place }
+    expect png == old_png or png == new_png
+    if place is some(lines) {
+      expect lines == if png == old_png { old_place } else { new_place }
+    }
+  })
+}

@@ -1,6 +1,17 @@
 #!/bin/sh
-# Runs the built program, $PROGRAM, in an empty folder.
+# Draws 20 million points with the built program, $PROGRAM, on real threads and in several ways.
 set -eu
 
-"$PROGRAM" --help | grep -q usage
-"$PROGRAM" sample --out forest.las --side 300 | grep -q points
+count=$("$PROGRAM" sample --out forest.las --side 1500 --density 10 | cut -d ' ' -f 1)
+"$PROGRAM" draw forest.las --out first > first.txt
+grep -q "^points  *$count\$" first.txt
+
+for options in "--threads 1 --tile 5000" "--threads 3 --tile 173" "--tile-points 200000"; do
+  "$PROGRAM" draw forest.las --out again $options > again.txt
+  cmp first.txt again.txt
+  cmp first/map.png again/map.png
+  cmp first/map.pgw again/map.pgw
+done
+
+# The scratch file is gone.
+test "$(ls -A again | tr '\n' ' ')" = "map.pgw map.png "

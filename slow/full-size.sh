@@ -1,0 +1,14 @@
+#!/bin/sh
+# Draws 330 million points with $PROGRAM, in two ways. Run it in an empty folder with 9 GB free.
+set -eu
+
+count=$("$PROGRAM" sample --out forest.las --side 6000 --density 10 | cut -d ' ' -f 1)
+start=$(date +%s)
+"$PROGRAM" draw forest.las --out first > first.txt
+echo "$count points in $(($(date +%s) - start)) s"
+grep -q "^points  *$count\$" first.txt
+
+"$PROGRAM" draw forest.las --out again --threads 3 --tile 777 --tile-points 1000000 > again.txt
+cmp first.txt again.txt
+cmp first/map.png again/map.png
+rm forest.las
