@@ -1,5 +1,4 @@
 // Says what a point hit, from its height above the ground, and keeps count.
-import arrays
 import ./points { Point }
 import ./surface { Plane }
 
@@ -56,7 +55,7 @@ pub inline fn Census.add(edit self, class: Class, count: Size = 1) {
 pub fn Census.merge(edit self, other: Census) {
   claim every class: Class { @of(class) == (old self).of(class) + other.of(class) }
 
-  @counts = arrays.filled_by(index => @counts[index] + other.counts[index])
+  for index, count in other.counts { @counts[index] += count }
 }
 
 fn class_at(z: i32, roughness: F32 = 0.0) -> Class {
