@@ -25,6 +25,7 @@ pub fn open(paths: [Path]) -> List<Source> {
   for path in paths {
     file = io.open(path)
     (name, stat) = (file.name, file.stat())
+    if stat.kind is :folder { fail file.error(:is_folder) }
     if stat.kind is not :file { fail file.error(:not_file) }
     if seen.has((stat.device, stat.inode)) {
       fail BadFile { name, problem: "it's named twice, so its points would be counted twice" }

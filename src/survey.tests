@@ -36,6 +36,11 @@ test "a file that's named twice is refused" {
   expect open(["a.las", "./a.las"]) fails BadFile { .. }
 }
 
+test "a folder is refused as one" {
+  io.make_folders("tiles")
+  expect open(["tiles"]) fails io.Error { reason: :is_folder, .. }
+}
+
 test "a file that changes after its header was read is refused" {
   _ = make("a.las", 4)
   sources = open(["a.las"])
