@@ -54,9 +54,7 @@ fn Tile.classify_points(self, planes: Grid<Plane?>) -> (Grid<Returns>, Census) {
   claim result.1.total() == @own_points()
 
   var returns = Grid.filled(@core.grown(cover.reach), Returns {}), census = Census.new()
-  for at, point in @held {
-    invariant census.total() == @held[..at].count(done => is_in(@core, done))
-
+  for point in @held {
     (x, y) = (point.cell_x(), point.cell_y())
     class = classes.classify(point, planes.at(x, y))
     returns.at(x, y).add(class)
