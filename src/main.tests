@@ -1,4 +1,5 @@
 // These tests run the real main on a simulated machine.
+import math { pi }
 import server/scenarios { CommandResult, read_file_bytes, run_command, write_file }
 import ./las
 
@@ -98,5 +99,89 @@ test "whatever fails, a picture is whole, and is never placed by another's world
     if place is some(lines) {
       expect lines == if png == old_png { old_place } else { new_place }
     }
+  })
+}
+
+// A LAS file with points at the given heights in each cell of a square.
+fn square_survey(side: Int, heights_at: fn(Int, Int) -> List<F64>) -> List<u8> {
+  var file = List.filled(227, u8(0))
+  for y in 0..side {
+    for x in 0..side {
+      for height in heights_at(x, y) {
+        z = (height * 1000.0).round().to_int() else panic("a height is finite")
+        for number in [1000 * x + 250, 1000 * y + 250, 292_000 + z, 0, 0] {
+          file.put_le32(u32(number))
+        }
+      }
+    }
+  }
+
+  file[..4].copy_from("LASF")
+  (file[24], file[25]) = (1, 2)
+  file.store_le32(96, 227)
+  file.store_le16(105, 20)
+  file.store_le32(107, u32((file.size - 227) / 20))
+  for axis in 0..3 { file.store_le64(131 + 8 * axis, F64(0.001).bits()) }
+  file
+}
+
+// Returns the rows of the summary that aren't zero.
+fn summary_of(survey: [u8], options: Str = "") -> Text {
+  write_file("a.las", survey)
+  drawn("a.las --contours 1000 {options}").0
+    .lines()
+    .filter(line => line.starts_with(" ") and line[26..40].trim() != "0")
+    .map(line => "{line[..26].trim()} {line[26..40].trim()}")
+    .join(", ")
+}
+
+fn wave(height: F64, width: F64, distance: F64) -> F64 {
+  height * (1.0 + (pi * min(2.0 * distance / width, 1.0)).cos()) / 2.0
+}
+
+fn knoll(height: F64, width: F64, east: Int, north: Int) -> F64 {
+  wave(height, width, F64(east * east + north * north).sqrt())
+}
+
+// In each of these, the four corners of the map have too few points near them.
+test "a bare knoll, ridge or hill is open land" with scenarios {
+  set_time_limit(120s)
+  with_tool(() => {
+    expect summary_of(square_survey(24, (x, y) => [knoll(2.0, 12.0, x - 12, y - 12)]))
+      == "ground 576, unknown 4, open land 572"
+
+    ridge = square_survey(28, (x, y) => [wave(2.0, 12.0, F64((x - y).abs()) / F64(2).sqrt())])
+    expect summary_of(ridge) == "ground 784, unknown 4, open land 780"
+
+    hill = square_survey(46, (x, y) => [knoll(10.0, 40.0, x - 23, y - 23)])
+    for options in ["", "--tile 7 --threads 3"] {
+      expect summary_of(hill, options) == "ground 2,116, unknown 4, open land 2,112"
+    }
+  })
+}
+
+test "trees on a knoll are forest, and bushes on it are undergrowth" with scenarios {
+  with_tool(() => {
+    wooded = square_survey(28, (x, y) => {
+      z = knoll(4.0, 20.0, x - 14, y - 14)
+      if (x + y) % 3 == 0 { [z, 7.0] } else { [z] }
+    })
+
+    expect summary_of(wooded) == "ground 784, canopy 262, unknown 4, runnable forest 780"
+
+    bushy = square_survey(28, (x, y) => {
+      z = knoll(4.0, 20.0, x - 14, y - 14)
+      if 10 <= x <= 14 and 12 <= y <= 16 { [z, z + 1.0] } else { [z] }
+    })
+
+    expect summary_of(bushy)
+      == "ground 784, undergrowth 25, unknown 4, open land 711, slow running 69"
+  })
+}
+
+test "a shed is unknown" with scenarios {
+  with_tool(() => {
+    shed = square_survey(24, (x, y) => [if 8 <= x <= 16 and 8 <= y <= 16 { 3.0 } else { 0.0 }])
+    expect summary_of(shed) == "ground 495, over unknown ground 81, unknown 85, open land 491"
   })
 }
