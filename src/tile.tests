@@ -1,5 +1,6 @@
 import random
 import ./classes { Class }
+import ./hills { Hill, Profile }
 import ./landscape { Echo, Landscape }
 
 fn draw_all(core: Rect, survey: [Point]) -> Sheet {
@@ -165,5 +166,110 @@ test "in rugged land, a tile is the same as its part of the whole, in any order 
     part = draw_all(core, survey)
     expect part.inks == whole.inks.cropped(core)
     expect part.census.total() == survey.count(point => is_in(core, point))
+  }
+}
+
+type Survey = thin | dense | wooded
+
+// Trees stop half of the pulses, and some of their branches are just above running height.
+fn survey_of(hill: Hill, area: Rect, kind: Survey, edit rng: random.Rng) -> List<Point> {
+  hills.scatter(area, if kind == :thin { 1 } else { 4 }, edit rng, (x, y, edit luck) => {
+    is_tree = kind == :wooded and luck.chance(0.5)
+    hill.height(x, y) + if is_tree { hills.between(edit luck, 2.5, 15.0) } else { 0.0 }
+  })
+}
+
+fn is_hidden(ink: Ink) -> Bool { ink is :unknown | :slow | :walk | :fight }
+
+test "a smooth knoll or ridge with no bush on it gets no green and no unknown" {
+  set_time_limit(120s)
+  (profile, kind) = (each(Profile.all), each(Survey.all))
+  var rng = random.new(100 * Int(profile) + Int(kind))
+  for width in [12, 12, 12, 12, 12, 12, 13, 14, 16, 18, 20, 25, 30, 40, 70] {
+    hill = hills.any_hill(profile, F64(width), edit rng)
+    core = square(0, 0, 0).grown(width / 2 + 3)
+    sheet = draw_all(core, survey_of(hill, core.grown(4), kind, edit rng))
+    expect sheet.inks.cells().count(ink => is_hidden(ink)) == 0
+    expect 100 * sheet.census.of(:undergrowth) < sheet.census.of(:ground)
+  }
+}
+
+test "the widest and steepest ridge is ground up to its crest, and has contours, either way" {
+  set_time_limit(120s)
+  var rng = random.new(1)
+  (profile, bearing) = (each(Profile.all), each(0.0, 0.785))
+  ridge = Hill { profile, width: 70.0, slope: 0.839, tilt: 0.0, stretch: 1.0e9, bearing }
+  core = square(-25, -25, 50)
+  sheet = draw_all(core, survey_of(ridge, core.grown(25), each(Survey.all), edit rng))
+  expect sheet.inks.cells().count(ink => is_hidden(ink)) == 0
+  expect sheet.census.of(:undergrowth) == 0 and sheet.inks.cells().has(:contour)
+}
+
+test "bushes on a knoll are undergrowth, even where they hide the ground in some cells" {
+  set_time_limit(120s)
+  var rng = random.new(1), bushes = 0, found = 0
+  for width in 12..32 {
+    hill = hills.any_hill(:wave, F64(width), edit rng)
+    survey = hills.scatter(square(-20, -20, 40), 4, edit rng, (x, y, edit luck) => {
+      hill.height(x, y) + if luck.chance(0.45) { hills.between(edit luck, 0.6, 1.7) } else { 0.0 }
+    })
+
+    sheet = draw_all(square(-5, -5, 10), survey)
+    expect percent(sheet, [:unknown, :open, :forest]) == 0
+    found += sheet.census.of(:undergrowth)
+    bushes += 45 * sheet.census.total() / 100
+  }
+
+  expect 95 * bushes < 100 * found < 105 * bushes
+}
+
+type Obstacle = thicket | rough_thicket | crown | roof
+
+test "a thicket, a crown or a roof that hides the ground isn't ground, on a knoll or off one" {
+  set_time_limit(120s)
+  (obstacle, density) = (each(Obstacle.all), each(1, 4, 10))
+  var rng = random.new(100 * Int(obstacle) + density)
+  for trial in 0..12 {
+    slope = if trial % 2 == 0 { 0.0 } else { 0.6 }
+    hill = Hill { profile: :wave, width: 24.0, slope, tilt: 0.0, stretch: 1.0, bearing: 0.0 }
+    (bearing, radius) = (hills.between(edit rng, 0.0, 1.6), hills.between(edit rng, 2.5, 3.0))
+    survey = hills.scatter(square(-15, -15, 30), density, edit rng, (x, y, edit luck) => {
+      (along, across) = hills.turned(x, y, bearing)
+      if max(along.abs(), across.abs()) > radius { return hill.height(x, y) }
+      match obstacle {
+        :thicket => hill.height(x, y) + 1.3
+        :rough_thicket => hill.height(x, y) + hills.between(edit luck, 1.0, 1.9)
+        :crown => hill.height(0.0, 0.0) + 6.0 - 0.15 * (x * x + y * y)
+        :roof => hill.height(0.0, 0.0) + 4.0 - 0.6 * across.abs()
+      }
+    })
+
+    sheet = draw_all(square(-1, -1, 2), survey)
+    expect sheet.census.of(:ground) == 0
+  }
+}
+
+test "a smooth thicket that's shaped like a knoll is green if a few pulses get through it" {
+  set_time_limit(120s)
+  var rng = random.new(each(0..6))
+  shape = Hill { profile: :wave, width: 12.0, slope: 0.5, tilt: 0.0, stretch: 1.0, bearing: 0.0 }
+  survey = hills.scatter(square(-12, -12, 24), 4, edit rng, (x, y, edit luck) => {
+    if luck.chance(0.1) { 100.0 } else { shape.height(x, y) }
+  })
+
+  sheet = draw_all(square(-2, -2, 4), survey)
+  expect percent(sheet, [:open, :forest, :slow]) == 0 and sheet.census.of(:undergrowth) > 48
+}
+
+test "on a wide ridge, a tile is the same as its part of the whole" {
+  set_time_limit(120s)
+  var rng = random.new(1)
+  ridge = Hill { profile: :tent, width: 90.0, slope: 0.839, tilt: 0.0, stretch: 3.0, bearing: 0.8 }
+  area = square(-75, -75, 150)
+  survey = survey_of(ridge, area, :thin, edit rng)
+  whole = draw_all(area, survey)
+  for west in -20..20 by 5 {
+    core = square(west, -3, 5)
+    expect draw_all(core, survey).inks == whole.inks.cropped(core)
   }
 }
