@@ -3,9 +3,10 @@
 import ./grid { Grid, Rect }
 import ./morphology
 import ./points { Point }
+import ./rounded { Offset }
 
 // An opening shaves off every bump that's narrower than its window. A cell that loses more than
-// `max_drop` centimeters in one pass is an object. A hill loses only a little in each, so it stays.
+// `max_drop` centimeters in one pass is an object. A gentle hill loses less, so it stays.
 data Pass { radius: Int, max_drop: Int }
 
 const passes = [
@@ -28,12 +29,20 @@ const smooth_radius = 2
 const max_step = 30
 const regrow_reach = 16
 
+// Any window can shave off a knoll or a ridge, so a cell on a rounded surface is won back too, by
+// steps that can climb 40 degrees from corner to corner. Leaving points out of a fit can make the
+// edge of a thicket look rounded, so among bushes the steps are lower.
+table max_rounded_step(surface: rounded.Surface) -> Int {
+  :bare  => 200
+  :bushy => 80
+}
+
 // A ground cell is a false echo if it's this many centimeters from all the others near it.
 const stray_gap = 100
 const stray_radius = 2
 
 // How many cells away a point can change what `find` says of a cell.
-pub const reach = opening_reach + regrow_reach + stray_radius
+pub const reach = max(opening_reach, rounded.reach) + regrow_reach + stray_radius
 
 // The height of a cell with no point. It's above every real one, so an erosion passes over it.
 const vacant: i32 = 1 << 30
@@ -71,7 +80,7 @@ inline fn sample_of(key: Int) -> Sample {
 // Returns each cell's lowest point if it's ground, for an area that's smaller by `reach`.
 pub fn find(lows: Lows) -> Grid<Sample?> {
   measured = Grid.filled_by(lows.keys.area, (x, y) => height_of(lows.keys.at(x, y)))
-  heights = regrow(open_in_passes(measured))
+  heights = win_back(open_in_passes(measured), lows)
   Grid.filled_by(heights.area.grown(-stray_radius), (x, y) => {
     if heights.at(x, y) == vacant or is_stray(heights, x, y) { return none }
     sample_of(lows.keys.at(x, y))
@@ -125,30 +134,73 @@ simd fn remove_dropped(before: [i32], after: [i32], max_drop: Int, edit kept: [i
   }
 }
 
-// Each round looks only at the ground from before it, so the ground spreads by one cell at most.
-fn regrow(take survivors: Survivors) -> Grid<i32> {
-  var ground = take survivors.ground, waiting = List<(Int, Int, i32)>()
-  inner = ground.area.grown(-1)
+// A cell that was shaved off, and that's ground if it's within `max_step` of the ground next to it.
+data Candidate { x: Int, y: Int, height: i32, max_step: Int }
+
+// Spurs and knolls are won back separately. Otherwise the small steps that cross a spur would lead
+// from the side of a knoll onto a thicket that's just below it.
+fn win_back(survivors: Survivors, lows: Lows) -> Grid<i32> {
+  var spurs = List<Candidate>(), knolls = List<Candidate>(), around = List<Offset>()
+  inner = survivors.ground.area.grown(-1)
   for y in inner.south..inner.north {
     for x in inner.west..inner.east {
-      height = survivors.smooth.at(x, y)
-      if height != ground.at(x, y) { waiting.push((x, y, height)) }
+      height = height_of(lows.keys.at(x, y))
+      if height == survivors.ground.at(x, y) { continue }
+      if height == survivors.smooth.at(x, y) { spurs.push(Candidate { x, y, height, max_step }) }
+      if lows.surface_at(x, y, edit around) is some(surface) {
+        knolls.push(Candidate { x, y, height, max_step: max_rounded_step(surface) })
+      }
     }
   }
 
+  var ground = regrow(survivors.ground, spurs)
+  for index, height in regrow(survivors.ground, knolls).cells() {
+    ground.cells()[index] = min(ground.cells()[index], height)
+  }
+
+  ground
+}
+
+// A cell with a steep fall beside it isn't rounded, which rules out nearly all of the canopy
+// without a fit. `around` is scratch space.
+fn Lows.surface_at(self, x: Int, y: Int, edit around: List<Offset>) -> rounded.Surface? {
+  own = sample_of(@keys.at(x, y))
+  around.clear()
+  for north in -rounded.reach..=rounded.reach {
+    for east in -rounded.reach..=rounded.reach {
+      key = @keys.at(x + east, y + north)
+      if key == no_point or (east, north) == (0, 0) { continue }
+      other = sample_of(key)
+      offset = Offset {
+        east: F64(east) + other.east - own.east,
+        north: F64(north) + other.north - own.north,
+        rise: other.z - own.z,
+      }
+
+      // What rises steeply is a crown or a wall, and says nothing about the ground under this cell.
+      if not offset.is_steep() { around.push(offset) } else if offset.rise < 0.0 { return none }
+    }
+  }
+
+  rounded.surface_of(around)
+}
+
+// Each round looks only at the ground from before it, so the ground spreads by one cell at most.
+fn regrow(take ground: Grid<i32>, take waiting: List<Candidate>) -> Grid<i32> {
   for _ in 0..regrow_reach {
-    joining = waiting.filter(((x, y, height)) => is_step_from_ground(ground, x, y, height))
+    joining = waiting.filter(cell => is_step_from_ground(ground, cell))
     if joining.is_empty() { break }
-    for (x, y, height) in joining { ground.at(x, y) = height }
-    waiting.retain(((x, y, _)) => ground.at(x, y) == vacant)
+    for cell in joining { ground.at(cell.x, cell.y) = cell.height }
+    waiting.retain(cell => ground.at(cell.x, cell.y) == vacant)
   }
 
   ground.cropped(ground.area.grown(-regrow_reach))
 }
 
-fn is_step_from_ground(ground: Grid<i32>, x: Int, y: Int, height: Int) -> Bool {
-  [y - 1, y, y + 1].any(row => {
-    ground.row(row, x - 1, x + 2).any(other => (height - other).abs() <= max_step)
+fn is_step_from_ground(ground: Grid<i32>, cell: Candidate) -> Bool {
+  [cell.y - 1, cell.y, cell.y + 1].any(row => {
+    ground.row(row, cell.x - 1, cell.x + 2)
+      .any(other => (Int(cell.height) - other).abs() <= cell.max_step)
   })
 }
 
