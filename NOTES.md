@@ -1,23 +1,23 @@
 # Notes
 
 ## Open questions
-- SPEC.md names no file format. The program reads uncompressed LAS, and refuses LAZ with advice to
-  unpack it. Should it read LAZ itself?
-- Coordinates are taken to be meters on one projected grid. The coordinate system that a file names
-  isn't read, so a survey in feet or degrees has to be reprojected first. Does the club have any?
-- SPEC.md gives no numbers for running height, the greens, a cliff or "too few measurements". Ours
-  were chosen on made-up forests, and should be compared with a piece of the club's own.
+None.
 
 ## Rules that must always hold
 1. Each point is classified and counted exactly once.
 2. The map has no seams: it and the counts are the same for any tile size or thread count, and for
    any order of the points.
 3. Ground with too few measurements is marked unknown, and is never shown as easy running.
-4. Trees and bushes aren't taken for ground, and hills and cliffs aren't shaved off as trees.
+4. Trees, bushes and roofs aren't taken for ground, and hills and cliffs aren't shaved off as trees.
+   A smooth, rounded knoll or ridge that's at least 12 m wide and nowhere steeper than 40 degrees is
+   ground, whichever way it runs. If it's well measured and has no bushes, it gets no green and no
+   unknown.
 5. A damaged or incomplete survey is refused, and never drawn as if it were whole.
 6. Memory doesn't grow in step with the survey: a thread holds one tile's points at a time.
 
 ## Other rules
+- LAZ is refused, with advice to unpack it. Coordinates are meters on one projected grid, and the
+  coordinate system that a file names isn't read.
 - A point is ground up to 0.3 m above the ground, undergrowth up to 2 m, and canopy above that. More
   than 1 m below, it's noise. On a rock face, the band that counts as ground is wider.
 - Points that the surveyor marked as withheld or as noise (classes 7 and 18) are counted and not
@@ -27,7 +27,8 @@
 - A cell is graded from the 7 by 7 m around it. If 15%, 35% or 55% of the ground and undergrowth
   points there are undergrowth, it's slow, walk or fight. It's also slow if one more undergrowth point
   in place of a ground point would make it so. Easy ground is open if under 10% of the points are canopy.
-- A cliff falls 3 m within 2 m, or else 1.5 m, if that's 1 m more than the slope beside it falls.
+- A cliff falls 3 m within 2 m, or else 1.5 m, if that's 1 m more than the slope beside it falls. The
+  side of a knoll that's both as narrow and as steep as rule 4 allows may get a few cells of cliff.
 - Every fifth contour is thicker.
 - The widest window is 33 m. A roof or a canopy that's wider than that both ways, with no return from
   under it, passes for ground, and so can a smooth, low thicket that lets no pulse through. A steep

@@ -273,3 +273,12 @@ test "on a wide ridge, a tile is the same as its part of the whole" {
     expect draw_all(core, survey).inks == whole.inks.cropped(core)
   }
 }
+
+// README.md gives this limit.
+test "with no return from beneath, a narrow dome is a thicket and a wide one is a knoll" {
+  var rng = random.new(each(0..4))
+  (width, is_thicket) = each((4.0, true), (8.0, false))
+  dome = Hill { profile: :dome, width, slope: 6.0 / width, tilt: 0.0, stretch: 1.0, bearing: 0.0 }
+  sheet = draw_all(square(-3, -3, 6), survey_of(dome, square(-12, -12, 24), :dense, edit rng))
+  expect sheet.inks.cells().has(:slow) == is_thicket
+}
