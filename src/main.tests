@@ -185,3 +185,16 @@ test "a shed is unknown" with scenarios {
     expect summary_of(shed) == "ground 495, over unknown ground 81, unknown 85, open land 491"
   })
 }
+
+test "a bush that hides the top of a knoll is undergrowth" with scenarios {
+  with_tool(() => {
+    survey = square_survey(28, (x, y) => {
+      is_bush = max((x - 14).abs(), (y - 14).abs()) <= 2
+      [knoll(4.0, 20.0, x - 14, y - 14) + if is_bush { 1.0 } else { 0.0 }]
+    })
+
+    summary = summary_of(survey)
+    expect summary.starts_with("ground 759, undergrowth 21, over unknown ground 4, ")
+    expect not summary.contains("forest")
+  })
+}
