@@ -282,3 +282,21 @@ test "with no return from beneath, a narrow dome is a thicket and a wide one is 
   sheet = draw_all(square(-3, -3, 6), survey_of(dome, square(-12, -12, 24), :dense, edit rng))
   expect sheet.inks.cells().has(:slow) == is_thicket
 }
+
+test "where a bush hides the top of a knoll or a ridge, its points are undergrowth" {
+  set_time_limit(120s)
+  var rng = random.new(each(0..4)), placed = 0, undergrowth = 0
+  for width in 16..36 {
+    (hill, radius) =
+      (hills.any_hill(:wave, F64(width), edit rng), hills.between(edit rng, 2.0, 3.0))
+    survey = hills.scatter(square(-20, -20, 40), 4, edit rng, (x, y, edit _) => {
+      hill.height(x, y) + if x * x + y * y < radius * radius { 1.4 } else { 0.0 }
+    })
+
+    census = draw_all(square(-1, -1, 2), survey).census
+    placed += census.total() - census.of(:unplaced)
+    undergrowth += census.of(:undergrowth)
+  }
+
+  expect placed > 200 and 100 * undergrowth >= 90 * placed
+}
