@@ -24,6 +24,8 @@ None.
   used. All other classes in a file are ignored.
 - The ground in a cell is known if at least six cells within 4 m have a ground point, and they lie
   toward all four corners. Cliffs and contours are never drawn over unknown ground.
+- Where a bush hides the top of a knoll, its height is measured from the curve of the ground around
+  it. On the sharpest knolls that curve is too low, and a bush of 1.4 m or so may count as canopy.
 - A cell is graded from the 7 by 7 m around it. If 15%, 35% or 55% of the ground and undergrowth
   points there are undergrowth, it's slow, walk or fight. It's also slow if one more undergrowth point
   in place of a ground point would make it so. Easy ground is open if under 10% of the points are canopy.

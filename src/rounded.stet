@@ -15,6 +15,9 @@ pub type Surface = bare | bushy
 const max_rise = 84.0
 const noise = 18.0
 
+// Any greater fall to the next cell is steep, wherever the two points are in their cells.
+pub const max_fall = 256
+
 // The points have to be about this close to the surface, and outnumber its ten terms.
 const max_misfit = 8.0
 const min_points = 12
@@ -32,14 +35,12 @@ pub inline fn Offset.is_steep(self) -> Bool {
 // it. `around` has those of the other cells that aren't steep.
 pub fn surface_of(around: [Offset]) -> Surface? {
   var fitted = copy around, bushes = List<Offset>()
-  var cubic = Cubic.new()
-  for point in fitted { cubic.weigh(point, 1.0) }
+  var cubic = Cubic.through(around)
   cubic.weigh(middle, 1.0)
 
   while fitted.size + 1 >= min_points {
-    misfit = cubic.bending()
+    misfit = cubic.misfit(fitted)
       + cubic.gap(middle).powi(2)
-      + fitted.sum(point => cubic.gap(point).powi(2))
       + bushes.sum(bush => if cubic.gap(bush) < min_bush { cubic.gap(bush).powi(2) } else { 0.0 })
     if misfit <= max_misfit * max_misfit * F64(fitted.size + 1) {
       return if bushes.is_empty() { :bare } else { :bushy }
@@ -52,6 +53,16 @@ pub fn surface_of(around: [Offset]) -> Surface? {
   }
 
   none
+}
+
+// The surface in the middle of some points: its height, its rise for each meter east and north, and
+// how far the points typically are from it.
+pub data Top { rise: F64, east: F64, north: F64, misfit: F64 }
+
+pub fn top_of(around: [Offset]) -> Top {
+  cubic = Cubic.through(around)
+  misfit = (cubic.misfit(around) / F64(around.size)).sqrt()
+  Top { rise: cubic.factors[0], east: cubic.factors[1], north: cubic.factors[2], misfit }
 }
 
 const middle = Offset { east: 0.0, north: 0.0, rise: 0.0 }
@@ -69,9 +80,10 @@ inline fn terms_at(point: Offset) -> Terms {
 // the bends of a knoll that's 12 m wide are cheap. The bends that would follow a step are not.
 const stiffness: Terms = [0.0001, 0.0001, 0.0001, 0.15, 0.15, 0.15, 10.0, 10.0, 10.0, 10.0]
 
-fn Cubic.new() -> Cubic {
+fn Cubic.through(points: [Offset]) -> Cubic {
   var cubic = Cubic { factors: [0.0; 10], covariance: [[0.0; 10]; 10] }
   for term in 0..10 { cubic.covariance[term][term] = 1.0 / stiffness[term] }
+  for point in points { cubic.weigh(point, 1.0) }
   cubic
 }
 
@@ -90,8 +102,8 @@ fn Cubic.weigh(edit self, point: Offset, weight: F64) {
 // Returns how far a point is above the surface.
 inline fn Cubic.gap(self, point: Offset) -> F64 { point.rise - dot(@factors, terms_at(point)) }
 
-fn Cubic.bending(self) -> F64 {
-  var total = 0.0
+fn Cubic.misfit(self, points: [Offset]) -> F64 {
+  var total = points.sum(point => @gap(point).powi(2))
   for term in 0..10 { total += stiffness[term] * @factors[term].powi(2) }
   total
 }

@@ -4,6 +4,7 @@
 import ./grid { Grid }
 import ./ground { Sample }
 import ./points { Point }
+import ./rounded { Offset }
 
 // The ground is known where at least this many cells within `reach` have a sample of it.
 const min_samples = 6
@@ -65,8 +66,40 @@ inline fn least_squares(samples: Grid<Sample?>, x: Int, y: Int, radius: Int) -> 
   plane = sums.plane()
 
   // A cell's own sample sets its height, which keeps the edge of a cliff sharp.
-  own = samples.at(x, y) else return plane
+  own = samples.at(x, y) else {
+    return if plane.roughness > min_bulge { arched(samples, x, y, radius, plane) } else { plane }
+  }
+
   Plane { ..plane, z: own.z - plane.east * own.east - plane.north * own.north }
+}
+
+// On a knoll, a plane cuts under a gap by about four times its roughness. Less than this won't
+// show.
+const min_bulge: F32 = 12.0
+
+// A rock face doesn't fit a rounded surface this well.
+const max_misfit: F32 = 16.0
+
+// A plane that bridges a gap on a knoll cuts through it, and a bush there would be as tall as a
+// tree. So the ground is lifted to a rounded surface, if that fits the samples twice as well.
+fn arched(samples: Grid<Sample?>, x: Int, y: Int, radius: Int, plane: Plane) -> Plane {
+  var around = List<Offset>()
+  for north in -radius..=radius {
+    for at, cell in samples.row(y + north, x - radius, x + radius + 1) {
+      sample = cell else continue
+      (east, rise) = (F64(at - radius) + sample.east, sample.z - plane.z)
+      around.push(Offset { east, north: F64(north) + sample.north, rise })
+    }
+  }
+
+  top = rounded.top_of(around)
+  if top.rise <= 0.0 or top.misfit > min(max_misfit, plane.roughness / 2.0) { return plane }
+  Plane {
+    z: plane.z + F32(top.rise),
+    east: F32(top.east),
+    north: F32(top.north),
+    roughness: F32(top.misfit),
+  }
 }
 
 // Sums over the samples, of their coordinates and of the products of those.
