@@ -34,7 +34,7 @@ const regrow_reach = 16
 // edge of a thicket look rounded, so among bushes the steps are lower.
 table max_rounded_step(surface: rounded.Surface) -> Int {
   :bare  => 200
-  :bushy => 80
+  :bushy => 90
 }
 
 // A ground cell is a false echo if it's this many centimeters from all the others near it.
@@ -80,7 +80,7 @@ inline fn sample_of(key: Int) -> Sample {
 // Returns each cell's lowest point if it's ground, for an area that's smaller by `reach`.
 pub fn find(lows: Lows) -> Grid<Sample?> {
   measured = Grid.filled_by(lows.keys.area, (x, y) => height_of(lows.keys.at(x, y)))
-  heights = win_back(open_in_passes(measured), lows)
+  heights = win_back(open_in_passes(measured), lows, morphology.erode(measured, 1))
   Grid.filled_by(heights.area.grown(-stray_radius), (x, y) => {
     if heights.at(x, y) == vacant or is_stray(heights, x, y) { return none }
     sample_of(lows.keys.at(x, y))
@@ -139,15 +139,20 @@ data Candidate { x: Int, y: Int, height: i32, max_step: Int }
 
 // Spurs and knolls are won back separately. Otherwise the small steps that cross a spur would lead
 // from the side of a knoll onto a thicket that's just below it.
-fn win_back(survivors: Survivors, lows: Lows) -> Grid<i32> {
+fn win_back(survivors: Survivors, lows: Lows, nearest: Grid<i32>) -> Grid<i32> {
   var spurs = List<Candidate>(), knolls = List<Candidate>(), around = List<Offset>()
   inner = survivors.ground.area.grown(-1)
   for y in inner.south..inner.north {
-    for x in inner.west..inner.east {
-      height = height_of(lows.keys.at(x, y))
-      if height == survivors.ground.at(x, y) { continue }
-      if height == survivors.smooth.at(x, y) { spurs.push(Candidate { x, y, height, max_step }) }
-      if lows.surface_at(x, y, edit around) is some(surface) {
+    keys = lows.keys.row(y, inner.west, inner.east)
+    kept = survivors.ground.row(y, inner.west, inner.east)
+    smooth = survivors.smooth.row(y, inner.west, inner.east)
+    for at, lowest in nearest.row(y, inner.west, inner.east) {
+      (x, height) = (inner.west + at, height_of(keys[at]))
+      if smooth[at] != kept[at] { spurs.push(Candidate { x, y, height, max_step }) }
+
+      // Most of what was shaved off is canopy, and is far too high for a fit to be worth trying.
+      fall = if height == kept[at] { vacant } else { height - lowest }
+      if fall <= rounded.max_fall and lows.surface_at(x, y, edit around) is some(surface) {
         knolls.push(Candidate { x, y, height, max_step: max_rounded_step(surface) })
       }
     }
@@ -161,8 +166,7 @@ fn win_back(survivors: Survivors, lows: Lows) -> Grid<i32> {
   ground
 }
 
-// A cell with a steep fall beside it isn't rounded, which rules out nearly all of the canopy
-// without a fit. `around` is scratch space.
+// A cell with a steep fall beside it isn't rounded. `around` is scratch space.
 fn Lows.surface_at(self, x: Int, y: Int, edit around: List<Offset>) -> rounded.Surface? {
   own = sample_of(@keys.at(x, y))
   around.clear()
