@@ -67,7 +67,8 @@ inline fn least_squares(samples: Grid<Sample?>, x: Int, y: Int, radius: Int) -> 
 
   // A cell's own sample sets its height, which keeps the edge of a cliff sharp.
   own = samples.at(x, y) else {
-    return if plane.roughness > min_bulge { arched(samples, x, y, radius, plane) } else { plane }
+    is_gap_on_bulge = radius > 1 and plane.roughness > min_bulge
+    return if is_gap_on_bulge { arched(samples, x, y, radius, plane) } else { plane }
   }
 
   Plane { ..plane, z: own.z - plane.east * own.east - plane.north * own.north }
@@ -76,6 +77,9 @@ inline fn least_squares(samples: Grid<Sample?>, x: Int, y: Int, radius: Int) -> 
 // On a knoll, a plane cuts under a gap by about four times its roughness. Less than this won't
 // show.
 const min_bulge: F32 = 12.0
+
+// With fewer samples, a few low bushes among them could pass for a knoll.
+const min_arch_samples = 9
 
 // A rock face doesn't fit a rounded surface this well.
 const max_misfit: F32 = 16.0
@@ -92,6 +96,7 @@ fn arched(samples: Grid<Sample?>, x: Int, y: Int, radius: Int, plane: Plane) -> 
     }
   }
 
+  if around.size < min_arch_samples { return plane }
   top = rounded.top_of(around)
   if top.rise <= 0.0 or top.misfit > min(max_misfit, plane.roughness / 2.0) { return plane }
   Plane {
