@@ -2,11 +2,15 @@ import random
 import ./classes { Class }
 import ./hills { Hill, Profile }
 import ./landscape { Echo, Landscape }
+import ./plain/tile as plain
 
-fn draw_all(core: Rect, survey: [Point]) -> Sheet {
+// Every tile that these tests draw is compared with the plain version's.
+fn draw_all(core: Rect, survey: [Point], interval: relief.Interval = 500) -> Sheet {
   var tile = Tile.new(core)
   for point in survey { tile.add(point) }
-  tile.draw(500)
+  sheet = tile.draw(interval)
+  expect (sheet.inks, sheet.census) == plain.draw(core, survey, interval)
+  sheet
 }
 
 fn scan(land: Landscape, area: Rect, density: Int) -> List<Echo> {
@@ -299,4 +303,23 @@ test "where a bush hides the top of a knoll or a ridge, its points are undergrow
   }
 
   expect placed > 200 and 100 * undergrowth >= 90 * placed
+}
+
+// Heights this large lose digits in a sum of their squares, and contours this close show it.
+test "rugged land is drawn as the plain version draws it, at any place and height" (seed: u16) {
+  set_time_limit(120s)
+  var rng = random.new(seed)
+  corner = [-9, 37, 500_000, -60_000_000, 67_108_700][rng.below(5)]
+  (lift, stretch) = [(0, 1), (0, 1), (-900, 1), (16_000_000, 1), (-9_000_000, 900)][rng.below(5)]
+  share = [1.0, 1.0, 0.6, 0.3][rng.below(4)]
+  survey = rugged_survey(square(-20, -20, 70), edit rng).filter_map(point => {
+    z = points.Height.of(Int(point.z) * stretch + lift)
+    if not rng.chance(share) { return none }
+    Point { x: point.x + i32(32 * corner), y: point.y - i32(32 * corner), z: try z }
+  })
+
+  crowded =
+    survey.flat_map(point => List.filled_by(4, up => Point { ..point, z: point.z + i32(up) }))
+  core = square(corner + rng.between(-30, 10), rng.between(-30, 10) - corner, rng.between(1, 50))
+  _ = draw_all(core, crowded, [1, 37, 500][rng.below(3)])
 }

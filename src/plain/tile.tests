@@ -1,0 +1,78 @@
+// The files in this folder are the plain version of how a tile is drawn, a point and a cell at a
+// time. Only tests use them, to check the fast version's answers.
+import ../classes { Census, Class }
+import ../cover { Returns }
+import ../grid { Grid, Rect }
+import ../inks { Ink }
+import ../points { Point }
+import ../relief { Interval }
+import ./ground { Lows }
+import ./relief as plain_relief
+import ./surface { Plane }
+
+const cover_reach = 3
+const border = max(cover_reach, plain_relief.reach) + surface.reach + ground.reach
+
+pub fn draw(core: Rect, survey: [Point], interval: Interval) -> (Grid<Ink>, Census) {
+  planes = surface.fit(ground.find(lows_of(core.grown(border), survey)))
+  var returns = Grid.filled(core.grown(cover_reach), Returns {}), census = Census.new()
+  for point in survey {
+    (x, y) = (point.cell_x(), point.cell_y())
+    if not returns.area.has(x, y) { continue }
+    class = classify(point, planes.at(x, y))
+    returns.at(x, y) = added(returns.at(x, y), one(class))
+    if core.has(x, y) { census.add(class) }
+  }
+
+  marks = plain_relief.marks(planes, interval)
+  painted = Grid.filled_by(core, (x, y) => {
+    inks.ink_for(cover.grade(planes.at(x, y) is not none, nearby(returns, x, y)), marks.at(x, y))
+  })
+
+  (painted, census)
+}
+
+pub fn lows_of(area: Rect, survey: [Point]) -> Lows {
+  var lows = Lows.new(area)
+  for point in survey {
+    if area.has(point.cell_x(), point.cell_y()) { lows.add(point) }
+  }
+
+  lows
+}
+
+pub fn classify(point: Point, under: Plane?) -> Class {
+  plane = under else return :unplaced
+  clearance = plane.clearance(point)
+  doubt = if plane.roughness > 40.0 { 2.0 * plane.roughness } else { 0.0 }
+  if clearance < -max(100.0, doubt) { return :noise }
+  if clearance <= max(30.0, doubt) { return :ground }
+  if clearance <= 200.0 { :undergrowth } else { :canopy }
+}
+
+fn one(class: Class) -> Returns {
+  Returns {
+    ground: Int(class == :ground),
+    undergrowth: Int(class == :undergrowth),
+    canopy: Int(class == :canopy),
+  }
+}
+
+fn added(a: Returns, b: Returns) -> Returns {
+  Returns {
+    ground: a.ground + b.ground,
+    undergrowth: a.undergrowth + b.undergrowth,
+    canopy: a.canopy + b.canopy,
+  }
+}
+
+pub fn nearby(returns: Grid<Returns>, x: Int, y: Int) -> Returns {
+  var total = Returns {}
+  for row in y - cover_reach..=y + cover_reach {
+    for cell in returns.row(row, x - cover_reach, x + cover_reach + 1) {
+      total = added(total, cell)
+    }
+  }
+
+  total
+}
