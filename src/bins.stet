@@ -1,34 +1,41 @@
 // Sorts points into square bins, so that a tile can fetch its own and its neighbors' from a scratch
 // file. Each point is stored once, whatever the tile size.
+import masks
 import ./grid { Rect }
-import ./points { Point }
+import ./points { Batch, Point }
 
 const cell_bits = 6
 pub const side = 1 << cell_bits
 
 pub data Bin { x: Int, y: Int }
 
-// A stored point is its place within its bin, and then its height.
+// From its lowest bit, a stored point has its steps north and east within its cell, its height, a
+// spare bit, and its cell's number in the bin, row by row. So the least number in a cell is its
+// lowest point, and a tie is settled by place, and never by which point came first.
 pub const stored_size = 6
 const place_bits = cell_bits + points.step_bits
-const place_mask = (1 << place_bits) - 1
 
 inline fn bin_of(point: Point) -> Bin {
   Bin { x: Int(point.x) >> place_bits, y: Int(point.y) >> place_bits }
 }
 
-inline fn pack(point: Point) -> Int {
-  claim 0 <= result < 1 << 48
+// A stored point's first four bytes, and its last two.
+pub data Packed { low: u32, high: u16 }
 
-  (east, north) = (Int(point.x) & place_mask, Int(point.y) & place_mask)
-  ((Int(point.z) + points.max_height) << (2 * place_bits)) + (north << place_bits) + east
+inline fn pack(point: Point) -> Packed {
+  (x, y, height) = (u32(point.x & 2047), u32(point.y & 2047), u32(point.z + points.max_height))
+  Packed {
+    low: ((height & 0x3f_ffff) << 10) | ((x & 31) << 5) | (y & 31),
+    high: u16(((y >> 5) << 10) | ((x >> 5) << 4) | (height >> 22)),
+  }
 }
 
-inline fn unpack(bin: Bin, packed: Int) -> Point {
+inline fn unpack(bin: Bin, packed: Packed) -> Point {
+  (low, high) = (Int(packed.low), Int(packed.high))
   Point {
-    x: i32((bin.x << place_bits) + (packed & place_mask)),
-    y: i32((bin.y << place_bits) + ((packed >> place_bits) & place_mask)),
-    z: i32((packed >> (2 * place_bits)) - points.max_height),
+    x: i32((bin.x << place_bits) + (((high >> 4) & 63) << 5) + ((low >> 5) & 31)),
+    y: i32((bin.y << place_bits) + ((high >> 10) << 5) + (low & 31)),
+    z: i32(((high & 7) << 22) + (low >> 10) - points.max_height),
   }
 }
 
@@ -41,47 +48,123 @@ pub inline fn Bin.each_point(self, stored: [u8], visit: fn(Point)) {
 
   for index in 0..stored.size / stored_size {
     at = index * stored_size
-    visit(unpack(self, Int(stored.load_le32(at)) + (Int(stored.load_le16(at + 4)) << 32)))
+    visit(unpack(self, Packed { low: stored.load_le32(at), high: stored.load_le16(at + 4) }))
   }
 }
 
-// Sorts one piece of the input, in memory.
-// - `last`: points come in scan lines, so most are in the same bin as the one before.
+// Sorts points in memory. They come in scan lines, so most are in the same bin as the one before.
+// So they're packed in the order that they come, and only whole stretches of them are sorted.
+// - `packed`: its first `size` bytes are in use.
 pub type Sorter {
-  slots: Map<Bin, Size> = Map(),
-  filled: List<(Bin, List<u8>)> = [],
-  last: Size = 0,
+  packed: List<u8> = [],
+  size: Size = 0,
+  stretches: Map<Bin, List<Stretch>> = Map(),
   extent: Rect? = none,
 }
 
+// Bytes of `packed` that all belong to one bin.
+data Stretch { at: u32, size: u32 }
+
 pub fn Sorter.new() -> Sorter { Sorter {} }
 
-pub inline fn Sorter.add(edit self, point: Point) {
-  bin = bin_of(point)
-  if @filled.is_empty() or @filled[@last].0 != bin { @move_to(bin) }
-  @filled[@last].1.extend(u64(pack(point)).le_bytes()[..stored_size])
+// Changes what's in the unused part of `batch`.
+pub simd fn Sorter.add(edit self, edit batch: Batch) {
+  count = batch.count
+  if count == 0 { return }
 
-  (x, y) = (point.cell_x(), point.cell_y())
-  if not (@extent is some(area) and area.has(x, y)) {
-    @extent = joined(@extent, Rect { west: x, south: y, east: x + 1, north: y + 1 })
+  // Copies of the last point fill up the last block, and change neither the extent nor the bin.
+  for at in count..=count + 16 { batch.put(at, batch.point(count - 1)) }
+  @packed.grow_to(@size + (count + 16) * stored_size, 0)
+  @extent = joined(@extent, pack_all(batch, edit @packed[@size..]))
+
+  var first = 0
+  for block in 0..count by 16 {
+    var ends = u64(masks.bitmask_x16(k => {
+      at = block + k
+      (((batch.x[at] ^ batch.x[at + 1]) | (batch.y[at] ^ batch.y[at + 1])) >> place_bits) != 0
+    }))
+
+    while ends != 0 {
+      end = block + masks.first_set_bit(ends) + 1
+      @keep(bin_of(batch.point(first)), end - first)
+      (first, ends) = (end, masks.clear_first_set_bit(ends))
+    }
+  }
+
+  @keep(bin_of(batch.point(first)), count - first)
+}
+
+// Returns the smallest rectangle that holds the points.
+inline fn pack_all(batch: Batch, edit out: [u8]) -> Rect {
+  require out.size >= (batch.count + 16) * stored_size
+
+  var west = [batch.x[0]; 16], south = [batch.y[0]; 16], east = copy west, north = copy south
+  for block in 0..batch.count by 16 {
+    var low = [u32(0); 16], high = [u32(0); 16], halves = [u16(0); 64]
+    for k in 0..16 {
+      point = batch.point(block + k)
+      (west[k], east[k]) = (min(west[k], point.x), max(east[k], point.x))
+      (south[k], north[k]) = (min(south[k], point.y), max(north[k], point.y))
+      packed = pack(point)
+      (low[k], high[k]) = (packed.low, packed.high)
+    }
+
+    for k in 0..16 {
+      (halves[2 * k], halves[2 * k + 1]) = (u16(low[k] & 0xffff), u16(low[k] >> 16))
+    }
+
+    for k in 0..16 {
+      (halves[32 + 2 * k], halves[32 + 2 * k + 1]) = (u16(high[k] & 0xffff), u16(high[k] >> 16))
+    }
+
+    edit stored = out[block * stored_size..][..16 * stored_size]
+    for k in 0..48 {
+      stored.store_le16(2 * k, halves[2 * (k / 3) + [0, 1, 32][k % 3]])
+    }
+  }
+
+  var low = batch.point(0), high = batch.point(0)
+  for k in 0..16 {
+    (low.x, low.y) = (min(low.x, west[k]), min(low.y, south[k]))
+    (high.x, high.y) = (max(high.x, east[k]), max(high.y, north[k]))
+  }
+
+  Rect {
+    west: low.cell_x(),
+    south: low.cell_y(),
+    east: high.cell_x() + 1,
+    north: high.cell_y() + 1,
   }
 }
 
-fn Sorter.move_to(edit self, bin: Bin) {
-  @last = @slots.get_or_insert(bin, @filled.size)
-  if @last == @filled.size { @filled.push((bin, [])) }
+// Notes that the next `count` packed points are in `bin`.
+fn Sorter.keep(edit self, bin: Bin, count: Size) {
+  stretch = Stretch { at: u32(@size), size: u32(count * stored_size) }
+  @stretches.get_or_insert(bin, []).push(stretch)
+  @size += count * stored_size
 }
 
-// Returns the bytes to write at offset `at` of the scratch file, and the index of them.
-pub fn Sorter.finish(self, at: Size) -> (List<u8>, Index) {
-  var stored = List<u8>(), index = Index { extent: @extent }
-  stored.reserve(@filled.sum(((_, bytes)) => bytes.size))
-  for (bin, bytes) in @filled {
-    index.bins[bin] = [Run { at: at + stored.size, size: bytes.size }]
-    stored.extend(bytes)
+// Fewer points fit the processor's cache better, but each bin's have to be worth a read.
+pub fn Sorter.is_worth_emptying(self) -> Bool {
+  @size >= max(256 << 10, @stretches.size * (12 << 10))
+}
+
+// Passes the points to `write` bin by bin, and adds them to `index`, as stored from offset `at` on.
+pub inline fn Sorter.empty<E>(edit self, at: Size, edit index: Index, write: fn([u8]) fails E) {
+  var end = at
+  for bin, stretches in @stretches {
+    start = end
+    for stretch in stretches {
+      write(@packed[stretch.at..][..stretch.size])
+      end += stretch.size
+    }
+
+    index.bins.get_or_insert(bin, []).push(Run { at: start, size: end - start })
   }
 
-  (stored, index)
+  if @extent is some(area) { index.extent = joined(index.extent, area) }
+  @stretches.clear()
+  @size = 0
 }
 
 // Bytes of the scratch file that all belong to one bin.

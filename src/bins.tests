@@ -1,16 +1,4 @@
-// Sorts the pieces one by one, as separate threads would, into one scratch file.
-fn store(pieces: [List<Point>]) -> (List<u8>, Index) {
-  var scratch = List<u8>(), index = Index.new()
-  for piece in pieces {
-    var sorter = Sorter.new()
-    for point in piece { sorter.add(point) }
-    (stored, more) = sorter.finish(scratch.size)
-    scratch.extend(stored)
-    index.merge(more)
-  }
-
-  (scratch, index)
-}
+import ./stored { store }
 
 fn points_in(area: Rect, survey: [Point]) -> List<Point> {
   survey

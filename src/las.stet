@@ -1,7 +1,8 @@
 // Reads the LAS format, versions 1.0 to 1.4, with any of its eleven kinds of point record.
 must not panic
 
-import ./points { Point }
+import masks
+import ./points { Batch, BatchCount, Point }
 
 pub table Problem | message: Str {
   not_las         | "it isn't a LAS file"
@@ -96,7 +97,7 @@ fn read_axis(start: [u8], at: Size) -> Axis {
   Axis { scale, offset }
 }
 
-inline fn Axis.meters(self, stored: u32) -> F64 { F64(i32.wrap(stored)) * @scale + @offset }
+inline fn Axis.meters(self, stored: i32) -> F64 { F64(stored) * @scale + @offset }
 
 // Returns none for a point that the surveyor marked as withheld or as noise. Any other class that
 // it was given is ignored.
@@ -107,9 +108,100 @@ pub inline fn Header.read_point(self, record: [u8]) -> Point? {
   class = if @has_wide_class { record[16] } else { record[15] & 0x1f }
   if is_withheld or class is 7 | 18 { return none }
 
-  x = @x.meters(record.load_le32(0))
-  y = @y.meters(record.load_le32(4))
-  z = @z.meters(record.load_le32(8))
+  x = @x.meters(i32.wrap(record.load_le32(0)))
+  y = @y.meters(i32.wrap(record.load_le32(4)))
+  z = @z.meters(i32.wrap(record.load_le32(8)))
   point = Point.from_meters(x, y, z) else fail Problem.off_the_earth
   point
+}
+
+// Fills `batch` with what `read_point` gives for the first `count` records, less those that it
+// leaves out. Sixteen are read at a time, unless one of them is out of the ordinary.
+pub simd fn Header.read_batch(self, records: [u8], count: BatchCount, edit batch: Batch) {
+  require count * @record_size <= records.size
+
+  (header, size) = (copy self, @record_size)
+  var kept: BatchCount = 0, done: BatchCount = 0
+  while done < count {
+    invariant kept <= done
+
+    if done + 16 <= count and header.read_block(records[done * size..], kept, edit batch) {
+      (kept, done) = (kept + 16, done + 16)
+      continue
+    }
+
+    end = min(done + 16, count)
+    for index in done..end {
+      invariant kept <= index
+
+      point = header.read_point(records[index * size..][..size]) else continue
+      batch.put(kept, point)
+      kept += 1
+    }
+
+    done = end
+  }
+
+  batch.count = kept
+}
+
+// Puts 16 points in `batch` from `at` on. They're only right if it returns true, which means that
+// none is left out, or is at or beyond the limits of a Point.
+inline fn Header.read_block(self, records: [u8], at: BatchCount, edit batch: Batch) -> Bool {
+  require 16 * @record_size <= records.size
+
+  words = words_from(records, @record_size, 0)
+  var x = column(words, 0), y = column(words, 1), z = column(words, 2)
+  for k in 0..16 { x[k] = nearest_i32(points.steps_in(@x.meters(x[k]))) }
+  for k in 0..16 { y[k] = nearest_i32(points.steps_in(@y.meters(y[k]))) }
+  for k in 0..16 { z[k] = nearest_i32(points.centimeters_in(@z.meters(z[k]))) }
+
+  for k in 0..16 { batch.x[at + k] = x[k] }
+  for k in 0..16 { batch.y[at + k] = y[k] }
+  for k in 0..16 {
+    batch.z[at + k] = z[k].clamp(-points.max_height, points.max_height)
+  }
+
+  far = masks.bitmask_x16(k => {
+    (min(x[k], y[k]) == i32.min_value())
+      | (max(x[k], y[k]) == i32.max_value())
+      | (z[k] != z[k].clamp(-points.max_height, points.max_height))
+  })
+
+  flags = column(words, 3)
+  left_out = if @has_wide_class {
+    classes = column(words_from(records, @record_size, 4), 3)
+    masks.bitmask_x16(k => ((flags[k] & 0x0400_0000) != 0) | is_noise(classes[k] & 0xff))
+  } else {
+    masks.bitmask_x16(k => (flags[k] < 0) | is_noise((flags[k] >> 24) & 0x1f))
+  }
+
+  (far | left_out) == 0
+}
+
+inline fn is_noise(class: i32) -> Bool { (class == 7) | (class == 18) }
+
+inline fn nearest_i32(whole: F64) -> i32 {
+  i32(whole.to_int_clamped(i32.min_value(), i32.max_value()))
+}
+
+// Returns four words from each of 16 records. A processor loads four in a row as fast as one.
+inline fn words_from(records: [u8], size: RecordSize, offset: Int) -> [i32; 64] {
+  require 16 * size <= records.size, 0 <= offset <= 4
+
+  var words = [i32(0); 64]
+  for k in 0..16 {
+    record = records[k * size + offset..][..16]
+    for word in 0..4 { words[4 * k + word] = i32.wrap(record.load_le32(4 * word)) }
+  }
+
+  words
+}
+
+inline fn column(words: [i32; 64], word: Int) -> [i32; 16] {
+  require 0 <= word < 4
+
+  var picked = [i32(0); 16]
+  for k in 0..16 { picked[k] = words[4 * k + word] }
+  picked
 }

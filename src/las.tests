@@ -1,4 +1,5 @@
 // These files are laid out by hand from the LAS specification.
+import random
 
 const record_sizes = [20, 28, 26, 34, 57, 63, 30, 36, 38, 59, 67]
 
@@ -65,4 +66,42 @@ test "a damaged header is refused" {
   expect read_all(changed(file, 107, [0])) fails :uncounted
   expect read_all(changed(file, 131, u64(0).le_bytes())) fails :bad_header
   expect read_all(changed(file, 131, F64(1.0e9).bits().le_bytes())) fails :off_the_earth
+}
+
+fn one_by_one(header: Header, records: [u8]) -> List<Point>? {
+  records.chunks(header.record_size).filter_map(record => header.read_point(record)) catch _ {
+    none
+  }
+}
+
+fn in_a_batch(header: Header, records: [u8]) -> List<Point>? {
+  var batch = Batch {}
+  header.read_batch(records, records.size / header.record_size, edit batch) catch _ { return none }
+  List.filled_by(batch.count, at => batch.point(at))
+}
+
+test "a batch has the points that are read one by one, or is refused as they are" (seed: u16) {
+  var rng = random.new(seed)
+  file = sample(4, rng.below(11), rng.below(3))
+  var header = read_header(file[..max_header_size], file.size)
+  scales = [0.01, 0.001, -0.25, 1.0 / 32.0]
+  header.x = Axis { scale: scales[rng.below(4)], offset: [0.0, -0.03, 5.0e5][rng.below(3)] }
+  header.y = Axis { scale: scales[rng.below(4)], offset: [0.0, 0.03, 6.6e6][rng.below(3)] }
+  header.z = Axis { scale: scales[rng.below(4)], offset: [0.0, 0.005, -0.01][rng.below(3)] }
+  extremes = [0x7fff_ffff, -0x8000_0000, points.max_height, -points.max_height, 1 << 24]
+
+  var records = List<u8>()
+  for _ in 0..[rng.below(100), points.batch_size][rng.below(2)] {
+    var record = List.filled_by(header.record_size, _ => u8(rng.below(256)))
+    for axis in 0..3 {
+      stored = if rng.chance(0.002) { extremes[rng.below(5)] } else { rng.between(-99_999, 99_999) }
+      record.store_le32(4 * axis, u32.wrap(stored))
+    }
+
+    if rng.chance(0.95) { (record[15], record[16]) = (0x61, 2) }
+    if rng.chance(0.02) { record[15 + rng.below(2)] = u8([7, 18, 0x27][rng.below(3)]) }
+    records.extend(record)
+  }
+
+  expect in_a_batch(header, records) == one_by_one(header, records)
 }

@@ -1,11 +1,10 @@
 import ./points { Point }
+import ./stored
 
 type Length = Int where 1 <= it <= 30
 
 fn index_of(cells: [(Int, Int)]) -> Index {
-  var sorter = bins.Sorter.new()
-  for (x, y) in cells { sorter.add(Point { x: i32(32 * x), y: i32(32 * y), z: 0 }) }
-  sorter.finish(0).1
+  stored.store([cells.map(((x, y)) => Point { x: i32(32 * x), y: i32(32 * y), z: 0 })]).1
 }
 
 test "tiles are no larger than asked, and come from the north" (

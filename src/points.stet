@@ -15,14 +15,41 @@ pub data Point { x: Position, y: Position, z: Height }
 
 // Returns none for a place that isn't on Earth.
 pub inline fn Point.from_meters(x: F64, y: F64, z: F64) -> Point? {
-  height = try (z * 100.0 + 0.5).floor().to_int(-max_height, max_height)
+  height = try centimeters_in(z).to_int(-max_height, max_height)
   Point { x: try position_of(x), y: try position_of(y), z: i32(height) }
 }
 
 inline fn position_of(meters: F64) -> Position? {
-  // Scaling can leave a whole number of meters a hair short, which would be in the wrong cell.
-  steps = (meters * F64(steps_per_cell) + 0.0001).floor()
-  i32(try steps.to_int(i32.min_value(), i32.max_value()))
+  i32(try steps_in(meters).to_int(i32.min_value(), i32.max_value()))
+}
+
+// Scaling can leave a whole number of meters a hair short, which would be in the wrong cell.
+pub inline fn steps_in(meters: F64) -> F64 { (meters * F64(steps_per_cell) + 0.0001).floor() }
+
+pub inline fn centimeters_in(meters: F64) -> F64 { (meters * 100.0 + 0.5).floor() }
+
+pub const batch_size = 1024
+
+// Up to `batch_size` points, laid out for vectors. The rest of each array is room for a last block.
+pub data Batch {
+  count: BatchCount = 0,
+  x: [Position; batch_size + 32] = [0; batch_size + 32],
+  y: [Position; batch_size + 32] = [0; batch_size + 32],
+  z: [Height; batch_size + 32] = [0; batch_size + 32],
+}
+
+pub type BatchCount = Int where 0 <= it <= batch_size
+
+pub inline fn Batch.put(edit self, at: Int, point: Point) {
+  require 0 <= at < batch_size + 32
+
+  (@x[at], @y[at], @z[at]) = (point.x, point.y, point.z)
+}
+
+pub inline fn Batch.point(self, at: Int) -> Point {
+  require 0 <= at < batch_size + 32
+
+  Point { x: @x[at], y: @y[at], z: @z[at] }
 }
 
 pub inline fn Point.cell_x(self) -> Int { Int(@x) >> step_bits }

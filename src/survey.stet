@@ -4,11 +4,12 @@ import io
 import ./bins { Index, Sorter }
 import ./grid { Rect }
 import ./las { Header }
-import ./points { Point }
+import ./points { Batch, Point }
 
 // A thread sorts this much of a file at a time, and reads it in parts that fit its cache.
 const piece_bytes = 32 << 20
-const read_bytes = 256 << 10
+const read_bytes = 128 << 10
+const write_bytes = 256 << 10
 
 pub type BadFile { name: Text, problem: Text }
 
@@ -91,30 +92,54 @@ fn sort_piece(source: Source, piece: Piece, scratch: io.File) -> Sorted {
   (file, header) = (io.open(source.path), source.header)
   per_read = min(read_bytes / header.record_size, piece.count)
   var buffer = List.filled(per_read * header.record_size, u8(0))
-  var sorter = Sorter.new(), withheld = 0
+  var sorter = Sorter.new(), batch = Batch {}, withheld = 0
+  var index = Index.new(), writer = Writer { at: piece.scratch_at }
   for done in 0..piece.count by per_read {
     edit records = buffer[..min(per_read, piece.count - done) * header.record_size]
     read_fully(file, header.points_at + (piece.first + done) * header.record_size, edit records)
-    withheld += sort_records(header, records, edit sorter) catch e {
-      fail BadFile { name: source.name, problem: e.message }
+    for part in records.chunks(points.batch_size * header.record_size) {
+      count = part.size / header.record_size
+      header.read_batch(part, count, edit batch) catch e {
+        fail BadFile { name: source.name, problem: e.message }
+      }
+
+      withheld += count - batch.count
+      sorter.add(edit batch)
+    }
+
+    if sorter.is_worth_emptying() or done + per_read >= piece.count {
+      sorter.empty(writer.end(), edit index, bytes => writer.add(scratch, bytes))
     }
   }
 
   if file.stat() != source.stat { fail file.error(:changed) }
 
-  (stored, index) = sorter.finish(piece.scratch_at)
-  scratch.write_at(piece.scratch_at, stored)
+  writer.flush(scratch)
   Sorted { index, withheld }
 }
 
-// Returns how many were withheld.
-simd fn sort_records(header: Header, records: [u8], edit sorter: Sorter) -> Size {
-  var withheld = 0
-  for record in records.chunks(header.record_size) {
-    if header.read_point(record) is some(point) { sorter.add(point) } else { withheld += 1 }
+// Gathers bytes for the scratch file from offset `at` on. It writes them in aligned blocks, which
+// the system can keep in a few large pages.
+type Writer { at: Size, waiting: List<u8> = [] }
+
+fn Writer.end(self) -> Size { @at + @waiting.size }
+
+inline fn Writer.add(edit self, scratch: io.File, bytes: [u8]) {
+  var rest = bytes
+  while rest.size >= write_bytes - @end() % write_bytes {
+    room = write_bytes - @end() % write_bytes
+    @waiting.extend(rest[..room])
+    @flush(scratch)
+    rest = rest[room..]
   }
 
-  withheld
+  @waiting.extend(rest)
+}
+
+fn Writer.flush(edit self, scratch: io.File) {
+  scratch.write_at(@at, @waiting)
+  @at += @waiting.size
+  @waiting.clear()
 }
 
 fn read_fully(file: io.File, at: Int, edit buffer: [u8]) {
