@@ -149,8 +149,15 @@ pub fn Sorter.is_worth_emptying(self) -> Bool {
   @size >= max(256 << 10, @stretches.size * (12 << 10))
 }
 
-// Passes the points to `write` bin by bin, and adds them to `index`, as stored from offset `at` on.
-pub inline fn Sorter.empty<E>(edit self, at: Size, edit index: Index, write: fn([u8]) fails E) {
+// Passes the points to `write` bin by bin, and adds them to `index`, as stored in the scratch file
+// with that number from offset `at` on.
+pub inline fn Sorter.empty<E>(
+  edit self,
+  file: u8,
+  at: Size,
+  edit index: Index,
+  write: fn([u8]) fails E,
+) {
   var end = at
   for bin, stretches in @stretches {
     start = end
@@ -159,7 +166,7 @@ pub inline fn Sorter.empty<E>(edit self, at: Size, edit index: Index, write: fn(
       end += stretch.size
     }
 
-    index.bins.get_or_insert(bin, []).push(Run { at: start, size: end - start })
+    index.bins.get_or_insert(bin, []).push(Run { at: start, size: u32(end - start), file })
   }
 
   if @extent is some(area) { index.extent = joined(index.extent, area) }
@@ -167,8 +174,8 @@ pub inline fn Sorter.empty<E>(edit self, at: Size, edit index: Index, write: fn(
   @size = 0
 }
 
-// Bytes of the scratch file that all belong to one bin.
-pub data Run { at: Size, size: Size }
+// Bytes of a scratch file that all belong to one bin.
+pub data Run { at: Size, size: u32, file: u8 }
 
 // Where each bin's points are stored. `extent` is the smallest rectangle that holds them all.
 pub type Index { bins: Map<Bin, List<Run>> = Map(), pub readonly extent: Rect? = none }

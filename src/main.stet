@@ -1,7 +1,6 @@
 // The command line.
 import cli
 import cores
-import file_changes
 import io
 import system
 import ./draft
@@ -64,10 +63,10 @@ fn draw_map(files: Files, options: Draw) {
   if options.threads is some(threads) { cores.at_most(threads) }
   sources = survey.open(files.map(file => file.path()))
 
-  // The scratch file goes beside the map, since the temporary folder is often kept in memory.
+  // The scratch files go beside the map, since the temporary folder is often kept in memory.
   folder = options.out.path()
   io.make_folders(folder)
-  loaded = survey.load(sources, file_changes.create_unnamed(folder))
+  loaded = survey.load(sources, folder)
 
   area = loaded.index.extent else fail Refusal.no_points
   if area.cell_count().ceil_div(1_000_000) > options.max_area { fail Refusal.too_wide(area) }

@@ -14,7 +14,7 @@ pub fn store(pieces: [List<Point>]) -> (List<u8>, Index) {
     }
 
     at = scratch.size
-    sorter.empty(at, edit more, bytes => scratch.extend(bytes))
+    sorter.empty(0, at, edit more, bytes => scratch.extend(bytes))
     index.merge(more)
   }
 

@@ -1,5 +1,6 @@
-// Reads LAS files into a scratch file of binned points, and fetches them from there for each tile.
+// Reads LAS files into scratch files of binned points, and fetches them from there for each tile.
 import cores
+import file_changes
 import io
 import ./bins { Index, Sorter }
 import ./grid { Rect }
@@ -41,18 +42,21 @@ pub fn open(paths: [Path]) -> List<Source> {
   sources
 }
 
-// `count` points of one source from its `first`, and their room in the scratch file.
-data Piece { source: Size, first: Size, count: Size, scratch_at: Size }
+// Only one thread at a time can write to a file, so the pieces take turns among several.
+const max_scratch_files = 32
 
-fn pieces_of(sources: [Source], max_bytes: Int) -> List<Piece> {
-  var pieces = List<Piece>(), scratch_at = 0
+// `count` points of one source from its `first`, and their room in a scratch file.
+data Piece { source: Size, first: Size, count: Size, file: u8, scratch_at: Size }
+
+fn pieces_of(sources: [Source], max_bytes: Int, file_count: Int) -> List<Piece> {
+  var pieces = List<Piece>(), ends = List.filled(file_count, 0)
   for at, source in sources {
     total = source.header.point_count
     per_piece = max_bytes.ceil_div(source.header.record_size)
     for first in 0..total by per_piece {
-      count = min(per_piece, total - first)
-      pieces.push(Piece { source: at, first, count, scratch_at })
-      scratch_at += count * bins.stored_size
+      (count, file) = (min(per_piece, total - first), pieces.size % file_count)
+      pieces.push(Piece { source: at, first, count, file: u8(file), scratch_at: ends[file] })
+      ends[file] += count * bins.stored_size
     }
   }
 
@@ -61,7 +65,7 @@ fn pieces_of(sources: [Source], max_bytes: Int) -> List<Piece> {
 
 // `point_count` is what the headers say, and includes the points that were withheld.
 pub type Survey {
-  scratch: io.File,
+  scratch: List<io.File>,
   pub readonly index: Index,
   pub readonly point_count: Size,
   pub readonly withheld: Size,
@@ -69,16 +73,18 @@ pub type Survey {
 
 data Sorted { index: Index, withheld: Size }
 
-pub fn load(
-  sources: [Source],
-  take scratch: io.File,
-  max_piece_bytes: Int = piece_bytes,
-) -> Survey {
+// The scratch files go on the disk that holds `folder`.
+pub fn load(sources: [Source], folder: Path, max_piece_bytes: Int = piece_bytes) -> Survey {
+  file_count = min(2 * cores.count(), max_scratch_files)
+  pieces = pieces_of(sources, max_piece_bytes, file_count)
+  var scratch = List<io.File>()
+  for _ in 0..min(pieces.size, file_count) { scratch.push(file_changes.create_unnamed(folder)) }
+
   sorted = cores.fold(
-    pieces_of(sources, max_piece_bytes),
+    pieces,
     :in_order,
     Sorted { index: Index.new(), withheld: 0 },
-    piece => sort_piece(sources[piece.source], piece, scratch),
+    piece => sort_piece(sources[piece.source], piece, scratch[piece.file]),
     (edit all, take part) => {
       all.index.merge(part.index)
       all.withheld += part.withheld
@@ -108,7 +114,7 @@ fn sort_piece(source: Source, piece: Piece, scratch: io.File) -> Sorted {
     }
 
     if sorter.is_worth_emptying() or done + per_read >= piece.count {
-      sorter.empty(writer.end(), edit index, bytes => writer.add(scratch, bytes))
+      sorter.empty(piece.file, writer.end(), edit index, bytes => writer.add(scratch, bytes))
     }
   }
 
@@ -151,7 +157,7 @@ pub inline fn Survey.each_point_near(self, area: Rect, visit: fn(Point)) {
   var buffer = List<u8>()
   @index.each_run(area, (bin, run) => {
     buffer.grow_to(run.size, 0)
-    read_fully(@scratch, run.at, edit buffer[..run.size])
+    read_fully(@scratch[run.file], run.at, edit buffer[..run.size])
     bin.each_point(buffer[..run.size], visit)
   })
 }

@@ -1,4 +1,3 @@
-import file_changes
 import system { FakeDisk }
 import ./landscape { Landscape }
 import ./sample
@@ -24,7 +23,7 @@ test "every point of every file is stored once, whatever the size of a piece" {
   marked[marked.size - 5] = 7
   io.save("b.las", marked)
 
-  survey = load(open(["a.las", "b.las"]), file_changes.create_unnamed("."), each(999, 1 << 20))
+  survey = load(open(["a.las", "b.las"]), ".", each(999, 1 << 20))
   var found = List<Point>()
   survey.each_point_near(survey.index.extent else panic("no points"), point => found.push(point))
   expect in_order(found) == in_order(points_of("a.las") + points_of("b.las"))
@@ -45,5 +44,5 @@ test "a file that changes after its header was read is refused" {
   _ = make("a.las", 4)
   sources = open(["a.las"])
   _ = make("a.las", each(3, 5))
-  expect load(sources, file_changes.create_unnamed(".")) fails io.Error { reason: :changed, .. }
+  expect load(sources, ".") fails io.Error { reason: :changed, .. }
 }

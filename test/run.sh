@@ -13,5 +13,5 @@ for options in "--threads 1 --tile 5000" "--threads 3 --tile 173" "--tile-points
   cmp first/map.pgw again/map.pgw
 done
 
-# The scratch file is gone.
+# The scratch files are gone.
 test "$(ls -A again | tr '\n' ' ')" = "map.pgw map.png "
