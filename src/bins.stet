@@ -7,7 +7,29 @@ import ./points { Batch, Point }
 const cell_bits = 6
 pub const side = 1 << cell_bits
 
+pub const cell_count = side * side
+
 pub data Bin { x: Int, y: Int }
+
+pub fn Bin.area(self) -> Rect {
+  Rect { west: @x * side, south: @y * side, east: (@x + 1) * side, north: (@y + 1) * side }
+}
+
+// Returns the bins that overlap `area`, as a rectangle of their numbers.
+pub fn overlapping(area: Rect) -> Rect {
+  Rect {
+    west: area.west >> cell_bits,
+    south: area.south >> cell_bits,
+    east: ((area.east - 1) >> cell_bits) + 1,
+    north: ((area.north - 1) >> cell_bits) + 1,
+  }
+}
+
+// Returns the cells of the bins that overlap `area`.
+pub fn covering(area: Rect) -> Rect {
+  all = overlapping(area)
+  Bin { x: all.west, y: all.south }.area().joined(Bin { x: all.east - 1, y: all.north - 1 }.area())
+}
 
 // From its lowest bit, a stored point has its steps north and east within its cell, its height, a
 // spare bit, and its cell's number in the bin, row by row. So the least number in a cell is its
@@ -187,10 +209,34 @@ pub fn Index.merge(edit self, other: Index) {
   if other.extent is some(area) { @extent = joined(@extent, area) }
 }
 
+// The points in one row of bins, from west to east. Each bin's end at one of the `ends`.
+pub type Band { bytes: List<u8> = [], ends: List<Size> = [0] }
+
+pub fn Band.new() -> Band { Band {} }
+
+pub fn Band.clear(edit self) { @ends.truncate(1) }
+
+// Adds the next bin, whose runs `read` has to fetch.
+pub inline fn Band.add<E>(edit self, index: Index, bin: Bin, read: fn(Run, edit [u8]) fails E) {
+  var end = @ends[@ends.size - 1]
+  if index.bins.get(bin) is some(runs) {
+    for run in runs {
+      @bytes.grow_to(end + run.size, 0)
+      read(run, edit @bytes[end..end + run.size])
+      end += run.size
+    }
+  }
+
+  @ends.push(end)
+}
+
+pub fn Band.stored(self, nth: Int) -> [u8] { @bytes[@ends[nth]..@ends[nth + 1]] }
+
 // Visits each run of each bin that overlaps `area`, once.
 pub inline fn Index.each_run<E>(self, area: Rect, visit: fn(Bin, Run) fails E) {
-  for y in area.south >> cell_bits..=(area.north - 1) >> cell_bits {
-    for x in area.west >> cell_bits..=(area.east - 1) >> cell_bits {
+  all = overlapping(area)
+  for y in all.south..all.north {
+    for x in all.west..all.east {
       if @bins.get(Bin { x, y }) is some(runs) {
         for run in runs { visit(Bin { x, y }, run) }
       }

@@ -1,14 +1,13 @@
 // Drafts the whole map: plans the tiles, draws them on all cores, and joins them.
 import cores
 import ./classes { Census }
-import ./cover
 import ./grid { Grid, Rect }
 import ./inks { Ink }
 import ./picture { Picture }
 import ./plan { Tiling }
 import ./relief
 import ./survey { Survey }
-import ./tile { Sheet, Tile }
+import ./tile { Sheet }
 
 pub data Draft { picture: Picture, census: Census }
 
@@ -36,7 +35,5 @@ fn draw_tile(survey: Survey, core: Rect, interval: relief.Interval) -> Sheet {
     return Sheet { inks: Grid.filled(core, Ink.unknown), census: Census.new() }
   }
 
-  var work = Tile.new(core, expected_points: survey.index.points_near(core.grown(cover.reach)))
-  survey.each_point_near(window, point => work.add(point))
-  work.draw(interval)
+  tile.draw(core, interval, survey.index, (run, edit into) => survey.fetch(run, edit into))
 }

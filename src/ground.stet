@@ -1,38 +1,22 @@
-// Finds the cells whose lowest point is on the ground, by progressive morphological filtering
-// (Zhang and others, 2003).
-import ./grid { Grid, Rect }
-import ./morphology
-import ./points { Point }
-import ./rounded { Offset }
+// Finds the cells whose lowest point is on the ground, a row at a time.
+import masks
+import ./blocks
+import ./grid { Rect }
+import ./lows { Level, Lows, vacant }
+import ./opening { Opening }
+import ./patches { Patch }
+import ./regrowth { Regrowth }
+import ./rings { Ring, Span }
+import ./rounded
 
-// An opening shaves off every bump that's narrower than its window. A cell that loses more than
-// `max_drop` centimeters in one pass is an object. A gentle hill loses less, so it stays.
-data Pass { radius: Int, max_drop: Int }
-
-const passes = [
-  Pass { radius: 1, max_drop: 35 },
-  Pass { radius: 2, max_drop: 55 },
-  Pass { radius: 3, max_drop: 70 },
-  Pass { radius: 4, max_drop: 80 },
-  Pass { radius: 6, max_drop: 150 },
-  Pass { radius: 8, max_drop: 170 },
-  Pass { radius: 12, max_drop: 260 },
-  Pass { radius: 16, max_drop: 280 },
-]
-
-// An opening erodes and then dilates, so it looks twice as far as its radius.
-const opening_reach = 2 * passes[passes.size - 1].radius
-
-// Wide windows also shave off the top of a spur between cliffs. So a cell that's `smooth` is won
-// back if it's next to ground that's within `max_step` centimeters, for up to `regrow_reach` cells.
-const smooth_radius = 2
+// Wide windows also shave off the top of a spur between cliffs. So a cell that's smooth is won
+// back if it's next to ground that's within this many centimeters.
 const max_step = 30
-const regrow_reach = 16
 
 // Any window can shave off a knoll or a ridge, so a cell on a rounded surface is won back too, by
 // steps that can climb 40 degrees from corner to corner. Leaving points out of a fit can make the
 // edge of a thicket look rounded, so among bushes the steps are lower.
-table max_rounded_step(surface: rounded.Surface) -> Int {
+table max_rounded_step(surface: rounded.Surface) -> u8 {
   :bare  => 200
   :bushy => 90
 }
@@ -41,180 +25,128 @@ table max_rounded_step(surface: rounded.Surface) -> Int {
 const stray_gap = 100
 const stray_radius = 2
 
-// How many cells away a point can change what `find` says of a cell.
-pub const reach = max(opening_reach, rounded.reach) + regrow_reach + stray_radius
-
-// The height of a cell with no point. It's above every real one, so an erosion passes over it.
-const vacant: i32 = 1 << 30
-
-const no_point = Int.max_value()
-
-// The lowest point in each cell. A key has the height above the place within the cell, so a tie is
-// settled by place, and never by which point came first.
-pub type Lows { keys: Grid<Int> }
-
-pub fn Lows.new(area: Rect) -> Lows { Lows { keys: Grid.filled(area, no_point) } }
-
-pub inline fn Lows.add(edit self, point: Point) {
-  steps = points.steps_per_cell
-  key = (Int(point.z) * steps + (Int(point.x) & (steps - 1))) * steps + (Int(point.y) & (steps - 1))
-  edit lowest = @keys.at(point.cell_x(), point.cell_y())
-  lowest = min(lowest, key)
-}
-
-inline fn height_of(key: Int) -> i32 {
-  if key == no_point { vacant } else { i32(key >> (2 * points.step_bits)) }
-}
-
-// A measurement of the ground: meters from its cell's center, and its height in centimeters.
-pub data Sample { east: F32, north: F32, z: F32 }
-
-inline fn sample_of(key: Int) -> Sample {
-  Sample {
-    east: points.off_center(key >> points.step_bits),
-    north: points.off_center(key),
-    z: F32(height_of(key)),
-  }
-}
-
-// Returns each cell's lowest point if it's ground, for an area that's smaller by `reach`.
-pub fn find(lows: Lows) -> Grid<Sample?> {
-  measured = Grid.filled_by(lows.keys.area, (x, y) => height_of(lows.keys.at(x, y)))
-  heights = win_back(open_in_passes(measured), lows, morphology.erode(measured, 1))
-  Grid.filled_by(heights.area.grown(-stray_radius), (x, y) => {
-    if heights.at(x, y) == vacant or is_stray(heights, x, y) { return none }
-    sample_of(lows.keys.at(x, y))
-  })
-}
-
-// The heights of the cells that survived every pass, and of those that survived the narrow ones.
-data Survivors { ground: Grid<i32>, smooth: Grid<i32> }
-
-// Opening by a small square and then a large one is the same as opening by the large one alone. So
-// every pass starts from the measured heights, and the passes' reaches don't add up.
-fn open_in_passes(take heights: Grid<i32>) -> Survivors {
-  area = heights.area.grown(-opening_reach)
-  var kept = heights.cropped(area), smooth = copy kept, previous = copy kept
-  nearest = morphology.erode(heights, 1)
-  var eroded = copy nearest, eroded_by = 1
-  for pass in passes {
-    eroded = morphology.erode(eroded, pass.radius, done: eroded_by)
-    eroded_by = pass.radius
-
-    var windows = eroded.cropped(area.grown(pass.radius))
-    (west, east) = (windows.area.west, windows.area.east)
-    for y in windows.area.south..windows.area.north {
-      ignore_void(nearest.row(y, west, east), edit windows.row(y, west, east))
-    }
-
-    opened = morphology.dilate(windows, pass.radius)
-    remove_dropped(previous.cells(), opened.cells(), pass.max_drop, edit kept.cells())
-    previous = opened
-    if pass.radius == smooth_radius { smooth = copy kept }
-  }
-
-  Survivors { ground: kept, smooth }
-}
-
-// A window only counts if there's a point next to its center. One that lay out over a lake could
-// hold nothing but a crown on the shore, which would then be its own ground.
-simd fn ignore_void(nearest: [i32], edit windows: [i32]) {
-  require nearest.size == windows.size
-
-  for i in 0..windows.size {
-    windows[i] = if nearest[i] == vacant { -vacant } else { windows[i] }
-  }
-}
-
-simd fn remove_dropped(before: [i32], after: [i32], max_drop: Int, edit kept: [i32]) {
-  require before.size == kept.size, after.size == kept.size
-
-  for i in 0..kept.size {
-    kept[i] = if Int(before[i]) - Int(after[i]) > max_drop { vacant } else { kept[i] }
-  }
-}
-
-// A cell that was shaved off, and that's ground if it's within `max_step` of the ground next to it.
-data Candidate { x: Int, y: Int, height: i32, max_step: Int }
+// How many cells away a point can change what's said of a cell.
+pub const reach = max(opening.reach, rounded.reach) + regrowth.reach + stray_radius
 
 // Spurs and knolls are won back separately. Otherwise the small steps that cross a spur would lead
 // from the side of a knoll onto a thicket that's just below it.
-fn win_back(survivors: Survivors, lows: Lows, nearest: Grid<i32>) -> Grid<i32> {
-  var spurs = List<Candidate>(), knolls = List<Candidate>(), around = List<Offset>()
-  inner = survivors.ground.area.grown(-1)
-  for y in inner.south..inner.north {
-    keys = lows.keys.row(y, inner.west, inner.east)
-    kept = survivors.ground.row(y, inner.west, inner.east)
-    smooth = survivors.smooth.row(y, inner.west, inner.east)
-    for at, lowest in nearest.row(y, inner.west, inner.east) {
-      (x, height) = (inner.west + at, height_of(keys[at]))
-      if smooth[at] != kept[at] { spurs.push(Candidate { x, y, height, max_step }) }
+// - `found`: the heights of the cells that were kept or won back, and `vacant` for the rest.
+// - `samples`: the same without the false echoes. These are the measurements of the ground.
+pub type Ground {
+  area: Rect,
+  opening: Opening,
+  spurs: Regrowth,
+  knolls: Regrowth,
+  found: Ring<Level>,
+  pub readonly samples: Ring<Level>,
+  candidates: List<Int> = [],
+  patches: List<Patch> = [],
+}
 
-      // Most of what was shaved off is canopy, and is far too high for a fit to be worth trying.
-      fall = if height == kept[at] { vacant } else { height - lowest }
-      if fall <= rounded.max_fall and lows.surface_at(x, y, edit around) is some(surface) {
-        knolls.push(Candidate { x, y, height, max_step: max_rounded_step(surface) })
+pub fn Ground.new(area: Rect) -> Ground {
+  filtered = area.grown(stray_radius + regrowth.reach)
+  Ground {
+    area,
+    opening: Opening.new(filtered),
+    spurs: Regrowth.new(filtered),
+    knolls: Regrowth.new(filtered),
+    found: Ring.new(area.grown(stray_radius), 8, vacant),
+    samples: Ring.new(area, 16, vacant),
+  }
+}
+
+// Takes row y of `lows`, and makes row `y - reach` of the samples if that's in the area. The rows
+// have to come in order, starting `reach` south of it.
+pub simd fn Ground.add_row(edit self, lows: Lows, y: Int) {
+  @opening.add_row(lows.heights, y)
+
+  (filtered, row) = (@area.grown(stray_radius + regrowth.reach), y - opening.reach)
+  if row < filtered.south { return }
+  @spurs.add_row(@opening.verdicts, row)
+  @knolls.add_row(@opening.verdicts, row)
+  if row - 1 > filtered.south { @add_candidates(lows, filtered.grown(-1), row - 1) }
+  if row - regrowth.reach >= @area.south - stray_radius { @settle(lows, row - regrowth.reach) }
+  if y - reach >= @area.south { @drop_strays(y - reach) }
+}
+
+simd fn Ground.add_candidates(edit self, lows: Lows, area: Rect, y: Int) {
+  span = Span.around(area)
+  (heights, verdicts) = (lows.heights.row(y, span), @opening.verdicts.row(y, span))
+  nearest = @opening.nearest.row(y, span)
+  @candidates.clear()
+  @patches.clear()
+  for at in 0..span.size - 15 by 16 {
+    (height, verdict) = (blocks.load(heights, at), blocks.load(verdicts, at))
+    (lowest, west) = (blocks.load(nearest, at), span.west + at)
+    blocks.each_lane(masks.bitmask_x16(k => verdict[k] == opening.smooth), k => {
+      if area.has(west + k, y) { @spurs.add_candidate(lows.heights, west + k, y, max_step) }
+    })
+
+    // Most of what was shaved off is canopy, and is far too high for a fit to be worth trying.
+    worth_trying = masks.bitmask_x16(k => {
+      (verdict[k] >= opening.smooth)
+        & (height[k] != vacant)
+        & (height[k] <= lowest[k] + rounded.max_fall)
+    })
+
+    blocks.each_lane(worth_trying, k => {
+      if area.has(west + k, y) and patches.around_lowest(lows, west + k, y) is some(patch) {
+        @candidates.push(west + k)
+        @patches.push(patch)
       }
+    })
+  }
+
+  for index, surface in patches.surfaces_of(@patches) {
+    if surface is some(kind) {
+      @knolls.add_candidate(lows.heights, @candidates[index], y, max_rounded_step(kind))
     }
   }
-
-  var ground = regrow(survivors.ground, spurs)
-  for index, height in regrow(survivors.ground, knolls).cells() {
-    ground.cells()[index] = min(ground.cells()[index], height)
-  }
-
-  ground
 }
 
-// A cell with a steep fall beside it isn't rounded. `around` is scratch space.
-fn Lows.surface_at(self, x: Int, y: Int, edit around: List<Offset>) -> rounded.Surface? {
-  own = sample_of(@keys.at(x, y))
-  around.clear()
-  for north in -rounded.reach..=rounded.reach {
-    for east in -rounded.reach..=rounded.reach {
-      key = @keys.at(x + east, y + north)
-      if key == no_point or (east, north) == (0, 0) { continue }
-      other = sample_of(key)
-      offset = Offset {
-        east: F64(east) + other.east - own.east,
-        north: F64(north) + other.north - own.north,
-        rise: other.z - own.z,
-      }
-
-      // What rises steeply is a crown or a wall, and says nothing about the ground under this cell.
-      if not offset.is_steep() { around.push(offset) } else if offset.rise < 0.0 { return none }
-    }
+inline fn Ground.settle(edit self, lows: Lows, y: Int) {
+  span = Span.around(@area.grown(stray_radius))
+  (spurs, knolls) = (@spurs.steps.row(y, span), @knolls.steps.row(y, span))
+  heights = lows.heights.row(y, span)
+  @found.advance(y)
+  edit found = @found.row(y, span)
+  for at in 0..span.size - 15 by 16 {
+    (a, b, height) = (blocks.load(spurs, at), blocks.load(knolls, at), blocks.load(heights, at))
+    blocks.store(edit found, at, blocks.of(k => {
+      if min(a[k], b[k]) <= regrowth.reach { height[k] } else { vacant }
+    }))
   }
-
-  rounded.surface_of(around)
-}
-
-// Each round looks only at the ground from before it, so the ground spreads by one cell at most.
-fn regrow(take ground: Grid<i32>, take waiting: List<Candidate>) -> Grid<i32> {
-  for _ in 0..regrow_reach {
-    joining = waiting.filter(cell => is_step_from_ground(ground, cell))
-    if joining.is_empty() { break }
-    for cell in joining { ground.at(cell.x, cell.y) = cell.height }
-    waiting.retain(cell => ground.at(cell.x, cell.y) == vacant)
-  }
-
-  ground.cropped(ground.area.grown(-regrow_reach))
-}
-
-fn is_step_from_ground(ground: Grid<i32>, cell: Candidate) -> Bool {
-  [cell.y - 1, cell.y, cell.y + 1].any(row => {
-    ground.row(row, cell.x - 1, cell.x + 2)
-      .any(other => (Int(cell.height) - other).abs() <= cell.max_step)
-  })
 }
 
 // This comes after the openings. Before them, a lone return from under a thick canopy would look
 // like a false echo, and without it the canopy would pass for ground.
-fn is_stray(heights: Grid<i32>, x: Int, y: Int) -> Bool {
+inline fn Ground.drop_strays(edit self, y: Int) {
+  span = Span.around(@area)
+  (south, north) = (@found.row(y - 1, span), @found.row(y + 1, span))
+  row = @found.row(y, span.grown(1))
+  @samples.advance(y)
+  edit samples = @samples.row(y, span)
+  for at in 0..span.size - 15 by 16 {
+    (west, own, east) = (blocks.load(row, at), blocks.load(row, at + 1), blocks.load(row, at + 2))
+    (below, above) = (blocks.load(south, at), blocks.load(north, at))
+    blocks.store(edit samples, at, own)
+    lonely = masks.bitmask_x16(k => {
+      across = min((west[k] - own[k]).abs(), (east[k] - own[k]).abs())
+      along = min((below[k] - own[k]).abs(), (above[k] - own[k]).abs())
+      (own[k] != vacant) & (min(across, along) > stray_gap)
+    })
+
+    blocks.each_lane(lonely, k => {
+      if is_stray(@found, span.west + at + k, y) { samples[at + k] = vacant }
+    })
+  }
+}
+
+fn is_stray(heights: Ring<Level>, x: Int, y: Int) -> Bool {
   height = Int(heights.at(x, y))
   var above = 0, below = 0
   for row in y - stray_radius..=y + stray_radius {
-    for at, other in heights.row(row, x - stray_radius, x + stray_radius + 1) {
+    for at, other in heights.row(row, Span { west: x, size: 1 }.grown(stray_radius)) {
       if other == vacant or (row == y and at == stray_radius) { continue }
       if Int(other) > height + stray_gap {
         above += 1

@@ -1,4 +1,8 @@
-import random
+import ./grid { Grid }
+import ./plain/ground as plain { Sample }
+import ./plain/tile as plain_tile
+import ./points { Point }
+import ./stored
 
 const area = Rect { west: -12, south: -12, east: 13, north: 13 }
 
@@ -8,14 +12,33 @@ fn point_in(x: Int, y: Int, z: Int) -> Point {
 
 fn ground_of(lowest: fn(Int, Int) -> Int?) -> Grid<Sample?> {
   outer = area.grown(reach)
-  var lows = Lows.new(outer)
+  var survey = List<Point>()
   for y in outer.south..outer.north {
     for x in outer.west..outer.east {
-      if lowest(x, y) is some(z) { lows.add(point_in(x, y, z)) }
+      if lowest(x, y) is some(z) { survey.push(point_in(x, y, z)) }
     }
   }
 
-  find(lows)
+  find(survey)
+}
+
+// What's found is compared with the plain version's.
+fn find(survey: [Point]) -> Grid<Sample?> {
+  outer = area.grown(reach)
+  lowest = stored.lows_of(outer, survey)
+  var finder = Ground.new(area), found = Grid<Sample?>.filled(area, none)
+  for y in outer.south - reach..area.north {
+    finder.add_row(lowest, y + reach)
+    if y < area.south { continue }
+    for x in area.west..area.east {
+      (z, place) = (finder.samples.at(x, y), Int(lowest.places.at(x, y)))
+      (east, north) = (points.off_center(place >> 5), points.off_center(place))
+      if z != vacant { found.at(x, y) = Sample { east, north, z: F32(z) } }
+    }
+  }
+
+  expect found == plain.find(plain_tile.lows_of(outer, survey))
+  found
 }
 
 fn has_ground_where(found: Grid<Sample?>, is_ground: fn(Int, Int) -> Bool) -> Bool {
@@ -46,7 +69,7 @@ test "a spur with cliffs on three sides is ground, but a tree on it isn't" {
 
 test "ground is won back no farther than the border allows for" {
   found = ground_of((x, y) => if x < -10 or y.abs() <= 4 { 700 } else { 0 })
-  expect found.row(0, -12, 13).count(cell => cell is not none) == 2 + regrow_reach
+  expect found.row(0, -12, 13).count(cell => cell is not none) == 2 + regrowth.reach
 }
 
 test "a crown that hangs out over water isn't ground" {
@@ -70,57 +93,5 @@ test "a few returns from the ground are enough to show that a flat canopy isn't 
 
 test "of two lowest points in a cell, the same one is kept in either order" {
   (a, b) = (Point { x: 3, y: 20, z: -7 }, Point { x: 20, y: 3, z: -7 })
-  var lows = Lows.new(area)
-  for point in each([a, b], [b, a]) { lows.add(point) }
-  expect sample_of(lows.keys.at(0, 0)) == Sample { east: -0.390625, north: 0.140625, z: -7.0 }
-}
-
-// The filter along a line, a window at a time.
-fn plain_filter(line: [Int?]) -> List<Int?> {
-  var kept = copy line, surface = copy line
-  for pass in passes {
-    opened = List.filled_by(line.size, at => {
-      List
-        .filled_by(2 * pass.radius + 1, shift => at - pass.radius + shift)
-        .filter(center => lowest_near(line, center, 1) is not none)
-        .filter_map(center => lowest_near(line, center, pass.radius))
-        .max()
-    })
-
-    for at in 0..line.size {
-      if surface[at] is some(before)
-          and opened[at] is some(after)
-          and before - after > pass.max_drop {
-        kept[at] = none
-      }
-    }
-
-    surface = opened
-  }
-
-  kept
-}
-
-fn lowest_near(line: [Int?], center: Int, radius: Int) -> Int? {
-  List
-    .filled_by(2 * radius + 1, shift => center - radius + shift)
-    .filter_map(at => try line.get(at))
-    .min()
-}
-
-test "the filter matches a plain one on ridges that run either way" (seed: u16, turned: Bool) {
-  var rng = random.new(seed), line = List<Int?>(), level = 0
-  for _ in 0..100 {
-    level += rng.between(-60, 60) * if rng.chance(0.1) { 6 } else { 1 }
-    line.push(if rng.chance(0.2) { none } else { level })
-  }
-
-  (long, wide) = (line.size + opening_reach, 1 + opening_reach)
-  (east, north) = if turned { (wide, long) } else { (long, wide) }
-  outer = Rect { west: -opening_reach, south: -opening_reach, east, north }
-  heights = Grid.filled_by(outer, (x, y) => {
-    if line.get(if turned { y } else { x }) is some(some(z)) { i32(z) } else { vacant }
-  })
-
-  expect open_in_passes(heights).ground.cells() == plain_filter(line).map(z => i32(z else vacant))
+  expect find(each([a, b], [b, a])).at(0, 0) == Sample { east: -0.390625, north: 0.140625, z: -7.0 }
 }

@@ -1,53 +1,69 @@
-// Erosion and dilation by square windows. Each result is smaller than its input by the radius.
-import ./grid { Grid }
+// Erosion and dilation by square windows, a row at a time.
+import ./blocks
+import ./lows { Level }
 
-// Gives each cell the lowest value within `radius` cells of it. If `grid` is already eroded by
-// `done` cells, it only does the rest.
-pub fn erode(take grid: Grid<i32>, radius: Int, done: Int = 0) -> Grid<i32> {
-  widen(grid, radius, done, :lowest)
-}
+pub type Extreme = lowest | highest
 
-// Gives each cell the highest value within `radius` cells of it.
-pub fn dilate(take grid: Grid<i32>, radius: Int) -> Grid<i32> { widen(grid, radius, 0, :highest) }
+// No step moves a window farther than this, so a row needs this many spare cells at its end.
+pub const max_step = 16
 
-type Extreme = lowest | highest
+// Turns rows that hold the extremes of one size of window into those of a larger size. A window
+// reaches east and south from the cell that holds its extreme.
+pub type Widening { extreme: Extreme, size: Size, steps: List<Step> }
 
-// Three windows side by side make one that's three times as wide, so a radius of 13 takes 3 steps.
-fn widen(take grid: Grid<i32>, radius: Int, done: Int, extreme: Extreme) -> Grid<i32> {
-  require 0 <= done <= radius
+// Four windows that are `distance` apart make one that's wider by that much.
+type Step { distance: Distance, earlier: Delay }
+type Distance = Int where 1 <= it <= max_step
 
-  var result = grid, reached = done
-  while reached < radius {
-    step = min(2 * reached + 1, radius - reached)
-    result = pick_of_nine(result, step, extreme)
-    reached += step
+// `from` and `to` are the sides of the windows. It works on `size` cells, which are whole blocks.
+pub fn Widening.new(extreme: Extreme, from: Int, to: Int, size: Size) -> Widening {
+  var steps = List<Step>(), side = from
+  while side < to {
+    distance = min(side, min(to - side, max_step))
+    steps.push(Step { distance, earlier: Delay.new(distance, size) })
+    side += distance
   }
 
-  result
+  Widening { extreme, size, steps }
 }
 
-// Gives each cell the extreme of itself and the eight cells that are `step` away.
-fn pick_of_nine(grid: Grid<i32>, step: Int, extreme: Extreme) -> Grid<i32> {
-  (west, east) = (grid.area.west, grid.area.east)
-  area = grid.area.grown(-step)
-  var result = Grid.filled(area, i32(0)), columns = List.filled(east - west, i32(0))
-  for y in area.south..area.north {
-    below = grid.row(y - step, west, east)
-    above = grid.row(y + step, west, east)
-    pick_of_three(below, grid.row(y, west, east), above, extreme, edit columns)
-
-    edit out = result.row(y, area.west, area.east)
-    pick_of_three(columns, columns[step..], columns[2 * step..], extreme, edit out)
-  }
-
-  result
-}
-
-simd fn pick_of_three(a: [i32], b: [i32], c: [i32], extreme: Extreme, edit out: [i32]) {
-  require a.size >= out.size, b.size >= out.size, c.size >= out.size
-
-  match extreme {
-    :lowest => for i in 0..out.size { out[i] = min(a[i], min(b[i], c[i])) }
-    :highest => for i in 0..out.size { out[i] = max(a[i], max(b[i], c[i])) }
+// Takes the next row to the north.
+pub simd fn Widening.apply(edit self, edit row: [Level]) {
+  edit cells = row[..@size + max_step]
+  for edit step in @steps {
+    step.earlier.advance()
+    match @extreme {
+      :lowest => widen(edit cells, edit step.earlier.row(), step.distance, (a, b) => min(a, b))
+      :highest => widen(edit cells, edit step.earlier.row(), step.distance, (a, b) => max(a, b))
+    }
   }
 }
+
+inline fn widen(
+  edit row: [Level],
+  edit earlier: [Level],
+  distance: Distance,
+  pick: fn(Level, Level) -> Level,
+) {
+  require row.size == earlier.size + max_step
+
+  for at in 0..earlier.size - 15 by 16 {
+    (west, east) = (blocks.load(row, at), blocks.load(row, at + distance))
+    (north, south) = (blocks.of(k => pick(west[k], east[k])), blocks.load(earlier, at))
+    blocks.store(edit earlier, at, north)
+    blocks.store(edit row, at, blocks.of(k => pick(north[k], south[k])))
+  }
+}
+
+// After each `advance`, its `row` holds what was left there `depth` advances before.
+pub type Delay { size: Size, at: Size, cells: List<Level> }
+
+pub fn Delay.new(depth: Size, size: Size) -> Delay {
+  Delay { size, at: 0, cells: List.filled(depth * size, Level(0)) }
+}
+
+pub inline fn Delay.advance(edit self) {
+  @at = if @at + @size == @cells.size { 0 } else { @at + @size }
+}
+
+pub inline fn Delay.row(self) -> edit [Level] { @cells[@at..@at + @size] }

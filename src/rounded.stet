@@ -12,8 +12,8 @@ pub data Offset { east: F64, north: F64, rise: F64 }
 pub type Surface = bare | bushy
 
 // A slope of 40 degrees, for each meter, and some room for noise.
-const max_rise = 84.0
-const noise = 18.0
+const max_rise = 84
+const noise = 18
 
 // Any greater fall to the next cell is steep, wherever the two points are in their cells.
 pub const max_fall = 256
@@ -26,9 +26,10 @@ const min_points = 12
 const min_bush = 35.0
 const max_bushes = 6
 
-pub inline fn Offset.is_steep(self) -> Bool {
-  excess = @rise.abs() - noise
-  excess > 0.0 and excess * excess > max_rise * max_rise * (@east * @east + @north * @north)
+// East and north are in 32nds of a meter.
+pub inline fn is_steep(east: i32, north: i32, rise: i32) -> Bool {
+  excess = max(max(rise, -rise) - noise, 0)
+  excess * excess * (32 * 32) > max_rise * max_rise * (east * east + north * north)
 }
 
 // Returns none unless the middle cell's lowest point lies on a rounded surface, with nothing under

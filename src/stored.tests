@@ -1,5 +1,7 @@
 // Stores points in memory, as a survey does in its scratch files.
-import ./bins { Index, Sorter }
+import ./bins { Band, Bin, Index, Sorter }
+import ./grid { Rect }
+import ./lows { Lows }
 import ./points { Batch, Point }
 
 // Sorts the pieces one by one, as separate threads would.
@@ -19,4 +21,23 @@ pub fn store(pieces: [List<Point>]) -> (List<u8>, Index) {
   }
 
   (scratch, index)
+}
+
+// `area` may reach over two rows of bins at most.
+pub fn lows_of(area: Rect, survey: [Point]) -> Lows {
+  ((scratch, index), all) = (store([copy survey]), bins.overlapping(area))
+  var lowest = Lows.new(bins.covering(area)), band = Band.new()
+  for y in all.south..all.north {
+    for x in all.west..all.east {
+      band.clear()
+      band.add(
+        index,
+        Bin { x, y },
+        (run, edit into) => into.copy_from(scratch[run.at..][..run.size]),
+      )
+      lowest.add(Bin { x, y }, band.stored(0))
+    }
+  }
+
+  lowest
 }

@@ -2,7 +2,6 @@
 //
 // With one height for each cell, the uphill side of a steep cell would look like undergrowth.
 import ./grid { Grid }
-import ./ground { Sample }
 import ./points { Point }
 import ./rounded { Offset }
 
@@ -12,6 +11,9 @@ pub const reach = 4
 
 // The narrowest of these windows that has enough samples is used, as it keeps the most detail.
 const radii = [1, 2, reach]
+
+// A measurement of the ground: meters from its cell's center, and its height in centimeters.
+pub data Sample { east: F32, north: F32, z: F32 }
 
 // In centimeters: the height at the cell's center, its rise for each meter east and north, and how
 // far the samples typically are from the plane.

@@ -3,9 +3,8 @@ import cores
 import file_changes
 import io
 import ./bins { Index, Sorter }
-import ./grid { Rect }
 import ./las { Header }
-import ./points { Batch, Point }
+import ./points { Batch }
 
 // A thread sorts this much of a file at a time, and reads it in parts that fit its cache.
 const piece_bytes = 32 << 20
@@ -152,12 +151,6 @@ fn read_fully(file: io.File, at: Int, edit buffer: [u8]) {
   if file.read_at(at, edit buffer) < buffer.size { fail file.error(:changed) }
 }
 
-// Visits each point in `area` once, along with others that share their bins.
-pub inline fn Survey.each_point_near(self, area: Rect, visit: fn(Point)) {
-  var buffer = List<u8>()
-  @index.each_run(area, (bin, run) => {
-    buffer.grow_to(run.size, 0)
-    read_fully(@scratch[run.file], run.at, edit buffer[..run.size])
-    bin.each_point(buffer[..run.size], visit)
-  })
+pub fn Survey.fetch(self, run: bins.Run, edit into: [u8]) {
+  read_fully(@scratch[run.file], run.at, edit into)
 }

@@ -1,5 +1,6 @@
 import system { FakeDisk }
 import ./landscape { Landscape }
+import ./points { Point }
 import ./sample
 
 with Fs, Disk, FileInfo, FileControl = FakeDisk.new()
@@ -25,7 +26,12 @@ test "every point of every file is stored once, whatever the size of a piece" {
 
   survey = load(open(["a.las", "b.las"]), ".", each(999, 1 << 20))
   var found = List<Point>()
-  survey.each_point_near(survey.index.extent else panic("no points"), point => found.push(point))
+  survey.index.each_run(survey.index.extent else panic("no points"), (bin, run) => {
+    var stored = List.filled(run.size, u8(0))
+    survey.fetch(run, edit stored)
+    bin.each_point(stored, point => found.push(point))
+  })
+
   expect in_order(found) == in_order(points_of("a.las") + points_of("b.las"))
   expect (survey.point_count, survey.withheld, found.size) == (count, 1, count - 1)
 }

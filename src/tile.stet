@@ -2,11 +2,13 @@
 import ./classes { Census }
 import ./cover { Returns }
 import ./grid { Grid, Rect }
-import ./ground { Lows }
+import ./bins { Band, Bin, Index, Run }
+import ./ground { Ground }
+import ./lows { Lows }
 import ./inks { Ink }
 import ./points { Point }
 import ./relief
-import ./surface { Plane }
+import ./surface { Plane, Sample }
 
 const plane_reach = max(cover.reach, relief.reach)
 
@@ -15,17 +17,46 @@ pub const border = plane_reach + surface.reach + ground.reach
 
 // A tile owns the points in its `core`. Most of the border only needs each cell's lowest point, so
 // `held` has just the points that are close enough to be graded.
-pub type Tile { core: Rect, lows: Lows, held: List<Point> }
+type Tile { core: Rect, held: List<Point> }
 
 // A finished tile, with a count of its own points.
 pub data Sheet { inks: Grid<Ink>, census: Census }
 
-pub fn Tile.new(core: Rect, expected_points: Size = 0) -> Tile {
-  claim result.own_points() == 0
+// `read` has to fetch the bytes of one of the index's runs.
+pub fn draw<E>(
+  core: Rect,
+  interval: relief.Interval,
+  index: Index,
+  read: fn(Run, edit [u8]) fails E,
+) -> Sheet {
+  (window, sampled) = (core.grown(border), core.grown(plane_reach + surface.reach))
+  var lowest = Lows.new(bins.covering(window)), finder = Ground.new(sampled), band = Band.new()
+  var tile = Tile { core, held: [] }, samples = Grid<Sample?>.filled(sampled, none)
+  all = bins.overlapping(window)
+  for y in all.south..all.north {
+    band.clear()
+    for x in all.west..all.east {
+      band.add(index, Bin { x, y }, read)
+      lowest.add(Bin { x, y }, band.stored(x - all.west))
+      Bin { x, y }.each_point(band.stored(x - all.west), point => tile.add(point))
+    }
 
-  var held = List<Point>()
-  held.reserve(expected_points)
-  Tile { core, lows: Lows.new(core.grown(border)), held }
+    for row in max(y * bins.side, window.south)..min((y + 1) * bins.side, window.north) {
+      finder.add_row(lowest, row)
+      if row - ground.reach < sampled.south { continue }
+      for x in sampled.west..sampled.east {
+        samples.at(x, row - ground.reach) = sample_at(finder, lowest, x, row - ground.reach)
+      }
+    }
+  }
+
+  tile.finish(surface.fit(samples), interval)
+}
+
+inline fn sample_at(finder: Ground, lowest: Lows, x: Int, y: Int) -> Sample? {
+  (height, place) = (finder.samples.at(x, y), Int(lowest.places.at(x, y)))
+  if height == lows.vacant { return none }
+  Sample { east: points.off_center(place >> 5), north: points.off_center(place), z: F32(height) }
 }
 
 spec fn Tile.own_points(self) -> Int { @held.count(point => is_in(@core, point)) }
@@ -33,19 +64,17 @@ spec fn Tile.own_points(self) -> Int { @held.count(point => is_in(@core, point))
 inline fn is_in(area: Rect, point: Point) -> Bool { area.has(point.cell_x(), point.cell_y()) }
 
 // Takes any point, in any order, and ignores it if it's beyond the border.
-pub inline fn Tile.add(edit self, point: Point) {
+inline fn Tile.add(edit self, point: Point) {
   claim @core == old @core
   claim @own_points() == (old self).own_points() + Int(is_in(@core, point))
 
-  if is_in(@core.grown(border), point) { @lows.add(point) }
   if is_in(@core.grown(cover.reach), point) { @held.push(point) }
 }
 
-pub fn Tile.draw(self, interval: relief.Interval) -> Sheet {
+fn Tile.finish(self, planes: Grid<Plane?>, interval: relief.Interval) -> Sheet {
   // Borrowed points are left for their own tile to count.
   claim result.census.total() == @own_points()
 
-  planes = surface.fit(ground.find(@lows))
   (returns, census) = @classify_points(planes)
   Sheet { inks: paint(@core, planes, returns, interval), census }
 }

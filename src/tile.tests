@@ -2,13 +2,16 @@ import random
 import ./classes { Class }
 import ./hills { Hill, Profile }
 import ./landscape { Echo, Landscape }
+import ./plain/ground as plain_ground
+import ./plain/surface as plain_surface
 import ./plain/tile as plain
+import ./stored
 
 // Every tile that these tests draw is compared with the plain version's.
 fn draw_all(core: Rect, survey: [Point], interval: relief.Interval = 500) -> Sheet {
-  var tile = Tile.new(core)
-  for point in survey { tile.add(point) }
-  sheet = tile.draw(interval)
+  (scratch, index) = stored.store([copy survey])
+  sheet =
+    draw(core, interval, index, (run, edit into) => into.copy_from(scratch[run.at..][..run.size]))
   expect (sheet.inks, sheet.census) == plain.draw(core, survey, interval)
   sheet
 }
@@ -42,9 +45,11 @@ test "in a made-up forest, 97 points in 100 get the class of what they hit" {
   set_time_limit(120s)
   area = square(0, 0, 80)
   echoes = scan(Landscape { seed: u64(each(1..4)) }, area, 8)
-  var tile = Tile.new(area)
-  for echo in echoes { tile.add(point_of(echo)) }
-  planes = surface.fit(ground.find(tile.lows))
+  survey = echoes.map(echo => point_of(echo))
+
+  // A tile only gives totals, so each point's class is from the plain version, whose totals agree.
+  _ = draw_all(area, survey)
+  planes = plain_surface.fit(plain_ground.find(plain.lows_of(area.grown(border), survey)))
   right = echoes.count(echo => {
     point = point_of(echo)
     truth: Class = match echo.target {
@@ -54,7 +59,7 @@ test "in a made-up forest, 97 points in 100 get the class of what they hit" {
       :false_echo => :noise
     }
 
-    classes.classify(point, planes.at(point.cell_x(), point.cell_y())) == truth
+    plain.classify(point, planes.at(point.cell_x(), point.cell_y())) == truth
   })
 
   expect echoes.size > 10_000 and 100 * right >= 97 * echoes.size

@@ -182,11 +182,16 @@ fn Lows.surface_at(self, x: Int, y: Int, edit around: List<Offset>) -> rounded.S
       }
 
       // What rises steeply is a crown or a wall, and says nothing about the ground under this cell.
-      if not offset.is_steep() { around.push(offset) } else if offset.rise < 0.0 { return none }
+      if not is_steep(offset) { around.push(offset) } else if offset.rise < 0.0 { return none }
     }
   }
 
   rounded.surface_of(around)
+}
+
+fn is_steep(offset: Offset) -> Bool {
+  excess = offset.rise.abs() - 18.0
+  excess > 0.0 and excess * excess > 84.0 * 84.0 * (offset.east.powi(2) + offset.north.powi(2))
 }
 
 // Each round looks only at the ground from before it, so the ground spreads by one cell at most.

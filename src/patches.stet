@@ -1,0 +1,77 @@
+// The points in the five by five cells around one, packed for fitting a rounded surface to them.
+import masks
+import ./blocks
+import ./lows { Level, Lows, vacant }
+import ./rings { Ring, Span }
+import ./rounded { Offset, Surface }
+
+// A word for each cell, in rows of eight from the south. From its lowest bit, it has a point's
+// offsets north and east in 64ths of a meter plus 256, a bit that's set, and its rise in
+// centimeters. It's 0 where there's no point.
+pub data Patch { words: [i32; 48] }
+
+const middle = 2 * 8 + 2
+
+inline fn word_of(east: i32, north: i32, rise: i32) -> i32 {
+  (rise * (1 << 19)) | (1 << 18) | ((east + 256) << 9) | (north + 256)
+}
+
+fn offset_of(word: i32) -> Offset {
+  Offset {
+    east: F64(((word >> 9) & 511) - 256) / 64.0,
+    north: F64((word & 511) - 256) / 64.0,
+    rise: F64(word >> 19),
+  }
+}
+
+// Two rows of a patch's cells. There's no sixth row, so the fifth stands in for it.
+inline fn two_rows<T: Plain>(ring: Ring<T>, x: Int, y: Int, pair: Int) -> [T; 16] {
+  span = Span { west: x - 2, size: 8 }
+  (south, north) = (ring.row(y - 2 + 2 * pair, span), ring.row(min(y - 1 + 2 * pair, y + 2), span))
+  var block = [south[0]; 16]
+  for k in 0..8 { block[k] = south[k] }
+  for k in 0..8 { block[8 + k] = north[k] }
+  block
+}
+
+// Measures the lowest points around a cell from its own, and leaves out those that rise steeply.
+// That's a crown or a wall, and says nothing about the ground under this cell. Returns none if
+// there's a steep fall, since the cell isn't rounded then.
+pub inline fn around_lowest(lows: Lows, x: Int, y: Int) -> Patch? {
+  (own_height, own_place) = (lows.heights.at(x, y), i32(lows.places.at(x, y) & 1023))
+  var patch = Patch { words: [0; 48] }, falls: u16 = 0
+  for pair in 0..3 {
+    (height, place) = (two_rows(lows.heights, x, y, pair), two_rows(lows.places, x, y, pair))
+    east = blocks.of(k => i32(32 * (k % 8 - 2)) + i32((place[k] >> 5) & 31) - (own_place >> 5))
+    north = blocks.of(k => i32(32 * (2 * pair + k / 8 - 2)) + i32(place[k] & 31) - (own_place & 31))
+
+    // Any rise or fall of 10 m is steep, and a vacant cell counts as a rise.
+    rise = blocks.of(k => {
+      if k % 8 < 5 and 2 * pair + k / 8 < 5 {
+        (height[k] - own_height).clamp(-1000, 1000)
+      } else {
+        1000
+      }
+    })
+
+    steep = blocks.of(k => i32(rounded.is_steep(east[k], north[k], rise[k])))
+    falls |= masks.bitmask_x16(k => (steep[k] != 0) & (rise[k] < 0))
+    blocks.store(edit patch.words, 16 * pair, blocks.of(k => {
+      if steep[k] != 0 { 0 } else { word_of(2 * east[k], 2 * north[k], rise[k]) }
+    }))
+  }
+
+  if falls == 0 { patch } else { none }
+}
+
+// Returns what `rounded.surface_of` says of each patch from `around_lowest`.
+pub fn surfaces_of(patches: [Patch]) -> List<Surface?> { patches.map(patch => surface_of(patch)) }
+
+fn surface_of(patch: Patch) -> Surface? {
+  var around = List<Offset>()
+  for at, word in patch.words {
+    if word != 0 and at != middle { around.push(offset_of(word)) }
+  }
+
+  rounded.surface_of(around)
+}

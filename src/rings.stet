@@ -1,0 +1,53 @@
+// A tile is drawn from south to north, and each step keeps only the last few rows that it has made.
+// That's little enough to stay in the processor's cache.
+import ./grid { Rect }
+
+// Columns of cells, in whole blocks.
+pub data Span { west: Int, size: Size }
+
+// A step works on all of this span, but what it makes outside `area` means nothing.
+pub fn Span.around(area: Rect) -> Span {
+  west = area.west.floor_div(16) * 16
+  Span { west, size: (area.east - west).round_up(16) }
+}
+
+pub fn Span.grown(self, by: Int) -> Span { Span { west: @west - by, size: @size + 2 * by } }
+
+// A row has this many spare cells at each end, so that a block's neighbors can always be loaded.
+pub const margin = 16
+
+// The rows up to `newest`. Asking for one that's been dropped, or isn't made yet, panics.
+pub type Ring<T> { columns: Span, depth: Size, newest: Int, cells: List<T> }
+
+// Until they're written, the cells hold `value`, and so do those in the rows before `area`.
+pub fn Ring.new<T: Plain>(area: Rect, depth: Size, value: T) -> Ring<T> {
+  require depth.is_power_of_two()
+
+  columns = Span.around(area).grown(margin)
+  Ring { columns, depth, newest: area.south - 1, cells: List.filled(depth * columns.size, value) }
+}
+
+// Drops the oldest rows to make room for those up to y, which have to be written next.
+pub inline fn Ring.advance(edit self, y: Int) { @newest = y }
+
+pub inline fn Ring.row(self, y: Int, span: Span) -> edit [T] {
+  require @newest - @depth < y <= @newest
+  require @columns.west <= span.west, span.west + span.size <= @columns.west + @columns.size
+
+  start = (y & (@depth - 1)) * @columns.size + (span.west - @columns.west)
+  @cells[start..start + span.size]
+}
+
+pub inline fn Ring.at(self, x: Int, y: Int) -> edit T { @row(y, Span { west: x, size: 1 })[0] }
+
+test "a ring keeps its newest rows, by the survey's coordinates" {
+  var ring = Ring.new(Rect { west: -3, south: -1, east: 2, north: 9 }, 2, 0)
+  for y in -1..4 {
+    ring.advance(y)
+    ring.at(-3, y) = y
+  }
+
+  expect ring.row(2, Span { west: -4, size: 3 }) == [0, 2, 0] and ring.at(-3, 3) == 3
+}
+
+expect Span.around(Rect { west: -3, south: 0, east: 17, north: 1 }) == Span { west: -16, size: 48 }
