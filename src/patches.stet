@@ -1,6 +1,7 @@
 // The points in the five by five cells around one, packed for fitting a rounded surface to them.
 import masks
 import ./blocks
+import ./cubics { Patches, Verdict }
 import ./lows { Level, Lows, vacant }
 import ./rings { Ring, Span }
 import ./rounded { Offset, Surface }
@@ -16,7 +17,7 @@ inline fn word_of(east: i32, north: i32, rise: i32) -> i32 {
   (rise * (1 << 19)) | (1 << 18) | ((east + 256) << 9) | (north + 256)
 }
 
-fn offset_of(word: i32) -> Offset {
+inline fn offset_of(word: i32) -> Offset {
   Offset {
     east: F64(((word >> 9) & 511) - 256) / 64.0,
     north: F64((word & 511) - 256) / 64.0,
@@ -65,7 +66,45 @@ pub inline fn around_lowest(lows: Lows, x: Int, y: Int) -> Patch? {
 }
 
 // Returns what `rounded.surface_of` says of each patch from `around_lowest`.
-pub fn surfaces_of(patches: [Patch]) -> List<Surface?> { patches.map(patch => surface_of(patch)) }
+pub fn surfaces_of(patches: [Patch]) -> List<Surface?> {
+  var surfaces = List<Surface?>(), spread = Patches.new()
+  var verdicts: [Verdict?; cubics.lanes] = [none; cubics.lanes]
+  for group in patches.chunks(cubics.lanes) {
+    spread_out(group, edit spread)
+    cubics.judge(edit spread, group.size, edit verdicts)
+    for lane, patch in group {
+      surfaces.push(match verdicts[lane] {
+        some(:fits(surface)) => surface
+        some(:misfit) => none
+        some(:unsure) | none => surface_of(patch)
+      })
+    }
+  }
+
+  surfaces
+}
+
+// Puts each patch in a lane. The last one fills any lanes that are left.
+simd fn spread_out(group: [Patch], edit spread: Patches) {
+  require 1 <= group.size <= cubics.lanes
+
+  var words = [[i32(0); cubics.lanes]; cubics.slots]
+  for lane in 0..cubics.lanes {
+    patch = group[min(lane, group.size - 1)]
+    for slot in 0..cubics.slots { words[slot][lane] = patch.words[slot / 5 * 8 + slot % 5] }
+  }
+
+  for slot in 0..cubics.slots {
+    var east = [0.0; cubics.lanes], north = [0.0; cubics.lanes], rise = [0.0; cubics.lanes]
+    for k in 0..cubics.lanes {
+      offset = offset_of(words[slot][k])
+      (east[k], north[k]) = (offset.east, offset.north)
+      rise[k] = if words[slot][k] == 0 { cubics.absent } else { offset.rise }
+    }
+
+    (spread.east[slot], spread.north[slot], spread.rise[slot]) = (east, north, rise)
+  }
+}
 
 fn surface_of(patch: Patch) -> Surface? {
   var around = List<Offset>()

@@ -19,12 +19,12 @@ const noise = 18
 pub const max_fall = 256
 
 // The points have to be about this close to the surface, and outnumber its ten terms.
-const max_misfit = 8.0
-const min_points = 12
+pub const max_misfit = 8.0
+pub const min_points = 12
 
 // A point that's left out has to be this far above the surface, or else it still counts as misfit.
-const min_bush = 35.0
-const max_bushes = 6
+pub const min_bush = 35.0
+pub const max_bushes = 6
 
 // East and north are in 32nds of a meter.
 pub inline fn is_steep(east: i32, north: i32, rise: i32) -> Bool {
@@ -79,7 +79,7 @@ inline fn terms_at(point: Offset) -> Terms {
 
 // The square of each term's factor counts as misfit, with this weight. A tilt is all but free, and
 // the bends of a knoll that's 12 m wide are cheap. The bends that would follow a step are not.
-const stiffness: Terms = [0.0001, 0.0001, 0.0001, 0.15, 0.15, 0.15, 10.0, 10.0, 10.0, 10.0]
+pub const stiffness: [F64; 10] = [0.0001, 0.0001, 0.0001, 0.15, 0.15, 0.15, 10.0, 10.0, 10.0, 10.0]
 
 fn Cubic.through(points: [Offset]) -> Cubic {
   var cubic = Cubic { factors: [0.0; 10], covariance: [[0.0; 10]; 10] }
