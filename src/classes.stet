@@ -1,6 +1,6 @@
 // Says what a point hit, from its height above the ground, and keeps count.
 import ./points { Point }
-import ./surface { Plane }
+import ./planes { Plane }
 
 pub table Class | label: Str {
   ground        | "ground"
@@ -22,7 +22,10 @@ const rock_roughness: F32 = 40.0
 
 pub inline fn classify(point: Point, ground: Plane?) -> Class {
   plane = ground else return :unplaced
-  clearance = plane.clearance(point)
+  clearance = F32(point.z)
+    - plane.z
+    - plane.east * points.off_center(point.x)
+    - plane.north * points.off_center(point.y)
 
   // A plane fits a rock face badly, and the rock that sticks out of it isn't a bush.
   doubt = if plane.roughness > rock_roughness { 2.0 * plane.roughness } else { 0.0 }

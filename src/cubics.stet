@@ -93,6 +93,25 @@ inline fn verdict_of(round: Round) -> Verdict? {
   if round.over_middle < close_gap or round.lead < close_gap { :unsure } else { none }
 }
 
+// Returns the `rise` and the `misfit` that `rounded.top_of` gives for each patch, or near them.
+pub simd fn tops(patches: Patches) -> (Lanes, Lanes) {
+  cubic = Cubic.through(patches)
+  var misfit = all(0.0)
+  for term in 0..10 {
+    factor = cubic.factors[term]
+    misfit = plus_product(misfit, times(factor, factor), all(rounded.stiffness[term]))
+  }
+
+  // `cubic.misfit` could lose too many digits, since these points may lie in a line.
+  for slot in 0..slots {
+    gap = cubic.gap(patches.east[slot], patches.north[slot], patches.rise[slot])
+    counted = each_lane(k => if patches.rise[slot][k] == absent { 0.0 } else { gap[k] })
+    misfit = plus_product(misfit, counted, counted)
+  }
+
+  (cubic.factors[0], each_lane(k => (misfit[k] / cubic.points[k]).sqrt()))
+}
+
 // - `inverse`: of the normal equations' matrix. It's symmetric, so only [i][j] with j <= i is kept.
 // - `misfit`: the sum of the squared gaps, and of the factors' squares times their stiffness.
 data Cubic { points: Lanes, factors: [Lanes; 10], inverse: [[Lanes; 10]; 10], misfit: Lanes }

@@ -3,6 +3,8 @@ import masks
 import ./blocks
 import ./cubics { Patches, Verdict }
 import ./lows { Level, Lows, vacant }
+import ./planes { Plane, Samples }
+import ./points
 import ./rings { Ring, Span }
 import ./rounded { Offset, Surface }
 
@@ -70,7 +72,7 @@ pub fn surfaces_of(patches: [Patch]) -> List<Surface?> {
   var surfaces = List<Surface?>(), spread = Patches.new()
   var verdicts: [Verdict?; cubics.lanes] = [none; cubics.lanes]
   for group in patches.chunks(cubics.lanes) {
-    spread_out(group, edit spread)
+    spread_out(group, [0.0; cubics.lanes], edit spread)
     cubics.judge(edit spread, group.size, edit verdicts)
     for lane, patch in group {
       surfaces.push(match verdicts[lane] {
@@ -84,8 +86,8 @@ pub fn surfaces_of(patches: [Patch]) -> List<Surface?> {
   surfaces
 }
 
-// Puts each patch in a lane. The last one fills any lanes that are left.
-simd fn spread_out(group: [Patch], edit spread: Patches) {
+// Puts each patch in a lane, with its points raised by `lift`. The last fills any lanes left over.
+simd fn spread_out(group: [Patch], lift: cubics.Lanes, edit spread: Patches) {
   require 1 <= group.size <= cubics.lanes
 
   var words = [[i32(0); cubics.lanes]; cubics.slots]
@@ -99,7 +101,7 @@ simd fn spread_out(group: [Patch], edit spread: Patches) {
     for k in 0..cubics.lanes {
       offset = offset_of(words[slot][k])
       (east[k], north[k]) = (offset.east, offset.north)
-      rise[k] = if words[slot][k] == 0 { cubics.absent } else { offset.rise }
+      rise[k] = if words[slot][k] == 0 { cubics.absent } else { offset.rise + lift[k] }
     }
 
     (spread.east[slot], spread.north[slot], spread.rise[slot]) = (east, north, rise)
@@ -113,4 +115,61 @@ fn surface_of(patch: Patch) -> Surface? {
   }
 
   rounded.surface_of(around)
+}
+
+// A cell with no sample, under a rough plane from the samples within two cells.
+pub data Gap { x: Int, plane: Plane }
+
+const max_rise = 4000
+
+// Returns false for each gap in row y that `planes.arched` is sure to leave as it is.
+pub simd fn may_arch(samples: Samples, y: Int, gaps: [Gap]) -> List<Bool> {
+  var answers = List<Bool>()
+  if gaps.is_empty() { return answers }
+
+  var spread = Patches.new(), group = [Patch { words: [0; 48] }; cubics.lanes]
+  for part in gaps.chunks(cubics.lanes) {
+    var lift = [0.0; cubics.lanes], is_too_tall = [false; cubics.lanes]
+    for lane, gap in part {
+      base = gap.plane.z.to_int_clamped(-points.max_height, points.max_height)
+      lift[lane] = F64(base) - gap.plane.z
+      is_too_tall[lane] = not around_center(samples, gap.x, y, i32(base), edit group[lane])
+    }
+
+    spread_out(group[..part.size], lift, edit spread)
+    (rise, misfit) = cubics.tops(spread)
+    for lane, gap in part {
+      is_close = (rise[lane] > -0.1) & (misfit[lane] < gap.plane.max_arch_misfit() + 0.1)
+      answers.push(is_too_tall[lane] | is_close)
+    }
+  }
+
+  answers
+}
+
+// Measures the samples from a cell's center at the height `base`. Returns false if one doesn't fit
+// in a patch.
+inline fn around_center(
+  samples: Samples,
+  x: Int,
+  y: Int,
+  base: points.Height,
+  edit patch: Patch,
+) -> Bool {
+  var too_far: u16 = 0
+  for pair in 0..3 {
+    (height, place) = (two_rows(samples.heights, x, y, pair), two_rows(samples.places, x, y, pair))
+    steps = blocks.of(k => i32(place[k]))
+    (columns, rows) = (blocks.of(k => i32(k % 8 - 2)), blocks.of(k => i32(2 * pair + k / 8 - 2)))
+    east = blocks.of(k => 64 * columns[k] + 2 * ((steps[k] >> 5) & 31) - 31)
+    north = blocks.of(k => 64 * rows[k] + 2 * (steps[k] & 31) - 31)
+    rise = blocks.of(k => (height[k] - base).clamp(-max_rise, max_rise))
+    is_used = blocks.of(k => i32((columns[k] <= 2) & (rows[k] <= 2) & (height[k] != vacant)))
+    too_far |= masks.bitmask_x16(k => (is_used[k] != 0) & (rise[k].abs() == max_rise))
+    blocks.store(edit patch.words, 16 * pair, blocks.of(k => {
+      if is_used[k] != 0 { word_of(east[k], north[k], rise[k]) } else { 0 }
+    }))
+  }
+
+  too_far == 0
 }

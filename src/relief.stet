@@ -1,6 +1,6 @@
 // Marks cliffs and contours. Heights are in centimeters, and none where the ground is unknown.
 import ./grid { Grid }
-import ./surface { Plane }
+import ./planes as _planes { Plane }
 
 pub type Mark = contour | index_contour | cliff
 

@@ -1,152 +1,327 @@
 // Fits a small plane to the ground in each cell, or finds that the ground there is unknown.
 //
 // With one height for each cell, the uphill side of a steep cell would look like undergrowth.
-import ./grid { Grid }
-import ./points { Point }
-import ./rounded { Offset }
+import masks
+import ./blocks
+import ./grid { Rect }
+import ./lows { Level, vacant }
+import ./patches { Gap }
+import ./planes { Plane, Samples, Sums }
+import ./rings { Ring, Span }
 
-// The ground is known where at least this many cells within `reach` have a sample of it.
+// The ground is known where at least this many cells within `reach` have a sample of it. The
+// narrowest window that has enough is used, as it keeps the most detail. Its radius is 1, 2 or 4.
 const min_samples = 6
 pub const reach = 4
 
-// The narrowest of these windows that has enough samples is used, as it keeps the most detail.
-const radii = [1, 2, reach]
-
-// A measurement of the ground: meters from its cell's center, and its height in centimeters.
-pub data Sample { east: F32, north: F32, z: F32 }
-
-// In centimeters: the height at the cell's center, its rise for each meter east and north, and how
-// far the samples typically are from the plane.
-pub data Plane { z: F32, east: F32, north: F32, roughness: F32 }
-
-// Returns how many centimeters a point in this plane's cell is above the ground.
-pub inline fn Plane.clearance(self, point: Point) -> F32 {
-  F32(point.z) - @z - @east * points.off_center(point.x) - @north * points.off_center(point.y)
+// The parts of each Plane in the newest row, over `span`, and a few earlier rows of `z`. Where the
+// ground is unknown, `z` is NaN.
+pub type Surface {
+  pub readonly span: Span,
+  pub readonly z: Ring<F32>,
+  pub readonly east: List<F32>,
+  pub readonly north: List<F32>,
+  pub readonly roughness: List<F32>,
+  columns: Columns = Columns {},
+  gaps: List<Gap> = [],
 }
 
-// Returns the planes for an area that's smaller by `reach`, with none where the ground is unknown.
-pub fn fit(samples: Grid<Sample?>) -> Grid<Plane?> {
-  Grid.filled_by(samples.area.grown(-reach), (x, y) => plane_at(samples, x, y))
+pub fn Surface.new(area: Rect) -> Surface {
+  span = Span.around(area)
+  row = List.filled(span.size, F32(0))
+  Surface { span, z: Ring.new(area, 4, F32.nan()), east: copy row, north: copy row, roughness: row }
 }
 
-inline fn plane_at(samples: Grid<Sample?>, x: Int, y: Int) -> Plane? {
-  for radius in radii {
-    if is_measured(samples, x, y, radius) { return least_squares(samples, x, y, radius) }
+// `at` counts from the start of the span.
+pub fn Surface.plane(self, at: Int, y: Int) -> Plane? {
+  z = @z.at(@span.west + at, y)
+  if z.is_nan() { return none }
+  Plane { z, east: @east[at], north: @north[at], roughness: @roughness[at] }
+}
+
+fn Surface.put(edit self, at: Int, y: Int, plane: Plane) {
+  @z.at(@span.west + at, y) = plane.z
+  (@east[at], @north[at], @roughness[at]) = (plane.east, plane.north, plane.roughness)
+}
+
+// Makes row y, from the samples within `reach` of it.
+pub simd fn Surface.add_row(edit self, samples: Samples, y: Int) {
+  @z.advance(y)
+  for at in 0..@span.size by max_stretch {
+    @fit<1>(samples, y, at, min(max_stretch, @span.size - at))
   }
 
-  none
+  // The wider windows are only tried in stretches of blocks that need them.
+  var at = 0
+  while at < @span.size {
+    var size = 0
+    while size < min(max_stretch, @span.size - at) and @needs_wider(samples, y, at + size) {
+      size += 16
+    }
+
+    if size > 0 { @fit<2>(samples, y, at, size) }
+    for block in at..at + size by 16 { @fit_widest(samples, y, block) }
+    at += max(size, 16)
+  }
+
+  for index, may_arch in patches.may_arch(samples, y, @gaps) {
+    gap = @gaps[index]
+    if may_arch {
+      @put(gap.x - @span.west, y, planes.arched(samples, gap.x, y, 2, gap.plane))
+    }
+  }
+
+  @gaps.clear()
+}
+
+inline fn Surface.unknown(self, y: Int, at: Int) -> u16 {
+  z = blocks.load(@z.row(y, @span), at)
+  masks.bitmask_x16(k => z[k].is_nan())
+}
+
+inline fn Surface.needs_wider(self, samples: Samples, y: Int, at: Int) -> Bool {
+  if @unknown(y, at) == 0 { return false }
+  for north in [0, -1, 1, -2, 2, -3, 3, -4, 4] {
+    if presence(samples, @span.west + at, y + north) != 0 { return true }
+  }
+
+  false
+}
+
+// Bit k says whether the cell at `x - 8 + k` has a sample.
+inline fn presence(samples: Samples, x: Int, y: Int) -> u32 {
+  row = samples.heights.row(y, Span { west: x - 8, size: 32 })
+  masks.bitmask_x32(k => row[k] != vacant)
 }
 
 // There have to be samples toward all four corners, so that the ground is never guessed beyond the
 // last of them, as out over a lake. A sample that's due north counts for both northern corners.
-inline fn is_measured(samples: Grid<Sample?>, x: Int, y: Int, radius: Int) -> Bool {
-  var count = 0, corners: u8 = 0
-  for north in -radius..=radius {
-    for at, sample in samples.row(y + north, x - radius, x + radius + 1) {
-      sides: u8 = (if at <= radius { 0b0101 } else { 0 }) | (if at >= radius { 0b1010 } else { 0 })
-      ends: u8 = (if north <= 0 { 0b0011 } else { 0 }) | (if north >= 0 { 0b1100 } else { 0 })
-      count += Int(sample is not none)
-      corners |= if sample is none { 0 } else { sides & ends }
-    }
+inline fn Surface.fit_widest(edit self, samples: Samples, y: Int, at: Int) {
+  unknown = @unknown(y, at)
+  if unknown == 0 { return }
+
+  var rows = [u32(0); 2 * reach + 1], south: u32 = 0, north: u32 = 0
+  for row in 0..=2 * reach {
+    rows[row] = presence(samples, @span.west + at, y - reach + row)
+    if row <= reach { south |= rows[row] }
+    if row >= reach { north |= rows[row] }
   }
 
-  count >= min_samples and corners == 0b1111
+  blocks.each_lane(unknown, k => {
+    (western, eastern) = (u32(0x1f0) << k, u32(0x1f00) << k)
+    is_surrounded =
+      min(min(south & western, south & eastern), min(north & western, north & eastern)) != 0
+    if is_surrounded and rows.sum(row => (row & (western | eastern)).count_ones()) >= min_samples {
+      @put(at + k, y, planes.least_squares(samples, @span.west + at + k, y, reach))
+    }
+  })
 }
 
-// Places are measured from the cell, and added in a fixed order, so the rounding is the same in
-// every tile.
-inline fn least_squares(samples: Grid<Sample?>, x: Int, y: Int, radius: Int) -> Plane {
-  var sums = Sums {}
-  for north in -radius..=radius {
-    for at, cell in samples.row(y + north, x - radius, x + radius + 1) {
-      if cell is some(sample) {
-        sums.add(F64(at - radius) + sample.east, F64(north) + sample.north, sample.z)
+const max_stretch = 128
+const column_count = max_stretch + 16
+
+// `Sums` for each column of a window, measured from the column's own middle cell. Up to a radius of
+// 2, none of these or their totals is ever rounded, so they can be added up in any order.
+// - `ends`: 1 if there's a sample in the southern half, plus 2 if there's one in the northern.
+data Columns {
+  count: [F32; column_count] = [0.0; column_count],
+  x: [F32; column_count] = [0.0; column_count],
+  y: [F32; column_count] = [0.0; column_count],
+  xx: [F32; column_count] = [0.0; column_count],
+  xy: [F32; column_count] = [0.0; column_count],
+  yy: [F32; column_count] = [0.0; column_count],
+  z: [F64; column_count] = [0.0; column_count],
+  xz: [F64; column_count] = [0.0; column_count],
+  yz: [F64; column_count] = [0.0; column_count],
+  zz: [F64; column_count] = [0.0; column_count],
+  ends: [i32; column_count] = [0; column_count],
+}
+
+// Sixteen cells' samples. All four numbers are 0 in a cell that has none.
+data Block { count: [F32; 16], east: [F32; 16], north: [F32; 16], z: [i32; 16] }
+
+inline fn block_at(heights: [Level], places: [u16], at: Int) -> Block {
+  (height, place) = (blocks.load(heights, at), blocks.load(places, at))
+  steps = blocks.of(k => i32(place[k]))
+  Block {
+    count: blocks.of<F32>(k => if height[k] == vacant { 0.0 } else { 1.0 }),
+    east: blocks.of<F32>(k => if height[k] == vacant { 0.0 } else { off_center(steps[k] >> 5) }),
+    north: blocks.of<F32>(k => if height[k] == vacant { 0.0 } else { off_center(steps[k] & 31) }),
+    z: blocks.of<i32>(k => if height[k] == vacant { 0 } else { height[k] }),
+  }
+}
+
+inline fn off_center(steps: i32) -> F32 { F32(steps).mul_add(1.0 / 32.0, 0.5 / 32.0 - 0.5) }
+
+inline fn Columns.add_up<radius>(edit self, samples: Samples, row: Int, span: Span) {
+  require span.size <= column_count
+
+  var heights = [samples.heights.row(row, span); 2 * radius + 1]
+  var places = [samples.places.row(row, span); 2 * radius + 1]
+  for n in 0..=2 * radius {
+    heights[n] = samples.heights.row(row - radius + n, span)
+    places[n] = samples.places.row(row - radius + n, span)
+  }
+
+  for at in 0..span.size - 15 by 16 {
+    zero = [F32(0); 16]
+    var count = copy zero
+    var x = copy zero
+    var y = copy zero
+    var xx = copy zero
+    var xy = copy zero
+    var yy = copy zero
+    var z = [0.0; 16], xz = [0.0; 16], yz = [0.0; 16], zz = [0.0; 16], ends = [i32(0); 16]
+    for n in 0..=2 * radius {
+      block = block_at(heights[n], places[n], at)
+      east = block.east
+      north = blocks.of(k => block.count[k].mul_add(F32(n - radius), block.north[k]))
+      halves = i32(Int(n <= radius) + 2 * Int(n >= radius))
+      for k in 0..16 {
+        (count[k], x[k], y[k]) = (count[k] + block.count[k], x[k] + east[k], y[k] + north[k])
+        xx[k] = east[k].mul_add(east[k], xx[k])
+        xy[k] = east[k].mul_add(north[k], xy[k])
+        yy[k] = north[k].mul_add(north[k], yy[k])
+        ends[k] |= if block.count[k] > 0.0 { halves } else { 0 }
+      }
+
+      height = blocks.of(k => F64(block.z[k]))
+      for k in 0..16 {
+        (z[k], zz[k]) = (z[k] + height[k], height[k].mul_add(height[k], zz[k]))
+        xz[k] = height[k].mul_add(F64(east[k]), xz[k])
+        yz[k] = height[k].mul_add(F64(north[k]), yz[k])
+      }
+    }
+
+    blocks.store(edit @count, at, count)
+    blocks.store(edit @x, at, x)
+    blocks.store(edit @y, at, y)
+    blocks.store(edit @xx, at, xx)
+    blocks.store(edit @xy, at, xy)
+    blocks.store(edit @yy, at, yy)
+    blocks.store(edit @z, at, z)
+    blocks.store(edit @xz, at, xz)
+    blocks.store(edit @yz, at, yz)
+    blocks.store(edit @zz, at, zz)
+    if radius > 1 { blocks.store(edit @ends, at, ends) }
+  }
+}
+
+// Adds up the columns in the windows of the 16 cells from `at` on. Each is first multiplied by its
+// meters east of the window's middle, to the given power.
+inline fn across<radius, T: Float + Plain>(columns: [T], at: Int, power: Int) -> [T; 16] {
+  var total = if power == 0 { blocks.load(columns, at) } else { [T(0.0); 16] }
+  for east in 1..=radius {
+    (left, right) = (blocks.load(columns, at - east), blocks.load(columns, at + east))
+    for k in 0..16 {
+      total[k] = match power {
+        0 => total[k] + (left[k] + right[k])
+        1 => total[k] + (right[k] - left[k]) * T(F64(east))
+        else => total[k] + (left[k] + right[k]) * T(F64(east * east))
       }
     }
   }
 
-  plane = sums.plane()
-
-  // A cell's own sample sets its height, which keeps the edge of a cliff sharp.
-  own = samples.at(x, y) else {
-    is_gap_on_bulge = radius > 1 and plane.roughness > min_bulge
-    return if is_gap_on_bulge { arched(samples, x, y, radius, plane) } else { plane }
-  }
-
-  Plane { ..plane, z: own.z - plane.east * own.east - plane.north * own.north }
+  total
 }
 
-// On a knoll, a plane cuts under a gap by about four times its roughness. Less than this won't
-// show.
-const min_bulge: F32 = 12.0
+// Fits the cells of a stretch that no narrower window has fitted, if this one has enough samples.
+simd fn Surface.fit<radius>(edit self, samples: Samples, row: Int, start: Size, size: Size) {
+  require size <= max_stretch
 
-// With fewer samples, a few low bushes among them could pass for a knoll.
-const min_arch_samples = 9
+  span = Span { west: @span.west + start, size }
+  @columns.add_up<radius>(samples, row, span.grown(8))
+  (heights, places) = (samples.heights.row(row, span), samples.places.row(row, span))
+  edit out_z = @z.row(row, span)
+  edit out_east = @east[start..][..size]
+  edit out_north = @north[start..][..size]
+  edit out_roughness = @roughness[start..][..size]
+  for at in 0..size - 15 by 16 {
+    (c, middle) = (@columns, at + 8)
+    count = across<radius, F32>(c.count, middle, 0)
+    x = plus(across<radius, F32>(c.x, middle, 0), across<radius, F32>(c.count, middle, 1))
+    y = across<radius, F32>(c.y, middle, 0)
+    shifted = across<radius, F32>(c.x, middle, 1)
+    squares = plus(across<radius, F32>(c.xx, middle, 0), across<radius, F32>(c.count, middle, 2))
+    xx = plus(squares, plus(shifted, shifted))
+    xy = plus(across<radius, F32>(c.xy, middle, 0), across<radius, F32>(c.y, middle, 1))
+    yy = across<radius, F32>(c.yy, middle, 0)
+    z = across<radius, F64>(c.z, middle, 0)
+    xz = plus(across<radius, F64>(c.xz, middle, 0), across<radius, F64>(c.z, middle, 1))
+    (yz, zz) = (across<radius, F64>(c.yz, middle, 0), across<radius, F64>(c.zz, middle, 0))
 
-// A rock face doesn't fit a rounded surface this well.
-const max_misfit: F32 = 16.0
-
-// A plane that bridges a gap on a knoll cuts through it, and a bush there would be as tall as a
-// tree. So the ground is lifted to a rounded surface, if that fits the samples twice as well.
-fn arched(samples: Grid<Sample?>, x: Int, y: Int, radius: Int, plane: Plane) -> Plane {
-  var around = List<Offset>()
-  for north in -radius..=radius {
-    for at, cell in samples.row(y + north, x - radius, x + radius + 1) {
-      sample = cell else continue
-      (east, rise) = (F64(at - radius) + sample.east, sample.z - plane.z)
-      around.push(Offset { east, north: F64(north) + sample.north, rise })
+    // Six samples in nine cells always lie toward all four corners.
+    var western = [i32(3); 16], eastern = [i32(3); 16]
+    if radius > 1 {
+      (western, eastern) = (blocks.load(c.ends, middle), blocks.load(c.ends, middle))
+      for east in 1..=radius {
+        (left, right) = (blocks.load(c.ends, middle - east), blocks.load(c.ends, middle + east))
+        for k in 0..16 {
+          (western[k], eastern[k]) = (western[k] | left[k], eastern[k] | right[k])
+        }
+      }
     }
-  }
 
-  if around.size < min_arch_samples { return plane }
-  top = rounded.top_of(around)
-  if top.rise <= 0.0 or top.misfit > min(max_misfit, plane.roughness / 2.0) { return plane }
-  Plane {
-    z: plane.z + F32(top.rise),
-    east: F32(top.east),
-    north: F32(top.north),
-    roughness: F32(top.misfit),
+    own = block_at(heights, places, at)
+    var new_z = [F32(0); 16], east = [F32(0); 16], north = [F32(0); 16], roughness = [F32(0); 16]
+    for k in 0..16 {
+      plane = Sums {
+        count: count[k],
+        x: x[k],
+        y: y[k],
+        z: z[k],
+        xx: xx[k],
+        xy: xy[k],
+        yy: yy[k],
+        xz: xz[k],
+        yz: yz[k],
+        zz: zz[k],
+      }.plane()
+
+      (new_z[k], east[k], north[k], roughness[k]) =
+        (plane.z, plane.east, plane.north, plane.roughness)
+    }
+
+    for k in 0..16 {
+      plane = Plane { z: new_z[k], east: east[k], north: north[k], roughness: roughness[k] }
+      through_own = plane.through(own.east[k], own.north[k], F32(own.z[k])).z
+      is_measured = (count[k] >= F32(min_samples)) & ((western[k] & eastern[k]) == 3)
+      height = if own.count[k] > 0.0 { through_own } else { plane.z }
+      new_z[k] = if is_measured { height } else { F32.nan() }
+    }
+
+    before = if radius == 1 { [F32.nan(); 16] } else { blocks.load(out_z, at) }
+    store_if_unknown(edit out_z, at, before, new_z)
+    store_if_unknown(edit out_east, at, before, east)
+    store_if_unknown(edit out_north, at, before, north)
+    store_if_unknown(edit out_roughness, at, before, roughness)
+    if radius == 1 { continue }
+
+    bulging = masks.bitmask_x16(k => {
+      before[k].is_nan()
+        & (not new_z[k].is_nan())
+        & (own.count[k] == 0.0)
+        & (roughness[k] > planes.min_bulge)
+        & (count[k] >= F32(planes.min_arch_samples))
+    })
+
+    blocks.each_lane(bulging, k => {
+      i = at + k
+      plane = Plane {
+        z: out_z[i],
+        east: out_east[i],
+        north: out_north[i],
+        roughness: out_roughness[i],
+      }
+
+      @gaps.push(Gap { x: span.west + i, plane })
+    })
   }
 }
 
-// Sums over the samples, of their coordinates and of the products of those.
-type Sums {
-  count: F64 = 0.0,
-  x: F64 = 0.0,
-  y: F64 = 0.0,
-  z: F64 = 0.0,
-  xx: F64 = 0.0,
-  xy: F64 = 0.0,
-  yy: F64 = 0.0,
-  xz: F64 = 0.0,
-  yz: F64 = 0.0,
-  zz: F64 = 0.0,
-}
+inline fn plus<T: Addable>(a: [T; 16], b: [T; 16]) -> [T; 16] { blocks.of(k => a[k] + b[k]) }
 
-inline fn Sums.add(edit self, x: F64, y: F64, z: F64) {
-  (@count, @x, @y, @z) = (@count + 1.0, @x + x, @y + y, @z + z)
-  (@xx, @xy, @yy) = (@xx + x * x, @xy + x * y, @yy + y * y)
-  (@xz, @yz, @zz) = (@xz + x * z, @yz + y * z, @zz + z * z)
-}
-
-// Samples that lie in a line say nothing of the slope across it. This makes that slope level.
-const damping = 0.01
-
-inline fn Sums.plane(self) -> Plane {
-  share = 1.0 / @count
-  (x, y, z) = (@x * share, @y * share, @z * share)
-  (xx, xy, yy) = (@xx - @x * x + damping, @xy - @x * y, @yy - @y * y + damping)
-  (xz, yz, zz) = (@xz - @x * z, @yz - @y * z, @zz - @z * z)
-
-  inverse = 1.0 / (xx * yy - xy * xy)
-  (east, north) = ((xz * yy - yz * xy) * inverse, (yz * xx - xz * xy) * inverse)
-
-  // On a perfect plane, rounding can leave this just below zero.
-  misfit = zz - east * xz - north * yz - damping * (east * east + north * north)
-  Plane {
-    z: F32(z - east * x - north * y),
-    east: F32(east),
-    north: F32(north),
-    roughness: F32(max(misfit, 0.0) * share).sqrt(),
-  }
+inline fn store_if_unknown(edit out: [F32], at: Int, z: [F32; 16], values: [F32; 16]) {
+  kept = blocks.load(out, at)
+  blocks.store(edit out, at, blocks.of(k => if z[k].is_nan() { values[k] } else { kept[k] }))
 }

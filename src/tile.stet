@@ -8,7 +8,8 @@ import ./lows { Lows }
 import ./inks { Ink }
 import ./points { Point }
 import ./relief
-import ./surface { Plane, Sample }
+import ./planes { Plane, Samples }
+import ./surface { Surface }
 
 const plane_reach = max(cover.reach, relief.reach)
 
@@ -31,7 +32,8 @@ pub fn draw<E>(
 ) -> Sheet {
   (window, sampled) = (core.grown(border), core.grown(plane_reach + surface.reach))
   var lowest = Lows.new(bins.covering(window)), finder = Ground.new(sampled), band = Band.new()
-  var tile = Tile { core, held: [] }, samples = Grid<Sample?>.filled(sampled, none)
+  var tile = Tile { core, held: [] }, fitted = Grid<Plane?>.filled(core.grown(plane_reach), none)
+  var fitter = Surface.new(fitted.area)
   all = bins.overlapping(window)
   for y in all.south..all.north {
     band.clear()
@@ -43,20 +45,16 @@ pub fn draw<E>(
 
     for row in max(y * bins.side, window.south)..min((y + 1) * bins.side, window.north) {
       finder.add_row(lowest, row)
-      if row - ground.reach < sampled.south { continue }
-      for x in sampled.west..sampled.east {
-        samples.at(x, row - ground.reach) = sample_at(finder, lowest, x, row - ground.reach)
+      done = row - ground.reach - surface.reach
+      if done < fitted.area.south { continue }
+      fitter.add_row(Samples { heights: finder.samples, places: lowest.places }, done)
+      for x in fitted.area.west..fitted.area.east {
+        fitted.at(x, done) = fitter.plane(x - fitter.span.west, done)
       }
     }
   }
 
-  tile.finish(surface.fit(samples), interval)
-}
-
-inline fn sample_at(finder: Ground, lowest: Lows, x: Int, y: Int) -> Sample? {
-  (height, place) = (finder.samples.at(x, y), Int(lowest.places.at(x, y)))
-  if height == lows.vacant { return none }
-  Sample { east: points.off_center(place >> 5), north: points.off_center(place), z: F32(height) }
+  tile.finish(fitted, interval)
 }
 
 spec fn Tile.own_points(self) -> Int { @held.count(point => is_in(@core, point)) }
@@ -71,21 +69,21 @@ inline fn Tile.add(edit self, point: Point) {
   if is_in(@core.grown(cover.reach), point) { @held.push(point) }
 }
 
-fn Tile.finish(self, planes: Grid<Plane?>, interval: relief.Interval) -> Sheet {
+fn Tile.finish(self, fitted: Grid<Plane?>, interval: relief.Interval) -> Sheet {
   // Borrowed points are left for their own tile to count.
   claim result.census.total() == @own_points()
 
-  (returns, census) = @classify_points(planes)
-  Sheet { inks: paint(@core, planes, returns, interval), census }
+  (returns, census) = @classify_points(fitted)
+  Sheet { inks: paint(@core, fitted, returns, interval), census }
 }
 
-fn Tile.classify_points(self, planes: Grid<Plane?>) -> (Grid<Returns>, Census) {
+fn Tile.classify_points(self, fitted: Grid<Plane?>) -> (Grid<Returns>, Census) {
   claim result.1.total() == @own_points()
 
   var returns = Grid.filled(@core.grown(cover.reach), Returns {}), census = Census.new()
   for point in @held {
     (x, y) = (point.cell_x(), point.cell_y())
-    class = classes.classify(point, planes.at(x, y))
+    class = classes.classify(point, fitted.at(x, y))
     returns.at(x, y).add(class)
     if is_in(@core, point) { census.add(class) }
   }
@@ -95,13 +93,13 @@ fn Tile.classify_points(self, planes: Grid<Plane?>) -> (Grid<Returns>, Census) {
 
 fn paint(
   core: Rect,
-  planes: Grid<Plane?>,
+  fitted: Grid<Plane?>,
   returns: Grid<Returns>,
   interval: relief.Interval,
 ) -> Grid<Ink> {
   nearby = cover.nearby_returns(returns)
-  marks = relief.marks(planes, interval)
+  marks = relief.marks(fitted, interval)
   Grid.filled_by(core, (x, y) => {
-    inks.ink_for(cover.grade(planes.at(x, y) is not none, nearby.at(x, y)), marks.at(x, y))
+    inks.ink_for(cover.grade(fitted.at(x, y) is not none, nearby.at(x, y)), marks.at(x, y))
   })
 }
