@@ -30,3 +30,12 @@ pub inline fn each_lane(mask: u16, visit: fn(Int)) {
     left &= left - 1
   }
 }
+
+// These give `b` if either is a NaN. They take one instruction, where `min` and `max` take several.
+pub inline fn lesser<T: Number>(a: T, b: T) -> T {
+  if a < b { a } else { b }
+}
+
+pub inline fn greater<T: Number>(a: T, b: T) -> T {
+  if a > b { a } else { b }
+}

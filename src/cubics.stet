@@ -2,6 +2,7 @@
 //
 // This solves the same equations in fewer steps, so its rounding differs, by about a millionth of a
 // millimeter. Wherever a choice is close enough for that to matter, it says that it's unsure.
+import ./blocks { greater, lesser }
 import ./rounded { Surface }
 
 pub const lanes = 8
@@ -288,13 +289,4 @@ inline fn plus_product(sum: Lanes, a: Lanes, b: Lanes) -> Lanes {
 
 inline fn less_product(sum: Lanes, a: Lanes, b: Lanes) -> Lanes {
   each_lane(k => (-a[k]).mul_add(b[k], sum[k]))
-}
-
-// These take one instruction, where `min` and `max` take several to look for a NaN.
-inline fn lesser(a: F64, b: F64) -> F64 {
-  if a < b { a } else { b }
-}
-
-inline fn greater(a: F64, b: F64) -> F64 {
-  if a > b { a } else { b }
 }

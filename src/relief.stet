@@ -1,6 +1,7 @@
-// Marks cliffs and contours. Heights are in centimeters, and none where the ground is unknown.
-import ./grid { Grid }
-import ./planes as _planes { Plane }
+// Marks cliffs and contours. Heights are in centimeters, and NaN where the ground is unknown.
+import ./blocks { greater, lesser }
+import ./grid { Rect }
+import ./rings { Ring, Span }
 
 pub type Mark = contour | index_contour | cliff
 
@@ -21,80 +22,172 @@ const sheer_drop: F32 = 300.0
 // cross.
 pub const reach = 4
 
-// Returns the marks for an area that's smaller by `reach`.
-pub fn marks(planes: Grid<Plane?>, interval: Interval) -> Grid<Mark?> {
-  heights = Grid<F32?>.filled_by(planes.area.grown(-1), (x, y) => median_height(planes, x, y))
-  levels = Grid<Int?>.filled_by(heights.area.grown(-2), (x, y) => level_at(heights, x, y, interval))
-  Grid<Mark?>.filled_by(planes.area.grown(-reach), (x, y) => {
-    if is_cliff(heights, x, y, 1, 0) or is_cliff(heights, x, y, 0, 1) { return :cliff }
-    contour_at(levels, x, y)
-  })
+// What's found in a cell, as a number: a place in `marks`, or else `unknown`.
+pub type Finding = u8 where it <= 4
+pub const marks: [Mark?; 4] = [none, :contour, :index_contour, :cliff]
+pub const unknown = 4
+
+// - `heights`: the medians. `precise` has the same numbers, for adding up.
+// - `levels`: the number of the highest contour that isn't above the smoothed ground.
+pub type Relief {
+  area: Rect,
+  interval: F64,
+  heights: Ring<F32>,
+  precise: Ring<F64>,
+  levels: Ring<F64>,
+  pub readonly findings: Ring<Finding>,
+}
+
+// It keeps `depth` rows of findings.
+pub fn Relief.new(area: Rect, interval: Interval, depth: Size) -> Relief {
+  Relief {
+    area,
+    interval: F64(interval),
+    heights: Ring.new(area.grown(3), 8, F32.nan()),
+    precise: Ring.new(area.grown(3), 8, F64.nan()),
+    levels: Ring.new(area.grown(1), 4, F64.nan()),
+    findings: Ring.new(area, depth, Finding(unknown)),
+  }
+}
+
+// Takes row y of the planes' heights, and makes row `y - reach` of the findings if that's in the
+// area. The rows have to come in order, starting `reach` south of it.
+pub fn Relief.add_row(edit self, z: Ring<F32>, y: Int) {
+  if y - 1 >= @area.south - 3 { @add_medians(z, y - 1) }
+  if y - 3 >= @area.south - 1 { @add_levels(y - 3) }
+  if y - reach >= @area.south { @add_findings(y - reach) }
 }
 
 // A median removes a stump or a pit of one cell, but leaves slopes and edges as they are.
-inline fn median_height(planes: Grid<Plane?>, x: Int, y: Int) -> F32? {
-  own = (try planes.at(x, y)).z
-  var z = [own; 9]
+simd fn Relief.add_medians(edit self, z: Ring<F32>, y: Int) {
+  span = Span.around(@area.grown(3))
+  (south, row) = (z.row(y - 1, span.grown(1)), z.row(y, span.grown(1)))
+  north = z.row(y + 1, span.grown(1))
+  @heights.advance(y)
+  @precise.advance(y)
+  edit heights = @heights.row(y, span)
+  edit precise = @precise.row(y, span)
+  for at in 0..span.size - 15 by 16 {
+    own = blocks.load(row, at + 1)
+    (a, b) = known_pair(blocks.load(row, at), blocks.load(row, at + 2), own)
+    (c, d) = known_pair(blocks.load(south, at), blocks.load(north, at + 2), own)
+    (e, f) = known_pair(blocks.load(south, at + 1), blocks.load(north, at + 1), own)
+    (g, h) = known_pair(blocks.load(south, at + 2), blocks.load(north, at), own)
+    medians = blocks.of(k => {
+      median = median_of_nine(a[k], b[k], c[k], d[k], e[k], f[k], g[k], h[k], own[k])
+      if own[k].is_nan() { own[k] } else { median }
+    })
 
-  // Neighbors count in opposite pairs, or a slope would bend where the known ground ends.
-  for pair, (east, north) in [(1, 0), (1, 1), (0, 1), (-1, 1)] {
-    if planes.at(x + east, y + north) is some(a) and planes.at(x - east, y - north) is some(b) {
-      (z[2 * pair], z[2 * pair + 1]) = (a.z, b.z)
-    }
+    blocks.store(edit heights, at, medians)
+    blocks.store(edit precise, at, blocks.of(k => F64(medians[k])))
   }
-
-  median_of_nine(z)
 }
 
-inline fn median_of_nine(z: [F32; 9]) -> F32 {
-  (a, b, c) = (sorted(z[0], z[1], z[2]), sorted(z[3], z[4], z[5]), sorted(z[6], z[7], z[8]))
-  sorted(sorted(a.0, b.0, c.0).2, sorted(a.1, b.1, c.1).1, sorted(a.2, b.2, c.2).0).1
+// Neighbors count in opposite pairs, or a slope would bend where the known ground ends.
+inline fn known_pair(a: [F32; 16], b: [F32; 16], own: [F32; 16]) -> ([F32; 16], [F32; 16]) {
+  (
+    blocks.of(k => if (a[k] + b[k]).is_nan() { own[k] } else { a[k] }),
+    blocks.of(k => if (a[k] + b[k]).is_nan() { own[k] } else { b[k] }),
+  )
+}
+
+inline fn median_of_nine(
+  a: F32,
+  b: F32,
+  c: F32,
+  d: F32,
+  e: F32,
+  f: F32,
+  g: F32,
+  h: F32,
+  i: F32,
+) -> F32 {
+  (p, q, r) = (sorted(a, b, c), sorted(d, e, f), sorted(g, h, i))
+  sorted(sorted(p.0, q.0, r.0).2, sorted(p.1, q.1, r.1).1, sorted(p.2, q.2, r.2).0).1
 }
 
 inline fn sorted(a: F32, b: F32, c: F32) -> (F32, F32, F32) {
-  (low, high) = (min(a, b), max(a, b))
-  (min(low, c), max(low, min(high, c)), max(high, c))
+  (low, high) = (lesser(a, b), greater(a, b))
+  (lesser(low, c), greater(low, lesser(high, c)), greater(high, c))
 }
 
-inline fn is_cliff(heights: Grid<F32?>, x: Int, y: Int, east: Int, north: Int) -> Bool {
-  if heights.at(x, y) is none { return false }
-  rise = rise_across(heights, x, y, east, north) else return false
-  if rise.abs() < cliff_drop { return false }
-  if rise.abs() >= sheer_drop { return true }
-
-  wide_rise = rise_across(heights, x, y, 3 * east, 3 * north) else return false
-  beside = (wide_rise - rise) / 2.0
-  (if rise > 0.0 { rise - beside } else { beside - rise }) >= cliff_excess
-}
-
-inline fn rise_across(heights: Grid<F32?>, x: Int, y: Int, east: Int, north: Int) -> F32? {
-  (try heights.at(x + east, y + north)) - (try heights.at(x - east, y - north))
-}
-
-// Returns the number of the highest contour that isn't above the smoothed ground.
-inline fn level_at(heights: Grid<F32?>, x: Int, y: Int, interval: Interval) -> Int? {
-  var total = F64(try heights.at(x, y)), count = 1.0
-  for (east, north) in [(1, 0), (0, 1), (1, 1), (-1, 1), (2, 0), (0, 2), (2, 2), (-2, 2)] {
-    if heights.at(x + east, y + north) is some(a) and heights.at(x - east, y - north) is some(b) {
-      total += F64(a) + F64(b)
-      count += 2.0
+simd fn Relief.add_levels(edit self, y: Int) {
+  (span, interval) = (Span.around(@area.grown(1)), @interval)
+  wide = span.grown(2)
+  rows = [
+    @precise.row(y - 2, wide),
+    @precise.row(y - 1, wide),
+    @precise.row(y, wide),
+    @precise.row(y + 1, wide),
+    @precise.row(y + 2, wide),
+  ]
+  @levels.advance(y)
+  edit levels = @levels.row(y, span)
+  for at in 0..span.size - 15 by 16 {
+    var total = blocks.load(rows[2], at + 2), count = [1.0; 16]
+    for pair in 0..8 {
+      (east, north) = ([1, 0, 1, -1, 2, 0, 2, -2][pair], [0, 1, 1, 1, 0, 2, 2, 2][pair])
+      a = blocks.load(rows[2 + north], at + 2 + east)
+      b = blocks.load(rows[2 - north], at + 2 - east)
+      for k in 0..16 {
+        both = a[k] + b[k]
+        total[k] = if both.is_nan() { total[k] } else { total[k] + both }
+        count[k] = if both.is_nan() { count[k] } else { count[k] + 2.0 }
+      }
     }
-  }
 
-  level = (total / (count * F64(interval))).floor().to_int() else panic("heights are finite")
-  level
+    blocks.store(edit levels, at, blocks.of(k => (total[k] / (count[k] * interval)).floor()))
+  }
+}
+
+simd fn Relief.add_findings(edit self, y: Int) {
+  span = Span.around(@area)
+  row = @heights.row(y, span.grown(3))
+  (south, north) = (@heights.row(y - 1, span), @heights.row(y + 1, span))
+  (far_south, far_north) = (@heights.row(y - 3, span), @heights.row(y + 3, span))
+  levels = @levels.row(y, span.grown(1))
+  (levels_south, levels_north) = (@levels.row(y - 1, span), @levels.row(y + 1, span))
+  @findings.advance(y)
+  edit findings = @findings.row(y, span)
+  for at in 0..span.size - 15 by 16 {
+    eastward = cliffs(
+      difference(blocks.load(row, at + 4), blocks.load(row, at + 2)),
+      difference(blocks.load(row, at + 6), blocks.load(row, at)),
+    )
+    northward = cliffs(
+      difference(blocks.load(north, at), blocks.load(south, at)),
+      difference(blocks.load(far_north, at), blocks.load(far_south, at)),
+    )
+
+    (west, level) = (blocks.load(levels, at), blocks.load(levels, at + 1))
+    (east, own) = (blocks.load(levels, at + 2), blocks.load(row, at + 3))
+    (below, above) = (blocks.load(levels_south, at), blocks.load(levels_north, at))
+    contours = blocks.of(k => contour_at(level[k], west[k], east[k], below[k], above[k]))
+    found = blocks.of<i32>(k => {
+      if own[k].is_nan() { unknown } else { max(contours[k], eastward[k] | northward[k]) }
+    })
+
+    blocks.store(edit findings, at, blocks.of(k => Finding(found[k])))
+  }
+}
+
+inline fn difference(a: [F32; 16], b: [F32; 16]) -> [F32; 16] { blocks.of(k => a[k] - b[k]) }
+
+// Takes the rises across 2 m and across 6 m. No comparison with a NaN is true.
+inline fn cliffs(rise: [F32; 16], wide_rise: [F32; 16]) -> [i32; 16] {
+  blocks.of<i32>(k => {
+    beside = (wide_rise[k] - rise[k]) * 0.5
+    excess = if rise[k] > 0.0 { rise[k] - beside } else { beside - rise[k] }
+    is_step = (rise[k].abs() >= cliff_drop) & (excess >= cliff_excess)
+    if is_step | (rise[k].abs() >= sheer_drop) { 3 } else { 0 }
+  })
 }
 
 // A contour runs along the cells just above its height, and an index contour also just below it.
-inline fn contour_at(levels: Grid<Int?>, x: Int, y: Int) -> Mark? {
-  own = try levels.at(x, y)
-  var mark: Mark? = none
-  for (east, north) in [(1, 0), (0, 1), (-1, 0), (0, -1)] {
-    other = levels.at(x + east, y + north) else continue
-    if other == own { continue }
-    if other.floor_div(index_every) != own.floor_div(index_every) { return :index_contour }
-    if other < own { mark = :contour }
-  }
-
-  mark
+inline fn contour_at(own: F64, a: F64, b: F64, c: F64, d: F64) -> i32 {
+  lowest = lesser(a, lesser(b, lesser(c, lesser(d, own))))
+  highest = greater(a, greater(b, greater(c, greater(d, own))))
+  index = ((own + 0.5) * (1.0 / F64(index_every))).floor() * F64(index_every)
+  is_index = (lowest < index) | (highest >= index + F64(index_every))
+  if is_index { 2 } else if lowest < own { 1 } else { 0 }
 }

@@ -1,4 +1,26 @@
-import ./grid { Rect }
+import random
+import ./grid { Grid }
+import ./plain/relief as plain
+import ./plain/surface { Plane }
+
+// All that these tests mark is compared with the plain version.
+fn marks_of(planes: Grid<Plane?>, interval: Interval) -> Grid<Mark?> {
+  (outer, area) = (planes.area, planes.area.grown(-reach))
+  var z = Ring.new(outer, 4, F32.nan()), marker = Relief.new(area, interval, 64)
+  for y in outer.south..outer.north {
+    z.advance(y)
+    for x in outer.west..outer.east { z.at(x, y) = planes.at(x, y)?.z else F32.nan() }
+    marker.add_row(z, y)
+  }
+
+  found = Grid<Mark?>.filled_by(area, (x, y) => {
+    expect (marker.findings.at(x, y) == unknown) == (planes.at(x, y) is none)
+    marks.get(marker.findings.at(x, y)) else none
+  })
+
+  expect found == plain.marks(planes, interval)
+  found
+}
 
 // Returns the marks from -6 to 6 along a line across ridges, which run north or else east.
 fn profile(interval: Interval, height: fn(Int) -> Int?) -> Text {
@@ -9,7 +31,7 @@ fn profile(interval: Interval, height: fn(Int) -> Int?) -> Text {
     Plane { z: F32(z), east: 0.0, north: 0.0, roughness: 0.0 }
   })
 
-  found = marks(planes, interval)
+  found = marks_of(planes, interval)
   List
     .filled_by(13, i => symbol(if turned { found.at(0, i - 6) } else { found.at(i - 6, 0) }))
     .join("")
@@ -51,6 +73,19 @@ test "nothing is marked on unknown ground, or because of it" {
 
 test "the median of nine is the middle one" (values: [u8; 9]) {
   z = List.filled_by(9, i => F32(values[i]))
-  expect median_of_nine([z[0], z[1], z[2], z[3], z[4], z[5], z[6], z[7], z[8]])
+  expect median_of_nine(z[0], z[1], z[2], z[3], z[4], z[5], z[6], z[7], z[8])
     == F32(values.sorted()[4])
+}
+
+test "rough ground with gaps is marked as the plain version marks it" (seed: u16) {
+  var rng = random.new(seed)
+  (base, gaps) = ([0, -700, 16_000_000][rng.below(3)], 0.5 * rng.float())
+  (tilt, bumps) = (rng.between(-160, 160), [1, 100, 2000][rng.below(3)])
+  planes = Grid<Plane?>.filled_by(Rect { west: -21, south: 3, east: 20, north: 20 }, (x, y) => {
+    if rng.chance(gaps) { return none }
+    z = F32(base + tilt * x + 25 * y) + F32(rng.below(bumps)) / 3.0
+    Plane { z, east: 0.0, north: 0.0, roughness: 0.0 }
+  })
+
+  _ = marks_of(planes, [1, 25, 500, Int.max_value()][rng.below(4)])
 }

@@ -7,7 +7,7 @@ import ./ground { Ground }
 import ./lows { Lows }
 import ./inks { Ink }
 import ./points { Point }
-import ./relief
+import ./relief { Relief }
 import ./planes { Plane, Samples }
 import ./surface { Surface }
 
@@ -34,6 +34,7 @@ pub fn draw<E>(
   var lowest = Lows.new(bins.covering(window)), finder = Ground.new(sampled), band = Band.new()
   var tile = Tile { core, held: [] }, fitted = Grid<Plane?>.filled(core.grown(plane_reach), none)
   var fitter = Surface.new(fitted.area)
+  var marker = Relief.new(core, interval, 1), found = Grid.filled(core, relief.Finding(0))
   all = bins.overlapping(window)
   for y in all.south..all.north {
     band.clear()
@@ -48,13 +49,20 @@ pub fn draw<E>(
       done = row - ground.reach - surface.reach
       if done < fitted.area.south { continue }
       fitter.add_row(Samples { heights: finder.samples, places: lowest.places }, done)
+      marker.add_row(fitter.z, done)
+      if done - relief.reach >= core.south {
+        for x in core.west..core.east {
+          found.at(x, done - relief.reach) = marker.findings.at(x, done - relief.reach)
+        }
+      }
+
       for x in fitted.area.west..fitted.area.east {
         fitted.at(x, done) = fitter.plane(x - fitter.span.west, done)
       }
     }
   }
 
-  tile.finish(fitted, interval)
+  tile.finish(fitted, found)
 }
 
 spec fn Tile.own_points(self) -> Int { @held.count(point => is_in(@core, point)) }
@@ -69,12 +77,12 @@ inline fn Tile.add(edit self, point: Point) {
   if is_in(@core.grown(cover.reach), point) { @held.push(point) }
 }
 
-fn Tile.finish(self, fitted: Grid<Plane?>, interval: relief.Interval) -> Sheet {
+fn Tile.finish(self, fitted: Grid<Plane?>, found: Grid<relief.Finding>) -> Sheet {
   // Borrowed points are left for their own tile to count.
   claim result.census.total() == @own_points()
 
   (returns, census) = @classify_points(fitted)
-  Sheet { inks: paint(@core, fitted, returns, interval), census }
+  Sheet { inks: paint(@core, returns, found), census }
 }
 
 fn Tile.classify_points(self, fitted: Grid<Plane?>) -> (Grid<Returns>, Census) {
@@ -91,15 +99,10 @@ fn Tile.classify_points(self, fitted: Grid<Plane?>) -> (Grid<Returns>, Census) {
   (returns, census)
 }
 
-fn paint(
-  core: Rect,
-  fitted: Grid<Plane?>,
-  returns: Grid<Returns>,
-  interval: relief.Interval,
-) -> Grid<Ink> {
+fn paint(core: Rect, returns: Grid<Returns>, found: Grid<relief.Finding>) -> Grid<Ink> {
   nearby = cover.nearby_returns(returns)
-  marks = relief.marks(fitted, interval)
   Grid.filled_by(core, (x, y) => {
-    inks.ink_for(cover.grade(fitted.at(x, y) is not none, nearby.at(x, y)), marks.at(x, y))
+    mark = relief.marks.get(found.at(x, y)) else return :unknown
+    inks.ink_for(cover.grade(true, nearby.at(x, y)), mark)
   })
 }
