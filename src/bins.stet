@@ -1,6 +1,7 @@
 // Sorts points into square bins, so that a tile can fetch its own and its neighbors' from a scratch
 // file. Each point is stored once, whatever the tile size.
 import masks
+import ./blocks
 import ./grid { Rect }
 import ./points { Batch, Point }
 
@@ -59,6 +60,35 @@ inline fn unpack(bin: Bin, packed: Packed) -> Point {
     y: i32((bin.y << place_bits) + ((high >> 10) << 5) + (low & 31)),
     z: i32(((high & 7) << 22) + (low >> 10) - points.max_height),
   }
+}
+
+// Sixteen stored points: each one's cell in its bin, its steps within that cell, and its height.
+pub data Block { x: [i32; 16], y: [i32; 16], east: [i32; 16], north: [i32; 16], z: [i32; 16] }
+
+pub const block_size = 16 * stored_size
+
+pub inline fn Block.of(stored: [u8]) -> Block {
+  require stored.size == block_size
+
+  var halves = [u16(0); 48], spread = [u16(0); 64]
+  for k in 0..48 { halves[k] = stored.load_le16(2 * k) }
+  for k in 0..32 { spread[k] = halves[3 * (k / 2) + k % 2] }
+  low = blocks.of(k => u32(spread[2 * k]) | (u32(spread[2 * k + 1]) << 16))
+  high = blocks.of(k => i32(halves[3 * k + 2]))
+  Block {
+    x: blocks.of(k => (high[k] >> 4) & 63),
+    y: blocks.of(k => high[k] >> 10),
+    east: blocks.of(k => i32((low[k] >> 5) & 31)),
+    north: blocks.of(k => i32(low[k] & 31)),
+    z: blocks.of(k => (((high[k] & 7) << 22) | i32(low[k] >> 10)) - points.max_height),
+  }
+}
+
+// Returns the number of a stored point's cell in its bin, row by row.
+pub inline fn cell_of(stored: [u8], nth: Size) -> Int {
+  require (nth + 1) * stored_size <= stored.size
+
+  Int(stored.load_le16(nth * stored_size + 4)) >> 4
 }
 
 pub proof fn packing_loses_nothing(point: Point) {
@@ -210,9 +240,11 @@ pub fn Index.merge(edit self, other: Index) {
 }
 
 // The points in one row of bins, from west to east. Each bin's end at one of the `ends`.
-pub type Band { bytes: List<u8> = [], ends: List<Size> = [0] }
+pub type Band { bytes: List<u8>, ends: List<Size> = [0] }
 
-pub fn Band.new() -> Band { Band {} }
+pub fn Band.new(points_expected: Size = 0) -> Band {
+  Band { bytes: List.filled(points_expected * stored_size, 0) }
+}
 
 pub fn Band.clear(edit self) { @ends.truncate(1) }
 
@@ -249,6 +281,16 @@ pub fn Index.points_near(self, area: Rect) -> Size {
   var bytes = 0
   @each_run(area, (_, run) => { bytes += run.size })
   bytes / stored_size
+}
+
+// Returns the most points that one row of the bins that overlap `area` has.
+pub fn Index.most_in_a_band(self, area: Rect) -> Size {
+  var most = 0
+  for y in covering(area).south..area.north by side {
+    most = max(most, @points_near(Rect { ..area, south: y, north: y + 1 }))
+  }
+
+  most
 }
 
 fn joined(extent: Rect?, more: Rect) -> Rect { more.joined(extent else more) }

@@ -1,6 +1,4 @@
 // Says what a point hit, from its height above the ground, and keeps count.
-import ./points { Point }
-import ./planes { Plane }
 
 pub table Class | label: Str {
   ground        | "ground"
@@ -20,19 +18,21 @@ const noise_depth: F32 = 100.0
 // Low bushes that passed for ground make a plane rough too, but seldom this rough.
 const rock_roughness: F32 = 40.0
 
-pub inline fn classify(point: Point, ground: Plane?) -> Class {
-  plane = ground else return :unplaced
-  clearance = F32(point.z)
-    - plane.z
-    - plane.east * points.off_center(point.x)
-    - plane.north * points.off_center(point.y)
-
-  // A plane fits a rock face badly, and the rock that sticks out of it isn't a bush.
-  doubt = if plane.roughness > rock_roughness { 2.0 * plane.roughness } else { 0.0 }
-  if clearance < -max(noise_depth, doubt) { return :noise }
-  if clearance <= max(shin, doubt) { return :ground }
-  if clearance <= head { :undergrowth } else { :canopy }
+// Returns how far above a plane a point still counts as ground. A plane fits a rock face badly, and
+// the rock that sticks out of it isn't a bush.
+pub inline fn ground_band(roughness: F32) -> F32 {
+  if roughness > rock_roughness { 2.0 * roughness } else { shin }
 }
+
+// Returns a Class's number. `clearance` is the height above the ground, or NaN if that's unknown.
+pub inline fn classify(clearance: F32, band: F32) -> i32 {
+  above = if clearance <= head { number(:undergrowth) } else { number(:canopy) }
+  is_noise = (clearance < -noise_depth) & (clearance < -band)
+  below = if is_noise { number(:noise) } else { number(:ground) }
+  if clearance.is_nan() { number(:unplaced) } else if clearance <= band { below } else { above }
+}
+
+inline fn number(class: Class) -> i32 { i32(Int(class)) }
 
 // How many points there are of each class.
 pub type Census { counts: [Int; 6] }
@@ -62,7 +62,7 @@ pub fn Census.merge(edit self, other: Census) {
 }
 
 fn class_at(z: i32, roughness: F32 = 0.0) -> Class {
-  classify(Point { x: 0, y: 0, z }, Plane { z: 0.0, east: 0.0, north: 0.0, roughness })
+  Class.all[classify(F32(z), ground_band(roughness))]
 }
 
 expect [-101, -100, 30, 31, 200, 201].map(z => class_at(i32(z)))
@@ -70,10 +70,4 @@ expect [-101, -100, 30, 31, 200, 201].map(z => class_at(i32(z)))
 
 expect class_at(-150, roughness: 80.0) == :ground and class_at(150, roughness: 80.0) == :ground
 expect class_at(60, roughness: 40.0) == :undergrowth
-expect classify(Point { x: 0, y: 0, z: 0 }, none) == :unplaced
-
-test "the uphill side of a steep cell is still ground" {
-  slope = Plane { z: 0.0, east: 100.0, north: 0.0, roughness: 0.0 }
-  expect classify(Point { x: 31, y: 0, z: 48 }, slope) == :ground
-  expect classify(Point { x: 0, y: 0, z: 0 }, slope) == :undergrowth
-}
+expect classify(F32.nan(), shin) == number(:unplaced)

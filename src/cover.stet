@@ -2,8 +2,6 @@
 //
 // Of the pulses that get down to running height, the share that's stopped there says how thick the
 // undergrowth is. That share doesn't depend on the canopy above, or on how often the plane flew by.
-import ./classes { Class }
-import ./grid { Grid }
 
 pub type Cover = unknown | open | forest | slow | walk | fight
 
@@ -15,54 +13,9 @@ const min_low_returns = 20
 
 pub data Returns { ground: Size = 0, undergrowth: Size = 0, canopy: Size = 0 }
 
-pub inline fn Returns.add(edit self, class: Class) {
-  match class {
-    :ground => @ground += 1
-    :undergrowth => @undergrowth += 1
-    :canopy => @canopy += 1
-    :noise | :unplaced | :withheld => {}
-  }
-}
-
-inline fn Returns.plus(self, other: Returns, times: Int) -> Returns {
-  Returns {
-    ground: @ground + times * other.ground,
-    undergrowth: @undergrowth + times * other.undergrowth,
-    canopy: @canopy + times * other.canopy,
-  }
-}
-
-// Adds up the returns within `reach` of each cell, for an area that's smaller by that much.
-pub fn nearby_returns(returns: Grid<Returns>) -> Grid<Returns> {
-  (outer, area) = (returns.area, returns.area.grown(-reach))
-  var result = Grid.filled(area, Returns {}), columns = List.filled(outer.width(), Returns {})
-  for y in outer.south..outer.north {
-    add_row(edit columns, returns.row(y, outer.west, outer.east), 1)
-    if y - reach < area.south { continue }
-
-    slide_along(columns, edit result.row(y - reach, area.west, area.east))
-    add_row(edit columns, returns.row(y - 2 * reach, outer.west, outer.east), -1)
-  }
-
-  result
-}
-
-inline fn add_row(edit columns: [Returns], row: [Returns], times: Int) {
-  for at, returns in row { columns[at] = columns[at].plus(returns, times) }
-}
-
-fn slide_along(columns: [Returns], edit out: [Returns]) {
-  var window = Returns {}
-  for column in columns[..2 * reach] { window = window.plus(column, 1) }
-  for at in 0..out.size {
-    out[at] = window.plus(columns[at + 2 * reach], 1)
-    window = out[at].plus(columns[at], -1)
-  }
-}
-
 spec fn is_easy(cover: Cover) -> Bool { cover is :open | :forest }
 
-pub fn grade(is_ground_known: Bool, nearby: Returns) -> Cover {
+pub inline fn grade(is_ground_known: Bool, nearby: Returns) -> Cover {
   claim (result == :unknown) == (not is_ground_known or nearby.ground + nearby.undergrowth < 20)
 
   // Nobody is sent running where the laser hardly saw the ground, or mostly saw bushes.

@@ -17,6 +17,16 @@ pub fn Rect.grown(self, by: Int) -> Rect {
   Rect { west: @west - by, south: @south - by, east: @east + by, north: @north + by }
 }
 
+// Returns the cells that are in both. If there are none, its width or height is 0 or less.
+pub fn Rect.shared(self, other: Rect) -> Rect {
+  Rect {
+    west: max(@west, other.west),
+    south: max(@south, other.south),
+    east: min(@east, other.east),
+    north: min(@north, other.north),
+  }
+}
+
 // Returns the smallest rectangle that holds both.
 pub fn Rect.joined(self, other: Rect) -> Rect {
   Rect {

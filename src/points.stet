@@ -60,6 +60,9 @@ pub inline fn off_center(position: Int) -> F32 {
   (F32(position & (steps_per_cell - 1)) + 0.5) / F32(steps_per_cell) - 0.5
 }
 
+// The same as `off_center`, in one instruction, for steps from 0 to 31.
+pub inline fn step_offset(steps: i32) -> F32 { F32(steps).mul_add(1.0 / 32.0, 0.5 / 32.0 - 0.5) }
+
 fn cell_of(x: F64, y: F64) -> (Int, Int)? {
   point = try Point.from_meters(x, y, 0.0)
   (point.cell_x(), point.cell_y())
@@ -71,3 +74,8 @@ expect cell_of(6_999_999.999999999, 33_500_000.0) == (7_000_000, 33_500_000)
 expect cell_of(1.0e8, 0.0) is none
 expect Point.from_meters(0.0, 0.0, F64.infinity()) is none
 expect off_center(0) == -off_center(-1)
+
+test "both ways to measure from a cell's center agree" {
+  steps = each(0..steps_per_cell)
+  expect step_offset(i32(steps)) == off_center(steps)
+}

@@ -7,6 +7,7 @@ import ./grid { Rect }
 import ./lows { Level, vacant }
 import ./patches { Gap }
 import ./planes { Plane, Samples, Sums }
+import ./points
 import ./rings { Ring, Span }
 
 // The ground is known where at least this many cells within `reach` have a sample of it. The
@@ -145,13 +146,19 @@ inline fn block_at(heights: [Level], places: [u16], at: Int) -> Block {
   steps = blocks.of(k => i32(place[k]))
   Block {
     count: blocks.of<F32>(k => if height[k] == vacant { 0.0 } else { 1.0 }),
-    east: blocks.of<F32>(k => if height[k] == vacant { 0.0 } else { off_center(steps[k] >> 5) }),
-    north: blocks.of<F32>(k => if height[k] == vacant { 0.0 } else { off_center(steps[k] & 31) }),
+    east: blocks.of<F32>(k => if height[k] == vacant {
+      0.0
+    } else {
+      points.step_offset(steps[k] >> 5)
+    }),
+    north: blocks.of<F32>(k => if height[k] == vacant {
+      0.0
+    } else {
+      points.step_offset(steps[k] & 31)
+    }),
     z: blocks.of<i32>(k => if height[k] == vacant { 0 } else { height[k] }),
   }
 }
-
-inline fn off_center(steps: i32) -> F32 { F32(steps).mul_add(1.0 / 32.0, 0.5 / 32.0 - 0.5) }
 
 inline fn Columns.add_up<radius>(edit self, samples: Samples, row: Int, span: Span) {
   require span.size <= column_count

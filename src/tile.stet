@@ -1,108 +1,138 @@
-// Draws one tile, from its own points and those that it borrows from around it.
-import ./classes { Census }
-import ./cover { Returns }
-import ./grid { Grid, Rect }
+// Draws one tile from south to north, from its own points and those that it borrows from around it.
 import ./bins { Band, Bin, Index, Run }
+import ./blocks
+import ./classes { Census }
+import ./cover { Cover }
+import ./grading { Grade, Grader }
+import ./grid { Grid, Rect }
 import ./ground { Ground }
-import ./lows { Lows }
 import ./inks { Ink }
-import ./points { Point }
-import ./relief { Relief }
-import ./planes { Plane, Samples }
+import ./lows { Lows }
+import ./planes { Samples }
+import ./relief { Finding, Interval, Relief }
+import ./rings { Span }
 import ./surface { Surface }
+import ./tally { Classifier }
 
 const plane_reach = max(cover.reach, relief.reach)
 
-// No point that's more than this many cells outside a tile can change anything in it.
-pub const border = plane_reach + surface.reach + ground.reach
+// How many rows the planes are behind the points. It's less than a bin, so a tile only has to hold
+// the points of two rows of bins.
+const plane_lag = surface.reach + ground.reach
 
-// A tile owns the points in its `core`. Most of the border only needs each cell's lowest point, so
-// `held` has just the points that are close enough to be graded.
-type Tile { core: Rect, held: List<Point> }
+// No point that's more than this many cells outside a tile can change anything in it.
+pub const border = plane_reach + plane_lag
 
 // A finished tile, with a count of its own points.
 pub data Sheet { inks: Grid<Ink>, census: Census }
 
+// A tile owns the points in its `core`. The rows before `painted` are finished.
+type Tile {
+  core: Rect,
+  bands: [Band; 2],
+  lows: Lows,
+  ground: Ground,
+  surface: Surface,
+  relief: Relief,
+  classifier: Classifier,
+  grader: Grader,
+  inks: Grid<Ink>,
+  painted: Int,
+}
+
 // `read` has to fetch the bytes of one of the index's runs.
 pub fn draw<E>(
   core: Rect,
-  interval: relief.Interval,
+  interval: Interval,
   index: Index,
   read: fn(Run, edit [u8]) fails E,
 ) -> Sheet {
-  (window, sampled) = (core.grown(border), core.grown(plane_reach + surface.reach))
-  var lowest = Lows.new(bins.covering(window)), finder = Ground.new(sampled), band = Band.new()
-  var tile = Tile { core, held: [] }, fitted = Grid<Plane?>.filled(core.grown(plane_reach), none)
-  var fitter = Surface.new(fitted.area)
-  var marker = Relief.new(core, interval, 1), found = Grid.filled(core, relief.Finding(0))
+  window = core.grown(border)
+  var tile = Tile.new(core, interval, index.most_in_a_band(window))
   all = bins.overlapping(window)
   for y in all.south..all.north {
+    edit band = tile.bands[y & 1]
     band.clear()
     for x in all.west..all.east {
       band.add(index, Bin { x, y }, read)
-      lowest.add(Bin { x, y }, band.stored(x - all.west))
-      Bin { x, y }.each_point(band.stored(x - all.west), point => tile.add(point))
+      tile.lows.add(Bin { x, y }, band.stored(x - all.west))
     }
 
-    for row in max(y * bins.side, window.south)..min((y + 1) * bins.side, window.north) {
-      finder.add_row(lowest, row)
-      done = row - ground.reach - surface.reach
-      if done < fitted.area.south { continue }
-      fitter.add_row(Samples { heights: finder.samples, places: lowest.places }, done)
-      marker.add_row(fitter.z, done)
-      if done - relief.reach >= core.south {
-        for x in core.west..core.east {
-          found.at(x, done - relief.reach) = marker.findings.at(x, done - relief.reach)
-        }
-      }
+    rows = Bin { x: all.west, y }.area().shared(window)
+    for row in rows.south..rows.north { tile.add_row(row) }
+  }
 
-      for x in fitted.area.west..fitted.area.east {
-        fitted.at(x, done) = fitter.plane(x - fitter.span.west, done)
-      }
+  Sheet { inks: take tile.inks, census: tile.grader.census }
+}
+
+fn Tile.new(core: Rect, interval: Interval, band_points: Size) -> Tile {
+  Tile {
+    core,
+    bands: [Band.new(band_points), Band.new(band_points)],
+    lows: Lows.new(bins.covering(core.grown(border))),
+    ground: Ground.new(core.grown(plane_reach + surface.reach)),
+    surface: Surface.new(core.grown(plane_reach)),
+    relief: Relief.new(core, interval, 2 * bins.side),
+    classifier: Classifier.new(core.grown(cover.reach)),
+    grader: Grader.new(core),
+    inks: Grid.filled(core, Ink.unknown),
+    painted: core.south,
+  }
+}
+
+// Takes every step as far as it can go, now that the lowest points are known up to `row`.
+fn Tile.add_row(edit self, row: Int) {
+  @ground.add_row(@lows, row)
+
+  y = row - plane_lag
+  if y < @core.south - plane_reach { return }
+  @surface.add_row(Samples { heights: @ground.samples, places: @lows.places }, y)
+  @relief.add_row(@surface.z, y)
+
+  graded = @core.grown(cover.reach)
+  if y < graded.south { return }
+  if y < graded.north { @classifier.add_row(@surface, y) }
+  if y == graded.north - 1 or (y < graded.north and (y + 1) % bins.side == 0) {
+    @count_band(y.floor_div(bins.side))
+    @paint(y - plane_reach)
+  }
+
+  if y == @core.north + plane_reach - 1 { @paint(@core.north - 1) }
+}
+
+fn Tile.count_band(edit self, y: Int) {
+  (held, graded) =
+    (bins.overlapping(@core.grown(border)), bins.overlapping(@core.grown(cover.reach)))
+  for x in graded.west..graded.east {
+    @classifier.count(Bin { x, y }, @bands[y & 1].stored(x - held.west), edit @grader.counts)
+    @grader.add(Bin { x, y })
+  }
+}
+
+// Paints the rows up to `last`.
+simd fn Tile.paint(edit self, last: Int) {
+  (span, width) = (Span { west: @core.west, size: @core.width().round_up(16) }, @core.width())
+  var row = List.filled(span.size, Ink.unknown)
+  while @painted <= last {
+    (grades, findings) = (@grader.grades.row(@painted, span), @relief.findings.row(@painted, span))
+    for at in 0..span.size - 15 by 16 {
+      (grade, finding) = (blocks.load(grades, at), blocks.load(findings, at))
+      blocks.store(edit row, at, blocks.of(k => ink_table[Int(5 * grade[k] + finding[k])]))
     }
+
+    @inks.row(@painted, @core.west, @core.east).copy_from(row[..width])
+    @painted += 1
+  }
+}
+
+// The ink for each Grade and Finding.
+const ink_table = all_inks()
+
+fn all_inks() -> [Ink; 32] {
+  var all = [Ink.unknown; 32]
+  for grade, cover in Cover.all {
+    for finding, mark in relief.marks { all[5 * grade + finding] = inks.ink_for(cover, mark) }
   }
 
-  tile.finish(fitted, found)
-}
-
-spec fn Tile.own_points(self) -> Int { @held.count(point => is_in(@core, point)) }
-
-inline fn is_in(area: Rect, point: Point) -> Bool { area.has(point.cell_x(), point.cell_y()) }
-
-// Takes any point, in any order, and ignores it if it's beyond the border.
-inline fn Tile.add(edit self, point: Point) {
-  claim @core == old @core
-  claim @own_points() == (old self).own_points() + Int(is_in(@core, point))
-
-  if is_in(@core.grown(cover.reach), point) { @held.push(point) }
-}
-
-fn Tile.finish(self, fitted: Grid<Plane?>, found: Grid<relief.Finding>) -> Sheet {
-  // Borrowed points are left for their own tile to count.
-  claim result.census.total() == @own_points()
-
-  (returns, census) = @classify_points(fitted)
-  Sheet { inks: paint(@core, returns, found), census }
-}
-
-fn Tile.classify_points(self, fitted: Grid<Plane?>) -> (Grid<Returns>, Census) {
-  claim result.1.total() == @own_points()
-
-  var returns = Grid.filled(@core.grown(cover.reach), Returns {}), census = Census.new()
-  for point in @held {
-    (x, y) = (point.cell_x(), point.cell_y())
-    class = classes.classify(point, fitted.at(x, y))
-    returns.at(x, y).add(class)
-    if is_in(@core, point) { census.add(class) }
-  }
-
-  (returns, census)
-}
-
-fn paint(core: Rect, returns: Grid<Returns>, found: Grid<relief.Finding>) -> Grid<Ink> {
-  nearby = cover.nearby_returns(returns)
-  Grid.filled_by(core, (x, y) => {
-    mark = relief.marks.get(found.at(x, y)) else return :unknown
-    inks.ink_for(cover.grade(true, nearby.at(x, y)), mark)
-  })
+  all
 }

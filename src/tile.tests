@@ -5,6 +5,7 @@ import ./landscape { Echo, Landscape }
 import ./plain/ground as plain_ground
 import ./plain/surface as plain_surface
 import ./plain/tile as plain
+import ./points { Point }
 import ./stored
 
 // Every tile that these tests draw is compared with the plain version's.
@@ -174,7 +175,7 @@ test "in rugged land, a tile is the same as its part of the whole, in any order 
     core = square(rng.between(-80, 50), rng.between(-80, 50), side)
     part = draw_all(core, survey)
     expect part.inks == whole.inks.cropped(core)
-    expect part.census.total() == survey.count(point => is_in(core, point))
+    expect part.census.total() == survey.count(point => core.has(point.cell_x(), point.cell_y()))
   }
 }
 
@@ -327,4 +328,17 @@ test "rugged land is drawn as the plain version draws it, at any place and heigh
     survey.flat_map(point => List.filled_by(4, up => Point { ..point, z: point.z + i32(up) }))
   core = square(corner + rng.between(-30, 10), rng.between(-30, 10) - corner, rng.between(1, 50))
   _ = draw_all(core, crowded, [1, 37, 500][rng.below(3)])
+}
+
+test "the uphill side of a steep cell is still ground" {
+  core = square(0, 0, 4)
+  slope = level_ground(core.grown(40), 1).flat_map(point => {
+    [0, 31].map(east => Point {
+      ..point,
+      x: point.x + i32(east),
+      z: (point.x + i32(east)) * 100 / 32,
+    })
+  })
+
+  expect draw_all(core, slope).census.of(:ground) == 32
 }

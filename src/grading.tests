@@ -1,0 +1,36 @@
+import random
+import ./grid { Grid }
+import ./plain/tile as plain
+
+test "the sliding sums grade each cell as a plain sum of its window does" (seed: u16) {
+  var rng = random.new(seed)
+  (west, south) = (rng.between(-70, 0), rng.between(50, 70))
+  core = Rect { west, south, east: west + rng.between(1, 70), north: south + rng.between(1, 12) }
+  (scale, whole) = ([1, 1 << 33][rng.below(2)], bins.covering(core.grown(3)))
+  shares = [rng.float(), rng.float().powi(2), rng.float().powi(3)]
+  returns = Grid.filled_by(whole, (_, _) => {
+    [ground, undergrowth, canopy] =
+      shares.map(share => scale * Int(rng.chance(share))) else panic("three")
+    Returns { ground, undergrowth, canopy }
+  })
+
+  var grader = Grader.new(core)
+  all = bins.overlapping(whole)
+  for row in all.south..all.north {
+    for column in all.west..all.east {
+      bin = Bin { x: column, y: row }
+      for at, cell in returns.cropped(bin.area()).cells() {
+        slot = at / bins.side * row_size + lead + at % bins.side
+        for class, count in [cell.ground, cell.undergrowth, cell.canopy] {
+          grader.counts[class * table_size + slot] += count
+        }
+      }
+
+      grader.add(bin)
+    }
+  }
+
+  expect Grid.filled_by(core, (x, y) => Cover.all[grader.grades.at(x, y)])
+    == Grid.filled_by(core, (x, y) => cover.grade(true, plain.nearby(returns, x, y)))
+  expect grader.census.of(:canopy) == returns.cropped(core).cells().sum(cell => cell.canopy)
+}
