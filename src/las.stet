@@ -2,7 +2,9 @@
 must not panic
 
 import masks
+import ./blocks
 import ./points { Batch, BatchCount, Point }
+import ./scales { Axis, Shortcut }
 
 pub table Problem | message: Str {
   not_las         | "it isn't a LAS file"
@@ -21,9 +23,6 @@ const header_size_by_version = [227, 227, 227, 235, max_header_size]
 const record_size_by_format = [20, 28, 26, 34, 57, 63, 30, 36, 38, 59, 67]
 
 type RecordSize = Int where 20 <= it <= 0xffff
-
-// Turns a record's whole number into meters.
-data Axis { scale: F64, offset: F64 }
 
 // The header's bounds and counts by return are often stale, so they aren't used.
 pub type Header {
@@ -97,8 +96,6 @@ fn read_axis(start: [u8], at: Size) -> Axis {
   Axis { scale, offset }
 }
 
-inline fn Axis.meters(self, stored: i32) -> F64 { F64(stored) * @scale + @offset }
-
 // Returns none for a point that the surveyor marked as withheld or as noise. Any other class that
 // it was given is ignored.
 pub inline fn Header.read_point(self, record: [u8]) -> Point? {
@@ -120,12 +117,24 @@ pub inline fn Header.read_point(self, record: [u8]) -> Point? {
 pub simd fn Header.read_batch(self, records: [u8], count: BatchCount, edit batch: Batch) {
   require count * @record_size <= records.size
 
+  if records.size < 20 {
+    batch.count = 0
+    return
+  }
+
   (header, size) = (copy self, @record_size)
+  shortcuts = [
+    @x.shortcut_to_steps(i32.wrap(records.load_le32(0))),
+    @y.shortcut_to_steps(i32.wrap(records.load_le32(4))),
+    @z.shortcut_to_centimeters(),
+  ]
+
   var kept: BatchCount = 0, done: BatchCount = 0
   while done < count {
     invariant kept <= done
 
-    if done + 16 <= count and header.read_block(records[done * size..], kept, edit batch) {
+    if done + 16 <= count
+        and header.read_block(records[done * size..], shortcuts, kept, edit batch) {
       (kept, done) = (kept + 16, done + 16)
       continue
     }
@@ -147,26 +156,29 @@ pub simd fn Header.read_batch(self, records: [u8], count: BatchCount, edit batch
 
 // Puts 16 points in `batch` from `at` on. They're only right if it returns true, which means that
 // none is left out, or is at or beyond the limits of a Point.
-inline fn Header.read_block(self, records: [u8], at: BatchCount, edit batch: Batch) -> Bool {
+inline fn Header.read_block(
+  self,
+  records: [u8],
+  shortcuts: [Shortcut; 3],
+  at: BatchCount,
+  edit batch: Batch,
+) -> Bool {
   require 16 * @record_size <= records.size
 
   words = words_from(records, @record_size, 0)
-  var x = column(words, 0), y = column(words, 1), z = column(words, 2)
-  for k in 0..16 { x[k] = nearest_i32(points.steps_in(@x.meters(x[k]))) }
-  for k in 0..16 { y[k] = nearest_i32(points.steps_in(@y.meters(y[k]))) }
-  for k in 0..16 { z[k] = nearest_i32(points.centimeters_in(@z.meters(z[k]))) }
+  var x = column(words, 0), y = column(words, 1), z = column(words, 2), far: u16 = 0
+  if not shortcuts[0].scale(edit x) { far |= to_steps(@x, edit x) }
+  if not shortcuts[1].scale(edit y) { far |= to_steps(@y, edit y) }
+  if not shortcuts[2].shift(edit z) {
+    for k in 0..16 { z[k] = nearest_i32(points.centimeters_in(@z.meters(z[k]))) }
+    far |= masks.bitmask_x16(k => z[k].abs() > points.max_height)
+  }
 
-  for k in 0..16 { batch.x[at + k] = x[k] }
-  for k in 0..16 { batch.y[at + k] = y[k] }
+  blocks.store(edit batch.x, at, x)
+  blocks.store(edit batch.y, at, y)
   for k in 0..16 {
     batch.z[at + k] = z[k].clamp(-points.max_height, points.max_height)
   }
-
-  far = masks.bitmask_x16(k => {
-    (min(x[k], y[k]) == i32.min_value())
-      | (max(x[k], y[k]) == i32.max_value())
-      | (z[k] != z[k].clamp(-points.max_height, points.max_height))
-  })
 
   flags = column(words, 3)
   left_out = if @has_wide_class {
@@ -177,6 +189,15 @@ inline fn Header.read_block(self, records: [u8], at: BatchCount, edit batch: Bat
   }
 
   (far | left_out) == 0
+}
+
+// Returns the lanes that are at or beyond the limits of a Position.
+inline fn to_steps(axis: Axis, edit block: [i32; 16]) -> u16 {
+  for k in 0..16 {
+    block[k] = nearest_i32(points.steps_in(axis.meters(block[k])))
+  }
+
+  masks.bitmask_x16(k => block[k].abs() >= 0x7fff_ffff)
 }
 
 inline fn is_noise(class: i32) -> Bool { (class == 7) | (class == 18) }

@@ -12,8 +12,8 @@ pub data Offset { east: F64, north: F64, rise: F64 }
 pub type Surface = bare | bushy
 
 // A slope of 40 degrees, for each meter, and some room for noise.
-const max_rise = 84
-const noise = 18
+const max_rise: F32 = 84.0
+const noise: F32 = 18.0
 
 // Any greater fall to the next cell is steep, wherever the two points are in their cells.
 pub const max_fall = 256
@@ -26,10 +26,16 @@ pub const min_points = 12
 pub const min_bush = 35.0
 pub const max_bushes = 6
 
-// East and north are in 32nds of a meter.
-pub inline fn is_steep(east: i32, north: i32, rise: i32) -> Bool {
-  excess = max(max(rise, -rise) - noise, 0)
-  excess * excess * (32 * 32) > max_rise * max_rise * (east * east + north * north)
+pub type Steps = i32 where -200 <= it <= 200
+
+// Any greater rise or fall is steep within the reach of a fit.
+pub const sheer = 1000
+pub type Rise = i32 where -sheer <= it <= sheer
+
+// East and north are in 32nds of a meter. Near the limit, an F32 holds both sides exactly.
+pub inline fn is_steep(east: Steps, north: Steps, rise: Rise) -> Bool {
+  (x, y, excess) = (F32(east), F32(north), F32(rise).abs() - noise)
+  (excess > 0.0) & (excess * excess > (x * x + y * y) * (max_rise * max_rise / 1024.0))
 }
 
 // Returns none unless the middle cell's lowest point lies on a rounded surface, with nothing under

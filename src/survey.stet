@@ -97,7 +97,7 @@ fn sort_piece(source: Source, piece: Piece, scratch: io.File) -> Sorted {
   (file, header) = (io.open(source.path), source.header)
   per_read = min(read_bytes / header.record_size, piece.count)
   var buffer = List.filled(per_read * header.record_size, u8(0))
-  var sorter = Sorter.new(), batch = Batch {}, withheld = 0
+  var sorter = Sorter.new(), batch = Box.of(Batch {}), withheld = 0
   var index = Index.new(), writer = Writer { at: piece.scratch_at }
   for done in 0..piece.count by per_read {
     edit records = buffer[..min(per_read, piece.count - done) * header.record_size]
