@@ -43,13 +43,14 @@ inline fn bin_of(point: Point) -> Bin {
 }
 
 // A stored point's first four bytes, and its last two.
-pub data Packed { low: u32, high: u16 }
+pub data Packed { low: u32, high: Half }
+type Half = u32 where it <= 0xffff
 
 inline fn pack(point: Point) -> Packed {
   (x, y, height) = (u32(point.x & 2047), u32(point.y & 2047), u32(point.z + points.max_height))
   Packed {
     low: ((height & 0x3f_ffff) << 10) | ((x & 31) << 5) | (y & 31),
-    high: u16(((y >> 5) << 10) | ((x >> 5) << 4) | (height >> 22)),
+    high: ((y & 0x7e0) << 5) | ((x & 0x7e0) >> 1) | (height >> 22),
   }
 }
 
@@ -62,8 +63,10 @@ inline fn unpack(bin: Bin, packed: Packed) -> Point {
   }
 }
 
-// Sixteen stored points: each one's cell in its bin, its steps within that cell, and its height.
-pub data Block { x: [i32; 16], y: [i32; 16], east: [i32; 16], north: [i32; 16], z: [i32; 16] }
+// Sixteen stored points: each one's cell in its bin, row by row, its steps within that cell, and
+// its height.
+pub data Block { cell: [Cell; 16], east: [i32; 16], north: [i32; 16], z: [i32; 16] }
+pub type Cell = i32 where 0 <= it < cell_count
 
 pub const block_size = 16 * stored_size
 
@@ -76,19 +79,11 @@ pub inline fn Block.of(stored: [u8]) -> Block {
   low = blocks.of(k => u32(spread[2 * k]) | (u32(spread[2 * k + 1]) << 16))
   high = blocks.of(k => i32(halves[3 * k + 2]))
   Block {
-    x: blocks.of(k => (high[k] >> 4) & 63),
-    y: blocks.of(k => high[k] >> 10),
+    cell: blocks.of<Cell>(k => high[k] >> 4),
     east: blocks.of(k => i32((low[k] >> 5) & 31)),
     north: blocks.of(k => i32(low[k] & 31)),
     z: blocks.of(k => (((high[k] & 7) << 22) | i32(low[k] >> 10)) - points.max_height),
   }
-}
-
-// Returns the number of a stored point's cell in its bin, row by row.
-pub inline fn cell_of(stored: [u8], nth: Size) -> Int {
-  require (nth + 1) * stored_size <= stored.size
-
-  Int(stored.load_le16(nth * stored_size + 4)) >> 4
 }
 
 pub proof fn packing_loses_nothing(point: Point) {

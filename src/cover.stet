@@ -15,23 +15,26 @@ pub data Returns { ground: Size = 0, undergrowth: Size = 0, canopy: Size = 0 }
 
 spec fn is_easy(cover: Cover) -> Bool { cover is :open | :forest }
 
-pub inline fn grade(is_ground_known: Bool, nearby: Returns) -> Cover {
-  claim (result == :unknown) == (not is_ground_known or nearby.ground + nearby.undergrowth < 20)
+// A Cover's number, which vectors can work with.
+pub type Grade = Int where 0 <= it < 6
+
+pub inline fn grade(is_ground_known: Bool, nearby: Returns) -> Grade {
+  claim (Cover.all[result] == :unknown)
+    == (not is_ground_known or nearby.ground + nearby.undergrowth < 20)
 
   // Nobody is sent running where the laser hardly saw the ground, or mostly saw bushes.
-  claim if is_easy(result) {
+  claim if is_easy(Cover.all[result]) {
     is_ground_known and nearby.ground >= 19 and nearby.ground > 5 * nearby.undergrowth
   }
 
-  low = nearby.ground + nearby.undergrowth
-  if not is_ground_known or low < min_low_returns { return :unknown }
-
-  stopped = 100 * nearby.undergrowth
-  if stopped >= 55 * low { return :fight }
-  if stopped >= 35 * low { return :walk }
+  // Each test is a choice between values, and not a branch, so that it works in vectors.
+  (low, stopped) = (nearby.ground + nearby.undergrowth, 100 * nearby.undergrowth)
+  var found = if 9 * nearby.canopy < low { Int(Cover.open) } else { Int(Cover.forest) }
 
   // To be called easy, it has to stay easy with one more point in a bush, which matters if they're
   // few.
-  if stopped + 100 >= 15 * low { return :slow }
-  if 10 * nearby.canopy < low + nearby.canopy { :open } else { :forest }
+  found = if stopped + 100 >= 15 * low { Int(Cover.slow) } else { found }
+  found = if stopped >= 35 * low { Int(Cover.walk) } else { found }
+  found = if stopped >= 55 * low { Int(Cover.fight) } else { found }
+  if is_ground_known & (low >= min_low_returns) { found } else { Int(Cover.unknown) }
 }

@@ -20,9 +20,8 @@ test "the sliding sums grade each cell as a plain sum of its window does" (seed:
     for column in all.west..all.east {
       bin = Bin { x: column, y: row }
       for at, cell in returns.cropped(bin.area()).cells() {
-        slot = at / bins.side * row_size + lead + at % bins.side
         for class, count in [cell.ground, cell.undergrowth, cell.canopy] {
-          grader.counts[class * table_size + slot] += count
+          grader.counts[class * bins.cell_count + at] += F64(count)
         }
       }
 
@@ -30,7 +29,7 @@ test "the sliding sums grade each cell as a plain sum of its window does" (seed:
     }
   }
 
-  expect Grid.filled_by(core, (x, y) => Cover.all[grader.grades.at(x, y)])
-    == Grid.filled_by(core, (x, y) => cover.grade(true, plain.nearby(returns, x, y)))
+  expect Grid.filled_by(core, (x, y) => cover.Cover.all[grader.grades.at(x, y)])
+    == Grid.filled_by(core, (x, y) => plain.grade(true, plain.nearby(returns, x, y)))
   expect grader.census.of(:canopy) == returns.cropped(core).cells().sum(cell => cell.canopy)
 }

@@ -3,7 +3,7 @@ import ./bins { Band, Bin, Index, Run }
 import ./blocks
 import ./classes { Census }
 import ./cover { Cover }
-import ./grading { Grade, Grader }
+import ./grading { Grader }
 import ./grid { Grid, Rect }
 import ./ground { Ground }
 import ./inks { Ink }
@@ -117,7 +117,8 @@ simd fn Tile.paint(edit self, last: Int) {
     (grades, findings) = (@grader.grades.row(@painted, span), @relief.findings.row(@painted, span))
     for at in 0..span.size - 15 by 16 {
       (grade, finding) = (blocks.load(grades, at), blocks.load(findings, at))
-      blocks.store(edit row, at, blocks.of(k => ink_table[Int(5 * grade[k] + finding[k])]))
+      picks = blocks.of(k => 5 * grade[k] + finding[k])
+      blocks.store(edit row, at, blocks.of(k => ink_table[Int(picks[k])]))
     }
 
     @inks.row(@painted, @core.west, @core.east).copy_from(row[..width])
@@ -125,7 +126,7 @@ simd fn Tile.paint(edit self, last: Int) {
   }
 }
 
-// The ink for each Grade and Finding.
+// The ink for each Cover and Finding.
 const ink_table = all_inks()
 
 fn all_inks() -> [Ink; 32] {

@@ -1,7 +1,7 @@
 // The files in this folder are the plain version of how a tile is drawn, a point and a cell at a
 // time. Only tests use them, to check the fast version's answers.
 import ../classes { Census, Class }
-import ../cover { Returns }
+import ../cover { Cover, Returns }
 import ../grid { Grid, Rect }
 import ../inks { Ink }
 import ../points { Point }
@@ -26,7 +26,7 @@ pub fn draw(core: Rect, survey: [Point], interval: Interval) -> (Grid<Ink>, Cens
 
   marks = plain_relief.marks(planes, interval)
   painted = Grid.filled_by(core, (x, y) => {
-    inks.ink_for(cover.grade(planes.at(x, y) is not none, nearby(returns, x, y)), marks.at(x, y))
+    inks.ink_for(grade(planes.at(x, y) is not none, nearby(returns, x, y)), marks.at(x, y))
   })
 
   (painted, census)
@@ -48,6 +48,15 @@ pub fn classify(point: Point, under: Plane?) -> Class {
   if clearance < -max(100.0, doubt) { return :noise }
   if clearance <= max(30.0, doubt) { return :ground }
   if clearance <= 200.0 { :undergrowth } else { :canopy }
+}
+
+pub fn grade(is_ground_known: Bool, near: Returns) -> Cover {
+  (low, stopped) = (near.ground + near.undergrowth, 100 * near.undergrowth)
+  if not is_ground_known or low < 20 { return :unknown }
+  if stopped >= 55 * low { return :fight }
+  if stopped >= 35 * low { return :walk }
+  if stopped + 100 >= 15 * low { return :slow }
+  if 10 * near.canopy < low + near.canopy { :open } else { :forest }
 }
 
 fn one(class: Class) -> Returns {
