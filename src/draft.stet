@@ -1,12 +1,12 @@
 // Drafts the whole map: plans the tiles, draws them on all cores, and joins them.
 import cores
 import ./classes { Census }
-import ./grid { Grid, Rect }
-import ./inks { Ink }
+import ./grid { Rect }
 import ./picture { Picture }
 import ./plan { Tiling }
 import ./relief
 import ./survey { Survey }
+import ./swatch { Swatch }
 import ./tile { Sheet }
 
 pub data Draft { picture: Picture, census: Census }
@@ -19,7 +19,7 @@ pub fn draw(survey: Survey, area: Rect, tiling: Tiling, interval: relief.Interva
     Draft { picture: Picture.new(area), census: Census.new() },
     core => draw_tile(survey, core, interval),
     (edit joined, take sheet) => {
-      joined.picture.add(sheet.inks)
+      joined.picture.add(take sheet.inks)
       joined.census.merge(sheet.census)
     },
   )
@@ -32,7 +32,7 @@ pub fn draw(survey: Survey, area: Rect, tiling: Tiling, interval: relief.Interva
 fn draw_tile(survey: Survey, core: Rect, interval: relief.Interval) -> Sheet {
   window = core.grown(tile.border)
   if survey.index.points_near(window) == 0 {
-    return Sheet { inks: Grid.filled(core, Ink.unknown), census: Census.new() }
+    return Sheet { inks: Swatch.unknown(core), census: Census.new() }
   }
 
   tile.draw(core, interval, survey.index, (run, edit into) => survey.fetch(run, edit into))

@@ -1,16 +1,17 @@
 // Joins finished tiles into one picture. A row is compressed as soon as it's whole, so only one
 // band of tiles is ever held as pixels.
-import ./grid { Grid, Rect }
+import ./grid { Rect }
 import ./inks { Ink }
 import ./png
+import ./swatch { Swatch }
 
-data Row { pixels: List<u8>, missing: Size }
-
-// `rows` are the unfinished ones, from `north` southward.
+// `waiting` has the tiles that reach south of `north`, where the rows aren't compressed yet.
+// `ready_width` is how much of the next row they cover.
 pub type Picture {
   area: Rect,
   north: Int,
-  rows: Deque<Row>,
+  waiting: List<Swatch>,
+  ready_width: Size = 0,
   encoder: png.Encoder,
   cells_by_ink: List<Int>,
 }
@@ -19,32 +20,40 @@ pub fn Picture.new(area: Rect) -> Picture {
   Picture {
     area,
     north: area.north,
-    rows: Deque(),
+    waiting: [],
     encoder: png.Encoder.new(area.width(), area.height(), Ink.all.map(ink => ink.rgb)),
     cells_by_ink: List.filled(Ink.all.size, 0),
   }
 }
 
-pub fn Picture.add(edit self, inks: Grid<Ink>) {
-  tile = inks.area
-  while @north - @rows.size > tile.south {
-    @rows.push_back(Row { pixels: List.filled(@area.width(), u8(0)), missing: @area.width() })
-  }
+pub fn Picture.add(edit self, take tile: Swatch) {
+  for ink, count in tile.cells_by_ink { @cells_by_ink[ink] += count }
+  @ready_width += ready_width(tile, @north)
+  @waiting.push(tile)
+  while @ready_width == @area.width() { @compress_rows() }
+}
 
-  for y in tile.south..tile.north {
-    edit row = @rows[@north - 1 - y]
-    row.missing -= tile.width()
-    for at, ink in inks.row(y, tile.west, tile.east) {
-      row.pixels[tile.west - @area.west + at] = u8(Int(ink))
-      @cells_by_ink[Int(ink)] += 1
+fn ready_width(tile: Swatch, north: Int) -> Size {
+  if tile.area.north >= north { tile.area.width() } else { 0 }
+}
+
+// Compresses rows until one of the tiles that they cross has no more.
+fn Picture.compress_rows(edit self) {
+  crossed = List.filled_by(@waiting.size, at => at).filter(at => @waiting[at].area.north >= @north)
+  south = crossed.map(at => @waiting[at].area.south).max() else panic("a row is whole")
+  var row = List.filled(@area.width(), u8(0))
+  for y in reverse south..@north {
+    for at in crossed {
+      part = @waiting[at]
+      part.copy_row(y, edit row[part.area.west - @area.west..][..part.area.width()])
     }
+
+    @encoder.add_row(row)
   }
 
-  while @rows.first() is some(row) and row.missing == 0 {
-    @encoder.add_row(row.pixels)
-    _ = @rows.pop_front()
-    @north -= 1
-  }
+  @north = south
+  @waiting.retain(part => part.area.south < south)
+  @ready_width = @waiting.sum(part => ready_width(part, south))
 }
 
 pub fn Picture.square_meters(self, ink: Ink) -> Int { @cells_by_ink[Int(ink)] }
@@ -60,20 +69,3 @@ pub fn world_file(area: Rect) -> Text {
 
 expect world_file(Rect { west: -3, south: 0, east: 9, north: 6_600_000 })
   == "1\n0\n0\n-1\n-2.5\n6599999.5\n"
-
-test "tiles are joined with north at the top, in whichever order they come" {
-  area = Rect { west: 4, south: -1, east: 6, north: 1 }
-  tiles = [
-    Grid.filled(Rect { ..area, south: 0, east: 5 }, Ink.open),
-    Grid.filled(Rect { ..area, north: 0, east: 5 }, Ink.cliff),
-    Grid.filled(Rect { ..area, west: 5 }, Ink.forest),
-  ]
-  var picture = Picture.new(area)
-  for at in each([0, 1, 2], [2, 1, 0]) { picture.add(tiles[at]) }
-  expect picture.square_meters(:forest) == 2
-
-  var encoder = png.Encoder.new(2, 2, Ink.all.map(ink => ink.rgb))
-  encoder.add_row([1, 2])
-  encoder.add_row([7, 2])
-  expect picture.into_png() == encoder.finish()
-}

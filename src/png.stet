@@ -129,10 +129,26 @@ fn Bits.add_row(edit self, row: [u8], above: [u8]) {
 // The checksum of a zlib stream (RFC 1950).
 type Adler { sum: Int = 1, sum_of_sums: Int = 0 }
 
-fn Adler.add(edit self, bytes: [u8]) {
-  for part in bytes.chunks(1 << 16) {
-    var sum = @sum, sum_of_sums = @sum_of_sums
-    for byte in part {
+// Each lane adds up every sixteenth byte. A part is short enough that no lane's sums overflow.
+simd fn Adler.add(edit self, bytes: [u8]) {
+  for part in bytes.chunks(4096) {
+    var sums = [u32(0); 16], earlier = [u32(0); 16]
+    whole = part.size / 16 * 16
+    for at in 0..whole by 16 {
+      invariant every k in 0..16 { sums[k] <= 16 * at and earlier[k] <= 4096 * at }
+
+      for k in 0..16 {
+        (earlier[k], sums[k]) = (earlier[k] + sums[k], sums[k] + u32(part[at + k]))
+      }
+    }
+
+    var sum = @sum, sum_of_sums = @sum_of_sums + whole * @sum
+    for k in 0..16 {
+      sum += sums[k]
+      sum_of_sums += 16 * Int(earlier[k]) + (16 - k) * Int(sums[k])
+    }
+
+    for byte in part[whole..] {
       sum += byte
       sum_of_sums += sum
     }

@@ -92,3 +92,15 @@ test "the checksum is the one in zlib" {
   adler.add("Wikipedia")
   expect adler.value() == 0x11e6_0398
 }
+
+test "the checksum of a long row is the one that a byte at a time gives" (size: u16, seed: u16) {
+  var rng = random.new(seed), adler = Adler {}, sum = 1, sum_of_sums = 0
+  bytes = List.filled_by(size % 10_000, _ => u8(255 - rng.below(1 + seed % 256)))
+  for byte in bytes {
+    sum = (sum + byte) % 65_521
+    sum_of_sums = (sum_of_sums + sum) % 65_521
+  }
+
+  adler.add(bytes)
+  expect adler == Adler { sum, sum_of_sums }
+}

@@ -4,7 +4,7 @@ import ./blocks
 import ./classes { Census }
 import ./cover { Cover }
 import ./grading { Grader }
-import ./grid { Grid, Rect }
+import ./grid { Rect }
 import ./ground { Ground }
 import ./inks { Ink }
 import ./lows { Lows }
@@ -12,6 +12,7 @@ import ./planes { Samples }
 import ./relief { Finding, Interval, Relief }
 import ./rings { Span }
 import ./surface { Surface }
+import ./swatch { InkNumber, Swatch }
 import ./tally { Classifier }
 
 const plane_reach = max(cover.reach, relief.reach)
@@ -24,7 +25,7 @@ const plane_lag = surface.reach + ground.reach
 pub const border = plane_reach + plane_lag
 
 // A finished tile, with a count of its own points.
-pub data Sheet { inks: Grid<Ink>, census: Census }
+pub data Sheet { inks: Swatch, census: Census }
 
 // A tile owns the points in its `core`. The rows before `painted` are finished.
 type Tile {
@@ -36,7 +37,7 @@ type Tile {
   relief: Relief,
   classifier: Classifier,
   grader: Grader,
-  inks: Grid<Ink>,
+  inks: Swatch,
   painted: Int,
 }
 
@@ -75,7 +76,7 @@ fn Tile.new(core: Rect, interval: Interval, band_points: Size) -> Tile {
     relief: Relief.new(core, interval, 2 * bins.side),
     classifier: Classifier.new(core.grown(cover.reach)),
     grader: Grader.new(core),
-    inks: Grid.filled(core, Ink.unknown),
+    inks: Swatch.unknown(core),
     painted: core.south,
   }
 }
@@ -111,8 +112,8 @@ fn Tile.count_band(edit self, y: Int) {
 
 // Paints the rows up to `last`.
 simd fn Tile.paint(edit self, last: Int) {
-  (span, width) = (Span { west: @core.west, size: @core.width().round_up(16) }, @core.width())
-  var row = List.filled(span.size, Ink.unknown)
+  span = Span { west: @core.west, size: @core.width().round_up(16) }
+  var row = List.filled(span.size, InkNumber(0))
   while @painted <= last {
     (grades, findings) = (@grader.grades.row(@painted, span), @relief.findings.row(@painted, span))
     for at in 0..span.size - 15 by 16 {
@@ -121,18 +122,20 @@ simd fn Tile.paint(edit self, last: Int) {
       blocks.store(edit row, at, blocks.of(k => ink_table[Int(picks[k])]))
     }
 
-    @inks.row(@painted, @core.west, @core.east).copy_from(row[..width])
+    @inks.put_row(@painted, row[..@core.width()])
     @painted += 1
   }
 }
 
-// The ink for each Cover and Finding.
+// The ink for each Grade and Finding.
 const ink_table = all_inks()
 
-fn all_inks() -> [Ink; 32] {
-  var all = [Ink.unknown; 32]
+fn all_inks() -> [InkNumber; 32] {
+  var all = [InkNumber(Int(Ink.unknown)); 32]
   for grade, cover in Cover.all {
-    for finding, mark in relief.marks { all[5 * grade + finding] = inks.ink_for(cover, mark) }
+    for finding, mark in relief.marks {
+      all[5 * grade + finding] = InkNumber(Int(inks.ink_for(cover, mark)))
+    }
   }
 
   all

@@ -1,5 +1,6 @@
 import random
 import ./classes { Class }
+import ./grid { Grid }
 import ./hills { Hill, Profile }
 import ./landscape { Echo, Landscape }
 import ./plain/ground as plain_ground
@@ -8,13 +9,25 @@ import ./plain/tile as plain
 import ./points { Point }
 import ./stored
 
+data Drawn { inks: Grid<Ink>, census: Census }
+
 // Every tile that these tests draw is compared with the plain version's.
-fn draw_all(core: Rect, survey: [Point], interval: relief.Interval = 500) -> Sheet {
+fn draw_all(core: Rect, survey: [Point], interval: relief.Interval = 500) -> Drawn {
   (scratch, index) = stored.store([copy survey])
   sheet =
     draw(core, interval, index, (run, edit into) => into.copy_from(scratch[run.at..][..run.size]))
-  expect (sheet.inks, sheet.census) == plain.draw(core, survey, interval)
-  sheet
+  var numbers = Grid.filled(core, u8(0))
+  for y in core.south..core.north {
+    sheet.inks.copy_row(y, edit numbers.row(y, core.west, core.east))
+  }
+
+  drawn = Drawn {
+    inks: Grid.of(core, numbers.cells().map(number => Ink.all[number])),
+    census: sheet.census,
+  }
+
+  expect (drawn.inks, drawn.census) == plain.draw(core, survey, interval)
+  drawn
 }
 
 fn scan(land: Landscape, area: Rect, density: Int) -> List<Echo> {
@@ -38,7 +51,7 @@ fn square(west: Int, south: Int, side: Int) -> Rect {
   Rect { west, south, east: west + side, north: south + side }
 }
 
-fn percent(sheet: Sheet, inks: [Ink]) -> Int {
+fn percent(sheet: Drawn, inks: [Ink]) -> Int {
   100 * sheet.inks.cells().count(ink => inks.has(ink)) / sheet.inks.area.cell_count()
 }
 

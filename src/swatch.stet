@@ -1,0 +1,63 @@
+// The inks of one tile, at half a byte each, since many tiles may be waiting to join the picture.
+import masks
+import ./grid { Rect }
+import ./inks { Ink }
+
+pub type InkNumber = u8 where it < 8
+
+// The western half of each row is in its bytes' low bits, and the eastern half in their high bits.
+pub type Swatch { pub readonly area: Rect, pub readonly cells_by_ink: [Int; 8], bytes: List<u8> }
+
+fn half_width(area: Rect) -> Size { area.width().ceil_div(2) }
+
+pub fn Swatch.unknown(area: Rect) -> Swatch {
+  var cells_by_ink = [0; 8]
+  cells_by_ink[Int(Ink.unknown)] = area.cell_count()
+  bytes = List.filled(half_width(area) * area.height(), u8(0x11 * Int(Ink.unknown)))
+  Swatch { area, cells_by_ink, bytes }
+}
+
+// Each row may only be put once.
+pub simd fn Swatch.put_row(edit self, y: Int, row: [InkNumber]) {
+  require row.size == @area.width()
+
+  half = half_width(@area)
+  edit bytes = @bytes.chunk(y - @area.south, half)
+  (western, eastern) = (row[..half], row[half..])
+  for at in 0..eastern.size { bytes[at] = western[at] + 16 * eastern[at] }
+  if eastern.size < half { bytes[half - 1] = western[half - 1] }
+
+  @cells_by_ink[Int(Ink.unknown)] -= row.size
+  for ink in 0..8 {
+    var count = 0
+    for at in 0..row.size - 63 by 64 {
+      count += masks.bitmask_x64(k => row[at + k] == u8(ink)).count_ones()
+    }
+
+    @cells_by_ink[ink] += count
+  }
+
+  for ink in row.last_items(row.size % 64) { @cells_by_ink[ink] += 1 }
+}
+
+pub simd fn Swatch.copy_row(self, y: Int, edit row: [u8]) {
+  require row.size == @area.width()
+
+  half = half_width(@area)
+  bytes = @bytes.chunk(y - @area.south, half)
+  for at in 0..half { row[at] = bytes[at] & 15 }
+  for at in half..row.size { row[at] = bytes[at - half] >> 4 }
+}
+
+test "a row comes back as it was put, and is counted" (inks: List<InkNumber>) {
+  row = inks.repeat(9) + [3]
+  var swatch = Swatch.unknown(Rect { west: -2, south: 5, east: row.size - 2, north: 7 })
+  swatch.put_row(6, row)
+  var found = List.filled(row.size, u8(9))
+  swatch.copy_row(6, edit found)
+  expect found == row.map(ink => u8(ink))
+  swatch.copy_row(5, edit found)
+  expect found.all(ink => Ink.all[ink] == :unknown)
+  expect swatch.cells_by_ink[3] == row.count(ink => ink == 3)
+    and swatch.cells_by_ink.sum() == 2 * row.size
+}
