@@ -6,20 +6,29 @@ pub type Positive = Int where it >= 1
 
 // - `side`: meters along a tile that isn't crowded.
 // - `max_points`: a tile with more is halved, until it lies within one bin.
-pub data Tiling { side: Positive, max_points: Positive }
+// - `threads`: a tile is also halved if it has over a thread's share of the points that are left.
+//   So the last tiles are small, and the threads finish together.
+pub data Tiling { side: Positive, max_points: Positive, threads: Positive = 1 }
+
+// A smaller share than this would cost more in borders than it saved in waiting.
+const min_share = 1_500_000
 
 // The tiles come in bands from the north, which is the order that a picture is written in.
-pub fn tiles(area: Rect, tiling: Tiling, index: Index) -> List<Rect> {
+// `later` is the number of points that will be drawn after this area's.
+pub fn tiles(area: Rect, tiling: Tiling, index: Index, later: Int = 0) -> List<Rect> {
   // Each cell of the map is in exactly one tile, and no other cell is in any.
   claim every x: Int, y: Int { result.count(tile => tile.has(x, y)) == Int(area.has(x, y)) }
 
-  (first, second) = split(area, tiling, index) else return [area]
-  tiles(first, tiling, index) + tiles(second, tiling, index)
+  (first, second) = split(area, tiling, index, later) else return [area]
+  tiles(first, tiling, index, later + index.points_near(second))
+    + tiles(second, tiling, index, later)
 }
 
-fn split(area: Rect, tiling: Tiling, index: Index) -> (Rect, Rect)? {
+fn split(area: Rect, tiling: Tiling, index: Index, later: Int) -> (Rect, Rect)? {
   if halves(area, tiling.side) is some(both) { return both }
-  if index.points_near(area) > tiling.max_points { crowded_halves(area) } else { none }
+  points = index.points_near(area)
+  share = max((points + later) / tiling.threads, min_share)
+  if points > min(tiling.max_points, share) { crowded_halves(area) } else { none }
 }
 
 // Cuts into bands first, and then cuts each band.

@@ -27,3 +27,18 @@ test "only the crowded part is subdivided, and no further than a bin" {
     .map(tile => (tile.width(), tile.height()))
   expect sizes == [(256, 128), (128, 64), (64, 64), (64, 64), (128, 128), (256, 256)]
 }
+
+test "the last tiles are smaller, so that several threads finish together" {
+  set_time_limit(120s)
+  area = Rect { west: 0, south: 0, east: 512, north: 64 }
+  one_bin = List.filled(400_000, Point { x: 0, y: 0, z: 0 })
+  index = stored.store(List.filled_by(8, bin => one_bin.map(point => Point {
+    ..point,
+    x: i32(2048 * bin),
+  }))).1
+
+  tiling = Tiling { side: 256, max_points: 9_000_000 }
+  expect tiles(area, tiling, index).map(tile => tile.width()) == [256, 256]
+  expect tiles(area, Tiling { ..tiling, threads: 2 }, index).map(tile => tile.width())
+    == [256, 128, 128]
+}

@@ -154,3 +154,6 @@ fn read_fully(file: io.File, at: Int, edit buffer: [u8]) {
 pub fn Survey.fetch(self, run: bins.Run, edit into: [u8]) {
   read_fully(@scratch[run.file], run.at, edit into)
 }
+
+// Closing the files would free their space too, but only on one core. No run can be fetched after.
+pub fn Survey.free_scratch(self) { _ = cores.map(@scratch, file => file.resize(0)) }
