@@ -24,7 +24,7 @@ type ContourInterval = Meters where it.units > 0, "has to be above 0"
 data Draw {
   out: cli.File,  // where map.png and map.pgw go
   contours: ContourInterval = Meters.units(500),  // the height between contours
-  tile: Positive = 1024,  // the side of a tile
+  tile: Positive = 1536,  // the side of a tile
   tile_points: Positive = 16_000_000,  // subdivide a tile that has more points than this
   threads: Positive?,  // use no more threads than this
   max_area: Positive = 2000,  // refuse a map of more square kilometers than this

@@ -36,10 +36,10 @@ fn halves(area: Rect, unit: Positive) -> (Rect, Rect)? {
   north_and_south(area, unit) else west_and_east(area, unit)
 }
 
-// Cutting the longer side keeps a tile square, so that it borrows less. A cut inside a bin would
-// only make both halves read all of it.
+// A tile holds a few rows at a time, so a narrow one needs less memory. But a very narrow one
+// borrows more. A cut inside a bin would only make both halves read all of it.
 fn crowded_halves(area: Rect) -> (Rect, Rect)? {
-  if area.width() > area.height() {
+  if 2 * area.width() >= area.height() {
     west_and_east(area, bins.side) else north_and_south(area, bins.side)
   } else {
     halves(area, bins.side)

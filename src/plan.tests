@@ -25,7 +25,7 @@ test "only the crowded part is subdivided, and no further than a bin" {
   index = index_of([(1, 1), (2, 2), (3, 3), (300, 9), (400, 200)])
   sizes = tiles(area, Tiling { side: 256, max_points: 2 }, index)
     .map(tile => (tile.width(), tile.height()))
-  expect sizes == [(256, 128), (128, 64), (64, 64), (64, 64), (128, 128), (256, 256)]
+  expect sizes == [(64, 128), (64, 64), (64, 64), (64, 256), (128, 256), (256, 256)]
 }
 
 test "the last tiles are smaller, so that several threads finish together" {
