@@ -2,7 +2,7 @@
 import masks
 import ./blocks
 import ./grid { Rect }
-import ./lows { Level, Lows, vacant }
+import ./lows { Level, Lows, Nearby, vacant }
 import ./opening { Opening }
 import ./patches { Patch }
 import ./regrowth { Regrowth }
@@ -73,6 +73,8 @@ simd fn Ground.add_candidates(edit self, lows: Lows, area: Rect, y: Int) {
   span = Span.around(area)
   (heights, verdicts) = (lows.heights.row(y, span), @opening.verdicts.row(y, span))
   nearest = @opening.nearest.row(y, span)
+  nearby = Nearby.new(lows.heights, lows.places, span, y)
+  var patch = Patch { words: [0; 48] }
   @candidates.clear()
   @patches.clear()
   for at in 0..span.size - 15 by 16 {
@@ -90,7 +92,7 @@ simd fn Ground.add_candidates(edit self, lows: Lows, area: Rect, y: Int) {
     })
 
     blocks.each_lane(worth_trying, k => {
-      if area.has(west + k, y) and patches.around_lowest(lows, west + k, y) is some(patch) {
+      if patches.around_lowest(nearby, at + k, edit patch) and area.has(west + k, y) {
         @candidates.push(west + k)
         @patches.push(patch)
       }

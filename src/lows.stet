@@ -15,6 +15,31 @@ pub const vacant: Level = 1 << 30
 // - `keys`: for each cell of one bin, its least stored point, in the top six bytes.
 pub type Lows { pub readonly heights: Ring<Level>, pub readonly places: Ring<u16>, keys: List<u64> }
 
+// The rows within 4 of one, for the steps that look around single cells. A place in a ring takes
+// longer to work out than most of those steps do. `at` counts cells from the start of a span.
+pub type Nearby { heights: [[Level]; 9], places: [[u16]; 9] }
+
+pub fn Nearby.new(heights: Ring<Level>, places: Ring<u16>, span: Span, y: Int) -> Nearby {
+  wide = span.grown(8)
+  var nearby = Nearby { heights: [heights.row(y, wide); 9], places: [places.row(y, wide); 9] }
+  for row in 0..9 {
+    nearby.heights[row] = heights.row(y - 4 + row, wide)
+    nearby.places[row] = places.row(y - 4 + row, wide)
+  }
+
+  nearby
+}
+
+pub inline fn Nearby.heights_from(self, at: Column, north: Int, size: Size) -> [Level] {
+  @heights[4 + north][8 + at..8 + at + size]
+}
+
+pub inline fn Nearby.places_from(self, at: Column, north: Int, size: Size) -> [u16] {
+  @places[4 + north][8 + at..8 + at + size]
+}
+
+pub type Column = Int where -8 <= it <= 1 << 56
+
 const no_point = u64.max_value()
 
 // `area` has to be made of whole bins.

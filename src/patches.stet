@@ -2,10 +2,9 @@
 import masks
 import ./blocks
 import ./cubics { Patches, Verdict }
-import ./lows { Level, Lows, vacant }
-import ./planes { Plane, Samples }
+import ./lows { Level, Nearby, vacant }
+import ./planes { Plane }
 import ./points
-import ./rings { Ring, Span }
 import ./rounded { Offset, Surface }
 
 // A word for each cell, in rows of eight from the south. From its lowest bit, it has a point's
@@ -27,45 +26,60 @@ inline fn offset_of(word: i32) -> Offset {
   }
 }
 
-// Two rows of a patch's cells. There's no sixth row, so the fifth stands in for it.
-inline fn two_rows<T: Plain>(ring: Ring<T>, x: Int, y: Int, pair: Int) -> [T; 16] {
-  span = Span { west: x - 2, size: 8 }
-  (south, north) = (ring.row(y - 2 + 2 * pair, span), ring.row(min(y - 1 + 2 * pair, y + 2), span))
-  var block = [south[0]; 16]
-  for k in 0..8 { block[k] = south[k] }
-  for k in 0..8 { block[8 + k] = north[k] }
+// Two rows of the cells around one: each one's point, in steps from the corner of the middle cell.
+// The height is `vacant` in the words that a patch doesn't use.
+data Pair { east: [Steps; 16], north: [Steps; 16], height: [Level; 16] }
+
+inline fn pair_around<pair>(cells: Nearby, at: Size) -> Pair {
+  (south, north) = (2 * pair - 2, 2 * pair - 1)
+  height = joined(cells.heights_from(at - 2, south, 8), cells.heights_from(at - 2, north, 8))
+  place = joined(cells.places_from(at - 2, south, 8), cells.places_from(at - 2, north, 8))
+  steps = blocks.of(k => i32(place[k]))
+  Pair {
+    east: blocks.of<Steps>(k => i32(32 * (k % 8 - 2)) + ((steps[k] >> 5) & 31)),
+    north: blocks.of<Steps>(k => i32(32 * (south + k / 8)) + (steps[k] & 31)),
+    height: blocks.of(k => if k % 8 < 5 and south + k / 8 <= 2 { height[k] } else { vacant }),
+  }
+}
+
+type Steps = i32 where -64 <= it < 192
+
+inline fn joined<T: Plain>(first: [T], second: [T]) -> [T; 16] {
+  require first.size == 8, second.size == 8
+
+  var block = [first[0]; 16]
+  for k in 0..8 { block[k] = first[k] }
+  for k in 0..8 { block[8 + k] = second[k] }
   block
 }
 
 // Measures the lowest points around a cell from its own, and leaves out those that rise steeply.
-// That's a crown or a wall, and says nothing about the ground under this cell. Returns none if
+// That's a crown or a wall, and says nothing about the ground under this cell. Returns false if
 // there's a steep fall, since the cell isn't rounded then.
-pub inline fn around_lowest(lows: Lows, x: Int, y: Int) -> Patch? {
-  (own_height, own_place) = (lows.heights.at(x, y), i32(lows.places.at(x, y) & 1023))
-  var patch = Patch { words: [0; 48] }, falls: u16 = 0
-  for pair in 0..3 {
-    (height, place) = (two_rows(lows.heights, x, y, pair), two_rows(lows.places, x, y, pair))
-    east = blocks.of(k => i32(32 * (k % 8 - 2)) + i32((place[k] >> 5) & 31) - (own_place >> 5))
-    north = blocks.of(k => i32(32 * (2 * pair + k / 8 - 2)) + i32(place[k] & 31) - (own_place & 31))
-
-    // Any rise or fall of 10 m is steep, and a vacant cell counts as a rise.
-    rise = blocks.of(k => {
-      if k % 8 < 5 and 2 * pair + k / 8 < 5 {
-        (height[k] - own_height).clamp(-1000, 1000)
-      } else {
-        1000
-      }
-    })
-
-    steep = blocks.of(k => i32(rounded.is_steep(east[k], north[k], rise[k])))
-    falls |= masks.bitmask_x16(k => (steep[k] != 0) & (rise[k] < 0))
-    blocks.store(edit patch.words, 16 * pair, blocks.of(k => {
-      if steep[k] != 0 { 0 } else { word_of(2 * east[k], 2 * north[k], rise[k]) }
-    }))
-  }
-
-  if falls == 0 { patch } else { none }
+pub inline fn around_lowest(lows: Nearby, at: Size, edit patch: Patch) -> Bool {
+  (height, place) = (lows.heights_from(at, 0, 1)[0], lows.places_from(at, 0, 1)[0])
+  falls = put_gentle(pair_around<0>(lows, at), height, place, edit patch.words[..16])
+    | put_gentle(pair_around<1>(lows, at), height, place, edit patch.words[16..32])
+    | put_gentle(pair_around<2>(lows, at), height, place, edit patch.words[32..])
+  falls == 0
 }
+
+// Returns the lanes that fall steeply. A vacant cell counts as a steep rise.
+inline fn put_gentle(pair: Pair, height: Level, place: u16, edit words: [i32]) -> u16 {
+  (own_east, own_north) = (i32((place >> 5) & 31), i32(place & 31))
+  (east, north) =
+    (blocks.of(k => pair.east[k] - own_east), blocks.of(k => pair.north[k] - own_north))
+  rise = blocks.of(k => (pair.height[k] - height).clamp(-sheer, sheer))
+  steep = blocks.of(k => i32(rounded.is_steep(east[k], north[k], rise[k])))
+  blocks.store(edit words, 0, blocks.of(k => {
+    if steep[k] != 0 { 0 } else { word_of(2 * east[k], 2 * north[k], rise[k]) }
+  }))
+
+  masks.bitmask_x16(k => (steep[k] != 0) & (rise[k] < 0))
+}
+
+// Within a patch, any greater rise or fall is steep too.
+const sheer = 1000
 
 // Returns what `rounded.surface_of` says of each patch from `around_lowest`.
 pub fn surfaces_of(patches: [Patch]) -> List<Surface?> {
@@ -118,12 +132,12 @@ fn surface_of(patch: Patch) -> Surface? {
 }
 
 // A cell with no sample, under a rough plane from the samples within two cells.
-pub data Gap { x: Int, plane: Plane }
+pub data Gap { at: Size, plane: Plane }
 
 const max_rise = 4000
 
-// Returns false for each gap in row y that `planes.arched` is sure to leave as it is.
-pub simd fn may_arch(samples: Samples, y: Int, gaps: [Gap]) -> List<Bool> {
+// Returns false for each gap that `planes.arched` is sure to leave as it is.
+pub simd fn may_arch(samples: Nearby, gaps: [Gap]) -> List<Bool> {
   var answers = List<Bool>()
   if gaps.is_empty() { return answers }
 
@@ -133,7 +147,7 @@ pub simd fn may_arch(samples: Samples, y: Int, gaps: [Gap]) -> List<Bool> {
     for lane, gap in part {
       base = gap.plane.z.to_int_clamped(-points.max_height, points.max_height)
       lift[lane] = F64(base) - gap.plane.z
-      is_too_tall[lane] = not around_center(samples, gap.x, y, i32(base), edit group[lane])
+      is_too_tall[lane] = not around_center(samples, gap.at, i32(base), edit group[lane])
     }
 
     spread_out(group[..part.size], lift, edit spread)
@@ -149,27 +163,19 @@ pub simd fn may_arch(samples: Samples, y: Int, gaps: [Gap]) -> List<Bool> {
 
 // Measures the samples from a cell's center at the height `base`. Returns false if one doesn't fit
 // in a patch.
-inline fn around_center(
-  samples: Samples,
-  x: Int,
-  y: Int,
-  base: points.Height,
-  edit patch: Patch,
-) -> Bool {
-  var too_far: u16 = 0
-  for pair in 0..3 {
-    (height, place) = (two_rows(samples.heights, x, y, pair), two_rows(samples.places, x, y, pair))
-    steps = blocks.of(k => i32(place[k]))
-    (columns, rows) = (blocks.of(k => i32(k % 8 - 2)), blocks.of(k => i32(2 * pair + k / 8 - 2)))
-    east = blocks.of(k => 64 * columns[k] + 2 * ((steps[k] >> 5) & 31) - 31)
-    north = blocks.of(k => 64 * rows[k] + 2 * (steps[k] & 31) - 31)
-    rise = blocks.of(k => (height[k] - base).clamp(-max_rise, max_rise))
-    is_used = blocks.of(k => i32((columns[k] <= 2) & (rows[k] <= 2) & (height[k] != vacant)))
-    too_far |= masks.bitmask_x16(k => (is_used[k] != 0) & (rise[k].abs() == max_rise))
-    blocks.store(edit patch.words, 16 * pair, blocks.of(k => {
-      if is_used[k] != 0 { word_of(east[k], north[k], rise[k]) } else { 0 }
-    }))
-  }
-
+inline fn around_center(samples: Nearby, at: Size, base: points.Height, edit patch: Patch) -> Bool {
+  too_far = put_samples(pair_around<0>(samples, at), base, edit patch.words[..16])
+    | put_samples(pair_around<1>(samples, at), base, edit patch.words[16..32])
+    | put_samples(pair_around<2>(samples, at), base, edit patch.words[32..])
   too_far == 0
+}
+
+inline fn put_samples(pair: Pair, base: points.Height, edit words: [i32]) -> u16 {
+  rise = blocks.of(k => (pair.height[k] - base).clamp(-max_rise, max_rise))
+  blocks.store(edit words, 0, blocks.of(k => {
+    word = word_of(2 * pair.east[k] - 31, 2 * pair.north[k] - 31, rise[k])
+    if pair.height[k] == vacant { 0 } else { word }
+  }))
+
+  masks.bitmask_x16(k => (pair.height[k] != vacant) & (rise[k].abs() == max_rise))
 }

@@ -1,23 +1,18 @@
 // The plane that's fitted to the ground around one cell. Heights are in centimeters.
-import ./lows { Level, vacant }
+import ./lows { Nearby, vacant }
 import ./points
-import ./rings { Ring, Span }
 import ./rounded { Offset }
 
 // The height at the cell's center, its rise for each meter east and north, and how far the samples
 // typically are from the plane.
 pub data Plane { z: F32, east: F32, north: F32, roughness: F32 }
 
-// The measurements of the ground: a height in each cell that has one, and its place there.
-pub data Samples { heights: read Ring<Level>, places: read Ring<u16> }
-
 // Visits the samples within `radius`, with their meters east and north of the cell's center. The
 // order is fixed, so the rounding is the same in every tile.
-inline fn Samples.each_near(self, x: Int, y: Int, radius: Int, visit: fn(F64, F64, F32)) {
-  span = Span { west: x, size: 1 }.grown(radius)
+inline fn each_near(samples: Nearby, middle: Int, radius: Int, visit: fn(F64, F64, F32)) {
   for north in -radius..=radius {
-    places = @places.row(y + north, span)
-    for at, height in @heights.row(y + north, span) {
+    places = samples.places_from(middle - radius, north, 2 * radius + 1)
+    for at, height in samples.heights_from(middle - radius, north, 2 * radius + 1) {
       if height == vacant { continue }
       (east_of, north_of) = (points.off_center(places[at] >> 5), points.off_center(places[at]))
       visit(F64(at - radius) + east_of, F64(north) + north_of, F32(height))
@@ -25,14 +20,14 @@ inline fn Samples.each_near(self, x: Int, y: Int, radius: Int, visit: fn(F64, F6
   }
 }
 
-pub fn least_squares(samples: Samples, x: Int, y: Int, radius: Int) -> Plane {
+pub fn least_squares(samples: Nearby, at: Int, radius: Int) -> Plane {
   var sums = Sums {}
-  samples.each_near(x, y, radius, (east, north, z) => sums.add(east, north, z))
+  each_near(samples, at, radius, (east, north, z) => sums.add(east, north, z))
   plane = sums.plane()
 
-  (height, place) = (samples.heights.at(x, y), samples.places.at(x, y))
+  (height, place) = (samples.heights_from(at, 0, 1)[0], samples.places_from(at, 0, 1)[0])
   if height == vacant {
-    return if plane.roughness > min_bulge { arched(samples, x, y, radius, plane) } else { plane }
+    return if plane.roughness > min_bulge { arched(samples, at, radius, plane) } else { plane }
   }
 
   plane.through(points.off_center(place >> 5), points.off_center(place), F32(height))
@@ -57,9 +52,9 @@ pub fn Plane.max_arch_misfit(self) -> F32 { min(max_misfit, @roughness / 2.0) }
 
 // A plane that bridges a gap on a knoll cuts through it, and a bush there would be as tall as a
 // tree. So the ground is lifted to a rounded surface, if that fits the samples twice as well.
-pub fn arched(samples: Samples, x: Int, y: Int, radius: Int, plane: Plane) -> Plane {
+pub fn arched(samples: Nearby, at: Int, radius: Int, plane: Plane) -> Plane {
   var around = List<Offset>()
-  samples.each_near(x, y, radius, (east, north, z) => {
+  each_near(samples, at, radius, (east, north, z) => {
     around.push(Offset { east, north, rise: z - plane.z })
   })
 

@@ -26,14 +26,8 @@ pub const min_points = 12
 pub const min_bush = 35.0
 pub const max_bushes = 6
 
-pub type Steps = i32 where -200 <= it <= 200
-
-// Any greater rise or fall is steep within the reach of a fit.
-pub const sheer = 1000
-pub type Rise = i32 where -sheer <= it <= sheer
-
 // East and north are in 32nds of a meter. Near the limit, an F32 holds both sides exactly.
-pub inline fn is_steep(east: Steps, north: Steps, rise: Rise) -> Bool {
+pub inline fn is_steep(east: i32, north: i32, rise: i32) -> Bool {
   (x, y, excess) = (F32(east), F32(north), F32(rise).abs() - noise)
   (excess > 0.0) & (excess * excess > (x * x + y * y) * (max_rise * max_rise / 1024.0))
 }

@@ -4,9 +4,9 @@
 import masks
 import ./blocks
 import ./grid { Rect }
-import ./lows { Level, vacant }
+import ./lows { Level, Nearby, vacant }
 import ./patches { Gap }
-import ./planes { Plane, Samples, Sums }
+import ./planes { Plane, Sums }
 import ./points
 import ./rings { Ring, Span }
 
@@ -23,7 +23,7 @@ pub type Surface {
   pub readonly east: List<F32>,
   pub readonly north: List<F32>,
   pub readonly roughness: List<F32>,
-  columns: Columns = Columns {},
+  columns: Box<Columns> = Box.of(Columns {}),
   gaps: List<Gap> = [],
 }
 
@@ -45,8 +45,9 @@ fn Surface.put(edit self, at: Int, y: Int, plane: Plane) {
   (@east[at], @north[at], @roughness[at]) = (plane.east, plane.north, plane.roughness)
 }
 
-// Makes row y, from the samples within `reach` of it.
-pub simd fn Surface.add_row(edit self, samples: Samples, y: Int) {
+// Makes row y, from the heights and places of the ground's samples within `reach` of it.
+pub simd fn Surface.add_row(edit self, heights: Ring<Level>, places: Ring<u16>, y: Int) {
+  samples = Nearby.new(heights, places, @span, y)
   @z.advance(y)
   for at in 0..@span.size by max_stretch {
     @fit<1>(samples, y, at, min(max_stretch, @span.size - at))
@@ -56,54 +57,53 @@ pub simd fn Surface.add_row(edit self, samples: Samples, y: Int) {
   var at = 0
   while at < @span.size {
     var size = 0
-    while size < min(max_stretch, @span.size - at) and @needs_wider(samples, y, at + size) {
-      size += 16
-    }
-
+    z = @z.row(y, @span)
+    while at < z.size and not needs_wider(z, samples, at) { at += 16 }
+    while size < min(max_stretch, z.size - at) and needs_wider(z, samples, at + size) { size += 16 }
     if size > 0 { @fit<2>(samples, y, at, size) }
     for block in at..at + size by 16 { @fit_widest(samples, y, block) }
-    at += max(size, 16)
+    at += size
   }
 
-  for index, may_arch in patches.may_arch(samples, y, @gaps) {
+  for index, may_arch in patches.may_arch(samples, @gaps) {
     gap = @gaps[index]
     if may_arch {
-      @put(gap.x - @span.west, y, planes.arched(samples, gap.x, y, 2, gap.plane))
+      @put(gap.at, y, planes.arched(samples, gap.at, 2, gap.plane))
     }
   }
 
   @gaps.clear()
 }
 
-inline fn Surface.unknown(self, y: Int, at: Int) -> u16 {
-  z = blocks.load(@z.row(y, @span), at)
+inline fn unknown_in(row: [F32], at: Int) -> u16 {
+  z = blocks.load(row, at)
   masks.bitmask_x16(k => z[k].is_nan())
 }
 
-inline fn Surface.needs_wider(self, samples: Samples, y: Int, at: Int) -> Bool {
-  if @unknown(y, at) == 0 { return false }
-  for north in [0, -1, 1, -2, 2, -3, 3, -4, 4] {
-    if presence(samples, @span.west + at, y + north) != 0 { return true }
+inline fn needs_wider(z: [F32], samples: Nearby, at: Size) -> Bool {
+  if unknown_in(z, at) == 0 { return false }
+  for north in -reach..=reach {
+    if presence(samples, at, north) != 0 { return true }
   }
 
   false
 }
 
-// Bit k says whether the cell at `x - 8 + k` has a sample.
-inline fn presence(samples: Samples, x: Int, y: Int) -> u32 {
-  row = samples.heights.row(y, Span { west: x - 8, size: 32 })
+// Bit k says whether the cell at `at - 8 + k` has a sample.
+inline fn presence(samples: Nearby, at: Size, north: Int) -> u32 {
+  row = samples.heights_from(at - 8, north, 32)
   masks.bitmask_x32(k => row[k] != vacant)
 }
 
 // There have to be samples toward all four corners, so that the ground is never guessed beyond the
 // last of them, as out over a lake. A sample that's due north counts for both northern corners.
-inline fn Surface.fit_widest(edit self, samples: Samples, y: Int, at: Int) {
-  unknown = @unknown(y, at)
+inline fn Surface.fit_widest(edit self, samples: Nearby, y: Int, at: Int) {
+  unknown = unknown_in(@z.row(y, @span), at)
   if unknown == 0 { return }
 
   var rows = [u32(0); 2 * reach + 1], south: u32 = 0, north: u32 = 0
   for row in 0..=2 * reach {
-    rows[row] = presence(samples, @span.west + at, y - reach + row)
+    rows[row] = presence(samples, at, row - reach)
     if row <= reach { south |= rows[row] }
     if row >= reach { north |= rows[row] }
   }
@@ -113,7 +113,7 @@ inline fn Surface.fit_widest(edit self, samples: Samples, y: Int, at: Int) {
     is_surrounded =
       min(min(south & western, south & eastern), min(north & western, north & eastern)) != 0
     if is_surrounded and rows.sum(row => (row & (western | eastern)).count_ones()) >= min_samples {
-      @put(at + k, y, planes.least_squares(samples, @span.west + at + k, y, reach))
+      @put(at + k, y, planes.least_squares(samples, at + k, reach))
     }
   })
 }
@@ -160,17 +160,18 @@ inline fn block_at(heights: [Level], places: [u16], at: Int) -> Block {
   }
 }
 
-inline fn Columns.add_up<radius>(edit self, samples: Samples, row: Int, span: Span) {
-  require span.size <= column_count
+// Does the `size` columns from `start`, and 8 more on each side.
+inline fn Columns.add_up<radius>(edit self, samples: Nearby, start: Size, size: Size) {
+  require size <= max_stretch
 
-  var heights = [samples.heights.row(row, span); 2 * radius + 1]
-  var places = [samples.places.row(row, span); 2 * radius + 1]
+  var heights = [samples.heights_from(start - 8, 0, size + 16); 2 * radius + 1]
+  var places = [samples.places_from(start - 8, 0, size + 16); 2 * radius + 1]
   for n in 0..=2 * radius {
-    heights[n] = samples.heights.row(row - radius + n, span)
-    places[n] = samples.places.row(row - radius + n, span)
+    heights[n] = samples.heights_from(start - 8, n - radius, size + 16)
+    places[n] = samples.places_from(start - 8, n - radius, size + 16)
   }
 
-  for at in 0..span.size - 15 by 16 {
+  for at in 0..=size by 16 {
     zero = [F32(0); 16]
     var count = copy zero
     var x = copy zero
@@ -233,18 +234,18 @@ inline fn across<radius, T: Float + Plain>(columns: [T], at: Int, power: Int) ->
 }
 
 // Fits the cells of a stretch that no narrower window has fitted, if this one has enough samples.
-simd fn Surface.fit<radius>(edit self, samples: Samples, row: Int, start: Size, size: Size) {
+simd fn Surface.fit<radius>(edit self, samples: Nearby, row: Int, start: Size, size: Size) {
   require size <= max_stretch
 
   span = Span { west: @span.west + start, size }
-  @columns.add_up<radius>(samples, row, span.grown(8))
-  (heights, places) = (samples.heights.row(row, span), samples.places.row(row, span))
+  @columns.value.add_up<radius>(samples, start, size)
+  (heights, places) = (samples.heights_from(start, 0, size), samples.places_from(start, 0, size))
   edit out_z = @z.row(row, span)
   edit out_east = @east[start..][..size]
   edit out_north = @north[start..][..size]
   edit out_roughness = @roughness[start..][..size]
   for at in 0..size - 15 by 16 {
-    (c, middle) = (@columns, at + 8)
+    (c, middle) = (@columns.value, at + 8)
     count = across<radius, F32>(c.count, middle, 0)
     x = plus(across<radius, F32>(c.x, middle, 0), across<radius, F32>(c.count, middle, 1))
     y = across<radius, F32>(c.y, middle, 0)
@@ -321,7 +322,7 @@ simd fn Surface.fit<radius>(edit self, samples: Samples, row: Int, start: Size, 
         roughness: out_roughness[i],
       }
 
-      @gaps.push(Gap { x: span.west + i, plane })
+      @gaps.push(Gap { at: start + i, plane })
     })
   }
 }

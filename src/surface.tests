@@ -24,7 +24,7 @@ fn fit(samples: Grid<Sample?>) -> Grid<Plane?> {
 
   var fitter = Surface.new(area), found = Grid<Plane?>.filled(area, none)
   for y in area.south..area.north {
-    fitter.add_row(Samples { heights, places }, y)
+    fitter.add_row(heights, places, y)
     for x in area.west..area.east { found.at(x, y) = fitter.plane(x - fitter.span.west, y) }
   }
 

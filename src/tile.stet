@@ -8,7 +8,6 @@ import ./grid { Rect }
 import ./ground { Ground }
 import ./inks { Ink }
 import ./lows { Lows }
-import ./planes { Samples }
 import ./relief { Finding, Interval, Relief }
 import ./rings { Span }
 import ./surface { Surface }
@@ -87,7 +86,7 @@ fn Tile.add_row(edit self, row: Int) {
 
   y = row - plane_lag
   if y < @core.south - plane_reach { return }
-  @surface.add_row(Samples { heights: @ground.samples, places: @lows.places }, y)
+  @surface.add_row(@ground.samples, @lows.places, y)
   @relief.add_row(@surface.z, y)
 
   graded = @core.grown(cover.reach)
