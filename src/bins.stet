@@ -234,30 +234,55 @@ pub fn Index.merge(edit self, other: Index) {
   if other.extent is some(area) { @extent = joined(@extent, area) }
 }
 
-// The points in one row of bins, from west to east. Each bin's end at one of the `ends`.
-pub type Band { bytes: List<u8>, ends: List<Size> = [0] }
-
-pub fn Band.new(points_expected: Size = 0) -> Band {
-  Band { bytes: List.filled(points_expected * stored_size, 0) }
+// Holds the points of a row of bins, so that they needn't be read twice, as far as there's room.
+// - `held`: where each bin's points start and end in the first `size` of `bytes`.
+// - `spare`: for a bin that there's no room to hold.
+pub type Band {
+  bytes: List<u8>,
+  size: Size = 0,
+  held: Map<Bin, (Size, Size)> = Map(),
+  spare: List<u8> = [],
 }
 
-pub fn Band.clear(edit self) { @ends.truncate(1) }
+pub fn Band.new(max_points: Size) -> Band {
+  Band { bytes: List.filled(max_points * stored_size, 0) }
+}
 
-// Adds the next bin, whose runs `read` has to fetch.
-pub inline fn Band.add<E>(edit self, index: Index, bin: Bin, read: fn(Run, edit [u8]) fails E) {
-  var end = @ends[@ends.size - 1]
-  if index.bins.get(bin) is some(runs) {
-    for run in runs {
-      @bytes.grow_to(end + run.size, 0)
-      read(run, edit @bytes[end..end + run.size])
-      end += run.size
-    }
+pub fn Band.clear(edit self) {
+  @held.clear()
+  @size = 0
+}
+
+// Passes all of a bin's points to `visit`. Unless they're held, `read` has to fetch their runs.
+pub inline fn Band.with_points<E>(
+  edit self,
+  index: Index,
+  bin: Bin,
+  read: fn(Run, edit [u8]) fails E,
+  visit: fn([u8]),
+) {
+  if @held.get(bin) is some((start, end)) { return visit(@bytes[start..end]) }
+
+  size = index.points_near(bin.area()) * stored_size
+  if @size + size <= @bytes.size {
+    index.fetch(bin, read, edit @bytes[@size..])
+    visit(@bytes[@size..][..size])
+    @held[bin] = (@size, @size + size)
+    @size += size
+  } else {
+    @spare.grow_to(size, 0)
+    index.fetch(bin, read, edit @spare)
+    visit(@spare[..size])
   }
-
-  @ends.push(end)
 }
 
-pub fn Band.stored(self, nth: Int) -> [u8] { @bytes[@ends[nth]..@ends[nth + 1]] }
+fn Index.fetch<E>(self, bin: Bin, read: fn(Run, edit [u8]) fails E, edit into: [u8]) {
+  var end = 0
+  @each_run(bin.area(), (_, run) => {
+    read(run, edit into[end..][..run.size])
+    end += run.size
+  })
+}
 
 // Visits each run of each bin that overlaps `area`, once.
 pub inline fn Index.each_run<E>(self, area: Rect, visit: fn(Bin, Run) fails E) {

@@ -26,16 +26,15 @@ pub fn store(pieces: [List<Point>]) -> (List<u8>, Index) {
 // `area` may reach over two rows of bins at most.
 pub fn lows_of(area: Rect, survey: [Point]) -> Lows {
   ((scratch, index), all) = (store([copy survey]), bins.overlapping(area))
-  var lowest = Lows.new(bins.covering(area)), band = Band.new()
+  var lowest = Lows.new(bins.covering(area)), band = Band.new(0)
   for y in all.south..all.north {
     for x in all.west..all.east {
-      band.clear()
-      band.add(
+      band.with_points(
         index,
         Bin { x, y },
         (run, edit into) => into.copy_from(scratch[run.at..][..run.size]),
+        stored => lowest.add(Bin { x, y }, stored),
       )
-      lowest.add(Bin { x, y }, band.stored(0))
     }
   }
 

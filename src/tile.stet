@@ -23,6 +23,10 @@ const plane_lag = surface.reach + ground.reach
 // No point that's more than this many cells outside a tile can change anything in it.
 pub const border = plane_reach + plane_lag
 
+// A tile needs each point twice: to find the ground, and to measure it from there. It holds up to
+// this many in each row of bins, and reads the rest again.
+const max_band_points = 800_000
+
 // A finished tile, with a count of its own points.
 pub data Sheet { inks: Swatch, census: Census }
 
@@ -46,20 +50,20 @@ pub fn draw<E>(
   interval: Interval,
   index: Index,
   read: fn(Run, edit [u8]) fails E,
+  max_held: Size = max_band_points,
 ) -> Sheet {
   window = core.grown(border)
-  var tile = Tile.new(core, interval, index.most_in_a_band(window))
+  var tile = Tile.new(core, interval, min(index.most_in_a_band(window), max_held))
   all = bins.overlapping(window)
   for y in all.south..all.north {
     edit band = tile.bands[y & 1]
     band.clear()
     for x in all.west..all.east {
-      band.add(index, Bin { x, y }, read)
-      tile.lows.add(Bin { x, y }, band.stored(x - all.west))
+      band.with_points(index, Bin { x, y }, read, stored => tile.lows.add(Bin { x, y }, stored))
     }
 
     rows = Bin { x: all.west, y }.area().shared(window)
-    for row in rows.south..rows.north { tile.add_row(row) }
+    for row in rows.south..rows.north { tile.add_row(row, index, read) }
   }
 
   Sheet { inks: take tile.inks, census: tile.grader.census }
@@ -81,7 +85,7 @@ fn Tile.new(core: Rect, interval: Interval, band_points: Size) -> Tile {
 }
 
 // Takes every step as far as it can go, now that the lowest points are known up to `row`.
-fn Tile.add_row(edit self, row: Int) {
+fn Tile.add_row<E>(edit self, row: Int, index: Index, read: fn(Run, edit [u8]) fails E) {
   @ground.add_row(@lows, row)
 
   y = row - plane_lag
@@ -93,19 +97,25 @@ fn Tile.add_row(edit self, row: Int) {
   if y < graded.south { return }
   if y < graded.north { @classifier.add_row(@surface, y) }
   if y == graded.north - 1 or (y < graded.north and (y + 1) % bins.side == 0) {
-    @count_band(y.floor_div(bins.side))
+    @count_band(y.floor_div(bins.side), index, read)
     @paint(y - plane_reach)
   }
 
   if y == @core.north + plane_reach - 1 { @paint(@core.north - 1) }
 }
 
-fn Tile.count_band(edit self, y: Int) {
-  (held, graded) =
-    (bins.overlapping(@core.grown(border)), bins.overlapping(@core.grown(cover.reach)))
+fn Tile.count_band<E>(edit self, y: Int, index: Index, read: fn(Run, edit [u8]) fails E) {
+  graded = bins.overlapping(@core.grown(cover.reach))
+  edit band = @bands[y & 1]
   for x in graded.west..graded.east {
-    @classifier.count(Bin { x, y }, @bands[y & 1].stored(x - held.west), edit @grader.counts)
-    @grader.add(Bin { x, y })
+    bin = Bin { x, y }
+    band.with_points(
+      index,
+      bin,
+      read,
+      stored => @classifier.count(bin, stored, edit @grader.counts),
+    )
+    @grader.add(bin)
   }
 }
 

@@ -355,3 +355,25 @@ test "the uphill side of a steep cell is still ground" {
 
   expect draw_all(core, slope).census.of(:ground) == 32
 }
+
+test "a tile reads again the points that it has no room to hold, and draws the same" {
+  set_time_limit(120s)
+  core = square(-20, -30, 50)
+  survey = scan(Landscape { seed: 1 }, core, 3).map(echo => point_of(echo))
+  (scratch, index) = stored.store([copy survey])
+  var sheets = List<Sheet>(), points_read = List<Int>()
+  for max_held in [survey.size, survey.size / 3, 0] {
+    var bytes = 0
+    sheet = draw(core, 500, index, (run, edit into) => {
+      into.copy_from(scratch[run.at..][..run.size])
+      bytes += run.size
+    }, max_held)
+
+    sheets.push(sheet)
+    points_read.push(bytes / bins.stored_size)
+  }
+
+  expect sheets[0].census.total() == survey.size and sheets.all(sheet => sheet == sheets[0])
+  expect (points_read[0], points_read[2]) == (survey.size, 2 * survey.size)
+  expect points_read[0] < points_read[1] < points_read[2]
+}
