@@ -22,15 +22,6 @@ pub inline fn of<T: Plain>(value_at: fn(Lane) -> T) -> [T; 16] {
   block
 }
 
-// Visits the lanes whose bits are set in `mask`.
-pub inline fn each_lane(mask: u16, visit: fn(Int)) {
-  var left = mask
-  while left != 0 {
-    visit(left.trailing_zeros())
-    left &= left - 1
-  }
-}
-
 // These give `b` if either is a NaN. They take one instruction, where `min` and `max` take several.
 pub inline fn lesser<T: Number>(a: T, b: T) -> T {
   if a < b { a } else { b }

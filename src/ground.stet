@@ -5,6 +5,7 @@ import ./grid { Rect }
 import ./lows { Level, Lows, Nearby, vacant }
 import ./opening { Opening }
 import ./patches { Patch }
+import ./picked
 import ./regrowth { Regrowth }
 import ./rings { Ring, Span }
 import ./rounded
@@ -80,7 +81,7 @@ simd fn Ground.add_candidates(edit self, lows: Lows, area: Rect, y: Int) {
   for at in 0..span.size - 15 by 16 {
     (height, verdict) = (blocks.load(heights, at), blocks.load(verdicts, at))
     (lowest, west) = (blocks.load(nearest, at), span.west + at)
-    blocks.each_lane(masks.bitmask_x16(k => verdict[k] == opening.smooth), k => {
+    picked.each_lane(masks.bitmask_x16(k => verdict[k] == opening.smooth), k => {
       if area.has(west + k, y) { @spurs.add_candidate(lows.heights, west + k, y, max_step) }
     })
 
@@ -91,7 +92,7 @@ simd fn Ground.add_candidates(edit self, lows: Lows, area: Rect, y: Int) {
         & (height[k] <= lowest[k] + rounded.max_fall)
     })
 
-    blocks.each_lane(worth_trying, k => {
+    picked.each_lane(worth_trying, k => {
       if patches.around_lowest(nearby, at + k, edit patch) and area.has(west + k, y) {
         @candidates.push(west + k)
         @patches.push(patch)
@@ -138,7 +139,7 @@ inline fn Ground.drop_strays(edit self, y: Int) {
       (own[k] != vacant) & (min(across, along) > stray_gap)
     })
 
-    blocks.each_lane(lonely, k => {
+    picked.each_lane(lonely, k => {
       if is_stray(@found, span.west + at + k, y) { samples[at + k] = vacant }
     })
   }

@@ -6,6 +6,7 @@ import ./blocks
 import ./grid { Rect }
 import ./lows { Level, Nearby, vacant }
 import ./patches { Gap }
+import ./picked
 import ./planes { Plane, Sums }
 import ./points
 import ./rings { Ring, Span }
@@ -108,7 +109,7 @@ inline fn Surface.fit_widest(edit self, samples: Nearby, y: Int, at: Int) {
     if row >= reach { north |= rows[row] }
   }
 
-  blocks.each_lane(unknown, k => {
+  picked.each_lane(unknown, k => {
     (western, eastern) = (u32(0x1f0) << k, u32(0x1f00) << k)
     is_surrounded =
       min(min(south & western, south & eastern), min(north & western, north & eastern)) != 0
@@ -313,7 +314,7 @@ simd fn Surface.fit<radius>(edit self, samples: Nearby, row: Int, start: Size, s
         & (count[k] >= F32(planes.min_arch_samples))
     })
 
-    blocks.each_lane(bulging, k => {
+    picked.each_lane(bulging, k => {
       i = at + k
       plane = Plane {
         z: out_z[i],
