@@ -17,14 +17,15 @@ spec fn is_easy(cover: Cover) -> Bool { cover is :open | :forest }
 
 // A Cover's number, which vectors can work with.
 pub type Grade = Int where 0 <= it < 6
+pub type StoredGrade = u8 where it < 6
 
-pub inline fn grade(is_ground_known: Bool, nearby: Returns) -> Grade {
-  claim (Cover.all[result] == :unknown)
-    == (not is_ground_known or nearby.ground + nearby.undergrowth < 20)
+// The grade of a cell whose ground is known.
+pub inline fn grade(nearby: Returns) -> Grade {
+  claim (Cover.all[result] == :unknown) == (nearby.ground + nearby.undergrowth < 20)
 
   // Nobody is sent running where the laser hardly saw the ground, or mostly saw bushes.
   claim if is_easy(Cover.all[result]) {
-    is_ground_known and nearby.ground >= 19 and nearby.ground > 5 * nearby.undergrowth
+    nearby.ground >= 19 and nearby.ground > 5 * nearby.undergrowth
   }
 
   // Each test is a choice between values, and not a branch, so that it works in vectors.
@@ -36,5 +37,5 @@ pub inline fn grade(is_ground_known: Bool, nearby: Returns) -> Grade {
   found = if stopped + 100 >= 15 * low { Int(Cover.slow) } else { found }
   found = if stopped >= 35 * low { Int(Cover.walk) } else { found }
   found = if stopped >= 55 * low { Int(Cover.fight) } else { found }
-  if is_ground_known & (low >= min_low_returns) { found } else { Int(Cover.unknown) }
+  if low >= min_low_returns { found } else { Int(Cover.unknown) }
 }

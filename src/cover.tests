@@ -1,9 +1,7 @@
-fn cover_of(is_ground_known: Bool, nearby: Returns) -> Cover {
-  Cover.all[grade(is_ground_known, nearby)]
-}
+fn cover_of(nearby: Returns) -> Cover { Cover.all[grade(nearby)] }
 
 fn with_share(percent: Int, canopy: Size = 500) -> Cover {
-  cover_of(true, Returns { ground: 100 - percent, undergrowth: percent, canopy })
+  cover_of(Returns { ground: 100 - percent, undergrowth: percent, canopy })
 }
 
 expect [0, 13, 14, 34, 35, 54, 55, 100].map(percent => with_share(percent))
@@ -12,7 +10,6 @@ expect [0, 13, 14, 34, 35, 54, 55, 100].map(percent => with_share(percent))
 expect with_share(0, canopy: 11) == :open and with_share(0, canopy: 12) == :forest
 
 test "no number of points in the canopy makes up for too few below it" {
-  expect cover_of(true, Returns { ground: 19, canopy: each(0, 1_000_000) }) == :unknown
-  expect cover_of(true, Returns { ground: 20 }) == :open
-  expect cover_of(false, Returns { ground: 1000 }) == :unknown
+  expect cover_of(Returns { ground: 19, canopy: each(0, 1_000_000) }) == :unknown
+  expect cover_of(Returns { ground: 20 }) == :open
 }

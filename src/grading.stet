@@ -2,7 +2,7 @@
 import ./bins { Bin }
 import ./blocks
 import ./classes { Census, Class }
-import ./cover { Returns }
+import ./cover { Returns, StoredGrade }
 import ./grid { Rect }
 import ./rings { Ring, Span }
 import ./tally { Count, class_count, counts_size }
@@ -22,8 +22,6 @@ const sums_size = graded_classes * class_sums
 // For each row of those classes' tables, the last columns of the bin before.
 const overlap = 8
 const western_size = graded_classes * bins.side * overlap
-
-pub type StoredGrade = u8 where it < 6
 
 // - `counts`: the tables that ./tally fills.
 // - `grades`: as they are if the ground is known.
@@ -139,11 +137,7 @@ inline fn grade_row(sums: [Count], edit grades: [StoredGrade]) {
     (ground, undergrowth) = (in_windows(sums, :ground, at), in_windows(sums, :undergrowth, at))
     canopy = in_windows(sums, :canopy, at)
     found = blocks.of(k => {
-      cover.grade(true, Returns {
-        ground: ground[k],
-        undergrowth: undergrowth[k],
-        canopy: canopy[k],
-      })
+      cover.grade(Returns { ground: ground[k], undergrowth: undergrowth[k], canopy: canopy[k] })
     })
 
     blocks.store(edit grades, at, blocks.of(k => StoredGrade(found[k])))

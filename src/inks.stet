@@ -1,6 +1,6 @@
 // The map's colors, which follow the orienteering standard (ISOM) where it has one.
-import ./cover { Cover }
-import ./relief { Mark }
+import ./cover { Cover, StoredGrade }
+import ./relief { Finding, Mark }
 
 // Unknown ground is violet because on an orienteering map white and gray both mean good running.
 pub table Ink | rgb: u32 | label: Str {
@@ -29,4 +29,33 @@ pub fn ink_for(cover: Cover, mark: Mark?) -> Ink {
     (:walk, none) => :walk
     (:fight, none) => :fight
   }
+}
+
+pub type InkNumber = u8 where it < 8
+
+// Does what `ink_for` does by numbers, which vectors can work with, and hides unknown ground.
+pub inline fn number_for(grade: StoredGrade, finding: Finding) -> InkNumber {
+  claim (Ink.all[result] == :unknown) == (Cover.all[grade] == :unknown or finding == relief.unknown)
+  claim if Ink.all[result] is :open | :forest {
+    Cover.all[grade] is :open | :forest and finding == 0
+  }
+
+  numbers[Int(5 * grade + finding)]
+}
+
+const numbers = all_numbers()
+
+fn all_numbers() -> [InkNumber; 32] {
+  var all = [InkNumber(Int(Ink.unknown)); 32]
+  for grade, cover in Cover.all {
+    for finding, mark in relief.marks {
+      all[5 * grade + finding] = InkNumber(Int(ink_for(cover, mark)))
+    }
+  }
+
+  all
+}
+
+test "unknown ground is unknown, however it's graded" {
+  expect Ink.all[number_for(StoredGrade(each(0..6)), relief.unknown)] == :unknown
 }

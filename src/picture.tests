@@ -1,7 +1,7 @@
 fn filled(area: Rect, ink: Ink) -> Swatch {
   var tile = Swatch.unknown(area)
   for y in area.south..area.north {
-    tile.put_row(y, List.filled(area.width(), swatch.InkNumber(Int(ink))))
+    tile.put_row(y, List.filled(area.width(), inks.InkNumber(Int(ink))))
   }
 
   tile

@@ -1,9 +1,7 @@
 // The inks of one tile, at half a byte each, since many tiles may be waiting to join the picture.
 import masks
 import ./grid { Rect }
-import ./inks { Ink }
-
-pub type InkNumber = u8 where it < 8
+import ./inks { Ink, InkNumber }
 
 // The western half of each row is in its bytes' low bits, and the eastern half in their high bits.
 pub type Swatch { pub readonly area: Rect, pub readonly cells_by_ink: [Int; 8], bytes: List<u8> }

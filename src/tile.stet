@@ -2,16 +2,16 @@
 import ./bins { Band, Bin, Index, Run }
 import ./blocks
 import ./classes { Census }
-import ./cover { Cover }
+import ./cover
 import ./grading { Grader }
 import ./grid { Rect }
 import ./ground { Ground }
-import ./inks { Ink }
+import ./inks { InkNumber }
 import ./lows { Lows }
 import ./relief { Finding, Interval, Relief }
 import ./rings { Span }
 import ./surface { Surface }
-import ./swatch { InkNumber, Swatch }
+import ./swatch { Swatch }
 import ./tally { Classifier }
 
 const plane_reach = max(cover.reach, relief.reach)
@@ -127,25 +127,10 @@ simd fn Tile.paint(edit self, last: Int) {
     (grades, findings) = (@grader.grades.row(@painted, span), @relief.findings.row(@painted, span))
     for at in 0..span.size - 15 by 16 {
       (grade, finding) = (blocks.load(grades, at), blocks.load(findings, at))
-      picks = blocks.of(k => 5 * grade[k] + finding[k])
-      blocks.store(edit row, at, blocks.of(k => ink_table[Int(picks[k])]))
+      blocks.store(edit row, at, blocks.of(k => inks.number_for(grade[k], finding[k])))
     }
 
     @inks.put_row(@painted, row[..@core.width()])
     @painted += 1
   }
-}
-
-// The ink for each Grade and Finding.
-const ink_table = all_inks()
-
-fn all_inks() -> [InkNumber; 32] {
-  var all = [InkNumber(Int(Ink.unknown)); 32]
-  for grade, cover in Cover.all {
-    for finding, mark in relief.marks {
-      all[5 * grade + finding] = InkNumber(Int(inks.ink_for(cover, mark)))
-    }
-  }
-
-  all
 }

@@ -2,6 +2,7 @@ import random
 import ./classes { Class }
 import ./grid { Grid }
 import ./hills { Hill, Profile }
+import ./inks { Ink }
 import ./landscape { Echo, Landscape }
 import ./plain/ground as plain_ground
 import ./plain/surface as plain_surface
