@@ -1,5 +1,5 @@
 import random
-import ./grid { Grid }
+import ./plain/grids { Grid }
 import ./plain/tile as plain
 
 test "the sliding sums grade each cell as a plain sum of its window does" (seed: u16) {

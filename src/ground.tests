@@ -1,4 +1,4 @@
-import ./grid { Grid }
+import ./plain/grids { Grid }
 import ./plain/ground as plain { Sample }
 import ./plain/tile as plain_tile
 import ./points { Point }

@@ -1,5 +1,6 @@
 import random
-import ./grid { Grid, Rect }
+import ./grid { Rect }
+import ./plain/grids { Grid }
 
 type Radius = Int where 0 <= it <= 16
 

@@ -1,5 +1,5 @@
 import random
-import ./grid { Grid }
+import ./plain/grids { Grid }
 import ./plain/relief as plain
 import ./plain/surface { Plane }
 

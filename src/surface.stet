@@ -35,12 +35,6 @@ pub fn Surface.new(area: Rect) -> Surface {
 }
 
 // `at` counts from the start of the span.
-pub fn Surface.plane(self, at: Int, y: Int) -> Plane? {
-  z = @z.at(@span.west + at, y)
-  if z.is_nan() { return none }
-  Plane { z, east: @east[at], north: @north[at], roughness: @roughness[at] }
-}
-
 fn Surface.put(edit self, at: Int, y: Int, plane: Plane) {
   @z.at(@span.west + at, y) = plane.z
   (@east[at], @north[at], @roughness[at]) = (plane.east, plane.north, plane.roughness)

@@ -1,5 +1,5 @@
 import random
-import ./grid { Grid }
+import ./plain/grids { Grid }
 import ./plain/ground { Sample }
 import ./plain/surface as plain
 import ./points
@@ -7,6 +7,12 @@ import ./points
 type Slope = Int where -150 <= it <= 150
 
 const around = Rect { west: -reach, south: -reach, east: reach + 1, north: reach + 1 }
+
+fn Surface.plane(self, at: Int, y: Int) -> Plane? {
+  z = @z.at(@span.west + at, y)
+  if z.is_nan() { return none }
+  Plane { z, east: @east[at], north: @north[at], roughness: @roughness[at] }
+}
 
 // Every plane that these tests fit is compared with the plain version's.
 fn fit(samples: Grid<Sample?>) -> Grid<Plane?> {

@@ -1,14 +1,17 @@
 import random
 import ./classes { Class }
-import ./grid { Grid }
 import ./hills { Hill, Profile }
 import ./inks { Ink }
 import ./landscape { Echo, Landscape }
+import ./plain/grids { Grid }
 import ./plain/ground as plain_ground
 import ./plain/surface as plain_surface
 import ./plain/tile as plain
 import ./points { Point }
 import ./stored
+
+// The plain version panics if a step reads past its border.
+expect border == plain.border
 
 data Drawn { inks: Grid<Ink>, census: Census }
 

@@ -1,9 +1,10 @@
 // Finds the cells whose lowest point is on the ground, by progressive morphological filtering
 // (Zhang and others, 2003).
-import ../grid { Grid, Rect }
-import ./morphology
+import ../grid { Rect }
 import ../points { Point }
 import ../rounded { Offset }
+import ./grids { Grid }
+import ./morphology
 
 // An opening shaves off every bump that's narrower than its window. A cell that loses more than
 // `max_drop` centimeters in one pass is an object. A gentle hill loses less, so it stays.

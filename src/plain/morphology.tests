@@ -1,5 +1,5 @@
 // Erosion and dilation by square windows. Each result is smaller than its input by the radius.
-import ../grid { Grid }
+import ./grids { Grid }
 
 // Gives each cell the lowest value within `radius` cells of it. If `grid` is already eroded by
 // `done` cells, it only does the rest.

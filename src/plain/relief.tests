@@ -1,6 +1,6 @@
 // Marks cliffs and contours. Heights are in centimeters, and none where the ground is unknown.
-import ../grid { Grid }
 import ../relief { Interval, Mark }
+import ./grids { Grid }
 import ./surface { Plane }
 
 // Every fifth contour is drawn thicker.

@@ -1,10 +1,10 @@
 // Fits a small plane to the ground in each cell, or finds that the ground there is unknown.
 //
 // With one height for each cell, the uphill side of a steep cell would look like undergrowth.
-import ../grid { Grid }
-import ./ground { Sample }
 import ../points { Point }
 import ../rounded { Offset }
+import ./grids { Grid }
+import ./ground { Sample }
 
 // The ground is known where at least this many cells within `reach` have a sample of it.
 const min_samples = 6

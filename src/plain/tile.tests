@@ -2,16 +2,17 @@
 // time. Only tests use them, to check the fast version's answers.
 import ../classes { Census, Class }
 import ../cover { Cover, Returns }
-import ../grid { Grid, Rect }
+import ../grid { Rect }
 import ../inks { Ink }
 import ../points { Point }
 import ../relief { Interval }
+import ./grids { Grid }
 import ./ground { Lows }
 import ./relief as plain_relief
 import ./surface { Plane }
 
 const cover_reach = 3
-const border = max(cover_reach, plain_relief.reach) + surface.reach + ground.reach
+pub const border = max(cover_reach, plain_relief.reach) + surface.reach + ground.reach
 
 pub fn draw(core: Rect, survey: [Point], interval: Interval) -> (Grid<Ink>, Census) {
   planes = surface.fit(ground.find(lows_of(core.grown(border), survey)))
