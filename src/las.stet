@@ -141,8 +141,6 @@ pub simd fn Header.read_batch(self, records: [u8], count: BatchCount, edit batch
 
     end = min(done + 16, count)
     for index in done..end {
-      invariant kept <= index
-
       point = header.read_point(records[index * size..][..size]) else continue
       batch.put(kept, point)
       kept += 1

@@ -129,12 +129,13 @@ fn Bits.add_row(edit self, row: [u8], above: [u8]) {
 // The checksum of a zlib stream (RFC 1950).
 type Adler { sum: Int = 1, sum_of_sums: Int = 0 }
 
-// Each lane adds up every sixteenth byte. A part is short enough that no lane's sums overflow.
+// Each lane adds up every sixteenth byte.
 simd fn Adler.add(edit self, bytes: [u8]) {
   for part in bytes.chunks(4096) {
     var sums = [u32(0); 16], earlier = [u32(0); 16]
     whole = part.size / 16 * 16
     for at in 0..whole by 16 {
+      // A part is short enough that no lane's sums overflow.
       invariant every k in 0..16 { sums[k] <= 16 * at and earlier[k] <= 4096 * at }
 
       for k in 0..16 {
