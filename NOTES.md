@@ -13,7 +13,7 @@ None.
    ground, whichever way it runs. If it's well measured and has no bushes, it gets no green and no
    unknown.
 5. A damaged or incomplete survey is refused, and never drawn as if it were whole.
-6. Memory doesn't grow in step with the survey: a thread holds one tile's points at a time.
+6. Memory doesn't grow in step with the survey: a thread holds no more than one tile's points at a time.
 
 ## Other rules
 - LAZ is refused, with advice to unpack it. Coordinates are meters on one projected grid, and the
