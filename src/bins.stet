@@ -1,8 +1,8 @@
 // Sorts points into square bins, so that a tile can fetch its own and its neighbors' from a scratch
 // file. Each point is stored once, whatever the tile size.
 import masks
-import ./blocks
 import ./grid { Rect }
+import ./packing { stored_size }
 import ./points { Batch, Point }
 
 const cell_bits = 6
@@ -32,71 +32,10 @@ pub fn covering(area: Rect) -> Rect {
   Bin { x: all.west, y: all.south }.area().joined(Bin { x: all.east - 1, y: all.north - 1 }.area())
 }
 
-// From its lowest bit, a stored point has its steps north and east within its cell, its height, a
-// spare bit, and its cell's number in the bin, row by row. So the least number in a cell is its
-// lowest point, and a tie is settled by place, and never by which point came first.
-pub const stored_size = 6
 const place_bits = cell_bits + points.step_bits
 
-inline fn bin_of(point: Point) -> Bin {
+pub inline fn bin_of(point: Point) -> Bin {
   Bin { x: Int(point.x) >> place_bits, y: Int(point.y) >> place_bits }
-}
-
-// A stored point's first four bytes, and its last two.
-pub data Packed { low: u32, high: Half }
-type Half = u32 where it <= 0xffff
-
-inline fn pack(point: Point) -> Packed {
-  (x, y, height) = (u32(point.x & 2047), u32(point.y & 2047), u32(point.z + points.max_height))
-  Packed {
-    low: ((height & 0x3f_ffff) << 10) | ((x & 31) << 5) | (y & 31),
-    high: ((y & 0x7e0) << 5) | ((x & 0x7e0) >> 1) | (height >> 22),
-  }
-}
-
-inline fn unpack(bin: Bin, packed: Packed) -> Point {
-  (low, high) = (Int(packed.low), Int(packed.high))
-  Point {
-    x: i32((bin.x << place_bits) + (((high >> 4) & 63) << 5) + ((low >> 5) & 31)),
-    y: i32((bin.y << place_bits) + ((high >> 10) << 5) + (low & 31)),
-    z: i32(((high & 7) << 22) + (low >> 10) - points.max_height),
-  }
-}
-
-// Sixteen stored points: each one's cell in its bin, row by row, its steps within that cell, and
-// its height.
-pub data Block { cell: [Cell; 16], east: [i32; 16], north: [i32; 16], z: [i32; 16] }
-pub type Cell = i32 where 0 <= it < cell_count
-
-pub const block_size = 16 * stored_size
-
-pub inline fn Block.of(stored: [u8]) -> Block {
-  require stored.size == block_size
-
-  var halves = [u16(0); 48], spread = [u16(0); 64]
-  for k in 0..48 { halves[k] = stored.load_le16(2 * k) }
-  for k in 0..32 { spread[k] = halves[3 * (k / 2) + k % 2] }
-  low = blocks.of(k => u32(spread[2 * k]) | (u32(spread[2 * k + 1]) << 16))
-  high = blocks.of(k => i32(halves[3 * k + 2]))
-  Block {
-    cell: blocks.of<Cell>(k => high[k] >> 4),
-    east: blocks.of(k => i32((low[k] >> 5) & 31)),
-    north: blocks.of(k => i32(low[k] & 31)),
-    z: blocks.of(k => (((high[k] & 7) << 22) | i32(low[k] >> 10)) - points.max_height),
-  }
-}
-
-pub proof fn packing_loses_nothing(point: Point) {
-  claim unpack(bin_of(point), pack(point)) == point
-}
-
-pub inline fn Bin.each_point(self, stored: [u8], visit: fn(Point)) {
-  require stored.size % stored_size == 0
-
-  for index in 0..stored.size / stored_size {
-    at = index * stored_size
-    visit(unpack(self, Packed { low: stored.load_le32(at), high: stored.load_le16(at + 4) }))
-  }
 }
 
 // Sorts points in memory. They come in scan lines, so most are in the same bin as the one before.
@@ -122,7 +61,7 @@ pub simd fn Sorter.add(edit self, edit batch: Batch) {
   // Copies of the last point fill up the last block, and change neither the extent nor the bin.
   for at in count..=count + 16 { batch.put(at, batch.point(count - 1)) }
   @packed.grow_to(@size + (count + 16) * stored_size, 0)
-  @extent = joined(@extent, pack_all(batch, edit @packed[@size..]))
+  @extent = joined(@extent, packing.pack_all(batch, edit @packed[@size..]))
 
   var first = 0
   for block in 0..count by 16 {
@@ -139,49 +78,6 @@ pub simd fn Sorter.add(edit self, edit batch: Batch) {
   }
 
   @keep(bin_of(batch.point(first)), count - first)
-}
-
-// Returns the smallest rectangle that holds the points.
-inline fn pack_all(batch: Batch, edit out: [u8]) -> Rect {
-  require out.size >= (batch.count + 16) * stored_size
-
-  var west = [batch.x[0]; 16], south = [batch.y[0]; 16], east = copy west, north = copy south
-  for block in 0..batch.count by 16 {
-    var low = [u32(0); 16], high = [u32(0); 16], halves = [u16(0); 64]
-    for k in 0..16 {
-      point = batch.point(block + k)
-      (west[k], east[k]) = (min(west[k], point.x), max(east[k], point.x))
-      (south[k], north[k]) = (min(south[k], point.y), max(north[k], point.y))
-      packed = pack(point)
-      (low[k], high[k]) = (packed.low, packed.high)
-    }
-
-    for k in 0..16 {
-      (halves[2 * k], halves[2 * k + 1]) = (u16(low[k] & 0xffff), u16(low[k] >> 16))
-    }
-
-    for k in 0..16 {
-      (halves[32 + 2 * k], halves[32 + 2 * k + 1]) = (u16(high[k] & 0xffff), u16(high[k] >> 16))
-    }
-
-    edit stored = out[block * stored_size..][..16 * stored_size]
-    for k in 0..48 {
-      stored.store_le16(2 * k, halves[2 * (k / 3) + [0, 1, 32][k % 3]])
-    }
-  }
-
-  var low = batch.point(0), high = batch.point(0)
-  for k in 0..16 {
-    (low.x, low.y) = (min(low.x, west[k]), min(low.y, south[k]))
-    (high.x, high.y) = (max(high.x, east[k]), max(high.y, north[k]))
-  }
-
-  Rect {
-    west: low.cell_x(),
-    south: low.cell_y(),
-    east: high.cell_x() + 1,
-    north: high.cell_y() + 1,
-  }
 }
 
 // Notes that the next `count` packed points are in `bin`.

@@ -2,6 +2,7 @@
 import ./bins { Bin }
 import ./blocks
 import ./grid { Rect }
+import ./packing { Entry, entry_at, number_at }
 import ./points
 import ./rings { Ring, Span }
 
@@ -14,6 +15,8 @@ pub const vacant: Level = 1 << 30
 // Two rows of bins. A place is the steps east within the cell times 32, plus the steps north.
 // - `keys`: for each cell of one bin, its least stored point, in the top six bytes.
 pub type Lows { pub readonly heights: Ring<Level>, pub readonly places: Ring<u16>, keys: List<u64> }
+  claim every key in @keys { key == no_point }
+  claim @heights.depth == 128 and @places.depth == 128
 
 // The rows within 4 of one, for the steps that look around single cells. A place in a ring takes
 // longer to work out than most of those steps do. `at` counts cells from the start of a span.
@@ -51,14 +54,58 @@ pub fn Lows.new(area: Rect) -> Lows {
   }
 }
 
+// Whether this is the lowest of a cell's points. Of several as low, it's the one farthest west, and
+// then south.
+spec fn is_lowest(stored: [u8], cell: Int, height: Int, place: Int) -> Bool {
+  number = packing.number_of(Entry { cell, east: place / 32, north: place % 32, z: height })
+  (height == vacant or any at in 0..stored.size / 6 { number_at(stored, at) == number })
+    and every at in 0..stored.size / 6 {
+      if entry_at(stored, at).cell == cell { height != vacant and number <= number_at(stored, at) }
+    }
+}
+
+spec fn has_no_spare_bit(stored: [u8]) -> Bool {
+  every at in 0..stored.size / 6 { number_at(stored, at) / (1 << 35) % 2 == 0 }
+}
+
 // `stored` has all of the bin's points. Every bin has to be added, row by row from the south.
 pub simd fn Lows.add(edit self, bin: Bin, stored: [u8]) {
+  claim if stored.size % 6 == 0 and has_no_spare_bit(stored) {
+    every row in 0..64 {
+      every column in 0..64 {
+        @heights.get(64 * bin.x + column, 64 * bin.y + row) is some(height)
+          and @places.get(64 * bin.x + column, 64 * bin.y + row) is some(place)
+          and is_lowest(stored, 64 * row + column, height, place)
+      }
+    }
+  }
+
   keep_lowest(stored, edit @keys)
+  spec least = @keys
 
   area = bin.area()
   @heights.advance(area.north - 1)
   @places.advance(area.north - 1)
   for row in 0..bins.side {
+    invariant @keys.size == 4096
+    invariant every cell in 0..4096 {
+      @keys[cell] == if cell < 64 * row { no_point } else { least[cell] }
+    }
+
+    invariant every done in 0..row {
+      every column in 0..64 {
+        @heights.get(area.west + column, area.south + done) is some(height)
+          and height == height_in(least[64 * done + column])
+      }
+    }
+
+    invariant every done in 0..row {
+      every column in 0..64 {
+        @places.get(area.west + column, area.south + done) is some(place)
+          and place == place_in(least[64 * done + column])
+      }
+    }
+
     (y, span) = (area.south + row, Span { west: area.west, size: bins.side })
     edit keys = @keys[row * bins.side..][..bins.side]
     split(keys, edit @heights.row(y, span), edit @places.row(y, span))
@@ -71,10 +118,31 @@ pub simd fn Lows.add(edit self, bin: Bin, stored: [u8]) {
 inline fn keep_lowest(stored: [u8], edit keys: [u64]) {
   require keys.size == bins.cell_count
 
+  claim every at in 0..stored.size / 6 {
+    Int(keys[entry_at(stored, at).cell] >> 16) <= number_at(stored, at)
+  }
+
+  claim every cell in 0..4096 {
+    keys[cell] == (old keys)[cell]
+      or (keys[cell] >> 52 == cell
+        and any at in 0..stored.size / 6 { Int(keys[cell] >> 16) == number_at(stored, at) })
+  }
+
   if stored.is_empty() { return }
   keep((u64(stored.load_le16(4)) << 48) | (u64(stored.load_le32(0)) << 16), edit keys)
-  for index in 1..stored.size / bins.stored_size {
-    keep(stored.load_le64(index * bins.stored_size - 2), edit keys)
+  for index in 1..stored.size / packing.stored_size {
+    invariant every at in 0..index {
+      Int(keys[entry_at(stored, at).cell] >> 16) <= number_at(stored, at)
+    }
+
+    invariant every cell in 0..4096 {
+      keys[cell] == (old keys)[cell]
+        or (keys[cell] >> 52 == cell
+          and any at in 0..index { Int(keys[cell] >> 16) == number_at(stored, at) })
+    }
+
+    prove Int(stored.load_le64(index * 6 - 2) >> 16) == number_at(stored, index)
+    keep(stored.load_le64(index * packing.stored_size - 2), edit keys)
   }
 }
 
@@ -84,8 +152,17 @@ inline fn keep(key: u64, edit keys: [u64]) {
   keys[Int(key >> 52)] = min(keys[Int(key >> 52)], key)
 }
 
+spec fn height_in(key: u64) -> Int {
+  if Int(key) / (1 << 51) % 2 == 1 { vacant } else { packing.entry_in(key >> 16).z }
+}
+
+spec fn place_in(key: u64) -> Int { Int(key >> 16) % 1024 }
+
 inline fn split(keys: [u64], edit heights: [Level], edit places: [u16]) {
   require keys.size == bins.side, heights.size == bins.side, places.size == bins.side
+  claim every k in 0..64 {
+    heights[k] == height_in(keys[k]) and places[k] == place_in(keys[k])
+  }
 
   for at in 0..bins.side by 16 {
     block = blocks.load(keys, at)

@@ -17,14 +17,26 @@ pub fn Span.grown(self, by: Int) -> Span { Span { west: @west - by, size: @size 
 pub const margin = 16
 
 // The rows up to `newest`. Asking for one that's been dropped, or isn't made yet, panics.
-pub type Ring<T> { columns: Span, depth: Size, newest: Int, cells: List<T> }
+pub type Ring<T> {
+  columns: Span,
+  pub readonly depth: Size,
+  pub readonly newest: Int,
+  rows: List<List<T>>,
+}
+
+// What a cell holds, or none if the ring doesn't have it.
+pub spec fn Ring.get(self, x: Int, y: Int) -> T? {
+  if not (@newest - @depth < y <= @newest) { return none }
+  (try @rows.get(y & (@depth - 1))).get(x - @columns.west)
+}
 
 // Until they're written, the cells hold `value`, and so do those in the rows before `area`.
 pub fn Ring.new<T: Plain>(area: Rect, depth: Size, value: T) -> Ring<T> {
   require depth.is_power_of_two()
 
   columns = Span.around(area).grown(margin)
-  Ring { columns, depth, newest: area.south - 1, cells: List.filled(depth * columns.size, value) }
+  rows = List.filled(depth, List.filled(columns.size, value))
+  Ring { columns, depth, newest: area.south - 1, rows }
 }
 
 // Drops the oldest rows to make room for those up to y, which have to be written next.
@@ -34,8 +46,8 @@ pub inline fn Ring.row(self, y: Int, span: Span) -> edit [T] {
   require @newest - @depth < y <= @newest
   require @columns.west <= span.west, span.west + span.size <= @columns.west + @columns.size
 
-  start = (y & (@depth - 1)) * @columns.size + (span.west - @columns.west)
-  @cells[start..start + span.size]
+  start = span.west - @columns.west
+  @rows[y & (@depth - 1)][start..start + span.size]
 }
 
 pub inline fn Ring.at(self, x: Int, y: Int) -> edit T { @row(y, Span { west: x, size: 1 })[0] }

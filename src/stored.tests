@@ -2,6 +2,7 @@
 import ./bins { Band, Bin, Index, Sorter }
 import ./grid { Rect }
 import ./lows { Lows }
+import ./packing
 import ./points { Batch, Point }
 
 // Sorts the pieces one by one, as separate threads would.
@@ -21,6 +22,18 @@ pub fn store(pieces: [List<Point>]) -> (List<u8>, Index) {
   }
 
   (scratch, index)
+}
+
+// Reads a bin's points back, one at a time.
+pub fn points_of(bin: Bin, stored: [u8]) -> List<Point> {
+  stored.chunks(packing.stored_size).map(bytes => {
+    (low, high) = (Int(bytes.load_le32(0)), Int(bytes.load_le16(4)))
+    Point {
+      x: i32(2048 * bin.x + 32 * ((high >> 4) & 63) + ((low >> 5) & 31)),
+      y: i32(2048 * bin.y + 32 * (high >> 10) + (low & 31)),
+      z: i32(((high & 7) << 22) + (low >> 10) - points.max_height),
+    }
+  })
 }
 
 // `area` may reach over two rows of bins at most.

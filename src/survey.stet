@@ -4,6 +4,7 @@ import file_changes
 import io
 import ./bins { Index, Sorter }
 import ./las { Header }
+import ./packing
 import ./points { Batch }
 
 // A thread sorts this much of a file at a time, and reads it in parts that fit its cache.
@@ -55,7 +56,7 @@ fn pieces_of(sources: [Source], max_bytes: Int, file_count: Int) -> List<Piece> 
     for first in 0..total by per_piece {
       (count, file) = (min(per_piece, total - first), pieces.size % file_count)
       pieces.push(Piece { source: at, first, count, file: u8(file), scratch_at: ends[file] })
-      ends[file] += count * bins.stored_size
+      ends[file] += count * packing.stored_size
     }
   }
 

@@ -2,6 +2,7 @@ import system { FakeDisk }
 import ./landscape { Landscape }
 import ./points { Point }
 import ./sample
+import ./stored
 
 with Fs, Disk, FileInfo, FileControl = FakeDisk.new()
 
@@ -27,9 +28,9 @@ test "every point of every file is stored once, whatever the size of a piece" {
   survey = load(open(["a.las", "b.las"]), ".", each(999, 1 << 20))
   var found = List<Point>()
   survey.index.each_run(survey.index.extent else panic("no points"), (bin, run) => {
-    var stored = List.filled(run.size, u8(0))
-    survey.fetch(run, edit stored)
-    bin.each_point(stored, point => found.push(point))
+    var bytes = List.filled(run.size, u8(0))
+    survey.fetch(run, edit bytes)
+    found.extend(stored.points_of(bin, bytes))
   })
 
   expect in_order(found) == in_order(points_of("a.las") + points_of("b.las"))

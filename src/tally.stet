@@ -1,9 +1,10 @@
 // Classifies a tile's points, a bin at a time, and counts them by cell and class.
 import masks
-import ./bins { Bin, Block }
+import ./bins { Bin }
 import ./blocks
 import ./classes
 import ./grid { Rect }
+import ./packing { Block }
 import ./points
 import ./surface { Surface }
 
@@ -76,12 +77,12 @@ pub simd fn Classifier.count(edit self, bin: Bin, stored: [u8], edit counts: [Co
 
   edit chunk = @chunk.value
   var filled = 0
-  for at in 0..stored.size - (bins.block_size - 1) by bins.block_size {
+  for at in 0..stored.size - (packing.block_size - 1) by packing.block_size {
     invariant 0 <= filled <= chunk_size - 16, filled % 16 == 0
 
-    stored.prefetch(at + 24 * bins.block_size)
-    stored.prefetch(at + 24 * bins.block_size + 48)
-    block = Block.of(stored[at..][..bins.block_size])
+    stored.prefetch(at + 24 * packing.block_size)
+    stored.prefetch(at + 24 * packing.block_size + 48)
+    block = Block.of(stored[at..][..packing.block_size])
     if is_on_edge
         and masks.bitmask_x16(k => {
           (x, y) = (block.cell[k] & (bins.side - 1), block.cell[k] / bins.side)
@@ -99,12 +100,12 @@ pub simd fn Classifier.count(edit self, bin: Bin, stored: [u8], edit counts: [Co
     }
   }
 
-  rest = stored.last_items(stored.size % bins.block_size)
-  var last = [u8(0); bins.block_size]
+  rest = stored.last_items(stored.size % packing.block_size)
+  var last = [u8(0); packing.block_size]
   last[..rest.size].copy_from(rest)
   chunk.put(filled, Block.of(last))
   chunk.classify(filled + 16, planes)
-  for slot in chunk.slots[..filled + rest.size / bins.stored_size] { counts[slot] += 1.0 }
+  for slot in chunk.slots[..filled + rest.size / packing.stored_size] { counts[slot] += 1.0 }
 }
 
 inline fn Chunk.put(edit self, at: Int, block: Block) {

@@ -3,6 +3,7 @@ import ./classes { Class }
 import ./hills { Hill, Profile }
 import ./inks { Ink }
 import ./landscape { Echo, Landscape }
+import ./packing
 import ./plain/grids { Grid }
 import ./plain/ground as plain_ground
 import ./plain/surface as plain_surface
@@ -374,7 +375,7 @@ test "a tile reads again the points that it has no room to hold, and draws the s
     }, max_held)
 
     sheets.push(sheet)
-    points_read.push(bytes / bins.stored_size)
+    points_read.push(bytes / packing.stored_size)
   }
 
   expect sheets[0].census.total() == survey.size and sheets.all(sheet => sheet == sheets[0])
