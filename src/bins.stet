@@ -1,9 +1,8 @@
 // Sorts points into square bins, so that a tile can fetch its own and its neighbors' from a scratch
 // file. Each point is stored once, whatever the tile size.
-import masks
 import ./grid { Rect }
 import ./packing { stored_size }
-import ./points { Batch, Point }
+import ./points { Point }
 
 const cell_bits = 6
 pub const side = 1 << cell_bits
@@ -32,102 +31,78 @@ pub fn covering(area: Rect) -> Rect {
   Bin { x: all.west, y: all.south }.area().joined(Bin { x: all.east - 1, y: all.north - 1 }.area())
 }
 
-const place_bits = cell_bits + points.step_bits
+pub const place_bits = cell_bits + points.step_bits
 
 pub inline fn bin_of(point: Point) -> Bin {
   Bin { x: Int(point.x) >> place_bits, y: Int(point.y) >> place_bits }
 }
 
-// Sorts points in memory. They come in scan lines, so most are in the same bin as the one before.
-// So they're packed in the order that they come, and only whole stretches of them are sorted.
-// - `packed`: its first `size` bytes are in use.
-pub type Sorter {
-  packed: List<u8> = [],
-  size: Size = 0,
-  stretches: Map<Bin, List<Stretch>> = Map(),
-  extent: Rect? = none,
+pub spec fn in_bin(all: [Point], bin: Bin) -> [Point] { all.filter(point => bin_of(point) == bin) }
+
+pub spec fn is_within(point: Point, area: Rect) -> Bool { area.has(point.cell_x(), point.cell_y()) }
+
+pub spec fn holds_all(extent: Rect?, all: [Point]) -> Bool {
+  every point in all { extent is some(area) and is_within(point, area) }
 }
 
-// Bytes of `packed` that all belong to one bin.
-data Stretch { at: u32, size: u32 }
+// Bytes of a scratch file that all belong to one bin, and the points that were written there.
+pub data Run { at: Size, size: u32, file: u8, points: ProofOnly<List<Point>> }
 
-pub fn Sorter.new() -> Sorter { Sorter {} }
+pub spec fn points_of(runs: [Run]) -> [Point] { runs.flat_map(run => run.points) }
 
-// Changes what's in the unused part of `batch`.
-pub simd fn Sorter.add(edit self, edit batch: Batch) {
-  count = batch.count
-  if count == 0 { return }
+pub spec fn runs_in(bins: Map<Bin, List<Run>>, bin: Bin) -> [Run] { bins.get(bin) else [] }
 
-  // Copies of the last point fill up the last block, and change neither the extent nor the bin.
-  for at in count..=count + 16 { batch.put(at, batch.point(count - 1)) }
-  @packed.grow_to(@size + (count + 16) * stored_size, 0)
-  @extent = joined(@extent, packing.pack_all(batch, edit @packed[@size..]))
-
-  var first = 0
-  for block in 0..count by 16 {
-    var ends = u64(masks.bitmask_x16(k => {
-      at = block + k
-      (((batch.x[at] ^ batch.x[at + 1]) | (batch.y[at] ^ batch.y[at + 1])) >> place_bits) != 0
-    }))
-
-    while ends != 0 {
-      end = block + masks.first_set_bit(ends) + 1
-      @keep(bin_of(batch.point(first)), end - first)
-      (first, ends) = (end, masks.clear_first_set_bit(ends))
-    }
-  }
-
-  @keep(bin_of(batch.point(first)), count - first)
+pub spec fn has_sizes(runs: [Run]) -> Bool {
+  every run in runs { run.size == 6 * run.points.size }
 }
-
-// Notes that the next `count` packed points are in `bin`.
-fn Sorter.keep(edit self, bin: Bin, count: Size) {
-  stretch = Stretch { at: u32(@size), size: u32(count * stored_size) }
-  @stretches.get_or_insert(bin, []).push(stretch)
-  @size += count * stored_size
-}
-
-// Fewer points fit the processor's cache better, but each bin's have to be worth a read.
-pub fn Sorter.is_worth_emptying(self) -> Bool {
-  @size >= max(256 << 10, @stretches.size * (12 << 10))
-}
-
-// Passes the points to `write` bin by bin, and adds them to `index`, as stored in the scratch file
-// with that number from offset `at` on.
-pub inline fn Sorter.empty<E>(
-  edit self,
-  file: u8,
-  at: Size,
-  edit index: Index,
-  write: fn([u8]) fails E,
-) {
-  var end = at
-  for bin, stretches in @stretches {
-    start = end
-    for stretch in stretches {
-      write(@packed[stretch.at..][..stretch.size])
-      end += stretch.size
-    }
-
-    index.bins.get_or_insert(bin, []).push(Run { at: start, size: u32(end - start), file })
-  }
-
-  if @extent is some(area) { index.extent = joined(index.extent, area) }
-  @stretches.clear()
-  @size = 0
-}
-
-// Bytes of a scratch file that all belong to one bin.
-pub data Run { at: Size, size: u32, file: u8 }
 
 // Where each bin's points are stored. `extent` is the smallest rectangle that holds them all.
-pub type Index { bins: Map<Bin, List<Run>> = Map(), pub readonly extent: Rect? = none }
+pub type Index {
+  pub readonly bins: Map<Bin, List<Run>> = Map(),
+  pub readonly extent: Rect? = none,
+  pub readonly points: ProofOnly<List<Point>> = proof_only([]),
+}
+  // Each point is in the runs of its own bin, once, and in no others.
+  claim every bin: Bin { points_of(runs_in(@bins, bin)) == in_bin(@points, bin) }
+  claim every bin: Bin { has_sizes(runs_in(@bins, bin)) }
+  claim holds_all(@extent, @points)
 
-pub fn Index.new() -> Index { Index {} }
+pub fn Index.new() -> Index {
+  claim result.points == [] and result.bins.size == 0
+
+  Index {}
+}
+
+pub fn Index.of(
+  take bins: Map<Bin, List<Run>>,
+  extent: Rect?,
+  all: ProofOnly<List<Point>>,
+) -> Index {
+  proved require every bin: Bin { points_of(runs_in(bins, bin)) == in_bin(all, bin) }
+  proved require every bin: Bin { has_sizes(runs_in(bins, bin)) }
+  proved require holds_all(extent, all)
+
+  Index { bins, extent, points: all }
+}
 
 pub fn Index.merge(edit self, other: Index) {
-  for bin, runs in other.bins { @bins.get_or_insert(bin, []).extend(runs) }
+  claim @points == old @points + other.points
+  claim every bin: Bin {
+    runs_in(@bins, bin) == runs_in(old @bins, bin) + runs_in(other.bins, bin)
+  }
+
+  for bin, runs in other.bins {
+    invariant every each_bin: Bin {
+      runs_in(@bins, each_bin)
+        == runs_in(old @bins, each_bin)
+          + if _rest.has(each_bin) { [] } else { runs_in(other.bins, each_bin) }
+    }
+
+    @bins.get_or_insert(bin, []).extend(runs)
+  }
+
   if other.extent is some(area) { @extent = joined(@extent, area) }
+  @points = proof_only(@points + other.points)
 }
 
 // Holds the points of a row of bins, so that they needn't be read twice, as far as there's room.
@@ -209,4 +184,4 @@ pub fn Index.most_in_a_band(self, area: Rect) -> Size {
   most
 }
 
-fn joined(extent: Rect?, more: Rect) -> Rect { more.joined(extent else more) }
+pub fn joined(extent: Rect?, more: Rect) -> Rect { more.joined(extent else more) }

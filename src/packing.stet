@@ -61,6 +61,25 @@ pub spec fn spells(stored: [u8], all: [Point]) -> Bool {
     and every at in 0..all.size { number_at(stored, at) == number_of(entry_of(all[at])) }
 }
 
+pub proof fn spells_joined(a: [u8], first: [Point], b: [u8], second: [Point]) {
+  require spells(a, first), spells(b, second)
+  claim spells(a + b, first + second)
+
+  prove every at in 0..first.size { number_at(a + b, at) == number_at(a, at) }
+  prove every at in first.size..first.size + second.size {
+    number_at(a + b, at) == number_at(b, at - first.size)
+  }
+}
+
+pub proof fn spells_part(stored: [u8], all: [Point], from: Int, to: Int) {
+  require spells(stored, all), 0 <= from <= to <= all.size
+  claim spells(stored[6 * from..6 * to], all[from..to])
+
+  prove every at in 0..to - from {
+    number_at(stored[6 * from..6 * to], at) == number_at(stored, from + at)
+  }
+}
+
 // A point's bin and its stored bytes give the point back.
 pub proof fn packing_loses_nothing(point: Point) {
   spec entry = entry_in(number_of(entry_of(point)))
@@ -88,7 +107,7 @@ inline fn pack(point: Point) -> Packed {
 // Returns the smallest rectangle that holds the points.
 pub inline fn pack_all(batch: Batch, edit out: [u8]) -> Rect {
   require out.size >= (batch.count + 16) * stored_size
-  claim every at in 0..batch.count { number_at(out, at) == number_of(entry_of(batch.point(at))) }
+  claim spells(out[..stored_size * batch.count], batch.points())
   claim every at in 0..batch.count {
     result.has(batch.point(at).cell_x(), batch.point(at).cell_y())
   }
@@ -112,6 +131,10 @@ pub inline fn pack_all(batch: Batch, edit out: [u8]) -> Rect {
     }
 
     store_block(low, high, edit out[block * stored_size..][..block_size])
+  }
+
+  prove every at in 0..batch.count {
+    number_at(out[..stored_size * batch.count], at) == number_at(out, at)
   }
 
   var low = batch.point(0), high = batch.point(0)

@@ -52,6 +52,13 @@ pub inline fn Batch.point(self, at: Int) -> Point {
   Point { x: @x[at], y: @y[at], z: @z[at] }
 }
 
+pub spec fn Batch.points(self) -> [Point] {
+  claim result.size == @count
+  claim every at in 0..@count { result[at] == @point(at) }
+
+  range_list(0, @count).map(at => @point(at))
+}
+
 pub inline fn Point.cell_x(self) -> Int { Int(@x) >> step_bits }
 pub inline fn Point.cell_y(self) -> Int { Int(@y) >> step_bits }
 

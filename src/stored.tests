@@ -1,24 +1,25 @@
 // Stores points in memory, as a survey does in its scratch files.
-import ./bins { Band, Bin, Index, Sorter }
+import ./bins { Band, Bin, Index }
 import ./grid { Rect }
 import ./lows { Lows }
 import ./packing
 import ./points { Batch, Point }
+import ./sorter { Sorter }
+import ./writer { Writer }
 
 // Sorts the pieces one by one, as separate threads would.
 pub fn store(pieces: [List<Point>]) -> (List<u8>, Index) {
   var scratch = List<u8>(), index = Index.new(), batch = Batch {}
   for piece in pieces {
-    var sorter = Sorter.new(), more = Index.new()
+    var sorter = Sorter.new(), writer = Writer.new(0, scratch.size)
     for part in piece.chunks(points.batch_size) {
       for at, point in part { batch.put(at, point) }
       batch.count = part.size
       sorter.add(edit batch)
     }
 
-    at = scratch.size
-    sorter.empty(0, at, edit more, bytes => scratch.extend(bytes))
-    index.merge(more)
+    index.merge(sorter.empty(edit writer, (_, bytes) => scratch.extend(bytes)))
+    writer.flush((_, bytes) => scratch.extend(bytes))
   }
 
   (scratch, index)

@@ -2,15 +2,16 @@
 import cores
 import file_changes
 import io
-import ./bins { Index, Sorter }
+import ./bins { Index }
 import ./las { Header }
 import ./packing
 import ./points { Batch }
+import ./sorter { Sorter }
+import ./writer { Writer }
 
 // A thread sorts this much of a file at a time, and reads it in parts that fit its cache.
 const piece_bytes = 32 << 20
 const read_bytes = 128 << 10
-const write_bytes = 256 << 10
 
 pub type BadFile { name: Text, problem: Text }
 
@@ -99,7 +100,7 @@ fn sort_piece(source: Source, piece: Piece, scratch: io.File) -> Sorted {
   per_read = min(read_bytes / header.record_size, piece.count)
   var buffer = List.filled(per_read * header.record_size, u8(0))
   var sorter = Sorter.new(), batch = Box.of(Batch {}), withheld = 0
-  var index = Index.new(), writer = Writer { at: piece.scratch_at }
+  var index = Index.new(), writer = Writer.new(piece.file, piece.scratch_at)
   for done in 0..piece.count by per_read {
     edit records = buffer[..min(per_read, piece.count - done) * header.record_size]
     read_fully(file, header.points_at + (piece.first + done) * header.record_size, edit records)
@@ -114,38 +115,14 @@ fn sort_piece(source: Source, piece: Piece, scratch: io.File) -> Sorted {
     }
 
     if sorter.is_worth_emptying() or done + per_read >= piece.count {
-      sorter.empty(piece.file, writer.end(), edit index, bytes => writer.add(scratch, bytes))
+      index.merge(sorter.empty(edit writer, (at, bytes) => scratch.write_at(at, bytes)))
     }
   }
 
   if file.stat() != source.stat { fail file.error(:changed) }
 
-  writer.flush(scratch)
+  writer.flush((at, bytes) => scratch.write_at(at, bytes))
   Sorted { index, withheld }
-}
-
-// Gathers bytes for the scratch file from offset `at` on. It writes them in aligned blocks, which
-// the system can keep in a few large pages.
-type Writer { at: Size, waiting: List<u8> = [] }
-
-fn Writer.end(self) -> Size { @at + @waiting.size }
-
-inline fn Writer.add(edit self, scratch: io.File, bytes: [u8]) {
-  var rest = bytes
-  while rest.size >= write_bytes - @end() % write_bytes {
-    room = write_bytes - @end() % write_bytes
-    @waiting.extend(rest[..room])
-    @flush(scratch)
-    rest = rest[room..]
-  }
-
-  @waiting.extend(rest)
-}
-
-fn Writer.flush(edit self, scratch: io.File) {
-  scratch.write_at(@at, @waiting)
-  @at += @waiting.size
-  @waiting.clear()
 }
 
 fn read_fully(file: io.File, at: Int, edit buffer: [u8]) {
