@@ -181,7 +181,7 @@ pub inline fn Sorter.empty<E>(
   }
 
   claim if succeeds {
-    writer.continues(old writer) and writer.end() == (old writer).end() + old @size
+    writer.continues(old writer) and writer.given().size == (old writer).given().size + old @size
   }
 
   claim if succeeds { writer.has_all(result) }
@@ -189,8 +189,8 @@ pub inline fn Sorter.empty<E>(
   var sorted = Map<Bin, List<Run>>()
   for bin, stretches in @stretches {
     invariant writer.continues(old writer)
-    invariant writer.end()
-      == (old writer).end() + 6 * @points.count(point => not _rest.has(bin_of(point)))
+    invariant writer.given().size
+      == (old writer).given().size + 6 * @points.count(point => not _rest.has(bin_of(point)))
     invariant every done: Bin {
       bins.points_of(runs_in(sorted, done))
         == if _rest.has(done) { [] } else { in_bin(@points, done) }
@@ -230,7 +230,7 @@ inline fn Sorter.write_run<E>(
   }
 
   claim if succeeds {
-    writer.continues(old writer) and writer.end() == (old writer).end() + result.size
+    writer.continues(old writer) and writer.given().size == (old writer).given().size + result.size
   }
 
   at = writer.end()

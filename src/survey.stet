@@ -49,15 +49,75 @@ const max_scratch_files = 32
 // `count` points of one source from its `first`, and their room in a scratch file.
 data Piece { source: Size, first: Size, count: Size, file: u8, scratch_at: Size }
 
+spec fn Piece.has(self, source: Int, record: Int) -> Bool {
+  @source == source and @first <= record < @first + @count
+}
+
+spec fn Piece.scratch_end(self) -> Int { @scratch_at + 6 * @count }
+
+spec fn have_own_rooms(pieces: [Piece]) -> Bool {
+  every later in 0..pieces.size {
+    every earlier in 0..later {
+      if pieces[earlier].file == pieces[later].file {
+        pieces[earlier].scratch_end() <= pieces[later].scratch_at
+      }
+    }
+  }
+}
+
+spec fn point_count_of(sources: [Source]) -> Int {
+  sources.sum(source => source.header.point_count)
+}
+
 fn pieces_of(sources: [Source], max_bytes: Int, file_count: Int) -> List<Piece> {
+  require max_bytes >= 1
+
+  // Each record of each file is in exactly one piece, and no piece has anything else.
+  claim every at: Int, record: Int {
+    result.count(piece => piece.has(at, record))
+      == Int(0 <= at < sources.size and 0 <= record < sources[at].header.point_count)
+  }
+
+  claim result.sum(piece => piece.count) == point_count_of(sources)
+
+  // No piece's points are written over another's.
+  claim have_own_rooms(result)
+
   var pieces = List<Piece>(), ends = List.filled(file_count, 0)
   for at, source in sources {
+    invariant every other: Int, record: Int {
+      pieces.count(piece => piece.has(other, record))
+        == Int(0 <= other < at and 0 <= record < sources[other].header.point_count)
+    }
+
+    invariant pieces.sum(piece => piece.count) == point_count_of(sources[..at])
+    invariant have_own_rooms(pieces)
+    invariant every piece in pieces {
+      piece.file < ends.size and piece.scratch_end() <= ends[piece.file]
+    }
+
     total = source.header.point_count
     per_piece = max_bytes.ceil_div(source.header.record_size)
-    for first in 0..total by per_piece {
+    var first = 0
+    while first < total {
+      invariant 0 <= first <= total
+      invariant every other: Int, record: Int {
+        pieces.count(piece => piece.has(other, record)) == Int(
+          (0 <= other < at and 0 <= record < sources[other].header.point_count)
+            or (other == at and 0 <= record < first)
+        )
+      }
+
+      invariant pieces.sum(piece => piece.count) == point_count_of(sources[..at]) + first
+      invariant have_own_rooms(pieces)
+      invariant every piece in pieces {
+        piece.file < ends.size and piece.scratch_end() <= ends[piece.file]
+      }
+
       (count, file) = (min(per_piece, total - first), pieces.size % file_count)
       pieces.push(Piece { source: at, first, count, file: u8(file), scratch_at: ends[file] })
       ends[file] += count * packing.stored_size
+      first += count
     }
   }
 
@@ -71,8 +131,20 @@ pub type Survey {
   pub readonly point_count: Size,
   pub readonly withheld: Size,
 }
+  // Each point that the headers promise was either stored or withheld.
+  claim @index.points.size + @withheld == @point_count
 
-data Sorted { index: Index, withheld: Size }
+// What came of `count` records.
+type Sorted { index: Index, withheld: Size, count: Size }
+  claim @index.points.size + @withheld == @count
+
+fn Sorted.merge(edit self, other: Sorted) {
+  claim @count == old @count + other.count
+
+  @index.merge(other.index)
+  @withheld += other.withheld
+  @count += other.count
+}
 
 // The scratch files go on the disk that holds `folder`.
 pub fn load(sources: [Source], folder: Path, max_piece_bytes: Int = piece_bytes) -> Survey {
@@ -84,37 +156,36 @@ pub fn load(sources: [Source], folder: Path, max_piece_bytes: Int = piece_bytes)
   sorted = cores.fold(
     pieces,
     :in_order,
-    Sorted { index: Index.new(), withheld: 0 },
+    Sorted { index: Index.new(), withheld: 0, count: 0 },
     piece => sort_piece(sources[piece.source], piece, scratch[piece.file]),
-    (edit all, take part) => {
-      all.index.merge(part.index)
-      all.withheld += part.withheld
-    },
+    (edit all, take part) => all.merge(part),
   )
+  prove sorted.count == pieces.sum(piece => piece.count)
   point_count = sources.sum(source => source.header.point_count)
   Survey { scratch, index: sorted.index, point_count, withheld: sorted.withheld }
 }
 
 fn sort_piece(source: Source, piece: Piece, scratch: io.File) -> Sorted {
+  claim if succeeds { result.count == piece.count }
+
   (file, header) = (io.open(source.path), source.header)
   per_read = min(read_bytes / header.record_size, piece.count)
   var buffer = List.filled(per_read * header.record_size, u8(0))
   var sorter = Sorter.new(), batch = Box.of(Batch {}), withheld = 0
-  var index = Index.new(), writer = Writer.new(piece.file, piece.scratch_at)
-  for done in 0..piece.count by per_read {
-    edit records = buffer[..min(per_read, piece.count - done) * header.record_size]
+  var index = Index.new(), writer = Writer.new(piece.file, piece.scratch_at), done = 0
+  while done < piece.count {
+    invariant 0 <= done <= piece.count, 0 <= withheld
+    invariant index.points.size + sorter.points.size + withheld == done
+    invariant done < piece.count or sorter.points == []
+    invariant writer.file == piece.file and writer.start == piece.scratch_at
+    invariant writer.has_all(index) and writer.given().size == 6 * index.points.size
+
+    count = min(per_read, piece.count - done)
+    edit records = buffer[..count * header.record_size]
     read_fully(file, header.points_at + (piece.first + done) * header.record_size, edit records)
-    for part in records.chunks(points.batch_size * header.record_size) {
-      count = part.size / header.record_size
-      header.read_batch(part, count, edit batch) catch e {
-        fail BadFile { name: source.name, problem: e.message }
-      }
-
-      withheld += count - batch.count
-      sorter.add(edit batch)
-    }
-
-    if sorter.is_worth_emptying() or done + per_read >= piece.count {
+    withheld += sort_records(source, records, count, edit batch, edit sorter)
+    done += count
+    if sorter.is_worth_emptying() or done == piece.count {
       index.merge(sorter.empty(edit writer, (at, bytes) => scratch.write_at(at, bytes)))
     }
   }
@@ -122,7 +193,48 @@ fn sort_piece(source: Source, piece: Piece, scratch: io.File) -> Sorted {
   if file.stat() != source.stat { fail file.error(:changed) }
 
   writer.flush((at, bytes) => scratch.write_at(at, bytes))
-  Sorted { index, withheld }
+  check_written(piece, index, writer)
+  Sorted { index, withheld, count: piece.count }
+}
+
+// This does nothing when it runs. Its caller has to prove that every run of the piece was written,
+// and that nothing was written outside the piece's room.
+inline fn check_written(piece: Piece, index: Index, writer: Writer) {
+  proved require writer.has_all(index) and writer.waiting == []
+  proved require writer.file == piece.file and writer.start == piece.scratch_at
+  proved require writer.start + writer.written.size <= piece.scratch_end()
+}
+
+// Returns how many of the `count` records were withheld.
+fn sort_records(
+  source: Source,
+  records: [u8],
+  count: Size,
+  edit batch: Batch,
+  edit sorter: Sorter,
+) -> Size {
+  claim if succeeds {
+    sorter.points.size + result == (old sorter).points.size + count
+  }
+
+  var withheld = 0
+  for first in 0..count by points.batch_size {
+    invariant sorter.points.size + withheld == (old sorter).points.size + min(first, count)
+
+    size = min(points.batch_size, count - first)
+    source.header.read_batch(
+      records[first * source.header.record_size..],
+      size,
+      edit batch,
+    ) catch e {
+      fail BadFile { name: source.name, problem: e.message }
+    }
+
+    withheld += size - batch.count
+    sorter.add(edit batch)
+  }
+
+  withheld
 }
 
 fn read_fully(file: io.File, at: Int, edit buffer: [u8]) {
