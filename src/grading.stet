@@ -14,9 +14,9 @@ const depth = 8
 // Ground, undergrowth and canopy are the first three classes.
 const graded_classes = 3
 
-// For one class and each column of a bin: the last `depth` rows' sums across a window, and then the
-// sum over the whole window.
-const class_sums = (depth + 1) * bins.side
+// For one class and each column of a bin: the last `depth` rows' sums across a window.
+type RowSum = Int where 0 <= it <= window << 46
+const class_sums = depth * bins.side
 const sums_size = graded_classes * class_sums
 
 // For each row of those classes' tables, the last columns of the bin before.
@@ -29,7 +29,7 @@ pub type Grader {
   core: Rect,
   pub counts: List<Count>,
   western: List<Count>,
-  sums: List<Count>,
+  sums: List<RowSum>,
   pub readonly grades: Ring<StoredGrade>,
   pub readonly census: Census,
 }
@@ -38,9 +38,9 @@ pub fn Grader.new(core: Rect) -> Grader {
   area = core.grown(cover.reach)
   Grader {
     core,
-    counts: List.filled(counts_size, 0.0),
-    western: List.filled(western_size, 0.0),
-    sums: List.filled(bins.overlapping(area).width() * sums_size, 0.0),
+    counts: List.filled(counts_size, Count(0)),
+    western: List.filled(western_size, Count(0)),
+    sums: List.filled(bins.overlapping(area).width() * sums_size, RowSum(0)),
     grades: Ring.new(bins.covering(area), 2 * bins.side, StoredGrade(0)),
     census: Census.new(),
   }
@@ -65,7 +65,7 @@ pub simd fn Grader.add(edit self, bin: Bin) {
       )
     }
 
-    grade_row(sums, edit @grades.row(y - cover.reach, span))
+    grade_row(sums, row, edit @grades.row(y - cover.reach, span))
   }
 
   for class in 0..class_count {
@@ -79,63 +79,66 @@ pub simd fn Grader.add(edit self, bin: Bin) {
 inline fn take_total(edit table: [Count], bin: Rect, core: Rect) -> Size {
   require table.size == bins.cell_count
 
-  var columns = [0.0; bins.side], total = 0.0
-  for row in 0..bins.side {
-    edit counts = table[row * bins.side..][..bins.side]
-    if core.south <= bin.south + row < core.north {
-      for k in 0..bins.side { columns[k] += counts[k] }
-    }
-
-    for k in 0..bins.side { counts[k] = 0.0 }
+  var total = 0
+  (west, east) = (max(core.west - bin.west, 0), min(core.east - bin.west, bins.side))
+  for row in max(core.south - bin.south, 0)..min(core.north - bin.south, bins.side) {
+    total += total_between(table[row * bins.side..][..bins.side], west, east)
   }
 
-  for x in max(bin.west, core.west)..min(bin.east, core.east) { total += columns[x - bin.west] }
-  size_of(total)
+  table.fill(0)
+  total
 }
 
-// Adding 2 to the 52nd leaves a whole number in a float's low bits, which vectors can read.
-inline fn size_of(count: Count) -> Size { Int((count + F64(1 << 52)).bits() & ((1 << 52) - 1)) }
+inline fn total_between(counts: [Count], west: Int, east: Int) -> Int {
+  require counts.size == bins.side
 
-// Moves one class's windows a row to the north.
-inline fn slide(counts: [Count], row: Int, edit western: [Count], edit sums: [Count]) {
-  require counts.size == bins.side, western.size == overlap, sums.size == class_sums
+  var total = 0
+  for k in 0..bins.side {
+    invariant 0 <= total <= k << 46
 
-  var first = [0.0; overlap + 16]
-  for k in 0..overlap { first[k] = western[k] }
-  for k in 0..16 { first[overlap + k] = counts[k] }
-  for k in 0..overlap { western[k] = counts[bins.side - overlap + k] }
-  move_north(across(first, overlap), 0, row, edit sums)
-  for at in 16..bins.side by 16 { move_north(across(counts, at), at, row, edit sums) }
-}
-
-// Adds up each of the 16 counts from `at` on with those before it in a window.
-inline fn across(counts: [Count], at: Int) -> [Count; 16] {
-  var total = blocks.load(counts, at)
-  for west in 1..window {
-    more = blocks.load(counts, at - west)
-    for k in 0..16 { total[k] += more[k] }
+    total += if (west <= k) & (k < east) { counts[k] } else { 0 }
   }
 
   total
 }
 
-inline fn move_north(entering: [Count; 16], at: Int, row: Int, edit sums: [Count]) {
-  leaving = blocks.load(sums, ((row - window) & (depth - 1)) * bins.side + at)
-  before = blocks.load(sums, depth * bins.side + at)
-  blocks.store(edit sums, (row & (depth - 1)) * bins.side + at, entering)
-  blocks.store(
-    edit sums,
-    depth * bins.side + at,
-    blocks.of(k => before[k] - leaving[k] + entering[k]),
-  )
+// Puts a row's sums across each window in place of the oldest row's.
+inline fn slide(counts: [Count], row: Int, edit western: [Count], edit sums: [RowSum]) {
+  require counts.size == bins.side, western.size == overlap, sums.size == class_sums
+
+  var first = [Count(0); overlap + 16]
+  for k in 0..overlap { first[k] = western[k] }
+  for k in 0..16 { first[overlap + k] = counts[k] }
+  for k in 0..overlap { western[k] = counts[bins.side - overlap + k] }
+  start = (row & (depth - 1)) * bins.side
+  blocks.store(edit sums, start, across(first, overlap))
+  for at in 16..bins.side by 16 { blocks.store(edit sums, start + at, across(counts, at)) }
 }
 
-inline fn grade_row(sums: [Count], edit grades: [StoredGrade]) {
+// Adds up each of the 16 counts from `at` on with those before it in a window.
+inline fn across(counts: [Count], at: Int) -> [RowSum; 16] {
+  var total = [RowSum(0); 16]
+  for k in 0..16 {
+    i = at + k
+    total[k] = counts[i - 6]
+      + counts[i - 5]
+      + counts[i - 4]
+      + counts[i - 3]
+      + counts[i - 2]
+      + counts[i - 1]
+      + counts[i]
+  }
+
+  total
+}
+
+inline fn grade_row(sums: [RowSum], row: Int, edit grades: [StoredGrade]) {
   require sums.size == sums_size, grades.size == bins.side
 
   for at in 0..bins.side by 16 {
-    (ground, undergrowth) = (in_windows(sums, :ground, at), in_windows(sums, :undergrowth, at))
-    canopy = in_windows(sums, :canopy, at)
+    (ground, undergrowth) =
+      (in_windows(sums, :ground, row, at), in_windows(sums, :undergrowth, row, at))
+    canopy = in_windows(sums, :canopy, row, at)
     found = blocks.of(k => {
       cover.grade(Returns { ground: ground[k], undergrowth: undergrowth[k], canopy: canopy[k] })
     })
@@ -144,7 +147,15 @@ inline fn grade_row(sums: [Count], edit grades: [StoredGrade]) {
   }
 }
 
-inline fn in_windows(sums: [Count], class: Class, at: Int) -> [Size; 16] {
-  counts = blocks.load(sums, Int(class) * class_sums + depth * bins.side + at)
-  blocks.of<Size>(k => size_of(counts[k]))
+inline fn in_windows(sums: [RowSum], class: Class, row: Int, at: Int) -> [Size; 16] {
+  var total = [Size(0); 16]
+  for south in 0..window {
+    invariant every k in 0..16 { total[k] <= south * (window << 46) }
+
+    more =
+      blocks.load(sums, Int(class) * class_sums + ((row - south) & (depth - 1)) * bins.side + at)
+    for k in 0..16 { total[k] += more[k] }
+  }
+
+  total
 }

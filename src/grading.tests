@@ -21,7 +21,7 @@ test "the sliding sums grade each cell as a plain sum of its window does" (seed:
       bin = Bin { x: column, y: row }
       for at, cell in returns.cropped(bin.area()).cells() {
         for class, count in [cell.ground, cell.undergrowth, cell.canopy] {
-          grader.counts[class * bins.cell_count + at] += F64(count)
+          grader.counts[class * bins.cell_count + at] += count
         }
       }
 

@@ -71,6 +71,11 @@ pub proof fn spells_joined(a: [u8], first: [Point], b: [u8], second: [Point]) {
   }
 }
 
+pub proof fn number_in_part(stored: [u8], from: Int, to: Int, at: Int) {
+  require 0 <= from, 0 <= at < to - from, 6 * to <= stored.size
+  claim number_at(stored[6 * from..6 * to], at) == number_at(stored, from + at)
+}
+
 pub proof fn spells_part(stored: [u8], all: [Point], from: Int, to: Int) {
   require spells(stored, all), 0 <= from <= to <= all.size
   claim spells(stored[6 * from..6 * to], all[from..to])

@@ -109,12 +109,10 @@ fn Tile.count_band<E>(edit self, y: Int, index: Index, read: fn(Run, edit [u8]) 
   edit band = @bands[y & 1]
   for x in graded.west..graded.east {
     bin = Bin { x, y }
-    band.with_points(
-      index,
-      bin,
-      read,
-      stored => @classifier.count(bin, stored, edit @grader.counts),
-    )
+    band.with_points(index, bin, read, stored => {
+      _ = @classifier.count(bin, stored, edit @grader.counts)
+    })
+
     @grader.add(bin)
   }
 }
