@@ -25,6 +25,26 @@ pub fn overlapping(area: Rect) -> Rect {
   }
 }
 
+pub spec fn touches(area: Rect, bin: Bin) -> Bool {
+  area.west >> 6 <= bin.x <= (area.east - 1) >> 6
+    and area.south >> 6 <= bin.y <= (area.north - 1) >> 6
+}
+
+// An area's bins are taken row by row from the southwest.
+pub spec fn is_before(bin: Bin, other: Bin) -> Bool {
+  bin.y < other.y or (bin.y == other.y and bin.x < other.x)
+}
+
+pub spec fn after(area: Rect, bin: Bin) -> Bin {
+  require touches(area, bin)
+
+  if bin.x < (area.east - 1) >> 6 {
+    Bin { x: bin.x + 1, y: bin.y }
+  } else {
+    Bin { x: area.west >> 6, y: bin.y + 1 }
+  }
+}
+
 // Returns the cells of the bins that overlap `area`.
 pub fn covering(area: Rect) -> Rect {
   all = overlapping(area)
@@ -40,6 +60,10 @@ pub inline fn bin_of(point: Point) -> Bin {
 pub spec fn in_bin(all: [Point], bin: Bin) -> [Point] { all.filter(point => bin_of(point) == bin) }
 
 pub spec fn is_within(point: Point, area: Rect) -> Bool { area.has(point.cell_x(), point.cell_y()) }
+
+pub spec fn count_within(all: [Point], area: Rect) -> Int {
+  all.count(point => is_within(point, area))
+}
 
 pub spec fn holds_all(extent: Rect?, all: [Point]) -> Bool {
   every point in all { extent is some(area) and is_within(point, area) }
@@ -105,54 +129,10 @@ pub fn Index.merge(edit self, other: Index) {
   @points = proof_only(@points + other.points)
 }
 
-// Holds the points of a row of bins, so that they needn't be read twice, as far as there's room.
-// - `held`: where each bin's points start and end in the first `size` of `bytes`.
-// - `spare`: for a bin that there's no room to hold.
-pub type Band {
-  bytes: List<u8>,
-  size: Size = 0,
-  held: Map<Bin, (Size, Size)> = Map(),
-  spare: List<u8> = [],
-}
+pub fn Index.runs(self, bin: Bin) -> [Run] {
+  claim result == runs_in(@bins, bin)
 
-pub fn Band.new(max_points: Size) -> Band {
-  Band { bytes: List.filled(max_points * stored_size, 0) }
-}
-
-pub fn Band.clear(edit self) {
-  @held.clear()
-  @size = 0
-}
-
-// Passes all of a bin's points to `visit`. Unless they're held, `read` has to fetch their runs.
-pub inline fn Band.with_points<E>(
-  edit self,
-  index: Index,
-  bin: Bin,
-  read: fn(Run, edit [u8]) fails E,
-  visit: fn([u8]),
-) {
-  if @held.get(bin) is some((start, end)) { return visit(@bytes[start..end]) }
-
-  size = index.points_near(bin.area()) * stored_size
-  if @size + size <= @bytes.size {
-    index.fetch(bin, read, edit @bytes[@size..])
-    visit(@bytes[@size..][..size])
-    @held[bin] = (@size, @size + size)
-    @size += size
-  } else {
-    @spare.grow_to(size, 0)
-    index.fetch(bin, read, edit @spare)
-    visit(@spare[..size])
-  }
-}
-
-fn Index.fetch<E>(self, bin: Bin, read: fn(Run, edit [u8]) fails E, edit into: [u8]) {
-  var end = 0
-  @each_run(bin.area(), (_, run) => {
-    read(run, edit into[end..][..run.size])
-    end += run.size
-  })
+  if @bins.get(bin) is some(runs) { runs } else { [] }
 }
 
 // Visits each run of each bin that overlaps `area`, once.

@@ -38,16 +38,26 @@ inline fn number(class: Class) -> i32 { i32(Int(class)) }
 pub type Census { counts: [Int; 6] }
 
 pub fn Census.new() -> Census {
-  claim result.total() == 0
+  claim result.exact_total() == 0
+  claim every class: Class { result.of(class) == 0 }
 
   Census { counts: [0; 6] }
 }
 
 pub fn Census.of(self, class: Class) -> Int { @counts[Int(class)] }
-pub fn Census.total(self) -> Int { @counts.sum() }
+
+pub fn Census.total(self) -> Int {
+  claim result == @exact_total()
+
+  @counts.sum()
+}
+
+pub spec fn Census.exact_total(self) -> Int {
+  @of(:ground) + @of(:undergrowth) + @of(:canopy) + @of(:noise) + @of(:unplaced) + @of(:withheld)
+}
 
 pub inline fn Census.add(edit self, class: Class, count: Size = 1) {
-  claim @total() == (old self).total() + count
+  claim @exact_total() == (old self).exact_total() + count
   claim every other: Class {
     @of(other) == (old self).of(other) + if other == class { count } else { 0 }
   }
@@ -57,6 +67,7 @@ pub inline fn Census.add(edit self, class: Class, count: Size = 1) {
 
 pub fn Census.merge(edit self, other: Census) {
   claim every class: Class { @of(class) == (old self).of(class) + other.of(class) }
+  claim @exact_total() == (old self).exact_total() + other.exact_total()
 
   for index, count in other.counts { @counts[index] += count }
 }

@@ -25,7 +25,7 @@ test "the sliding sums grade each cell as a plain sum of its window does" (seed:
         }
       }
 
-      grader.add(bin)
+      grader.add(bin, proof_only([]))
     }
   }
 

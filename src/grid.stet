@@ -10,6 +10,10 @@ pub fn Rect.cell_count(self) -> Int { @width() * @height() }
 
 pub fn Rect.has(self, x: Int, y: Int) -> Bool { @west <= x < @east and @south <= y < @north }
 
+pub fn Rect.covers(self, other: Rect) -> Bool {
+  @west <= other.west and @south <= other.south and other.east <= @east and other.north <= @north
+}
+
 pub fn Rect.grown(self, by: Int) -> Rect {
   Rect { west: @west - by, south: @south - by, east: @east + by, north: @north + by }
 }

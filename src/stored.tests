@@ -1,5 +1,6 @@
 // Stores points in memory, as a survey does in its scratch files.
-import ./bins { Band, Bin, Index }
+import ./band { Band }
+import ./bins { Bin, Index }
 import ./grid { Rect }
 import ./lows { Lows }
 import ./packing
@@ -40,15 +41,12 @@ pub fn points_of(bin: Bin, stored: [u8]) -> List<Point> {
 // `area` may reach over two rows of bins at most.
 pub fn lows_of(area: Rect, survey: [Point]) -> Lows {
   ((scratch, index), all) = (store([copy survey]), bins.overlapping(area))
-  var lowest = Lows.new(bins.covering(area)), band = Band.new(0)
+  var lowest = Lows.new(bins.covering(area)), band = Band.new(index, 0)
   for y in all.south..all.north {
     for x in all.west..all.east {
-      band.with_points(
-        index,
-        Bin { x, y },
-        (run, edit into) => into.copy_from(scratch[run.at..][..run.size]),
-        stored => lowest.add(Bin { x, y }, stored),
-      )
+      bin = Bin { x, y }
+      band.load(index, bin, (run, edit into) => into.copy_from(scratch[run.at..][..run.size]))
+      lowest.add(bin, band.stored(bin))
     }
   }
 

@@ -4,6 +4,7 @@ import ./bins { Bin }
 import ./blocks
 import ./classes
 import ./grid { Rect }
+import ./hits { Hit }
 import ./packing { Block, Entry }
 import ./points
 import ./surface { Surface }
@@ -68,9 +69,6 @@ const chunk_size = 256
 type PlaneAt = u32 where it <= plane_table_size - 4
 type Slot = u32 where it < counts_size
 
-// A point that has been classified: its cell, and its Class's number.
-pub spec data Hit { x: Int, y: Int, class: Int }
-
 // The class of a stored point, from its height over its own cell's plane.
 spec fn class_at(stored: [u8], at: Int, planes: [F32]) -> Int {
   require planes.size == plane_table_size
@@ -106,19 +104,11 @@ spec fn slots_of(stored: [u8], planes: [F32]) -> [Int] {
     .map(at => 4096 * class_at(stored, at, planes) + packing.entry_at(stored, at).cell)
 }
 
-pub spec fn hit_in(bin: Bin, slot: Int) -> Hit {
+spec fn hit_in(bin: Bin, slot: Int) -> Hit {
   Hit { x: 64 * bin.x + slot % 64, y: 64 * bin.y + slot / 64 % 64, class: slot / 4096 }
 }
 
-pub spec fn are_hits_of(hits: [Hit], bin: Bin, stored: [u8]) -> Bool {
-  hits.size == stored.size / 6 and every at in 0..hits.size {
-    hits[at].x == 64 * bin.x + packing.entry_at(stored, at).cell % 64
-      and hits[at].y == 64 * bin.y + packing.entry_at(stored, at).cell / 64
-      and 0 <= hits[at].class < class_count
-  }
-}
-
-pub spec fn is_wanted(area: Rect, bin: Bin, slot: Int) -> Bool {
+spec fn is_wanted(area: Rect, bin: Bin, slot: Int) -> Bool {
   area.has(hit_in(bin, slot).x, hit_in(bin, slot).y)
 }
 
@@ -143,7 +133,7 @@ pub fn Classifier.count(
   edit counts: [Count],
 ) -> ProofOnly<List<Hit>> {
   // Each point gets one class, and adds one to its own cell's count of that class.
-  claim are_hits_of(result, bin, stored)
+  claim hits.are_hits_of(result, bin, stored)
   claim counts.size == counts_size and every slot in 0..counts_size {
     if is_wanted(@area, bin, slot) {
       counts[slot] == (old counts)[slot] + result.count_of(hit_in(bin, slot))

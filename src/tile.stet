@@ -1,13 +1,16 @@
 // Draws one tile from south to north, from its own points and those that it borrows from around it.
-import ./bins { Band, Bin, Index, Run }
+import ./band { Band }
+import ./bins { Bin, Index, Run }
 import ./blocks
 import ./classes { Census }
 import ./cover
 import ./grading { Grader }
 import ./grid { Rect }
 import ./ground { Ground }
+import ./hits { Hit }
 import ./inks { InkNumber }
 import ./lows { Lows }
+import ./points { Point }
 import ./relief { Finding, Interval, Relief }
 import ./rings { Span }
 import ./surface { Surface }
@@ -28,7 +31,14 @@ pub const border = plane_reach + plane_lag
 const max_band_points = 800_000
 
 // A finished tile, with a count of its own points.
-pub data Sheet { inks: Swatch, census: Census }
+// - `hits`: the points that it classified, which include some that it borrowed.
+// - `is_intact`: whether every read of a scratch file gave what had been written there.
+pub data Sheet {
+  inks: Swatch,
+  census: Census,
+  hits: ProofOnly<List<Hit>> = proof_only([]),
+  is_intact: ProofOnly<Bool> = proof_only(true),
+}
 
 // A tile owns the points in its `core`. The rows before `painted` are finished.
 type Tile {
@@ -42,6 +52,24 @@ type Tile {
   grader: Grader,
   inks: Swatch,
   painted: Int,
+  survey: ProofOnly<List<Point>>,
+}
+  claim @grader.core == @core and @classifier.area == @grader.area and @grader.is_emptied()
+  claim @bands[0].survey == @survey and @bands[1].survey == @survey
+  claim if are_intact(@bands) {
+    hits.match_points(@grader.hits, @survey, @grader.area, @grader.next)
+  }
+
+spec fn are_intact(bands: [Band; 2]) -> Bool { bands[0].is_intact and bands[1].is_intact }
+
+// Whether it has taken every step that the rows before `row` allow, and no others.
+spec fn Tile.is_ready_for(self, row: Int) -> Bool {
+  (y, graded) = (row - plane_lag, @grader.area)
+  @core.west < @core.east
+    and @core.south < @core.north
+    and @grader.next.x == graded.west >> 6
+    and @grader.next.y
+      == if y >= graded.north { ((graded.north - 1) >> 6) + 1 } else { max(y, graded.south) >> 6 }
 }
 
 // `read` has to fetch the bytes of one of the index's runs.
@@ -52,40 +80,92 @@ pub fn draw<E>(
   read: fn(Run, edit [u8]) fails E,
   max_held: Size = max_band_points,
 ) -> Sheet {
-  window = core.grown(border)
-  var tile = Tile.new(core, interval, min(index.most_in_a_band(window), max_held))
-  all = bins.overlapping(window)
-  for y in all.south..all.north {
-    edit band = tile.bands[y & 1]
-    band.clear()
-    for x in all.west..all.east {
-      band.with_points(index, Bin { x, y }, read, stored => tile.lows.add(Bin { x, y }, stored))
-    }
+  require core.width() > 0, core.height() > 0
 
-    rows = Bin { x: all.west, y }.area().shared(window)
-    for row in rows.south..rows.north { tile.add_row(row, index, read) }
+  // Each point in or near the tile is classified once.
+  claim if succeeds and result.is_intact {
+    hits.are_one_for_each(result.hits, index.points, core.grown(3))
   }
 
-  Sheet { inks: take tile.inks, census: tile.grader.census }
+  // It counts each of its own points once, in its class, and none that it borrows.
+  claim if succeeds { grading.is_census_of(result.census, result.hits, core) }
+  claim if succeeds and result.is_intact {
+    result.census.exact_total() == bins.count_within(index.points, core)
+  }
+
+  window = core.grown(border)
+  var tile = Tile.new(core, interval, index, min(index.most_in_a_band(window), max_held))
+  all = bins.overlapping(window)
+  for y in all.south..all.north {
+    invariant tile.core == core and tile.survey == index.points
+    invariant tile.is_ready_for((64 * y).clamp(window.south, window.north))
+
+    tile.find_lows(y, index, read)
+    rows = Bin { x: all.west, y }.area().shared(window)
+    for row in rows.south..rows.north {
+      invariant tile.core == core and tile.survey == index.points and tile.is_ready_for(row)
+
+      tile.add_row(row, index, read)
+    }
+  }
+
+  proof if are_intact(tile.bands) {
+    hits.match_at_last(tile.grader.hits, index.points, tile.grader.area, tile.grader.next)
+  }
+
+  spec is_intact = are_intact(tile.bands)
+  Sheet {
+    inks: take tile.inks,
+    census: tile.grader.census,
+    hits: tile.grader.hits,
+    is_intact: proof_only(is_intact),
+  }
 }
 
-fn Tile.new(core: Rect, interval: Interval, band_points: Size) -> Tile {
+fn Tile.new(core: Rect, interval: Interval, index: Index, band_points: Size) -> Tile {
+  proved require core.west < core.east and core.south < core.north
+  claim result.core == core
+    and result.survey == index.points
+    and result.is_ready_for(core.south - border)
+
+  grader = Grader.new(core)
+  proof hits.match_at_first(index.points, grader.area, grader.next)
   Tile {
     core,
-    bands: [Band.new(band_points), Band.new(band_points)],
+    bands: [Band.new(index, band_points), Band.new(index, band_points)],
     lows: Lows.new(bins.covering(core.grown(border))),
     ground: Ground.new(core.grown(plane_reach + surface.reach)),
     surface: Surface.new(core.grown(plane_reach)),
     relief: Relief.new(core, interval, 2 * bins.side),
     classifier: Classifier.new(core.grown(cover.reach)),
-    grader: Grader.new(core),
+    grader,
     inks: Swatch.unknown(core),
     painted: core.south,
+    survey: index.points,
+  }
+}
+
+// Finds the lowest points in row y of the bins.
+fn Tile.find_lows<E>(edit self, y: Int, index: Index, read: fn(Run, edit [u8]) fails E) {
+  proved require @survey == index.points
+
+  all = bins.overlapping(@core.grown(border))
+  @bands[y & 1].clear()
+  for x in all.west..all.east {
+    invariant @bands[0].survey == @survey and @bands[1].survey == @survey
+    invariant if are_intact(@bands) { are_intact(old @bands) }
+
+    bin = Bin { x, y }
+    @bands[y & 1].load(index, bin, read)
+    @lows.add(bin, @bands[y & 1].stored(bin))
   }
 }
 
 // Takes every step as far as it can go, now that the lowest points are known up to `row`.
 fn Tile.add_row<E>(edit self, row: Int, index: Index, read: fn(Run, edit [u8]) fails E) {
+  proved require @survey == index.points and @is_ready_for(row)
+  claim if succeeds { @is_ready_for(row + 1) }
+
   @ground.add_row(@lows, row)
 
   y = row - plane_lag
@@ -105,16 +185,39 @@ fn Tile.add_row<E>(edit self, row: Int, index: Index, read: fn(Run, edit [u8]) f
 }
 
 fn Tile.count_band<E>(edit self, y: Int, index: Index, read: fn(Run, edit [u8]) fails E) {
-  graded = bins.overlapping(@core.grown(cover.reach))
-  edit band = @bands[y & 1]
-  for x in graded.west..graded.east {
-    bin = Bin { x, y }
-    band.with_points(index, bin, read, stored => {
-      _ = @classifier.count(bin, stored, edit @grader.counts)
-    })
-
-    @grader.add(bin)
+  proved require @survey == index.points
+    and @grader.next.y == y
+    and @grader.next.x == @grader.area.west >> 6
+  proved require bins.touches(@grader.area, @grader.next)
+  claim if succeeds {
+    @grader.next.y == y + 1 and @grader.next.x == @grader.area.west >> 6
   }
+
+  graded = bins.overlapping(@grader.area)
+  for x in graded.west..graded.east {
+    invariant if x < graded.east {
+      @grader.next == Bin { x, y }
+    } else {
+      @grader.next.y == y + 1 and @grader.next.x == graded.west
+    }
+
+    @count_bin(Bin { x, y }, index, read)
+  }
+}
+
+fn Tile.count_bin<E>(edit self, bin: Bin, index: Index, read: fn(Run, edit [u8]) fails E) {
+  proved require @survey == index.points and @grader.next == bin and bins.touches(@grader.area, bin)
+  claim if succeeds { @grader.next == bins.after(@grader.area, bin) }
+
+  edit band = @bands[bin.y & 1]
+  band.load(index, bin, read)
+  stored = band.stored(bin)
+  more = @classifier.count(bin, stored, edit @grader.counts)
+  proof if band.is_intact and are_intact(old @bands) {
+    hits.match_after(@grader.hits, more, stored, @survey, @grader.area, bin)
+  }
+
+  @grader.add(bin, more)
 }
 
 // Paints the rows up to `last`.

@@ -378,7 +378,8 @@ test "a tile reads again the points that it has no room to hold, and draws the s
     points_read.push(bytes / packing.stored_size)
   }
 
-  expect sheets[0].census.total() == survey.size and sheets.all(sheet => sheet == sheets[0])
+  expect sheets[0].census.total() == survey.size
+  expect sheets.all(sheet => (sheet.inks, sheet.census) == (sheets[0].inks, sheets[0].census))
   expect (points_read[0], points_read[2]) == (survey.size, 2 * survey.size)
   expect points_read[0] < points_read[1] < points_read[2]
 }
