@@ -1,5 +1,6 @@
 // Sorts points into square bins, so that a tile can fetch its own and its neighbors' from a scratch
 // file. Each point is stored once, whatever the tile size.
+import ./counting
 import ./grid { Rect }
 import ./packing { stored_size }
 import ./points { Point }
@@ -135,23 +136,50 @@ pub fn Index.runs(self, bin: Bin) -> [Run] {
   if @bins.get(bin) is some(runs) { runs } else { [] }
 }
 
-// Visits each run of each bin that overlaps `area`, once.
-pub inline fn Index.each_run<E>(self, area: Rect, visit: fn(Bin, Run) fails E) {
-  all = overlapping(area)
-  for y in all.south..all.north {
-    for x in all.west..all.east {
-      if @bins.get(Bin { x, y }) is some(runs) {
-        for run in runs { visit(Bin { x, y }, run) }
-      }
-    }
-  }
-}
-
 // Returns the number of points in the bins that overlap `area`.
 pub fn Index.points_near(self, area: Rect) -> Size {
-  var bytes = 0
-  @each_run(area, (_, run) => { bytes += run.size })
-  bytes / stored_size
+  claim result == @points.count(point => touches(area, bin_of(point)))
+
+  all = overlapping(area)
+  var count = 0
+  for y in all.south..all.north {
+    invariant count == @points.count(point => touches(area, bin_of(point)) and bin_of(point).y < y)
+
+    for x in all.west..all.east {
+      invariant count == count_before(@points, area, x, y)
+
+      count += @points_in(Bin { x, y })
+      proof counting.adds_up(
+        @points,
+        point => is_counted(point, area, x + 1, y),
+        point => is_counted(point, area, x, y),
+        point => bin_of(point) == Bin { x, y },
+      )
+    }
+  }
+
+  count
+}
+
+spec fn is_counted(point: Point, area: Rect, x: Int, y: Int) -> Bool {
+  bin = bin_of(point)
+  touches(area, bin) and (bin.y < y or (bin.y == y and bin.x < x))
+}
+
+spec fn count_before(all: [Point], area: Rect, x: Int, y: Int) -> Int {
+  all.count(point => is_counted(point, area, x, y))
+}
+
+pub fn Index.points_in(self, bin: Bin) -> Size {
+  claim result == in_bin(@points, bin).size
+
+  proof sizes_add_up(@runs(bin))
+  @runs(bin).sum(run => Int(run.size)) / stored_size
+}
+
+pub proof fn sizes_add_up(runs: [Run]) {
+  require has_sizes(runs)
+  claim runs.sum(run => Int(run.size)) == 6 * points_of(runs).size
 }
 
 // Returns the most points that one row of the bins that overlap `area` has.

@@ -8,7 +8,7 @@ fn points_in(area: Rect, survey: [Point]) -> List<Point> {
 
 fn fetch(scratch: [u8], index: Index, area: Rect) -> List<Point> {
   var found = List<Point>()
-  index.each_run(area, (bin, run) => {
+  stored.each_run(index, area, (bin, run) => {
     found.extend(stored.points_of(bin, scratch[run.at..][..run.size]))
   })
 

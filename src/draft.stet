@@ -1,37 +1,98 @@
 // Drafts the whole map: plans the tiles, draws them on all cores, and joins them.
 import cores
-import ./classes { Census }
+import ./bins { count_within, is_within }
+import ./classes { Census, Class }
 import ./grid { Rect }
 import ./picture { Picture }
 import ./plan { Tiling }
+import ./points { Point }
 import ./relief
 import ./survey { Survey }
 import ./swatch { Swatch }
 import ./tile { Sheet }
 
-pub data Draft { picture: Picture, census: Census }
+// `is_intact` says whether every read of a scratch file gave what had been written there.
+pub data Draft { picture: Picture, census: Census, is_intact: ProofOnly<Bool> }
 
-// `area` has to hold all of the survey's points.
 pub fn draw(survey: Survey, area: Rect, tiling: Tiling, interval: relief.Interval) -> Draft {
-  var draft = cores.fold(
-    plan.tiles(area, tiling, survey.index),
-    :in_order,
-    Draft { picture: Picture.new(area), census: Census.new() },
-    core => draw_tile(survey, core, interval),
-    (edit joined, take sheet) => {
-      joined.picture.add(take sheet.inks)
-      joined.census.merge(sheet.census)
-    },
-  )
+  proved require survey.index.extent == area
 
-  draft.census.add(:withheld, survey.withheld)
+  // The proof can't cover the scratch files, so this is checked too.
+  draft = draw_unchecked(survey, area, tiling, interval)
   if draft.census.total() != survey.point_count { panic("a point was lost or counted twice") }
   draft
 }
 
+fn draw_unchecked(survey: Survey, area: Rect, tiling: Tiling, interval: relief.Interval) -> Draft {
+  proved require survey.index.extent == area
+
+  // However the map is cut into tiles, it counts as many points as the files' headers say.
+  claim if succeeds and result.is_intact { result.census.exact_total() == survey.point_count }
+
+  tiles = plan.tiles(area, tiling, survey.index)
+  var draft = cores.fold(
+    tiles,
+    :in_order,
+    Draft { picture: Picture.new(area), census: Census.new(), is_intact: proof_only(true) },
+    core => draw_tile(survey, core, interval),
+    (edit joined, take sheet) => joined.add(sheet),
+  )
+
+  spec all = survey.index.points
+  prove if draft.is_intact {
+    draft.census.exact_total() == tiles.sum(core => count_within(all, core))
+  }
+
+  proof tiles_share_out(all, area, tiles)
+  draft.census.add(:withheld, survey.withheld)
+  draft
+}
+
+fn Draft.add(edit self, take sheet: Sheet) {
+  claim @is_intact == (old @is_intact and sheet.is_intact)
+  claim @census.exact_total() == (old @census).exact_total() + sheet.census.exact_total()
+  claim every class: Class {
+    @census.of(class) == (old @census).of(class) + sheet.census.of(class)
+  }
+
+  @is_intact = proof_only(@is_intact and sheet.is_intact)
+  @census.merge(sheet.census)
+  @picture.add(take sheet.inks)
+}
+
+// Each point is in exactly one tile.
+proof fn tiles_share_out(all: [Point], area: Rect, tiles: [Rect]) {
+  require every point in all { is_within(point, area) }
+  require every x: Int, y: Int { tiles.count(tile => tile.has(x, y)) == Int(area.has(x, y)) }
+  decreases all.size
+  claim tiles.sum(core => count_within(all, core)) == all.size
+
+  if all.size > 0 {
+    (last, rest) = (all[all.size - 1], all[..all.size - 1])
+    tiles_share_out(rest, area, tiles)
+    (x, y) = (last.cell_x(), last.cell_y())
+    prove is_within(last, area) and area.has(x, y)
+    prove tiles.count(tile => tile.has(x, y)) == 1
+    count_same(tiles, tile => tile.has(x, y), tile => tile.has(last.cell_x(), last.cell_y()))
+    one_more_point(rest, last, tiles)
+    prove all == rest + [last]
+  }
+}
+
+proof fn one_more_point(all: [Point], last: Point, tiles: [Rect]) {
+  claim tiles.sum(core => count_within(all + [last], core))
+    == tiles.sum(core => count_within(all, core))
+      + tiles.count(tile => tile.has(last.cell_x(), last.cell_y()))
+}
+
 fn draw_tile(survey: Survey, core: Rect, interval: relief.Interval) -> Sheet {
+  claim if succeeds and result.is_intact {
+    result.census.exact_total() == count_within(survey.index.points, core)
+  }
+
   window = core.grown(tile.border)
   if survey.index.points_near(window) == 0 {
+    prove every point in survey.index.points { not bins.touches(window, bins.bin_of(point)) }
     return Sheet { inks: Swatch.unknown(core), census: Census.new() }
   }
 

@@ -1,6 +1,6 @@
 // Stores points in memory, as a survey does in its scratch files.
 import ./band { Band }
-import ./bins { Bin, Index }
+import ./bins { Bin, Index, Run }
 import ./grid { Rect }
 import ./lows { Lows }
 import ./packing
@@ -24,6 +24,16 @@ pub fn store(pieces: [List<Point>]) -> (List<u8>, Index) {
   }
 
   (scratch, index)
+}
+
+// Visits each run of each bin that overlaps `area`, once.
+pub fn each_run<E>(index: Index, area: Rect, visit: fn(Bin, Run) fails E) {
+  all = bins.overlapping(area)
+  for y in all.south..all.north {
+    for x in all.west..all.east {
+      for run in index.runs(Bin { x, y }) { visit(Bin { x, y }, run) }
+    }
+  }
 }
 
 // Reads a bin's points back, one at a time.

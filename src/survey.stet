@@ -148,6 +148,8 @@ fn Sorted.merge(edit self, other: Sorted) {
 
 // The scratch files go on the disk that holds `folder`.
 pub fn load(sources: [Source], folder: Path, max_piece_bytes: Int = piece_bytes) -> Survey {
+  claim if succeeds { result.point_count == point_count_of(sources) }
+
   file_count = min(2 * cores.count(), max_scratch_files)
   pieces = pieces_of(sources, max_piece_bytes, file_count)
   var scratch = List<io.File>()

@@ -27,7 +27,7 @@ test "every point of every file is stored once, whatever the size of a piece" {
 
   survey = load(open(["a.las", "b.las"]), ".", each(999, 1 << 20))
   var found = List<Point>()
-  survey.index.each_run(survey.index.extent else panic("no points"), (bin, run) => {
+  stored.each_run(survey.index, survey.index.extent else panic("no points"), (bin, run) => {
     var bytes = List.filled(run.size, u8(0))
     survey.fetch(run, edit bytes)
     found.extend(stored.points_of(bin, bytes))
