@@ -19,8 +19,19 @@ spec fn is_easy(cover: Cover) -> Bool { cover is :open | :forest }
 pub type Grade = Int where 0 <= it < 6
 pub type StoredGrade = u8 where it < 6
 
+// The rule as NOTES.md gives it.
+pub spec fn cover_for(ground: Int, undergrowth: Int, canopy: Int) -> Cover {
+  low = ground + undergrowth
+  if low < 20 { return :unknown }
+  if 100 * undergrowth >= 55 * low { return :fight }
+  if 100 * undergrowth >= 35 * low { return :walk }
+  if 100 * (undergrowth + 1) >= 15 * low { return :slow }
+  if 100 * canopy < 10 * (low + canopy) { :open } else { :forest }
+}
+
 // The grade of a cell whose ground is known.
 pub inline fn grade(nearby: Returns) -> Grade {
+  claim Cover.all[result] == cover_for(nearby.ground, nearby.undergrowth, nearby.canopy)
   claim (Cover.all[result] == :unknown) == (nearby.ground + nearby.undergrowth < 20)
 
   // Nobody is sent running where the laser hardly saw the ground, or mostly saw bushes.

@@ -1,38 +1,19 @@
 // Takes the census of a tile's points, and grades each of its cells from the points near it.
 import ./bins { Bin }
-import ./blocks
 import ./classes { Census, Class }
-import ./cover { Returns, StoredGrade }
+import ./cover
 import ./grid { Rect }
 import ./hits { Hit, between, in_area }
-import ./rings { Ring, Span }
 import ./tally { Count, class_count, counts_size }
-
-// A window is 7 rows high, and a power of two makes its ring cheaper.
-const window = 2 * cover.reach + 1
-const depth = 8
-
-// Ground, undergrowth and canopy are the first three classes.
-const graded_classes = 3
-
-// For one class and each column of a bin: the last `depth` rows' sums across a window.
-type RowSum = Int where 0 <= it <= window << 46
-const class_sums = depth * bins.side
-const sums_size = graded_classes * class_sums
-
-// For each row of those classes' tables, the last columns of the bin before.
-const overlap = 8
-const western_size = graded_classes * bins.side * overlap
+import ./windows { Windows }
 
 // - `counts`: the tables that ./tally fills.
-// - `grades`: as they are if the ground is known.
+// - `hits`, `next`: the points that it has taken, and the bin that it has to be given next.
 pub type Grader {
   pub readonly core: Rect,
   pub readonly area: Rect,
   pub counts: List<Count>,
-  western: List<Count>,
-  sums: List<RowSum>,
-  pub readonly grades: Ring<StoredGrade>,
+  pub readonly windows: Windows,
   pub readonly census: Census,
   pub readonly hits: ProofOnly<List<Hit>> = proof_only([]),
   pub readonly next: ProofOnly<Bin>,
@@ -40,6 +21,8 @@ pub type Grader {
   claim @area.west == @core.west - 3 and @area.east == @core.east + 3
   claim @area.south == @core.south - 3 and @area.north == @core.north + 3
   claim is_census_of(@census, @hits, @core)
+  claim every hit in @hits { hits.is_before(hit.x, hit.y, @next) }
+  claim @windows.area == @area and @windows.are_up_to(@next, @hits)
 
 // Whether a census has each of the hits in `core` once, in its class, and nothing else.
 pub spec fn is_census_of(census: Census, all: [Hit], core: Rect) -> Bool {
@@ -61,9 +44,7 @@ pub fn Grader.new(core: Rect) -> Grader {
     core,
     area,
     counts: List.filled(counts_size, Count(0)),
-    western: List.filled(western_size, Count(0)),
-    sums: List.filled(bins.overlapping(area).width() * sums_size, RowSum(0)),
-    grades: Ring.new(bins.covering(area), 2 * bins.side, StoredGrade(0)),
+    windows: Windows.new(area),
     census: Census.new(),
     next: proof_only(Bin { x: area.west >> 6, y: area.south >> 6 }),
   }
@@ -71,31 +52,16 @@ pub fn Grader.new(core: Rect) -> Grader {
 
 // Takes the bin's points out of `counts`, and grades the cells that are `cover.reach` south and
 // west of its own. Every bin within that reach of the core has to be added, row by row from the
-// southwest. What the first in a row finds in `western` is outside that reach.
+// southwest.
 pub simd fn Grader.add(edit self, bin: Bin, more: ProofOnly<List<Hit>>) {
   proved require hits.are_in(more, bin) and hits.are_tables_of(@counts, more, bin, @area)
   proved require bin == @next and bins.touches(@area, bin)
   claim @hits == old @hits + more and @is_emptied()
-  claim @next == bins.after(@area, bin)
+  claim @next == bins.after(@area, bin) and @windows.grades.newest == 64 * bin.y + 60
 
-  (whole, area) = (bin.area(), @area)
-  @grades.advance(whole.north - 1 - cover.reach)
-  edit sums = @sums[(bin.x - bins.overlapping(area).west) * sums_size..][..sums_size]
-  span = Span { west: whole.west - cover.reach, size: bins.side }
-  for y in max(whole.south, area.south)..min(whole.north, area.north) {
-    row = y & (bins.side - 1)
-    for class in 0..graded_classes {
-      slide(
-        @counts[class * bins.cell_count + row * bins.side..][..bins.side],
-        row,
-        edit @western[(class * bins.side + row) * overlap..][..overlap],
-        edit sums[class * class_sums..][..class_sums],
-      )
-    }
-
-    grade_row(sums, row, edit @grades.row(y - cover.reach, span))
-  }
-
+  proof windows.still_up_to(@windows, bin, @hits, more)
+  proof hits.still_tables_of(@counts, @hits, more, bin, @area)
+  @windows.add(bin, @counts, proof_only(@hits + more))
   take_census(edit @counts, bin, @core, more, edit @census)
   prove every class in 0..5 {
     in_area(@hits + more, class, @core)
@@ -183,64 +149,6 @@ inline fn total_between(counts: [Count], west: Int, east: Int) -> Int {
     invariant total == if west < min(k, east) { counts[west..min(k, east)].sum() } else { 0 }
 
     total += if (west <= k) & (k < east) { counts[k] } else { 0 }
-  }
-
-  total
-}
-
-// Puts a row's sums across each window in place of the oldest row's.
-inline fn slide(counts: [Count], row: Int, edit western: [Count], edit sums: [RowSum]) {
-  require counts.size == bins.side, western.size == overlap, sums.size == class_sums
-
-  var first = [Count(0); overlap + 16]
-  for k in 0..overlap { first[k] = western[k] }
-  for k in 0..16 { first[overlap + k] = counts[k] }
-  for k in 0..overlap { western[k] = counts[bins.side - overlap + k] }
-  start = (row & (depth - 1)) * bins.side
-  blocks.store(edit sums, start, across(first, overlap))
-  for at in 16..bins.side by 16 { blocks.store(edit sums, start + at, across(counts, at)) }
-}
-
-// Adds up each of the 16 counts from `at` on with those before it in a window.
-inline fn across(counts: [Count], at: Int) -> [RowSum; 16] {
-  var total = [RowSum(0); 16]
-  for k in 0..16 {
-    i = at + k
-    total[k] = counts[i - 6]
-      + counts[i - 5]
-      + counts[i - 4]
-      + counts[i - 3]
-      + counts[i - 2]
-      + counts[i - 1]
-      + counts[i]
-  }
-
-  total
-}
-
-inline fn grade_row(sums: [RowSum], row: Int, edit grades: [StoredGrade]) {
-  require sums.size == sums_size, grades.size == bins.side
-
-  for at in 0..bins.side by 16 {
-    (ground, undergrowth) =
-      (in_windows(sums, :ground, row, at), in_windows(sums, :undergrowth, row, at))
-    canopy = in_windows(sums, :canopy, row, at)
-    found = blocks.of(k => {
-      cover.grade(Returns { ground: ground[k], undergrowth: undergrowth[k], canopy: canopy[k] })
-    })
-
-    blocks.store(edit grades, at, blocks.of(k => StoredGrade(found[k])))
-  }
-}
-
-inline fn in_windows(sums: [RowSum], class: Class, row: Int, at: Int) -> [Size; 16] {
-  var total = [Size(0); 16]
-  for south in 0..window {
-    invariant every k in 0..16 { total[k] <= south * (window << 46) }
-
-    more =
-      blocks.load(sums, Int(class) * class_sums + ((row - south) & (depth - 1)) * bins.side + at)
-    for k in 0..16 { total[k] += more[k] }
   }
 
   total

@@ -1,4 +1,5 @@
 import random
+import ./cover { Returns }
 import ./plain/grids { Grid }
 import ./plain/tile as plain
 
@@ -29,7 +30,7 @@ test "the sliding sums grade each cell as a plain sum of its window does" (seed:
     }
   }
 
-  expect Grid.filled_by(core, (x, y) => cover.Cover.all[grader.grades.at(x, y)])
+  expect Grid.filled_by(core, (x, y) => cover.Cover.all[grader.windows.grades.at(x, y)])
     == Grid.filled_by(core, (x, y) => plain.grade(true, plain.nearby(returns, x, y)))
   expect grader.census.of(:canopy) == returns.cropped(core).cells().sum(cell => cell.canopy)
 }

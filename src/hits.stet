@@ -214,3 +214,46 @@ pub proof fn match_at_last(hits: [Hit], survey: [Point], graded: Rect, next: Bin
     )
   }
 }
+
+// Whether a cell is in a bin that comes before `next`.
+pub spec fn is_before(x: Int, y: Int, next: Bin) -> Bool {
+  y < 64 * next.y or (y < 64 * next.y + 64 and x < 64 * next.x)
+}
+
+// A bin's hits add nothing to a rectangle whose northeast cell comes before that bin.
+pub proof fn add_nothing(
+  hits: [Hit],
+  more: [Hit],
+  bin: Bin,
+  class: Int,
+  west: Int,
+  south: Int,
+  east: Int,
+  north: Int,
+) {
+  require are_in(more, bin), is_before(east - 1, north - 1, bin)
+  claim between(hits + more, class, west, south, east, north)
+    == between(hits, class, west, south, east, north)
+}
+
+pub proof fn still_tables_of(counts: [Int], hits: [Hit], more: [Hit], bin: Bin, area: Rect) {
+  require are_tables_of(counts, more, bin, area), every hit in hits { is_before(hit.x, hit.y, bin) }
+  claim are_tables_of(counts, hits + more, bin, area)
+}
+
+pub proof fn seven_cells(hits: [Hit], class: Int, x: Int, y: Int) {
+  claim between(hits, class, x - 6, y, x + 1, y + 1)
+    == in_cell(hits, class, x - 6, y)
+      + in_cell(hits, class, x - 5, y)
+      + in_cell(hits, class, x - 4, y)
+      + in_cell(hits, class, x - 3, y)
+      + in_cell(hits, class, x - 2, y)
+      + in_cell(hits, class, x - 1, y)
+      + in_cell(hits, class, x, y)
+}
+
+pub proof fn one_row_before(hits: [Hit], class: Int, west: Int, y: Int, east: Int, north: Int) {
+  require y < north
+  claim between(hits, class, west, y, east, north)
+    == between(hits, class, west, y, east, y + 1) + between(hits, class, west, y + 1, east, north)
+}

@@ -225,7 +225,8 @@ simd fn Tile.paint(edit self, last: Int) {
   span = Span { west: @core.west, size: @core.width().round_up(16) }
   var row = List.filled(span.size, InkNumber(0))
   while @painted <= last {
-    (grades, findings) = (@grader.grades.row(@painted, span), @relief.findings.row(@painted, span))
+    (grades, findings) =
+      (@grader.windows.grades.row(@painted, span), @relief.findings.row(@painted, span))
     for at in 0..span.size - 15 by 16 {
       (grade, finding) = (blocks.load(grades, at), blocks.load(findings, at))
       blocks.store(edit row, at, blocks.of(k => inks.number_for(grade[k], finding[k])))
