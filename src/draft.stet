@@ -7,9 +7,10 @@ import ./picture { Picture }
 import ./plan { Tiling }
 import ./points { Point }
 import ./relief
+import ./sheet { Sheet }
 import ./survey { Survey }
 import ./swatch { Swatch }
-import ./tile { Sheet }
+import ./tile
 
 // `is_intact` says whether every read of a scratch file gave what had been written there.
 pub data Draft { picture: Picture, census: Census, is_intact: ProofOnly<Bool> }

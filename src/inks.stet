@@ -40,6 +40,8 @@ pub inline fn number_for(grade: StoredGrade, finding: Finding) -> InkNumber {
     Cover.all[grade] is :open | :forest and finding == 0
   }
 
+  claim if Ink.all[result] is not :unknown | :contour | :cliff { Int(result) == Int(grade) }
+
   numbers[Int(5 * grade + finding)]
 }
 

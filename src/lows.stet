@@ -20,20 +20,45 @@ pub type Lows { pub readonly heights: Ring<Level>, pub readonly places: Ring<u16
 
 // The rows within 4 of one, for the steps that look around single cells. A place in a ring takes
 // longer to work out than most of those steps do. `at` counts cells from the start of a span.
-pub type Nearby { heights: [[Level]; 9], places: [[u16]; 9] }
+pub type Nearby {
+  heights: [[Level]; 9],
+  places: [[u16]; 9],
+  pub readonly ring: ProofOnly<Ring<Level>>,
+  pub readonly west: ProofOnly<Int>,
+  pub readonly y: ProofOnly<Int>,
+}
+  claim every row in 0..9 { is_row_of(@heights[row], @ring, @west - 8, @y - 4 + row) }
+
+pub spec fn is_row_of(row: [Level], ring: Ring<Level>, west: Int, y: Int) -> Bool {
+  every at in 0..row.size { ring.get(west + at, y) is some(height) and height == row[at] }
+}
 
 pub fn Nearby.new(heights: Ring<Level>, places: Ring<u16>, span: Span, y: Int) -> Nearby {
+  claim identical(result.ring, heights) and result.west == span.west and result.y == y
+
   wide = span.grown(8)
-  var nearby = Nearby { heights: [heights.row(y, wide); 9], places: [places.row(y, wide); 9] }
+  var height_rows = [heights.row(y, wide); 9], place_rows = [places.row(y, wide); 9]
   for row in 0..9 {
-    nearby.heights[row] = heights.row(y - 4 + row, wide)
-    nearby.places[row] = places.row(y - 4 + row, wide)
+    invariant every done in 0..row {
+      is_row_of(height_rows[done], heights, span.west - 8, y - 4 + done)
+    }
+
+    height_rows[row] = heights.row(y - 4 + row, wide)
+    place_rows[row] = places.row(y - 4 + row, wide)
   }
 
-  nearby
+  Nearby {
+    heights: height_rows,
+    places: place_rows,
+    ring: proof_only(heights),
+    west: proof_only(span.west),
+    y: proof_only(y),
+  }
 }
 
 pub inline fn Nearby.heights_from(self, at: Column, north: Int, size: Size) -> [Level] {
+  claim result.size == size and is_row_of(result, @ring, @west + at, @y + north)
+
   @heights[4 + north][8 + at..8 + at + size]
 }
 

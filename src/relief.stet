@@ -1,7 +1,8 @@
 // Marks cliffs and contours. Heights are in centimeters, and NaN where the ground is unknown.
+import ./bins
 import ./blocks { greater, lesser }
 import ./grid { Rect }
-import ./rings { Ring, Span }
+import ./rings { Ring, Span, has_number }
 
 pub type Mark = contour | index_contour | cliff
 
@@ -30,29 +31,46 @@ pub const unknown = 4
 // - `heights`: the medians. `precise` has the same numbers, for adding up.
 // - `levels`: the number of the highest contour that isn't above the smoothed ground.
 pub type Relief {
-  area: Rect,
+  pub readonly area: Rect,
   interval: F64,
   heights: Ring<F32>,
   precise: Ring<F64>,
   levels: Ring<F64>,
   pub readonly findings: Ring<Finding>,
 }
+  claim @heights.depth == 8 and @findings.depth == 128
 
-// It keeps `depth` rows of findings.
-pub fn Relief.new(area: Rect, interval: Interval, depth: Size) -> Relief {
+// Whether it has a height for a cell of its area, or any finding but `unknown`.
+pub spec fn Relief.knows(self, x: Int, y: Int) -> Bool {
+  @area.west <= x < @area.east and (has_number(@heights, x, y) or is_found(@findings, x, y))
+}
+
+pub spec fn is_found(findings: Ring<Finding>, x: Int, y: Int) -> Bool {
+  findings.get(x, y) is some(finding) and finding != unknown
+}
+
+// It keeps the findings of two rows of bins.
+pub fn Relief.new(area: Rect, interval: Interval) -> Relief {
+  claim result.area == area and every x: Int, y: Int { not result.knows(x, y) }
+
   Relief {
     area,
     interval: F64(interval),
     heights: Ring.new(area.grown(3), 8, F32.nan()),
     precise: Ring.new(area.grown(3), 8, F64.nan()),
     levels: Ring.new(area.grown(1), 4, F64.nan()),
-    findings: Ring.new(area, depth, Finding(unknown)),
+    findings: Ring.new(area, 2 * bins.side, Finding(unknown)),
   }
 }
 
 // Takes row y of the planes' heights, and makes row `y - reach` of the findings if that's in the
 // area. The rows have to come in order, starting `reach` south of it.
 pub fn Relief.add_row(edit self, z: Ring<F32>, y: Int) {
+  // A cell with no plane stays unknown, whatever is around it.
+  claim every x: Int, row: Int {
+    if @knows(x, row) { (old self).knows(x, row) or has_number(z, x, row) }
+  }
+
   if y - 1 >= @area.south - 3 { @add_medians(z, y - 1) }
   if y - 3 >= @area.south - 1 { @add_levels(y - 3) }
   if y - reach >= @area.south { @add_findings(y - reach) }
@@ -60,6 +78,11 @@ pub fn Relief.add_row(edit self, z: Ring<F32>, y: Int) {
 
 // A median removes a stump or a pit of one cell, but leaves slopes and edges as they are.
 simd fn Relief.add_medians(edit self, z: Ring<F32>, y: Int) {
+  require y == @heights.newest + 1
+  claim every x: Int, row: Int {
+    if @knows(x, row) { (old self).knows(x, row) or has_number(z, x, row) }
+  }
+
   span = Span.around(@area.grown(3))
   (south, row) = (z.row(y - 1, span.grown(1)), z.row(y, span.grown(1)))
   north = z.row(y + 1, span.grown(1))
@@ -67,20 +90,53 @@ simd fn Relief.add_medians(edit self, z: Ring<F32>, y: Int) {
   @precise.advance(y)
   edit heights = @heights.row(y, span)
   edit precise = @precise.row(y, span)
-  for at in 0..span.size - 15 by 16 {
-    own = blocks.load(row, at + 1)
-    (a, b) = known_pair(blocks.load(row, at), blocks.load(row, at + 2), own)
-    (c, d) = known_pair(blocks.load(south, at), blocks.load(north, at + 2), own)
-    (e, f) = known_pair(blocks.load(south, at + 1), blocks.load(north, at + 1), own)
-    (g, h) = known_pair(blocks.load(south, at + 2), blocks.load(north, at), own)
-    medians = blocks.of(k => {
-      median = median_of_nine(a[k], b[k], c[k], d[k], e[k], f[k], g[k], h[k], own[k])
-      if own[k].is_nan() { own[k] } else { median }
-    })
+  for block in 0..span.size / 16 {
+    invariant @heights.depth == 8 and @heights.newest == y and heights.size == span.size
+    invariant every x in @area.west..@area.east {
+      every other in y - 7..y + 1 {
+        if has_number(@heights, x, other) {
+          if other < y {
+            has_number(old @heights, x, other)
+          } else {
+            x >= span.west + 16 * block or has_number(z, x, y)
+          }
+        }
+      }
+    }
 
+    at = 16 * block
+    medians = medians_at(south, row, north, at)
+    prove every k in 0..16 { medians[k].is_nan() or has_number(z, span.west + at + k, y) }
     blocks.store(edit heights, at, medians)
     blocks.store(edit precise, at, blocks.of(k => F64(medians[k])))
   }
+}
+
+// The rows start one cell west of the first median.
+inline fn medians_at(south: [F32], row: [F32], north: [F32], at: Int) -> [F32; 16] {
+  require 0 <= at <= row.size - 18
+  claim every k in 0..16 {
+    if row[at + 1 + k].is_nan() { result[k].is_nan() }
+  }
+
+  own = blocks.load(row, at + 1)
+  (a, b) = known_pair(blocks.load(row, at), blocks.load(row, at + 2), own)
+  (c, d) = known_pair(blocks.load(south, at), blocks.load(north, at + 2), own)
+  (e, f) = known_pair(blocks.load(south, at + 1), blocks.load(north, at + 1), own)
+  (g, h) = known_pair(blocks.load(south, at + 2), blocks.load(north, at), own)
+  medians = blocks.of(k => median_of_nine(a[k], b[k], c[k], d[k], e[k], f[k], g[k], h[k], own[k]))
+  where_known(row, at + 1, medians)
+}
+
+// Replaces each value with a NaN where `row` has one, from `at` on.
+inline fn where_known(row: [F32], at: Int, values: [F32; 16]) -> [F32; 16] {
+  require 0 <= at <= row.size - 16
+  claim every k in 0..16 {
+    if row[at + k].is_nan() { result[k].is_nan() }
+  }
+
+  own = blocks.load(row, at)
+  blocks.of(k => if own[k].is_nan() { own[k] } else { values[k] })
 }
 
 // Neighbors count in opposite pairs, or a slope would bend where the known ground ends.
@@ -141,6 +197,11 @@ simd fn Relief.add_levels(edit self, y: Int) {
 }
 
 simd fn Relief.add_findings(edit self, y: Int) {
+  require y == @findings.newest + 1
+  claim every x: Int, other: Int {
+    if @knows(x, other) { (old self).knows(x, other) }
+  }
+
   span = Span.around(@area)
   row = @heights.row(y, span.grown(3))
   (south, north) = (@heights.row(y - 1, span), @heights.row(y + 1, span))
@@ -149,7 +210,21 @@ simd fn Relief.add_findings(edit self, y: Int) {
   (levels_south, levels_north) = (@levels.row(y - 1, span), @levels.row(y + 1, span))
   @findings.advance(y)
   edit findings = @findings.row(y, span)
-  for at in 0..span.size - 15 by 16 {
+  for block in 0..span.size / 16 {
+    invariant @findings.depth == 128 and @findings.newest == y and findings.size == span.size
+    invariant every x in @area.west..@area.east {
+      every other in y - 127..y + 1 {
+        if is_found(@findings, x, other) {
+          if other < y {
+            is_found(old @findings, x, other)
+          } else {
+            x >= span.west + 16 * block or has_number(@heights, x, y)
+          }
+        }
+      }
+    }
+
+    at = 16 * block
     eastward = cliffs(
       difference(blocks.load(row, at + 4), blocks.load(row, at + 2)),
       difference(blocks.load(row, at + 6), blocks.load(row, at)),
@@ -166,6 +241,10 @@ simd fn Relief.add_findings(edit self, y: Int) {
     found = blocks.of<i32>(k => {
       if own[k].is_nan() { unknown } else { max(contours[k], eastward[k] | northward[k]) }
     })
+
+    prove every k in 0..16 {
+      found[k] == unknown or has_number(@heights, span.west + at + k, y)
+    }
 
     blocks.store(edit findings, at, blocks.of(k => Finding(found[k])))
   }

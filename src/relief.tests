@@ -6,7 +6,7 @@ import ./plain/surface { Plane }
 // All that these tests mark is compared with the plain version.
 fn marks_of(planes: Grid<Plane?>, interval: Interval) -> Grid<Mark?> {
   (outer, area) = (planes.area, planes.area.grown(-reach))
-  var z = Ring.new(outer, 4, F32.nan()), marker = Relief.new(area, interval, 64)
+  var z = Ring.new(outer, 4, F32.nan()), marker = Relief.new(area, interval)
   for y in outer.south..outer.north {
     z.advance(y)
     for x in outer.west..outer.east { z.at(x, y) = planes.at(x, y)?.z else F32.nan() }

@@ -30,9 +30,17 @@ pub spec fn Ring.get(self, x: Int, y: Int) -> T? {
   (try @rows.get(y & (@depth - 1))).get(x - @columns.west)
 }
 
+pub spec fn has_number(ring: Ring<F32>, x: Int, y: Int) -> Bool {
+  ring.get(x, y) is some(value) and not value.is_nan()
+}
+
 // Until they're written, the cells hold `value`, and so do those in the rows before `area`.
 pub fn Ring.new<T: Plain>(area: Rect, depth: Size, value: T) -> Ring<T> {
   require depth.is_power_of_two()
+  claim result.depth == depth and result.newest == area.south - 1
+  claim every x: Int, y: Int {
+    if result.get(x, y) is some(held) { identical(held, value) }
+  }
 
   columns = Span.around(area).grown(margin)
   rows = List.filled(depth, List.filled(columns.size, value))

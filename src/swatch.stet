@@ -6,9 +6,21 @@ import ./inks { Ink, InkNumber }
 // The western half of each row is in its bytes' low bits, and the eastern half in their high bits.
 pub type Swatch { pub readonly area: Rect, pub readonly cells_by_ink: [Int; 8], bytes: List<u8> }
 
+// The number of a cell's Ink.
+pub spec fn Swatch.ink(self, x: Int, y: Int) -> Int {
+  (half, column) = ((@area.east - @area.west + 1) / 2, x - @area.west)
+  byte = Int(
+    @bytes.get((y - @area.south) * half + if column < half { column } else { column - half }) else 0
+  )
+  if column < half { byte % 16 } else { byte / 16 }
+}
+
 fn half_width(area: Rect) -> Size { area.width().ceil_div(2) }
 
 pub fn Swatch.unknown(area: Rect) -> Swatch {
+  claim result.area == area
+  claim every x: Int, y: Int { result.ink(x, y) == Int(Ink.unknown) }
+
   var cells_by_ink = [0; 8]
   cells_by_ink[Int(Ink.unknown)] = area.cell_count()
   bytes = List.filled(half_width(area) * area.height(), u8(0x11 * Int(Ink.unknown)))
@@ -18,28 +30,51 @@ pub fn Swatch.unknown(area: Rect) -> Swatch {
 // Each row may only be put once.
 pub simd fn Swatch.put_row(edit self, y: Int, row: [InkNumber]) {
   require row.size == @area.width()
+  claim every x in @area.west..@area.east {
+    every other in @area.south..@area.north {
+      @ink(x, other) == if other == y { Int(row[x - @area.west]) } else { (old self).ink(x, other) }
+    }
+  }
 
   half = half_width(@area)
-  edit bytes = @bytes.chunk(y - @area.south, half)
+  pack_row(row, edit @bytes.chunk(y - @area.south, half))
+  prove every other in @area.south..@area.north {
+    (other >= y or (other - @area.south) * half + half <= (y - @area.south) * half)
+      and (other <= y or (y - @area.south) * half + half <= (other - @area.south) * half)
+  }
+
+  count_inks(row, edit @cells_by_ink)
+}
+
+inline fn pack_row(row: [InkNumber], edit bytes: [u8]) {
+  require bytes.size == (row.size + 1) / 2
+  claim every at in 0..bytes.size { bytes[at] % 16 == row[at] }
+  claim every at in bytes.size..row.size { bytes[at - bytes.size] / 16 == row[at] }
+
+  half = bytes.size
   (western, eastern) = (row[..half], row[half..])
   for at in 0..eastern.size { bytes[at] = western[at] + 16 * eastern[at] }
   if eastern.size < half { bytes[half - 1] = western[half - 1] }
+}
 
-  @cells_by_ink[Int(Ink.unknown)] -= row.size
+// Counts a row's inks in place of unknown cells.
+inline fn count_inks(row: [InkNumber], edit cells_by_ink: [Int; 8]) {
+  cells_by_ink[Int(Ink.unknown)] -= row.size
   for ink in 0..8 {
     var count = 0
     for at in 0..row.size - 63 by 64 {
       count += masks.bitmask_x64(k => row[at + k] == u8(ink)).count_ones()
     }
 
-    @cells_by_ink[ink] += count
+    cells_by_ink[ink] += count
   }
 
-  for ink in row.last_items(row.size % 64) { @cells_by_ink[ink] += 1 }
+  for ink in row.last_items(row.size % 64) { cells_by_ink[ink] += 1 }
 }
 
 pub simd fn Swatch.copy_row(self, y: Int, edit row: [u8]) {
   require row.size == @area.width()
+  claim every at in 0..row.size { row[at] == @ink(@area.west + at, y) }
 
   half = half_width(@area)
   bytes = @bytes.chunk(y - @area.south, half)

@@ -2,20 +2,21 @@
 import ./band { Band }
 import ./bins { Bin, Index, Run }
 import ./blocks
-import ./classes { Census }
-import ./cover
+import ./cover { Cover, StoredGrade }
 import ./grading { Grader }
 import ./grid { Rect }
 import ./ground { Ground }
-import ./hits { Hit }
+import ./hits
 import ./inks { InkNumber }
 import ./lows { Lows }
 import ./points { Point }
 import ./relief { Finding, Interval, Relief }
 import ./rings { Span }
+import ./sheet { Samples, Sheet, is_backed_by, is_honest, may_show, was_measured }
 import ./surface { Surface }
 import ./swatch { Swatch }
 import ./tally { Classifier }
+import ./windows
 
 const plane_reach = max(cover.reach, relief.reach)
 
@@ -30,16 +31,6 @@ pub const border = plane_reach + plane_lag
 // this many in each row of bins, and reads the rest again.
 const max_band_points = 800_000
 
-// A finished tile, with a count of its own points.
-// - `hits`: the points that it classified, which include some that it borrowed.
-// - `is_intact`: whether every read of a scratch file gave what had been written there.
-pub data Sheet {
-  inks: Swatch,
-  census: Census,
-  hits: ProofOnly<List<Hit>> = proof_only([]),
-  is_intact: ProofOnly<Bool> = proof_only(true),
-}
-
 // A tile owns the points in its `core`. The rows before `painted` are finished.
 type Tile {
   core: Rect,
@@ -53,7 +44,19 @@ type Tile {
   inks: Swatch,
   painted: Int,
   survey: ProofOnly<List<Point>>,
+  samples: ProofOnly<Samples> = proof_only(SpecMap()),
 }
+  claim @inks.area == @core and @relief.area == @core
+  claim @surface.span.west <= @core.west and @core.east <= @surface.span.west + @surface.span.size
+  claim every y, _ in @samples { y <= @surface.z.newest }
+  claim every x in @core.west..@core.east {
+    every y: Int {
+      if @surface.knows(x, y) or @relief.knows(x, y) { was_measured(@samples, x, y) }
+    }
+  }
+  claim is_honest(@inks, @painted, @samples, @grader.hits)
+  claim @painted == @core.south
+    or (@core.south < @painted <= @core.north and @painted + 3 <= 64 * @grader.next.y)
   claim @grader.core == @core and @classifier.area == @grader.area and @grader.is_emptied()
   claim @bands[0].survey == @survey and @bands[1].survey == @survey
   claim if are_intact(@bands) {
@@ -93,6 +96,13 @@ pub fn draw<E>(
     result.census.exact_total() == bins.count_within(index.points, core)
   }
 
+  // Ground with too few measurements is violet, and no color is easier than the points say.
+  claim if succeeds {
+    result.inks.area == core and is_honest(result.inks, core.north, result.samples, result.hits)
+  }
+
+  claim if succeeds and result.is_intact { is_backed_by(result.inks, index.points) }
+
   window = core.grown(border)
   var tile = Tile.new(core, interval, index, min(index.most_in_a_band(window), max_held))
   all = bins.overlapping(window)
@@ -111,6 +121,9 @@ pub fn draw<E>(
 
   proof if are_intact(tile.bands) {
     hits.match_at_last(tile.grader.hits, index.points, tile.grader.area, tile.grader.next)
+    sheet.honest_is_backed(
+      tile.inks, tile.painted, tile.samples, tile.grader.hits, index.points, tile.grader.area,
+    )
   }
 
   spec is_intact = are_intact(tile.bands)
@@ -118,6 +131,7 @@ pub fn draw<E>(
     inks: take tile.inks,
     census: tile.grader.census,
     hits: tile.grader.hits,
+    samples: tile.samples,
     is_intact: proof_only(is_intact),
   }
 }
@@ -136,7 +150,7 @@ fn Tile.new(core: Rect, interval: Interval, index: Index, band_points: Size) -> 
     lows: Lows.new(bins.covering(core.grown(border))),
     ground: Ground.new(core.grown(plane_reach + surface.reach)),
     surface: Surface.new(core.grown(plane_reach)),
-    relief: Relief.new(core, interval, 2 * bins.side),
+    relief: Relief.new(core, interval),
     classifier: Classifier.new(core.grown(cover.reach)),
     grader,
     inks: Swatch.unknown(core),
@@ -170,8 +184,7 @@ fn Tile.add_row<E>(edit self, row: Int, index: Index, read: fn(Run, edit [u8]) f
 
   y = row - plane_lag
   if y < @core.south - plane_reach { return }
-  @surface.add_row(@ground.samples, @lows.places, y)
-  @relief.add_row(@surface.z, y)
+  @fit_row(y)
 
   graded = @core.grown(cover.reach)
   if y < graded.south { return }
@@ -182,6 +195,18 @@ fn Tile.add_row<E>(edit self, row: Int, index: Index, read: fn(Run, edit [u8]) f
   }
 
   if y == @core.north + plane_reach - 1 { @paint(@core.north - 1) }
+}
+
+fn Tile.fit_row(edit self, y: Int) {
+  @surface.add_row(@ground.samples, @lows.places, y)
+  @samples = proof_only(@samples.with_entry(y, @ground.samples))
+  prove every x in @core.west..@core.east {
+    every row: Int {
+      if was_measured(old @samples, x, row) { was_measured(@samples, x, row) }
+    }
+  }
+
+  @relief.add_row(@surface.z, y)
 }
 
 fn Tile.count_band<E>(edit self, y: Int, index: Index, read: fn(Run, edit [u8]) fails E) {
@@ -217,22 +242,47 @@ fn Tile.count_bin<E>(edit self, bin: Bin, index: Index, read: fn(Run, edit [u8])
     hits.match_after(@grader.hits, more, stored, @survey, @grader.area, bin)
   }
 
+  proof sheet.stays_honest(@inks, @painted, @samples, @grader.hits, more, bin)
   @grader.add(bin, more)
 }
 
 // Paints the rows up to `last`.
-simd fn Tile.paint(edit self, last: Int) {
-  span = Span { west: @core.west, size: @core.width().round_up(16) }
-  var row = List.filled(span.size, InkNumber(0))
-  while @painted <= last {
-    (grades, findings) =
-      (@grader.windows.grades.row(@painted, span), @relief.findings.row(@painted, span))
-    for at in 0..span.size - 15 by 16 {
-      (grade, finding) = (blocks.load(grades, at), blocks.load(findings, at))
-      blocks.store(edit row, at, blocks.of(k => inks.number_for(grade[k], finding[k])))
+fn Tile.paint(edit self, last: Int) {
+  proved require last < @core.north and last + 3 < 64 * @grader.next.y
+
+  var row = List.filled(@core.width().round_up(16), InkNumber(0))
+  while @painted <= last { @paint_row(edit row) }
+}
+
+// `row` is scratch space, in whole blocks.
+fn Tile.paint_row(edit self, edit row: [InkNumber]) {
+  proved require @painted < @core.north and @painted + 3 < 64 * @grader.next.y
+
+  (y, span) = (@painted, Span { west: @core.west, size: row.size })
+  inks_for(@grader.windows.grades.row(y, span), @relief.findings.row(y, span), edit row)
+  @inks.put_row(y, row[..@core.width()])
+  prove every x in @core.west..@core.east {
+    may_show(row[x - @core.west], x, y, @samples, @grader.hits)
+  } by {
+    prove @grader.windows.grades.get(x, y) is some(grade)
+      and Cover.all[grade] == windows.cover_at(@grader.hits, x, y)
+    prove if row[x - @core.west] != 0 { @relief.knows(x, y) }
+  }
+
+  @painted += 1
+}
+
+simd fn inks_for(grades: [StoredGrade], findings: [Finding], edit row: [InkNumber]) {
+  require grades.size == row.size, findings.size == row.size, row.size % 16 == 0
+  claim every at in 0..row.size { row[at] == inks.number_for(grades[at], findings[at]) }
+
+  for block in 0..row.size / 16 {
+    invariant every done in 0..16 * block {
+      row[done] == inks.number_for(grades[done], findings[done])
     }
 
-    @inks.put_row(@painted, row[..@core.width()])
-    @painted += 1
+    at = 16 * block
+    (grade, finding) = (blocks.load(grades, at), blocks.load(findings, at))
+    blocks.store(edit row, at, blocks.of(k => inks.number_for(grade[k], finding[k])))
   }
 }

@@ -1,5 +1,5 @@
 import random
-import ./classes { Class }
+import ./classes { Census, Class }
 import ./hills { Hill, Profile }
 import ./inks { Ink }
 import ./landscape { Echo, Landscape }

@@ -139,6 +139,17 @@ pub spec fn Windows.are_up_to(self, next: Bin, all: [Hit]) -> Bool {
     }
 }
 
+pub proof fn keeps_cover(all: [Hit], more: [Hit], bin: Bin, x: Int, y: Int) {
+  require hits.are_in(more, bin)
+  claim if hits.is_before(x + 3, y + 3, bin) { cover_at(all + more, x, y) == cover_at(all, x, y) }
+
+  if hits.is_before(x + 3, y + 3, bin) {
+    hits.add_nothing(all, more, bin, 0, x - 3, y - 3, x + 4, y + 4)
+    hits.add_nothing(all, more, bin, 1, x - 3, y - 3, x + 4, y + 4)
+    hits.add_nothing(all, more, bin, 2, x - 3, y - 3, x + 4, y + 4)
+  }
+}
+
 // The next bin's points change nothing that's been worked out.
 pub proof fn still_up_to(windows: Windows, bin: Bin, all: [Hit], more: [Hit]) {
   require windows.are_up_to(bin, all), hits.are_in(more, bin)
@@ -163,9 +174,7 @@ pub proof fn still_up_to(windows: Windows, bin: Bin, all: [Hit], more: [Hit]) {
       if hits.is_before(x + 3, y + 3, bin) { cover_at(all + more, x, y) == cover_at(all, x, y) }
     }
   } by {
-    hits.add_nothing(all, more, bin, 0, x - 3, y - 3, x + 4, y + 4)
-    hits.add_nothing(all, more, bin, 1, x - 3, y - 3, x + 4, y + 4)
-    hits.add_nothing(all, more, bin, 2, x - 3, y - 3, x + 4, y + 4)
+    keeps_cover(all, more, bin, x, y)
   }
 
   prove are_grades_of(windows.grades, all + more, area, bin, 64 * bin.y)
