@@ -3,6 +3,7 @@ import cores
 import ./bins { count_within, is_within }
 import ./classes { Census, Class }
 import ./grid { Rect }
+import ./inks { Ink }
 import ./picture { Picture }
 import ./plan { Tiling }
 import ./points { Point }
@@ -30,13 +31,23 @@ fn draw_unchecked(survey: Survey, area: Rect, tiling: Tiling, interval: relief.I
   // However the map is cut into tiles, it counts as many points as the files' headers say.
   claim if succeeds and result.is_intact { result.census.exact_total() == survey.point_count }
 
+  // A pixel is violet unless the survey has at least 20 points within 3 cells of it.
+  claim if succeeds and result.is_intact {
+    every at, row in result.picture.rows() {
+      every column, pixel in row {
+        pixel == Int(Ink.unknown)
+          or sheet.has_enough_near(survey.index.points, area.west + column, area.north - 1 - at)
+      }
+    }
+  }
+
   tiles = plan.tiles(area, tiling, survey.index)
   var draft = cores.fold(
     tiles,
     :in_order,
     Draft { picture: Picture.new(area), census: Census.new(), is_intact: proof_only(true) },
     core => draw_tile(survey, core, interval),
-    (edit joined, take sheet) => joined.add(sheet),
+    (edit joined, take drawn) => joined.add(drawn),
   )
 
   spec all = survey.index.points
@@ -44,21 +55,27 @@ fn draw_unchecked(survey: Survey, area: Rect, tiling: Tiling, interval: relief.I
     draft.census.exact_total() == tiles.sum(core => count_within(all, core))
   }
 
+  prove draft.picture.area == area
+  prove if draft.is_intact {
+    every part in draft.picture.tiles { sheet.is_backed_by(part, all) }
+  }
+
   proof tiles_share_out(all, area, tiles)
   draft.census.add(:withheld, survey.withheld)
   draft
 }
 
-fn Draft.add(edit self, take sheet: Sheet) {
-  claim @is_intact == (old @is_intact and sheet.is_intact)
-  claim @census.exact_total() == (old @census).exact_total() + sheet.census.exact_total()
+fn Draft.add(edit self, take drawn: Sheet) {
+  claim @picture.tiles == old @picture.tiles + [drawn.inks] and @picture.area == old @picture.area
+  claim @is_intact == (old @is_intact and drawn.is_intact)
+  claim @census.exact_total() == (old @census).exact_total() + drawn.census.exact_total()
   claim every class: Class {
-    @census.of(class) == (old @census).of(class) + sheet.census.of(class)
+    @census.of(class) == (old @census).of(class) + drawn.census.of(class)
   }
 
-  @is_intact = proof_only(@is_intact and sheet.is_intact)
-  @census.merge(sheet.census)
-  @picture.add(take sheet.inks)
+  @is_intact = proof_only(@is_intact and drawn.is_intact)
+  @census.merge(drawn.census)
+  @picture.add(take drawn.inks)
 }
 
 // Each point is in exactly one tile.
@@ -90,6 +107,8 @@ fn draw_tile(survey: Survey, core: Rect, interval: relief.Interval) -> Sheet {
   claim if succeeds and result.is_intact {
     result.census.exact_total() == count_within(survey.index.points, core)
   }
+
+  claim if succeeds and result.is_intact { sheet.is_backed_by(result.inks, survey.index.points) }
 
   window = core.grown(tile.border)
   if survey.index.points_near(window) == 0 {

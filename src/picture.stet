@@ -6,17 +6,43 @@ import ./png
 import ./swatch { Swatch }
 
 // `waiting` has the tiles that reach south of `north`, where the rows aren't compressed yet.
-// `ready_width` is how much of the next row they cover.
+// `ready_width` is how much of the next row they cover. `tiles` has all that were added.
 pub type Picture {
-  area: Rect,
+  pub readonly area: Rect,
   north: Int,
   waiting: List<Swatch>,
   ready_width: Size = 0,
   encoder: png.Encoder,
   cells_by_ink: List<Int>,
+  pub readonly tiles: ProofOnly<List<Swatch>> = proof_only([]),
+}
+  claim @encoder.rows.size == @area.north - @north
+  claim every part in @waiting { part.area.south < @north and @tiles.has(part) }
+  claim are_from(@encoder.rows, @tiles, @area)
+
+// The rows of pixels so far, from the north.
+pub spec fn Picture.rows(self) -> [List<u8>] { @encoder.rows }
+
+// Whether a pixel is violet, or else is the ink that one of the tiles has for that very cell.
+spec fn is_from(pixel: u8, tiles: [Swatch], x: Int, y: Int) -> Bool {
+  pixel == Int(Ink.unknown) or any tile in tiles {
+    tile.area.west <= x < tile.area.east
+      and tile.area.south <= y < tile.area.north
+      and tile.ink(x, y) == pixel
+  }
+}
+
+spec fn is_row_from(row: [u8], tiles: [Swatch], west: Int, y: Int) -> Bool {
+  every column in 0..row.size { is_from(row[column], tiles, west + column, y) }
+}
+
+spec fn are_from(rows: [List<u8>], tiles: [Swatch], area: Rect) -> Bool {
+  every at in 0..rows.size { is_row_from(rows[at], tiles, area.west, area.north - 1 - at) }
 }
 
 pub fn Picture.new(area: Rect) -> Picture {
+  claim result.area == area and result.tiles == []
+
   Picture {
     area,
     north: area.north,
@@ -27,6 +53,10 @@ pub fn Picture.new(area: Rect) -> Picture {
 }
 
 pub fn Picture.add(edit self, take tile: Swatch) {
+  require tile.area.south < @north
+  claim @tiles == old @tiles + [tile]
+
+  @tiles = proof_only(@tiles + [tile])
   for ink, count in tile.cells_by_ink { @cells_by_ink[ink] += count }
   @ready_width += ready_width(tile, @north)
   @waiting.push(tile)
@@ -43,8 +73,14 @@ fn Picture.compress_rows(edit self) {
   south = crossed.map(at => @waiting[at].area.south).max() else panic("a row is whole")
   var row = List.filled(@area.width(), u8(0))
   for y in reverse south..@north {
+    invariant @encoder.rows.size == @area.north - y and are_from(@encoder.rows, @tiles, @area)
+
+    row.fill(u8(Int(Ink.unknown)))
     for at in crossed {
+      invariant is_row_from(row, @tiles, @area.west, y)
+
       part = @waiting[at]
+      prove part.area.south <= y < part.area.north
       part.copy_row(y, edit row[part.area.west - @area.west..][..part.area.width()])
     }
 

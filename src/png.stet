@@ -14,6 +14,7 @@ const chunk_size = 1 << 16
 
 // - `above`: the last row, with its filter byte. It's empty at first.
 // - `compressed`: what's not yet in a chunk of `file`.
+// - `rows`: the pixels that it has been given.
 pub type Encoder {
   width: Side,
   rows_left: Size,
@@ -21,9 +22,12 @@ pub type Encoder {
   above: List<u8> = [],
   compressed: Bits = Bits {},
   checksum: Adler = Adler {},
+  pub readonly rows: ProofOnly<List<List<u8>>> = proof_only([]),
 }
 
 pub fn Encoder.new(width: Side, height: Side, palette: [u32]) -> Encoder {
+  claim result.rows.size == 0
+
   var file: List<u8> = [0x89, 'P', 'N', 'G', '\r', '\n', 0x1a, '\n']
   format: [u8; 5] = [8, 3, 0, 0, 0]  // 8 bits for each pixel, which are an index into the palette
   add_chunk(edit file, "IHDR", concat([u32(width).be_bytes(), u32(height).be_bytes(), format]))
@@ -37,7 +41,9 @@ pub fn Encoder.new(width: Side, height: Side, palette: [u32]) -> Encoder {
 
 pub fn Encoder.add_row(edit self, pixels: [u8]) {
   require pixels.size == @width, @rows_left > 0
+  claim @rows == old @rows + [pixels]
 
+  @rows = proof_only(@rows + [pixels])
   row = concat([[u8(0)], pixels])
   @checksum.add(row)
   @compressed.add_row(row, if row.size <= max_distance { @above } else { [] })
