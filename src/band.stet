@@ -17,12 +17,17 @@ pub type Band {
   pub readonly survey: ProofOnly<List<Point>>,
   pub readonly is_intact: ProofOnly<Bool> = proof_only(true),
 }
+  // It takes no more room than this, and one bin's points.
+  claim @bytes.size <= 6_000_000
+  claim @spare.size == 0 or any bin: Bin { @spare.size == 6 * in_bin(@survey, bin).size }
+
   claim @size <= @bytes.size and @spare_size <= @spare.size
   claim every bin, (start, end) in @held {
     start <= end <= @size and (not @is_intact or spells(@bytes[start..end], in_bin(@survey, bin)))
   }
 
 pub fn Band.new(index: Index, max_points: Size) -> Band {
+  proved require max_points <= 1_000_000
   claim result.survey == index.points and result.is_intact
 
   Band { bytes: List.filled(max_points * stored_size, 0), survey: index.points }
@@ -45,6 +50,8 @@ pub fn Band.load<E>(edit self, index: Index, bin: Bin, read: fn(Run, edit [u8]) 
 
   runs = index.runs(bin)
   (start, size) = (@size, runs.sum(run => Int(run.size)))
+  proof bins.sizes_add_up(runs)
+  prove size == 6 * in_bin(@survey, bin).size
   if start + size > @bytes.size {
     @spare.grow_to(size, 0)
     is_intact = fetch(runs, read, edit @spare[..size])

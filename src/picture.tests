@@ -1,3 +1,6 @@
+import ./bins
+import ./plan
+
 fn filled(area: Rect, ink: Ink) -> Swatch {
   var tile = Swatch.unknown(area)
   for y in area.south..area.north {
@@ -22,4 +25,15 @@ test "tiles are joined with north at the top, in whichever order they come" {
   encoder.add_row([1, 2])
   encoder.add_row([7, 2])
   expect picture.into_png() == encoder.finish()
+}
+
+test "however long the map is, no more than one band of tiles is held as pixels" {
+  (area, side) = (Rect { west: -30, south: -200, east: 45, north: 300 }, each(7, 64))
+  var picture = Picture.new(area)
+  for core in plan.tiles(area, plan.Tiling { side, max_points: 1 }, bins.Index.new()) {
+    picture.add(Swatch.unknown(core))
+    expect picture.waiting.sum(part => part.area.cell_count()) < side * area.width()
+  }
+
+  expect picture.north == area.south
 }

@@ -19,14 +19,28 @@ pub fn tiles(area: Rect, tiling: Tiling, index: Index, later: Int = 0) -> List<R
   // Each cell of the map is in exactly one tile, and no other cell is in any.
   claim every x: Int, y: Int { result.count(tile => tile.has(x, y)) == Int(area.has(x, y)) }
 
+  // No tile is larger than asked, or has more points than asked unless it lies within one bin.
+  claim every tile in result { is_small_enough(tile, tiling, index) }
+
   (first, second) = split(area, tiling, index, later) else return [area]
   tiles(first, tiling, index, later + index.points_near(second))
     + tiles(second, tiling, index, later)
 }
 
+spec fn is_small_enough(tile: Rect, tiling: Tiling, index: Index) -> Bool {
+  is_in_one_bin =
+    (tile.east - 1) >> 6 <= tile.west >> 6 and (tile.north - 1) >> 6 <= tile.south >> 6
+  tile.east - tile.west <= tiling.side
+    and tile.north - tile.south <= tiling.side
+    and (is_in_one_bin or bins.count_within(index.points, tile) <= tiling.max_points)
+}
+
 fn split(area: Rect, tiling: Tiling, index: Index, later: Int) -> (Rect, Rect)? {
+  claim if result is none { is_small_enough(area, tiling, index) }
+
   if halves(area, tiling.side) is some(both) { return both }
   points = index.points_near(area)
+  proof bins.near_is_more(index.points, area)
   share = max((points + later) / tiling.threads, min_share)
   if points > min(tiling.max_points, share) { crowded_halves(area) } else { none }
 }
@@ -59,6 +73,9 @@ fn west_and_east(area: Rect, unit: Positive) -> (Rect, Rect)? {
 // Returns the middle one of the multiples of `unit` that lie strictly between the two.
 fn cut_between(low: Int, high: Int, unit: Positive) -> Int? {
   claim if result is some(cut) { low < cut < high }
+  claim if result is none {
+    high - low <= unit and (unit != 64 or (high - 1) >> 6 <= low >> 6)
+  }
 
   (first, last) = (low.floor_div(unit) + 1, (high - 1).floor_div(unit))
   if first > last { return none }

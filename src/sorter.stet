@@ -22,6 +22,9 @@ pub type Sorter {
   claim are_sorted(@stretches, @points)
   claim holds_all(@extent, @points)
 
+  // However large the survey is, it never takes more room than this.
+  claim @packed.size <= 13_000_000
+
 // Bytes of `packed` that all belong to one bin.
 data Stretch { at: u32, size: u32, points: ProofOnly<List<Point>> }
 
@@ -51,6 +54,7 @@ pub fn Sorter.new() -> Sorter { Sorter {} }
 
 // Changes what's in the unused part of `batch`.
 pub simd fn Sorter.add(edit self, edit batch: Batch) {
+  proved require @points.size + batch.count <= 2_000_000
   claim @points == old @points + (old batch).points()
 
   spec (earlier, added) = (@points, batch.points())
@@ -165,8 +169,13 @@ fn keep(
   }
 }
 
+// Whether it holds under half a megabyte, or under 16 KB for each bin that its points are in.
+pub spec fn Sorter.is_small(self) -> Bool { @size < max(512 << 10, @stretches.size * (16 << 10)) }
+
 // Fewer points fit the processor's cache better, but each bin's have to be worth a read.
 pub fn Sorter.is_worth_emptying(self) -> Bool {
+  claim result or @is_small()
+
   @size >= max(256 << 10, @stretches.size * (12 << 10))
 }
 

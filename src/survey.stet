@@ -80,6 +80,9 @@ fn pieces_of(sources: [Source], max_bytes: Int, file_count: Int) -> List<Piece> 
 
   claim result.sum(piece => piece.count) == point_count_of(sources)
 
+  // A piece doesn't grow with its file.
+  claim every piece in result { 20 * piece.count < max_bytes + 20 }
+
   // No piece's points are written over another's.
   claim have_own_rooms(result)
 
@@ -92,6 +95,7 @@ fn pieces_of(sources: [Source], max_bytes: Int, file_count: Int) -> List<Piece> 
 
     invariant pieces.sum(piece => piece.count) == point_count_of(sources[..at])
     invariant have_own_rooms(pieces)
+    invariant every piece in pieces { 20 * piece.count < max_bytes + 20 }
     invariant every piece in pieces {
       piece.file < ends.size and piece.scratch_end() <= ends[piece.file]
     }
@@ -110,6 +114,7 @@ fn pieces_of(sources: [Source], max_bytes: Int, file_count: Int) -> List<Piece> 
 
       invariant pieces.sum(piece => piece.count) == point_count_of(sources[..at]) + first
       invariant have_own_rooms(pieces)
+      invariant every piece in pieces { 20 * piece.count < max_bytes + 20 }
       invariant every piece in pieces {
         piece.file < ends.size and piece.scratch_end() <= ends[piece.file]
       }
@@ -148,6 +153,7 @@ fn Sorted.merge(edit self, other: Sorted) {
 
 // The scratch files go on the disk that holds `folder`.
 pub fn load(sources: [Source], folder: Path, max_piece_bytes: Int = piece_bytes) -> Survey {
+  proved require max_piece_bytes <= 40_000_000
   claim if succeeds { result.point_count == point_count_of(sources) }
 
   file_count = min(2 * cores.count(), max_scratch_files)
@@ -168,6 +174,7 @@ pub fn load(sources: [Source], folder: Path, max_piece_bytes: Int = piece_bytes)
 }
 
 fn sort_piece(source: Source, piece: Piece, scratch: io.File) -> Sorted {
+  proved require piece.count <= 2_000_000
   claim if succeeds { result.count == piece.count }
 
   (file, header) = (io.open(source.path), source.header)
@@ -178,6 +185,7 @@ fn sort_piece(source: Source, piece: Piece, scratch: io.File) -> Sorted {
   while done < piece.count {
     invariant 0 <= done <= piece.count, 0 <= withheld
     invariant index.points.size + sorter.points.size + withheld == done
+    invariant sorter.is_small()
     invariant done < piece.count or sorter.points == []
     invariant writer.file == piece.file and writer.start == piece.scratch_at
     invariant writer.has_all(index) and writer.given().size == 6 * index.points.size
@@ -215,6 +223,9 @@ fn sort_records(
   edit batch: Batch,
   edit sorter: Sorter,
 ) -> Size {
+  // A thread reads a little at a time, and only once its sorter has been emptied if that's due.
+  proved require records.size <= 256 << 10 and sorter.is_small()
+  proved require sorter.points.size + count <= 2_000_000
   claim if succeeds {
     sorter.points.size + result == (old sorter).points.size + count
   }

@@ -53,3 +53,16 @@ test "a file that changes after its header was read is refused" {
   _ = make("a.las", each(3, 5))
   expect load(sources, ".") fails io.Error { reason: :changed, .. }
 }
+
+test "however large a file is, a thread takes no more than 40 MB of it at a time" {
+  _ = make("a.las", 2)
+  (record_size, count) = (each(20, 67, 65_535), each(1, 1_677_723, 4_000_000_000))
+  var start = io.read("a.las"), sources = open(["a.las"])
+  start.store_le16(105, u16(record_size))
+  start.store_le32(107, u32(min(count, 80_000_000_000 / record_size)))
+  sources[0].header = las.read_header(start, 227 + Int(start.load_le32(107)) * record_size)
+
+  pieces = pieces_of(sources, piece_bytes, 8)
+  expect pieces.all(piece => piece.count * record_size <= 40_000_000)
+  expect pieces.sum(piece => piece.count) == sources[0].header.point_count
+}

@@ -84,6 +84,7 @@ pub fn draw<E>(
   max_held: Size = max_band_points,
 ) -> Sheet {
   require core.width() > 0, core.height() > 0
+  proved require max_held <= 1_000_000
 
   // Each point in or near the tile is classified once.
   claim if succeeds and result.is_intact {
@@ -137,7 +138,7 @@ pub fn draw<E>(
 }
 
 fn Tile.new(core: Rect, interval: Interval, index: Index, band_points: Size) -> Tile {
-  proved require core.west < core.east and core.south < core.north
+  proved require core.west < core.east and core.south < core.north and band_points <= 1_000_000
   claim result.core == core
     and result.survey == index.points
     and result.is_ready_for(core.south - border)

@@ -15,6 +15,7 @@ pub type Writer {
   pub readonly written: ProofOnly<List<u8>> = proof_only([]),
 }
   claim @at == @start + @written.size
+  claim @at % write_bytes + @waiting.size <= write_bytes <= 512 << 10
 
 pub fn Writer.new(file: u8, start: Size) -> Writer { Writer { file, start, at: start } }
 
@@ -56,10 +57,10 @@ pub inline fn Writer.add<E>(edit self, bytes: [u8], write_at: fn(Size, [u8]) fai
   }
 
   var rest = bytes
-  while rest.size >= write_bytes - @end() % write_bytes {
+  while rest.size >= @room() {
     invariant @continues(old self) and @given() + rest == (old self).given() + bytes
 
-    room = write_bytes - @end() % write_bytes
+    room = @room()
     @waiting.extend(rest[..room])
     @flush(write_at)
     rest = rest[room..]
@@ -67,6 +68,9 @@ pub inline fn Writer.add<E>(edit self, bytes: [u8], write_at: fn(Size, [u8]) fai
 
   @waiting.extend(rest)
 }
+
+// Returns how many more bytes would fill the block.
+inline fn Writer.room(self) -> Int { write_bytes - @at % write_bytes - @waiting.size }
 
 pub fn Writer.flush<E>(edit self, write_at: fn(Size, [u8]) fails E) {
   claim if succeeds {
