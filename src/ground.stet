@@ -59,6 +59,8 @@ pub fn Ground.new(area: Rect) -> Ground {
 // Takes row y of `lows`, and makes row `y - reach` of the samples if that's in the area. The rows
 // have to come in order, starting `reach` south of it.
 pub simd fn Ground.add_row(edit self, lows: Lows, y: Int) {
+  require lows.heights.area.covers(@area.grown(reach))
+
   @opening.add_row(lows.heights, y)
 
   (filtered, row) = (@area.grown(stray_radius + regrowth.reach), y - opening.reach)
@@ -108,6 +110,9 @@ simd fn Ground.add_candidates(edit self, lows: Lows, area: Rect, y: Int) {
 }
 
 inline fn Ground.settle(edit self, lows: Lows, y: Int) {
+  require @spurs.steps.area.covers(@found.area.grown(regrowth.reach))
+  require @knolls.steps.area.covers(@found.area.grown(regrowth.reach))
+
   span = Span.around(@area.grown(stray_radius))
   (spurs, knolls) = (@spurs.steps.row(y, span), @knolls.steps.row(y, span))
   heights = lows.heights.row(y, span)
@@ -124,6 +129,8 @@ inline fn Ground.settle(edit self, lows: Lows, y: Int) {
 // This comes after the openings. Before them, a lone return from under a thick canopy would look
 // like a false echo, and without it the canopy would pass for ground.
 inline fn Ground.drop_strays(edit self, y: Int) {
+  require @found.area.covers(@area.grown(stray_radius))
+
   span = Span.around(@area)
   (south, north) = (@found.row(y - 1, span), @found.row(y + 1, span))
   row = @found.row(y, span.grown(1))

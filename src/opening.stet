@@ -38,6 +38,7 @@ const void: Level = -(1 << 29)
 // - `nearest`: the lowest height within one cell.
 pub type Opening {
   span: Span,
+  next_row: Int,
   stages: List<Stage>,
   eroded: List<Level>,
   opened: List<Level>,
@@ -66,6 +67,7 @@ pub fn Opening.new(area: Rect) -> Opening {
   row = List.filled(span.size + 2 * reach + morphology.max_step, vacant)
   Opening {
     span,
+    next_row: area.south - reach,
     stages,
     eroded: copy row,
     opened: row,
@@ -77,6 +79,9 @@ pub fn Opening.new(area: Rect) -> Opening {
 // Takes row y of `heights`, and makes row `y - reach` of the verdicts. The rows have to come in
 // order, starting `reach` south of the area.
 pub simd fn Opening.add_row(edit self, heights: Ring<Level>, y: Int) {
+  require y == @next_row, heights.area.covers(@verdicts.area.grown(reach))
+
+  @next_row += 1
   (span, wide) = (@span, @span.grown(reach))
   @eroded[..wide.size].copy_from(heights.row(y, wide))
   @verdicts.advance(y - reach)

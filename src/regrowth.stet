@@ -31,6 +31,8 @@ pub fn Regrowth.new(area: Rect) -> Regrowth {
 
 // Starts row y. Once the candidates in the row before it are added, row `y - reach` is settled.
 pub inline fn Regrowth.add_row(edit self, verdicts: Ring<Level>, y: Int) {
+  require verdicts.area.covers(@steps.area), y == @steps.newest + 1
+
   @steps.advance(y)
   @max_rise.advance(y)
   @max_rise.row(y, @span).fill(0)

@@ -66,6 +66,8 @@ pub fn Relief.new(area: Rect, interval: Interval) -> Relief {
 // Takes row y of the planes' heights, and makes row `y - reach` of the findings if that's in the
 // area. The rows have to come in order, starting `reach` south of it.
 pub fn Relief.add_row(edit self, z: Ring<F32>, y: Int) {
+  require z.area.covers(@area.grown(reach))
+
   // A cell with no plane stays unknown, whatever is around it.
   claim every x: Int, row: Int {
     if @knows(x, row) { (old self).knows(x, row) or has_number(z, x, row) }

@@ -17,7 +17,9 @@ pub fn Span.grown(self, by: Int) -> Span { Span { west: @west - by, size: @size 
 pub const margin = 16
 
 // The rows up to `newest`. Asking for one that's been dropped, or isn't made yet, panics.
+// Only the cells in `area` mean anything, so a step requires that to cover all that it looks at.
 pub type Ring<T> {
+  pub readonly area: Rect,
   columns: Span,
   pub readonly depth: Size,
   pub readonly newest: Int,
@@ -44,7 +46,7 @@ pub fn Ring.new<T: Plain>(area: Rect, depth: Size, value: T) -> Ring<T> {
 
   columns = Span.around(area).grown(margin)
   rows = List.filled(depth, List.filled(columns.size, value))
-  Ring { columns, depth, newest: area.south - 1, rows }
+  Ring { area, columns, depth, newest: area.south - 1, rows }
 }
 
 // Drops the oldest rows to make room for those up to y, which have to be written next.

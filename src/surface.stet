@@ -83,6 +83,7 @@ fn Surface.put(edit self, samples: Nearby, at: Int, y: Int, plane: Plane) {
 // Makes row y, from the heights and places of the ground's samples within `reach` of it.
 pub simd fn Surface.add_row(edit self, heights: Ring<Level>, places: Ring<u16>, y: Int) {
   require y == @z.newest + 1
+  require heights.area.covers(@z.area.grown(reach)), places.area.covers(@z.area.grown(reach))
 
   claim @z.newest == y
 

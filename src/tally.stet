@@ -33,6 +33,8 @@ pub fn Classifier.new(area: Rect) -> Classifier {
 
 // Takes the planes of row y, which has to be the surface's newest.
 pub simd fn Classifier.add_row(edit self, surface: Surface, y: Int) {
+  require surface.z.area.covers(@area), y == surface.z.newest
+
   (span, west) = (surface.span, bins.covering(@area).west)
   heights = surface.z.row(y, span)
   for at in 0..span.size - 15 by 16 {

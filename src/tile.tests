@@ -197,6 +197,21 @@ test "in rugged land, a tile is the same as its part of the whole, in any order 
   }
 }
 
+// A tile fetches whole bins, so it does see points that are past its border.
+test "pits and towers just past a tile's border change nothing in it" {
+  set_time_limit(120s)
+  place = each(0..16)
+  var rng = random.new(place)
+  core = square(place - 5, -place, 1 + rng.below(20))
+  window = core.grown(border)
+  survey = rugged_survey(window, edit rng)
+  beyond =
+    level_ground(window.grown(3), 1).filter(point => not window.has(point.cell_x(), point.cell_y()))
+  z = if place % 2 == 0 { -points.max_height } else { points.max_height }
+  expect draw_all(core, survey + beyond.map(point => Point { ..point, z: i32(z) }))
+    == draw_all(core, survey)
+}
+
 type Survey = thin | dense | wooded
 
 // Trees stop half of the pulses, and some of their branches are just above running height.
