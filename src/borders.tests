@@ -101,9 +101,15 @@ fn is_chain_cell_ground(side: Side, place: Int, spur: Int, plateau: Int, junk: I
   }
 
   lowest = stored.lows_of(area.grown(56), survey)
-  var finder = Ground.new(area)
-  for y in -ground.reach..=ground.reach { finder.add_row(lowest, y) }
-  finder.samples.at(place, 0) != vacant
+  answers = [0, 4].map(wider => {
+    var finder = Ground.new(area.grown(wider))
+    for y in -ground.reach - wider..=ground.reach { finder.add_row(lowest, y) }
+    finder.samples.at(place, 0) != vacant
+  })
+
+  // To the wider area, the junk is part of the survey.
+  expect answers[0] == answers[1]
+  answers[0]
 }
 
 test "the ground depends on cells that are 50 away, on each side, and on none beyond" {

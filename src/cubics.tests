@@ -2,7 +2,7 @@
 import random { Rng }
 import ./rounded { Offset }
 
-// A bent slope with noise, gaps and bushes. The points may lie in a lattice, or in a few lines.
+// A bent slope with noise, gaps and bushes. The points may lie in a lattice.
 fn any_points(edit rng: Rng) -> List<Offset> {
   (tilt, bend, noise) = (rng.between(-80, 80), rng.between(-12, 12), [0, 5, 14][rng.below(3)])
   (scatter, gaps, bushes) = (rng.below(2), 0.5 * rng.float().powi(2), 0.3 * rng.float())
