@@ -93,6 +93,12 @@ spec fn has_no_spare_bit(stored: [u8]) -> Bool {
   every at in 0..stored.size / 6 { number_at(stored, at) / (1 << 35) % 2 == 0 }
 }
 
+// So the claim on `Lows.add` applies to whatever was packed.
+pub proof fn packing_leaves_the_spare_bit(stored: [u8], all: [points.Point]) {
+  require packing.spells(stored, all)
+  claim stored.size % 6 == 0 and has_no_spare_bit(stored)
+}
+
 // `stored` has all of the bin's points. Every bin has to be added, row by row from the south.
 pub simd fn Lows.add(edit self, bin: Bin, stored: [u8]) {
   claim if stored.size % 6 == 0 and has_no_spare_bit(stored) {

@@ -19,11 +19,17 @@ pub fn store(pieces: [List<Point>]) -> (List<u8>, Index) {
       sorter.add(edit batch)
     }
 
-    index.merge(sorter.empty(edit writer, (_, bytes) => scratch.extend(bytes)))
-    writer.flush((_, bytes) => scratch.extend(bytes))
+    index.merge(sorter.empty(edit writer, (at, bytes) => append(edit scratch, at, bytes)))
+    writer.flush((at, bytes) => append(edit scratch, at, bytes))
   }
 
   (scratch, index)
+}
+
+// No claim covers the offset that a write is given.
+fn append(edit scratch: List<u8>, at: Size, bytes: [u8]) {
+  expect at == scratch.size
+  scratch.extend(bytes)
 }
 
 // Visits each run of each bin that overlaps `area`, once.
