@@ -94,7 +94,6 @@ fn fetch<E>(runs: [Run], read: fn(Run, edit [u8]) fails E, edit into: [u8]) -> P
       )
     }
 
-    prove into[..end + run.size] == before + into[end..][..run.size]
     end += run.size
   }
 

@@ -161,10 +161,6 @@ pub fn Index.points_near(self, area: Rect) -> Size {
   count
 }
 
-pub proof fn near_is_more(all: [Point], area: Rect) {
-  claim count_within(all, area) <= all.count(point => touches(area, bin_of(point)))
-}
-
 spec fn is_counted(point: Point, area: Rect, x: Int, y: Int) -> Bool {
   bin = bin_of(point)
   touches(area, bin) and (bin.y < y or (bin.y == y and bin.x < x))

@@ -89,11 +89,8 @@ proof fn tiles_share_out(all: [Point], area: Rect, tiles: [Rect]) {
     (last, rest) = (all[all.size - 1], all[..all.size - 1])
     tiles_share_out(rest, area, tiles)
     (x, y) = (last.cell_x(), last.cell_y())
-    prove is_within(last, area) and area.has(x, y)
     prove tiles.count(tile => tile.has(x, y)) == 1
-    count_same(tiles, tile => tile.has(x, y), tile => tile.has(last.cell_x(), last.cell_y()))
     one_more_point(rest, last, tiles)
-    prove all == rest + [last]
   }
 }
 
@@ -112,7 +109,6 @@ fn draw_tile(survey: Survey, core: Rect, interval: relief.Interval) -> Sheet {
 
   window = core.grown(tile.border)
   if survey.index.points_near(window) == 0 {
-    prove every point in survey.index.points { not bins.touches(window, bins.bin_of(point)) }
     return Sheet { inks: Swatch.unknown(core), census: Census.new() }
   }
 

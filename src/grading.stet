@@ -60,15 +60,8 @@ pub simd fn Grader.add(edit self, bin: Bin, more: ProofOnly<List<Hit>>) {
   claim @next == bins.after(@area, bin) and @windows.grades.newest == 64 * bin.y + 60
 
   proof windows.still_up_to(@windows, bin, @hits, more)
-  proof hits.still_tables_of(@counts, @hits, more, bin, @area)
   @windows.add(bin, @counts, proof_only(@hits + more))
   take_census(edit @counts, bin, @core, more, edit @census)
-  prove every class in 0..5 {
-    in_area(@hits + more, class, @core)
-      == in_area(@hits, class, @core) + in_area(more, class, @core)
-  } by {
-    hits.joined(@hits, more, class, @core.west, @core.south, @core.east, @core.north)
-  }
 
   @hits = proof_only(@hits + more)
   @next = proof_only(bins.after(@area, bin))

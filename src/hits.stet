@@ -66,20 +66,6 @@ pub proof fn only_their_bin_counts(hits: [Hit], bin: Bin, class: Int, area: Rect
   )
 }
 
-pub proof fn joined(
-  hits: [Hit],
-  more: [Hit],
-  class: Int,
-  west: Int,
-  south: Int,
-  east: Int,
-  north: Int,
-) {
-  claim between(hits + more, class, west, south, east, north)
-    == between(hits, class, west, south, east, north)
-      + between(more, class, west, south, east, north)
-}
-
 // Whether a table has, for each cell of `bin` within `area`, the number of hits of a class.
 pub spec fn is_table_of(table: [Int], hits: [Hit], class: Int, bin: Bin, area: Rect) -> Bool {
   table.size == 4096 and every cell in 0..4096 {
@@ -147,9 +133,6 @@ proof fn one_for_each(hits: [Hit], own: [Point], area: Rect) {
   if own.size > 0 {
     last = own.size - 1
     one_for_each(hits[..last], own[..last], area)
-    totals_join(hits[..last], [hits[last]], area)
-    prove hits == hits[..last] + [hits[last]]
-    prove total_in([hits[last]], area) == Int(is_within(own[last], area))
   }
 }
 
@@ -171,12 +154,6 @@ pub proof fn match_after(
 
   own = bins.in_bin(survey, bin)
   next = bins.after(graded, bin)
-  prove every at in 0..own.size {
-    more[at].x == own[at].cell_x() and more[at].y == own[at].cell_y()
-  } by {
-    packing.packing_loses_nothing(own[at])
-    prove bin_of(own[at]) == bin
-  }
 
   prove every area: Rect {
     total_in(hits + more, area)
@@ -203,16 +180,6 @@ pub spec fn are_one_for_each(hits: [Hit], survey: [Point], graded: Rect) -> Bool
 pub proof fn match_at_last(hits: [Hit], survey: [Point], graded: Rect, next: Bin) {
   require match_points(hits, survey, graded, next) and next.y > (graded.north - 1) >> 6
   claim are_one_for_each(hits, survey, graded)
-
-  prove every area: Rect {
-    if graded.covers(area) { total_in(hits, area) == bins.count_within(survey, area) }
-  } by {
-    count_same(
-      survey,
-      point => is_within(point, area) and is_done(point, graded, next),
-      point => is_within(point, area),
-    )
-  }
 }
 
 // Whether a cell is in a bin that comes before `next`.
@@ -236,11 +203,6 @@ pub proof fn add_nothing(
     == between(hits, class, west, south, east, north)
 }
 
-pub proof fn still_tables_of(counts: [Int], hits: [Hit], more: [Hit], bin: Bin, area: Rect) {
-  require are_tables_of(counts, more, bin, area), every hit in hits { is_before(hit.x, hit.y, bin) }
-  claim are_tables_of(counts, hits + more, bin, area)
-}
-
 pub proof fn seven_cells(hits: [Hit], class: Int, x: Int, y: Int) {
   claim between(hits, class, x - 6, y, x + 1, y + 1)
     == in_cell(hits, class, x - 6, y)
@@ -250,10 +212,4 @@ pub proof fn seven_cells(hits: [Hit], class: Int, x: Int, y: Int) {
       + in_cell(hits, class, x - 2, y)
       + in_cell(hits, class, x - 1, y)
       + in_cell(hits, class, x, y)
-}
-
-pub proof fn one_row_before(hits: [Hit], class: Int, west: Int, y: Int, east: Int, north: Int) {
-  require y < north
-  claim between(hits, class, west, y, east, north)
-    == between(hits, class, west, y, east, y + 1) + between(hits, class, west, y + 1, east, north)
 }

@@ -118,7 +118,6 @@ pub simd fn Lows.add(edit self, bin: Bin, stored: [u8]) {
   @heights.advance(area.north - 1)
   @places.advance(area.north - 1)
   for row in 0..bins.side {
-    invariant @keys.size == 4096
     invariant every cell in 0..4096 {
       @keys[cell] == if cell < 64 * row { no_point } else { least[cell] }
     }
@@ -166,12 +165,7 @@ inline fn keep_lowest(stored: [u8], edit keys: [u64]) {
       Int(keys[entry_at(stored, at).cell] >> 16) <= number_at(stored, at)
     }
 
-    invariant every cell in 0..4096 {
-      keys[cell] == (old keys)[cell]
-        or (keys[cell] >> 52 == cell
-          and any at in 0..index { Int(keys[cell] >> 16) == number_at(stored, at) })
-    }
-
+    // The top six of those eight bytes are the point.
     prove Int(stored.load_le64(index * 6 - 2) >> 16) == number_at(stored, index)
     keep(stored.load_le64(index * packing.stored_size - 2), edit keys)
   }

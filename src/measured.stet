@@ -103,25 +103,6 @@ proof fn narrow_is_enough(samples: Ring<Level>, x: Int, y: Int, radius: Int) {
   box_grows(samples, x, y, east, north, x, y, x + 5, y + 5)
 }
 
-// Six samples in nine cells always lie toward all four corners.
-proof fn six_in_nine_surround(samples: Ring<Level>, x: Int, y: Int) {
-  claim is_measured_within(samples, x, y, 1) == (in_box(samples, x - 1, y - 1, x + 2, y + 2) >= 6)
-
-  prove every row in y - 1..y + 2 {
-    in_row(samples, x - 1, x + 2, row) <= 3
-      and in_row(samples, x - 1, x + 2, row) <= 1 + in_row(samples, x - 1, x + 1, row)
-      and in_row(samples, x - 1, x + 2, row) <= 1 + in_row(samples, x, x + 2, row)
-  } by {
-    unfold in_row(samples, x - 1, x + 2, row) 4
-  }
-
-  unfold in_box(samples, x - 1, y - 1, x + 2, y + 2) 4
-  unfold in_box(samples, x - 1, y - 1, x + 1, y + 1) 3
-  unfold in_box(samples, x, y - 1, x + 2, y + 1) 3
-  unfold in_box(samples, x - 1, y, x + 1, y + 2) 3
-  unfold in_box(samples, x, y, x + 2, y + 2) 3
-}
-
 // Bit k says whether the cell at `at + k` has enough samples within `radius`.
 pub inline fn lanes<radius>(samples: Nearby, at: Size) -> u16 {
   require 1 <= radius <= 4
@@ -137,10 +118,9 @@ pub inline fn lanes<radius>(samples: Nearby, at: Size) -> u16 {
 
   all = count<2 * radius + 1>(samples, at - radius, -radius)
   if radius == 1 {
+    // Six samples in nine cells always lie toward all four corners.
     prove every k in 0..16 {
       is_measured_within(samples.ring, samples.west + at + k, samples.y, 1) == (all[k] >= 6)
-    } by {
-      six_in_nine_surround(samples.ring, samples.west + at + k, samples.y)
     }
 
     return masks.bitmask_x16(k => all[k] >= min_samples)

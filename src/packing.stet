@@ -64,11 +64,6 @@ pub spec fn spells(stored: [u8], all: [Point]) -> Bool {
 pub proof fn spells_joined(a: [u8], first: [Point], b: [u8], second: [Point]) {
   require spells(a, first), spells(b, second)
   claim spells(a + b, first + second)
-
-  prove every at in 0..first.size { number_at(a + b, at) == number_at(a, at) }
-  prove every at in first.size..first.size + second.size {
-    number_at(a + b, at) == number_at(b, at - first.size)
-  }
 }
 
 pub proof fn number_in_part(stored: [u8], from: Int, to: Int, at: Int) {
@@ -79,10 +74,6 @@ pub proof fn number_in_part(stored: [u8], from: Int, to: Int, at: Int) {
 pub proof fn spells_part(stored: [u8], all: [Point], from: Int, to: Int) {
   require spells(stored, all), 0 <= from <= to <= all.size
   claim spells(stored[6 * from..6 * to], all[from..to])
-
-  prove every at in 0..to - from {
-    number_at(stored[6 * from..6 * to], at) == number_at(stored, from + at)
-  }
 }
 
 // A point's bin and its stored bytes give the point back.
@@ -120,12 +111,16 @@ pub inline fn pack_all(batch: Batch, edit out: [u8]) -> Rect {
   var west = [batch.x[0]; 16], south = [batch.y[0]; 16], east = copy west, north = copy south
   for block in 0..batch.count by 16 {
     invariant every at in 0..block { number_at(out, at) == number_of(entry_of(batch.point(at))) }
+
+    // Each lane has the limits of every sixteenth point.
     invariant every at in 0..block { west[at % 16] <= batch.x[at] <= east[at % 16] }
     invariant every at in 0..block { south[at % 16] <= batch.y[at] <= north[at % 16] }
 
     var low = [u32(0); 16], high = [u32(0); 16]
     for k in 0..16 {
       invariant every at in 0..block + k { west[at % 16] <= batch.x[at] <= east[at % 16] }
+
+      // And likewise from south to north.
       invariant every at in 0..block + k { south[at % 16] <= batch.y[at] <= north[at % 16] }
 
       point = batch.point(block + k)
@@ -136,10 +131,6 @@ pub inline fn pack_all(batch: Batch, edit out: [u8]) -> Rect {
     }
 
     store_block(low, high, edit out[block * stored_size..][..block_size])
-  }
-
-  prove every at in 0..batch.count {
-    number_at(out[..stored_size * batch.count], at) == number_at(out, at)
   }
 
   var low = batch.point(0), high = batch.point(0)

@@ -40,7 +40,6 @@ fn split(area: Rect, tiling: Tiling, index: Index, later: Int) -> (Rect, Rect)? 
 
   if halves(area, tiling.side) is some(both) { return both }
   points = index.points_near(area)
-  proof bins.near_is_more(index.points, area)
   share = max((points + later) / tiling.threads, min_share)
   if points > min(tiling.max_points, share) { crowded_halves(area) } else { none }
 }

@@ -85,11 +85,6 @@ pub proof fn honest_is_backed(
   } by {
     near = Rect { west: x - 3, south: y - 3, east: x + 4, north: y + 4 }
     prove hits.total_in(all, near) == bins.count_within(survey, near)
-    count_same(
-      survey,
-      point => bins.is_within(point, near),
-      point => (point.cell_x() - x).abs() <= 3 and (point.cell_y() - y).abs() <= 3,
-    )
   }
 }
 

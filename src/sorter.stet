@@ -164,9 +164,6 @@ fn keep(
 
   stretch = Stretch { at: u32(at), size: u32(count * stored_size), points: more }
   stretches.get_or_insert(bin, []).push(stretch)
-  prove every other: Bin {
-    in_bin(more, other) == if other == bin { more } else { [] }
-  }
 }
 
 // Whether it holds under half a megabyte, or under 16 KB for each bin that its points are in.

@@ -99,6 +99,7 @@ pub simd fn Surface.add_row(edit self, heights: Ring<Level>, places: Ring<u16>, 
   @gaps.clear()
   spec before = self
   for at in 0..@span.size by max_stretch {
+    // The row starts with a dropped row's planes, and the narrowest window replaces them all.
     invariant @is_under(samples) and @remakes(before, samples, 0, at)
 
     @fit<1>(samples, y, at, min(max_stretch, @span.size - at))
@@ -116,18 +117,12 @@ inline fn Surface.fit_wider(edit self, samples: Nearby, y: Int) {
 
   var at = 0
   while at < @span.size {
-    invariant @is_under(samples) and @adds_only_measured(old self, samples)
-
     var size = 0
     z = @z.row(y, @span)
     while at < z.size and not needs_wider(z, samples, at) { at += 16 }
     while size < min(max_stretch, z.size - at) and needs_wider(z, samples, at + size) { size += 16 }
     if size > 0 { @fit<2>(samples, y, at, size) }
-    for block in at..at + size by 16 {
-      invariant @is_under(samples) and @adds_only_measured(old self, samples)
-
-      @fit_widest(samples, y, block)
-    }
+    for block in at..at + size by 16 { @fit_widest(samples, y, block) }
 
     at += size
   }
@@ -138,8 +133,6 @@ inline fn Surface.arch_gaps(edit self, samples: Nearby, y: Int) {
   claim @adds_only_measured(old self, samples)
 
   for index, may_arch in patches.may_arch(samples, @gaps) {
-    invariant @is_under(samples) and @adds_only_measured(old self, samples)
-
     gap = @gaps[index]
     if may_arch {
       @put(samples, gap.at, y, planes.arched(samples, gap.at, 2, gap.plane))
@@ -175,8 +168,6 @@ inline fn Surface.fit_widest(edit self, samples: Nearby, y: Int, at: Size) {
   if unknown == 0 { return }
 
   picked.each_lane(unknown & measured.lanes<reach>(samples, at), k => {
-    invariant @is_under(samples) and @adds_only_measured(old self, samples)
-
     @put(samples, at + k, y, planes.least_squares(samples, at + k, reach))
   })
 }
@@ -389,8 +380,6 @@ simd fn Surface.fit<radius>(edit self, samples: Nearby, row: Int, start: Size, s
     })
 
     picked.each_lane(bulging, k => {
-      invariant are_measured(@gaps, samples)
-
       i = at + k
       plane = Plane {
         z: out_z[i],

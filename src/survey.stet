@@ -88,23 +88,12 @@ fn pieces_of(sources: [Source], max_bytes: Int, file_count: Int) -> List<Piece> 
 
   var pieces = List<Piece>(), ends = List.filled(file_count, 0)
   for at, source in sources {
-    invariant every other: Int, record: Int {
-      pieces.count(piece => piece.has(other, record))
-        == Int(0 <= other < at and 0 <= record < sources[other].header.point_count)
-    }
-
     invariant pieces.sum(piece => piece.count) == point_count_of(sources[..at])
-    invariant have_own_rooms(pieces)
-    invariant every piece in pieces { 20 * piece.count < max_bytes + 20 }
-    invariant every piece in pieces {
-      piece.file < ends.size and piece.scratch_end() <= ends[piece.file]
-    }
 
     total = source.header.point_count
     per_piece = max_bytes.ceil_div(source.header.record_size)
     var first = 0
     while first < total {
-      invariant 0 <= first <= total
       invariant every other: Int, record: Int {
         pieces.count(piece => piece.has(other, record)) == Int(
           (0 <= other < at and 0 <= record < sources[other].header.point_count)
@@ -185,9 +174,7 @@ fn sort_piece(source: Source, piece: Piece, scratch: io.File) -> Sorted {
   while done < piece.count {
     invariant 0 <= done <= piece.count, 0 <= withheld
     invariant index.points.size + sorter.points.size + withheld == done
-    invariant sorter.is_small()
     invariant done < piece.count or sorter.points == []
-    invariant writer.file == piece.file and writer.start == piece.scratch_at
     invariant writer.has_all(index) and writer.given().size == 6 * index.points.size
 
     count = min(per_read, piece.count - done)

@@ -38,10 +38,6 @@ pub simd fn Swatch.put_row(edit self, y: Int, row: [InkNumber]) {
 
   half = half_width(@area)
   pack_row(row, edit @bytes.chunk(y - @area.south, half))
-  prove every other in @area.south..@area.north {
-    (other >= y or (other - @area.south) * half + half <= (y - @area.south) * half)
-      and (other <= y or (y - @area.south) * half + half <= (other - @area.south) * half)
-  }
 
   count_inks(row, edit @cells_by_ink)
 }

@@ -328,11 +328,7 @@ inline fn add_ones(slots: [Slot], edit counts: [Count]) {
   require counts.size == counts_size
   claim has_one_more(counts, old counts, slots)
 
-  for at, slot in slots {
-    invariant has_one_more(counts, old counts, slots[..at])
-
-    counts[slot] += 1
-  }
+  for slot in slots { counts[slot] += 1 }
 }
 
 inline fn add_by_eights(slots: [Slot; chunk_size], edit counts: [Count]) {
@@ -343,6 +339,5 @@ inline fn add_by_eights(slots: [Slot; chunk_size], edit counts: [Count]) {
     invariant has_one_more(counts, old counts, slots[..8 * eight])
 
     add_ones(slots[8 * eight..][..8], edit counts)
-    prove slots[..8 * eight + 8] == slots[..8 * eight] + slots[8 * eight..][..8]
   }
 }

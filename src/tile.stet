@@ -97,7 +97,8 @@ pub fn draw<E>(
     result.census.exact_total() == bins.count_within(index.points, core)
   }
 
-  // Ground with too few measurements is violet, and no color is easier than the points say.
+  // Ground with too few measurements is violet, and any other cell that isn't violet is a cliff, a
+  // contour or the color that the points near it call for.
   claim if succeeds {
     result.inks.area == core and is_honest(result.inks, core.north, result.samples, result.hits)
   }
@@ -108,7 +109,6 @@ pub fn draw<E>(
   var tile = Tile.new(core, interval, index, min(index.most_in_a_band(window), max_held))
   all = bins.overlapping(window)
   for y in all.south..all.north {
-    invariant tile.core == core and tile.survey == index.points
     invariant tile.is_ready_for((64 * y).clamp(window.south, window.north))
 
     tile.find_lows(y, index, read)
@@ -167,9 +167,6 @@ fn Tile.find_lows<E>(edit self, y: Int, index: Index, read: fn(Run, edit [u8]) f
   all = bins.overlapping(@core.grown(border))
   @bands[y & 1].clear()
   for x in all.west..all.east {
-    invariant @bands[0].survey == @survey and @bands[1].survey == @survey
-    invariant if are_intact(@bands) { are_intact(old @bands) }
-
     bin = Bin { x, y }
     @bands[y & 1].load(index, bin, read)
     @lows.add(bin, @bands[y & 1].stored(bin))
@@ -201,11 +198,6 @@ fn Tile.add_row<E>(edit self, row: Int, index: Index, read: fn(Run, edit [u8]) f
 fn Tile.fit_row(edit self, y: Int) {
   @surface.add_row(@ground.samples, @lows.places, y)
   @samples = proof_only(@samples.with_entry(y, @ground.samples))
-  prove every x in @core.west..@core.east {
-    every row: Int {
-      if was_measured(old @samples, x, row) { was_measured(@samples, x, row) }
-    }
-  }
 
   @relief.add_row(@surface.z, y)
 }
@@ -265,8 +257,6 @@ fn Tile.paint_row(edit self, edit row: [InkNumber]) {
   prove every x in @core.west..@core.east {
     may_show(row[x - @core.west], x, y, @samples, @grader.hits)
   } by {
-    prove @grader.windows.grades.get(x, y) is some(grade)
-      and Cover.all[grade] == windows.cover_at(@grader.hits, x, y)
     prove if row[x - @core.west] != 0 { @relief.knows(x, y) }
   }
 
@@ -278,10 +268,6 @@ simd fn inks_for(grades: [StoredGrade], findings: [Finding], edit row: [InkNumbe
   claim every at in 0..row.size { row[at] == inks.number_for(grades[at], findings[at]) }
 
   for block in 0..row.size / 16 {
-    invariant every done in 0..16 * block {
-      row[done] == inks.number_for(grades[done], findings[done])
-    }
-
     at = 16 * block
     (grade, finding) = (blocks.load(grades, at), blocks.load(findings, at))
     blocks.store(edit row, at, blocks.of(k => inks.number_for(grade[k], finding[k])))

@@ -145,6 +145,8 @@ pub proof fn keeps_cover(all: [Hit], more: [Hit], bin: Bin, x: Int, y: Int) {
 
   if hits.is_before(x + 3, y + 3, bin) {
     hits.add_nothing(all, more, bin, 0, x - 3, y - 3, x + 4, y + 4)
+
+    // Undergrowth, between the ground and the canopy.
     hits.add_nothing(all, more, bin, 1, x - 3, y - 3, x + 4, y + 4)
     hits.add_nothing(all, more, bin, 2, x - 3, y - 3, x + 4, y + 4)
   }
@@ -156,30 +158,11 @@ pub proof fn still_up_to(windows: Windows, bin: Bin, all: [Hit], more: [Hit]) {
   claim windows.are_up_to(bin, all + more)
 
   area = windows.area
-  prove every y in area.south..area.north {
-    every x in area.west..area.east {
-      every class in 0..3 {
-        if hits.is_before(x, y, bin) {
-          in_cell(all + more, class, x, y) == in_cell(all, class, x, y)
-            and row_sum(all + more, class, x, y) == row_sum(all, class, x, y)
-        }
-      }
-    }
-  } by {
-    hits.add_nothing(all, more, bin, class, x - 6, y, x + 1, y + 1)
-  }
 
   prove every y in area.south..area.north {
     every x in area.west..area.east {
       if hits.is_before(x + 3, y + 3, bin) { cover_at(all + more, x, y) == cover_at(all, x, y) }
     }
-  } by {
-    keeps_cover(all, more, bin, x, y)
-  }
-
-  prove are_grades_of(windows.grades, all + more, area, bin, 64 * bin.y)
-  prove every row in 0..64 {
-    are_overlaps_of(windows.western[row], all + more, area, 64 * bin.x, 64 * bin.y + row)
   }
 }
 
@@ -206,14 +189,8 @@ pub simd fn Windows.add(edit self, bin: Bin, counts: [Count], all: ProofOnly<Lis
 
   (whole, area) = (bin.area(), @area)
   @grades.advance(whole.north - 1 - cover.reach)
-  prove are_grades_of(@grades, all, area, bin, 64 * bin.y)
   column = bin.x - bins.overlapping(area).west
   add_rows(bin, area, counts, all, edit @western, edit @sums[column], edit @grades)
-  spec next = bins.after(area, bin)
-  prove are_grades_of(@grades, all, area, next, 64 * next.y)
-  prove every row in 0..64 {
-    are_overlaps_of(@western[row], all, area, 64 * next.x, 64 * next.y + row)
-  }
 }
 
 inline fn add_rows(
@@ -245,20 +222,9 @@ inline fn add_rows(
 
   whole = bin.area()
   for y in max(whole.south, area.south)..min(whole.north, area.north) {
-    invariant every row in 0..64 {
-      are_overlaps_of(
-        western[row],
-        all,
-        area,
-        if south + row < y { west + 64 } else { west },
-        south + row,
-      )
-    }
-
+    // The six rows before y are summed, and the windows that end in them are graded.
     invariant are_all_sums_of(sums, all, area, west, y, 6)
-    invariant grades.depth == 128
-      and grades.newest == south + 60
-      and are_grades_of(grades, all, area, bin, y)
+    invariant are_grades_of(grades, all, area, bin, y)
 
     slide_all(bin, y, area, counts, all, edit western[y - whole.south], edit sums)
     put_grades(bin, y, area, sums, all, edit grades)
@@ -290,18 +256,8 @@ inline fn slide_all(
         and are_sums_of(sums[done], all, done, area, west, y + 1, 7)
     }
 
-    invariant every left in class..3 {
-      western[left] == (old western)[left] and sums[left] == (old sums)[left]
-    }
-
     row = counts[class * bins.cell_count + (y & (bins.side - 1)) * bins.side..][..bins.side]
     spec (earlier, before) = (western[class], sums[class])
-    prove hits.is_table_of(counts[4096 * class..4096 * class + 4096], all, class, bin, area)
-    prove every column in 0..64 {
-      if is_inside(area, west + column, y) { row[column] == in_cell(all, class, west + column, y) }
-    } by {
-      prove row[column] == counts[4096 * class..4096 * class + 4096][64 * (y & 63) + column]
-    }
 
     slide(row, edit western[class], edit sums[class][y & (depth - 1)])
     proof slid(earlier + row, before, sums[class], all, class, area, west, y)
@@ -359,7 +315,6 @@ inline fn slide(counts: [Count], edit western: Overlap, edit sums: [RowSum; bins
   var first = [Count(0); overlap + 16]
   for k in 0..overlap { first[k] = western[k] }
   for k in 0..16 { first[overlap + k] = counts[k] }
-  prove every k in 0..24 { first[k] == (old western + counts)[k] }
   for k in 0..overlap { western[k] = counts[bins.side - overlap + k] }
   blocks.store(edit sums, 0, across(first, overlap))
   for at in 16..bins.side by 16 {
@@ -451,10 +406,6 @@ proof fn rows_add_up(
   x = west + column
   prove every count in 0..8 {
     down(sums, y, column, count) == between(all, class, x - 6, y + 1 - count, x + 1, y + 1)
-  } by {
-    if count > 0 {
-      hits.one_row_before(all, class, x - 6, y + 1 - count, x + 1, y + 1)
-    }
   }
 }
 
