@@ -60,6 +60,8 @@ test "a damaged header is refused" {
   expect read_all("x y z\n") fails :not_las
   expect read_all(changed(file, 104, [0x81])) fails :compressed
   expect read_all(changed(file, 104, [11])) fails :unknown_version
+  expect read_all(changed(file, 24, [2])) fails :unknown_version
+  expect read_all(changed(file, 105, [0])) fails :bad_header
   expect read_all(changed(file, 25, [5])) fails :unknown_version
   expect read_all(changed(file, 105, [27])) fails :bad_header
   expect read_all(changed(file, 96, [100, 0])) fails :bad_header

@@ -69,6 +69,12 @@ test "a survey that can't be drawn leaves the last map as it was" with scenarios
         + "so look for a stray point or file, or else raise --max-area"
     )
 
+    var far = copy file
+    far.store_le32(far.size - 12, 0x7fff_ffff)
+    write_file("far.las", far)
+    expect run_command("draw -o out a.las far.las")
+      == refusal("far.las: it has a point whose coordinates aren't on Earth")
+
     file.store_le32(107, 0)
     write_file("empty.las", file[..227])
     expect run_command("draw -o out empty.las") == refusal("there are no points to draw")
@@ -196,5 +202,31 @@ test "a bush that hides the top of a knoll is undergrowth" with scenarios {
     summary = summary_of(survey)
     expect summary.starts_with("ground 759, undergrowth 21, over unknown ground 4, ")
     expect not summary.contains("forest")
+  })
+}
+
+test "the land between two far parts of a survey is unknown, even in tiles with no points"
+    with scenarios {
+  set_time_limit(120s)
+  with_tool(() => {
+    var survey = square_survey(12, (_, _) => [0.0, 0.0])
+    for at in survey.size - 20 * 144..survey.size by 20 {
+      survey.store_le32(at, survey.load_le32(at) + 600_000)
+    }
+
+    whole = summary_of(survey)
+    expect whole == "ground 288, unknown 7,200, open land 144"
+    expect summary_of(survey, "--tile 64") == whole
+  })
+}
+
+test "a file whose points are all withheld adds to that count alone" with scenarios {
+  with_tool(() => {
+    field = square_survey(12, (_, _) => [0.0, 0.0])
+    var withheld = square_survey(40, (_, _) => [9.0])
+    for at in 227..withheld.size by 20 { withheld[at + 15] = 0x80 }
+    write_file("b.las", withheld)
+    expect summary_of(field, "b.las") == "ground 288, withheld by the surveyor 1,600, open land 144"
+    expect run_command("draw -o out b.las") == refusal("there are no points to draw")
   })
 }

@@ -15,3 +15,11 @@ done
 
 # The scratch files are gone.
 test "$(ls -A again | tr '\n' ' ')" = "map.pgw map.png "
+
+# A pipe looks whole even if its writer died, so it's refused.
+"$PROGRAM" sample --out small.las --side 4 > /dev/null
+status=0
+cat small.las | "$PROGRAM" draw /dev/stdin --out piped 2> piped.txt || status=$?
+test "$status" = 1
+test ! -e piped/map.png
+grep -q "a pipe" piped.txt
