@@ -108,6 +108,19 @@ test "whatever fails, a picture is whole, and is never placed by another's world
   })
 }
 
+test "a download that stopped halfway is refused, though its file has the full size"
+    with scenarios {
+  with_tool(() => {
+    _ = run_command("sample -o a.las --side 20")
+    var file = saved("a.las")
+    half = file.size / 2
+    file[half..].fill(0)
+    write_file("a.las", file)
+    expect run_command("draw -o out a.las")
+      == refusal("a.las: some of its points are blank, as after an unfinished download or copy")
+  })
+}
+
 // A LAS file with points at the given heights in each cell of a square.
 fn square_survey(side: Int, heights_at: fn(Int, Int) -> List<F64>) -> List<u8> {
   var file = List.filled(227, u8(0))
