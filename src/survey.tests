@@ -1,3 +1,4 @@
+import random
 import system { FakeDisk }
 import ./landscape { Landscape }
 import ./points { Point }
@@ -52,6 +53,28 @@ test "a file that changes after its header was read is refused" {
   sources = open(["a.las"])
   _ = make("a.las", each(3, 5))
   expect load(sources, ".") fails io.Error { reason: :changed, .. }
+}
+
+// A disk or a download loses whole sectors, which then read as zeros, or on flash memory as ones.
+test "a file with a lost sector is refused, wherever it's cut into pieces" (seed: u16) {
+  var rng = random.new(seed)
+  _ = make("a.las", 12)
+  (whole, record_size) = (io.read("a.las"), [20, 28, 67, 170][rng.below(4)])
+  var file = copy whole[..227]
+  file.store_le16(105, u16(record_size))
+  for record in whole[227..].chunks(20) {
+    file.extend(record)
+    file.grow_by(record_size - 20, 0)
+  }
+
+  piece_size = [1, rng.between(2, 999), 1 << 20][rng.below(3)]
+  io.save("a.las", file)
+  expect load(open(["a.las"]), ".", piece_size).point_count == 144
+
+  sector = 1 + rng.below(file.size / 512 - 1)
+  file[512 * sector..][..512].fill(if rng.chance(0.5) { 0 } else { 0xff })
+  io.save("a.las", file)
+  expect load(open(["a.las"]), ".", piece_size) fails BadFile { .. }
 }
 
 test "however large a file is, a thread takes no more than 40 MB of it at a time" {
