@@ -37,6 +37,7 @@ None.
   crag that's narrower than the window may be shaved off, and is then unknown or shown as trees.
 - The map is the smallest rectangle that holds the points. One of over 2,000 km² is refused as a
   likely stray point or file, unless `--max-area` is raised.
-- A file is refused if it's named twice, changes while it's read, is a pipe, or holds more or fewer
-  points than its header says. The same point in two different files counts as two.
+- A file is refused if it's named twice, changes while it's read, is a pipe, holds more or fewer
+  points than its header says, or has two blank records in a row (all zeros or all ones). The same
+  point in two different files counts as two.
 - A new map replaces the one in the output folder. If saving is cut short, `map.pgw` may be missing.

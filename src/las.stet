@@ -13,6 +13,7 @@ pub table Problem | message: Str {
   bad_header      | "its header is damaged"
   cut_short       | "it ends before its last point"
   uncounted       | "it holds more points than its header says"
+  blank           | "some of its points are blank, as after an unfinished download or copy"
   off_the_earth   | "it has a point whose coordinates aren't on Earth"
 }
 
@@ -94,6 +95,19 @@ fn read_axis(start: [u8], at: Size) -> Axis {
   offset = F64.from_bits(start.le64(at + 24) else fail Problem.cut_short)
   if scale == 0.0 or not scale.is_finite() or not offset.is_finite() { fail Problem.bad_header }
   Axis { scale, offset }
+}
+
+// What was never written reads as zeros, or on flash memory as ones. One such record could be a
+// point at the file's origin, but two in a row are damage.
+pub fn Header.has_blanks(self, records: [u8]) -> Bool {
+  size = @record_size
+  for at in 0..records.size - 2 * size + 1 by size {
+    start = records.load_le64(at)
+    if start != 0 and start != u64.max_value() { continue }
+    if records[at..][..2 * size].all(byte => byte == records[at]) { return true }
+  }
+
+  false
 }
 
 // Returns none for a point that the surveyor marked as withheld or as noise. Any other class that

@@ -168,7 +168,7 @@ fn sort_piece(source: Source, piece: Piece, scratch: io.File) -> Sorted {
 
   (file, header) = (io.open(source.path), source.header)
   per_read = min(read_bytes / header.record_size, piece.count)
-  var buffer = List.filled(per_read * header.record_size, u8(0))
+  var buffer = List.filled((per_read + 1) * header.record_size, u8(0))
   var sorter = Sorter.new(), batch = Box.of(Batch {}), withheld = 0
   var index = Index.new(), writer = Writer.new(piece.file, piece.scratch_at), done = 0
   while done < piece.count {
@@ -177,9 +177,14 @@ fn sort_piece(source: Source, piece: Piece, scratch: io.File) -> Sorted {
     invariant done < piece.count or sorter.points == []
     invariant writer.has_all(index) and writer.given().size == 6 * index.points.size
 
-    count = min(per_read, piece.count - done)
-    edit records = buffer[..count * header.record_size]
-    read_fully(file, header.points_at + (piece.first + done) * header.record_size, edit records)
+    // The next record is read too, since two blank ones may lie on either side of the cut.
+    (first, count) = (piece.first + done, min(per_read, piece.count - done))
+    edit records = buffer[..min(count + 1, header.point_count - first) * header.record_size]
+    read_fully(file, header.points_at + first * header.record_size, edit records)
+    if header.has_blanks(records) {
+      fail BadFile { name: source.name, problem: las.Problem.blank.message }
+    }
+
     withheld += sort_records(source, records, count, edit batch, edit sorter)
     done += count
     if sorter.is_worth_emptying() or done == piece.count {

@@ -77,6 +77,19 @@ test "a file with a lost sector is refused, wherever it's cut into pieces" (seed
   expect load(open(["a.las"]), ".", piece_size) fails BadFile { .. }
 }
 
+test "one blank record is a point at the origin, and two in a row are refused" {
+  _ = make("a.las", 2)
+  (first, piece_size) = (each(0..3), each(1, 40, 60, 999))
+  var file = io.read("a.las")
+  file[227 + 20 * first..][..20].fill(0)
+  io.save("a.las", file)
+  expect load(open(["a.las"]), ".", piece_size).withheld == 0
+
+  file[227 + 20 * first..][..40].fill(0)
+  io.save("a.las", file)
+  expect load(open(["a.las"]), ".", piece_size) fails BadFile { .. }
+}
+
 test "however large a file is, a thread takes no more than 40 MB of it at a time" {
   _ = make("a.las", 2)
   (record_size, count) = (each(20, 67, 65_535), each(1, 1_677_723, 4_000_000_000))
