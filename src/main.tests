@@ -121,6 +121,15 @@ test "a download that stopped halfway is refused, though its file has the full s
   })
 }
 
+test "two runs into one folder leave one's picture with its own world file" with scenarios {
+  set_time_limit(120s)
+  with_tool(() => {
+    _ = run_command("sample -o a.las --side 4")
+    _ = run_command("sample -o b.las --side 5")
+    scenarios.check_concurrent("draw -o out a.las", "draw -o out b.las")
+  })
+}
+
 // A LAS file with points at the given heights in each cell of a square.
 fn square_survey(side: Int, heights_at: fn(Int, Int) -> List<F64>) -> List<u8> {
   var file = List.filled(227, u8(0))
