@@ -41,3 +41,4 @@ None.
   points than its header says, or has two blank records in a row (all zeros or all ones). The same
   point in two different files counts as two.
 - A new map replaces the one in the output folder. If saving is cut short, `map.pgw` may be missing.
+  Of two runs into one folder, the one that saves last wins.

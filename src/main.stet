@@ -79,8 +79,9 @@ fn draw_map(files: Files, options: Draw) {
   io.write_stdout(summary)
 }
 
-// In this order, a crash can't leave a picture with another map's place.
+// Runs take turns, and in this order a crash can't leave a picture with another map's place.
 fn save_map(folder: Path, png: [u8], world_file: Str) {
+  _lock = io.lock("{folder}/")
   io.remove("{folder}/map.pgw")
   io.save("{folder}/map.png", png)
   io.save("{folder}/map.pgw", world_file)
