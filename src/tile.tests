@@ -376,6 +376,16 @@ test "the uphill side of a steep cell is still ground" {
   expect draw_all(core, slope).census.of(:ground) == 32
 }
 
+test "a rock face of 60 degrees that runs northeast is a cliff" {
+  var rng = random.new(1)
+  core = square(-4, -4, 8)
+  survey = hills.scatter(core.grown(40), 4, edit rng, (x, y, edit _) => {
+    100.0 + 1.75 * hills.turned(x, y, 0.785).1.clamp(-10.0, 10.0)
+  })
+
+  expect percent(draw_all(core, survey, 100_000), [:cliff]) == 100
+}
+
 test "a tile reads again the points that it has no room to hold, and draws the same" {
   set_time_limit(120s)
   core = square(-20, -30, 50)
