@@ -1,4 +1,6 @@
+import math { tau }
 import random
+import ./hills
 import ./plain/grids { Grid }
 import ./plain/relief as plain
 import ./plain/surface { Plane }
@@ -88,4 +90,78 @@ test "rough ground with gaps is marked as the plain version marks it" (seed: u16
   })
 
   _ = marks_of(planes, [1, 25, 500, Int.max_value()][rng.below(4)])
+}
+
+const scene = Rect { west: -9, south: -9, east: 10, north: 10 }
+
+// Land that only varies across a line, which passes near the origin in any direction.
+data Section { bearing: F64, shift: F64 }
+
+fn any_section(edit rng: random.Rng) -> Section {
+  Section { bearing: hills.between(edit rng, 0.0, tau), shift: rng.float() }
+}
+
+// Returns the cliff cells, as meters along the line and across it. `height` is in meters too.
+fn Section.cliffs(self, height: fn(F64) -> F64?) -> List<(F64, F64)> {
+  planes = Grid<Plane?>.filled_by(scene.grown(reach), (x, y) => {
+    z = try height(@place(x, y).1)
+    Plane { z: F32(100.0 * z), east: 0.0, north: 0.0, roughness: 0.0 }
+  })
+
+  found = marks_of(planes, 500)
+  var cells = List<(F64, F64)>()
+  for y in scene.south..scene.north {
+    for x in scene.west..scene.east {
+      if found.at(x, y) is some(:cliff) { cells.push(@place(x, y)) }
+    }
+  }
+
+  cells
+}
+
+fn Section.place(self, x: Int, y: Int) -> (F64, F64) {
+  (along, across) = hills.turned(F64(x), F64(y), @bearing)
+  (along, across + @shift)
+}
+
+// Whether the cells follow the line, with no gap of over 2 m.
+fn trace_the_line(cells: [(F64, F64)]) -> Bool {
+  cells.all(((_, across)) => across.abs() <= 2.0)
+    and List
+      .filled_by(13, i => F64(i - 6))
+      .all(wanted => cells.any(((along, _)) => (along - wanted).abs() <= 1.0))
+}
+
+fn ledge(height: F64, width: F64, across: F64) -> F64 { height * (across / width).clamp(-0.5, 0.5) }
+
+test "whichever way a slope faces, it's a cliff just if it falls 3 m in 2 m" (seed: u16) {
+  var rng = random.new(seed)
+  section = any_section(edit rng)
+  (gentle, sheer) = (hills.between(edit rng, 0.0, 1.49), hills.between(edit rng, 1.51, 2.2))
+  expect section.cliffs(across => gentle * across) == []
+  expect section.cliffs(across => sheer * across).size == scene.cell_count()
+}
+
+// Cells are a meter apart, so they may see only 70% of a fall that takes all of 2 m.
+test "whichever way a ledge faces, it's a cliff if it's high, and never if it's low" (seed: u16) {
+  var rng = random.new(seed)
+  (section, width) = (any_section(edit rng), hills.between(edit rng, 0.01, 2.0))
+  high = hills.between(edit rng, if width < 0.8 { 1.51 } else { 2.2 }, 2.9)
+  expect trace_the_line(section.cliffs(across => ledge(high, width, across)))
+
+  low = hills.between(edit rng, 0.0, 1.49)
+  expect section.cliffs(across => ledge(low, width, across)) == []
+  expect section.cliffs(across => ledge(2.0 * low, 4.0, across)) == []
+}
+
+// A ledge that's between an axis and a diagonal is measured up to 8% short.
+test "whichever way a ledge faces, it's a cliff if it falls 1 m more than the slope beside it" (
+  seed: u16,
+) {
+  var rng = random.new(seed)
+  section = Section { ..any_section(edit rng), shift: 0.0 }
+  slope = hills.between(edit rng, 0.3, 0.8)
+  (steeper, less_steep) = (hills.between(edit rng, 1.2, 1.3), hills.between(edit rng, 0.0, 0.99))
+  expect section.cliffs(across => slope * across + ledge(steeper, 2.0, across)).has((0.0, 0.0))
+  expect section.cliffs(across => slope * across + ledge(less_steep, 2.0, across)) == []
 }
