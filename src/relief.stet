@@ -206,8 +206,7 @@ simd fn Relief.add_findings(edit self, y: Int) {
 
   span = Span.around(@area)
   row = @heights.row(y, span.grown(3))
-  (south, north) = (@heights.row(y - 1, span), @heights.row(y + 1, span))
-  (far_south, far_north) = (@heights.row(y - 3, span), @heights.row(y + 3, span))
+  around = rows_around(@heights, y, span.grown(3))
   levels = @levels.row(y, span.grown(1))
   (levels_south, levels_north) = (@levels.row(y - 1, span), @levels.row(y + 1, span))
   @findings.advance(y)
@@ -227,21 +226,13 @@ simd fn Relief.add_findings(edit self, y: Int) {
     }
 
     at = 16 * block
-    eastward = cliffs(
-      difference(blocks.load(row, at + 4), blocks.load(row, at + 2)),
-      difference(blocks.load(row, at + 6), blocks.load(row, at)),
-    )
-    northward = cliffs(
-      difference(blocks.load(north, at), blocks.load(south, at)),
-      difference(blocks.load(far_north, at), blocks.load(far_south, at)),
-    )
-
+    cliffs = cliffs_at(around, at)
     (west, level) = (blocks.load(levels, at), blocks.load(levels, at + 1))
     (east, own) = (blocks.load(levels, at + 2), blocks.load(row, at + 3))
     (below, above) = (blocks.load(levels_south, at), blocks.load(levels_north, at))
     contours = blocks.of(k => contour_at(level[k], west[k], east[k], below[k], above[k]))
     found = blocks.of<i32>(k => {
-      if own[k].is_nan() { unknown } else { max(contours[k], eastward[k] | northward[k]) }
+      if own[k].is_nan() { unknown } else { max(contours[k], cliffs[k]) }
     })
 
     prove every k in 0..16 {
@@ -252,16 +243,63 @@ simd fn Relief.add_findings(edit self, y: Int) {
   }
 }
 
-inline fn difference(a: [F32; 16], b: [F32; 16]) -> [F32; 16] { blocks.of(k => a[k] - b[k]) }
+// The heights within 3 rows of y, from the south.
+inline fn rows_around(heights: Ring<F32>, y: Int, span: Span) -> [[F32]; 7] {
+  var rows = [heights.row(y, span); 7]
+  for at in 0..7 { rows[at] = heights.row(y - 3 + at, span) }
+  rows
+}
 
-// Takes the rises across 2 m and across 6 m. No comparison with a NaN is true.
-inline fn cliffs(rise: [F32; 16], wide_rise: [F32; 16]) -> [i32; 16] {
+// The rows start 3 cells west of the first cell. No comparison with a NaN is true.
+inline fn cliffs_at(rows: [[F32]; 7], at: Int) -> [i32; 16] {
+  (east, north) = (line_at(rows, at, 1, 0), line_at(rows, at, 0, 1))
+  (northeast, northwest) = (line_at(rows, at, 1, 1), line_at(rows, at, -1, 1))
   blocks.of<i32>(k => {
-    beside = (wide_rise[k] - rise[k]) * 0.5
-    excess = if rise[k] > 0.0 { rise[k] - beside } else { beside - rise[k] }
-    is_step = (rise[k].abs() >= cliff_drop) & (excess >= cliff_excess)
-    if is_step | (rise[k].abs() >= sheer_drop) { 3 } else { 0 }
+    // Corner to corner is over 2 m, so a fall that way only counts as far as the slope bears it
+    // out. The slope alone won't do, since it counts a step twice where that crosses both axes.
+    (x, y) = (east.rise[k], north.rise[k])
+    is_steep_enough = x * x + y * y >= sheer_drop * sheer_drop
+    is_cliff = is_sheer(x)
+      | is_sheer(y)
+      | (is_steep_enough & (is_sheer(northeast.rise[k]) | is_sheer(northwest.rise[k])))
+      | is_step(x, east.beside[k])
+      | is_step(y, north.beside[k])
+      | is_step(gentler(northeast.rise[k], (y + x) * diagonal), northeast.beside[k])
+      | is_step(gentler(northwest.rise[k], (y - x) * diagonal), northwest.beside[k])
+    if is_cliff { 3 } else { 0 }
   })
+}
+
+// One over the square root of two.
+const diagonal: F32 = 0.70710677
+
+// Along a line through each of 16 cells: the rise from the neighbor on one side to that on the
+// other, and how much the slope beyond those two rises in 2 m.
+data Line { rise: [F32; 16], beside: [F32; 16] }
+
+inline fn line_at(rows: [[F32]; 7], at: Int, east: Int, north: Int) -> Line {
+  (far, scale) = if east == 0 or north == 0 { (3, F32(1.0)) } else { (2, 2.0 * diagonal) }
+  back = blocks.load(rows[3 - north], at + 3 - east)
+  ahead = blocks.load(rows[3 + north], at + 3 + east)
+  far_back = blocks.load(rows[3 - far * north], at + 3 - far * east)
+  far_ahead = blocks.load(rows[3 + far * north], at + 3 + far * east)
+  Line {
+    rise: blocks.of(k => ahead[k] - back[k]),
+    beside: blocks.of(k => ((back[k] - far_back[k]) + (far_ahead[k] - ahead[k])) * 0.5 * scale),
+  }
+}
+
+inline fn is_sheer(rise: F32) -> Bool { rise.abs() >= sheer_drop }
+
+inline fn is_step(rise: F32, beside: F32) -> Bool {
+  excess = if rise > 0.0 { rise - beside } else { beside - rise }
+  (rise.abs() >= cliff_drop) & (excess >= cliff_excess)
+}
+
+// Returns the rise that's nearer to level, or 0 unless both go the same way.
+inline fn gentler(a: F32, b: F32) -> F32 {
+  nearer = if a.abs() < b.abs() { a } else { b }
+  if a * b > 0.0 { nearer } else { 0.0 }
 }
 
 // A contour runs along the cells just above its height, and an index contour also just below it.

@@ -22,7 +22,7 @@ pub fn marks(planes: Grid<Plane?>, interval: Interval) -> Grid<Mark?> {
   heights = Grid<F32?>.filled_by(planes.area.grown(-1), (x, y) => median_height(planes, x, y))
   levels = Grid<Int?>.filled_by(heights.area.grown(-2), (x, y) => level_at(heights, x, y, interval))
   Grid<Mark?>.filled_by(planes.area.grown(-reach), (x, y) => {
-    if is_cliff(heights, x, y, 1, 0) or is_cliff(heights, x, y, 0, 1) { return :cliff }
+    if is_cliff(heights, x, y) { return :cliff }
     contour_at(levels, x, y)
   })
 }
@@ -52,15 +52,40 @@ inline fn sorted(a: F32, b: F32, c: F32) -> (F32, F32, F32) {
   (min(low, c), max(low, min(high, c)), max(high, c))
 }
 
-inline fn is_cliff(heights: Grid<F32?>, x: Int, y: Int, east: Int, north: Int) -> Bool {
-  if heights.at(x, y) is none { return false }
-  rise = rise_across(heights, x, y, east, north) else return false
-  if rise.abs() < cliff_drop { return false }
-  if rise.abs() >= sheer_drop { return true }
+fn is_cliff(heights: Grid<F32?>, x: Int, y: Int) -> Bool {
+  heights.at(x, y) is not none and [(1, 0), (0, 1), (1, 1), (-1, 1)].any(((east, north)) => {
+    is_cliff_along(heights, x, y, east, north)
+  })
+}
 
-  wide_rise = rise_across(heights, x, y, 3 * east, 3 * north) else return false
-  beside = (wide_rise - rise) / 2.0
+const root_of_two: F32 = 1.4142135
+
+fn is_cliff_along(heights: Grid<F32?>, x: Int, y: Int, east: Int, north: Int) -> Bool {
+  var rise = rise_across(heights, x, y, east, north) else return false
+  if east == 0 or north == 0 {
+    if rise.abs() >= sheer_drop { return true }
+  } else {
+    // Corner to corner is over 2 m, so the slope along the axes has to bear the fall out.
+    eastward = rise_across(heights, x, y, 1, 0) else return false
+    northward = rise_across(heights, x, y, 0, 1) else return false
+    squared = eastward * eastward + northward * northward
+    if rise.abs() >= sheer_drop and squared >= sheer_drop * sheer_drop { return true }
+
+    along = (northward + F32(east) * eastward) * (root_of_two / 2.0)
+    rise = if rise > 0.0 { along.clamp(0.0, rise) } else { along.clamp(rise, 0.0) }
+  }
+
+  if rise.abs() < cliff_drop { return false }
+  beside = slope_beside(heights, x, y, east, north) else return false
   (if rise > 0.0 { rise - beside } else { beside - rise }) >= cliff_excess
+}
+
+// Returns the rise in 2 m, from a cell's two neighbors on a line to about 3 m from it.
+fn slope_beside(heights: Grid<F32?>, x: Int, y: Int, east: Int, north: Int) -> F32? {
+  (far, scale) = if east == 0 or north == 0 { (3, F32(1.0)) } else { (2, root_of_two) }
+  back = (try heights.at(x - east, y - north)) - (try heights.at(x - far * east, y - far * north))
+  ahead = (try heights.at(x + far * east, y + far * north)) - (try heights.at(x + east, y + north))
+  (back + ahead) / 2.0 * scale
 }
 
 inline fn rise_across(heights: Grid<F32?>, x: Int, y: Int, east: Int, north: Int) -> F32? {
