@@ -386,6 +386,14 @@ test "a rock face of 60 degrees that runs northeast is a cliff" {
   expect percent(draw_all(core, survey, 100_000), [:cliff]) == 100
 }
 
+test "a drop of 2.8 m onto a narrow shore is a cliff" {
+  core = square(-1, 0, 2)
+  survey = level_ground(Rect { ..core.grown(40), west: -2 }, 1)
+    .map(point => Point { ..point, z: if point.x < 0 { 100 } else { 380 } })
+
+  expect percent(draw_all(core, survey), [:cliff]) == 100
+}
+
 test "a tile reads again the points that it has no room to hold, and draws the same" {
   set_time_limit(120s)
   core = square(-20, -30, 50)
