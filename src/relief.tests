@@ -165,3 +165,17 @@ test "whichever way a ledge faces, it's a cliff if it falls 1 m more than the sl
   expect section.cliffs(across => slope * across + ledge(steeper, 2.0, across)).has((0.0, 0.0))
   expect section.cliffs(across => slope * across + ledge(less_steep, 2.0, across)) == []
 }
+
+test "unknown ground above or below a ledge doesn't hide it, or make a cliff of a slope" (
+  seed: u16,
+) {
+  var rng = random.new(seed)
+  (section, side) = (any_section(edit rng), if rng.chance(0.5) { 1.0 } else { -1.0 })
+  (shore, height) = (hills.between(edit rng, 1.5, 4.0), hills.between(edit rng, 1.51, 2.9))
+  expect trace_the_line(section.cliffs(across => {
+    if side * across > shore { none } else { ledge(height, 0.01, across) }
+  }))
+
+  slope = hills.between(edit rng, 0.0, 1.49)
+  expect section.cliffs(across => if side * across > shore { none } else { slope * across }) == []
+}
