@@ -285,8 +285,13 @@ inline fn line_at(rows: [[F32]; 7], at: Int, east: Int, north: Int) -> Line {
   far_ahead = blocks.load(rows[3 + far * north], at + 3 + far * east)
   Line {
     rise: blocks.of(k => ahead[k] - back[k]),
-    beside: blocks.of(k => ((back[k] - far_back[k]) + (far_ahead[k] - ahead[k])) * 0.5 * scale),
+    beside: blocks.of(k => mean_of_known(back[k] - far_back[k], far_ahead[k] - ahead[k]) * scale),
   }
+}
+
+// Beside a lake, the slope on one side has to stand for both.
+inline fn mean_of_known(a: F32, b: F32) -> F32 {
+  if a.is_nan() { b } else if b.is_nan() { a } else { (a + b) * 0.5 }
 }
 
 inline fn is_sheer(rise: F32) -> Bool { rise.abs() >= sheer_drop }

@@ -80,12 +80,16 @@ fn is_cliff_along(heights: Grid<F32?>, x: Int, y: Int, east: Int, north: Int) ->
   (if rise > 0.0 { rise - beside } else { beside - rise }) >= cliff_excess
 }
 
-// Returns the rise in 2 m, from a cell's two neighbors on a line to about 3 m from it.
+// Returns the rise in 2 m, from a cell's two neighbors on a line to about 3 m from it. A side
+// that's unknown is left out.
 fn slope_beside(heights: Grid<F32?>, x: Int, y: Int, east: Int, north: Int) -> F32? {
   (far, scale) = if east == 0 or north == 0 { (3, F32(1.0)) } else { (2, root_of_two) }
-  back = (try heights.at(x - east, y - north)) - (try heights.at(x - far * east, y - far * north))
-  ahead = (try heights.at(x + far * east, y + far * north)) - (try heights.at(x + east, y + north))
-  (back + ahead) / 2.0 * scale
+  rises = [-1, 1].filter_map(side => {
+    near = try heights.at(x + side * east, y + side * north)
+    F32(side) * ((try heights.at(x + side * far * east, y + side * far * north)) - near)
+  })
+
+  if rises.is_empty() { none } else { rises.sum() / F32(rises.size) * scale }
 }
 
 inline fn rise_across(heights: Grid<F32?>, x: Int, y: Int, east: Int, north: Int) -> F32? {
