@@ -386,6 +386,17 @@ test "a rock face of 60 degrees that runs northeast is a cliff" {
   expect percent(draw_all(core, survey, 100_000), [:cliff]) == 100
 }
 
+test "the foot of the steepest rounded ridge isn't a cliff, whichever way it runs" {
+  set_time_limit(120s)
+  var rng = random.new(1)
+  (width, bearing) = (each(12.0, 20.0, 45.0), each(0.0, 0.4, 0.6, 0.785, 2.356))
+  ridge = Hill { profile: :dome, width, slope: 0.839, tilt: 0.0, stretch: 1.0e9, bearing }
+  core = square(-25, -25, 50)
+  expect not draw_all(core, survey_of(ridge, core.grown(4), :dense, edit rng)).inks
+    .cells()
+    .has(:cliff)
+}
+
 test "a drop of 2.8 m onto a narrow shore is a cliff" {
   core = square(-1, 0, 2)
   survey = level_ground(Rect { ..core.grown(40), west: -2 }, 1)
