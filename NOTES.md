@@ -30,9 +30,10 @@ None.
   points there are undergrowth, it's slow, walk or fight. It's also slow if one more undergrowth point
   in place of a ground point would make it so. Easy ground is open if under 10% of the points are canopy.
 - A cliff falls 3 m within 2 m, or else 1.5 m, if that's 1 m more than the slope beside it falls. It
-  may face any way. If the slope on one side is unknown, the other side's is used. Heights are a meter
-  apart, so a fall of under 2.2 m that takes the whole 2 m may be missed. The side of a knoll that's
-  both as narrow and as steep as rule 4 allows may get a few cells of cliff.
+  may face any way. The slope beside it is the mean of its two sides, on a diagonal the steeper one,
+  and next to unknown ground the one that's known. Heights are a meter apart, so a fall of under 2.2 m
+  that takes the whole 2 m may be missed. A knoll that's as steep as rule 4 allows may get a few cells
+  of cliff.
 - Every fifth contour is thicker.
 - The widest window is 33 m. A roof or a canopy that's wider than that both ways, with no return from
   under it, passes for ground, and so can a smooth, low thicket that lets no pulse through. A steep

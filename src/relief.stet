@@ -278,20 +278,29 @@ const diagonal: F32 = 0.70710677
 data Line { rise: [F32; 16], beside: [F32; 16] }
 
 inline fn line_at(rows: [[F32]; 7], at: Int, east: Int, north: Int) -> Line {
-  (far, scale) = if east == 0 or north == 0 { (3, F32(1.0)) } else { (2, 2.0 * diagonal) }
+  is_axis = east == 0 or north == 0
+  far = if is_axis { 3 } else { 2 }
   back = blocks.load(rows[3 - north], at + 3 - east)
   ahead = blocks.load(rows[3 + north], at + 3 + east)
   far_back = blocks.load(rows[3 - far * north], at + 3 - far * east)
   far_ahead = blocks.load(rows[3 + far * north], at + 3 + far * east)
   Line {
     rise: blocks.of(k => ahead[k] - back[k]),
-    beside: blocks.of(k => mean_of_known(back[k] - far_back[k], far_ahead[k] - ahead[k]) * scale),
+    beside: blocks.of(k => {
+      (a, b) = (back[k] - far_back[k], far_ahead[k] - ahead[k])
+      if is_axis { mean_of_known(a, b) } else { steeper_of_known(a, b) * (2.0 * diagonal) }
+    }),
   }
 }
 
 // Beside a lake, the slope on one side has to stand for both.
 inline fn mean_of_known(a: F32, b: F32) -> F32 {
   if a.is_nan() { b } else if b.is_nan() { a } else { (a + b) * 0.5 }
+}
+
+// A diagonal is measured more roughly, and by the mean the foot of a steep hill would be a cliff.
+inline fn steeper_of_known(a: F32, b: F32) -> F32 {
+  if a.is_nan() | (b.abs() > a.abs()) { b } else { a }
 }
 
 inline fn is_sheer(rise: F32) -> Bool { rise.abs() >= sheer_drop }

@@ -81,15 +81,17 @@ fn is_cliff_along(heights: Grid<F32?>, x: Int, y: Int, east: Int, north: Int) ->
 }
 
 // Returns the rise in 2 m, from a cell's two neighbors on a line to about 3 m from it. A side
-// that's unknown is left out.
+// that's unknown is left out, and on a diagonal so is the gentler one.
 fn slope_beside(heights: Grid<F32?>, x: Int, y: Int, east: Int, north: Int) -> F32? {
-  (far, scale) = if east == 0 or north == 0 { (3, F32(1.0)) } else { (2, root_of_two) }
+  is_axis = east == 0 or north == 0
+  far = if is_axis { 3 } else { 2 }
   rises = [-1, 1].filter_map(side => {
     near = try heights.at(x + side * east, y + side * north)
     F32(side) * ((try heights.at(x + side * far * east, y + side * far * north)) - near)
   })
 
-  if rises.is_empty() { none } else { rises.sum() / F32(rises.size) * scale }
+  steeper = try rises.min_by(rise => -rise.abs())
+  if is_axis { rises.sum() / F32(rises.size) } else { steeper * root_of_two }
 }
 
 inline fn rise_across(heights: Grid<F32?>, x: Int, y: Int, east: Int, north: Int) -> F32? {
