@@ -1,7 +1,24 @@
 # Notes
 
 ## Open questions
-None.
+Each was tried on a made-up survey, and is as described today.
+1. **Should ground under a cover with no gaps be violet?** A smooth thicket, 1.4 m high and 10 m wide,
+   that lets no pulse through is drawn as open land, and so is a roof 2.5 m high and 18 m wide. A closed
+   canopy 60 m wide is drawn as fight, ringed by cliff. That's against rules 3 and 4, but the points
+   look just like a rock shelf's. The surveyor's own ground class could settle it, where there is one.
+2. **Should water be violet?** Where a lake sends pulses back, it's drawn as open land, even if the
+   surveyor classed them as water (9). They could be left out, as noise is.
+3. **Should a file that says it's in feet or degrees be refused?** In feet, a thicket that's all fight
+   is drawn as runnable forest, with no warning. In degrees, the map is one pixel.
+4. **Should a point that's in two files count once?** Given with a copy of itself, a thin survey went
+   from 89% unknown to 13%, with no new measurement. Delivered tiles often overlap in this way.
+5. **Should points outside their header's bounds be refused?** Bounds are often stale, so they're
+   ignored. So a damaged scale, which doubled every height, went unnoticed. And one stray point
+   1,900 km east of a 1 km survey is under `--max-area`, and takes 790 MB to draw.
+6. **Should a rock face that falls straight into a lake be black?** Its foot isn't measured, so its
+   top is drawn as easy running, right up to the violet.
+7. **Does the club's survey have its low noise marked?** The filter copes with one unmarked echo from
+   below the ground in each 1,250 m². With one in each 125 m², 83% of a bare field is unknown.
 
 ## Rules that must always hold
 1. Each point is classified and counted exactly once.
@@ -35,9 +52,9 @@ None.
   that takes the whole 2 m may be missed. A knoll that's as steep as rule 4 allows may get a few cells
   of cliff.
 - Every fifth contour is thicker.
-- The widest window is 33 m. A roof or a canopy that's wider than that both ways, with no return from
-  under it, passes for ground, and so can a smooth, low thicket that lets no pulse through. A steep
-  crag that's narrower than the window may be shaved off, and is then unknown or shown as trees.
+- The widest window is 33 m. A steep crag that's narrower than that may be shaved off, and is then
+  unknown, or shown as runnable forest if it's 5 m wide or less. A pond that small gets the color
+  of the land around it.
 - The map is the smallest rectangle that holds the points. One of over 2,000 km² is refused as a
   likely stray point or file, unless `--max-area` is raised.
 - A file is refused if it's named twice, changes while it's read, is a pipe, holds more or fewer

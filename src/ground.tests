@@ -58,6 +58,19 @@ test "a bush, a thicket and a wide crown are shaved off a slope" {
   expect has_ground_where(found, (x, y) => max(x.abs(), y.abs()) > radius)
 }
 
+// README.md gives these limits.
+test "a flat top with a sheer edge is shaved off only if it's narrow for its height" {
+  set_time_limit(120s)
+  (height, width) = each((80, 7), (150, 9), (260, 17), (2000, 33))
+  for (side, is_ground) in [(width - 1, false), (width, true)] {
+    found = ground_of((x, y) => {
+      if 0 <= x + side / 2 < side and 0 <= y + side / 2 < side { height } else { 0 }
+    })
+
+    expect (found.at(0, 0) is not none) == is_ground
+  }
+}
+
 test "a spur with cliffs on three sides is ground, but a tree on it isn't" {
   found = ground_of((x, y) => {
     if (x, y) == (5, 0) { return 2000 }
