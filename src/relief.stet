@@ -205,7 +205,6 @@ simd fn Relief.add_findings(edit self, y: Int) {
   }
 
   span = Span.around(@area)
-  row = @heights.row(y, span.grown(3))
   around = rows_around(@heights, y, span.grown(3))
   levels = @levels.row(y, span.grown(1))
   (levels_south, levels_north) = (@levels.row(y - 1, span), @levels.row(y + 1, span))
@@ -228,7 +227,7 @@ simd fn Relief.add_findings(edit self, y: Int) {
     at = 16 * block
     cliffs = cliffs_at(around, at)
     (west, level) = (blocks.load(levels, at), blocks.load(levels, at + 1))
-    (east, own) = (blocks.load(levels, at + 2), blocks.load(row, at + 3))
+    (east, own) = (blocks.load(levels, at + 2), blocks.load(around[3], at + 3))
     (below, above) = (blocks.load(levels_south, at), blocks.load(levels_north, at))
     contours = blocks.of(k => contour_at(level[k], west[k], east[k], below[k], above[k]))
     found = blocks.of<i32>(k => {
