@@ -2,6 +2,7 @@
 import math { pi }
 import server/scenarios { CommandResult, read_file_bytes, run_command, write_file }
 import ./las
+import ./las_files
 
 fn with_tool(scene: fn()) { scenarios.run(main, autostart: false, scene) }
 
@@ -132,25 +133,7 @@ test "two runs into one folder leave one's picture with its own world file" with
 
 // A LAS file with points at the given heights in each cell of a square.
 fn square_survey(side: Int, heights_at: fn(Int, Int) -> List<F64>) -> List<u8> {
-  var file = List.filled(227, u8(0))
-  for y in 0..side {
-    for x in 0..side {
-      for height in heights_at(x, y) {
-        z = (height * 1000.0).round().to_int() else panic("a height is finite")
-        for number in [1000 * x + 250, 1000 * y + 250, 292_000 + z, 0, 0] {
-          file.put_le32(u32(number))
-        }
-      }
-    }
-  }
-
-  file[..4].copy_from("LASF")
-  (file[24], file[25]) = (1, 2)
-  file.store_le32(96, 227)
-  file.store_le16(105, 20)
-  file.store_le32(107, u32((file.size - 227) / 20))
-  for axis in 0..3 { file.store_le64(131 + 8 * axis, F64(0.001).bits()) }
-  file
+  las_files.of(las_files.square(side, (x, y) => heights_at(x, y).map(height => (height, u8(0)))))
 }
 
 // Returns the rows of the summary that aren't zero.
@@ -250,5 +233,20 @@ test "a file whose points are all withheld adds to that count alone" with scenar
     write_file("b.las", withheld)
     expect summary_of(field, "b.las") == "ground 288, withheld by the surveyor 1,600, open land 144"
     expect run_command("draw -o out b.las") == refusal("there are no points to draw")
+  })
+}
+
+// Level ground, and in its middle a square of points that are at this height and in this class.
+fn field_with(side: Int, width: Int, height: F64, class: u8) -> List<u8> {
+  las_files.of(las_files.square(side, (x, y) => {
+    is_inside = max((2 * x + 1 - side).abs(), (2 * y + 1 - side).abs()) < width
+    [if is_inside { (height, class) } else { (0.0, u8(2)) }]
+  }))
+}
+
+test "a lake that's classed as water is unknown" with scenarios {
+  with_tool(() => {
+    expect summary_of(field_with(24, 12, 0.0, 9))
+      == "ground 432, withheld by the surveyor 144, unknown 148, open land 428"
   })
 }
