@@ -1,8 +1,9 @@
 // These tests run the real main on a simulated machine.
 import math { pi }
+import random { Rng }
 import server/scenarios { CommandResult, read_file_bytes, run_command, write_file }
 import ./las
-import ./las_files
+import ./las_files { Shot }
 
 fn with_tool(scene: fn()) { scenarios.run(main, autostart: false, scene) }
 
@@ -248,5 +249,57 @@ test "a lake that's classed as water is unknown" with scenarios {
   with_tool(() => {
     expect summary_of(field_with(24, 12, 0.0, 9))
       == "ground 432, withheld by the surveyor 144, unknown 148, open land 428"
+  })
+}
+
+// A sloping knoll with a gap in it, and some more points: they fill the gap, and a few are strewn
+// elsewhere. Each of those is one of `lifts` above the ground.
+fn knoll_and_more(edit rng: Rng, lifts: [F64]) -> (List<Shot>, List<Shot>) {
+  (width, tilt, top) = (rng.between(3, 19), 0.2 * rng.float(), 3.0 * rng.float())
+  lift = lifts[rng.below(lifts.size)]
+  var land = List<Shot>(), more = List<Shot>()
+  for shot in las_files.square(24, (_, _) => [(0.0, u8(2))]) {
+    height = tilt * F64(shot.x) + knoll(top, 20.0, shot.x - 12, shot.y - 12)
+    if 3 <= min(shot.x, shot.y) and max(shot.x, shot.y) < 3 + width {
+      more.push(Shot { ..shot, height: height + lift })
+      continue
+    }
+
+    land.push(Shot { ..shot, height })
+    if rng.chance(0.1) {
+      more.push(Shot { ..shot, height: height + lifts[rng.below(lifts.size)] })
+    }
+  }
+
+  (land, more)
+}
+
+// Returns the summary's numbers by their labels, and the picture.
+fn draw_mixed(take shots: List<Shot>, format: Int, edit rng: Rng) -> (Map<Text, Int>, List<u8>) {
+  if rng.chance(0.5) { rng.shuffle(edit shots) }
+  write_file("a.las", las_files.of(shots, format))
+  (summary, png, _) = drawn("a.las --contours 0.5")
+  numbers = Map.of(summary.lines(), line => {
+    (copy line[..26].trim(), line[26..40].trim().replace(",", "").to_int() else panic("a number"))
+  })
+
+  (numbers, png)
+}
+
+test "water and noise change nothing but the count of withheld points, in any point format"
+    with scenarios {
+  set_time_limit(120s)
+  format = each(0..11)
+  var rng = random.new(format)
+  with_tool(() => {
+    (land, more) = knoll_and_more(edit rng, [-3.0, -0.2, 0.0, 1.0])
+    (without, png) = draw_mixed(land, format, edit rng)
+    var numbers = copy without
+    numbers["points"] = land.size + more.size
+    numbers["withheld by the surveyor"] = more.size
+    for class in [u8(7), 9, 18] {
+      shots = land + more.map(shot => Shot { ..shot, class })
+      expect draw_mixed(shots, format, edit rng) == (numbers, png)
+    }
   })
 }
