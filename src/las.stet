@@ -110,14 +110,14 @@ pub fn Header.has_blanks(self, records: [u8]) -> Bool {
   false
 }
 
-// Returns none for a point that the surveyor marked as withheld or as noise. Any other class that
-// it was given is ignored.
+// Returns none for a point that the surveyor marked as withheld, as noise or as water. Any other
+// class that it was given is ignored.
 pub inline fn Header.read_point(self, record: [u8]) -> Point? {
   if record.size < 20 { fail Problem.cut_short }
 
   is_withheld = (record[15] & if @has_wide_class { 0x04 } else { 0x80 }) != 0
   class = if @has_wide_class { record[16] } else { record[15] & 0x1f }
-  if is_withheld or class is 7 | 18 { return none }
+  if is_withheld or class is 7 | 9 | 18 { return none }
 
   x = @x.meters(i32.wrap(record.load_le32(0)))
   y = @y.meters(i32.wrap(record.load_le32(4)))
@@ -195,9 +195,9 @@ inline fn Header.read_block(
   flags = column(words, 3)
   left_out = if @has_wide_class {
     classes = column(words_from(records, @record_size, 4), 3)
-    masks.bitmask_x16(k => ((flags[k] & 0x0400_0000) != 0) | is_noise(classes[k] & 0xff))
+    masks.bitmask_x16(k => ((flags[k] & 0x0400_0000) != 0) | is_left_out(classes[k] & 0xff))
   } else {
-    masks.bitmask_x16(k => (flags[k] < 0) | is_noise((flags[k] >> 24) & 0x1f))
+    masks.bitmask_x16(k => (flags[k] < 0) | is_left_out((flags[k] >> 24) & 0x1f))
   }
 
   (far | left_out) == 0
@@ -212,7 +212,7 @@ inline fn to_steps(axis: Axis, edit block: [i32; 16]) -> u16 {
   masks.bitmask_x16(k => block[k].abs() >= 0x7fff_ffff)
 }
 
-inline fn is_noise(class: i32) -> Bool { (class == 7) | (class == 18) }
+inline fn is_left_out(class: i32) -> Bool { (class == 7) | (class == 9) | (class == 18) }
 
 inline fn nearest_i32(whole: F64) -> i32 {
   i32(whole.to_int_clamped(i32.min_value(), i32.max_value()))

@@ -37,12 +37,12 @@ test "every version and point format is read" {
   expect read_all(sample(each(0..5), each(0..11), each(0, 3))) == [the_point]
 }
 
-test "withheld points and noise are left out, and other classes aren't" {
-  expect read_all(changed(sample(2, 1), 415, [each(0x82, 7, 0x27)])) == [none]
+test "withheld points, noise and water are left out, and other classes aren't" {
+  expect read_all(changed(sample(2, 1), 415, [each(0x82, 7, 0x27, 9, 0x49)])) == [none]
   expect read_all(changed(sample(2, 1), 415, [0x64, 7])) == [the_point]
   expect read_all(changed(sample(4, 6), 415, [0x04, 2])) == [none]
-  expect read_all(changed(sample(4, 6), 415, [0, each(7, 18)])) == [none]
-  expect read_all(changed(sample(4, 6), 415, [0x8b, 39])) == [the_point]
+  expect read_all(changed(sample(4, 6), 415, [0, each(7, 9, 18)])) == [none]
+  expect read_all(changed(sample(4, 6), 415, [0x8b, each(39, 41)])) == [the_point]
 }
 
 test "records after the points aren't taken for points" {
@@ -101,7 +101,10 @@ test "a batch has the points that are read one by one, or is refused as they are
     }
 
     if rng.chance(0.95) { (record[15], record[16]) = (0x61, 2) }
-    if rng.chance(0.02) { record[15 + rng.below(2)] = u8([7, 18, 0x27][rng.below(3)]) }
+    if rng.chance(0.02) {
+      record[15 + rng.below(2)] = u8([7, 9, 18, 0x27, 0x29][rng.below(5)])
+    }
+
     records.extend(record)
   }
 
