@@ -303,3 +303,26 @@ test "water and noise change nothing but the count of withheld points, in any po
     }
   })
 }
+
+test "a roof, a thicket or a canopy that's classed as one and hides the ground is unknown"
+    with scenarios {
+  set_time_limit(120s)
+  with_tool(() => {
+    expect summary_of(field_with(32, 18, 2.5, 6))
+      == "ground 700, over unknown ground 324, unknown 328, open land 696"
+    expect summary_of(field_with(24, 10, 1.4, 4), "--tile 7 --threads 3")
+      == "ground 476, over unknown ground 100, unknown 104, open land 472"
+    expect summary_of(field_with(16, 16, 10.0, 5)) == "over unknown ground 256, unknown 256"
+  })
+}
+
+// Low vegetation, which is class 3, is all that's under the east half.
+fn wood() -> List<Shot> {
+  las_files.square(16, (x, _) => [(0.0, if x < 8 { u8(2) } else { 3 }), (1.0, 4), (10.0, 5)])
+}
+
+const summary_of_wood = "ground 256, undergrowth 256, canopy 256, walk 256"
+
+test "points that are classed as vegetation are graded by their height" with scenarios {
+  with_tool(() => { expect summary_of(las_files.of(wood())) == summary_of_wood })
+}
