@@ -326,3 +326,26 @@ const summary_of_wood = "ground 256, undergrowth 256, canopy 256, walk 256"
 test "points that are classed as vegetation are graded by their height" with scenarios {
   with_tool(() => { expect summary_of(las_files.of(wood())) == summary_of_wood })
 }
+
+test "vegetation and buildings are counted, and leave the ground as it is, in any point format"
+    with scenarios {
+  set_time_limit(120s)
+  format = each(0..11)
+  var rng = random.new(format)
+  with_tool(() => {
+    // Points at running height also add to those that a cell needs in order to be graded.
+    for (lifts, rows) in [
+      ([-3.0, 2.5, 15.0], ["ground", "undergrowth", "unknown", "contours", "cliffs"]),
+      ([0.7, 1.0, 1.4], ["ground", "canopy", "below the ground"]),
+    ] {
+      (land, more) = knoll_and_more(edit rng, lifts)
+      without = draw_mixed(land, format, edit rng).0
+      for class in [u8(4), 5, 6] {
+        numbers = draw_mixed(land + more.map(shot => Shot { ..shot, class }), format, edit rng).0
+        expect rows.map(row => numbers.get(row)) == rows.map(row => without.get(row))
+        expect numbers.get("points") == land.size + more.size
+        expect numbers.get("withheld by the surveyor") == 0
+      }
+    }
+  })
+}
