@@ -2,20 +2,16 @@
 
 ## Open questions
 Each was tried on a made-up survey, and is as described today.
-1. **Should ground under a cover with no gaps be violet?** A smooth thicket, 1.4 m high and 10 m wide,
-   that lets no pulse through is drawn as open land, and so is a roof 2.5 m high and 18 m wide. A closed
-   canopy 60 m wide is drawn as fight, ringed by cliff. That's against rules 3 and 4, but the points
-   look just like a rock shelf's. The surveyor's own ground class could settle it, where there is one.
-2. **Should a file that says it's in feet or degrees be refused?** In feet, a thicket that's all fight
+1. **Should a file that says it's in feet or degrees be refused?** In feet, a thicket that's all fight
    is drawn as runnable forest, with no warning. In degrees, the map is one pixel.
-3. **Should a point that's in two files count once?** Given with a copy of itself, a thin survey went
+2. **Should a point that's in two files count once?** Given with a copy of itself, a thin survey went
    from 89% unknown to 13%, with no new measurement. Delivered tiles often overlap in this way.
-4. **Should points outside their header's bounds be refused?** Bounds are often stale, so they're
+3. **Should points outside their header's bounds be refused?** Bounds are often stale, so they're
    ignored. So a damaged scale, which doubled every height, went unnoticed. And one stray point
    1,900 km east of a 1 km survey is under `--max-area`, and takes 790 MB to draw.
-5. **Should a rock face that falls straight into a lake be black?** Its foot isn't measured, so its
+4. **Should a rock face that falls straight into a lake be black?** Its foot isn't measured, so its
    top is drawn as easy running, right up to the violet.
-6. **Does the club's survey have its low noise marked?** The filter copes with one unmarked echo from
+5. **Does the club's survey have its low noise marked?** The filter copes with one unmarked echo from
    below the ground in each 1,250 m². With one in each 125 m², 83% of a bare field is unknown.
 
 ## Rules that must always hold
@@ -29,6 +25,8 @@ Each was tried on a made-up survey, and is as described today.
    unknown.
 5. A damaged or incomplete survey is refused, and never drawn as if it were whole.
 6. Memory doesn't grow in step with the survey: a thread holds no more than one tile's points at a time.
+7. Water, and points that are classed as vegetation or buildings (4, 5 and 6), take no part in finding
+   the ground, in any point format. It's just what it would be without them.
 
 ## Other rules
 - LAZ is refused, with advice to unpack it. Coordinates are meters on one projected grid, and the
@@ -36,7 +34,9 @@ Each was tried on a made-up survey, and is as described today.
 - A point is ground up to 0.3 m above the ground, undergrowth up to 2 m, and canopy above that. More
   than 1 m below, it's noise. On a rock face, the band that counts as ground is wider.
 - Points that the surveyor marked as withheld, as noise (classes 7 and 18) or as water (9) are counted
-  as withheld, and not used. All other classes in a file are ignored.
+  as withheld, and not used.
+- Points in classes 4, 5 and 6 set the map's size, and are counted and graded by their height like
+  any other, so one within 0.3 m of the ground counts as ground. All other classes are ignored.
 - The ground in a cell is known if at least six cells within 4 m have a ground point, and they lie
   toward all four corners. Cliffs and contours are never drawn over unknown ground.
 - Where a bush hides the top of a knoll, its height is measured from the curve of the ground around

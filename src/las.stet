@@ -110,21 +110,26 @@ pub fn Header.has_blanks(self, records: [u8]) -> Bool {
   false
 }
 
-// Returns none for a point that the surveyor marked as withheld, as noise or as water. Any other
-// class that it was given is ignored.
+// Returns none for a point that the surveyor marked as withheld, as noise or as water.
 pub inline fn Header.read_point(self, record: [u8]) -> Point? {
   if record.size < 20 { fail Problem.cut_short }
 
   is_withheld = (record[15] & if @has_wide_class { 0x04 } else { 0x80 }) != 0
-  class = if @has_wide_class { record[16] } else { record[15] & 0x1f }
-  if is_withheld or class is 7 | 9 | 18 { return none }
+  class = i32(if @has_wide_class { record[16] } else { record[15] & 0x1f })
+  if is_withheld or is_left_out(class) { return none }
 
   x = @x.meters(i32.wrap(record.load_le32(0)))
   y = @y.meters(i32.wrap(record.load_le32(4)))
   z = @z.meters(i32.wrap(record.load_le32(8)))
   point = Point.from_meters(x, y, z) else fail Problem.off_the_earth
-  point
+  Point { ..point, is_object: is_object(class) }
 }
+
+// Low noise, water and high noise.
+inline fn is_left_out(class: i32) -> Bool { (class == 7) | (class == 9) | (class == 18) }
+
+// Medium and high vegetation, and buildings. Low vegetation, which is 3, may be ground.
+inline fn is_object(class: i32) -> Bool { (class >= 4) & (class <= 6) }
 
 // Fills `batch` with what `read_point` gives for the first `count` records, less those that it
 // leaves out. Sixteen are read at a time, unless one of them is out of the ordinary.
@@ -193,14 +198,15 @@ inline fn Header.read_block(
   }
 
   flags = column(words, 3)
-  left_out = if @has_wide_class {
-    classes = column(words_from(records, @record_size, 4), 3)
-    masks.bitmask_x16(k => ((flags[k] & 0x0400_0000) != 0) | is_left_out(classes[k] & 0xff))
+  (withheld, classes) = if @has_wide_class {
+    wide = column(words_from(records, @record_size, 4), 3)
+    (masks.bitmask_x16(k => (flags[k] & 0x0400_0000) != 0), blocks.of(k => wide[k] & 0xff))
   } else {
-    masks.bitmask_x16(k => (flags[k] < 0) | is_left_out((flags[k] >> 24) & 0x1f))
+    (masks.bitmask_x16(k => flags[k] < 0), blocks.of(k => (flags[k] >> 24) & 0x1f))
   }
 
-  (far | left_out) == 0
+  blocks.store(edit batch.is_object, at, blocks.of(k => is_object(classes[k])))
+  (far | withheld | masks.bitmask_x16(k => is_left_out(classes[k]))) == 0
 }
 
 // Returns the lanes that are at or beyond the limits of a Position.
@@ -211,8 +217,6 @@ inline fn to_steps(axis: Axis, edit block: [i32; 16]) -> u16 {
 
   masks.bitmask_x16(k => block[k].abs() >= 0x7fff_ffff)
 }
-
-inline fn is_left_out(class: i32) -> Bool { (class == 7) | (class == 9) | (class == 18) }
 
 inline fn nearest_i32(whole: F64) -> i32 {
   i32(whole.to_int_clamped(i32.min_value(), i32.max_value()))

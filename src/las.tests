@@ -39,10 +39,25 @@ test "every version and point format is read" {
 
 test "withheld points, noise and water are left out, and other classes aren't" {
   expect read_all(changed(sample(2, 1), 415, [each(0x82, 7, 0x27, 9, 0x49)])) == [none]
-  expect read_all(changed(sample(2, 1), 415, [0x64, 7])) == [the_point]
+  expect read_all(changed(sample(2, 1), 415, [0x64, 7])) == [Point { ..the_point, is_object: true }]
   expect read_all(changed(sample(4, 6), 415, [0x04, 2])) == [none]
   expect read_all(changed(sample(4, 6), 415, [0, each(7, 9, 18)])) == [none]
   expect read_all(changed(sample(4, 6), 415, [0x8b, each(39, 41)])) == [the_point]
+}
+
+test "only classes 4, 5 and 6 are objects, and only 7, 9 and 18 are left out, in any format" {
+  format = each(0..11)
+  for byte in 0..if format >= 6 { 256 } else { 128 } {
+    (at, class) = if format >= 6 { (416, byte) } else { (415, byte % 32) }
+    file = changed(sample(4, format), at, [u8(byte)])
+    point = Point { ..the_point, is_object: class is 4 | 5 | 6 }
+    expect read_all(file) == if class is 7 | 9 | 18 { [none] } else { [point] }
+
+    // Sixteen in a row are read another way.
+    header = read_header(file[..max_header_size], file.size)
+    records = List.filled(16, copy file[400..]).flatten()
+    expect in_a_batch(header, records) == one_by_one(header, records)
+  }
 }
 
 test "records after the points aren't taken for points" {
@@ -101,6 +116,10 @@ test "a batch has the points that are read one by one, or is refused as they are
     }
 
     if rng.chance(0.95) { (record[15], record[16]) = (0x61, 2) }
+    if rng.chance(0.3) {
+      record[15 + rng.below(2)] = u8([3, 4, 5, 6, 0x24][rng.below(5)])
+    }
+
     if rng.chance(0.02) {
       record[15 + rng.below(2)] = u8([7, 9, 18, 0x27, 0x29][rng.below(5)])
     }

@@ -1,4 +1,5 @@
-// Finds the lowest point in each cell, a row of bins at a time.
+// Finds the lowest point in each cell, a row of bins at a time. The ground is found from these
+// alone, so objects are passed over here.
 import ./bins { Bin }
 import ./blocks
 import ./grid { Rect }
@@ -9,7 +10,8 @@ import ./rings { Ring, Span }
 // Centimeters, or a mark that's above or below every real height.
 pub type Level = i32 where -(1 << 29) <= it <= 1 << 30
 
-// The height of a cell with no point. It's above every real one, so an erosion passes over it.
+// The height of a cell with no point, or only objects. It's above every real one, so an erosion
+// passes over it.
 pub const vacant: Level = 1 << 30
 
 // Two rows of bins. A place is the steps east within the cell times 32, plus the steps north.
@@ -79,29 +81,21 @@ pub fn Lows.new(area: Rect) -> Lows {
   }
 }
 
-// Whether this is the lowest of a cell's points. Of several as low, it's the one farthest west, and
-// then south.
+// Whether this is the lowest of a cell's points that aren't objects, or vacant if it has none. Of
+// several as low, it's the one farthest west, and then south.
 spec fn is_lowest(stored: [u8], cell: Int, height: Int, place: Int) -> Bool {
-  number = packing.number_of(Entry { cell, east: place / 32, north: place % 32, z: height })
-  (height == vacant or any at in 0..stored.size / 6 { number_at(stored, at) == number })
+  entry = Entry { cell, east: place / 32, north: place % 32, z: height, is_object: false }
+  (height == vacant or any at in 0..stored.size / 6 { entry_at(stored, at) == entry })
     and every at in 0..stored.size / 6 {
-      if entry_at(stored, at).cell == cell { height != vacant and number <= number_at(stored, at) }
+      if entry_at(stored, at).cell == cell and not entry_at(stored, at).is_object {
+        height != vacant and packing.number_of(entry) <= number_at(stored, at)
+      }
     }
-}
-
-spec fn has_no_spare_bit(stored: [u8]) -> Bool {
-  every at in 0..stored.size / 6 { number_at(stored, at) / (1 << 35) % 2 == 0 }
-}
-
-// So the claim on `Lows.add` applies to whatever was packed.
-pub proof fn packing_leaves_the_spare_bit(stored: [u8], all: [points.Point]) {
-  require packing.spells(stored, all)
-  claim stored.size % 6 == 0 and has_no_spare_bit(stored)
 }
 
 // `stored` has all of the bin's points. Every bin has to be added, row by row from the south.
 pub simd fn Lows.add(edit self, bin: Bin, stored: [u8]) {
-  claim if stored.size % 6 == 0 and has_no_spare_bit(stored) {
+  claim if stored.size % 6 == 0 {
     every row in 0..64 {
       every column in 0..64 {
         @heights.get(64 * bin.x + column, 64 * bin.y + row) is some(height)
@@ -192,7 +186,7 @@ inline fn split(keys: [u64], edit heights: [Level], edit places: [u16]) {
   for at in 0..bins.side by 16 {
     block = blocks.load(keys, at)
 
-    // Only `no_point` has the spare bit above its height.
+    // An object has a bit set above its height, and so does `no_point`.
     raised = blocks.of(k => i32((block[k] >> 26) & 0x3ff_ffff))
     blocks.store(edit heights, at, blocks.of<Level>(k => {
       if raised[k] >= 1 << 25 { vacant } else { raised[k] - points.max_height }

@@ -333,16 +333,20 @@ test "vegetation and buildings are counted, and leave the ground as it is, in an
   format = each(0..11)
   var rng = random.new(format)
   with_tool(() => {
-    // Points at running height also add to those that a cell needs in order to be graded.
+    // Points at running height also add to those that a cell needs in order to be graded. And the
+    // ground that bridges a gap in a hollow can be so high that they count as ground.
     for (lifts, rows) in [
       ([-3.0, 2.5, 15.0], ["ground", "undergrowth", "unknown", "contours", "cliffs"]),
-      ([0.7, 1.0, 1.4], ["ground", "canopy", "below the ground"]),
+      ([0.7, 1.0, 1.4], ["canopy", "below the ground"]),
     ] {
       (land, more) = knoll_and_more(edit rng, lifts)
       without = draw_mixed(land, format, edit rng).0
+      lifted = more.map(shot => Shot { ..shot, height: shot.height + 50.0, class: 5 })
+      unplaced = draw_mixed(land + lifted, format, edit rng).0.get("over unknown ground")
       for class in [u8(4), 5, 6] {
         numbers = draw_mixed(land + more.map(shot => Shot { ..shot, class }), format, edit rng).0
         expect rows.map(row => numbers.get(row)) == rows.map(row => without.get(row))
+        expect numbers.get("over unknown ground") == unplaced
         expect numbers.get("points") == land.size + more.size
         expect numbers.get("withheld by the surveyor") == 0
       }

@@ -1,8 +1,9 @@
 // The six bytes that a point is stored in. They don't say which bin it's in.
 //
 // From its lowest bit, a stored point has its steps north and east within its cell, its height, a
-// spare bit, and its cell's number in the bin, row by row. So the least number in a cell is its
-// lowest point, and a tie is settled by place, and never by which point came first.
+// bit that's set for an object, and its cell's number in the bin, row by row. So the least number
+// in a cell is its lowest point that isn't an object, if it has one. A tie is settled by place, and
+// never by which point came first.
 import ./bins
 import ./blocks
 import ./grid { Rect }
@@ -11,7 +12,7 @@ import ./points { Batch, Point }
 pub const stored_size = 6
 
 // What's stored of a point. Every writer and reader is proved against these few definitions.
-pub spec data Entry { cell: Int, east: Int, north: Int, z: Int }
+pub spec data Entry { cell: Int, east: Int, north: Int, z: Int, is_object: Bool }
 
 pub spec fn entry_of(point: Point) -> Entry {
   Entry {
@@ -19,6 +20,7 @@ pub spec fn entry_of(point: Point) -> Entry {
     east: Int(point.x).floor_mod(32),
     north: Int(point.y).floor_mod(32),
     z: point.z,
+    is_object: point.is_object,
   }
 }
 
@@ -28,11 +30,16 @@ pub spec fn entry_in(number: Int) -> Entry {
     east: number / 32 % 32,
     north: number % 32,
     z: number / 1024 % (1 << 25) - points.max_height,
+    is_object: number / (1 << 35) % 2 == 1,
   }
 }
 
 pub spec fn number_of(entry: Entry) -> Int {
-  (entry.cell << 36) + 1024 * (entry.z + points.max_height) + 32 * entry.east + entry.north
+  (entry.cell << 36)
+    + (Int(entry.is_object) << 35)
+    + 1024 * (entry.z + points.max_height)
+    + 32 * entry.east
+    + entry.north
 }
 
 spec fn half_at(stored: [u8], index: Int) -> Int {
@@ -83,7 +90,7 @@ pub proof fn packing_loses_nothing(point: Point) {
   claim entry == entry_of(point)
   claim point.x == 32 * (area.west + entry.cell % 64) + entry.east
   claim point.y == 32 * (area.south + entry.cell / 64) + entry.north
-  claim point.z == entry.z
+  claim point.z == entry.z and point.is_object == entry.is_object
 }
 
 // A stored point's first four bytes, and its last two.
@@ -96,7 +103,7 @@ inline fn pack(point: Point) -> Packed {
   (x, y, height) = (u32(point.x & 2047), u32(point.y & 2047), u32(point.z + points.max_height))
   Packed {
     low: ((height & 0x3f_ffff) << 10) | ((x & 31) << 5) | (y & 31),
-    high: ((y & 0x7e0) << 5) | ((x & 0x7e0) >> 1) | (height >> 22),
+    high: ((y & 0x7e0) << 5) | ((x & 0x7e0) >> 1) | (u32(point.is_object) << 3) | (height >> 22),
   }
 }
 
@@ -174,9 +181,16 @@ inline fn store_block(low: [u32; 16], high: [u32; 16], edit stored: [u8]) {
   }
 }
 
-// Sixteen stored points: each one's cell in its bin, row by row, its steps within that cell, and
-// its height.
-pub data Block { cell: [Cell; 16], east: [i32; 16], north: [i32; 16], z: [i32; 16] }
+// Sixteen stored points: each one's cell in its bin, row by row, its steps within that cell, its
+// height, and whether it's an object.
+pub data Block {
+  cell: [Cell; 16],
+  east: [i32; 16],
+  north: [i32; 16],
+  z: [i32; 16],
+  is_object: [Bool; 16],
+}
+
 pub type Cell = i32 where 0 <= it < bins.cell_count
 
 pub const block_size = 16 * stored_size
@@ -184,7 +198,7 @@ pub const block_size = 16 * stored_size
 pub spec fn Block.entry(self, k: Int) -> Entry {
   require 0 <= k < 16
 
-  Entry { cell: @cell[k], east: @east[k], north: @north[k], z: @z[k] }
+  Entry { cell: @cell[k], east: @east[k], north: @north[k], z: @z[k], is_object: @is_object[k] }
 }
 
 pub inline fn Block.of(stored: [u8]) -> Block {
@@ -201,5 +215,6 @@ pub inline fn Block.of(stored: [u8]) -> Block {
     east: blocks.of(k => i32((low[k] >> 5) & 31)),
     north: blocks.of(k => i32(low[k] & 31)),
     z: blocks.of(k => (((high[k] & 7) << 22) | i32(low[k] >> 10)) - points.max_height),
+    is_object: blocks.of(k => (high[k] & 8) != 0),
   }
 }

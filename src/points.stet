@@ -11,7 +11,9 @@ pub type Position = i32
 pub const max_height = (1 << 24) - 1
 pub type Height = i32 where -max_height <= it <= max_height
 
-pub data Point { x: Position, y: Position, z: Height }
+// `is_object` says that the surveyor classed it as vegetation or a building, so it can't be used to
+// find the ground.
+pub data Point { x: Position, y: Position, z: Height, is_object: Bool = false }
 
 // Returns none for a place that isn't on Earth.
 pub inline fn Point.from_meters(x: F64, y: F64, z: F64) -> Point? {
@@ -36,6 +38,7 @@ pub data Batch {
   x: [Position; batch_size + 32] = [0; batch_size + 32],
   y: [Position; batch_size + 32] = [0; batch_size + 32],
   z: [Height; batch_size + 32] = [0; batch_size + 32],
+  is_object: [Bool; batch_size + 32] = [false; batch_size + 32],
 }
 
 pub type BatchCount = Int where 0 <= it <= batch_size
@@ -43,13 +46,13 @@ pub type BatchCount = Int where 0 <= it <= batch_size
 pub inline fn Batch.put(edit self, at: Int, point: Point) {
   require 0 <= at < batch_size + 32
 
-  (@x[at], @y[at], @z[at]) = (point.x, point.y, point.z)
+  (@x[at], @y[at], @z[at], @is_object[at]) = (point.x, point.y, point.z, point.is_object)
 }
 
 pub inline fn Batch.point(self, at: Int) -> Point {
   require 0 <= at < batch_size + 32
 
-  Point { x: @x[at], y: @y[at], z: @z[at] }
+  Point { x: @x[at], y: @y[at], z: @z[at], is_object: @is_object[at] }
 }
 
 pub spec fn Batch.points(self) -> [Point] {

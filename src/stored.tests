@@ -50,6 +50,7 @@ pub fn points_of(bin: Bin, stored: [u8]) -> List<Point> {
       x: i32(2048 * bin.x + 32 * ((high >> 4) & 63) + ((low >> 5) & 31)),
       y: i32(2048 * bin.y + 32 * (high >> 10) + (low & 31)),
       z: i32(((high & 7) << 22) + (low >> 10) - points.max_height),
+      is_object: (high & 8) != 0,
     }
   })
 }

@@ -75,7 +75,7 @@ type Slot = u32 where it < counts_size
 spec fn class_at(stored: [u8], at: Int, planes: [F32]) -> Int {
   require planes.size == plane_table_size
 
-  Entry { cell, east, north, z } = packing.entry_at(stored, at)
+  Entry { cell, east, north, z, .. } = packing.entry_at(stored, at)
   class_over(
     planes,
     4 * cell,

@@ -197,6 +197,36 @@ test "in rugged land, a tile is the same as its part of the whole, in any order 
   }
 }
 
+// The plain version finds the ground from a survey that has no objects in it.
+test "among objects at any height, a tile is drawn on the ground that the other points give" {
+  set_time_limit(120s)
+  var rng = random.new(each(0..8))
+  area = square(-30, -30, 60)
+  hill = hills.any_hill(:wave, 24.0, edit rng)
+  land = if rng.chance(0.5) {
+    rugged_survey(area, edit rng)
+  } else {
+    survey_of(hill, area, :dense, edit rng)
+  }
+
+  hidden = square(rng.between(-20, 0), rng.between(-20, 0), rng.between(1, 20))
+  var survey = List<Point>()
+  for point in land {
+    survey.push(Point { ..point, is_object: hidden.has(point.cell_x(), point.cell_y()) })
+    if rng.chance(0.3) {
+      z = [point.z + i32(rng.between(-300, 300)), -points.max_height, points.max_height][rng.below(
+        3
+      )]
+      survey.push(Point { ..point, z, is_object: true })
+    }
+  }
+
+  whole = draw_all(area, survey)
+  expect whole.census.total() == survey.size
+  core = square(rng.between(-20, 10), rng.between(-20, 10), 7)
+  expect draw_all(core, survey).inks == whole.inks.cropped(core)
+}
+
 // A tile fetches whole bins, so it does see points that are past its border.
 test "pits and towers just past a tile's border change nothing in it" {
   set_time_limit(120s)

@@ -36,7 +36,7 @@ pub fn draw(core: Rect, survey: [Point], interval: Interval) -> (Grid<Ink>, Cens
 pub fn lows_of(area: Rect, survey: [Point]) -> Lows {
   var lows = Lows.new(area)
   for point in survey {
-    if area.has(point.cell_x(), point.cell_y()) { lows.add(point) }
+    if not point.is_object and area.has(point.cell_x(), point.cell_y()) { lows.add(point) }
   }
 
   lows
