@@ -15,15 +15,23 @@ pub fn square(side: Int, shots_at: fn(Int, Int) -> List<(F64, u8)>) -> List<Shot
   shots
 }
 
-// The file is LAS 1.2 if that has the point format, and otherwise 1.4.
-pub fn of(shots: [Shot], format: Int = 0) -> List<u8> {
-  (version, header_size) = if format <= 3 { (2, 227) } else { (4, 375) }
+// A variable length record.
+pub data Record { user: Text = "LASF_Projection", id: u16, body: List<u8> }
+
+pub fn wkt(text: Str) -> Record { Record { id: 2112, body: concat([text, "\0"]) } }
+
+// The file is LAS 1.2 if that has the point format and no record comes after the points, and
+// otherwise 1.4.
+pub fn of(shots: [Shot], format: Int = 0, before: [Record] = [], after: [Record] = []) -> List<u8> {
+  (version, header_size) = if format <= 3 and after.is_empty() { (2, 227) } else { (4, 375) }
   record_size = [20, 28, 26, 34, 57, 63, 30, 36, 38, 59, 67][format]
   var file = List.filled(header_size, u8(0))
   file[..4].copy_from("LASF")
   (file[24], file[25], file[104]) = (1, u8(version), u8(format))
   file.store_le16(94, u16(header_size))
+  for record in before { file.extend(record.bytes(u16(record.body.size).le_bytes())) }
   file.store_le32(96, u32(file.size))
+  file.store_le32(100, u32(before.size))
   file.store_le16(105, u16(record_size))
   file.store_le32(if version == 4 { 247 } else { 107 }, u32(shots.size))
   for axis in 0..3 { file.store_le64(131 + 8 * axis, F64(0.001).bits()) }
@@ -39,5 +47,40 @@ pub fn of(shots: [Shot], format: Int = 0) -> List<u8> {
     file.extend(record)
   }
 
+  if not after.is_empty() {
+    file.store_le64(235, u64(file.size))
+    file.store_le32(243, u32(after.size))
+  }
+
+  for record in after { file.extend(record.bytes(u64(record.body.size).le_bytes())) }
   file
+}
+
+fn Record.bytes(self, size: [u8]) -> List<u8> {
+  concat(["\0\0", @user.pad_end(16, '\0'), @id.le_bytes(), size, "about".pad_end(32, '\0'), @body])
+}
+
+// These are in the old style of WKT.
+pub const degrees = `GEOGCS["NAD83",DATUM["North_American_Datum_1983",`
+  + `SPHEROID["GRS 1980",6378137,298.257222101]],PRIMEM["Greenwich",0],`
+  + `UNIT["degree",0.0174532925199433]]`
+
+pub fn grid(unit: Str) -> Text {
+  `PROJCS["NAD83 / UTM zone 10N",`
+    + degrees
+    + `,PROJECTION["Transverse_Mercator"],`
+    + `PARAMETER["latitude_of_origin",0],PARAMETER["central_meridian",-123],`
+    + `PARAMETER["scale_factor",0.9996],PARAMETER["false_easting",500000],`
+    + `PARAMETER["false_northing",0],UNIT[`
+    + unit
+    + "]]"
+}
+
+pub fn grid_and_heights(grid_unit: Str, height_unit: Str) -> Text {
+  `COMPD_CS["NAD83 / UTM zone 10N + NAVD88",`
+    + grid(grid_unit)
+    + `,VERT_CS["NAVD88 height",`
+    + `VERT_DATUM["North American Vertical Datum 1988",2005],UNIT[`
+    + height_unit
+    + "]]]"
 }

@@ -3,7 +3,7 @@ import math { pi }
 import random { Rng }
 import server/scenarios { CommandResult, read_file_bytes, run_command, write_file }
 import ./las
-import ./las_files { Shot }
+import ./las_files { Shot, grid, grid_and_heights, wkt }
 
 fn with_tool(scene: fn()) { scenarios.run(main, autostart: false, scene) }
 
@@ -321,10 +321,14 @@ fn wood() -> List<Shot> {
   las_files.square(16, (x, _) => [(0.0, if x < 8 { u8(2) } else { 3 }), (1.0, 4), (10.0, 5)])
 }
 
+const meter = `"metre",1`
 const summary_of_wood = "ground 256, undergrowth 256, canopy 256, walk 256"
 
 test "points that are classed as vegetation are graded by their height" with scenarios {
-  with_tool(() => { expect summary_of(las_files.of(wood())) == summary_of_wood })
+  with_tool(() => {
+    system = wkt(grid_and_heights(meter, meter))
+    expect summary_of(las_files.of(wood(), before: [system])) == summary_of_wood
+  })
 }
 
 test "vegetation and buildings are counted, and leave the ground as it is, in any point format"
@@ -351,5 +355,33 @@ test "vegetation and buildings are counted, and leave the ground as it is, in an
         expect numbers.get("withheld by the surveyor") == 0
       }
     }
+  })
+}
+
+fn not_in_meters(name: Str) -> CommandResult {
+  refusal(
+    "{name}: its positions or heights are in another unit, so it has to be converted to meters"
+  )
+}
+
+test "a survey in feet or degrees is refused, and the last map stays as it was" with scenarios {
+  with_tool(() => {
+    write_file("west.las", las_files.of(wood(), before: [wkt(grid(meter))]))
+    (_, png, world_file) = drawn("west.las")
+
+    thicket = las_files.square(16, (_, _) => [(0.0, u8(1)), (3.0, 1), (4.0, 1)])
+    feet = grid(`"US survey foot",0.304800609601219`)
+    write_file("feet.las", las_files.of(thicket, before: [wkt(feet)]))
+    expect run_command("draw -o out feet.las") == not_in_meters("feet.las")
+
+    write_file("degrees.las", las_files.of(thicket, before: [wkt(las_files.degrees)]))
+    expect run_command("draw -o out degrees.las") == not_in_meters("degrees.las")
+
+    east = thicket.map(shot => Shot { ..shot, x: shot.x + 16 })
+    write_file("east.las", las_files.of(east, before: [
+      wkt(grid_and_heights(meter, `"foot",0.3048`)),
+    ]))
+    expect run_command("draw -o out west.las east.las") == not_in_meters("east.las")
+    expect (saved("out/map.png"), saved("out/map.pgw")) == (png, world_file)
   })
 }
