@@ -20,6 +20,17 @@ pub data Record { user: Text = "LASF_Projection", id: u16, body: List<u8> }
 
 pub fn wkt(text: Str) -> Record { Record { id: 2112, body: concat([text, "\0"]) } }
 
+// Each GeoTIFF key has its number, where its value is, how many values it has, and the value.
+pub fn keys(entries: [[u16; 4]]) -> Record {
+  var body = List<u8>()
+  for word in [u16(1), 1, 0, u16(entries.size)] { body.put_le16(word) }
+  for entry in entries {
+    for word in entry { body.put_le16(word) }
+  }
+
+  Record { id: 34_735, body }
+}
+
 // The file is LAS 1.2 if that has the point format and no record comes after the points, and
 // otherwise 1.4.
 pub fn of(shots: [Shot], format: Int = 0, before: [Record] = [], after: [Record] = []) -> List<u8> {

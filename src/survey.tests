@@ -1,9 +1,11 @@
 import random
 import system { FakeDisk }
 import ./landscape { Landscape }
+import ./las_files { Record }
 import ./points { Point }
 import ./sample
 import ./stored
+import ./systems { Style, System, Unit }
 
 with Fs, Disk, FileInfo, FileControl = FakeDisk.new()
 
@@ -101,4 +103,40 @@ test "however large a file is, a thread takes no more than 40 MB of it at a time
   pieces = pieces_of(sources, piece_bytes, 8)
   expect pieces.all(piece => piece.count * record_size <= 40_000_000)
   expect pieces.sum(piece => piece.count) == sources[0].header.point_count
+}
+
+fn is_accepted(file: [u8]) -> Bool {
+  io.save("a.las", file)
+  _ = open(["a.las"]) catch BadFile(bad) {
+    expect bad.name == "a.las" and bad.problem.ends_with("it has to be converted to meters")
+    return false
+  }
+
+  true
+}
+
+const one_point = [las_files.Shot { x: 0, y: 0, height: 0.0, class: 2 }]
+
+test "a file is refused just if it says that it isn't in meters, in any style and any place" {
+  set_time_limit(120s)
+  var rng = random.new(1)
+  feet = System { grid: :feet, heights: :feet }.record(:old_wkt, edit rng)
+  others = [
+    Record { ..feet, user: "liblas" },
+    Record { ..feet, id: 2111 },
+    Record { id: 2112, body: [] },
+    System { grid: :meters, heights: :meters }.record(:keys, edit rng),
+    System { grid: :meters, heights: :meters }.record(:new_wkt, edit rng),
+  ]
+
+  for _ in 0..600 {
+    (grid, heights) = (Unit.all.get(rng.below(7)), Unit.all.get(rng.below(9)))
+    system = System { grid: if rng.chance(0.4) { :meters } else { grid }, heights }
+    var records = others.filter(_ => rng.chance(0.5))
+    records.push(system.record(Style.all[rng.below(4)], edit rng))
+    rng.shuffle(edit records)
+    cut = rng.below(records.size + 1)
+    file = las_files.of(one_point, rng.below(11), records[..cut], records[cut..])
+    expect (system, is_accepted(file)) == (system, system.is_in_meters())
+  }
 }
