@@ -2,16 +2,14 @@
 
 ## Open questions
 Each was tried on a made-up survey, and is as described today.
-1. **Should a file that says it's in feet or degrees be refused?** In feet, a thicket that's all fight
-   is drawn as runnable forest, with no warning. In degrees, the map is one pixel.
-2. **Should a point that's in two files count once?** Given with a copy of itself, a thin survey went
+1. **Should a point that's in two files count once?** Given with a copy of itself, a thin survey went
    from 89% unknown to 13%, with no new measurement. Delivered tiles often overlap in this way.
-3. **Should points outside their header's bounds be refused?** Bounds are often stale, so they're
+2. **Should points outside their header's bounds be refused?** Bounds are often stale, so they're
    ignored. So a damaged scale, which doubled every height, went unnoticed. And one stray point
    1,900 km east of a 1 km survey is under `--max-area`, and takes 790 MB to draw.
-4. **Should a rock face that falls straight into a lake be black?** Its foot isn't measured, so its
+3. **Should a rock face that falls straight into a lake be black?** Its foot isn't measured, so its
    top is drawn as easy running, right up to the violet.
-5. **Does the club's survey have its low noise marked?** The filter copes with one unmarked echo from
+4. **Does the club's survey have its low noise marked?** The filter copes with one unmarked echo from
    below the ground in each 1,250 m². With one in each 125 m², 83% of a bare field is unknown.
 
 ## Rules that must always hold
@@ -27,10 +25,16 @@ Each was tried on a made-up survey, and is as described today.
 6. Memory doesn't grow in step with the survey: a thread holds no more than one tile's points at a time.
 7. Water, and points that are classed as vegetation or buildings (4, 5 and 6), take no part in finding
    the ground, in any point format. It's just what it would be without them.
+8. A file that says that its positions or heights aren't in meters is never drawn, and the last map
+   stays as it was.
 
 ## Other rules
-- LAZ is refused, with advice to unpack it. Coordinates are meters on one projected grid, and the
-  coordinate system that a file names isn't read.
+- LAZ is refused, with advice to unpack it. Coordinates are meters on one projected grid, and only
+  the units of the coordinate system that a file names are read.
+- A file is refused if any of its `LASF_Projection` records says that it isn't in meters, even if
+  another says that it is. In WKT, a unit is a meter if its length is 1 and it isn't called a foot.
+  In GeoTIFF keys, unit 0 (undefined) says nothing, and 32767 (user-defined) isn't a meter. A record
+  that's damaged anywhere says nothing, and nor do those behind one whose size is wrong.
 - A point is ground up to 0.3 m above the ground, undergrowth up to 2 m, and canopy above that. More
   than 1 m below, it's noise. On a rock face, the band that counts as ground is wider.
 - Points that the surveyor marked as withheld, as noise (classes 7 and 18) or as water (9) are counted

@@ -5,6 +5,7 @@ import masks
 import ./blocks
 import ./points { Batch, BatchCount, Point }
 import ./scales { Axis, Shortcut }
+import ./units { Notation }
 
 pub table Problem | message: Str {
   not_las         | "it isn't a LAS file"
@@ -15,6 +16,7 @@ pub table Problem | message: Str {
   uncounted       | "it holds more points than its header says"
   blank           | "some of its points are blank, as after an unfinished download or copy"
   off_the_earth   | "it has a point whose coordinates aren't on Earth"
+  not_in_meters   | "its positions or heights are in another unit, so it has to be converted to meters"
 }
 
 // No version has a longer header than this.
@@ -30,7 +32,8 @@ pub type Header {
   pub readonly points_at: Size,
   pub readonly point_count: Size,
   pub readonly record_size: RecordSize,
-  has_wide_class: Bool,  // formats 6 to 10
+  pub readonly notes: [Notes; 2],  // those before the points, and those after
+  has_wide_class: Bool,            // formats 6 to 10
   x: Axis,
   y: Axis,
   z: Axis,
@@ -71,10 +74,19 @@ pub fn read_header(start: [u8], file_size: Size) -> Header {
   if count > u64(point_count) { fail Problem.cut_short }
   if count < u64(point_count) { fail Problem.uncounted }
 
+  before = Notes { at: Int(start.load_le16(94)), end: points_at, count: start.load_le32(100) }
+  after = Notes {
+    at: if version >= 4 { end_before(start, 235, file_size) } else { file_size },
+    end: file_size,
+    count: start.le32(243) else 0,
+    is_extended: true,
+  }
+
   Header {
     points_at,
     point_count,
     record_size,
+    notes: [before, after],
     has_wide_class: format >= 6,
     x: read_axis(start, 131),
     y: read_axis(start, 139),
@@ -95,6 +107,39 @@ fn read_axis(start: [u8], at: Size) -> Axis {
   offset = F64.from_bits(start.le64(at + 24) else fail Problem.cut_short)
   if scale == 0.0 or not scale.is_finite() or not offset.is_finite() { fail Problem.bad_header }
   Axis { scale, offset }
+}
+
+// What LAS calls variable length records. There are `count` left, between `at` and `end` in the
+// file, and each has a head and a body.
+pub type Notes { pub readonly at: Size, end: Size, count: u32, is_extended: Bool = false }
+
+// Where a note's body is, and its notation if it holds the coordinate system.
+pub data Note { at: Size, size: Size, notation: Notation? }
+
+// Returns the size of the head that's at `at`, or none if there are no more.
+pub fn Notes.head_size(self) -> Size? {
+  size = if @is_extended { 60 } else { 54 }
+  if @count > 0 and @at + size <= @end { size } else { none }
+}
+
+// Moves past the note that has this head. Returns none if it doesn't fit, since nothing from there
+// on can be made out.
+pub fn Notes.next(edit self, head: [u8]) -> Note? {
+  claim if result is some(note) { old @at < note.at and note.at + note.size == @at <= @end }
+
+  at = @at + try @head_size()
+  size = if @is_extended { try head.le64(20) } else { u64(try head.le16(20)) }
+  if size > u64(@end - at) { return none }
+  (@at, @count) = (at + Int(size), @count - 1)
+
+  is_projection = (try head.slice(2, 18)).cut(0).0.trim_end() == "LASF_Projection".bytes
+  notation: Notation? = match try head.le16(18) {
+    2112 if is_projection => :wkt
+    34_735 if is_projection => :geotiff_keys
+    else => none
+  }
+
+  Note { at, size: Int(size), notation }
 }
 
 // What was never written reads as zeros, or on flash memory as ones. One such record could be a

@@ -7,6 +7,7 @@ import ./las { Header }
 import ./packing
 import ./points { Batch }
 import ./sorter { Sorter }
+import ./units
 import ./writer { Writer }
 
 // A thread sorts this much of a file at a time, and reads it in parts that fit its cache.
@@ -22,7 +23,7 @@ BadFile is Shown {
 // A file is opened again for each piece, since a survey may have more files than can be open.
 pub type Source { path: Path, name: Text, stat: io.Stat, header: Header }
 
-// Checks every file's header, so that a bad one is refused before the long work begins.
+// Checks every file's header and units, so that a bad one is refused before the long work begins.
 pub fn open(paths: [Path]) -> List<Source> {
   var sources = List<Source>(), seen = Set<(Int, Int)>()
   for path in paths {
@@ -35,12 +36,34 @@ pub fn open(paths: [Path]) -> List<Source> {
     }
 
     seen.add((stat.device, stat.inode))
-    start = file.read_exact(0, min(stat.size, las.max_header_size)) else fail file.error(:changed)
+    start = read_part(file, 0, min(stat.size, las.max_header_size))
     header = las.read_header(start, stat.size) catch e { fail BadFile { name, problem: e.message } }
+    if not is_in_meters(file, header) {
+      fail BadFile { name, problem: las.Problem.not_in_meters.message }
+    }
+
     sources.push(Source { path, name, stat, header })
   }
 
   sources
+}
+
+// A file is taken to be in meters unless one of its notes says otherwise.
+fn is_in_meters(file: io.File, header: Header) -> Bool {
+  for first in header.notes {
+    var notes = first
+    while notes.head_size() is some(size) {
+      note = notes.next(read_part(file, notes.at, size)) else break
+      notation = note.notation else continue
+      if units.is_other_than_meters(notation, read_part(file, note.at, note.size)) { return false }
+    }
+  }
+
+  true
+}
+
+fn read_part(file: io.File, at: Size, size: Size) -> List<u8> {
+  file.read_exact(at, size) else fail file.error(:changed)
 }
 
 // Only one thread at a time can write to a file, so the pieces take turns among several.

@@ -140,3 +140,28 @@ test "a file is refused just if it says that it isn't in meters, in any style an
     expect (system, is_accepted(file)) == (system, system.is_in_meters())
   }
 }
+
+test "a record that isn't counted or doesn't fit says nothing, and hides no other" {
+  (feet, empty) = (las_files.wkt(las_files.grid(`"foot",0.3048`)), las_files.wkt(""))
+
+  // Where the count is, and where the size of the first record is.
+  (is_before, is_count) = (each(true, false), each(true, false))
+  (count_at, size_at) = if is_before { (100, 375 + 20) } else { (243, 375 + 54 + 1 + 30 + 20) }
+  (before, after) = if is_before { (feet, empty) } else { (empty, feet) }
+  var file = las_files.of(one_point, 6, [before], [after])
+  expect not is_accepted(file)
+  if is_count { file[count_at] = 0 } else { file[size_at] += 1 }
+  expect is_accepted(file)
+
+  var both = las_files.of(one_point, 6, [copy feet], [copy feet])
+  both[if is_before { 375 + 21 } else { both.size - feet.body.size - 33 }] = 0xff
+  expect not is_accepted(both)
+}
+
+test "a count of records that's too high only finds those that are there" {
+  system = las_files.wkt(las_files.grid(each(`"foot",0.3048`, `"metre",1`)))
+  var file = las_files.of(one_point, 6, [copy system], [system])
+  is_in_meters = is_accepted(file)
+  for at in [100, 243] { file.store_le32(at, u32.max_value()) }
+  expect is_accepted(file) == is_in_meters
+}
