@@ -26,6 +26,12 @@ pub type Band {
     start <= end <= @size and (not @is_intact or spells(@bytes[start..end], in_bin(@survey, bin)))
   }
 
+// Whether every read that a function has made so far gave what had been written. Whatever carries
+// an `is_intact` claims that it's true then, so the claims that depend on one can't be emptied.
+pub spec fn were_reads_right() -> Bool {
+  every fetch_run returned is_as_written { is_as_written }
+}
+
 pub fn Band.new(index: Index, max_points: Size) -> Band {
   proved require max_points <= 1_000_000
   claim result.survey == index.points and result.is_intact
@@ -45,6 +51,7 @@ pub fn Band.load<E>(edit self, index: Index, bin: Bin, read: fn(Run, edit [u8]) 
   // It gives all of the bin's points, once each, and no others.
   claim if succeeds and @is_intact { spells(@stored(bin), in_bin(index.points, bin)) }
   claim if @is_intact { old @is_intact }
+  claim if succeeds and old @is_intact and were_reads_right() { @is_intact }
 
   if @held.has(bin) { return }
 
@@ -75,11 +82,13 @@ pub fn Band.stored(self, bin: Bin) -> [u8] {
 fn fetch<E>(runs: [Run], read: fn(Run, edit [u8]) fails E, edit into: [u8]) -> ProofOnly<Bool> {
   proved require into.size == runs.sum(run => Int(run.size))
   claim if succeeds and result { spells(into, bins.points_of(runs)) }
+  claim if succeeds and were_reads_right() { result }
 
   var end = 0
   spec var is_intact = true
   for done, run in runs {
     invariant end == runs[..done].sum(one => Int(one.size)) and 0 <= end <= into.size
+    invariant if were_reads_right() { is_intact }
     invariant if is_intact { spells(into[..end], bins.points_of(runs[..done])) }
 
     spec before = into[..end]
@@ -100,12 +109,9 @@ fn fetch<E>(runs: [Run], read: fn(Run, edit [u8]) fails E, edit into: [u8]) -> P
   proof_only(is_intact)
 }
 
-inline fn fetch_run<E>(
-  run: Run,
-  read: fn(Run, edit [u8]) fails E,
-  edit into: [u8],
-) -> ProofOnly<Bool> {
+fn fetch_run<E>(run: Run, read: fn(Run, edit [u8]) fails E, edit into: [u8]) -> ProofOnly<Bool> {
   proved require into.size == run.size
+  claim if succeeds { result == spells(into, run.points) }
 
   read(run, edit into)
   proof_only(spells(into, run.points))
