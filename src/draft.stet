@@ -1,5 +1,6 @@
 // Drafts the whole map: plans the tiles, draws them on all cores, and joins them.
 import cores
+import ./band { were_reads_right }
 import ./bins { count_within, is_within }
 import ./classes { Census, Class }
 import ./grid { Rect }
@@ -27,6 +28,8 @@ pub fn draw(survey: Survey, area: Rect, tiling: Tiling, interval: relief.Interva
 
 fn draw_unchecked(survey: Survey, area: Rect, tiling: Tiling, interval: relief.Interval) -> Draft {
   proved require survey.index.extent == area
+
+  claim if succeeds and were_reads_right() { result.is_intact }
 
   // However the map is cut into tiles, it counts as many points as the files' headers say.
   claim if succeeds and result.is_intact { result.census.exact_total() == survey.point_count }
@@ -101,6 +104,7 @@ proof fn one_more_point(all: [Point], last: Point, tiles: [Rect]) {
 }
 
 fn draw_tile(survey: Survey, core: Rect, interval: relief.Interval) -> Sheet {
+  claim if succeeds and were_reads_right() { result.is_intact }
   claim if succeeds and result.is_intact {
     result.census.exact_total() == count_within(survey.index.points, core)
   }

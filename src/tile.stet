@@ -1,5 +1,5 @@
 // Draws one tile from south to north, from its own points and those that it borrows from around it.
-import ./band { Band }
+import ./band { Band, were_reads_right }
 import ./bins { Bin, Index, Run }
 import ./blocks
 import ./cover { Cover, StoredGrade }
@@ -65,6 +65,10 @@ type Tile {
 
 spec fn are_intact(bands: [Band; 2]) -> Bool { bands[0].is_intact and bands[1].is_intact }
 
+spec fn Tile.stays_intact(self, earlier: Tile) -> Bool {
+  if are_intact(earlier.bands) and were_reads_right() { are_intact(@bands) }
+}
+
 // Whether it has taken every step that the rows before `row` allow, and no others.
 spec fn Tile.is_ready_for(self, row: Int) -> Bool {
   (y, graded) = (row - plane_lag, @grader.area)
@@ -85,6 +89,8 @@ pub fn draw<E>(
 ) -> Sheet {
   require core.width() > 0, core.height() > 0
   proved require max_held <= 1_000_000
+
+  claim if succeeds and were_reads_right() { result.is_intact }
 
   // Each point in or near the tile is classified once.
   claim if succeeds and result.is_intact {
@@ -110,11 +116,13 @@ pub fn draw<E>(
   all = bins.overlapping(window)
   for y in all.south..all.north {
     invariant tile.is_ready_for((64 * y).clamp(window.south, window.north))
+    invariant if were_reads_right() { are_intact(tile.bands) }
 
     tile.find_lows(y, index, read)
     rows = Bin { x: all.west, y }.area().shared(window)
     for row in rows.south..rows.north {
       invariant tile.core == core and tile.survey == index.points and tile.is_ready_for(row)
+      invariant if were_reads_right() { are_intact(tile.bands) }
 
       tile.add_row(row, index, read)
     }
@@ -142,6 +150,7 @@ fn Tile.new(core: Rect, interval: Interval, index: Index, band_points: Size) -> 
   claim result.core == core
     and result.survey == index.points
     and result.is_ready_for(core.south - border)
+  claim are_intact(result.bands)
 
   grader = Grader.new(core)
   proof hits.match_at_first(index.points, grader.area, grader.next)
@@ -163,10 +172,13 @@ fn Tile.new(core: Rect, interval: Interval, index: Index, band_points: Size) -> 
 // Finds the lowest points in row y of the bins.
 fn Tile.find_lows<E>(edit self, y: Int, index: Index, read: fn(Run, edit [u8]) fails E) {
   proved require @survey == index.points
+  claim if succeeds { @stays_intact(old self) }
 
   all = bins.overlapping(@core.grown(border))
   @bands[y & 1].clear()
   for x in all.west..all.east {
+    invariant @stays_intact(old self)
+
     bin = Bin { x, y }
     @bands[y & 1].load(index, bin, read)
     @lows.add(bin, @bands[y & 1].stored(bin))
@@ -176,7 +188,7 @@ fn Tile.find_lows<E>(edit self, y: Int, index: Index, read: fn(Run, edit [u8]) f
 // Takes every step as far as it can go, now that the lowest points are known up to `row`.
 fn Tile.add_row<E>(edit self, row: Int, index: Index, read: fn(Run, edit [u8]) fails E) {
   proved require @survey == index.points and @is_ready_for(row)
-  claim if succeeds { @is_ready_for(row + 1) }
+  claim if succeeds { @is_ready_for(row + 1) and @stays_intact(old self) }
 
   @ground.add_row(@lows, row)
 
@@ -211,8 +223,11 @@ fn Tile.count_band<E>(edit self, y: Int, index: Index, read: fn(Run, edit [u8]) 
     @grader.next.y == y + 1 and @grader.next.x == @grader.area.west >> 6
   }
 
+  claim if succeeds { @stays_intact(old self) }
+
   graded = bins.overlapping(@grader.area)
   for x in graded.west..graded.east {
+    invariant @stays_intact(old self)
     invariant if x < graded.east {
       @grader.next == Bin { x, y }
     } else {
@@ -225,7 +240,9 @@ fn Tile.count_band<E>(edit self, y: Int, index: Index, read: fn(Run, edit [u8]) 
 
 fn Tile.count_bin<E>(edit self, bin: Bin, index: Index, read: fn(Run, edit [u8]) fails E) {
   proved require @survey == index.points and @grader.next == bin and bins.touches(@grader.area, bin)
-  claim if succeeds { @grader.next == bins.after(@grader.area, bin) }
+  claim if succeeds {
+    @grader.next == bins.after(@grader.area, bin) and @stays_intact(old self)
+  }
 
   edit band = @bands[bin.y & 1]
   band.load(index, bin, read)
