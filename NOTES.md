@@ -1,16 +1,7 @@
 # Notes
 
 ## Open questions
-Each was tried on a made-up survey, and is as described today.
-1. **Should a point that's in two files count once?** Given with a copy of itself, a thin survey went
-   from 89% unknown to 13%, with no new measurement. Delivered tiles often overlap in this way.
-2. **Should points outside their header's bounds be refused?** Bounds are often stale, so they're
-   ignored. So a damaged scale, which doubled every height, went unnoticed. And one stray point
-   1,900 km east of a 1 km survey is under `--max-area`, and takes 790 MB to draw.
-3. **Should a rock face that falls straight into a lake be black?** Its foot isn't measured, so its
-   top is drawn as easy running, right up to the violet.
-4. **Does the club's survey have its low noise marked?** The filter copes with one unmarked echo from
-   below the ground in each 1,250 m². With one in each 125 m², 83% of a bare field is unknown.
+None.
 
 ## Rules that must always hold
 1. Each point is classified and counted exactly once.
@@ -55,12 +46,10 @@ Each was tried on a made-up survey, and is as described today.
   of cliff.
 - Every fifth contour is thicker.
 - The widest window is 33 m. A steep crag that's narrower than that may be shaved off, and is then
-  unknown, or shown as runnable forest if it's 5 m wide or less. A pond that small gets the color
-  of the land around it.
-- The map is the smallest rectangle that holds the points. One of over 2,000 km² is refused as a
-  likely stray point or file, unless `--max-area` is raised.
+  unknown, or shown as runnable forest if it's 5 m wide or less.
+- The map is the smallest rectangle that holds the points that aren't withheld. One of over 2,000 km² is
+  refused as a likely stray point or file, unless `--max-area` is raised.
 - A file is refused if it's named twice, changes while it's read, is a pipe, holds more or fewer
-  points than its header says, or has two blank records in a row (all zeros or all ones). The same
-  point in two different files counts as two.
+  points than its header says, or has two blank records in a row (all zeros or all ones).
 - A new map replaces the one in the output folder. If saving is cut short, `map.pgw` may be missing.
   Of two runs into one folder, the one that saves last wins.

@@ -316,6 +316,19 @@ test "a roof, a thicket or a canopy that's classed as one and hides the ground i
   })
 }
 
+// README.md gives these limits.
+test "a narrow pond or shed is drawn as the land around it, and one of 8 m is unknown"
+    with scenarios {
+  set_time_limit(120s)
+  with_tool(() => {
+    expect summary_of(field_with(24, 4, 0.0, 9)).ends_with(", unknown 4, open land 572")
+    expect summary_of(field_with(24, 4, 3.0, 6)).contains("runnable forest")
+    for class in [u8(4), 5, 6, 9] {
+      expect summary_of(field_with(24, 8, 3.0, class)).ends_with(", unknown 68, open land 508")
+    }
+  })
+}
+
 // Low vegetation, which is class 3, is all that's under the east half.
 fn wood() -> List<Shot> {
   las_files.square(16, (x, _) => [(0.0, if x < 8 { u8(2) } else { 3 }), (1.0, 4), (10.0, 5)])
