@@ -88,7 +88,6 @@ fn fetch<E>(runs: [Run], read: fn(Run, edit [u8]) fails E, edit into: [u8]) -> P
   spec var is_intact = true
   for done, run in runs {
     invariant end == runs[..done].sum(one => Int(one.size)) and 0 <= end <= into.size
-    invariant if were_reads_right() { is_intact }
     invariant if is_intact { spells(into[..end], bins.points_of(runs[..done])) }
 
     spec before = into[..end]

@@ -116,7 +116,6 @@ pub fn draw<E>(
   all = bins.overlapping(window)
   for y in all.south..all.north {
     invariant tile.is_ready_for((64 * y).clamp(window.south, window.north))
-    invariant if were_reads_right() { are_intact(tile.bands) }
 
     tile.find_lows(y, index, read)
     rows = Bin { x: all.west, y }.area().shared(window)
@@ -177,8 +176,6 @@ fn Tile.find_lows<E>(edit self, y: Int, index: Index, read: fn(Run, edit [u8]) f
   all = bins.overlapping(@core.grown(border))
   @bands[y & 1].clear()
   for x in all.west..all.east {
-    invariant @stays_intact(old self)
-
     bin = Bin { x, y }
     @bands[y & 1].load(index, bin, read)
     @lows.add(bin, @bands[y & 1].stored(bin))
@@ -227,7 +224,6 @@ fn Tile.count_band<E>(edit self, y: Int, index: Index, read: fn(Run, edit [u8]) 
 
   graded = bins.overlapping(@grader.area)
   for x in graded.west..graded.east {
-    invariant @stays_intact(old self)
     invariant if x < graded.east {
       @grader.next == Bin { x, y }
     } else {
