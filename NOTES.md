@@ -6,18 +6,24 @@ None.
 ## Rules that must always hold
 1. Each point is classified and counted exactly once.
 2. The map has no seams: it and the counts are the same for any tile size or thread count, and for
-   any order of the points.
+   any order of the points. So is `map.dxf`, byte for byte.
 3. Ground with too few measurements is marked unknown, and is never shown as easy running.
 4. Trees, bushes and roofs aren't taken for ground, and hills and cliffs aren't shaved off as trees.
    A smooth, rounded knoll or ridge that's at least 12 m wide and nowhere steeper than 40 degrees is
    ground, whichever way it runs. If it's well measured and has no bushes, it gets no green and no
    unknown.
 5. A damaged or incomplete survey is refused, and never drawn as if it were whole.
-6. Memory doesn't grow in step with the survey: a thread holds no more than one tile's points at a time.
+6. Memory doesn't grow in step with the survey, even with `--lines`: a thread holds no more than one
+   tile's points at a time.
 7. Water, and points that are classed as vegetation or buildings (4, 5 and 6), take no part in finding
    the ground, in any point format. It's just what it would be without them.
 8. A file that says that its positions or heights aren't in meters is never drawn, and the last map
    stays as it was.
+9. Each contour in `map.dxf` is one whole line, which closes or else ends only beside violet or the
+   map's edge. Contours never cross, and no line enters violet.
+10. `map.dxf` is never left partly written, or beside another map's picture. A refused run leaves it,
+    `map.png` and `map.pgw` alone.
+11. The picture, `map.pgw` and the counts of points and colors are the same with or without `--lines`.
 
 ## Other rules
 - LAZ is refused, with advice to unpack it. Coordinates are meters on one projected grid, and only
@@ -51,5 +57,16 @@ None.
   refused as a likely stray point or file, unless `--max-area` is raised.
 - A file is refused if it's named twice, changes while it's read, is a pipe, holds more or fewer
   points than its header says, or has two blank records in a row (all zeros or all ones).
-- A new map replaces the one in the output folder. If saving is cut short, `map.pgw` may be missing.
-  Of two runs into one folder, the one that saves last wins.
+- Lines run through squares of four neighboring cells' centers, none of them violet, in straight steps
+  from side to side. A center has the smoothed height that the picture's contours come from.
+- A contour lies at each multiple of `--contours`, zero and below included. It crosses each side
+  between a center at or above its height and one below, by linear interpolation. If a square's high
+  centers are opposite, it cuts off the low corners. Where the ground is exactly at its height, it may
+  touch itself. A ring that's both a depression and an index contour is a depression.
+- A cliff's line outlines the black cells in the same way, but through the middles of the sides. A step
+  is kept only if its two sides' other centers add up to more height than their black ones.
+- Lengths are measured flat, before points are rounded to the millimeter. No two points in a row are
+  alike, and a ring doesn't repeat its first.
+- A new map replaces the one in the output folder, and a run without `--lines` removes `map.dxf`. If
+  saving is cut short, `map.pgw` and `map.dxf` may be missing. Of two runs into one folder, the one that
+  saves last wins.
