@@ -10,7 +10,7 @@ pub type Mark = contour | index_contour | cliff
 pub type Interval = Int where it >= 1
 
 // Every fifth contour is drawn thicker.
-const index_every = 5
+pub const index_every = 5
 
 // A cliff falls this far in 2 m, and `cliff_excess` farther than the slope on its two sides does.
 const cliff_drop: F32 = 150.0
