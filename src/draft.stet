@@ -12,21 +12,35 @@ import ./relief
 import ./sheet { Sheet }
 import ./survey { Survey }
 import ./swatch { Swatch }
+import ./terrain { Terrain }
 import ./tile
 
 // `is_intact` says whether every read of a scratch file gave what had been written there.
 pub data Draft { picture: Picture, census: Census, is_intact: ProofOnly<Bool> }
 
-pub fn draw(survey: Survey, area: Rect, tiling: Tiling, interval: relief.Interval) -> Draft {
+// If there's a `terrain`, it's filled in too.
+pub fn draw(
+  survey: Survey,
+  area: Rect,
+  tiling: Tiling,
+  interval: relief.Interval,
+  terrain: Terrain?,
+) -> Draft {
   proved require survey.index.extent == area
 
   // The proof can't cover the scratch files, so this is checked too.
-  draft = draw_unchecked(survey, area, tiling, interval)
+  draft = draw_unchecked(survey, area, tiling, interval, terrain)
   if draft.census.total() != survey.point_count { panic("a point was lost or counted twice") }
   draft
 }
 
-fn draw_unchecked(survey: Survey, area: Rect, tiling: Tiling, interval: relief.Interval) -> Draft {
+fn draw_unchecked(
+  survey: Survey,
+  area: Rect,
+  tiling: Tiling,
+  interval: relief.Interval,
+  terrain: Terrain?,
+) -> Draft {
   proved require survey.index.extent == area
 
   claim if succeeds and were_reads_right() { result.is_intact }
@@ -49,7 +63,7 @@ fn draw_unchecked(survey: Survey, area: Rect, tiling: Tiling, interval: relief.I
     tiles,
     :in_order,
     Draft { picture: Picture.new(area), census: Census.new(), is_intact: proof_only(true) },
-    core => draw_tile(survey, core, interval),
+    core => draw_tile(survey, core, interval, terrain),
     (edit joined, take drawn) => joined.add(drawn),
   )
 
@@ -103,7 +117,7 @@ proof fn one_more_point(all: [Point], last: Point, tiles: [Rect]) {
       + tiles.count(tile => tile.has(last.cell_x(), last.cell_y()))
 }
 
-fn draw_tile(survey: Survey, core: Rect, interval: relief.Interval) -> Sheet {
+fn draw_tile(survey: Survey, core: Rect, interval: relief.Interval, terrain: Terrain?) -> Sheet {
   claim if succeeds and were_reads_right() { result.is_intact }
   claim if succeeds and result.is_intact {
     result.census.exact_total() == count_within(survey.index.points, core)
@@ -116,5 +130,16 @@ fn draw_tile(survey: Survey, core: Rect, interval: relief.Interval) -> Sheet {
     return Sheet { inks: Swatch.unknown(core), census: Census.new() }
   }
 
-  tile.draw(core, interval, survey.index, (run, edit into) => survey.fetch(run, edit into))
+  drawn = tile.draw(
+    core,
+    interval,
+    survey.index,
+    (run, edit into) => survey.fetch(run, edit into),
+    (y, marked) => if terrain is some(kept) {
+      kept.put_heights(core.west, y, marked.smoothed_row())
+    },
+  )
+
+  if terrain is some(kept) { kept.put_inks(drawn.inks) }
+  drawn
 }

@@ -72,7 +72,7 @@ fn draw_map(files: Files, options: Draw) {
   if area.cell_count().ceil_div(1_000_000) > options.max_area { fail Refusal.too_wide(area) }
 
   tiling = Tiling { side: options.tile, max_points: options.tile_points, threads: cores.count() }
-  drafted = draft.draw(loaded, area, tiling, options.contours.units)
+  drafted = draft.draw(loaded, area, tiling, options.contours.units, none)
   loaded.free_scratch()
   summary = report.summary(drafted)
   save_map(folder, (take drafted.picture).into_png(), picture.world_file(area))

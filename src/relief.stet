@@ -171,31 +171,54 @@ inline fn sorted(a: F32, b: F32, c: F32) -> (F32, F32, F32) {
 
 simd fn Relief.add_levels(edit self, y: Int) {
   (span, interval) = (Span.around(@area.grown(1)), @interval)
-  wide = span.grown(2)
-  rows = [
-    @precise.row(y - 2, wide),
-    @precise.row(y - 1, wide),
-    @precise.row(y, wide),
-    @precise.row(y + 1, wide),
-    @precise.row(y + 2, wide),
-  ]
+  rows = rows_to_smooth(@precise, y, span)
   @levels.advance(y)
   edit levels = @levels.row(y, span)
   for at in 0..span.size - 15 by 16 {
-    var total = blocks.load(rows[2], at + 2), count = [1.0; 16]
-    for pair in 0..8 {
-      (east, north) = ([1, 0, 1, -1, 2, 0, 2, -2][pair], [0, 1, 1, 1, 0, 2, 2, 2][pair])
-      a = blocks.load(rows[2 + north], at + 2 + east)
-      b = blocks.load(rows[2 - north], at + 2 - east)
-      for k in 0..16 {
-        both = a[k] + b[k]
-        total[k] = if both.is_nan() { total[k] } else { total[k] + both }
-        count[k] = if both.is_nan() { count[k] } else { count[k] + 2.0 }
-      }
-    }
-
+    (total, count) = sums_at(rows, at)
     blocks.store(edit levels, at, blocks.of(k => (total[k] / (count[k] * interval)).floor()))
   }
+}
+
+// Returns the heights that the contours come from, for the row of findings that was made last.
+pub simd fn Relief.smoothed_row(self) -> List<F64> {
+  span = Span.around(@area)
+  rows = rows_to_smooth(@precise, @findings.newest, span)
+  var heights = List.filled(span.size, 0.0)
+  for at in 0..span.size - 15 by 16 {
+    (total, count) = sums_at(rows, at)
+    blocks.store(edit heights, at, blocks.of(k => total[k] / count[k]))
+  }
+
+  copy heights[@area.west - span.west..][..@area.width()]
+}
+
+inline fn rows_to_smooth(heights: Ring<F64>, y: Int, span: Span) -> [[F64]; 5] {
+  wide = span.grown(2)
+  [
+    heights.row(y - 2, wide),
+    heights.row(y - 1, wide),
+    heights.row(y, wide),
+    heights.row(y + 1, wide),
+    heights.row(y + 2, wide),
+  ]
+}
+
+// Returns the total and the number of the heights that are averaged to smooth each of 16 cells.
+inline fn sums_at(rows: [[F64]; 5], at: Int) -> ([F64; 16], [F64; 16]) {
+  var total = blocks.load(rows[2], at + 2), count = [1.0; 16]
+  for pair in 0..8 {
+    (east, north) = ([1, 0, 1, -1, 2, 0, 2, -2][pair], [0, 1, 1, 1, 0, 2, 2, 2][pair])
+    a = blocks.load(rows[2 + north], at + 2 + east)
+    b = blocks.load(rows[2 - north], at + 2 - east)
+    for k in 0..16 {
+      both = a[k] + b[k]
+      total[k] = if both.is_nan() { total[k] } else { total[k] + both }
+      count[k] = if both.is_nan() { count[k] } else { count[k] + 2.0 }
+    }
+  }
+
+  (total, count)
 }
 
 simd fn Relief.add_findings(edit self, y: Int) {

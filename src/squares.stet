@@ -77,7 +77,7 @@ fn exit_for(levels: [Int; 4], level: Int, entry: Corner) -> Corner {
 }
 
 // One step leaves by each side where the contour enters the next square, so it can't end or fork.
-proof fn steps_pair_off(levels: [Int; 4], level: Int, side: Corner) {
+pub proof fn steps_pair_off(levels: [Int; 4], level: Int, side: Corner) {
   claim if levels[side] < level <= levels[after(side)] {
     any entry in 0..4 {
       enters(levels, level, entry) and exit_for(levels, level, entry) == side
@@ -101,7 +101,7 @@ spec fn rank(levels: [Int; 4], level: Int, side: Int) -> (Int, Int) {
 spec fn is_before(a: (Int, Int), b: (Int, Int)) -> Bool { a.0 < b.0 or (a.0 == b.0 and a.1 < b.1) }
 
 // Two steps would cross if just one end of the second lay between the ends of the first.
-proof fn steps_never_cross(levels: [Int; 4], first: Int, a: Corner, second: Int, b: Corner) {
+pub proof fn steps_never_cross(levels: [Int; 4], first: Int, a: Corner, second: Int, b: Corner) {
   require enters(levels, first, a), enters(levels, second, b)
 
   spec (start, end) = (rank(levels, first, a), rank(levels, first, exit_for(levels, first, a)))

@@ -79,12 +79,14 @@ spec fn Tile.is_ready_for(self, row: Int) -> Bool {
       == if y >= graded.north { ((graded.north - 1) >> 6) + 1 } else { max(y, graded.south) >> 6 }
 }
 
-// `read` has to fetch the bytes of one of the index's runs.
+// `read` has to fetch the bytes of one of the index's runs. `on_row` is called for each row of the
+// core, just as the relief has marked it.
 pub fn draw<E>(
   core: Rect,
   interval: Interval,
   index: Index,
   read: fn(Run, edit [u8]) fails E,
+  on_row: fn(Int, Relief) fails E,
   max_held: Size = max_band_points,
 ) -> Sheet {
   require core.width() > 0, core.height() > 0
@@ -124,6 +126,8 @@ pub fn draw<E>(
       invariant if were_reads_right() { are_intact(tile.bands) }
 
       tile.add_row(row, index, read)
+      marked = row - plane_lag - relief.reach
+      if core.south <= marked < core.north { on_row(marked, tile.relief) }
     }
   }
 

@@ -19,8 +19,17 @@ data Drawn { inks: Grid<Ink>, census: Census }
 // Every tile that these tests draw is compared with the plain version's.
 fn draw_all(core: Rect, survey: [Point], interval: relief.Interval = 500) -> Drawn {
   (scratch, index) = stored.store([copy survey])
-  sheet =
-    draw(core, interval, index, (run, edit into) => into.copy_from(scratch[run.at..][..run.size]))
+  var heights = Grid<F64?>.filled(core, none)
+  sheet = draw(
+    core,
+    interval,
+    index,
+    (run, edit into) => into.copy_from(scratch[run.at..][..run.size]),
+    (y, marked) => for at, height in marked.smoothed_row() {
+      if not height.is_nan() { heights.at(core.west + at, y) = height }
+    },
+  )
+
   var numbers = Grid.filled(core, u8(0))
   for y in core.south..core.north {
     sheet.inks.copy_row(y, edit numbers.row(y, core.west, core.east))
@@ -31,7 +40,7 @@ fn draw_all(core: Rect, survey: [Point], interval: relief.Interval = 500) -> Dra
     census: sheet.census,
   }
 
-  expect (drawn.inks, drawn.census) == plain.draw(core, survey, interval)
+  expect (drawn.inks, drawn.census, heights) == plain.draw(core, survey, interval)
   drawn
 }
 
@@ -443,10 +452,17 @@ test "a tile reads again the points that it has no room to hold, and draws the s
   var sheets = List<Sheet>(), points_read = List<Int>()
   for max_held in [survey.size, survey.size / 3, 0] {
     var bytes = 0
-    sheet = draw(core, 500, index, (run, edit into) => {
-      into.copy_from(scratch[run.at..][..run.size])
-      bytes += run.size
-    }, max_held)
+    sheet = draw(
+      core,
+      500,
+      index,
+      (run, edit into) => {
+        into.copy_from(scratch[run.at..][..run.size])
+        bytes += run.size
+      },
+      (_, _) => {},
+      max_held,
+    )
 
     sheets.push(sheet)
     points_read.push(bytes / packing.stored_size)

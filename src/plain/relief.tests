@@ -100,6 +100,18 @@ inline fn rise_across(heights: Grid<F32?>, x: Int, y: Int, east: Int, north: Int
 
 // Returns the number of the highest contour that isn't above the smoothed ground.
 inline fn level_at(heights: Grid<F32?>, x: Int, y: Int, interval: Interval) -> Int? {
+  height = try smoothed_at(heights, x, y)
+  level = (height / F64(interval)).floor().to_int() else panic("heights are finite")
+  level
+}
+
+// Returns the smoothed ground for an area that's smaller by `reach`.
+pub fn smoothed(planes: Grid<Plane?>) -> Grid<F64?> {
+  heights = Grid<F32?>.filled_by(planes.area.grown(-1), (x, y) => median_height(planes, x, y))
+  Grid<F64?>.filled_by(planes.area.grown(-reach), (x, y) => smoothed_at(heights, x, y))
+}
+
+inline fn smoothed_at(heights: Grid<F32?>, x: Int, y: Int) -> F64? {
   var total = F64(try heights.at(x, y)), count = 1.0
   for (east, north) in [(1, 0), (0, 1), (1, 1), (-1, 1), (2, 0), (0, 2), (2, 2), (-2, 2)] {
     if heights.at(x + east, y + north) is some(a) and heights.at(x - east, y - north) is some(b) {
@@ -108,8 +120,7 @@ inline fn level_at(heights: Grid<F32?>, x: Int, y: Int, interval: Interval) -> I
     }
   }
 
-  level = (total / (count * F64(interval))).floor().to_int() else panic("heights are finite")
-  level
+  total / count
 }
 
 // A contour runs along the cells just above its height, and an index contour also just below it.

@@ -14,7 +14,8 @@ import ./surface { Plane }
 const cover_reach = 3
 pub const border = max(cover_reach, plain_relief.reach) + surface.reach + ground.reach
 
-pub fn draw(core: Rect, survey: [Point], interval: Interval) -> (Grid<Ink>, Census) {
+// Returns the inks, the census and the smoothed heights.
+pub fn draw(core: Rect, survey: [Point], interval: Interval) -> (Grid<Ink>, Census, Grid<F64?>) {
   planes = surface.fit(ground.find(lows_of(core.grown(border), survey)))
   var returns = Grid.filled(core.grown(cover_reach), Returns {}), census = Census.new()
   for point in survey {
@@ -30,7 +31,7 @@ pub fn draw(core: Rect, survey: [Point], interval: Interval) -> (Grid<Ink>, Cens
     inks.ink_for(grade(planes.at(x, y) is not none, nearby(returns, x, y)), marks.at(x, y))
   })
 
-  (painted, census)
+  (painted, census, plain_relief.smoothed(planes))
 }
 
 pub fn lows_of(area: Rect, survey: [Point]) -> Lows {
