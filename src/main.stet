@@ -6,11 +6,14 @@ import system
 import ./draft
 import ./grid { Rect }
 import ./landscape { Landscape }
+import ./lines { Totals }
 import ./picture
 import ./plan { Positive, Tiling }
+import ./relief { Interval }
 import ./report
 import ./sample
 import ./survey
+import ./terrain { Terrain }
 
 // Drafts an orienteering map from airborne laser points.
 type Command =
@@ -22,8 +25,9 @@ type Meters = Decimal(2)
 type ContourInterval = Meters where it.units > 0, "has to be above 0"
 
 data Draw {
-  out: cli.File,  // where map.png and map.pgw go
+  out: cli.File,  // where map.png, map.pgw and map.dxf go
   contours: ContourInterval = Meters.units(500),  // the height between contours
+  lines: Bool,  // also save the contours and cliffs as lines, in map.dxf
   tile: Positive = 1536,  // the side of a tile
   tile_points: Positive = 16_000_000,  // subdivide a tile that has more points than this
   threads: Positive?,  // use no more threads than this
@@ -72,16 +76,53 @@ fn draw_map(files: Files, options: Draw) {
   if area.cell_count().ceil_div(1_000_000) > options.max_area { fail Refusal.too_wide(area) }
 
   tiling = Tiling { side: options.tile, max_points: options.tile_points, threads: cores.count() }
-  drafted = draft.draw(loaded, area, tiling, options.contours.units, none)
+  terrain: Terrain? = if options.lines { Terrain(area, folder) } else { none }
+  drafted = draft.draw(loaded, area, tiling, options.contours.units, terrain)
   loaded.free_scratch()
-  summary = report.summary(drafted)
-  save_map(folder, (take drafted.picture).into_png(), picture.world_file(area))
+  var summary = report.summary(drafted)
+  (png, world_file) = ((take drafted.picture).into_png(), picture.world_file(area))
+  if save_map(folder, png, world_file, terrain, options.contours.units) is some(totals) {
+    summary.add(report.lines_section(totals))
+  }
+
   io.write_stdout(summary)
 }
 
-// Runs take turns, and in this order a crash can't leave a picture with another map's place.
-fn save_map(folder: Path, png: [u8], world_file: Str) {
+// Runs take turns. It saves lines if there's a `terrain`, and then returns their totals.
+fn save_map(
+  folder: Path,
+  png: [u8],
+  world_file: Str,
+  terrain: Terrain?,
+  interval: Interval,
+) -> Totals? {
   _lock = io.lock("{folder}/")
+  kept = terrain else {
+    replace_picture(folder, png, world_file)
+    return none
+  }
+
+  // The lines are written first, so that the last map stays if there's no room for them, but they
+  // only get their name once their picture is in place. `inside` refuses a link, whose target would
+  // be saved after the link itself had been removed.
+  var totals: Totals? = none
+  io.save_with(folder.inside("map.dxf") else panic("it's a plain name"), add => {
+    totals = lines.write(
+      kept.area,
+      interval,
+      folder,
+      (y, edit row) => kept.read_row(y, interval, edit row),
+      add,
+    )
+    replace_picture(folder, png, world_file)
+  })
+
+  totals
+}
+
+// In this order, a crash can't leave a picture with another map's lines or place.
+fn replace_picture(folder: Path, png: [u8], world_file: Str) {
+  io.remove("{folder}/map.dxf")
   io.remove("{folder}/map.pgw")
   io.save("{folder}/map.png", png)
   io.save("{folder}/map.pgw", world_file)
@@ -95,6 +136,10 @@ fn make_sample(options: Sample) {
 
 fn main() -> u8 {
   command = cli.read<Command>("forestmap") catch e { return cli.report(e) }
+  if command is :draw(_, options) and options.lines and options.contours < Meters.units(25) {
+    return cli.report(cli.invalid("forestmap", "--lines needs --contours of at least 0.25"))
+  }
+
   match command {
     :draw(files, options) => draw_map(files, options)
     :sample(options) => make_sample(options)

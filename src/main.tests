@@ -2,6 +2,7 @@
 import math { pi }
 import random { Rng }
 import server/scenarios { CommandResult, read_file_bytes, run_command, write_file }
+import ./dxf_files { Drawn }
 import ./las
 import ./las_files { Shot, grid, grid_and_heights, wkt }
 
@@ -396,5 +397,169 @@ test "a survey in feet or degrees is refused, and the last map stays as it was" 
     ]))
     expect run_command("draw -o out west.las east.las") == not_in_meters("east.las")
     expect (saved("out/map.png"), saved("out/map.pgw")) == (png, world_file)
+  })
+}
+
+// The ticket's surveys have a point in each cell, from this one to the east and north.
+const corner = 2_105_379
+
+// Their heights are in 2,048ths of a meter, moved so that the lowest byte is under 128.
+fn ticket_survey(width: Int, height: Int, shot_at: fn(Int, Int) -> (F64, u8)) -> List<u8> {
+  var shots = List<Shot>()
+  for y in 0..height {
+    for x in 0..width {
+      (meters, class) = shot_at(x, y)
+      units = (2048.0 * meters).round().to_int() else panic("a height is finite")
+      moved = match units % 256 {
+        128..=191 => units - units % 256 + 127
+        192..=255 => units.round_up(256)
+        else => units
+      }
+
+      centimeters = F64((100 * moved + 1024) / 2048)
+      shots.push(Shot { x: corner + x, y: corner + y, height: centimeters / 100.0, class })
+    }
+  }
+
+  las_files.of(shots)
+}
+
+fn bump(height: F64, width: F64, east: F64, north: F64) -> F64 {
+  wave(height, width, east.hypot(north))
+}
+
+fn slope_survey() -> List<u8> {
+  ticket_survey(24, 15, (x, y) => (0.35 + 0.2 * F64(x) + 0.01 * F64(y), 1))
+}
+
+fn lake_survey() -> List<u8> {
+  ticket_survey(34, 32, (x, y) => {
+    if 11 <= x <= 24 and 6 <= y <= 17 { (1.2, 9) } else { (0.35 + 0.15 * F64(x), 1) }
+  })
+}
+
+// Returns the rows of the summary that aren't zero, without their percentages, and the lines.
+fn drawn_with_lines(survey: [u8], options: Str) -> (Text, List<Drawn>) {
+  write_file("a.las", survey)
+  (summary, png, world_file) = drawn("a.las {options} --lines")
+  found = dxf_files.lines_in(saved("out/map.dxf"))
+
+  // Without the option, all else is the same, and the old lines are removed.
+  (shorter, plain_png, plain_world_file) = drawn("a.las {options}")
+  expect summary.starts_with(shorter + "lines ") and summary.count("\n") == shorter.count("\n") + 5
+  expect (png, world_file) == (plain_png, plain_world_file)
+  expect read_file_bytes("out/map.dxf") is none
+
+  rows = summary.lines()
+    .filter(line => line[26..40].trim() != "0")
+    .map(line => line.words().filter(word => not word.ends_with("%")).join(" "))
+  (rows.join(", "), found)
+}
+
+fn on_layer(found: [Drawn], layer: Str) -> Drawn {
+  [line] = found.filter(line => line.layer == layer) else panic("{layer} should have one line")
+  copy line
+}
+
+test "a slope has open contours, and the summary ends with their numbers and lengths"
+    with scenarios {
+  with_tool(() => {
+    (summary, found) = drawn_with_lines(slope_survey(), "--contours 1")
+    expect summary.starts_with(
+      "points 360, ground 360, square meters 360, unknown 4, open land 268, contours 88, lines 5, "
+    )
+
+    expect drawn("a.las --contours 1 --lines").0.lines().last_items(5) == [
+      "lines                                  5",
+      "  contours                             4        54 m",
+      "  index contours                       1        14 m",
+      "  depressions                          0         0 m",
+      "  cliffs                               0         0 m",
+    ]
+
+    index = on_layer(found, "INDEX")
+    expect (index.z, index.is_closed, index.points.size) == (295_000, false, 15)
+    in_centimeters = index.points.map(((x, y)) => ((x + 5) / 10, y / 10))
+    expect in_centimeters.first() == (210_539_183, 210_539_350)
+    expect in_centimeters.last() == (210_539_249, 210_537_950)
+  })
+}
+
+test "a knoll has rings, in tiles of any size" with scenarios {
+  set_time_limit(120s)
+  with_tool(() => {
+    survey =
+      ticket_survey(34, 31, (x, y) => (0.4 + bump(3.75, 28.0, F64(x) - 16.3, F64(y) - 15.2), 1))
+    (summary, found) = drawn_with_lines(survey, "--contours 1")
+    expect summary
+      == "points 1,054, ground 1,054, square meters 1,054, unknown 4, open land 900, "
+        + "contours 150, lines 3, contours 2 113 m, index contours 1 31 m"
+    expect found.all(line => line.is_closed)
+    expect drawn_with_lines(survey, "--contours 1 --tile 7 --threads 3") == (summary, found)
+  })
+}
+
+test "a hollow has depressions" with scenarios {
+  with_tool(() => {
+    survey =
+      ticket_survey(34, 31, (x, y) => (4.4 - bump(2.9, 28.0, F64(x) - 16.2, F64(y) - 15.4), 1))
+    expect drawn_with_lines(survey, "--contours 1").0
+      == "points 1,054, ground 1,054, square meters 1,054, unknown 4, open land 888, "
+        + "contours 162, lines 3, depressions 3 132 m"
+  })
+}
+
+test "two knolls that touch at a corner have one ring" with scenarios {
+  with_tool(() => {
+    survey = ticket_survey(34, 33, (x, y) => {
+      (0.97 + knoll(2.5, 22.0, x - 11, y - 11) + knoll(2.5, 22.0, x - 22, y - 22), 1)
+    })
+
+    expect drawn_with_lines(survey, "--contours 2").0
+      == "points 1,122, ground 1,122, square meters 1,122, unknown 4, open land 1,051, "
+        + "contours 67, lines 1, contours 1 77 m"
+  })
+}
+
+test "a cliff has a line along its top, with the drop on the right" with scenarios {
+  with_tool(() => {
+    survey = ticket_survey(34, 31, (x, y) => {
+      (0.4 + 0.12 * F64(y) + if 10 * x + 3 * y > 170 { 3.5 } else { 0.0 }, 1)
+    })
+
+    (summary, found) = drawn_with_lines(survey, "--contours 2")
+    expect summary
+      == "points 1,054, ground 1,054, square meters 1,054, unknown 4, open land 908, "
+        + "contours 80, cliffs 62, lines 5, contours 4 107 m, cliffs 1 34 m"
+    cliff = on_layer(found, "CLIFF")
+    expect (cliff.z, cliff.is_closed) == (0, false)
+    expect cliff.points.first() == (2_105_389_000, 2_105_409_500)
+    expect cliff.points.last() == (2_105_398_000, 2_105_379_500)
+  })
+}
+
+test "contours end at a lake, and their short parts are left out" with scenarios {
+  with_tool(() => {
+    expect drawn_with_lines(lake_survey(), "--contours 1").0
+      == "points 1,088, ground 920, withheld by the surveyor 168, square meters 1,088, unknown 172, "
+        + "open land 772, contours 144, lines 5, contours 4 88 m, index contours 1 13 m"
+  })
+}
+
+test "lines need contours that are at least 0.25 m apart" with scenarios {
+  with_tool(() => {
+    write_file("a.las", lake_survey())
+    result = run_command("draw a.las --out out --contours 0.24 --lines")
+    expect (result.exit_code, result.stdout) == (2, "") and result.stderr.contains("contours")
+    expect read_file_bytes("out/map.png") is none
+    _ = drawn("a.las --contours 0.24")
+    _ = drawn("a.las --contours 0.25 --lines")
+  })
+}
+
+test "a map with no lines still gets a whole file" with scenarios {
+  with_tool(() => {
+    survey = each(slope_survey(), square_survey(1, (_, _) => [0.0]))
+    expect drawn_with_lines(survey, "--contours 92233720368547758.07").1 == []
   })
 }
