@@ -563,3 +563,92 @@ test "a map with no lines still gets a whole file" with scenarios {
     expect drawn_with_lines(survey, "--contours 92233720368547758.07").1 == []
   })
 }
+
+test "the lines are the same for any tile size, thread count or order of points" with scenarios {
+  set_time_limit(120s)
+  with_tool(() => {
+    _ = run_command("sample -o a.las --side 130 --density 2")
+    var file = saved("a.las")
+    var records = file.split_off(227).chunks(20).map(record => copy record), rng = random.new(1)
+    rng.shuffle(edit records)
+    write_file("shuffled.las", file + records.join([]))
+
+    whole = (drawn("a.las --lines --contours 1 --threads 1"), saved("out/map.dxf"))
+    expect dxf_files.lines_in(whole.1).size > 10
+    for options in ["a.las --tile 37 --threads 3", "a.las --tile-points 1", "shuffled.las"] {
+      expect (drawn("{options} --lines --contours 1"), saved("out/map.dxf")) == whole
+    }
+  })
+}
+
+test "no line enters ground that has a height but too few points to be graded" with scenarios {
+  with_tool(() => {
+    // The west is well measured. The east has a point in one cell of four.
+    survey = square_survey(40, (x, y) => {
+      if x < 20 or (x % 2 == 0 and y % 2 == 0) { [0.1 * F64(y)] } else { [] }
+    })
+
+    (summary, found) = drawn_with_lines(survey, "--contours 1")
+    expect not summary.contains("over unknown ground") and found.size == 3
+    expect found.all(line => line.points.all(((x, _)) => x < 23_000))
+  })
+}
+
+// Two small slopes with a contour each, whose pictures, places and lines all differ.
+fn write_two_slopes() {
+  write_file("a.las", square_survey(14, (x, _) => [2.3 + 0.1 * F64(x)]))
+  write_file("b.las", square_survey(15, (_, y) => [2.3 + 0.1 * F64(y)]))
+}
+
+fn saved_map() -> [List<u8>?; 3] {
+  [read_file_bytes("out/map.png"), read_file_bytes("out/map.pgw"), read_file_bytes("out/map.dxf")]
+}
+
+test "a refused run leaves the last map's lines too" with scenarios {
+  with_tool(() => {
+    write_two_slopes()
+    _ = drawn("a.las --lines")
+    before = saved_map()
+    write_file("short.las", saved("b.las")[..300])
+    write_file("water.las", field_with(4, 4, 0.0, 9))
+    write_file("far.las", las_files.of(wood().map(shot => Shot { ..shot, x: 200_000 + shot.x })))
+    for files in ["short.las", "missing.las", "water.las", "a.las far.las --max-area 1"] {
+      for option in ["", "--lines"] {
+        expect run_command("draw -o out {files} {option}").exit_code == 1 and saved_map() == before
+      }
+    }
+
+    expect run_command("draw -o out b.las --lines --contours 0.1").exit_code == 2
+    expect saved_map() == before and before.all(file => file is not none)
+  })
+}
+
+test "whatever fails, the lines are whole, and are never beside another map's picture"
+    with scenarios {
+  set_time_limit(120s)
+  option = each("", "--lines")
+  with_tool(() => {
+    write_two_slopes()
+    _ = drawn("b.las {option}")
+    new = saved_map()
+    _ = drawn("a.las --lines")
+    last = saved_map()
+    expect dxf_files.lines_in(saved("out/map.dxf")).size == 1 and last[0] != new[0]
+
+    result = simulate(() => run_command("draw -o out b.las {option}"))
+    found = saved_map()
+    if result.exit_code == 0 { expect found == new }
+    map = if found[0] == last[0] { last } else { new }
+    expect found[0] == map[0]
+    for at in 1..3 { expect found[at] is none or found[at] == map[at] }
+  })
+}
+
+test "two runs into one folder leave no lines but those of the picture" with scenarios {
+  set_time_limit(120s)
+  (first, second) = each(("--lines", "--lines"), ("--lines", ""), ("", "--lines"))
+  with_tool(() => {
+    write_two_slopes()
+    scenarios.check_concurrent("draw -o out a.las {first}", "draw -o out b.las {second}")
+  })
+}
