@@ -1,6 +1,7 @@
 // The command line.
 import cli
 import cores
+import file_changes
 import io
 import system
 import ./draft
@@ -105,15 +106,18 @@ fn save_map(
   // The lines are written first, so that the last map stays if there's no room for them, but they
   // only get their name once their picture is in place. `inside` refuses a link, whose target would
   // be saved after the link itself had been removed.
+  path = folder.inside("map.dxf") else panic("it's a plain name")
   var totals: Totals? = none
-  io.save_with(folder.inside("map.dxf") else panic("it's a plain name"), add => {
+  file_changes.save_by_writer(path, (edit writer) => {
     totals = lines.write(
       kept.area,
       interval,
       folder,
       (y, edit row) => kept.read_row(y, interval, edit row),
-      add,
+      bytes => writer.add(bytes),
     )
+
+    writer.sync()
     replace_picture(folder, png, world_file)
   })
 

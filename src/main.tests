@@ -652,3 +652,18 @@ test "two runs into one folder leave no lines but those of the picture" with sce
     scenarios.check_concurrent("draw -o out a.las {first}", "draw -o out b.las {second}")
   })
 }
+
+test "if the disk has no room for the lines, the last map stays as it was" with scenarios {
+  with_tool(() => {
+    write_two_slopes()
+    _ = drawn("a.las --lines")
+    before = saved_map()
+
+    // That's enough for the scratch files and the picture, but not for 28 contours.
+    write_file("b.las", square_survey(15, (x, _) => [0.5 * F64(x)]))
+    scenarios.main_host().edit_disk(disk => { disk.free_bytes = 6000 })
+    result = run_command("draw -o out b.las --lines --contours 0.25")
+    expect result.exit_code == 1 and result.stderr.contains("map.dxf")
+    expect saved_map() == before
+  })
+}
