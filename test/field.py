@@ -1,5 +1,5 @@
 #!/usr/bin/env python3
-"""Checks the built program against a LAS writer and a PNG reader that share no code with it."""
+"""Checks the built program against a LAS writer and PNG and DXF readers that share no code with it."""
 import os
 import random
 import struct
@@ -65,6 +65,23 @@ def read_png(name):
     return [[palette[3 * ink : 3 * ink + 3].hex() for ink in row] for row in reversed(rows)]
 
 
+def read_dxf(name):
+    """Returns each line's layer and points, which are in meters from the map's southwest corner."""
+    rows, entities, lines = open(name).read().splitlines(), [], []
+    for code, value in zip(map(int, rows[::2]), rows[1::2]):
+        if code == 0:
+            entities.append({})
+        entities[-1][code] = value
+    assert entities[-1] == {0: "EOF"}
+    for entity in entities:
+        if entity[0] == "POLYLINE":
+            lines.append((entity[8], []))
+        elif entity[0] == "VERTEX":
+            x, y, z = (float(entity[code]) for code in (10, 20, 30))
+            lines[-1][1].append((x - WEST, y - SOUTH, z))
+    return lines
+
+
 def draw(*arguments):
     command = [os.environ["PROGRAM"], "draw", "--out", "out", *arguments]
     summary = subprocess.run(command, check=True, stdout=subprocess.PIPE, text=True).stdout
@@ -96,3 +113,15 @@ _, colors = draw_survey(survey(cliff_height=4)[0])
 cliffs = {(x, y) for x in range(WIDTH) for y in range(HEIGHT) if colors[y][x] == BLACK}
 assert {y for _, y in cliffs} == set(range(HEIGHT)) and {x for x, _ in cliffs} == {119, 120}, cliffs
 assert {color for row in colors for color in row[100:]} == {YELLOW, BROWN, BLACK}
+
+# The lines lie on the picture's own contours and cliffs. West of the pond, a contour is too short.
+_, colors = draw("a.las", "b.las", "--lines", "--contours", "2")
+lines = read_dxf("out/map.dxf")
+for layer, points in lines:
+    for x, y, _ in points:
+        near = {colors[int(y + north)][int(x + east)] for east in (-0.5, 0.499) for north in (-0.5, 0.499)}
+        assert VIOLET not in near and near & {BROWN, BLACK}, (layer, x, y)
+[cliff] = [points for layer, points in lines if layer == "CLIFF"]
+assert cliff == [(121, y + 0.5, 0) for y in reversed(range(HEIGHT))], cliff
+contours = sorted((points[0][2], layer) for layer, points in lines if layer != "CLIFF")
+assert contours == [(z, "INDEX" if z == 110 else "CONTOUR") for z in (102, 104, 106, 108, 110, 112)], contours
