@@ -70,3 +70,5 @@ None.
 - A new map replaces the one in the output folder, and a run without `--lines` removes `map.dxf`. If
   saving is cut short, `map.pgw` and `map.dxf` may be missing. Of two runs into one folder, the one that
   saves last wins.
+- If the disk has no room for `map.dxf`, or that's a symbolic link, a run with `--lines` fails and the
+  last map stays.
