@@ -541,8 +541,9 @@ test "a cliff has a line along its top, with the drop on the right" with scenari
 test "contours end at a lake, and their short parts are left out" with scenarios {
   with_tool(() => {
     expect drawn_with_lines(lake_survey(), "--contours 1").0
-      == "points 1,088, ground 920, withheld by the surveyor 168, square meters 1,088, unknown 172, "
-        + "open land 772, contours 144, lines 5, contours 4 88 m, index contours 1 13 m"
+      == "points 1,088, ground 920, withheld by the surveyor 168, square meters 1,088, "
+        + "unknown 172, open land 772, contours 144, lines 5, contours 4 88 m, "
+        + "index contours 1 13 m"
   })
 }
 

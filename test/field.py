@@ -1,5 +1,5 @@
 #!/usr/bin/env python3
-"""Checks the built program against a LAS writer and PNG and DXF readers that share no code with it."""
+"""Checks the program against a LAS writer and PNG and DXF readers that share no code with it."""
 import os
 import random
 import struct
@@ -116,12 +116,12 @@ assert {color for row in colors for color in row[100:]} == {YELLOW, BROWN, BLACK
 
 # The lines lie on the picture's own contours and cliffs. West of the pond, a contour is too short.
 _, colors = draw("a.las", "b.las", "--lines", "--contours", "2")
-lines = read_dxf("out/map.dxf")
+lines, reach = read_dxf("out/map.dxf"), (-0.5, 0.499)
 for layer, points in lines:
     for x, y, _ in points:
-        near = {colors[int(y + north)][int(x + east)] for east in (-0.5, 0.499) for north in (-0.5, 0.499)}
+        near = {colors[int(y + north)][int(x + east)] for east in reach for north in reach}
         assert VIOLET not in near and near & {BROWN, BLACK}, (layer, x, y)
 [cliff] = [points for layer, points in lines if layer == "CLIFF"]
 assert cliff == [(121, y + 0.5, 0) for y in reversed(range(HEIGHT))], cliff
 contours = sorted((points[0][2], layer) for layer, points in lines if layer != "CLIFF")
-assert contours == [(z, "INDEX" if z == 110 else "CONTOUR") for z in (102, 104, 106, 108, 110, 112)], contours
+assert contours == [(z, "INDEX" if z == 110 else "CONTOUR") for z in range(102, 113, 2)], contours
