@@ -24,6 +24,9 @@ None.
 10. `map.dxf` is never left partly written, or beside another map's picture. A refused run leaves it,
     `map.png` and `map.pgw` alone.
 11. The picture, `map.pgw` and the counts of points and colors are the same with or without `--lines`.
+12. `--min-green` changes only the green of the patches that it leaves out. Every other pixel, the counts
+    of points, `map.pgw` and `map.dxf` are the same for any value of it.
+13. The summary's square meters are those of the picture as saved.
 
 ## Other rules
 - LAZ is refused, with advice to unpack it. Coordinates are meters on one projected grid, and only
@@ -45,6 +48,11 @@ None.
 - A cell is graded from the 7 by 7 m around it. If 15%, 35% or 55% of the ground and undergrowth
   points there are undergrowth, it's slow, walk or fight. It's also slow if one more undergrowth point
   in place of a ground point would make it so. Easy ground is open if under 10% of the points are canopy.
+- A patch is a whole group of slow, walk and fight cells that are joined side to side, and a cell under
+  a contour or a cliff counts as the color that it would have without that. If a patch has fewer cells
+  than `--min-green` (1 to 250, and 1 by default), each becomes open land or runnable forest by the rule
+  for canopy above, in which undergrowth counts among the points. But a patch stays if one of its cells
+  shares a side with violet, or lies in the map's outermost rows or columns.
 - A cliff falls 3 m within 2 m, or else 1.5 m, if that's 1 m more than the slope beside it falls. It
   may face any way. The slope beside it is the mean of its two sides, on a diagonal the steeper one,
   and next to unknown ground the one that's known. Heights are a meter apart, so a fall of under 2.2 m
