@@ -30,7 +30,13 @@ test "the sliding sums grade each cell as a plain sum of its window does" (seed:
     }
   }
 
-  expect Grid.filled_by(core, (x, y) => cover.Cover.all[grader.windows.grades.at(x, y)])
-    == Grid.filled_by(core, (x, y) => plain.grade(true, plain.nearby(returns, x, y)))
+  for y in core.south..core.north {
+    for x in core.west..core.east {
+      (grade, near) = (grader.windows.grades.at(x, y), plain.nearby(returns, x, y))
+      expect cover.cover_in(grade) == plain.grade(true, near)
+      expect cover.is_wooded(grade) == (plain.easy_cover(near) == :forest)
+    }
+  }
+
   expect grader.census.of(:canopy) == returns.cropped(core).cells().sum(cell => cell.canopy)
 }

@@ -1,5 +1,5 @@
 // The map's colors, which follow the orienteering standard (ISOM) where it has one.
-import ./cover { Cover, StoredGrade }
+import ./cover { Cover, Grade, StoredGrade }
 import ./relief { Finding, Mark }
 
 // Unknown ground is violet because on an orienteering map white and gray both mean good running.
@@ -31,27 +31,65 @@ pub fn ink_for(cover: Cover, mark: Mark?) -> Ink {
   }
 }
 
-pub type InkNumber = u8 where it < 8
+// An Ink's number, plus `more` if there's more to the cell than its ink shows: it's green and would
+// otherwise be forest, or it's a contour or a cliff that lies over green.
+pub type Paint = u8 where it < 16
+const more = 8
 
-// Does what `ink_for` does by numbers, which vectors can work with, and hides unknown ground.
-pub inline fn number_for(grade: StoredGrade, finding: Finding) -> InkNumber {
-  claim (Ink.all[result] == :unknown) == (Cover.all[grade] == :unknown or finding == relief.unknown)
-  claim if Ink.all[result] is :open | :forest {
-    Cover.all[grade] is :open | :forest and finding == 0
+pub inline fn number_in(paint: Paint) -> u8 { paint % more }
+pub inline fn ink_in(paint: Paint) -> Ink { Ink.all[number_in(paint)] }
+
+// Whether a cell is green, or would be without its contour or cliff.
+pub fn is_green(paint: Paint) -> Bool {
+  match ink_in(paint) {
+    :unknown | :open | :forest => false
+    :slow | :walk | :fight => true
+    :contour | :cliff => paint >= more
   }
-
-  claim if Ink.all[result] is not :unknown | :contour | :cliff { Int(result) == Int(grade) }
-
-  numbers[Int(5 * grade + finding)]
 }
 
-const numbers = all_numbers()
+// What a cell is once its green is left out.
+pub fn cleared(paint: Paint) -> Paint {
+  // No green is left, and no other ink changes.
+  claim not is_green(result)
+  claim if ink_in(paint) is not :slow | :walk | :fight { ink_in(result) == ink_in(paint) }
 
-fn all_numbers() -> [InkNumber; 32] {
-  var all = [InkNumber(Int(Ink.unknown)); 32]
-  for grade, cover in Cover.all {
+  if ink_in(paint) is not :slow | :walk | :fight { return number_in(paint) }
+  Paint(Int(if paint >= more { Ink.forest } else { Ink.open }))
+}
+
+// Whether a paint that isn't violet tells the truth about a cell with this grade.
+pub spec fn suits(paint: Paint, grade: Grade) -> Bool {
+  (ink, under) = (ink_in(paint), cover.cover_in(grade))
+  under != :unknown
+    and (Int(ink) == Int(under) or ink is :contour | :cliff)
+    and is_green(paint) == (under is :slow | :walk | :fight)
+    and if ink is :slow | :walk | :fight {
+      ink_in(cleared(paint)) == if cover.is_wooded(grade) { Ink.forest } else { Ink.open }
+    }
+}
+
+// Does what `ink_for` does by numbers, which vectors can work with, and hides unknown ground.
+pub inline fn paint_for(grade: StoredGrade, finding: Finding) -> Paint {
+  claim (result == 0) == (cover.cover_in(grade) == :unknown or finding == relief.unknown)
+  claim if ink_in(result) is :open | :forest {
+    cover.cover_in(grade) is :open | :forest and finding == 0
+  }
+
+  claim result == 0 or suits(result, grade)
+
+  paints[Int(5 * grade + finding)]
+}
+
+const paints = all_paints()
+
+fn all_paints() -> [Paint; 64] {
+  var all = [Paint(Int(Ink.unknown)); 64]
+  for grade in 0..12 {
+    under = cover.cover_in(grade)
     for finding, mark in relief.marks {
-      all[5 * grade + finding] = InkNumber(Int(ink_for(cover, mark)))
+      has_more = under is :slow | :walk | :fight and (mark is not none or cover.is_wooded(grade))
+      all[5 * grade + finding] = Paint(Int(ink_for(under, mark)) + more * Int(has_more))
     }
   }
 
@@ -59,5 +97,5 @@ fn all_numbers() -> [InkNumber; 32] {
 }
 
 test "unknown ground is unknown, however it's graded" {
-  expect Ink.all[number_for(StoredGrade(each(0..6)), relief.unknown)] == :unknown
+  expect ink_in(paint_for(StoredGrade(each(0..12)), relief.unknown)) == :unknown
 }

@@ -1,7 +1,7 @@
 // Joins finished tiles into one picture. A row is compressed as soon as it's whole, so only one
 // band of tiles is ever held as pixels.
 import ./grid { Rect }
-import ./inks { Ink }
+import ./inks { Ink, Paint }
 import ./png
 import ./swatch { Swatch }
 
@@ -28,7 +28,7 @@ spec fn is_from(pixel: u8, tiles: [Swatch], x: Int, y: Int) -> Bool {
   pixel == Int(Ink.unknown) or any tile in tiles {
     tile.area.west <= x < tile.area.east
       and tile.area.south <= y < tile.area.north
-      and tile.ink(x, y) == pixel
+      and inks.number_in(tile.paint(x, y)) == pixel
   }
 }
 
@@ -71,26 +71,28 @@ fn ready_width(tile: Swatch, north: Int) -> Size {
 fn Picture.compress_rows(edit self) {
   crossed = List.filled_by(@waiting.size, at => at).filter(at => @waiting[at].area.north >= @north)
   south = crossed.map(at => @waiting[at].area.south).max() else panic("a row is whole")
-  var row = List.filled(@area.width(), u8(0))
+  var row = List.filled(@area.width(), Paint(0))
   for y in reverse south..@north {
     invariant @encoder.rows.size == @area.north - y and are_from(@encoder.rows, @tiles, @area)
 
-    row.fill(u8(Int(Ink.unknown)))
+    row.fill(Paint(Int(Ink.unknown)))
     for at in crossed {
-      invariant is_row_from(row, @tiles, @area.west, y)
+      invariant is_row_from(pixels_of(row), @tiles, @area.west, y)
 
       part = @waiting[at]
       prove part.area.south <= y < part.area.north
       part.copy_row(y, edit row[part.area.west - @area.west..][..part.area.width()])
     }
 
-    @encoder.add_row(row)
+    @encoder.add_row(pixels_of(row))
   }
 
   @north = south
   @waiting.retain(part => part.area.south < south)
   @ready_width = @waiting.sum(part => ready_width(part, south))
 }
+
+simd fn pixels_of(row: [Paint]) -> List<u8> { row.map(paint => inks.number_in(paint)) }
 
 pub fn Picture.square_meters(self, ink: Ink) -> Int { @cells_by_ink[Int(ink)] }
 

@@ -4,7 +4,7 @@ import ./plan
 fn filled(area: Rect, ink: Ink) -> Swatch {
   var tile = Swatch.unknown(area)
   for y in area.south..area.north {
-    tile.put_row(y, List.filled(area.width(), inks.InkNumber(Int(ink))))
+    tile.put_row(y, List.filled(area.width(), inks.Paint(Int(ink))))
   }
 
   tile

@@ -3,7 +3,7 @@ import ./bins { Bin }
 import ./classes { Census }
 import ./grid { Rect }
 import ./hits { Hit }
-import ./inks { Ink }
+import ./inks { Ink, Paint, suits }
 import ./lows { Level }
 import ./measured
 import ./points { Point }
@@ -29,14 +29,11 @@ pub spec fn was_measured(samples: Samples, x: Int, y: Int) -> Bool {
   samples.get(y) is some(ring) and measured.is_measured(ring, x, y)
 }
 
-// Whether a cell may have this ink. Any but violet needs known ground, and enough points near it.
+// Whether a cell may have this paint. Any but violet needs known ground, and enough points near it.
 // Then it's a cliff, a contour or the color of its grade.
-pub spec fn may_show(ink: Int, x: Int, y: Int, samples: Samples, all: [Hit]) -> Bool {
-  grade = windows.cover_at(all, x, y)
-  ink == Int(Ink.unknown)
-    or (was_measured(samples, x, y)
-      and grade != :unknown
-      and (ink == Int(grade) or ink == Int(Ink.contour) or ink == Int(Ink.cliff)))
+pub spec fn may_show(paint: Paint, x: Int, y: Int, samples: Samples, all: [Hit]) -> Bool {
+  paint == Int(Ink.unknown)
+    or (was_measured(samples, x, y) and suits(paint, windows.grade_at(all, x, y)))
 }
 
 // Whether that's so of each cell before row `north`, and the rest are violet.
@@ -44,9 +41,9 @@ pub spec fn is_honest(inks: Swatch, north: Int, samples: Samples, all: [Hit]) ->
   every y in inks.area.south..inks.area.north {
     every x in inks.area.west..inks.area.east {
       if y < north {
-        may_show(inks.ink(x, y), x, y, samples, all)
+        may_show(inks.paint(x, y), x, y, samples, all)
       } else {
-        inks.ink(x, y) == Int(Ink.unknown)
+        inks.paint(x, y) == Int(Ink.unknown)
       }
     }
   }
@@ -56,7 +53,7 @@ pub spec fn is_honest(inks: Swatch, north: Int, samples: Samples, all: [Hit]) ->
 pub spec fn is_backed_by(inks: Swatch, survey: [Point]) -> Bool {
   every y in inks.area.south..inks.area.north {
     every x in inks.area.west..inks.area.east {
-      inks.ink(x, y) == Int(Ink.unknown) or has_enough_near(survey, x, y)
+      inks.paint(x, y) == Int(Ink.unknown) or has_enough_near(survey, x, y)
     }
   }
 }
@@ -80,7 +77,7 @@ pub proof fn honest_is_backed(
 
   prove every y in inks.area.south..inks.area.north {
     every x in inks.area.west..inks.area.east {
-      inks.ink(x, y) == Int(Ink.unknown) or has_enough_near(survey, x, y)
+      inks.paint(x, y) == Int(Ink.unknown) or has_enough_near(survey, x, y)
     }
   } by {
     near = Rect { west: x - 3, south: y - 3, east: x + 4, north: y + 4 }
@@ -103,9 +100,9 @@ pub proof fn stays_honest(
 
   prove every y in inks.area.south..min(north, inks.area.north) {
     every x in inks.area.west..inks.area.east {
-      windows.cover_at(all + more, x, y) == windows.cover_at(all, x, y)
+      windows.grade_at(all + more, x, y) == windows.grade_at(all, x, y)
     }
   } by {
-    windows.keeps_cover(all, more, bin, x, y)
+    windows.keeps_grade(all, more, bin, x, y)
   }
 }

@@ -1,9 +1,10 @@
-// Keeps each cell's ink and smoothed height in scratch files, from when its tile is drawn until the
-// lines are traced. A cell has its own place there, so tiles can be put in any order, and at once.
+// Keeps each cell's paint and smoothed height in scratch files, from when its tile is drawn until
+// the lines are traced. A cell has its own place there, so tiles can be put in any order, and at
+// once.
 import file_changes
 import io
 import ./grid { Rect }
-import ./inks { Ink }
+import ./inks { Paint, ink_in }
 import ./relief { Interval }
 import ./squares { Center }
 import ./swatch { Swatch }
@@ -33,7 +34,7 @@ pub fn Terrain.put_heights(self, west: Int, y: Int, heights: [F64]) {
 }
 
 pub fn Terrain.put_inks(self, tile: Swatch) {
-  var row = List.filled(tile.area.width(), u8(0))
+  var row = List.filled(tile.area.width(), Paint(0))
   for y in tile.area.south..tile.area.north {
     tile.copy_row(y, edit row)
     @inks.write_at(@place(tile.area.west, y), row)
@@ -46,8 +47,9 @@ pub fn Terrain.read_row(self, y: Int, interval: Interval, edit centers: [Center]
   start = @place(@area.west, y)
   inks = read_part(@inks, start, centers.size)
   heights = read_part(@heights, start * height_size, centers.size * height_size)
-  for at, ink in inks {
-    centers[at] = Center(Ink.all[ink], F64.from_bits(heights.load_le64(at * height_size)), interval)
+  for at, paint in inks {
+    centers[at] =
+      Center(ink_in(Paint(paint)), F64.from_bits(heights.load_le64(at * height_size)), interval)
   }
 }
 

@@ -7,7 +7,7 @@ import ./grading { Grader }
 import ./grid { Rect }
 import ./ground { Ground }
 import ./hits
-import ./inks { InkNumber }
+import ./inks { Paint }
 import ./lows { Lows }
 import ./points { Point }
 import ./relief { Finding, Interval, Relief }
@@ -260,16 +260,16 @@ fn Tile.count_bin<E>(edit self, bin: Bin, index: Index, read: fn(Run, edit [u8])
 fn Tile.paint(edit self, last: Int) {
   proved require last < @core.north and last + 3 < 64 * @grader.next.y
 
-  var row = List.filled(@core.width().round_up(16), InkNumber(0))
+  var row = List.filled(@core.width().round_up(16), Paint(0))
   while @painted <= last { @paint_row(edit row) }
 }
 
 // `row` is scratch space, in whole blocks.
-fn Tile.paint_row(edit self, edit row: [InkNumber]) {
+fn Tile.paint_row(edit self, edit row: [Paint]) {
   proved require @painted < @core.north and @painted + 3 < 64 * @grader.next.y
 
   (y, span) = (@painted, Span { west: @core.west, size: row.size })
-  inks_for(@grader.windows.grades.row(y, span), @relief.findings.row(y, span), edit row)
+  paints_for(@grader.windows.grades.row(y, span), @relief.findings.row(y, span), edit row)
   @inks.put_row(y, row[..@core.width()])
   prove every x in @core.west..@core.east {
     may_show(row[x - @core.west], x, y, @samples, @grader.hits)
@@ -280,13 +280,13 @@ fn Tile.paint_row(edit self, edit row: [InkNumber]) {
   @painted += 1
 }
 
-simd fn inks_for(grades: [StoredGrade], findings: [Finding], edit row: [InkNumber]) {
+simd fn paints_for(grades: [StoredGrade], findings: [Finding], edit row: [Paint]) {
   require grades.size == row.size, findings.size == row.size, row.size % 16 == 0
-  claim every at in 0..row.size { row[at] == inks.number_for(grades[at], findings[at]) }
+  claim every at in 0..row.size { row[at] == inks.paint_for(grades[at], findings[at]) }
 
   for block in 0..row.size / 16 {
     at = 16 * block
     (grade, finding) = (blocks.load(grades, at), blocks.load(findings, at))
-    blocks.store(edit row, at, blocks.of(k => inks.number_for(grade[k], finding[k])))
+    blocks.store(edit row, at, blocks.of(k => inks.paint_for(grade[k], finding[k])))
   }
 }

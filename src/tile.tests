@@ -30,18 +30,14 @@ fn draw_all(core: Rect, survey: [Point], interval: relief.Interval = 500) -> Dra
     },
   )
 
-  var numbers = Grid.filled(core, u8(0))
+  var paints = Grid.filled(core, Paint(0))
   for y in core.south..core.north {
-    sheet.inks.copy_row(y, edit numbers.row(y, core.west, core.east))
+    sheet.inks.copy_row(y, edit paints.row(y, core.west, core.east))
   }
 
-  drawn = Drawn {
-    inks: Grid.of(core, numbers.cells().map(number => Ink.all[number])),
-    census: sheet.census,
-  }
-
-  expect (drawn.inks, drawn.census, heights) == plain.draw(core, survey, interval)
-  drawn
+  cells = Grid.of(core, paints.cells().map(paint => plain.cell_of(paint)))
+  expect (cells, sheet.census, heights) == plain.draw(core, survey, interval)
+  Drawn { inks: Grid.of(core, cells.cells().map(cell => cell.ink)), census: sheet.census }
 }
 
 fn scan(land: Landscape, area: Rect, density: Int) -> List<Echo> {

@@ -1,7 +1,7 @@
 // Adds up the points in the 7 by 7 cells around each cell, a bin at a time, and grades it by them.
 import ./bins { Bin }
 import ./blocks
-import ./cover { Cover, Returns, StoredGrade }
+import ./cover { Grade, Returns, StoredGrade }
 import ./grid { Rect }
 import ./hits { Hit, between, in_cell, is_inside }
 import ./rings { Ring, Span }
@@ -35,8 +35,8 @@ pub type Windows {
   claim @western.size == 64 and @grades.depth == 128
 
 // How a cell is graded, by the points within 3 cells of it.
-pub spec fn cover_at(all: [Hit], x: Int, y: Int) -> Cover {
-  cover.cover_for(near(all, 0, x, y), near(all, 1, x, y), near(all, 2, x, y))
+pub spec fn grade_at(all: [Hit], x: Int, y: Int) -> Grade {
+  cover.grade_for(near(all, 0, x, y), near(all, 1, x, y), near(all, 2, x, y))
 }
 
 pub spec fn near(all: [Hit], class: Int, x: Int, y: Int) -> Int {
@@ -108,7 +108,7 @@ pub spec fn are_grades_of(
   every y in max(area.south + 3, grades.newest - 127)..area.north - 3 {
     every x in area.west + 3..area.east - 3 {
       if hits.is_before(x + 3, y + 3, next) or (x + 3 < 64 * next.x + 64 and y + 3 < north) {
-        grades.get(x, y) is some(grade) and Cover.all[grade] == cover_at(all, x, y)
+        grades.get(x, y) is some(grade) and grade == grade_at(all, x, y)
       }
     }
   }
@@ -139,9 +139,9 @@ pub spec fn Windows.are_up_to(self, next: Bin, all: [Hit]) -> Bool {
     }
 }
 
-pub proof fn keeps_cover(all: [Hit], more: [Hit], bin: Bin, x: Int, y: Int) {
+pub proof fn keeps_grade(all: [Hit], more: [Hit], bin: Bin, x: Int, y: Int) {
   require hits.are_in(more, bin)
-  claim if hits.is_before(x + 3, y + 3, bin) { cover_at(all + more, x, y) == cover_at(all, x, y) }
+  claim if hits.is_before(x + 3, y + 3, bin) { grade_at(all + more, x, y) == grade_at(all, x, y) }
 
   if hits.is_before(x + 3, y + 3, bin) {
     hits.add_nothing(all, more, bin, 0, x - 3, y - 3, x + 4, y + 4)
@@ -161,7 +161,7 @@ pub proof fn still_up_to(windows: Windows, bin: Bin, all: [Hit], more: [Hit]) {
 
   prove every y in area.south..area.north {
     every x in area.west..area.east {
-      if hits.is_before(x + 3, y + 3, bin) { cover_at(all + more, x, y) == cover_at(all, x, y) }
+      if hits.is_before(x + 3, y + 3, bin) { grade_at(all + more, x, y) == grade_at(all, x, y) }
     }
   }
 }
@@ -369,7 +369,7 @@ inline fn put_grades(
 
   prove every x in max(area.west + 3, west - 3)..min(area.east - 3, west + 61) {
     if y - 6 >= area.south {
-      grades.get(x, y - 3) is some(grade) and Cover.all[grade] == cover_at(all, x, y - 3)
+      grades.get(x, y - 3) is some(grade) and grade == grade_at(all, x, y - 3)
     }
   } by {
     rows_add_up(sums[0], all, 0, area, west, y, x + 3 - west)
@@ -409,10 +409,10 @@ proof fn rows_add_up(
   }
 }
 
-spec fn cover_in(sums: [RowSums; 3], y: Int, column: Int) -> Cover {
+spec fn grade_in(sums: [RowSums; 3], y: Int, column: Int) -> Grade {
   require 0 <= column < 64
 
-  cover.cover_for(
+  cover.grade_for(
     down(sums[0], y, column, 7),
     down(sums[1], y, column, 7),
     down(sums[2], y, column, 7),
@@ -421,10 +421,10 @@ spec fn cover_in(sums: [RowSums; 3], y: Int, column: Int) -> Cover {
 
 inline fn grade_row(sums: [RowSums; graded_classes], y: Int, edit grades: [StoredGrade]) {
   require grades.size == bins.side
-  claim every column in 0..64 { Cover.all[grades[column]] == cover_in(sums, y, column) }
+  claim every column in 0..64 { grades[column] == grade_in(sums, y, column) }
 
   for at in 0..bins.side by 16 {
-    invariant every column in 0..at { Cover.all[grades[column]] == cover_in(sums, y, column) }
+    invariant every column in 0..at { grades[column] == grade_in(sums, y, column) }
 
     (ground, undergrowth) = (in_windows(sums[0], y, at), in_windows(sums[1], y, at))
     canopy = in_windows(sums[2], y, at)

@@ -3,7 +3,7 @@
 import ../classes { Census, Class }
 import ../cover { Cover, Returns }
 import ../grid { Rect }
-import ../inks { Ink }
+import ../inks { Ink, Paint }
 import ../points { Point }
 import ../relief { Interval }
 import ./grids { Grid }
@@ -14,8 +14,21 @@ import ./surface { Plane }
 const cover_reach = 3
 pub const border = max(cover_reach, plain_relief.reach) + surface.reach + ground.reach
 
-// Returns the inks, the census and the smoothed heights.
-pub fn draw(core: Rect, survey: [Point], interval: Interval) -> (Grid<Ink>, Census, Grid<F64?>) {
+// - `is_green`: whether it's green, or would be without its contour or cliff.
+// - `cleared`: its ink if its green is left out.
+pub data Cell { ink: Ink, is_green: Bool, cleared: Ink }
+
+// What the fast version's paint says of a cell.
+pub fn cell_of(paint: Paint) -> Cell {
+  Cell {
+    ink: inks.ink_in(paint),
+    is_green: inks.is_green(paint),
+    cleared: inks.ink_in(inks.cleared(paint)),
+  }
+}
+
+// Returns the cells, the census and the smoothed heights.
+pub fn draw(core: Rect, survey: [Point], interval: Interval) -> (Grid<Cell>, Census, Grid<F64?>) {
   planes = surface.fit(ground.find(lows_of(core.grown(border), survey)))
   var returns = Grid.filled(core.grown(cover_reach), Returns {}), census = Census.new()
   for point in survey {
@@ -28,7 +41,11 @@ pub fn draw(core: Rect, survey: [Point], interval: Interval) -> (Grid<Ink>, Cens
 
   marks = plain_relief.marks(planes, interval)
   painted = Grid.filled_by(core, (x, y) => {
-    inks.ink_for(grade(planes.at(x, y) is not none, nearby(returns, x, y)), marks.at(x, y))
+    (near, mark) = (nearby(returns, x, y), marks.at(x, y))
+    cover = grade(planes.at(x, y) is not none, near)
+    is_green = cover is :slow | :walk | :fight
+    cleared = inks.ink_for(if is_green { easy_cover(near) } else { cover }, mark)
+    Cell { ink: inks.ink_for(cover, mark), is_green, cleared }
   })
 
   (painted, census, plain_relief.smoothed(planes))
@@ -58,7 +75,11 @@ pub fn grade(is_ground_known: Bool, near: Returns) -> Cover {
   if stopped >= 55 * low { return :fight }
   if stopped >= 35 * low { return :walk }
   if stopped + 100 >= 15 * low { return :slow }
-  if 10 * near.canopy < low + near.canopy { :open } else { :forest }
+  easy_cover(near)
+}
+
+pub fn easy_cover(near: Returns) -> Cover {
+  if 10 * near.canopy < near.ground + near.undergrowth + near.canopy { :open } else { :forest }
 }
 
 fn one(class: Class) -> Returns {
