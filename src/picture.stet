@@ -1,22 +1,26 @@
-// Joins finished tiles into one picture. A row is compressed as soon as it's whole, so only one
-// band of tiles is ever held as pixels.
+// Joins finished tiles into one picture. A row is compressed as soon as it's whole and no speck can
+// reach it, so only one band of tiles and `min_green` more rows are ever held as pixels.
 import ./grid { Rect }
 import ./inks { Ink, Paint }
 import ./png
+import ./specks { MinGreen }
 import ./swatch { Swatch }
 
-// `waiting` has the tiles that reach south of `north`, where the rows aren't compressed yet.
+// `waiting` has the tiles that reach south of `north`, where the rows aren't joined yet.
 // `ready_width` is how much of the next row they cover. `tiles` has all that were added.
+// `recent` has the rows that are joined but not compressed, from the north.
 pub type Picture {
   pub readonly area: Rect,
+  pub readonly min_green: MinGreen,
   north: Int,
   waiting: List<Swatch>,
   ready_width: Size = 0,
+  recent: List<List<Paint>> = [],
   encoder: png.Encoder,
   cells_by_ink: List<Int>,
   pub readonly tiles: ProofOnly<List<Swatch>> = proof_only([]),
 }
-  claim @encoder.rows.size == @area.north - @north
+  claim @encoder.rows.size + @recent.size == @area.north - @north
   claim every part in @waiting { part.area.south < @north and @tiles.has(part) }
   claim are_from(@encoder.rows, @tiles, @area)
 
@@ -40,11 +44,12 @@ spec fn are_from(rows: [List<u8>], tiles: [Swatch], area: Rect) -> Bool {
   every at in 0..rows.size { is_row_from(rows[at], tiles, area.west, area.north - 1 - at) }
 }
 
-pub fn Picture.new(area: Rect) -> Picture {
+pub fn Picture.new(area: Rect, min_green: MinGreen = 1) -> Picture {
   claim result.area == area and result.tiles == []
 
   Picture {
     area,
+    min_green,
     north: area.north,
     waiting: [],
     encoder: png.Encoder.new(area.width(), area.height(), Ink.all.map(ink => ink.rgb)),
@@ -60,22 +65,22 @@ pub fn Picture.add(edit self, take tile: Swatch) {
   for ink, count in tile.cells_by_ink { @cells_by_ink[ink] += count }
   @ready_width += ready_width(tile, @north)
   @waiting.push(tile)
-  while @ready_width == @area.width() { @compress_rows() }
+  while @ready_width == @area.width() { @join_rows() }
 }
 
 fn ready_width(tile: Swatch, north: Int) -> Size {
   if tile.area.north >= north { tile.area.width() } else { 0 }
 }
 
-// Compresses rows until one of the tiles that they cross has no more.
-fn Picture.compress_rows(edit self) {
+// Joins rows until one of the tiles that they cross has no more.
+fn Picture.join_rows(edit self) {
   crossed = List.filled_by(@waiting.size, at => at).filter(at => @waiting[at].area.north >= @north)
   south = crossed.map(at => @waiting[at].area.south).max() else panic("a row is whole")
-  var row = List.filled(@area.width(), Paint(0))
   for y in reverse south..@north {
-    invariant @encoder.rows.size == @area.north - y and are_from(@encoder.rows, @tiles, @area)
+    invariant @encoder.rows.size + @recent.size == @area.north - y
+      and are_from(@encoder.rows, @tiles, @area)
 
-    row.fill(Paint(Int(Ink.unknown)))
+    var row = List.filled(@area.width(), Paint(Int(Ink.unknown)))
     for at in crossed {
       invariant is_row_from(pixels_of(row), @tiles, @area.west, y)
 
@@ -84,7 +89,11 @@ fn Picture.compress_rows(edit self) {
       part.copy_row(y, edit row[part.area.west - @area.west..][..part.area.width()])
     }
 
-    @encoder.add_row(pixels_of(row))
+    @recent.push(row)
+    while @recent.size > if y == @area.south { 0 } else { @min_green } {
+      specks.leave_out(edit @recent, @min_green, edit @cells_by_ink)
+      @encoder.add_row(pixels_of(@recent.remove(0)))
+    }
   }
 
   @north = south
