@@ -10,6 +10,7 @@ import ./plan { Tiling }
 import ./points { Point }
 import ./relief
 import ./sheet { Sheet }
+import ./specks { MinGreen }
 import ./survey { Survey }
 import ./swatch { Swatch }
 import ./terrain { Terrain }
@@ -24,12 +25,13 @@ pub fn draw(
   area: Rect,
   tiling: Tiling,
   interval: relief.Interval,
+  min_green: MinGreen,
   terrain: Terrain?,
 ) -> Draft {
   proved require survey.index.extent == area
 
   // The proof can't cover the scratch files, so this is checked too.
-  draft = draw_unchecked(survey, area, tiling, interval, terrain)
+  draft = draw_unchecked(survey, area, tiling, interval, min_green, terrain)
   if draft.census.total() != survey.point_count { panic("a point was lost or counted twice") }
   draft
 }
@@ -39,6 +41,7 @@ fn draw_unchecked(
   area: Rect,
   tiling: Tiling,
   interval: relief.Interval,
+  min_green: MinGreen,
   terrain: Terrain?,
 ) -> Draft {
   proved require survey.index.extent == area
@@ -62,7 +65,11 @@ fn draw_unchecked(
   var draft = cores.fold(
     tiles,
     :in_order,
-    Draft { picture: Picture.new(area), census: Census.new(), is_intact: proof_only(true) },
+    Draft {
+      picture: Picture.new(area, min_green),
+      census: Census.new(),
+      is_intact: proof_only(true),
+    },
     core => draw_tile(survey, core, interval, terrain),
     (edit joined, take drawn) => joined.add(drawn),
   )

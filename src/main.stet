@@ -13,6 +13,7 @@ import ./plan { Positive, Tiling }
 import ./relief { Interval }
 import ./report
 import ./sample
+import ./specks { MinGreen }
 import ./survey
 import ./terrain { Terrain }
 
@@ -29,6 +30,7 @@ data Draw {
   out: cli.File,  // where map.png, map.pgw and map.dxf go
   contours: ContourInterval = Meters.units(500),  // the height between contours
   lines: Bool,  // also save the contours and cliffs as lines, in map.dxf
+  min_green: MinGreen = 1,  // leave out patches of green that have fewer square meters than this
   tile: Positive = 1536,  // the side of a tile
   tile_points: Positive = 16_000_000,  // subdivide a tile that has more points than this
   threads: Positive?,  // use no more threads than this
@@ -78,7 +80,7 @@ fn draw_map(files: Files, options: Draw) {
 
   tiling = Tiling { side: options.tile, max_points: options.tile_points, threads: cores.count() }
   terrain: Terrain? = if options.lines { Terrain(area, folder) } else { none }
-  drafted = draft.draw(loaded, area, tiling, options.contours.units, terrain)
+  drafted = draft.draw(loaded, area, tiling, options.contours.units, options.min_green, terrain)
   loaded.free_scratch()
   var summary = report.summary(drafted)
   (png, world_file) = ((take drafted.picture).into_png(), picture.world_file(area))
