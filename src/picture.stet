@@ -85,6 +85,7 @@ fn Picture.join_rows(edit self) {
       invariant is_row_from(pixels_of(row), @tiles, @area.west, y)
 
       part = @waiting[at]
+      if part.is_all_unknown() { continue }
       prove part.area.south <= y < part.area.north
       part.copy_row(y, edit row[part.area.west - @area.west..][..part.area.width()])
     }

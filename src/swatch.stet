@@ -26,6 +26,8 @@ pub fn Swatch.unknown(area: Rect) -> Swatch {
   Swatch { area, cells_by_ink, bytes }
 }
 
+pub fn Swatch.is_all_unknown(self) -> Bool { @cells_by_ink[Int(Ink.unknown)] == @area.cell_count() }
+
 // Each row may only be put once.
 pub simd fn Swatch.put_row(edit self, y: Int, row: [Paint]) {
   require row.size == @area.width()
@@ -80,7 +82,9 @@ pub simd fn Swatch.copy_row(self, y: Int, edit row: [Paint]) {
 test "a row comes back as it was put, and is counted" (paints: List<Paint>) {
   row = paints.repeat(9) + [3]
   var swatch = Swatch.unknown(Rect { west: -2, south: 5, east: row.size - 2, north: 7 })
+  expect swatch.is_all_unknown()
   swatch.put_row(6, row)
+  expect not swatch.is_all_unknown()
   var found = List.filled(row.size, Paint(9))
   swatch.copy_row(6, edit found)
   expect found == row
