@@ -34,7 +34,7 @@ pub fn ink_for(cover: Cover, mark: Mark?) -> Ink {
 // An Ink's number, plus `more` if there's more to the cell than its ink shows: it's green and would
 // otherwise be forest, or it's a contour or a cliff that lies over green.
 pub type Paint = u8 where it < 16
-const more = 8
+pub const more = 8
 
 pub inline fn number_in(paint: Paint) -> u8 { paint % more }
 pub inline fn ink_in(paint: Paint) -> Ink { Ink.all[number_in(paint)] }

@@ -22,30 +22,53 @@ pub type Picture {
 }
   claim @encoder.rows.size + @recent.size == @area.north - @north
   claim every part in @waiting { part.area.south < @north and @tiles.has(part) }
-  claim are_from(@encoder.rows, @tiles, @area)
+  claim are_from(@recent, @tiles, @min_green, @area.west, @north + @recent.size)
+  claim are_drawn_from(@encoder.rows, @tiles, @min_green, @area)
 
 // The rows of pixels so far, from the north.
 pub spec fn Picture.rows(self) -> [List<u8>] { @encoder.rows }
 
-// Whether a pixel is violet, or else is the ink that one of the tiles has for that very cell.
-spec fn is_from(pixel: u8, tiles: [Swatch], x: Int, y: Int) -> Bool {
-  pixel == Int(Ink.unknown) or any tile in tiles {
+// Whether a paint is violet, or else is the one that a tile has for that very cell. If specks are
+// left out, it may have been cleared.
+spec fn is_from(paint: Int, tiles: [Swatch], min_green: Int, x: Int, y: Int) -> Bool {
+  paint == Int(Ink.unknown) or any tile in tiles {
     tile.area.west <= x < tile.area.east
       and tile.area.south <= y < tile.area.north
-      and inks.number_in(tile.paint(x, y)) == pixel
+      and (paint == tile.paint(x, y) or (min_green > 1 and paint == inks.cleared(tile.paint(x, y))))
   }
 }
 
-spec fn is_row_from(row: [u8], tiles: [Swatch], west: Int, y: Int) -> Bool {
-  every column in 0..row.size { is_from(row[column], tiles, west + column, y) }
+spec fn is_row_from(row: [Paint], tiles: [Swatch], min_green: Int, west: Int, y: Int) -> Bool {
+  every column in 0..row.size { is_from(row[column], tiles, min_green, west + column, y) }
 }
 
-spec fn are_from(rows: [List<u8>], tiles: [Swatch], area: Rect) -> Bool {
-  every at in 0..rows.size { is_row_from(rows[at], tiles, area.west, area.north - 1 - at) }
+// The first of `rows` is the one before `north`.
+spec fn are_from(
+  rows: [List<Paint>],
+  tiles: [Swatch],
+  min_green: Int,
+  west: Int,
+  north: Int,
+) -> Bool {
+  every at in 0..rows.size {
+    is_row_from(rows[at], tiles, min_green, west, north - 1 - at)
+  }
+}
+
+// Whether each pixel is the ink of such a paint.
+spec fn are_drawn_from(rows: [List<u8>], tiles: [Swatch], min_green: Int, area: Rect) -> Bool {
+  every at in 0..rows.size {
+    every column in 0..rows[at].size {
+      (pixel, x, y) = (Int(rows[at][column]), area.west + column, area.north - 1 - at)
+      pixel < inks.more
+        and (is_from(pixel, tiles, min_green, x, y)
+          or is_from(pixel + inks.more, tiles, min_green, x, y))
+    }
+  }
 }
 
 pub fn Picture.new(area: Rect, min_green: MinGreen = 1) -> Picture {
-  claim result.area == area and result.tiles == []
+  claim result.area == area and result.min_green == min_green and result.tiles == []
 
   Picture {
     area,
@@ -78,11 +101,12 @@ fn Picture.join_rows(edit self) {
   south = crossed.map(at => @waiting[at].area.south).max() else panic("a row is whole")
   for y in reverse south..@north {
     invariant @encoder.rows.size + @recent.size == @area.north - y
-      and are_from(@encoder.rows, @tiles, @area)
+    invariant are_from(@recent, @tiles, @min_green, @area.west, y + @recent.size)
+    invariant are_drawn_from(@encoder.rows, @tiles, @min_green, @area)
 
     var row = List.filled(@area.width(), Paint(Int(Ink.unknown)))
     for at in crossed {
-      invariant is_row_from(pixels_of(row), @tiles, @area.west, y)
+      invariant is_row_from(row, @tiles, @min_green, @area.west, y)
 
       part = @waiting[at]
       if part.is_all_unknown() { continue }
@@ -92,6 +116,10 @@ fn Picture.join_rows(edit self) {
 
     @recent.push(row)
     while @recent.size > if y == @area.south { 0 } else { @min_green } {
+      invariant @encoder.rows.size + @recent.size == @area.north - y
+      invariant are_from(@recent, @tiles, @min_green, @area.west, y + @recent.size)
+      invariant are_drawn_from(@encoder.rows, @tiles, @min_green, @area)
+
       specks.leave_out(edit @recent, @min_green, edit @cells_by_ink)
       @encoder.add_row(pixels_of(@recent.remove(0)))
     }
