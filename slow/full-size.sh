@@ -12,6 +12,11 @@ grep -q "^points  *$count\$" first.txt
 cmp first.txt again.txt
 cmp first/map.png again/map.png
 
+"$PROGRAM" draw forest.las --out first --min-green 250 > first.txt
+"$PROGRAM" draw forest.las --out again --min-green 250 --threads 3 --tile 777 > again.txt
+cmp first.txt again.txt
+cmp first/map.png again/map.png
+
 # These are the closest contours that lines allow.
 "$PROGRAM" draw forest.las --out first --lines --contours 0.25 > first.txt
 "$PROGRAM" draw forest.las --out again --lines --contours 0.25 --threads 3 --tile 777 > again.txt
