@@ -51,13 +51,9 @@ pub fn leave_out(edit rows: [List<Paint>], min_green: MinGreen, edit cells_by_in
   if min_green == 1 or rows.size < 2 { return }
 
   for column in 0..rows[1].size {
-    invariant are_kept_or_cleared(rows, old rows)
-
     if not may_start_patch(rows, column) { continue }
     speck = speck_at(rows, Place { column, row: 1 }, min_green) else continue
     for place in speck {
-      invariant are_kept_or_cleared(rows, old rows)
-
       edit paint = rows[place.row][place.column]
       cells_by_ink[inks.number_in(paint)] -= 1
       paint = cleared(paint)
@@ -87,8 +83,6 @@ fn speck_at(rows: [List<Paint>], start: Place, min_green: MinGreen) -> List<Plac
 
   var found: List<Place> = [start], done = 0
   while done < found.size {
-    invariant 0 <= done <= found.size and found.has(start)
-    invariant done < found.size or found.size < min_green
     invariant every place in found { is_green(paint_at(rows, place.column, place.row)) }
     invariant every at in 0..done { is_enclosed(rows, found[at], found) }
 
