@@ -95,3 +95,117 @@ These were settled in an earlier ticket, and are still as README.md says:
 - One point, 3 million alike, strays up to 7,000 km away, and the extremes of each option.
 - Three runs into one folder at once, Ctrl-C, an input that's replaced during a run or named twice
   through a link, and an output folder that's a link.
+
+## 2027-01-07, of 6a98ea9
+A second review of the same code, which looked where the first didn't. It found six more bugs, worst first,
+all in the built program and on made-up surveys. "Two points a cell" means at (x + 0.25, y + 0.25) and
+(x + 0.75, y + 0.75), and random pulses have 2 cm of noise. Ground is in class 2. Each run exited with 0.
+
+### 1. A cliff that faces uphill isn't drawn
+**Input.** Bare ground of 100 by 100 m, with two points a cell, at 100 - 0.5 x (27 degrees), and 4 m higher
+where x >= 50. So a sheer face of 4 m runs across the hillside, and looks up it. Draw it with `--lines`.
+
+**Right answer.** Black along all 100 m, and one `CLIFF` line. NOTES.md says that a cliff falls 3 m within 2 m,
+or 1.5 m if that's 1 m more than the slope beside it, and "may face any way". Rule 4 says that cliffs aren't
+shaved off. At 100 + 0.5 x, where the same face looks downhill, it gets 200 m² of black and a line of 99 m.
+
+**What it did.** The face is a strip of **slow running**, 7 m wide, beside 1 m of runnable forest. There's no
+violet and no `CLIFF` line, and the only black is 4 cells at the map's edges. 400 points of bare rock are
+counted as undergrowth or canopy.
+
+- A face of 3 m is lost in the same way at 100 - 0.3 x and 100 - 0.4 x, and with four random pulses a m².
+- So is one on level ground at 100 whose back slopes down again, at 100 + max(0, 3 - 0.7 (x - 50)) where
+  x >= 50. With two points a cell, that map is **all open land**, but for 2 black cells.
+
+### 2. On a shore or at a cliff's foot, a thicket passes for ground at half the width that README.md gives
+**Input.** Level land of 100 by 100 m at 101, with two points a cell. Those with x < 50 are water, in class 9.
+Raise those with 50 <= x < 54 and 30 <= y < 70 by 0.8 m, and put them in class 1.
+
+**Right answer.** Green or violet, which is what it is with land in place of the water. Rule 4 says that bushes
+aren't taken for ground, and SPEC.md that unmeasured ground is never easy running. README.md's exception
+starts at 7 m wide for this height, 17 m for 2.6 m and 33 m for any, and says nothing of shores or cliffs.
+
+**What it did.** All of it is **open land**. It's the same at the map's edge, and beside a lake that sends
+nothing back. Unlike the first review's bugs 1 and 2, this needs no slope.
+
+| Thicket, 40 m long | Inland | On the shore |
+|-|-|-|
+| 4 m wide, 0.8 m high | 136 of 160 m² fight, and the rest green | 160 open land |
+| 8 m wide, 1.3 m high | all 320 violet | 197 open land, 123 slow |
+| 8 m wide, 2.6 m high | all 320 violet | 266 open land, 54 cliff |
+| 17 m wide, 10 m high | all 680 violet | 607 open land, 73 cliff |
+
+It also happens if some pulses get through. Take a belt of 6 by 200 m, 1 to 1.3 m high, that stops 97% of two
+random pulses a m². With five seeds, it had no easy running inland, 22 to 41% of open land on a shore, and
+32 to 50% at the foot of a 5 m cliff.
+
+### 3. Beside a cliff, even a classed thicket can be easy running
+**Input.** 100 by 200 m, with two random pulses a m². The ground is at 101, and 5 m higher where x >= 50. A
+thicket covers it all, and stops 90% of the pulses, 0.6 to 1.8 m above the ground. Those are in class 4.
+
+**Right answer.** Fight, violet or black. Nine in ten points are undergrowth, and no cell has near the 19 real
+ground points within 3 m that easy running needs. NOTES.md widens the ground's band on a rock face, but this
+ground is level on both sides. Without the cliff, the map is all fight and violet within 5 m of x = 50.
+
+**What it did.** With five seeds, those 2,000 m² had 62 to 102 of **runnable forest or open land**, and 317 to
+411 of slow running. So the map shows a way along the cliff that isn't there. Four pulses a m² with 95%
+stopped did the same. README.md's remedy, a classified survey, doesn't help.
+
+### 4. A rock wall that's 6 or 7 m wide is runnable forest if it runs diagonally
+**Input.** Bare, level ground of 100 by 100 m at 101, with eight random pulses a m². It's 8 m higher where
+|x - y| < 4.243 and 40 < x + y < 160, which is a wall 6 m wide and 85 m long.
+
+**Right answer.** Black or violet. NOTES.md allows runnable forest only for a crag that's 5 m wide or less. One
+of 6 m that runs north, with two points a cell, is 97% violet.
+
+**What it did.** With three seeds, 528 to 536 of its 536 m² are **runnable forest**, and there's no black. At
+7 m wide, it still has 356 to 363 m² of that.
+
+### 5. With points in random order, memory grows faster than the survey
+**Input.** One LAS file in format 1, of a gentle, bare slope with two points a m², each at a random place in
+the whole square. Draw it with no options, on four cores.
+
+**Right answer.** Rule 6 says that memory doesn't grow in step with the survey. README.md says that the index
+grows slowly, and gives 230 MB for 335 million points in random order.
+
+**What it did.** The last row takes more than twice as much for each point as the second. Few surveys are
+shuffled like this, but README.md lists it as a case that works.
+
+| Side | Points | Row by row | Random order |
+|-|-|-|-|
+| 4 km | 32 million | 48 MB | 147 MB |
+| 8 km | 128 million | 62 MB | 179 MB |
+| 16 km | 512 million | 85 MB, 6 s | 791 MB, 43 s |
+| 20 km | 800 million | not tried | **1,999 MB**, 83 s |
+
+### 6. A file whose GeoTIFF records say feet only in an Esri string is drawn
+**Input.** LAS 1.2 with two `LASF_Projection` records. 34735 has the keys 1024 = 1, 3072 = 32767, and 3073,
+which points to this text in 34737:
+
+    ESRI PE String = PROJCS["x",GEOGCS["g",UNIT["Degree",0.01745]],PROJECTION["t"],UNIT["Foot_US",0.3048006]]|
+
+**Right answer.** Exit 1, as for that WKT in record 2112. NOTES.md says that a file is refused if any of its
+`LASF_Projection` records says that it isn't in meters (and see rule 8). Neither record is damaged.
+
+**What it did.** It drew the map as if in meters. This is rare, since key 3076 has to be missing.
+
+### For the owner to decide
+- A survey that's reached through a link inside the output folder is refused. With `laser` a link to another
+  disk, `draw laser/f.las --out .` says "access is denied" and advises editing package.stet. `--out m` works.
+- A shaft that's 2 by 2 m and 10 m deep is open land, with no mark. One of 3 by 3 m gets black.
+- Under trees that stop 70% of two pulses a m², a straight 3 m cliff has gaps of easy running up to 3 m long,
+  and its line is in 17 pieces. A 2 m cliff has no black or violet for over a third of its length.
+- Two flight lines that differ by 0.3 m in height turn a bare field green, with no warning. 0.2 m is fine.
+- Bare ground gets slow running along sharp crests of 35 degrees, and along ditches 1 m wide and deep.
+- A diagonal stream in class 9 that's 8 or 9 m wide is partly open land. README.md says up to 7 m.
+
+### What was tried and held
+- One forest moved by odd meters, to 33,500 km east, below sea level and 2,500 m up, and stored with finer and
+  negative scales and odd offsets. The picture and the summary were the same. At 8,800 m, 2 pixels differed.
+- 19,839 files and an empty one, with 64 open files allowed, gave the same picture and lines as one file.
+- Maps of 200 km by 100 m, both ways, and 1,000 points a m². Two tilings of the wide and the dense one agreed.
+- Hummocks, bushes, closed canopy and a steep slope, each over 4 km², took at most a second.
+- Embankments from 1.5 m high, dunes and cones of up to 39 degrees got next to no green. Chasms from 1.5 m wide
+  got black. Level ground exactly at a contour's height got no false lines.
+- File and folder names with spaces, stars, dashes and bytes that aren't UTF-8, and `--out` of `.` or `..`.
+- Runs that hit a limit on file size or open files kept the last map's files. I didn't try a full disk.
