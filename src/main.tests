@@ -627,6 +627,20 @@ test "a refused run leaves the last map's lines too" with scenarios {
   })
 }
 
+test "a run that's refused for a folder in the picture's place leaves the other two files"
+    with scenarios {
+  option = each("", "--lines")
+  with_tool(() => {
+    field = square_survey(16, (_, _) => [0.0])
+    for name in ["a.las", "map/map.pgw", "map/map.dxf"] { write_file(name, field) }
+    write_file("map/map.png/note.txt", "A folder, where the picture should go.")
+    result = run_command("draw a.las --out map {option}")
+    expect (result.exit_code, result.stdout) == (1, "") and result.stderr.contains("map.png")
+    expect (read_file_bytes("map/map.pgw"), read_file_bytes("map/map.dxf")) == (field, field)
+    expect summary_of(field, "map/map.pgw map/map.dxf") == "ground 768, open land 256"
+  })
+}
+
 test "whatever fails, the lines are whole, and are never beside another map's picture"
     with scenarios {
   set_time_limit(120s)
