@@ -686,6 +686,20 @@ test "if the disk has no room for the lines, the last map stays as it was" with 
   })
 }
 
+test "if the disk has no room for the picture, the last map stays as it was" with scenarios {
+  with_tool(() => {
+    for name in ["map.png", "map.pgw", "map.dxf"] { write_file("out/{name}", "old") }
+    before = saved_map()
+
+    // That's enough for the scratch file of one point, but not for a picture.
+    write_file("b.las", square_survey(1, (_, _) => [0.0]))
+    scenarios.main_host().edit_disk(disk => { disk.free_bytes = 20 })
+    result = run_command("draw -o out b.las")
+    expect result.exit_code == 1 and result.stderr.contains("map.png")
+    expect saved_map() == before
+  })
+}
+
 // `count` more points in a cell, at this height above the ground.
 data Clump { x: Int, y: Int, count: Int = 8, height: F64 = 1.0 }
 
