@@ -78,5 +78,7 @@ None.
 - A new map replaces the one in the output folder, and a run without `--lines` removes `map.dxf`. If
   saving is cut short, `map.pgw` and `map.dxf` may be missing. Of two runs into one folder, the one that
   saves last wins.
-- If the disk has no room for `map.dxf`, or that's a symbolic link, a run with `--lines` fails and the
-  last map stays.
+- A run fails, names the file and leaves the last map if the disk has no room for `map.png` or `map.dxf`,
+  or if something is in the way. That's a folder with anything in it, in the place of any of the three
+  files. For `map.png` it's also an empty folder, a pipe or a link out of the output folder, and for
+  `map.dxf` with `--lines`, an empty folder, a pipe or any link.

@@ -2,6 +2,7 @@
 import cli
 import cores
 import file_changes
+import file_details
 import io
 import system
 import ./draft
@@ -126,12 +127,25 @@ fn save_map(
   totals
 }
 
-// In this order, a crash can't leave a picture with another map's lines or place.
+// Nothing is removed until the picture is written, and nothing is in the way. It only gets its name
+// after that, so a crash can't leave it with another map's lines or place.
 fn replace_picture(folder: Path, png: [u8], world_file: Str) {
-  io.remove("{folder}/map.dxf")
-  io.remove("{folder}/map.pgw")
-  io.save("{folder}/map.png", png)
+  outdated: List<Path> = ["{folder}/map.dxf", "{folder}/map.pgw"]
+  file_changes.save_by_writer("{folder}/map.png", (edit writer) => {
+    writer.add(png)
+    writer.sync()
+    for path in outdated { check_removable(path) }
+    for path in outdated { io.remove(path) }
+  })
+
   io.save("{folder}/map.pgw", world_file)
+}
+
+fn check_removable(path: Path) {
+  found = file_details.metadata(path, follow: false) else return
+  if found.kind == :folder and not io.list_names(path).is_empty() {
+    fail io.error(path, :not_empty)
+  }
 }
 
 fn make_sample(options: Sample) {
