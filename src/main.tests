@@ -816,3 +816,15 @@ test "a forest's specks are left out as the plain version does, and nothing else
     }
   })
 }
+
+test "a classed thicket is fight right up to a cliff" with scenarios {
+  with_tool(() => {
+    shots = las_files.square(32, (x, _) => {
+      z = if x < 8 { 1.0 } else { 6.0 }
+      [(z, u8(2)), (z + 1.0, 4), (z + 1.5, 4)]
+    })
+
+    expect summary_of(las_files.of(shots.filter(shot => shot.y < 16)))
+      == "ground 512, undergrowth 1,024, fight 480, cliffs 32"
+  })
+}
