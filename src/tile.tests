@@ -469,3 +469,48 @@ test "a tile reads again the points that it has no room to hold, and draws the s
   expect (points_read[0], points_read[2]) == (survey.size, 2 * survey.size)
   expect points_read[0] < points_read[1] < points_read[2]
 }
+
+test "on any ground, an object's class is the one that the ordinary heights give" {
+  set_time_limit(120s)
+  var rng = random.new(each(0..3))
+  area = square(0, 0, 40)
+  land = rugged_survey(area, edit rng)
+  planes = plain_surface.fit(plain_ground.find(plain.lows_of(area.grown(border), land)))
+  expect planes.cells().count(plane => plane is some(fitted) and fitted.roughness > 100.0) > 10
+
+  var survey = copy land, expected = draw_all(area, land).census
+  for point in land {
+    plane = planes.at(point.cell_x(), point.cell_y()) else continue
+    z = Int(point.z) - plane.clearance(point).to_int_clamped()
+    for (height, class) in [
+      (-103, Class.noise),
+      (-97, :ground),
+      (27, :ground),
+      (33, :undergrowth),
+      (197, :undergrowth),
+      (203, :canopy),
+    ] {
+      survey.push(Point { ..point, z: i32(z + height), is_object: true })
+      expected.add(class)
+    }
+  }
+
+  expect draw_all(area, survey).census == expected
+}
+
+test "a classed thicket has no easy running beside a cliff, whichever way that faces" {
+  set_time_limit(120s)
+  var rng = random.new(each(0..12))
+  (bearing, area) = (hills.between(edit rng, 0.0, 6.3), square(-40, -40, 80))
+  survey = hills.scatter(area, 2, edit rng, (x, y, edit _) => {
+    if hills.turned(x, y, bearing).1 > 0.0 { 105.0 } else { 100.0 }
+  })
+
+  var thicket = List<Point>()
+  for point in survey {
+    bush = Point { ..point, z: point.z + i32(rng.between(60, 180)), is_object: true }
+    thicket.push(if rng.chance(0.9) { bush } else { point })
+  }
+
+  expect not draw_all(area, thicket).inks.cells().any(ink => ink is :open | :forest)
+}
