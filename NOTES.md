@@ -36,11 +36,12 @@ None.
   In GeoTIFF keys, unit 0 (undefined) says nothing, and 32767 (user-defined) isn't a meter. A record
   that's damaged anywhere says nothing, and nor do those behind one whose size is wrong.
 - A point is ground up to 0.3 m above the ground, undergrowth up to 2 m, and canopy above that. More
-  than 1 m below, it's noise. On a rock face, the band that counts as ground is wider.
+  than 1 m below, it's noise. On a rock face, the band that counts as ground is wider, except for
+  points in classes 4, 5 and 6.
 - Points that the surveyor marked as withheld, as noise (classes 7 and 18) or as water (9) are counted
   as withheld, and not used.
-- Points in classes 4, 5 and 6 set the map's size, and are counted and graded by their height like
-  any other, so one within 0.3 m of the ground counts as ground. All other classes are ignored.
+- Points in classes 4, 5 and 6 set the map's size, and are counted and graded by the ordinary heights
+  everywhere, so one within 0.3 m of the ground counts as ground. All other classes are ignored.
 - The ground in a cell is known if at least six cells within 4 m have a ground point, and they lie
   toward all four corners. Cliffs and contours are never drawn over unknown ground.
 - Where a bush hides the top of a knoll, its height is measured from the curve of the ground around

@@ -25,7 +25,9 @@ pub inline fn ground_band(roughness: F32) -> F32 {
 }
 
 // Returns a Class's number. `clearance` is the height above the ground, or NaN if that's unknown.
-pub inline fn classify(clearance: F32, band: F32) -> i32 {
+// What the surveyor classed as an object isn't rock, so it never gets a wider band.
+pub inline fn classify(clearance: F32, rock_band: F32, is_object: Bool) -> i32 {
+  band = if is_object { shin } else { rock_band }
   above = if clearance <= head { number(:undergrowth) } else { number(:canopy) }
   is_noise = (clearance < -noise_depth) & (clearance < -band)
   below = if is_noise { number(:noise) } else { number(:ground) }
@@ -72,8 +74,8 @@ pub fn Census.merge(edit self, other: Census) {
   for index, count in other.counts { @counts[index] += count }
 }
 
-fn class_at(z: i32, roughness: F32 = 0.0) -> Class {
-  Class.all[classify(F32(z), ground_band(roughness))]
+fn class_at(z: i32, roughness: F32 = 0.0, is_object: Bool = false) -> Class {
+  Class.all[classify(F32(z), ground_band(roughness), is_object)]
 }
 
 expect [-101, -100, 30, 31, 200, 201].map(z => class_at(i32(z)))
@@ -81,4 +83,5 @@ expect [-101, -100, 30, 31, 200, 201].map(z => class_at(i32(z)))
 
 expect class_at(-150, roughness: 80.0) == :ground and class_at(150, roughness: 80.0) == :ground
 expect class_at(60, roughness: 40.0) == :undergrowth
-expect classify(F32.nan(), shin) == number(:unplaced)
+expect class_at(150, roughness: 80.0, is_object: true) == :undergrowth
+expect classify(F32.nan(), shin, false) == number(:unplaced)

@@ -64,6 +64,7 @@ data Chunk {
   east: [F32; chunk_size] = [0.0; chunk_size],
   north: [F32; chunk_size] = [0.0; chunk_size],
   z: [F32; chunk_size] = [0.0; chunk_size],
+  is_object: [Bool; chunk_size] = [false; chunk_size],
   slots: [Slot; chunk_size] = [0; chunk_size],
 }
 
@@ -75,21 +76,23 @@ type Slot = u32 where it < counts_size
 spec fn class_at(stored: [u8], at: Int, planes: [F32]) -> Int {
   require planes.size == plane_table_size
 
-  Entry { cell, east, north, z, .. } = packing.entry_at(stored, at)
+  Entry { cell, east, north, z, is_object } = packing.entry_at(stored, at)
   class_over(
     planes,
     4 * cell,
     points.step_offset(i32(east)),
     points.step_offset(i32(north)),
     F32(i32(z)),
+    is_object,
   )
 }
 
-spec fn class_over(planes: [F32], at: Int, east: F32, north: F32, z: F32) -> Int {
+spec fn class_over(planes: [F32], at: Int, east: F32, north: F32, z: F32, is_object: Bool) -> Int {
   require planes.size == plane_table_size, 0 <= at <= plane_table_size - 4
   claim 0 <= result < class_count
 
-  classes.classify(z - planes[at] - planes[at + 1] * east - planes[at + 2] * north, planes[at + 3])
+  clearance = z - planes[at] - planes[at + 1] * east - planes[at + 2] * north
+  classes.classify(clearance, planes[at + 3], is_object)
 }
 
 // Which count each stored point belongs in.
@@ -117,7 +120,8 @@ spec fn is_wanted(area: Rect, bin: Bin, slot: Int) -> Bool {
 spec fn Chunk.slot_due(self, at: Int, planes: [F32]) -> Int {
   require 0 <= at < chunk_size, planes.size == plane_table_size
 
-  4096 * class_over(planes, @planes[at], @east[at], @north[at], @z[at]) + @planes[at] / 4
+  class = class_over(planes, @planes[at], @east[at], @north[at], @z[at], @is_object[at])
+  4096 * class + @planes[at] / 4
 }
 
 spec fn Chunk.holds(self, slots: [Int], planes: [F32]) -> Bool {
@@ -257,7 +261,8 @@ spec fn slot_of(block: Block, k: Int, planes: [F32]) -> Int {
   require 0 <= k < 16, planes.size == plane_table_size
 
   (east, north) = (points.step_offset(block.east[k]), points.step_offset(block.north[k]))
-  4096 * class_over(planes, 4 * block.cell[k], east, north, F32(block.z[k])) + block.cell[k]
+  class = class_over(planes, 4 * block.cell[k], east, north, F32(block.z[k]), block.is_object[k])
+  4096 * class + block.cell[k]
 }
 
 inline fn Chunk.put(edit self, at: Int, block: Block) {
@@ -267,6 +272,7 @@ inline fn Chunk.put(edit self, at: Int, block: Block) {
       and identical(@east[i], (old self).east[i])
       and identical(@north[i], (old self).north[i])
       and identical(@z[i], (old self).z[i])
+      and @is_object[i] == (old self).is_object[i]
   }
 
   claim every i in at..at + 16 {
@@ -274,12 +280,14 @@ inline fn Chunk.put(edit self, at: Int, block: Block) {
       and identical(@east[i], points.step_offset(block.east[i - at]))
       and identical(@north[i], points.step_offset(block.north[i - at]))
       and identical(@z[i], F32(block.z[i - at]))
+      and @is_object[i] == block.is_object[i - at]
   }
 
   blocks.store(edit @planes, at, blocks.of<PlaneAt>(k => 4 * u32(block.cell[k])))
   blocks.store(edit @east, at, blocks.of(k => points.step_offset(block.east[k])))
   blocks.store(edit @north, at, blocks.of(k => points.step_offset(block.north[k])))
   blocks.store(edit @z, at, blocks.of(k => F32(block.z[k])))
+  blocks.store(edit @is_object, at, block.is_object)
 }
 
 inline fn Chunk.classify(edit self, size: Size, planes: [F32]) {
@@ -310,8 +318,10 @@ inline fn Chunk.slots_at(self, at: Int, planes: [F32]) -> [Slot; 16] {
   (ground, band) = (blocks.of(k => mixed[4 * k]), blocks.of(k => mixed[4 * k + 3]))
   (eastward, northward) = (blocks.of(k => mixed[4 * k + 1]), blocks.of(k => mixed[4 * k + 2]))
   (east, north, z) = (blocks.load(@east, at), blocks.load(@north, at), blocks.load(@z, at))
+  is_object = blocks.load(@is_object, at)
   class = blocks.of(k => {
-    classes.classify(z[k] - ground[k] - eastward[k] * east[k] - northward[k] * north[k], band[k])
+    clearance = z[k] - ground[k] - eastward[k] * east[k] - northward[k] * north[k]
+    classes.classify(clearance, band[k], is_object[k])
   })
 
   cells = blocks.load(@planes, at)

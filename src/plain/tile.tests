@@ -63,7 +63,7 @@ pub fn lows_of(area: Rect, survey: [Point]) -> Lows {
 pub fn classify(point: Point, under: Plane?) -> Class {
   plane = under else return :unplaced
   clearance = plane.clearance(point)
-  doubt = if plane.roughness > 40.0 { 2.0 * plane.roughness } else { 0.0 }
+  doubt = if plane.roughness > 40.0 and not point.is_object { 2.0 * plane.roughness } else { 0.0 }
   if clearance < -max(100.0, doubt) { return :noise }
   if clearance <= max(30.0, doubt) { return :ground }
   if clearance <= 200.0 { :undergrowth } else { :canopy }
