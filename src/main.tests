@@ -828,3 +828,21 @@ test "a classed thicket is fight right up to a cliff" with scenarios {
       == "ground 512, undergrowth 1,024, fight 480, cliffs 32"
   })
 }
+
+// A thicket that's 21 m wide, with a return from the ground every 4 m each way.
+fn thicket_on(east: F64, north: F64, height: F64) -> List<u8> {
+  ticket_survey(32, 32, (x, y) => {
+    is_thicket = 6 <= min(x, y) and max(x, y) <= 26 and (x % 4, y % 4) != (0, 0)
+    (8.25 + east * F64(x) + north * F64(y) + if is_thicket { height } else { 0.0 }, 1)
+  })
+}
+
+test "a thicket is drawn on a slope just as on level ground" with scenarios {
+  with_tool(() => {
+    level = "ground 608, undergrowth 316, over unknown ground 100, "
+      + "unknown 121, open land 343, slow running 180, walk 128, fight 252"
+    expect summary_of(thicket_on(0.0, 0.0, 1.3)) == level
+    expect summary_of(thicket_on(0.3, 0.0, 1.3)) == level
+    expect summary_of(thicket_on(0.15, -0.25, 1.1), "--tile 7 --threads 3") == level
+  })
+}
