@@ -66,3 +66,23 @@ pub fn scatter(
 
   survey
 }
+
+// The rises for each meter of slopes of 20, 30 and 35 degrees.
+pub const degrees_20 = 0.364
+pub const degrees_30 = 0.577
+pub const degrees_35 = 0.7
+
+// Leans toward the grid's axes and diagonals, where square windows are at their best and worst.
+pub fn any_bearing(edit rng: Rng) -> F64 {
+  if rng.chance(0.3) { pi / 4.0 * F64(rng.below(8)) } else { between(edit rng, 0.0, 2.0 * pi) }
+}
+
+// An even slope.
+pub data Hillside { slope: F64, bearing: F64 }
+
+// Half of them are the steepest.
+pub fn any_hillside(max_slope: F64, edit rng: Rng) -> Hillside {
+  Hillside { slope: max_slope * min(2.0 * rng.float(), 1.0), bearing: any_bearing(edit rng) }
+}
+
+pub fn Hillside.height(self, x: F64, y: F64) -> F64 { 100.0 + @slope * turned(x, y, @bearing).0 }

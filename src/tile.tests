@@ -514,3 +514,47 @@ test "a classed thicket has no easy running beside a cliff, whichever way that f
 
   expect not draw_all(area, thicket).inks.cells().any(ink => ink is :open | :forest)
 }
+
+// Returns the inks of the cells whose centers are in a part of the land.
+fn inks_where(sheet: Drawn, is_in: fn(F64, F64) -> Bool) -> List<Ink> {
+  var found = List<Ink>()
+  for y in sheet.inks.area.south..sheet.inks.area.north {
+    for x in sheet.inks.area.west..sheet.inks.area.east {
+      if is_in(F64(x) + 0.5, F64(y) + 0.5) { found.push(sheet.inks.at(x, y)) }
+    }
+  }
+
+  found
+}
+
+// A thicket may be a belt, a patch or the whole map. Its top is smooth or rough.
+test "a thicket with a return from the ground every 4 m is never easy running, on any slope" {
+  set_time_limit(120s)
+  (density, trial) = (each(1, 2, 6), each(0..20))
+  var rng = random.new(100 * density + trial)
+  (land, area) = (hills.any_hillside(hills.degrees_30, edit rng), square(-20, -20, 40))
+  (bearing, rows_bearing) = (hills.any_bearing(edit rng), hills.any_bearing(edit rng))
+  (length, width) = ([8.0, 14.0, 99.0][rng.below(3)], [2.0, 5.0, 14.0, 99.0][rng.below(4)])
+  (low, high) = [(1.0, 1.0), (1.0, 1.3), (1.0, 2.0), (1.5, 1.5), (2.0, 2.0)][trial % 5]
+  var survey = hills.scatter(area, density, edit rng, (x, y, edit luck) => {
+    (along, across) = hills.turned(x, y, bearing)
+    is_thicket = along.abs() < length and across.abs() < width
+    land.height(x, y) + if is_thicket { hills.between(edit luck, low, high) } else { 0.0 }
+  })
+
+  shift = 4.0 * rng.float()
+  for row in -8..8 {
+    for column in -8..8 {
+      (x, y) = hills.turned(F64(4 * column) + shift, F64(4 * row) + shift, rows_bearing)
+      point = point_of(Echo { x, y, z: land.height(x, y), target: :ground })
+      if area.has(point.cell_x(), point.cell_y()) { survey.push(point) }
+    }
+  }
+
+  thicket = inks_where(draw_all(area, survey), (x, y) => {
+    (along, across) = hills.turned(x, y, bearing)
+    along.abs() < length - 0.5 and across.abs() < width - 0.5
+  })
+
+  expect thicket.size > 20 and thicket.count(ink => ink is :open | :forest) == 0
+}
