@@ -12,6 +12,7 @@ pub fn Span.around(area: Rect) -> Span {
 }
 
 pub fn Span.grown(self, by: Int) -> Span { Span { west: @west - by, size: @size + 2 * by } }
+pub fn Span.moved(self, east: Int) -> Span { Span { ..self, west: @west + east } }
 
 // A row has this many spare cells at each end, so that a block's neighbors can always be loaded.
 pub const margin = 16

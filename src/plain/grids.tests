@@ -50,6 +50,16 @@ pub fn Grid.cropped<T: Plain>(self, area: Rect) -> Grid<T> {
   Grid.of(area, cells)
 }
 
+// Takes columns off both sides of an area, and rows off both ends.
+pub fn narrowed(area: Rect, columns: Int, rows: Int) -> Rect {
+  Rect {
+    west: area.west + columns,
+    south: area.south + rows,
+    east: area.east - columns,
+    north: area.north - rows,
+  }
+}
+
 test "a cell is found by the survey's coordinates" {
   var grid = Grid.filled_by(Rect { west: -2, south: 5, east: 1, north: 7 }, (x, y) => 10 * y + x)
   grid.at(0, 6) = 0
