@@ -27,6 +27,9 @@ None.
 12. `--min-green` changes only the green of the patches that it leaves out. Every other pixel, the counts
     of points, `map.pgw` and `map.dxf` are the same for any value of it.
 13. The summary's square meters are those of the picture as saved.
+14. A thicket that's measured from beneath is never easy running. That's one 1 to 2 m high, with returns
+    from the ground at least every 4 m each way, on an even slope of up to 30 degrees that faces any way.
+    It's also one in class 4 that stops 90% of the pulses, even beside a cliff.
 
 ## Other rules
 - LAZ is refused, with advice to unpack it. Coordinates are meters on one projected grid, and only
@@ -60,6 +63,10 @@ None.
   that takes the whole 2 m may be missed. A knoll that's as steep as rule 4 allows may get a few cells
   of cliff.
 - Every fifth contour is thicker.
+- A cell isn't ground if it's over 0.6 m above the slope through lower points that lie all around it, in
+  an 11 m window, unless it's on a smooth surface. One of those has to be a dip, such as a return from under
+  a thicket or the foot of its edge. So on a slope, a rib of rock that's under 11 m wide and 0.6 to 2.5 m
+  high may be green or violet.
 - The widest window is 33 m. A steep crag that's narrower than that may be shaved off, and is then
   unknown, or shown as runnable forest if it's 5 m wide or less.
 - The map is the smallest rectangle that holds the points that aren't withheld. One of over 2,000 km² is

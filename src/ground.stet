@@ -9,6 +9,7 @@ import ./picked
 import ./regrowth { Regrowth }
 import ./rings { Ring, Span }
 import ./rounded
+import ./tilted { TiltedPass }
 
 // Wide windows also shave off the top of a spur between cliffs. So a cell that's smooth is won
 // back if it's next to ground that's within this many centimeters.
@@ -27,15 +28,19 @@ const stray_gap = 100
 const stray_radius = 2
 
 // How many cells away a point can change what's said of a cell.
-pub const reach = max(opening.reach, rounded.reach) + regrowth.reach + stray_radius
+pub const reach =
+  max(opening.reach, max(tilted.reach, rounded.reach)) + regrowth.reach + stray_radius
 
 // Spurs and knolls are won back separately. Otherwise the small steps that cross a spur would lead
 // from the side of a knoll onto a thicket that's just below it.
+// - `verdicts`: the opening's, and `vacant` where the tilted pass shaves a cell off.
 // - `found`: the heights of the cells that were kept or won back, and `vacant` for the rest.
 // - `samples`: the same without the false echoes. These are the measurements of the ground.
 pub type Ground {
   area: Rect,
   opening: Opening,
+  tilted: TiltedPass,
+  verdicts: Ring<Level>,
   spurs: Regrowth,
   knolls: Regrowth,
   found: Ring<Level>,
@@ -49,6 +54,8 @@ pub fn Ground.new(area: Rect) -> Ground {
   Ground {
     area,
     opening: Opening.new(filtered),
+    tilted: TiltedPass.new(filtered),
+    verdicts: Ring.new(filtered, 2, vacant),
     spurs: Regrowth.new(filtered),
     knolls: Regrowth.new(filtered),
     found: Ring.new(area.grown(stray_radius), 8, vacant),
@@ -61,20 +68,36 @@ pub fn Ground.new(area: Rect) -> Ground {
 pub simd fn Ground.add_row(edit self, lows: Lows, y: Int) {
   require lows.heights.area.covers(@area.grown(reach))
 
+  (filtered, row) = (@verdicts.area, y - opening.reach)
   @opening.add_row(lows.heights, y)
-
-  (filtered, row) = (@area.grown(stray_radius + regrowth.reach), y - opening.reach)
+  if row + tilted.reach < filtered.south - tilted.reach { return }
+  @tilted.add_row(lows, @opening.nearest, row + tilted.reach)
   if row < filtered.south { return }
-  @spurs.add_row(@opening.verdicts, row)
-  @knolls.add_row(@opening.verdicts, row)
+
+  @add_verdicts(row)
+  @spurs.add_row(@verdicts, row)
+  @knolls.add_row(@verdicts, row)
   if row - 1 > filtered.south { @add_candidates(lows, filtered.grown(-1), row - 1) }
   if row - regrowth.reach >= @area.south - stray_radius { @settle(lows, row - regrowth.reach) }
   if y - reach >= @area.south { @drop_strays(y - reach) }
 }
 
+inline fn Ground.add_verdicts(edit self, y: Int) {
+  span = Span.around(@verdicts.area)
+  (level, drops) = (@opening.verdicts.row(y, span), @tilted.drops.row(y, span))
+  @verdicts.advance(y)
+  edit verdicts = @verdicts.row(y, span)
+  for at in 0..span.size - 15 by 16 {
+    (verdict, drop) = (blocks.load(level, at), blocks.load(drops, at))
+    blocks.store(edit verdicts, at, blocks.of(k => {
+      if drop[k] > tilted.max_drop { vacant } else { verdict[k] }
+    }))
+  }
+}
+
 simd fn Ground.add_candidates(edit self, lows: Lows, area: Rect, y: Int) {
   span = Span.around(area)
-  (heights, verdicts) = (lows.heights.row(y, span), @opening.verdicts.row(y, span))
+  (heights, verdicts) = (lows.heights.row(y, span), @verdicts.row(y, span))
   nearest = @opening.nearest.row(y, span)
   nearby = Nearby.new(lows.heights, lows.places, span, y)
   var patch = Patch { words: [0; 48] }
@@ -103,9 +126,11 @@ simd fn Ground.add_candidates(edit self, lows: Lows, area: Rect, y: Int) {
   }
 
   for index, surface in patches.surfaces_of(@patches) {
-    if surface is some(kind) {
-      @knolls.add_candidate(lows.heights, @candidates[index], y, max_rounded_step(kind))
-    }
+    (x, kind) = (@candidates[index], surface else continue)
+
+    // On a slope, even a low step leads from a return under a thicket to the top that's downhill.
+    if kind == :bushy and @tilted.is_on_step(x, y) { continue }
+    @knolls.add_candidate(lows.heights, x, y, max_rounded_step(kind))
   }
 }
 

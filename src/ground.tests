@@ -104,6 +104,37 @@ test "a few returns from the ground are enough to show that a flat canopy isn't 
   expect has_ground_where(found, (x, y) => x % 12 == 0 and y % 12 == 0)
 }
 
+test "on a slope, the only ground in a thicket is the returns from beneath it" {
+  set_time_limit(120s)
+  (east, north) = each((57, 0), (0, -57), (40, 40), (-20, 50), (-8, -4), (0, 0))
+  (height, half_width) = each((100, 99), (100, 9), (200, 9), (130, 1))
+  found = ground_of((x, y) => {
+    is_thicket = x.abs() <= half_width and (x % 4, y % 4) != (0, 0)
+    east * x + north * y + if is_thicket { height } else { 0 }
+  })
+
+  // On a steep slope, a return that's 2 m from the open ground is dropped as a false echo.
+  is_doubtful = half_width == 9 and east.abs() > 50
+  expect has_ground_where(found, (x, y) => {
+    is_return = (x % 4, y % 4) == (0, 0) and not (is_doubtful and x.abs() == 8)
+    x.abs() > half_width or is_return
+  })
+}
+
+test "a ledge, a ditch, a pit or a shoulder on a slope takes no ground with it" {
+  shape = each(0..4)
+  found = ground_of(
+    (x, y) => 10 * x + match shape {
+      0 => if x + y > 0 { 150 } else { 0 }
+      1 => if y == 0 { -100 } else { 0 }
+      2 => if (x, y) == (0, 0) { -90 } else { 0 }
+      else => 60 * min(x, 0)
+    }
+  )
+
+  expect has_ground_where(found, (_, _) => true)
+}
+
 test "of two lowest points in a cell, the same one is kept in either order" {
   (a, b) = (Point { x: 3, y: 20, z: -7 }, Point { x: 20, y: 3, z: -7 })
   expect find(each([a, b], [b, a])).at(0, 0) == Sample { east: -0.390625, north: 0.140625, z: -7.0 }

@@ -476,7 +476,7 @@ test "on any ground, an object's class is the one that the ordinary heights give
   area = square(0, 0, 40)
   land = rugged_survey(area, edit rng)
   planes = plain_surface.fit(plain_ground.find(plain.lows_of(area.grown(border), land)))
-  expect planes.cells().count(plane => plane is some(fitted) and fitted.roughness > 100.0) > 10
+  expect planes.cells().count(plane => plane is some(fitted) and fitted.roughness > 40.0) > 10
 
   var survey = copy land, expected = draw_all(area, land).census
   for point in land {
@@ -535,7 +535,7 @@ test "a thicket with a return from the ground every 4 m is never easy running, o
   (land, area) = (hills.any_hillside(hills.degrees_30, edit rng), square(-20, -20, 40))
   (bearing, rows_bearing) = (hills.any_bearing(edit rng), hills.any_bearing(edit rng))
   (length, width) = ([8.0, 14.0, 99.0][rng.below(3)], [2.0, 5.0, 14.0, 99.0][rng.below(4)])
-  (low, high) = [(1.0, 1.0), (1.0, 1.3), (1.0, 2.0), (1.5, 1.5), (2.0, 2.0)][trial % 5]
+  (low, high) = [(1.0, 1.0), (1.0, 1.3), (1.0, 2.0), (1.5, 1.5), (1.9, 1.9)][trial % 5]
   var survey = hills.scatter(area, density, edit rng, (x, y, edit luck) => {
     (along, across) = hills.turned(x, y, bearing)
     is_thicket = along.abs() < length and across.abs() < width

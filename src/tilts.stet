@@ -19,8 +19,8 @@ pub const reach = radius + 1
 
 // Three cells count a quarter as much if their two rises differ by this many centimeters, and not
 // at all if they climb more than `max_climb`.
-const max_kink: F32 = 40.0
-const max_climb = 240
+const max_kink: F32 = 60.0
+const max_climb = 200
 
 // Where there's next to nothing to go by, this makes the land level.
 const level_weight: F32 = 0.001

@@ -5,6 +5,7 @@ import ../points { Point }
 import ../rounded { Offset }
 import ./grids { Grid }
 import ./morphology
+import ./tilted { Standing }
 
 // An opening shaves off every bump that's narrower than its window. A cell that loses more than
 // `max_drop` centimeters in one pass is an object. A gentle hill loses less, so it stays.
@@ -81,7 +82,20 @@ inline fn sample_of(key: Int) -> Sample {
 // Returns each cell's lowest point if it's ground, for an area that's smaller by `reach`.
 pub fn find(lows: Lows) -> Grid<Sample?> {
   measured = Grid.filled_by(lows.keys.area, (x, y) => height_of(lows.keys.at(x, y)))
-  heights = win_back(open_in_passes(measured), lows, morphology.erode(measured, 1))
+  var survivors = open_in_passes(measured)
+  standings = tilted.standings(
+    Grid<Sample?>.filled_by(survivors.ground.area.grown(tilted.reach), (x, y) => {
+      if measured.at(x, y) == vacant { none } else { sample_of(lows.keys.at(x, y)) }
+    })
+  )
+
+  for index, standing in standings.cells() {
+    if standing != :low {
+      (survivors.ground.cells()[index], survivors.smooth.cells()[index]) = (vacant, vacant)
+    }
+  }
+
+  heights = win_back(survivors, standings, lows, morphology.erode(measured, 1))
   Grid.filled_by(heights.area.grown(-stray_radius), (x, y) => {
     if heights.at(x, y) == vacant or is_stray(heights, x, y) { return none }
     sample_of(lows.keys.at(x, y))
@@ -140,7 +154,12 @@ data Candidate { x: Int, y: Int, height: i32, max_step: Int }
 
 // Spurs and knolls are won back separately. Otherwise the small steps that cross a spur would lead
 // from the side of a knoll onto a thicket that's just below it.
-fn win_back(survivors: Survivors, lows: Lows, nearest: Grid<i32>) -> Grid<i32> {
+fn win_back(
+  survivors: Survivors,
+  standings: Grid<Standing>,
+  lows: Lows,
+  nearest: Grid<i32>,
+) -> Grid<i32> {
   var spurs = List<Candidate>(), knolls = List<Candidate>(), around = List<Offset>()
   inner = survivors.ground.area.grown(-1)
   for y in inner.south..inner.north {
@@ -154,6 +173,7 @@ fn win_back(survivors: Survivors, lows: Lows, nearest: Grid<i32>) -> Grid<i32> {
       // Most of what was shaved off is canopy, and is far too high for a fit to be worth trying.
       fall = if height == kept[at] { vacant } else { height - lowest }
       if fall <= rounded.max_fall and lows.surface_at(x, y, edit around) is some(surface) {
+        if surface == :bushy and standings.at(x, y) == :on_step { continue }
         knolls.push(Candidate { x, y, height, max_step: max_rounded_step(surface) })
       }
     }

@@ -7,11 +7,13 @@ pub const reach = radius + 1
 // Returns the rises toward the cell at `east` and `north`, for an area that's smaller by `reach`.
 pub fn rises(heights: Grid<Int?>, east: Int, north: Int) -> Grid<F32> {
   lines = Grid<(F32, F32)>.filled_by(heights.area.grown(-1), (x, y) => {
-    (some(a), some(b), some(c)) =
-      (heights.at(x - east, y - north), heights.at(x, y), heights.at(x + east, y + north))
-      else return (0.0, 0.0)
-    if (c - a).abs() > 240 { return (0.0, 0.0) }
-    kink = F32(a + c - 2 * b) * (1.0 / 40.0)
+    (some(a), some(b), some(c)) = (
+      heights.at(x - east, y - north),
+      heights.at(x, y),
+      heights.at(x + east, y + north),
+    ) else return (0.0, 0.0)
+    if (c - a).abs() > 200 { return (0.0, 0.0) }
+    kink = F32(a + c - 2 * b) * (1.0 / 60.0)
     weight = 1.0 / ((1.0 + kink * kink) * (1.0 + kink * kink))
     (weight, weight * F32(c - a) / 2.0)
   })
