@@ -846,3 +846,16 @@ test "a thicket is drawn on a slope just as on level ground" with scenarios {
     expect summary_of(thicket_on(0.15, -0.25, 1.1), "--tile 7 --threads 3") == level
   })
 }
+
+test "a cliff that faces uphill is black, and has its line" with scenarios {
+  with_tool(() => {
+    face = ticket_survey(34, 31, (x, _) => (11.5 - 0.45 * F64(x) + 3.5 * F64(Int(x >= 9)), 1))
+    expect drawn_with_lines(face, "--contours 1000").0
+      == "points 1,054, ground 1,054, square meters 1,054, unknown 4, open land 988, "
+        + "cliffs 62, lines 1, cliffs 1 30 m"
+
+    ledge = ticket_survey(24, 34, (_, y) => (0.3 * F64(y) + 3.0 * F64(Int(y < 18)), 1))
+    expect summary_of(ledge, "--tile 7 --threads 3")
+      == "ground 816, unknown 4, open land 764, cliffs 48"
+  })
+}
