@@ -558,3 +558,28 @@ test "a thicket with a return from the ground every 4 m is never easy running, o
 
   expect thicket.size > 20 and thicket.count(ink => ink is :open | :forest) == 0
 }
+
+// Half of them face straight uphill. The taller one is, the more of the slope behind it is shaved.
+test "a sheer face on a slope is black along its length, with bare ground right up to it" {
+  set_time_limit(120s)
+  (height, trial) = (each(3.0, 4.0, 8.0, 15.0, 40.0), each(0..9))
+  var rng = random.new(100 * height.to_int_clamped() + trial)
+  land =
+    hills.any_hillside(if height < 4.0 { hills.degrees_20 } else { hills.degrees_30 }, edit rng)
+  facing = if trial % 2 == 0 { land.bearing } else { hills.any_bearing(edit rng) }
+  core = square(-14, -14, 28)
+  survey = hills.scatter(core.grown(40), [1, 2, 4][trial % 3], edit rng, (x, y, edit _) => {
+    land.height(x, y) + if hills.turned(x, y, facing).0 < 0.0 { height } else { 0.0 }
+  })
+
+  sheet = draw_all(core, survey)
+  expect sheet.inks.cells().count(ink => is_hidden(ink)) == 0
+  for along in -12..=12 {
+    near = inks_where(sheet, (x, y) => {
+      (ahead, aside) = hills.turned(x, y, facing)
+      ahead.abs() < 1.5 and (aside - F64(along)).abs() < 0.75
+    })
+
+    expect near.has(:cliff)
+  }
+}
