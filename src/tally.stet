@@ -59,12 +59,13 @@ pub simd fn Classifier.add_row(edit self, surface: Surface, y: Int) {
 // Points go through each step a chunk at a time, so that one's result is ready long before it's
 // used as an address in the next.
 // - `planes`, `slots`: where each point's plane is, and which count it adds to.
+// - `objects`: 1 for an object, and otherwise 0. Bools wouldn't stay in vectors.
 data Chunk {
   planes: [PlaneAt; chunk_size] = [0; chunk_size],
   east: [F32; chunk_size] = [0.0; chunk_size],
   north: [F32; chunk_size] = [0.0; chunk_size],
   z: [F32; chunk_size] = [0.0; chunk_size],
-  is_object: [Bool; chunk_size] = [false; chunk_size],
+  objects: [i32; chunk_size] = [0; chunk_size],
   slots: [Slot; chunk_size] = [0; chunk_size],
 }
 
@@ -120,7 +121,7 @@ spec fn is_wanted(area: Rect, bin: Bin, slot: Int) -> Bool {
 spec fn Chunk.slot_due(self, at: Int, planes: [F32]) -> Int {
   require 0 <= at < chunk_size, planes.size == plane_table_size
 
-  class = class_over(planes, @planes[at], @east[at], @north[at], @z[at], @is_object[at])
+  class = class_over(planes, @planes[at], @east[at], @north[at], @z[at], @objects[at] == 1)
   4096 * class + @planes[at] / 4
 }
 
@@ -272,7 +273,7 @@ inline fn Chunk.put(edit self, at: Int, block: Block) {
       and identical(@east[i], (old self).east[i])
       and identical(@north[i], (old self).north[i])
       and identical(@z[i], (old self).z[i])
-      and @is_object[i] == (old self).is_object[i]
+      and @objects[i] == (old self).objects[i]
   }
 
   claim every i in at..at + 16 {
@@ -280,14 +281,14 @@ inline fn Chunk.put(edit self, at: Int, block: Block) {
       and identical(@east[i], points.step_offset(block.east[i - at]))
       and identical(@north[i], points.step_offset(block.north[i - at]))
       and identical(@z[i], F32(block.z[i - at]))
-      and @is_object[i] == block.is_object[i - at]
+      and @objects[i] == i32(block.is_object[i - at])
   }
 
   blocks.store(edit @planes, at, blocks.of<PlaneAt>(k => 4 * u32(block.cell[k])))
   blocks.store(edit @east, at, blocks.of(k => points.step_offset(block.east[k])))
   blocks.store(edit @north, at, blocks.of(k => points.step_offset(block.north[k])))
   blocks.store(edit @z, at, blocks.of(k => F32(block.z[k])))
-  blocks.store(edit @is_object, at, block.is_object)
+  blocks.store(edit @objects, at, blocks.of(k => i32(block.is_object[k])))
 }
 
 inline fn Chunk.classify(edit self, size: Size, planes: [F32]) {
@@ -318,10 +319,10 @@ inline fn Chunk.slots_at(self, at: Int, planes: [F32]) -> [Slot; 16] {
   (ground, band) = (blocks.of(k => mixed[4 * k]), blocks.of(k => mixed[4 * k + 3]))
   (eastward, northward) = (blocks.of(k => mixed[4 * k + 1]), blocks.of(k => mixed[4 * k + 2]))
   (east, north, z) = (blocks.load(@east, at), blocks.load(@north, at), blocks.load(@z, at))
-  is_object = blocks.load(@is_object, at)
+  objects = blocks.load(@objects, at)
   class = blocks.of(k => {
     clearance = z[k] - ground[k] - eastward[k] * east[k] - northward[k] * north[k]
-    classes.classify(clearance, band[k], is_object[k])
+    classes.classify(clearance, band[k], objects[k] == 1)
   })
 
   cells = blocks.load(@planes, at)
