@@ -79,31 +79,35 @@ test "the filter looks 32 cells toward each corner, and no farther" {
 }
 
 // The longest chain that there is. A low cell is a false echo if the tip of a spur, 2 cells away,
-// is ground. The tip is won back if it's within 16 steps of a plateau, which survives if it's 33
-// wide.
-fn chain_height(along: Int, across: Int, spur: Int, plateau: Int) -> Int? {
-  start = 2 + spur
-  if start <= along < start + plateau and across.abs() <= 20 { return 700 }
-  if 2 <= along < start and across.abs() <= 4 { return 700 }
+// is ground. The tip is won back if it's near enough to a plateau, which survives if it's 33 wide.
+// That's 16 steps if the spur is level, and 22 if it rises to a lip, by `rise` for each cell.
+data Chain { spur: Int, rise: Int, plateau: Int }
+
+fn Chain.height(self, along: Int, across: Int) -> Int? {
+  start = 2 + @spur
+  if start <= along < start + @plateau and across.abs() <= 20 { return 700 }
+  if 2 <= along < start and across.abs() <= 4 { return 700 + @rise * (start - along) }
   if max(along.abs(), across.abs()) is 1..=2 { none } else { 0 }
 }
 
-fn is_chain_cell_ground(side: Side, place: Int, spur: Int, plateau: Int, junk: Int?) -> Bool {
+fn is_chain_cell_ground(side: Side, place: Int, chain: Chain, junk: Int?) -> Bool {
   (area, base) = (cell(place, 0), if place % 2 == 0 { -5000 } else { 5000 })
   var survey = List<Point>()
-  for y in -56..=56 {
-    for x in -56..=56 {
+  for y in -62..=62 {
+    for x in -62..=62 {
       (along, across) = toward(side, x, y)
       is_junk = max(x.abs(), y.abs()) > ground.reach
-      z = (if is_junk { junk } else { chain_height(along, across, spur, plateau) }) else continue
+      z = (if is_junk { junk } else { chain.height(along, across) }) else continue
       survey.push(Point { x: i32(32 * (place + x)), y: i32(32 * y), z: i32(base + z) })
     }
   }
 
-  lowest = stored.lows_of(area.grown(56), survey)
   answers = [0, 4].map(wider => {
     var finder = Ground.new(area.grown(wider))
-    for y in -ground.reach - wider..=ground.reach { finder.add_row(lowest, y) }
+    stored.each_row_of_lows(area.grown(62), survey, (lowest, y) => {
+      if -ground.reach - wider <= y <= ground.reach { finder.add_row(lowest, y) }
+    })
+
     finder.samples.at(place, 0) != vacant
   })
 
@@ -112,16 +116,20 @@ fn is_chain_cell_ground(side: Side, place: Int, spur: Int, plateau: Int, junk: I
   answers[0]
 }
 
-test "the ground depends on cells that are 50 away, on each side, and on none beyond" {
+test "the ground depends on cells that are 56 away, on each side, and on none beyond" {
   set_time_limit(120s)
   (side, place) = (each(Side.all), each(0..16))
-  expect ground.reach == 50
+  expect ground.reach == 56
 
-  // The plateau ends at the border, or one cell short of it. Then it's one cell past it.
-  expect not is_chain_cell_ground(side, place, 16, 33, junk: 0)
-  expect is_chain_cell_ground(side, place, 16, 32, junk: 700)
-  expect is_chain_cell_ground(side, place, 17, 33, junk: 700)
-  expect is_chain_cell_ground(side, place, 17, 33, junk: none)
+  // A rising spur's plateau ends at the border, or one cell short of it. Then it's one cell past
+  // it.
+  for (spur, rise) in [(22, 20), (16, 0)] {
+    chain = Chain { spur, rise, plateau: 33 }
+    expect not is_chain_cell_ground(side, place, chain, junk: 0)
+    expect is_chain_cell_ground(side, place, Chain { ..chain, plateau: 32 }, junk: 700)
+    expect is_chain_cell_ground(side, place, Chain { ..chain, spur: spur + 1 }, junk: 700)
+    expect is_chain_cell_ground(side, place, Chain { ..chain, spur: spur + 1 }, junk: none)
+  }
 }
 
 fn any_area(place: Int, edit rng: Rng) -> Rect {

@@ -1,6 +1,7 @@
 // Finds the cells whose lowest point is on the ground, a row at a time.
 import masks
 import ./blocks
+import ./flanks { Filtered, Flanks }
 import ./grid { Rect }
 import ./lows { Level, Lows, Nearby, vacant }
 import ./opening { Opening }
@@ -23,6 +24,9 @@ table max_rounded_step(surface: rounded.Surface) -> u8 {
   :bushy => 90
 }
 
+// Spurs and knolls are won back for this many cells.
+const max_steps = 16
+
 // A ground cell is a false echo if it's this many centimeters from all the others near it.
 const stray_gap = 100
 const stray_radius = 2
@@ -43,6 +47,7 @@ pub type Ground {
   verdicts: Ring<Level>,
   spurs: Regrowth,
   knolls: Regrowth,
+  flanks: Flanks,
   found: Ring<Level>,
   pub readonly samples: Ring<Level>,
   candidates: List<Int> = [],
@@ -56,8 +61,9 @@ pub fn Ground.new(area: Rect) -> Ground {
     opening: Opening.new(filtered),
     tilted: TiltedPass.new(filtered),
     verdicts: Ring.new(filtered, 2, vacant),
-    spurs: Regrowth.new(filtered),
-    knolls: Regrowth.new(filtered),
+    spurs: Regrowth.new(filtered, max_steps),
+    knolls: Regrowth.new(filtered, max_steps),
+    flanks: Flanks.new(filtered),
     found: Ring.new(area.grown(stray_radius), 8, vacant),
     samples: Ring.new(area, 16, vacant),
   }
@@ -77,6 +83,7 @@ pub simd fn Ground.add_row(edit self, lows: Lows, y: Int) {
   @add_verdicts(row)
   @spurs.add_row(@verdicts, row)
   @knolls.add_row(@verdicts, row)
+  @flanks.add_row(lows.heights, @verdicts, row)
   if row - 1 > filtered.south { @add_candidates(lows, filtered.grown(-1), row - 1) }
   if row - regrowth.reach >= @area.south - stray_radius { @settle(lows, row - regrowth.reach) }
   if y - reach >= @area.south { @drop_strays(y - reach) }
@@ -125,28 +132,34 @@ simd fn Ground.add_candidates(edit self, lows: Lows, area: Rect, y: Int) {
     })
   }
 
+  row = Filtered { area, y, verdicts, nearest, drops: @tilted.drops.row(y, span) }
   for index, surface in patches.surfaces_of(@patches) {
     (x, kind) = (@candidates[index], surface else continue)
 
     // On a slope, even a low step leads from a return under a thicket to the top that's downhill.
     if kind == :bushy and @tilted.is_on_step(x, y) { continue }
     @knolls.add_candidate(lows.heights, x, y, max_rounded_step(kind))
+    @flanks.add_rounded(lows.heights, row, x, max_rounded_step(kind))
   }
+
+  @flanks.add_candidates(lows, row)
 }
 
 inline fn Ground.settle(edit self, lows: Lows, y: Int) {
   require @spurs.steps.area.covers(@found.area.grown(regrowth.reach))
   require @knolls.steps.area.covers(@found.area.grown(regrowth.reach))
+  require @flanks.way.steps.area.covers(@found.area.grown(regrowth.reach))
 
   span = Span.around(@area.grown(stray_radius))
   (spurs, knolls) = (@spurs.steps.row(y, span), @knolls.steps.row(y, span))
-  heights = lows.heights.row(y, span)
+  (flanks, heights) = (@flanks.way.steps.row(y, span), lows.heights.row(y, span))
   @found.advance(y)
   edit found = @found.row(y, span)
   for at in 0..span.size - 15 by 16 {
-    (a, b, height) = (blocks.load(spurs, at), blocks.load(knolls, at), blocks.load(heights, at))
+    (a, b, c) = (blocks.load(spurs, at), blocks.load(knolls, at), blocks.load(flanks, at))
+    height = blocks.load(heights, at)
     blocks.store(edit found, at, blocks.of(k => {
-      if min(a[k], b[k]) <= regrowth.reach { height[k] } else { vacant }
+      if min(a[k], min(b[k], c[k])) <= regrowth.reach { height[k] } else { vacant }
     }))
   }
 }

@@ -25,17 +25,17 @@ fn ground_of(lowest: fn(Int, Int) -> Int?) -> Grid<Sample?> {
 // What's found is compared with the plain version's.
 fn find(survey: [Point]) -> Grid<Sample?> {
   outer = area.grown(reach)
-  lowest = stored.lows_of(outer, survey)
   var finder = Ground.new(area), found = Grid<Sample?>.filled(area, none)
-  for y in outer.south - reach..area.north {
-    finder.add_row(lowest, y + reach)
-    if y < area.south { continue }
+  stored.each_row_of_lows(outer, survey, (lowest, row) => {
+    finder.add_row(lowest, row)
+    y = row - reach
+    if y < area.south { return }
     for x in area.west..area.east {
       (z, place) = (finder.samples.at(x, y), Int(lowest.places.at(x, y)))
       (east, north) = (points.off_center(place >> 5), points.off_center(place))
       if z != vacant { found.at(x, y) = Sample { east, north, z: F32(z) } }
     }
-  }
+  })
 
   expect found == plain.find(plain_tile.lows_of(outer, survey))
   found
@@ -80,9 +80,9 @@ test "a spur with cliffs on three sides is ground, but a tree on it isn't" {
   expect has_ground_where(found, (x, y) => (x, y) != (5, 0))
 }
 
-test "ground is won back no farther than the border allows for" {
+test "a level spur is won back for 16 cells, and no farther" {
   found = ground_of((x, y) => if x < -10 or y.abs() <= 4 { 700 } else { 0 })
-  expect found.row(0, -12, 13).count(cell => cell is not none) == 2 + regrowth.reach
+  expect found.row(0, -12, 13).count(cell => cell is not none) == 2 + 16
 }
 
 test "a crown that hangs out over water isn't ground" {
@@ -138,4 +138,29 @@ test "a ledge, a ditch, a pit or a shoulder on a slope takes no ground with it" 
 test "of two lowest points in a cell, the same one is kept in either order" {
   (a, b) = (Point { x: 3, y: 20, z: -7 }, Point { x: 20, y: 3, z: -7 })
   expect find(each([a, b], [b, a])).at(0, 0) == Sample { east: -0.390625, north: 0.140625, z: -7.0 }
+}
+
+// Faces that look west, up a slope of 30 degrees.
+test "bare rock is ground right up to its lip, however tall that is, but a bush on it isn't" {
+  set_time_limit(120s)
+  height = each(300, 400, 1400, 5000)
+  found = ground_of((x, y) => {
+    -57 * x + (if x >= -8 { height } else { 0 }) + if (x, y) == (-8, 0) { 70 } else { 0 }
+  })
+
+  // The bush hides the lip from the cells around it.
+  expect found.at(-8, 0) is none
+  for y in [-12, -3, 3, 12] { expect found.row(y, -12, 13).all(cell => cell is not none) }
+}
+
+// Where the filter takes one of these for ground, that's a limit that README.md gives.
+test "the uphill edge of a wide thicket or a narrow roof isn't won back as a lip" {
+  set_time_limit(120s)
+  (height, half_width, slope) = each((200, 99, 57), (260, 5, 20), (500, 10, 20))
+  found = ground_of((x, y) => {
+    is_inside = -2 * half_width < x <= 0 and -half_width <= y < half_width
+    slope * x + if is_inside { height } else { 0 }
+  })
+
+  expect found.at(0, 0) is none and found.at(1, 0) is not none
 }

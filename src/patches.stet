@@ -2,6 +2,7 @@
 import masks
 import ./blocks
 import ./cubics { Patches, Verdict }
+import ./edges
 import ./lows { Level, Nearby, vacant }
 import ./planes { Plane }
 import ./points
@@ -129,6 +130,45 @@ fn surface_of(patch: Patch) -> Surface? {
   }
 
   rounded.surface_of(around)
+}
+
+// Returns the lanes of a block that may be lips, by how many cells around each are about as high,
+// and whether any is far lower.
+pub inline fn may_be_lips(lows: Nearby, at: Size) -> u16 {
+  own = blocks.load(lows.heights_from(at, 0, 16), 0)
+  var on_top = [i32(0); 16], lowest = copy own
+  for north in -2..=2 {
+    row = lows.heights_from(at - 2, north, 20)
+    for east in 0..5 {
+      other = blocks.load(row, east)
+      for k in 0..16 {
+        on_top[k] = on_top[k] +% i32((other[k] - own[k]).abs() <= edges.lip_band)
+        lowest[k] = min(lowest[k], other[k])
+      }
+    }
+  }
+
+  masks.bitmask_x16(
+    k => (on_top[k] >= edges.min_lip_points) & (lowest[k] < own[k] - edges.lip_band)
+  )
+}
+
+// Measures all the lowest points around a cell from its own.
+pub fn measure_around(lows: Nearby, at: Size, edit around: List<Offset>) {
+  (own_height, own_place) = (lows.heights_from(at, 0, 1)[0], Int(lows.places_from(at, 0, 1)[0]))
+  around.clear()
+  for north in -2..=2 {
+    places = lows.places_from(at - 2, north, 5)
+    for column, height in lows.heights_from(at - 2, north, 5) {
+      if height == vacant or (column, north) == (2, 0) { continue }
+      place = Int(places[column])
+      around.push(Offset {
+        east: F64(32 * (column - 2) + place / 32 - own_place / 32) / 32.0,
+        north: F64(32 * north + place % 32 - own_place % 32) / 32.0,
+        rise: F64(height - own_height),
+      })
+    }
+  }
 }
 
 // A cell with no sample, under a rough plane from the samples within two cells.

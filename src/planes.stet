@@ -38,6 +38,8 @@ pub inline fn Plane.through(self, east: F32, north: F32, z: F32) -> Plane {
   Plane { ..self, z: z - @east * east - @north * north }
 }
 
+pub fn Plane.slope(self) -> F32 { (@east * @east + @north * @north).sqrt() }
+
 // On a knoll, a plane cuts under a gap by about four times its roughness. Less than this won't
 // show.
 pub const min_bulge: F32 = 12.0
@@ -83,7 +85,7 @@ pub data Sums {
   zz: F64 = 0.0,
 }
 
-inline fn Sums.add(edit self, x: F64, y: F64, z: F64) {
+pub inline fn Sums.add(edit self, x: F64, y: F64, z: F64) {
   (@count, @x, @y, @z) = (@count + 1.0, @x + x, @y + y, @z + z)
   (@xx, @xy, @yy) = (@xx + x * x, @xy + x * y, @yy + y * y)
   (@xz, @yz, @zz) = (@xz + x * z, @yz + y * z, @zz + z * z)

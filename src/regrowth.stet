@@ -5,26 +5,31 @@ import ./lows { Level }
 import ./opening
 import ./rings { Ring, Span }
 
-// No cell is won back that's more than this many steps from the kept ground.
-pub const reach = 16
+// No cell is won back that's more than this many steps from the kept ground. With any more, a
+// tile's border would be wider than a bin.
+pub const reach = 22
+pub type Steps = u8 where it <= reach
 
 // - `steps`: the fewest that are known to lead to each cell. It's 0 for kept ground.
 // - `max_rise`: how many centimeters a step to a candidate may go up or down. It's 0 for the rest.
 // - `improved`: cells whose neighbors may now be reached in fewer steps.
 pub type Regrowth {
   span: Span,
+  max_steps: Steps,
   pub readonly steps: Ring<u8>,
   max_rise: Ring<u8>,
   improved: List<(Int, Int)>,
 }
 
 const unreached: u8 = reach + 1
+const depth = 32
 
-pub fn Regrowth.new(area: Rect) -> Regrowth {
+pub fn Regrowth.new(area: Rect, max_steps: Steps) -> Regrowth {
   Regrowth {
     span: Span.around(area),
-    steps: Ring.new(area, 2 * reach, unreached),
-    max_rise: Ring.new(area, 2 * reach, u8(0)),
+    max_steps,
+    steps: Ring.new(area, depth, unreached),
+    max_rise: Ring.new(area, depth, u8(0)),
     improved: [],
   }
 }
@@ -48,8 +53,10 @@ pub inline fn Regrowth.add_row(edit self, verdicts: Ring<Level>, y: Int) {
   }
 }
 
+// A cell that's added twice keeps the larger `max_rise`.
 pub fn Regrowth.add_candidate(edit self, heights: Ring<Level>, x: Int, y: Int, max_rise: u8) {
-  @max_rise.at(x, y) = max_rise
+  edit limit = @max_rise.at(x, y)
+  limit = max(limit, max_rise)
   (own, three) = (Int(heights.at(x, y)), Span { west: x - 1, size: 3 })
   var fewest = unreached
   for row in y - 1..=y + 1 {
@@ -59,9 +66,18 @@ pub fn Regrowth.add_candidate(edit self, heights: Ring<Level>, x: Int, y: Int, m
     }
   }
 
-  if fewest >= reach { return }
-  @steps.at(x, y) = fewest + 1
-  @improved.push((x, y))
+  if fewest < @max_steps { @reach_in(heights, x, y, fewest + 1) }
+}
+
+// Wins back a cell in the candidates' row, as if it were one step from the kept ground.
+pub fn Regrowth.add_start(edit self, heights: Ring<Level>, x: Int, y: Int) {
+  @reach_in(heights, x, y, 1)
+}
+
+inline fn Regrowth.reach_in(edit self, heights: Ring<Level>, x: Int, y: Int, steps: u8) {
+  if steps >= @steps.at(x, y) { return }
+  @steps.at(x, y) = steps
+  if steps < @max_steps { @improved.push((x, y)) }
   while @improved.pop() is some((from_x, from_y)) { @spread(heights, from_x, from_y) }
 }
 
@@ -73,7 +89,7 @@ inline fn Regrowth.spread(edit self, heights: Ring<Level>, x: Int, y: Int) {
     for at in 0..3 {
       if (limits[at] > 0) & (steps[at] > next) & ((own - near[at]).abs() <= limits[at]) {
         steps[at] = next
-        @improved.push((x - 1 + at, row))
+        if next < @max_steps { @improved.push((x - 1 + at, row)) }
       }
     }
   }

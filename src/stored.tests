@@ -55,8 +55,8 @@ pub fn points_of(bin: Bin, stored: [u8]) -> List<Point> {
   })
 }
 
-// `area` may reach over two rows of bins at most.
-pub fn lows_of(area: Rect, survey: [Point]) -> Lows {
+// Visits each row of `area` from the south, once its lowest points are known.
+pub fn each_row_of_lows(area: Rect, survey: [Point], visit: fn(Lows, Int)) {
   ((scratch, index), all) = (store([copy survey]), bins.overlapping(area))
   var lowest = Lows.new(bins.covering(area)), band = Band.new(index, 0)
   for y in all.south..all.north {
@@ -65,7 +65,8 @@ pub fn lows_of(area: Rect, survey: [Point]) -> Lows {
       band.load(index, bin, (run, edit into) => into.copy_from(scratch[run.at..][..run.size]))
       lowest.add(bin, band.stored(bin))
     }
-  }
 
-  lowest
+    rows = Bin { x: all.west, y }.area().shared(area)
+    for row in rows.south..rows.north { visit(lowest, row) }
+  }
 }

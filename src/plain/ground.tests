@@ -1,5 +1,6 @@
 // Finds the cells whose lowest point is on the ground, by progressive morphological filtering
 // (Zhang and others, 2003).
+import ../edges
 import ../grid { Rect }
 import ../points { Point }
 import ../rounded { Offset }
@@ -39,12 +40,19 @@ table max_rounded_step(surface: rounded.Surface) -> Int {
   :bushy => 90
 }
 
+// The flank behind a lip is won back from firm ground, which the filter lowers by no more than
+// `max_firm_loss`. The way leads over sloping cells that are rounded or were kept, and over lips.
+const max_firm_loss = 100
+const min_flank_rise = 15
+const max_flank_step = 120
+const flank_reach = 22
+
 // A ground cell is a false echo if it's this many centimeters from all the others near it.
 const stray_gap = 100
 const stray_radius = 2
 
 // How many cells away a point can change what `find` says of a cell.
-pub const reach = max(opening_reach, rounded.reach) + regrow_reach + stray_radius
+pub const reach = max(opening_reach, rounded.reach) + flank_reach + stray_radius
 
 // The height of a cell with no point. It's above every real one, so an erosion passes over it.
 const vacant: i32 = 1 << 30
@@ -103,7 +111,8 @@ pub fn find(lows: Lows) -> Grid<Sample?> {
 }
 
 // The heights of the cells that survived every pass, and of those that survived the narrow ones.
-data Survivors { ground: Grid<i32>, smooth: Grid<i32> }
+// `opened` is what the last pass left.
+data Survivors { ground: Grid<i32>, smooth: Grid<i32>, opened: Grid<i32> }
 
 // Opening by a small square and then a large one is the same as opening by the large one alone. So
 // every pass starts from the measured heights, and the passes' reaches don't add up.
@@ -128,7 +137,7 @@ fn open_in_passes(take heights: Grid<i32>) -> Survivors {
     if pass.radius == smooth_radius { smooth = copy kept }
   }
 
-  Survivors { ground: kept, smooth }
+  Survivors { ground: kept, smooth, opened: previous }
 }
 
 // A window only counts if there's a point next to its center. One that lay out over a lake could
@@ -160,54 +169,93 @@ fn win_back(
   lows: Lows,
   nearest: Grid<i32>,
 ) -> Grid<i32> {
-  var spurs = List<Candidate>(), knolls = List<Candidate>(), around = List<Offset>()
+  var spurs = List<Candidate>(), knolls = List<Candidate>(), flanks = List<Candidate>()
+  var starts = List<Candidate>()
+  firm = Grid.filled_by(survivors.ground.area, (x, y) => {
+    height = survivors.ground.at(x, y)
+    if Int(height) - survivors.opened.at(x, y) <= max_firm_loss { height } else { vacant }
+  })
+
   inner = survivors.ground.area.grown(-1)
   for y in inner.south..inner.north {
-    keys = lows.keys.row(y, inner.west, inner.east)
-    kept = survivors.ground.row(y, inner.west, inner.east)
-    smooth = survivors.smooth.row(y, inner.west, inner.east)
-    for at, lowest in nearest.row(y, inner.west, inner.east) {
-      (x, height) = (inner.west + at, height_of(keys[at]))
-      if smooth[at] != kept[at] { spurs.push(Candidate { x, y, height, max_step }) }
+    for x in inner.west..inner.east {
+      height = height_of(lows.keys.at(x, y))
+      if height == firm.at(x, y) { continue }
+      (cell, fall) = (Candidate { x, y, height, max_step }, height - nearest.at(x, y))
+      if height == survivors.ground.at(x, y) {
+        if fall >= min_flank_rise { flanks.push(Candidate { ..cell, max_step: max_flank_step }) }
+        continue
+      }
+
+      if height == survivors.smooth.at(x, y) { spurs.push(cell) }
+      around = lows.around(x, y)
+      if standings.at(x, y) == :low and edges.is_lip(around) {
+        flanks.push(Candidate { ..cell, max_step: max_flank_step })
+      }
 
       // Most of what was shaved off is canopy, and is far too high for a fit to be worth trying.
-      fall = if height == kept[at] { vacant } else { height - lowest }
-      if fall <= rounded.max_fall and lows.surface_at(x, y, edit around) is some(surface) {
-        if surface == :bushy and standings.at(x, y) == :on_step { continue }
-        knolls.push(Candidate { x, y, height, max_step: max_rounded_step(surface) })
-      }
+      if fall > rounded.max_fall { continue }
+      surface = rounded.surface_of(gentle(around) else continue) else continue
+      if surface == :bushy and standings.at(x, y) == :on_step { continue }
+      knoll = Candidate { ..cell, max_step: max_rounded_step(surface) }
+      knolls.push(knoll)
+      if height == survivors.smooth.at(x, y) and lows.is_even_slope(x, y) { starts.push(knoll) }
+      if fall >= min_flank_rise { flanks.push(knoll) }
     }
   }
 
-  var ground = regrow(survivors.ground, spurs)
-  for index, height in regrow(survivors.ground, knolls).cells() {
-    ground.cells()[index] = min(ground.cells()[index], height)
-  }
+  grown = [
+    regrow(survivors.ground, spurs, regrow_reach),
+    regrow(survivors.ground, knolls, regrow_reach),
+    regrow(firm, flanks, flank_reach, starts),
+  ]
 
-  ground
+  Grid.filled_by(
+    grown[2].area,
+    (x, y) => min(grown[0].at(x, y), min(grown[1].at(x, y), grown[2].at(x, y))),
+  )
 }
 
-// A cell with a steep fall beside it isn't rounded. `around` is scratch space.
-fn Lows.surface_at(self, x: Int, y: Int, edit around: List<Offset>) -> rounded.Surface? {
+// Whether the lowest point falls by about as much with each 4 cells that a window grows.
+fn Lows.is_even_slope(self, x: Int, y: Int) -> Bool {
+  lowest = [0, 4, 8, 12, 16].map(radius => {
+    var least = no_point
+    for row in y - radius..=y + radius {
+      for key in @keys.row(row, x - radius, x + radius + 1) { least = min(least, key) }
+    }
+
+    Int(height_of(least))
+  })
+
+  falls = List.filled_by(4, at => lowest[at] - lowest[at + 1]).sorted()
+  falls[0] >= 100 and falls[3] <= 380 and falls[3] - falls[0] <= 60
+}
+
+// Measures the lowest points around a cell from its own.
+fn Lows.around(self, x: Int, y: Int) -> List<Offset> {
   own = sample_of(@keys.at(x, y))
-  around.clear()
+  var around = List<Offset>()
   for north in -rounded.reach..=rounded.reach {
     for east in -rounded.reach..=rounded.reach {
       key = @keys.at(x + east, y + north)
       if key == no_point or (east, north) == (0, 0) { continue }
       other = sample_of(key)
-      offset = Offset {
+      around.push(Offset {
         east: F64(east) + other.east - own.east,
         north: F64(north) + other.north - own.north,
-        rise: other.z - own.z,
-      }
-
-      // What rises steeply is a crown or a wall, and says nothing about the ground under this cell.
-      if not is_steep(offset) { around.push(offset) } else if offset.rise < 0.0 { return none }
+        rise: F64(other.z) - own.z,
+      })
     }
   }
 
-  rounded.surface_of(around)
+  around
+}
+
+// What rises steeply is a crown or a wall, and says nothing about the ground under a cell. One with
+// a steep fall beside it isn't rounded.
+fn gentle(around: [Offset]) -> List<Offset>? {
+  if around.any(point => point.rise < 0.0 and is_steep(point)) { return none }
+  around.filter(point => not is_steep(point))
 }
 
 fn is_steep(offset: Offset) -> Bool {
@@ -216,15 +264,22 @@ fn is_steep(offset: Offset) -> Bool {
 }
 
 // Each round looks only at the ground from before it, so the ground spreads by one cell at most.
-fn regrow(take ground: Grid<i32>, take waiting: List<Candidate>) -> Grid<i32> {
-  for _ in 0..regrow_reach {
-    joining = waiting.filter(cell => is_step_from_ground(ground, cell))
+// The `starts` join in the first.
+fn regrow(
+  take ground: Grid<i32>,
+  take waiting: List<Candidate>,
+  rounds: Int,
+  starts: [Candidate] = [],
+) -> Grid<i32> {
+  for round in 0..rounds {
+    var joining = waiting.filter(cell => is_step_from_ground(ground, cell))
+    if round == 0 { joining.extend(starts) }
     if joining.is_empty() { break }
     for cell in joining { ground.at(cell.x, cell.y) = cell.height }
     waiting.retain(cell => ground.at(cell.x, cell.y) == vacant)
   }
 
-  ground.cropped(ground.area.grown(-regrow_reach))
+  ground.cropped(ground.area.grown(-rounds))
 }
 
 fn is_step_from_ground(ground: Grid<i32>, cell: Candidate) -> Bool {
