@@ -859,3 +859,10 @@ test "a cliff that faces uphill is black, and has its line" with scenarios {
       == "ground 816, unknown 4, open land 764, cliffs 48"
   })
 }
+
+test "a bare ridge with a sharp crest that runs northeast is open land" with scenarios {
+  with_tool(() => {
+    crest = ticket_survey(28, 28, (x, y) => (13.5 - 0.65 * F64((x - y).abs()) / F64(2).sqrt(), 1))
+    expect summary_of(crest) == "ground 784, unknown 4, open land 780"
+  })
+}
