@@ -583,3 +583,22 @@ test "a sheer face on a slope is black along its length, with bare ground right 
     expect near.has(:cliff)
   }
 }
+
+// Half of them have a gentler side. The narrower ones stand on level ground.
+test "a bare ridge with a sharp crest gets no green and no unknown, whichever way it runs" {
+  set_time_limit(120s)
+  (width, density, trial) = (each(12.0, 25.0, 999.0), each(1, 2, 6), each(0..6))
+  var rng = random.new(1000 * width.to_int_clamped() + 10 * density + trial)
+  steep = hills.any_hillside(hills.degrees_35, edit rng)
+  other_slope = steep.slope * if trial % 2 == 0 { 1.0 } else { hills.between(edit rng, 0.3, 1.0) }
+  core = square(-12, -12, 24)
+  survey = hills.scatter(core.grown(25), density, edit rng, (x, y, edit _) => {
+    across = hills.turned(x, y, steep.bearing).0
+    fall = max(steep.slope * across, -other_slope * across)
+    400.0 - min(fall, steep.slope * width / 2.0)
+  })
+
+  sheet = draw_all(core, survey)
+  expect sheet.inks.cells().count(ink => is_hidden(ink)) == 0
+  expect 50 * sheet.census.of(:undergrowth) < sheet.census.of(:ground)
+}
