@@ -13,6 +13,8 @@ None.
    ground, whichever way it runs. If it's well measured and has no bushes, it gets no green and no
    unknown. Bare rock is ground right up to its lip. A sheer face of 4 m or more on a slope of up to
    30 degrees, or of 3 m on up to 20, gets black along its length and its `CLIFF` line, whichever way it faces.
+   A well measured, bare ridge with even sides of up to 35 degrees is ground, and gets no green or violet,
+   whichever way it runs.
 5. A damaged or incomplete survey is refused, and never drawn as if it were whole.
 6. Memory doesn't grow in step with the survey, even with `--lines`: a thread holds no more than one
    tile's points at a time.

@@ -1,14 +1,15 @@
-// Wins back the slopes that lead up to a cliff's lip, a row at a time.
+// Wins back the slopes that lead up to a cliff's lip or a sharp crest, a row at a time.
 //
 // The lip of a cliff that faces uphill is a narrow top. So the filter shaves it off, and the slope
-// behind it too, for up to a whole window. Heights are in centimeters.
+// behind it too, for up to a whole window. It does the same to both sides of a crest. Heights are
+// in centimeters.
 import masks
 import ./blocks
 import ./edges
 import ./grid { Rect }
 import ./lows { Level, Lows, Nearby, vacant }
 import ./opening
-import ./patches
+import ./patches { Patch }
 import ./picked
 import ./regrowth { Regrowth }
 import ./rings { Ring, Span }
@@ -20,7 +21,7 @@ import ./tilted
 const max_firm_loss = 100
 
 // It leads over cells that are at least `min_rise` above a neighbor, and are rounded or were kept,
-// and then over edges.
+// and then over lips and crests.
 const min_rise = 15
 const max_step = 120
 
@@ -67,6 +68,12 @@ pub fn Flanks.add_rounded(edit self, heights: Ring<Level>, row: Filtered, x: Int
   }
 
   if heights.at(x, y) >= row.nearest[at] + min_rise { @way.add_candidate(heights, x, y, max_rise) }
+}
+
+// Adds a cell with no steep fall that isn't rounded, if it's on a crest.
+pub fn Flanks.add_if_crest(edit self, heights: Ring<Level>, patch: Patch, x: Int, y: Int) {
+  patch.unpack(edit @around)
+  if edges.is_crest(@around) { @way.add_candidate(heights, x, y, max_step) }
 }
 
 // Adds the cells that were kept but aren't firm, and the lips.

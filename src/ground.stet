@@ -134,12 +134,15 @@ simd fn Ground.add_candidates(edit self, lows: Lows, area: Rect, y: Int) {
 
   row = Filtered { area, y, verdicts, nearest, drops: @tilted.drops.row(y, span) }
   for index, surface in patches.surfaces_of(@patches) {
-    (x, kind) = (@candidates[index], surface else continue)
+    x = @candidates[index]
 
     // On a slope, even a low step leads from a return under a thicket to the top that's downhill.
-    if kind == :bushy and @tilted.is_on_step(x, y) { continue }
-    @knolls.add_candidate(lows.heights, x, y, max_rounded_step(kind))
-    @flanks.add_rounded(lows.heights, row, x, max_rounded_step(kind))
+    if surface is some(kind) and (kind == :bare or not @tilted.is_on_step(x, y)) {
+      @knolls.add_candidate(lows.heights, x, y, max_rounded_step(kind))
+      @flanks.add_rounded(lows.heights, row, x, max_rounded_step(kind))
+    } else {
+      @flanks.add_if_crest(lows.heights, @patches[index], x, y)
+    }
   }
 
   @flanks.add_candidates(lows, row)

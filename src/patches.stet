@@ -125,11 +125,16 @@ simd fn spread_out(group: [Patch], lift: cubics.Lanes, edit spread: Patches) {
 
 fn surface_of(patch: Patch) -> Surface? {
   var around = List<Offset>()
-  for at, word in patch.words {
+  patch.unpack(edit around)
+  rounded.surface_of(around)
+}
+
+// Gives the points around the middle one.
+pub fn Patch.unpack(self, edit around: List<Offset>) {
+  around.clear()
+  for at, word in @words {
     if word != 0 and at != middle { around.push(offset_of(word)) }
   }
-
-  rounded.surface_of(around)
 }
 
 // Returns the lanes of a block that may be lips, by how many cells around each are about as high,

@@ -66,7 +66,7 @@ pub fn top_of(around: [Offset]) -> Top {
   Top { rise: cubic.factors[0], east: cubic.factors[1], north: cubic.factors[2], misfit }
 }
 
-const middle = Offset { east: 0.0, north: 0.0, rise: 0.0 }
+pub const middle = Offset { east: 0.0, north: 0.0, rise: 0.0 }
 
 // A cubic surface, fitted by recursive least squares, so that a point can be taken out again.
 type Cubic { factors: Terms, covariance: [Terms; 10] }

@@ -40,8 +40,8 @@ table max_rounded_step(surface: rounded.Surface) -> Int {
   :bushy => 90
 }
 
-// The flank behind a lip is won back from firm ground, which the filter lowers by no more than
-// `max_firm_loss`. The way leads over sloping cells that are rounded or were kept, and over lips.
+// The flank of a lip or a crest is won back from firm ground, which the filter lowers by no more
+// than `max_firm_loss`. The way leads over sloping cells that are rounded or were kept, and those.
 const max_firm_loss = 100
 const min_flank_rise = 15
 const max_flank_step = 120
@@ -195,8 +195,14 @@ fn win_back(
 
       // Most of what was shaved off is canopy, and is far too high for a fit to be worth trying.
       if fall > rounded.max_fall { continue }
-      surface = rounded.surface_of(gentle(around) else continue) else continue
-      if surface == :bushy and standings.at(x, y) == :on_step { continue }
+      patch = gentle(around) else continue
+      var fitted = rounded.surface_of(patch)
+      if fitted == :bushy and standings.at(x, y) == :on_step { fitted = none }
+      surface = fitted else {
+        if edges.is_crest(patch) { flanks.push(Candidate { ..cell, max_step: max_flank_step }) }
+        continue
+      }
+
       knoll = Candidate { ..cell, max_step: max_rounded_step(surface) }
       knolls.push(knoll)
       if height == survivors.smooth.at(x, y) and lows.is_even_slope(x, y) { starts.push(knoll) }
