@@ -40,8 +40,8 @@ pub fn Flanks.new(area: Rect) -> Flanks {
   Flanks { firm: Ring.new(area, 2, vacant), way: Regrowth.new(area, regrowth.reach) }
 }
 
-// Starts row y, as a Regrowth does.
-pub inline fn Flanks.add_row(edit self, heights: Ring<Level>, verdicts: Ring<Level>, y: Int) {
+// Takes row y of the verdicts, as a Regrowth does.
+pub inline fn Flanks.add_row(edit self, verdicts: Ring<Level>, heights: Ring<Level>, y: Int) {
   span = Span.around(@firm.area)
   (height_row, verdict_row) = (heights.row(y, span), verdicts.row(y, span))
   @firm.advance(y)
@@ -53,7 +53,7 @@ pub inline fn Flanks.add_row(edit self, heights: Ring<Level>, verdicts: Ring<Lev
     }))
   }
 
-  @way.add_row(@firm, y)
+  @way.add_row(@firm, heights, y)
 }
 
 // What the filter found in one row, over the span around an area.
@@ -63,20 +63,19 @@ pub data Filtered { area: Rect, y: Int, verdicts: [Level], nearest: [Level], dro
 // Adds a cell on a rounded surface, to which a step may be `max_rise` high.
 pub fn Flanks.add_rounded(edit self, heights: Ring<Level>, row: Filtered, x: Int, max_rise: u8) {
   (at, y) = (x - Span.around(row.area).west, row.y)
-  if row.verdicts[at] == opening.smooth and is_even_slope(heights, x, y) {
-    @way.add_start(heights, x, y)
-  }
+  if row.verdicts[at] == opening.smooth and is_even_slope(heights, x, y) { @way.add_start(x) }
 
-  if heights.at(x, y) >= row.nearest[at] + min_rise { @way.add_candidate(heights, x, y, max_rise) }
+  if heights.at(x, y) >= row.nearest[at] + min_rise { @way.add_candidate(x, max_rise) }
 }
 
 // Adds a cell with no steep fall that isn't rounded, if it's on a crest.
-pub fn Flanks.add_if_crest(edit self, heights: Ring<Level>, patch: Patch, x: Int, y: Int) {
+pub fn Flanks.add_if_crest(edit self, patch: Patch, x: Int) {
   patch.unpack(edit @around)
-  if edges.is_crest(@around) { @way.add_candidate(heights, x, y, max_step) }
+  if edges.is_crest(@around) { @way.add_candidate(x, max_step) }
 }
 
-// Adds the cells that were kept but aren't firm, and the lips.
+// Adds the cells that were kept but aren't firm, and the lips. This comes after the rounded cells
+// and the crests, which aren't tried again.
 pub simd fn Flanks.add_candidates(edit self, lows: Lows, row: Filtered) {
   (span, y) = (Span.around(row.area), row.y)
   (heights, firm_row) = (lows.heights.row(y, span), @firm.row(y, span))
@@ -95,6 +94,7 @@ pub simd fn Flanks.add_candidates(edit self, lows: Lows, row: Filtered) {
 
     if shaved != 0 {
       picked.each_lane(shaved & patches.may_be_lips(nearby, at), k => {
+        if @way.is_candidate(span.west + at + k) { return }
         patches.measure_around(nearby, at + k, edit @around)
         if edges.is_lip(@around) { found |= 1 << k }
       })
@@ -102,7 +102,7 @@ pub simd fn Flanks.add_candidates(edit self, lows: Lows, row: Filtered) {
 
     picked.each_lane(found, k => {
       x = span.west + at + k
-      if row.area.has(x, y) { @way.add_candidate(lows.heights, x, y, max_step) }
+      if row.area.has(x, y) { @way.add_candidate(x, max_step) }
     })
   }
 }

@@ -81,10 +81,10 @@ pub simd fn Ground.add_row(edit self, lows: Lows, y: Int) {
   if row < filtered.south { return }
 
   @add_verdicts(row)
-  @spurs.add_row(@verdicts, row)
-  @knolls.add_row(@verdicts, row)
-  @flanks.add_row(lows.heights, @verdicts, row)
   if row - 1 > filtered.south { @add_candidates(lows, filtered.grown(-1), row - 1) }
+  @spurs.add_row(@verdicts, lows.heights, row)
+  @knolls.add_row(@verdicts, lows.heights, row)
+  @flanks.add_row(@verdicts, lows.heights, row)
   if row - regrowth.reach >= @area.south - stray_radius { @settle(lows, row - regrowth.reach) }
   if y - reach >= @area.south { @drop_strays(y - reach) }
 }
@@ -114,7 +114,7 @@ simd fn Ground.add_candidates(edit self, lows: Lows, area: Rect, y: Int) {
     (height, verdict) = (blocks.load(heights, at), blocks.load(verdicts, at))
     (lowest, west) = (blocks.load(nearest, at), span.west + at)
     picked.each_lane(masks.bitmask_x16(k => verdict[k] == opening.smooth), k => {
-      if area.has(west + k, y) { @spurs.add_candidate(lows.heights, west + k, y, max_step) }
+      if area.has(west + k, y) { @spurs.add_candidate(west + k, max_step) }
     })
 
     // Most of what was shaved off is canopy, and is far too high for a fit to be worth trying.
@@ -138,10 +138,10 @@ simd fn Ground.add_candidates(edit self, lows: Lows, area: Rect, y: Int) {
 
     // On a slope, even a low step leads from a return under a thicket to the top that's downhill.
     if surface is some(kind) and (kind == :bare or not @tilted.is_on_step(x, y)) {
-      @knolls.add_candidate(lows.heights, x, y, max_rounded_step(kind))
+      @knolls.add_candidate(x, max_rounded_step(kind))
       @flanks.add_rounded(lows.heights, row, x, max_rounded_step(kind))
     } else {
-      @flanks.add_if_crest(lows.heights, @patches[index], x, y)
+      @flanks.add_if_crest(@patches[index], x)
     }
   }
 
@@ -149,20 +149,21 @@ simd fn Ground.add_candidates(edit self, lows: Lows, area: Rect, y: Int) {
 }
 
 inline fn Ground.settle(edit self, lows: Lows, y: Int) {
-  require @spurs.steps.area.covers(@found.area.grown(regrowth.reach))
-  require @knolls.steps.area.covers(@found.area.grown(regrowth.reach))
-  require @flanks.way.steps.area.covers(@found.area.grown(regrowth.reach))
+  require @spurs.area.covers(@found.area.grown(regrowth.reach))
+  require @knolls.area.covers(@found.area.grown(regrowth.reach))
+  require @flanks.way.area.covers(@found.area.grown(regrowth.reach))
 
   span = Span.around(@area.grown(stray_radius))
-  (spurs, knolls) = (@spurs.steps.row(y, span), @knolls.steps.row(y, span))
-  (flanks, heights) = (@flanks.way.steps.row(y, span), lows.heights.row(y, span))
+  (spurs, knolls) = (@spurs.ground(y, span), @knolls.ground(y, span))
+  (flanks, heights) = (@flanks.way.ground(y, span), lows.heights.row(y, span))
   @found.advance(y)
   edit found = @found.row(y, span)
-  for at in 0..span.size - 15 by 16 {
-    (a, b, c) = (blocks.load(spurs, at), blocks.load(knolls, at), blocks.load(flanks, at))
-    height = blocks.load(heights, at)
-    blocks.store(edit found, at, blocks.of(k => {
-      if min(a[k], min(b[k], c[k])) <= regrowth.reach { height[k] } else { vacant }
+  for word in 0..span.size / 16 {
+    (ground, height) = (spurs[word] | knolls[word] | flanks[word], blocks.load(heights, 16 * word))
+    blocks.store(edit found, 16 * word, blocks.of(k => if (ground >> k) & 1 == 1 {
+      height[k]
+    } else {
+      vacant
     }))
   }
 }

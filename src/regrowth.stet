@@ -1,4 +1,8 @@
 // Wins back cells that the filter shaved off, by steps from the ground that it kept.
+//
+// It has a bit for each cell, and a word for each block. Each step is taken for a whole row at
+// once, one row behind the step before, so the work doesn't depend on how much is won back.
+import masks
 import ./blocks
 import ./grid { Rect }
 import ./lows { Level }
@@ -8,89 +12,131 @@ import ./rings { Ring, Span }
 // No cell is won back that's more than this many steps from the kept ground. With any more, a
 // tile's border would be wider than a bin.
 pub const reach = 22
-pub type Steps = u8 where it <= reach
+pub type Steps = Int where 1 <= it <= reach
 
-// - `steps`: the fewest that are known to lead to each cell. It's 0 for kept ground.
-// - `max_rise`: how many centimeters a step to a candidate may go up or down. It's 0 for the rest.
-// - `improved`: cells whose neighbors may now be reached in fewer steps.
+const neighbors = [(-1, -1), (0, -1), (1, -1), (-1, 0), (1, 0), (-1, 1), (0, 1), (1, 1)]
+
+// - `words`: how many a row has, in whole blocks of them, and with a spare one at each end.
+// - `max_rise`: for the next row of candidates, how many centimeters a step to each may go up or
+//   down. It's 0 for the other cells.
+// - `starts`: the cells of that row that the first step reaches from nowhere.
+// - `links`: for each row and then each neighbor, the candidates to which a step leads from there.
+// - `reached`: at y, the kept ground in row y, and then what step n has made of row `y - n`.
 pub type Regrowth {
-  span: Span,
+  pub readonly area: Rect,
   max_steps: Steps,
-  pub readonly steps: Ring<u8>,
-  max_rise: Ring<u8>,
-  improved: List<(Int, Int)>,
+  span: Span,
+  words: Size,
+  max_rise: List<u8>,
+  starts: List<u16>,
+  links: Ring<u16>,
+  reached: Ring<u16>,
 }
-
-const unreached: u8 = reach + 1
-const depth = 32
 
 pub fn Regrowth.new(area: Rect, max_steps: Steps) -> Regrowth {
+  span = Span.around(area)
+  words = (span.size / 16).round_up(16) + 2
   Regrowth {
-    span: Span.around(area),
+    area,
     max_steps,
-    steps: Ring.new(area, depth, unreached),
-    max_rise: Ring.new(area, depth, u8(0)),
-    improved: [],
+    span,
+    words,
+    max_rise: List.filled(span.size, u8(0)),
+    starts: List.filled(span.size / 16, u16(0)),
+    links: Ring.new(Rect { ..area, west: 0, east: 8 * words }, 32, u16(0)),
+    reached: Ring.new(Rect { ..area, west: 0, east: (max_steps + 1) * words }, 8, u16(0)),
   }
 }
 
-// Starts row y. Once the candidates in the row before it are added, row `y - reach` is settled.
-pub inline fn Regrowth.add_row(edit self, verdicts: Ring<Level>, y: Int) {
-  require verdicts.area.covers(@steps.area), y == @steps.newest + 1
-
-  @steps.advance(y)
-  @max_rise.advance(y)
-  @max_rise.row(y, @span).fill(0)
-  row = verdicts.row(y, @span)
-  edit steps = @steps.row(y, @span)
-  for at in 0..row.size - 15 by 16 {
-    block = blocks.load(row, at)
-    blocks.store(edit steps, at, blocks.of<u8>(k => if block[k] < opening.smooth {
-      0
-    } else {
-      unreached
-    }))
-  }
+pub inline fn Regrowth.add_candidate(edit self, x: Int, max_rise: u8) {
+  @max_rise[x - @span.west] = max_rise
 }
 
-// A cell that's added twice keeps the larger `max_rise`.
-pub fn Regrowth.add_candidate(edit self, heights: Ring<Level>, x: Int, y: Int, max_rise: u8) {
-  edit limit = @max_rise.at(x, y)
-  limit = max(limit, max_rise)
-  (own, three) = (Int(heights.at(x, y)), Span { west: x - 1, size: 3 })
-  var fewest = unreached
-  for row in y - 1..=y + 1 {
-    (steps, near) = (@steps.row(row, three), heights.row(row, three))
-    for at in 0..3 {
-      fewest = min(fewest, if (own - near[at]).abs() <= max_rise { steps[at] } else { unreached })
-    }
-  }
-
-  if fewest < @max_steps { @reach_in(heights, x, y, fewest + 1) }
-}
+pub fn Regrowth.is_candidate(self, x: Int) -> Bool { @max_rise[x - @span.west] > 0 }
 
 // Wins back a cell in the candidates' row, as if it were one step from the kept ground.
-pub fn Regrowth.add_start(edit self, heights: Ring<Level>, x: Int, y: Int) {
-  @reach_in(heights, x, y, 1)
+pub fn Regrowth.add_start(edit self, x: Int) {
+  at = x - @span.west
+  @starts[at / 16] |= 1 << (at & 15)
 }
 
-inline fn Regrowth.reach_in(edit self, heights: Ring<Level>, x: Int, y: Int, steps: u8) {
-  if steps >= @steps.at(x, y) { return }
-  @steps.at(x, y) = steps
-  if steps < @max_steps { @improved.push((x, y)) }
-  while @improved.pop() is some((from_x, from_y)) { @spread(heights, from_x, from_y) }
-}
+// Takes row y of the verdicts, once the candidates in the row before it are added. That settles
+// row `y - reach`.
+pub simd fn Regrowth.add_row(edit self, verdicts: Ring<Level>, heights: Ring<Level>, y: Int) {
+  require verdicts.area.covers(@area), y == @reached.newest + 1
 
-inline fn Regrowth.spread(edit self, heights: Ring<Level>, x: Int, y: Int) {
-  (own, next, three) = (Int(heights.at(x, y)), @steps.at(x, y) + 1, Span { west: x - 1, size: 3 })
-  for row in y - 1..=y + 1 {
-    (limits, near) = (@max_rise.row(row, three), heights.row(row, three))
-    edit steps = @steps.row(row, three)
-    for at in 0..3 {
-      if (limits[at] > 0) & (steps[at] > next) & ((own - near[at]).abs() <= limits[at]) {
-        steps[at] = next
-        if next < @max_steps { @improved.push((x - 1 + at, row)) }
+  @link(heights, y - 1)
+  (row, words) = (verdicts.row(y, @span), @words)
+  (all, all_links) =
+    (Span { west: 0, size: (@max_steps + 1) * words }, Span { west: 0, size: 8 * words })
+  @reached.advance(y)
+  @reached.edit_with_two_before(y, all, (edit now, last, earlier) => {
+    for word in 0..row.size / 16 {
+      block = blocks.load(row, 16 * word)
+      now[1 + word] = masks.bitmask_x16(k => block[k] < opening.smooth)
+    }
+
+    for steps in 1..=@max_steps {
+      (from, to) = ((steps - 1) * words, steps * words)
+      links = @links.row(y - steps, all_links)
+      step(earlier[from..to], last[from..to], now[from..to], links, edit now[to..to + words])
+      if steps == 1 {
+        for word, starts in @starts { now[to + 1 + word] |= starts }
       }
     }
+  })
+
+  @starts.fill(0)
+}
+
+// The cells of a settled row that were kept or won back, a word for each block of `span`.
+pub fn Regrowth.ground(self, y: Int, span: Span) -> [u16] {
+  first = @max_steps * @words + 1 + (span.west - @span.west) / 16
+  @reached.row(y + @max_steps, Span { west: first, size: span.size / 16 })
+}
+
+inline fn Regrowth.link(edit self, heights: Ring<Level>, y: Int) {
+  wide = @span.grown(1)
+  rows = [heights.row(y - 1, wide), heights.row(y, wide), heights.row(y + 1, wide)]
+  @links.advance(y)
+  edit links = @links.row(y, Span { west: 0, size: 8 * @words })
+  links.fill(0)
+  for word in 0..@span.size / 16 {
+    limit = blocks.load(@max_rise, 16 * word)
+    candidates = masks.bitmask_x16(k => limit[k] > 0)
+    if candidates == 0 { continue }
+    own = blocks.load(rows[1], 16 * word + 1)
+    for side in 0..8 {
+      (east, north) = neighbors[side]
+      other = blocks.load(rows[1 + north], 16 * word + 1 + east)
+      links[side * @words + 1 + word] =
+        candidates & masks.bitmask_x16(k => (own[k] - other[k]).abs() <= i32(limit[k]))
+    }
+  }
+
+  @max_rise.fill(0)
+}
+
+// Makes a row, by one step from the cells that are reached in it and in those on each side.
+inline fn step(south_row: [u16], middle: [u16], north_row: [u16], links: [u16], edit after: [u16]) {
+  require south_row.size == after.size, middle.size == after.size, north_row.size == after.size
+
+  rows = [south_row, middle, north_row]
+  for at in 1..after.size - 16 by 16 {
+    var found = blocks.load(rows[1], at)
+    for side in 0..8 {
+      (east, north) = neighbors[side]
+      (own, next) = (blocks.load(rows[1 + north], at), blocks.load(rows[1 + north], at + east))
+      link = blocks.load(links, side * after.size + at)
+      for k in 0..16 {
+        found[k] |= link[k] & match east {
+          0 => own[k]
+          1 => (own[k] >> 1) | (next[k] <<% 15)
+          else => (own[k] <<% 1) | (next[k] >> 15)
+        }
+      }
+    }
+
+    blocks.store(edit after, at, found)
   }
 }

@@ -61,6 +61,21 @@ pub inline fn Ring.row(self, y: Int, span: Span) -> edit [T] {
   @rows[y & (@depth - 1)][start..start + span.size]
 }
 
+// Passes row y to be written, and the two before it.
+pub inline fn Ring.edit_with_two_before(
+  edit self,
+  y: Int,
+  span: Span,
+  write: fn(edit [T], [T], [T]),
+) {
+  require y == @newest, @depth > 2
+
+  (start, last) = (span.west - @columns.west, @depth - 1)
+  @rows.edit_three(y & last, (y - 1) & last, (y - 2) & last, (edit a, edit b, edit c) => {
+    write(edit a[start..][..span.size], b[start..][..span.size], c[start..][..span.size])
+  })
+}
+
 pub inline fn Ring.at(self, x: Int, y: Int) -> edit T { @row(y, Span { west: x, size: 1 })[0] }
 
 test "a ring keeps its newest rows, by the survey's coordinates" {

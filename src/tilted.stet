@@ -48,9 +48,9 @@ pub fn TiltedPass.new(area: Rect) -> TiltedPass {
     north: Tilts.new(:northward, outer),
     centers: Ring.new(outer, 16, 0.0),
     dips: Ring.new(inner, 1, 0.0),
-    eroded: Window.new(inner, outer, 16),
-    opened: Window.new(area, inner, 1),
-    lowest_dips: Window.new(area, inner, 16),
+    eroded: Window { half: Ring.new(outer, 16, 0.0), whole: Ring.new(inner, 16, 0.0) },
+    opened: Window { half: Ring.new(inner, 1, 0.0), whole: Ring.new(area, 1, 0.0) },
+    lowest_dips: Window { half: Ring.new(inner, 16, 0.0), whole: Ring.new(area, 1, 0.0) },
     drops: Ring.new(area, 2, 0.0),
   }
 }
@@ -167,10 +167,6 @@ pub fn TiltedPass.is_on_step(self, x: Int, y: Int) -> Bool {
 
 // The extremes within `radius` of each cell: `half` along one axis, and `whole` along both.
 type Window { half: Ring<F32>, whole: Ring<F32> }
-
-fn Window.new(area: Rect, outer: Rect, depth: Size) -> Window {
-  Window { half: Ring.new(outer, 16, 0.0), whole: Ring.new(area, depth, 0.0) }
-}
 
 // Takes row y of `from`, and makes row `y - radius` if that's in the area.
 inline fn Window.erode(edit self, from: Ring<F32>, east: Ring<F32>, north: Ring<F32>, y: Int) {

@@ -22,18 +22,20 @@ pub const reach = radius + 1
 const max_kink: F32 = 60.0
 const max_climb = 200
 
-// Where there's next to nothing to go by, this makes the land level.
-const level_weight: F32 = 0.001
+// Weights are whole numbers up to this. So no total is ever rounded, and it's the same in every
+// tile.
+const full_weight: F32 = 256.0
 
 // - `weights`, `climbs`: how much each cell's line counts, and that times its climb over 2 m.
-// - `rises`: centimeters for each meter along the axis.
+// - `rises`: centimeters for each meter along the axis. It's 0 where there's nothing to go by.
 pub type Tilts { axis: Axis, weights: Totals, climbs: Totals, pub readonly rises: Ring<F32> }
 
 pub fn Tilts.new(axis: Axis, area: Rect) -> Tilts {
+  span = Span.around(area.grown(radius))
   Tilts {
     axis,
-    weights: Totals.new(area),
-    climbs: Totals.new(area),
+    weights: Totals.new(span),
+    climbs: Totals.new(span),
     rises: Ring.new(area, 16, 0.0),
   }
 }
@@ -44,87 +46,68 @@ pub simd fn Tilts.add_row(edit self, heights: Ring<Level>, y: Int) {
   require heights.area.covers(@rises.area.grown(reach))
 
   if y - 1 < @rises.area.south - radius { return }
-  (span, wide) = (Span.around(@rises.area), Span.around(@rises.area.grown(radius)))
-  weigh(
-    heights.row(y - 1 - @axis.north, wide.moved(-@axis.east)),
-    heights.row(y - 1, wide),
-    heights.row(y - 1 + @axis.north, wide.moved(@axis.east)),
-    edit @weights.values.row(0, wide),
-    edit @climbs.values.row(0, wide),
-  )
-
-  @weights.add_row(span, y - 1)
-  @climbs.add_row(span, y - 1)
+  @weigh(heights, y - 1)
   if y - reach < @rises.area.south { return }
 
+  span = Span.around(@rises.area)
+  (weights, climbs) = (@weights.columns_around(span), @climbs.columns_around(span))
   @rises.advance(y - reach)
   edit rises = @rises.row(y - reach, span)
   for at in 0..span.size - 15 by 16 {
-    (weight, climb) = (blocks.load(@weights.sums, at), blocks.load(@climbs.sums, at))
-    blocks.store(edit rises, at, blocks.of(k => 0.5 * climb[k] / (weight[k] + level_weight)))
+    (weight, climb) = (across(weights, at), across(climbs, at))
+    blocks.store(edit rises, at, blocks.of(k => 0.5 * climb[k] / blocks.greater(weight[k], 1.0)))
   }
 }
 
-inline fn weigh(
-  before: [Level],
-  middle: [Level],
-  after: [Level],
-  edit weights: [F32],
-  edit climbs: [F32],
-) {
-  require before.size == middle.size, after.size == middle.size
-  require weights.size == middle.size, climbs.size == middle.size
-
-  for at in 0..middle.size - 15 by 16 {
+inline fn Tilts.weigh(edit self, heights: Ring<Level>, y: Int) {
+  span = @weights.span
+  before = heights.row(y - @axis.north, span.moved(-@axis.east))
+  (middle, after) = (heights.row(y, span), heights.row(y + @axis.north, span.moved(@axis.east)))
+  slot = y.floor_mod(2 * radius + 1) * span.size
+  for at in 0..span.size - 15 by 16 {
     (a, b, c) = (blocks.load(before, at), blocks.load(middle, at), blocks.load(after, at))
     weight = blocks.of<F32>(k => {
       kink = (F32(c[k] - b[k]) - F32(b[k] - a[k])) * (1.0 / max_kink)
       spread = 1.0 + kink * kink
       counts = (max(a[k], b[k]) != vacant) & ((c[k] - a[k]).abs() <= max_climb)
-      if counts { 1.0 / (spread * spread) } else { 0.0 }
+      if counts { (full_weight / (spread * spread)).ceil() } else { 0.0 }
     })
 
-    blocks.store(edit weights, at, weight)
-    blocks.store(edit climbs, at, blocks.of(k => weight[k] * F32(c[k] - a[k])))
+    @weights.put(slot, at, weight)
+    @climbs.put(slot, at, blocks.of(k => weight[k] * F32(c[k] - a[k])))
   }
 }
 
-// Adds up the values within `radius` of each cell. The order is fixed, so the rounding is the same
-// in every tile.
-// - `values`: the next row, which is kept as row 0.
-// - `across`: the totals within each row.
-// - `sums`: those of the whole windows that end in the newest row.
-type Totals { values: Ring<F32>, across: Ring<F32>, sums: List<F32> }
+// The values in the last rows that a window holds, and their total in each column.
+type Totals { span: Span, rows: List<F32>, columns: List<F32> }
 
-fn Totals.new(area: Rect) -> Totals {
+// The spare columns at the ends stay 0.
+fn Totals.new(span: Span) -> Totals {
   Totals {
-    values: Ring.new(Rect { ..area.grown(radius), south: 1 }, 1, 0.0),
-    across: Ring.new(area.grown(radius), 16, 0.0),
-    sums: List.filled(Span.around(area).size, 0.0),
+    span,
+    rows: List.filled((2 * radius + 1) * span.size, 0.0),
+    columns: List.filled(span.size + 2 * radius, 0.0),
   }
 }
 
-inline fn Totals.add_row(edit self, span: Span, y: Int) {
-  @across.advance(y)
-  values = @values.row(0, span.grown(radius))
-  edit across = @across.row(y, span)
-  for at in 0..span.size - 15 by 16 {
-    window = values[at..][..16 + 2 * radius]
-    blocks.store(edit across, at, total_of(n => blocks.load(window, n)))
-  }
-
-  var rows = [@across.row(y, span); 2 * radius + 1]
-  for n in 0..=2 * radius { rows[n] = @across.row(y - 2 * radius + n, span) }
-  for at in 0..span.size - 15 by 16 {
-    blocks.store(edit @sums, at, total_of(n => blocks.load(rows[n], at)))
-  }
+// Replaces a block of the oldest row, which starts at `slot`.
+inline fn Totals.put(edit self, slot: Size, at: Size, values: [F32; 16]) {
+  (oldest, total) = (blocks.load(@rows, slot + at), blocks.load(@columns, radius + at))
+  blocks.store(edit @rows, slot + at, values)
+  blocks.store(edit @columns, radius + at, blocks.of(k => total[k] - oldest[k] + values[k]))
 }
 
-inline fn total_of(block_at: fn(Int) -> [F32; 16]) -> [F32; 16] {
-  var total = [F32(0); 16]
-  for n in 0..=2 * radius {
-    block = block_at(n)
-    for k in 0..16 { total[k] += block[k] }
+inline fn Totals.columns_around(self, span: Span) -> [F32] {
+  @columns[span.west - @span.west..][..span.size + 2 * radius]
+}
+
+// Adds up the columns in the windows of 16 cells.
+inline fn across(columns: [F32], at: Int) -> [F32; 16] {
+  window = columns[at..][..16 + 2 * radius]
+  var total = blocks.load(window, 0)
+  for east in 1..=2 * radius {
+    more = blocks.load(window, east)
+    for k in 0..16 { total[k] += more[k] }
   }
 
   total

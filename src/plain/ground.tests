@@ -189,24 +189,25 @@ fn win_back(
 
       if height == survivors.smooth.at(x, y) { spurs.push(cell) }
       around = lows.around(x, y)
-      if standings.at(x, y) == :low and edges.is_lip(around) {
-        flanks.push(Candidate { ..cell, max_step: max_flank_step })
-      }
 
       // Most of what was shaved off is canopy, and is far too high for a fit to be worth trying.
-      if fall > rounded.max_fall { continue }
-      patch = gentle(around) else continue
-      var fitted = rounded.surface_of(patch)
+      patch = if fall > rounded.max_fall { none } else { gentle(around) }
+      var fitted = if patch is some(near) { rounded.surface_of(near) } else { none }
       if fitted == :bushy and standings.at(x, y) == :on_step { fitted = none }
-      surface = fitted else {
-        if edges.is_crest(patch) { flanks.push(Candidate { ..cell, max_step: max_flank_step }) }
-        continue
+      if fitted is some(surface) {
+        knoll = Candidate { ..cell, max_step: max_rounded_step(surface) }
+        knolls.push(knoll)
+        if height == survivors.smooth.at(x, y) and lows.is_even_slope(x, y) { starts.push(knoll) }
+        if fall >= min_flank_rise {
+          flanks.push(knoll)
+          continue
+        }
       }
 
-      knoll = Candidate { ..cell, max_step: max_rounded_step(surface) }
-      knolls.push(knoll)
-      if height == survivors.smooth.at(x, y) and lows.is_even_slope(x, y) { starts.push(knoll) }
-      if fall >= min_flank_rise { flanks.push(knoll) }
+      is_crest = fitted is none and patch is some(near) and edges.is_crest(near)
+      if is_crest or (standings.at(x, y) == :low and edges.is_lip(around)) {
+        flanks.push(Candidate { ..cell, max_step: max_flank_step })
+      }
     }
   }
 

@@ -14,12 +14,13 @@ pub fn rises(heights: Grid<Int?>, east: Int, north: Int) -> Grid<F32> {
     ) else return (0.0, 0.0)
     if (c - a).abs() > 200 { return (0.0, 0.0) }
     kink = F32(a + c - 2 * b) * (1.0 / 60.0)
-    weight = 1.0 / ((1.0 + kink * kink) * (1.0 + kink * kink))
+    weight = (256.0 / ((1.0 + kink * kink) * (1.0 + kink * kink))).ceil()
     (weight, weight * F32(c - a) / 2.0)
   })
 
   totals = summed(summed(lines, 1, 0), 0, 1)
-  Grid.of(totals.area, totals.cells().map(((weight, rise)) => rise / (weight + 0.001)))
+  Grid.of(totals.area, totals.cells()
+    .map(((weight, rise)) => if weight == 0.0 { weight } else { rise / weight }))
 }
 
 fn summed(grid: Grid<(F32, F32)>, east: Int, north: Int) -> Grid<(F32, F32)> {
