@@ -46,7 +46,7 @@ pub fn is_crest(around: [Offset]) -> Bool {
   if around.size + 1 < rounded.min_points { return false }
   bend = bend_of(around) else return false
   for shift in first_shifts {
-    var sides = sides_of(around, point => bend.across(point) > shift)
+    var sides = sides_of(around, point => bend.across(point) > shift), last_misfit = F64.infinity()
     for _ in 0..rounds {
       (first, second) = sides else break
       misfit = around.sum(point => max(gap(first, point), gap(second, point)).powi(2))
@@ -55,6 +55,9 @@ pub fn is_crest(around: [Offset]) -> Bool {
           and max(first.slope(), second.slope()) <= max_slope {
         return true
       }
+
+      if misfit >= last_misfit { break }
+      last_misfit = misfit
 
       // The ground is the lower of the two planes.
       sides = sides_of(around, point => gap(second, point) > gap(first, point))

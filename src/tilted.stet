@@ -2,6 +2,7 @@
 //
 // On a slope, a level window that reaches uphill finds nothing lower than a thicket's top, even if
 // pulses got through to the ground. This pass measures each fall from the slope instead.
+import masks
 import ./blocks
 import ./grid { Rect }
 import ./lows { Level, Lows, vacant }
@@ -29,12 +30,14 @@ const lines = [(1, 0), (0, 1), (1, 1), (-1, 1)]
 // - `centers`: the height of each cell's lowest point, once that's moved along the slope to the
 //   cell's center. It's infinite where there's none.
 // - `dips`: the same, for just the dips.
-// - `drops`: how far each cell is raised.
+// - `last_dips`: the newest row that has any. Bare land and water have none, which saves time.
+// - `drops`: how far each cell is raised, if it is.
 pub type TiltedPass {
   east: Tilts,
   north: Tilts,
   centers: Ring<F32>,
   dips: Ring<F32>,
+  last_dips: Int,
   eroded: Window,
   opened: Window,
   lowest_dips: Window,
@@ -48,6 +51,7 @@ pub fn TiltedPass.new(area: Rect) -> TiltedPass {
     north: Tilts.new(:northward, outer),
     centers: Ring.new(outer, 16, 0.0),
     dips: Ring.new(inner, 1, 0.0),
+    last_dips: outer.south,
     eroded: Window { half: Ring.new(outer, 16, 0.0), whole: Ring.new(inner, 16, 0.0) },
     opened: Window { half: Ring.new(inner, 1, 0.0), whole: Ring.new(area, 1, 0.0) },
     lowest_dips: Window { half: Ring.new(inner, 16, 0.0), whole: Ring.new(area, 1, 0.0) },
@@ -116,6 +120,7 @@ inline fn TiltedPass.add_dips(edit self, y: Int) {
   rows = [@centers.row(y - 1, wide), @centers.row(y, wide), @centers.row(y + 1, wide)]
   @dips.advance(y)
   edit dips = @dips.row(y, span)
+  var seen: u16 = 0
   for at in 0..span.size - 15 by 16 {
     (own, east, north) =
       (blocks.load(rows[1], at + 1), blocks.load(eastward, at), blocks.load(northward, at))
@@ -135,19 +140,30 @@ inline fn TiltedPass.add_dips(edit self, y: Int) {
     }
 
     blocks.store(edit dips, at, found)
+    seen |= masks.bitmask_x16(k => found[k] < F32.infinity())
   }
 
-  @lowest_dips.erode(@dips, @east.rises, @north.rises, y)
+  if seen != 0 { @last_dips = y }
+  if @last_dips >= y - 2 * radius {
+    @lowest_dips.erode(@dips, @east.rises, @north.rises, y)
+  } else {
+    @lowest_dips.half.advance(y)
+    @lowest_dips.half.row(y, span).fill(F32.infinity())
+  }
 }
 
 inline fn TiltedPass.add_drops(edit self, y: Int) {
-  @opened.dilate(@eroded.whole, @east.rises, @north.rises, y)
-
   span = Span.around(@drops.area)
-  (centers, opened) = (@centers.row(y, span), @opened.whole.row(y, span))
-  dips = @lowest_dips.whole.row(y, span)
   @drops.advance(y)
   edit drops = @drops.row(y, span)
+  if @last_dips < y - radius {
+    drops.fill(0.0)
+    return
+  }
+
+  @opened.dilate(@eroded.whole, @east.rises, @north.rises, y)
+  (centers, opened) = (@centers.row(y, span), @opened.whole.row(y, span))
+  dips = @lowest_dips.whole.row(y, span)
   for at in 0..span.size - 15 by 16 {
     (own, floor, dip) = (blocks.load(centers, at), blocks.load(opened, at), blocks.load(dips, at))
     blocks.store(edit drops, at, blocks.of(k => own[k] - blocks.greater(floor[k], dip[k])))
