@@ -119,6 +119,8 @@ spec fn is_wanted(area: Rect, bin: Bin, slot: Int) -> Bool {
 }
 
 spec fn Chunk.slot_due(self, at: Int, planes: [F32]) -> Int {
+  opaque
+
   require 0 <= at < chunk_size, planes.size == plane_table_size
 
   class = class_over(planes, @planes[at], @east[at], @north[at], @z[at], @objects[at] == 1)
@@ -298,7 +300,9 @@ inline fn Chunk.classify(edit self, size: Size, planes: [F32]) {
   for at in 0..size - 15 by 16 {
     invariant every done in 0..at { @slots[done] == (old self).slot_due(done, planes) }
 
-    blocks.store(edit @slots, at, @slots_at(at, planes))
+    slots = @slots_at(at, planes)
+    prove every k in 0..16 { slots[k] == (old self).slot_due(at + k, planes) }
+    blocks.store(edit @slots, at, slots)
   }
 }
 
