@@ -87,6 +87,9 @@ fn Chain.height(self, along: Int, across: Int) -> Int? {
   start = 2 + @spur
   if start <= along < start + @plateau and across.abs() <= 20 { return 700 }
   if 2 <= along < start and across.abs() <= 4 { return 700 + @rise * (start - along) }
+
+  // The plateau is firm ground where the spur leaves it, since no fall can be seen from there.
+  if @rise > 0 and start - 5 <= along < start and across.abs() == 5 { return none }
   if max(along.abs(), across.abs()) is 1..=2 { none } else { 0 }
 }
 

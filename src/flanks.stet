@@ -14,11 +14,13 @@ import ./picked
 import ./regrowth { Regrowth }
 import ./rings { Ring, Span }
 import ./rounded { Offset }
-import ./tilted
+import ./tilted { TiltedPass }
 
-// The way up starts from firm ground, which the filter lowers by no more than this. A roof on a
-// slope may be kept, by losing a little in each pass, but that doesn't make it firm.
+// The way up starts from firm ground, which the filter lowers by no more than `max_firm_loss`, and
+// which has no wall of over `max_firm_fall` below it. A roof on a slope may be kept, by losing a
+// little in each pass or by being lower than the hill behind it, but that doesn't make it firm.
 const max_firm_loss = 100
+const max_firm_fall: F32 = 150.0
 
 // It leads over cells that are at least `min_rise` above a neighbor, and are rounded or were kept,
 // and then over lips and crests.
@@ -41,15 +43,23 @@ pub fn Flanks.new(area: Rect) -> Flanks {
 }
 
 // Takes row y of the verdicts, as a Regrowth does.
-pub inline fn Flanks.add_row(edit self, verdicts: Ring<Level>, heights: Ring<Level>, y: Int) {
+pub inline fn Flanks.add_row(
+  edit self,
+  verdicts: Ring<Level>,
+  pass: TiltedPass,
+  heights: Ring<Level>,
+  y: Int,
+) {
   span = Span.around(@firm.area)
   (height_row, verdict_row) = (heights.row(y, span), verdicts.row(y, span))
   @firm.advance(y)
   edit firm = @firm.row(y, span)
   for at in 0..span.size - 15 by 16 {
     (height, verdict) = (blocks.load(height_row, at), blocks.load(verdict_row, at))
+    fall = pass.falls(span.west + at)
     blocks.store(edit firm, at, blocks.of<Level>(k => {
-      if height[k] <= verdict[k] + max_firm_loss { verdict[k] } else { vacant }
+      is_firm = (height[k] <= verdict[k] + max_firm_loss) & (fall[k] <= max_firm_fall)
+      if is_firm { verdict[k] } else { vacant }
     }))
   }
 

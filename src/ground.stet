@@ -84,7 +84,7 @@ pub simd fn Ground.add_row(edit self, lows: Lows, y: Int) {
   if row - 1 > filtered.south { @add_candidates(lows, filtered.grown(-1), row - 1) }
   @spurs.add_row(@verdicts, lows.heights, row)
   @knolls.add_row(@verdicts, lows.heights, row)
-  @flanks.add_row(@verdicts, lows.heights, row)
+  @flanks.add_row(@verdicts, @tilted, lows.heights, row)
   if row - regrowth.reach >= @area.south - stray_radius { @settle(lows, row - regrowth.reach) }
   if y - reach >= @area.south { @drop_strays(y - reach) }
 }

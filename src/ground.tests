@@ -153,7 +153,16 @@ test "bare rock is ground right up to its lip, however tall that is, but a bush 
   for y in [-12, -3, 3, 12] { expect found.row(y, -12, 13).all(cell => cell is not none) }
 }
 
-// Where the filter takes one of these for ground, that's a limit that README.md gives.
+test "a small roof on a steep slope gets no lip, though the hill behind it is higher" {
+  (height, side) = each((260, 7), (500, 10), (400, 11))
+  found = ground_of((x, y) => {
+    40 * (x + y) + if -side < min(x, y) and max(x, y) <= 0 { height } else { 0 }
+  })
+
+  expect found.at(0, 0) is none and found.at(1, 1) is not none
+}
+
+// The filter itself keeps a wider roof, which is a limit that README.md gives.
 test "the uphill edge of a wide thicket or a narrow roof isn't won back as a lip" {
   set_time_limit(120s)
   (height, half_width, slope) = each((200, 99, 57), (260, 5, 20), (500, 10, 20))

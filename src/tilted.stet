@@ -170,6 +170,14 @@ inline fn TiltedPass.add_drops(edit self, y: Int) {
   }
 }
 
+// How far 16 cells in the newest row of the drops are above the lowest point in their own windows.
+pub inline fn TiltedPass.falls(self, west: Int) -> [F32; 16] {
+  (y, span) = (@drops.newest, Span { west, size: 16 })
+  (own, lowest) =
+    (blocks.load(@centers.row(y, span), 0), blocks.load(@eroded.whole.row(y, span), 0))
+  blocks.of(k => own[k] - lowest[k])
+}
+
 // Whether a cell is raised, and right beside one that's as far below it. It has to be in one of the
 // newest two rows of the drops.
 pub fn TiltedPass.is_on_step(self, x: Int, y: Int) -> Bool {

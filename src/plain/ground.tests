@@ -98,7 +98,7 @@ pub fn find(lows: Lows) -> Grid<Sample?> {
   )
 
   for index, standing in standings.cells() {
-    if standing != :low {
+    if standing.is_raised() {
       (survivors.ground.cells()[index], survivors.smooth.cells()[index]) = (vacant, vacant)
     }
   }
@@ -173,7 +173,8 @@ fn win_back(
   var starts = List<Candidate>()
   firm = Grid.filled_by(survivors.ground.area, (x, y) => {
     height = survivors.ground.at(x, y)
-    if Int(height) - survivors.opened.at(x, y) <= max_firm_loss { height } else { vacant }
+    loss = Int(height) - survivors.opened.at(x, y)
+    if loss <= max_firm_loss and standings.at(x, y) == :low { height } else { vacant }
   })
 
   inner = survivors.ground.area.grown(-1)
@@ -205,7 +206,7 @@ fn win_back(
       }
 
       is_crest = fitted is none and patch is some(near) and edges.is_crest(near)
-      if is_crest or (standings.at(x, y) == :low and edges.is_lip(around)) {
+      if is_crest or (not standings.at(x, y).is_raised() and edges.is_lip(around)) {
         flanks.push(Candidate { ..cell, max_step: max_flank_step })
       }
     }

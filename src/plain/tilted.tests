@@ -9,8 +9,11 @@ pub const reach = tilts.reach + 2 * radius
 
 const max_drop: F32 = 60.0
 
-// A cell that's `on_step` is raised, and right beside one that's as far below it.
-pub type Standing = low | raised | on_step
+// A cell that's `on_step` is raised, and right beside one that's as far below it. One that's
+// `over_fall` isn't raised, but has a point over 1.5 m below it in its own window, or no window.
+pub type Standing = low | over_fall | raised | on_step
+
+pub fn Standing.is_raised(self) -> Bool { self is :raised | :on_step }
 
 data Land { east: Grid<F32>, north: Grid<F32> }
 
@@ -24,7 +27,7 @@ pub fn standings(lows: Grid<Sample?>) -> Grid<Standing> {
   })
 
   eroded = land.erode(centers)
-  opened = land.dilate(Grid.filled_by(eroded.area, (x, y) => {
+  windows = Grid.filled_by(eroded.area, (x, y) => {
     is_void = [(x - 2, y - 2), (x, y - 2), (x - 2, y), (x, y)].any(((west, south)) => {
       [south, south + 1, south + 2].all(
         row => lows.row(row, west, west + 3).all(low => low is none)
@@ -32,8 +35,9 @@ pub fn standings(lows: Grid<Sample?>) -> Grid<Standing> {
     })
 
     if is_void { -F32.infinity() } else { eroded.at(x, y) }
-  }))
+  })
 
+  opened = land.dilate(windows)
   lowest_dips = land.erode(Grid.filled_by(eroded.area, (x, y) => {
     if land.is_dip(centers, x, y) { centers.at(x, y) } else { F32.infinity() }
   }))
@@ -41,7 +45,11 @@ pub fn standings(lows: Grid<Sample?>) -> Grid<Standing> {
   Grid<Standing>.filled_by(opened.area, (x, y) => {
     own = centers.at(x, y)
     is_raised = own - opened.at(x, y) > max_drop and own - lowest_dips.at(x, y) > max_drop
-    if lows.at(x, y) is none or not is_raised { return :low }
+    if lows.at(x, y) is none { return :low }
+    if not is_raised {
+      return if own - windows.at(x, y) > 150.0 { :over_fall } else { :low }
+    }
+
     is_on_step = land.pairs(centers, x, y).any(((a, b)) => min(a, b) < -max_drop)
     if is_on_step { :on_step } else { :raised }
   })
