@@ -1,7 +1,12 @@
 # Notes
 
 ## Open questions
-None.
+- On a steep slope, a wide, smooth roof that isn't in class 6 looks just like bare rock behind a lip or
+  on a ridge. Rock is to be ground right up to its lip, and roofs aren't to pass for ground more often.
+  Which comes first? For now it's the rock. In made-up scenes no narrower roof passes because of that, but
+  one of about 17 m or more that mostly passes anyway is ground up to its edge, about a tenth more of it.
+- Does rule 14 cover a thicket's corners? For now it doesn't. A cell is graded from the 7 by 7 m around
+  it, so the open ground beside a thicket can make a few cells at a corner easy running, or a lone bush.
 
 ## Rules that must always hold
 1. Each point is classified and counted exactly once.
@@ -12,9 +17,9 @@ None.
    A smooth, rounded knoll or ridge that's at least 12 m wide and nowhere steeper than 40 degrees is
    ground, whichever way it runs. If it's well measured and has no bushes, it gets no green and no
    unknown. Bare rock is ground right up to its lip. A sheer face of 4 m or more on a slope of up to
-   30 degrees, or of 3 m on up to 20, gets black along its length and its `CLIFF` line, whichever way it faces.
-   A well measured, bare ridge with even sides of up to 35 degrees is ground, and gets no green or violet,
-   whichever way it runs.
+   30 degrees, or of 3 m on up to 20, gets black along its length and its `CLIFF` line, whichever way
+   it faces. A well measured, bare ridge with even sides of up to 35 degrees is ground, and gets no
+   green or violet, whichever way it runs.
 5. A damaged or incomplete survey is refused, and never drawn as if it were whole.
 6. Memory doesn't grow in step with the survey, even with `--lines`: a thread holds no more than one
    tile's points at a time.
