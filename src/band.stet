@@ -87,7 +87,6 @@ fn fetch<E>(runs: [Run], read: fn(Run, edit [u8]) fails E, edit into: [u8]) -> P
   var end = 0
   spec var is_intact = true
   for done, run in runs {
-    invariant end == runs[..done].sum(one => Int(one.size)) and 0 <= end <= into.size
     invariant if is_intact { spells(into[..end], bins.points_of(runs[..done])) }
 
     spec before = into[..end]

@@ -79,7 +79,6 @@ fn draw_unchecked(
     draft.census.exact_total() == tiles.sum(core => count_within(all, core))
   }
 
-  prove draft.picture.area == area
   prove if draft.is_intact {
     every part in draft.picture.tiles { sheet.is_backed_by(part, all) }
   }

@@ -121,10 +121,13 @@ pub inline fn pack_all(batch: Batch, edit out: [u8]) -> Rect {
 
     // Each lane has the limits of every sixteenth point.
     invariant every at in 0..block { west[at % 16] <= batch.x[at] <= east[at % 16] }
+
+    // It has them from south to north too.
     invariant every at in 0..block { south[at % 16] <= batch.y[at] <= north[at % 16] }
 
     var low = [u32(0); 16], high = [u32(0); 16]
     for k in 0..16 {
+      // The lanes before k have taken in this block's points.
       invariant every at in 0..block + k { west[at % 16] <= batch.x[at] <= east[at % 16] }
 
       // And likewise from south to north.

@@ -273,8 +273,6 @@ fn Tile.paint_row(edit self, edit row: [Paint]) {
   @inks.put_row(y, row[..@core.width()])
   prove every x in @core.west..@core.east {
     may_show(row[x - @core.west], x, y, @samples, @grader.hits)
-  } by {
-    prove if row[x - @core.west] != 0 { @relief.knows(x, y) }
   }
 
   @painted += 1

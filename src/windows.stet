@@ -144,6 +144,7 @@ pub proof fn keeps_grade(all: [Hit], more: [Hit], bin: Bin, x: Int, y: Int) {
   claim if hits.is_before(x + 3, y + 3, bin) { grade_at(all + more, x, y) == grade_at(all, x, y) }
 
   if hits.is_before(x + 3, y + 3, bin) {
+    // The ground.
     hits.add_nothing(all, more, bin, 0, x - 3, y - 3, x + 4, y + 4)
 
     // Undergrowth, between the ground and the canopy.
@@ -222,8 +223,10 @@ inline fn add_rows(
 
   whole = bin.area()
   for y in max(whole.south, area.south)..min(whole.north, area.north) {
-    // The six rows before y are summed, and the windows that end in them are graded.
+    // The six rows before y are summed.
     invariant are_all_sums_of(sums, all, area, west, y, 6)
+
+    // The windows that end in them are graded.
     invariant are_grades_of(grades, all, area, bin, y)
 
     slide_all(bin, y, area, counts, all, edit western[y - whole.south], edit sums)
@@ -251,11 +254,6 @@ inline fn slide_all(
     and are_all_sums_of(sums, all, area, west, y + 1, 7)
 
   for class in 0..graded_classes {
-    invariant every done in 0..class {
-      is_overlap_of(western[done], all, done, area, west + 64, y)
-        and are_sums_of(sums[done], all, done, area, west, y + 1, 7)
-    }
-
     row = counts[class * bins.cell_count + (y & (bins.side - 1)) * bins.side..][..bins.side]
     spec (earlier, before) = (western[class], sums[class])
 
@@ -424,8 +422,6 @@ inline fn grade_row(sums: [RowSums; graded_classes], y: Int, edit grades: [Store
   claim every column in 0..64 { grades[column] == grade_in(sums, y, column) }
 
   for at in 0..bins.side by 16 {
-    invariant every column in 0..at { grades[column] == grade_in(sums, y, column) }
-
     (ground, undergrowth) = (in_windows(sums[0], y, at), in_windows(sums[1], y, at))
     canopy = in_windows(sums[2], y, at)
     found = blocks.of(k => {
