@@ -173,3 +173,13 @@ test "the uphill edge of a wide thicket or a narrow roof isn't won back as a lip
 
   expect found.at(0, 0) is none and found.at(1, 0) is not none
 }
+
+// Each pair lies in a line with the ground beside it, so the land seems to tilt more than it does.
+test "pairs of bushes that all rise the same way aren't ground, and take none with them" {
+  (slope, rows) = (each(0, 20, -20, 57, -57), each(2, 3, 5))
+  found = ground_of((x, y) => {
+    slope * x + if y.floor_mod(rows) == 0 { [0, 0, 0, 100, 200][x.floor_mod(5)] } else { 0 }
+  })
+
+  expect has_ground_where(found, (x, y) => y.floor_mod(rows) != 0 or x.floor_mod(5) < 3)
+}
