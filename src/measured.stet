@@ -44,7 +44,7 @@ spec fn is_measured_within(samples: Ring<Level>, x: Int, y: Int, radius: Int) ->
     and in_box(samples, x, y, east, north) > 0
 }
 
-// The rule as NOTES.md gives it.
+// The rule as README.md gives it.
 pub spec fn is_measured(samples: Ring<Level>, x: Int, y: Int) -> Bool {
   opaque
   is_measured_within(samples, x, y, 4)
