@@ -5,7 +5,7 @@
 import random { Rng }
 import ./grid { Rect }
 import ./ground { Ground }
-import ./lows { Level, vacant }
+import ./lows { Level, Place, vacant }
 import ./opening { Opening }
 import ./plain/grids { Grid }
 import ./points { Point }
@@ -140,10 +140,10 @@ fn any_area(place: Int, edit rng: Rng) -> Rect {
 }
 
 // Returns the bits of each part of the planes in `part`, when those of `area` are fitted.
-fn planes_in(part: Rect, area: Rect, samples: Grid<(Level, u16)>, junk: Level) -> List<u32> {
+fn planes_in(part: Rect, area: Rect, samples: Grid<(Level, Place)>, junk: Level) -> List<u32> {
   outer = area.grown(surface.reach)
   heights = ring_of(outer, (x, y) => samples.at(x, y).0, (_, _) => junk)
-  places = ring_of(outer, (x, y) => samples.at(x, y).1, (x, _) => u16.wrap(37 * x) & 1023)
+  places = ring_of<Place>(outer, (x, y) => samples.at(x, y).1, (x, _) => u16.wrap(37 * x) & 1023)
   var fitter = Surface.new(area), found = List<u32>()
   for y in area.south..area.north {
     fitter.add_row(heights, places, y)
@@ -165,7 +165,7 @@ test "a plane depends on no sample that's over 4 cells away" {
   (place, share) = (each(0..16), each(0.08, 0.15, 0.5, 0.9))
   var rng = random.new(place)
   area = any_area(place, edit rng)
-  samples = Grid<(Level, u16)>.filled_by(area.grown(12), (x, y) => {
+  samples = Grid<(Level, Place)>.filled_by(area.grown(12), (x, y) => {
     z = 9000 - 5 * ((x.floor_mod(12) - 6).pow(2) + y * y) + rng.below(6)
     (if rng.chance(share) { i32(z) } else { vacant }, u16(rng.below(1024)))
   })

@@ -14,9 +14,21 @@ pub type Level = i32 where -(1 << 29) <= it <= 1 << 30
 // passes over it.
 pub const vacant: Level = 1 << 30
 
-// Two rows of bins. A place is the steps east within the cell times 32, plus the steps north.
+// Where a point is in its cell: its steps east times 32, plus its steps north.
+pub type Place = u16 where it < 1024
+
+pub inline fn steps_east(place: Place) -> i32 { i32(place) >> points.step_bits }
+pub inline fn steps_north(place: Place) -> i32 { i32(place) & (points.steps_per_cell - 1) }
+
+expect (steps_east(32 * 31 + 2), steps_north(32 * 31 + 2)) == (31, 2)
+
+// Two rows of bins.
 // - `keys`: for each cell of one bin, its least stored point, in the top six bytes.
-pub type Lows { pub readonly heights: Ring<Level>, pub readonly places: Ring<u16>, keys: List<u64> }
+pub type Lows {
+  pub readonly heights: Ring<Level>,
+  pub readonly places: Ring<Place>,
+  keys: List<u64>,
+}
   claim every key in @keys { key == no_point }
   claim @heights.depth == 128 and @places.depth == 128
 
@@ -24,7 +36,7 @@ pub type Lows { pub readonly heights: Ring<Level>, pub readonly places: Ring<u16
 // longer to work out than most of those steps do. `at` counts cells from the start of a span.
 pub type Nearby {
   heights: [[Level]; 9],
-  places: [[u16]; 9],
+  places: [[Place]; 9],
   pub readonly ring: ProofOnly<Ring<Level>>,
   pub readonly west: ProofOnly<Int>,
   pub readonly y: ProofOnly<Int>,
@@ -35,7 +47,7 @@ pub spec fn is_row_of(row: [Level], ring: Ring<Level>, west: Int, y: Int) -> Boo
   every at in 0..row.size { ring.get(west + at, y) is some(height) and height == row[at] }
 }
 
-pub fn Nearby.new(heights: Ring<Level>, places: Ring<u16>, span: Span, y: Int) -> Nearby {
+pub fn Nearby.new(heights: Ring<Level>, places: Ring<Place>, span: Span, y: Int) -> Nearby {
   claim identical(result.ring, heights) and result.west == span.west and result.y == y
 
   wide = span.grown(8)
@@ -64,7 +76,7 @@ pub inline fn Nearby.heights_from(self, at: Column, north: Int, size: Size) -> [
   @heights[4 + north][8 + at..8 + at + size]
 }
 
-pub inline fn Nearby.places_from(self, at: Column, north: Int, size: Size) -> [u16] {
+pub inline fn Nearby.places_from(self, at: Column, north: Int, size: Size) -> [Place] {
   @places[4 + north][8 + at..8 + at + size]
 }
 
@@ -76,7 +88,7 @@ const no_point = u64.max_value()
 pub fn Lows.new(area: Rect) -> Lows {
   Lows {
     heights: Ring.new(area, 2 * bins.side, vacant),
-    places: Ring.new(area, 2 * bins.side, u16(0)),
+    places: Ring.new(area, 2 * bins.side, Place(0)),
     keys: List.filled(bins.cell_count, no_point),
   }
 }
@@ -177,7 +189,7 @@ spec fn height_in(key: u64) -> Int {
 
 spec fn place_in(key: u64) -> Int { Int(key >> 16) % 1024 }
 
-inline fn split(keys: [u64], edit heights: [Level], edit places: [u16]) {
+inline fn split(keys: [u64], edit heights: [Level], edit places: [Place]) {
   require keys.size == bins.side, heights.size == bins.side, places.size == bins.side
   claim every k in 0..64 {
     heights[k] == height_in(keys[k]) and places[k] == place_in(keys[k])
@@ -192,6 +204,6 @@ inline fn split(keys: [u64], edit heights: [Level], edit places: [u16]) {
       if raised[k] >= 1 << 25 { vacant } else { raised[k] - points.max_height }
     }))
 
-    blocks.store(edit places, at, blocks.of(k => u16((block[k] >> 16) & 0x3ff)))
+    blocks.store(edit places, at, blocks.of<Place>(k => u16((block[k] >> 16) & 0x3ff)))
   }
 }

@@ -3,7 +3,7 @@ import masks
 import ./blocks
 import ./cubics { Patches, Verdict }
 import ./edges
-import ./lows { Level, Nearby, vacant }
+import ./lows { Level, Nearby, Place, steps_east, steps_north, vacant }
 import ./planes { Plane }
 import ./points
 import ./rounded { Offset, Surface }
@@ -35,10 +35,9 @@ inline fn pair_around<pair>(cells: Nearby, at: Size) -> Pair {
   (south, north) = (2 * pair - 2, 2 * pair - 1)
   height = joined(cells.heights_from(at - 2, south, 8), cells.heights_from(at - 2, north, 8))
   place = joined(cells.places_from(at - 2, south, 8), cells.places_from(at - 2, north, 8))
-  steps = blocks.of(k => i32(place[k]))
   Pair {
-    east: blocks.of<Steps>(k => i32(32 * (k % 8 - 2)) + ((steps[k] >> 5) & 31)),
-    north: blocks.of<Steps>(k => i32(32 * (south + k / 8)) + (steps[k] & 31)),
+    east: blocks.of<Steps>(k => i32(32 * (k % 8 - 2)) + steps_east(place[k])),
+    north: blocks.of<Steps>(k => i32(32 * (south + k / 8)) + steps_north(place[k])),
     height: blocks.of(k => if k % 8 < 5 and south + k / 8 <= 2 { height[k] } else { vacant }),
   }
 }
@@ -66,8 +65,8 @@ pub inline fn around_lowest(lows: Nearby, at: Size, edit patch: Patch) -> Bool {
 }
 
 // Returns the lanes that fall steeply. A vacant cell counts as a steep rise.
-inline fn put_gentle(pair: Pair, height: Level, place: u16, edit words: [i32]) -> u16 {
-  (own_east, own_north) = (i32((place >> 5) & 31), i32(place & 31))
+inline fn put_gentle(pair: Pair, height: Level, place: Place, edit words: [i32]) -> u16 {
+  (own_east, own_north) = (steps_east(place), steps_north(place))
   (east, north) =
     (blocks.of(k => pair.east[k] - own_east), blocks.of(k => pair.north[k] - own_north))
   rise = blocks.of(k => (pair.height[k] - height).clamp(-sheer, sheer))
@@ -160,16 +159,16 @@ pub inline fn may_be_lips(lows: Nearby, at: Size) -> u16 {
 
 // Measures all the lowest points around a cell from its own.
 pub fn measure_around(lows: Nearby, at: Size, edit around: List<Offset>) {
-  (own_height, own_place) = (lows.heights_from(at, 0, 1)[0], Int(lows.places_from(at, 0, 1)[0]))
+  (own_height, own_place) = (lows.heights_from(at, 0, 1)[0], lows.places_from(at, 0, 1)[0])
   around.clear()
   for north in -2..=2 {
     places = lows.places_from(at - 2, north, 5)
     for column, height in lows.heights_from(at - 2, north, 5) {
       if height == vacant or (column, north) == (2, 0) { continue }
-      place = Int(places[column])
+      place = places[column]
       around.push(Offset {
-        east: F64(32 * (column - 2) + place / 32 - own_place / 32) / 32.0,
-        north: F64(32 * north + place % 32 - own_place % 32) / 32.0,
+        east: F64(32 * (column - 2) + steps_east(place) - steps_east(own_place)) / 32.0,
+        north: F64(32 * north + steps_north(place) - steps_north(own_place)) / 32.0,
         rise: F64(height - own_height),
       })
     }

@@ -63,7 +63,7 @@ test "a gap that's only just worth arching is left to the plain fit" {
   for _ in 0..150 {
     (base, tilt) = ([0, 0, 12_000, -16_000_000][rng.below(4)], rng.between(-900, 900))
     area = Rect { west: -4, south: -4, east: 5, north: 5 }
-    var heights = Ring.new(area, 16, vacant), places = Ring.new(area, 16, u16(0))
+    var heights = Ring.new(area, 16, vacant), places = Ring.new(area, 16, Place(0))
     heights.advance(4)
     places.advance(4)
     for y in -2..=2 {

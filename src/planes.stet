@@ -1,5 +1,5 @@
 // The plane that's fitted to the ground around one cell. Heights are in centimeters.
-import ./lows { Nearby, vacant }
+import ./lows { Nearby, Place, steps_east, steps_north, vacant }
 import ./points
 import ./rounded { Offset }
 
@@ -14,10 +14,15 @@ inline fn each_near(samples: Nearby, middle: Int, radius: Int, visit: fn(F64, F6
     places = samples.places_from(middle - radius, north, 2 * radius + 1)
     for at, height in samples.heights_from(middle - radius, north, 2 * radius + 1) {
       if height == vacant { continue }
-      (east_of, north_of) = (points.off_center(places[at] >> 5), points.off_center(places[at]))
+      (east_of, north_of) = from_center(places[at])
       visit(F64(at - radius) + east_of, F64(north) + north_of, F32(height))
     }
   }
+}
+
+// Returns how many meters east and north of its cell's center a sample is.
+inline fn from_center(place: Place) -> (F32, F32) {
+  (points.off_center(steps_east(place)), points.off_center(steps_north(place)))
 }
 
 pub fn least_squares(samples: Nearby, at: Int, radius: Int) -> Plane {
@@ -30,7 +35,8 @@ pub fn least_squares(samples: Nearby, at: Int, radius: Int) -> Plane {
     return if plane.roughness > min_bulge { arched(samples, at, radius, plane) } else { plane }
   }
 
-  plane.through(points.off_center(place >> 5), points.off_center(place), F32(height))
+  (east, north) = from_center(place)
+  plane.through(east, north, F32(height))
 }
 
 // A cell's own sample sets its height, which keeps the edge of a cliff sharp.

@@ -4,7 +4,7 @@
 import masks
 import ./blocks
 import ./grid { Rect }
-import ./lows { Level, Nearby, vacant }
+import ./lows { Level, Nearby, Place, steps_east, steps_north, vacant }
 import ./measured { is_measured }
 import ./patches { Gap }
 import ./picked
@@ -81,7 +81,7 @@ fn Surface.put(edit self, samples: Nearby, at: Int, y: Int, plane: Plane) {
 }
 
 // Makes row y, from the heights and places of the ground's samples within `reach` of it.
-pub simd fn Surface.add_row(edit self, heights: Ring<Level>, places: Ring<u16>, y: Int) {
+pub simd fn Surface.add_row(edit self, heights: Ring<Level>, places: Ring<Place>, y: Int) {
   require y == @z.newest + 1
   require heights.area.covers(@z.area.grown(reach)), places.area.covers(@z.area.grown(reach))
 
@@ -193,20 +193,19 @@ data Columns {
 // Sixteen cells' samples. All four numbers are 0 in a cell that has none.
 data Block { count: [F32; 16], east: [F32; 16], north: [F32; 16], z: [i32; 16] }
 
-inline fn block_at(heights: [Level], places: [u16], at: Int) -> Block {
+inline fn block_at(heights: [Level], places: [Place], at: Int) -> Block {
   (height, place) = (blocks.load(heights, at), blocks.load(places, at))
-  steps = blocks.of(k => i32(place[k]))
   Block {
     count: blocks.of<F32>(k => if height[k] == vacant { 0.0 } else { 1.0 }),
     east: blocks.of<F32>(k => if height[k] == vacant {
       0.0
     } else {
-      points.step_offset(steps[k] >> 5)
+      points.step_offset(steps_east(place[k]))
     }),
     north: blocks.of<F32>(k => if height[k] == vacant {
       0.0
     } else {
-      points.step_offset(steps[k] & 31)
+      points.step_offset(steps_north(place[k]))
     }),
     z: blocks.of<i32>(k => if height[k] == vacant { 0 } else { height[k] }),
   }

@@ -17,7 +17,7 @@ fn Surface.plane(self, at: Int, y: Int) -> Plane? {
 // Every plane that these tests fit is compared with the plain version's.
 fn fit(samples: Grid<Sample?>) -> Grid<Plane?> {
   (outer, area) = (samples.area, samples.area.grown(-reach))
-  var heights = Ring.new(outer, 32, vacant), places = Ring.new(outer, 32, u16(0))
+  var heights = Ring.new(outer, 32, vacant), places = Ring.new(outer, 32, Place(0))
   heights.advance(outer.north - 1)
   places.advance(outer.north - 1)
   for y in outer.south..outer.north {

@@ -5,7 +5,7 @@
 import masks
 import ./blocks
 import ./grid { Rect }
-import ./lows { Level, Lows, vacant }
+import ./lows { Level, Lows, steps_east, steps_north, vacant }
 import ./points
 import ./rings { Ring, Span }
 import ./tilts { Axis, Tilts }
@@ -88,10 +88,9 @@ inline fn TiltedPass.add_centers(edit self, lows: Lows, y: Int) {
   for at in 0..span.size - 15 by 16 {
     (height, place) = (blocks.load(heights, at), blocks.load(places, at))
     (east, north) = (blocks.load(eastward, at), blocks.load(northward, at))
-    steps = blocks.of(k => i32(place[k]))
     blocks.store(edit centers, at, blocks.of(k => {
-      rise =
-        east[k] * points.step_offset(steps[k] >> 5) + north[k] * points.step_offset(steps[k] & 31)
+      rise = east[k] * points.step_offset(steps_east(place[k]))
+        + north[k] * points.step_offset(steps_north(place[k]))
       if height[k] == vacant { F32.infinity() } else { F32(height[k]) - rise }
     }))
   }
