@@ -89,7 +89,7 @@ fn draw_unchecked(
 }
 
 fn Draft.add(edit self, take drawn: Sheet) {
-  claim @picture.tiles == old @picture.tiles + [drawn.inks] and @picture.area == old @picture.area
+  claim @picture.tiles == old @picture.tiles + [drawn.paints] and @picture.area == old @picture.area
   claim @is_intact == (old @is_intact and drawn.is_intact)
   claim @census.exact_total() == (old @census).exact_total() + drawn.census.exact_total()
   claim every class: Class {
@@ -98,7 +98,7 @@ fn Draft.add(edit self, take drawn: Sheet) {
 
   @is_intact = proof_only(@is_intact and drawn.is_intact)
   @census.merge(drawn.census)
-  @picture.add(take drawn.inks)
+  @picture.add(take drawn.paints)
 }
 
 // Each point is in exactly one tile.
@@ -129,11 +129,11 @@ fn draw_tile(survey: Survey, core: Rect, interval: relief.Interval, terrain: Ter
     result.census.exact_total() == count_within(survey.index.points, core)
   }
 
-  claim if succeeds and result.is_intact { sheet.is_backed_by(result.inks, survey.index.points) }
+  claim if succeeds and result.is_intact { sheet.is_backed_by(result.paints, survey.index.points) }
 
   window = core.grown(tile.border)
   if survey.index.points_near(window) == 0 {
-    return Sheet { inks: Swatch.unknown(core), census: Census.new() }
+    return Sheet { paints: Swatch.unknown(core), census: Census.new() }
   }
 
   drawn = tile.draw(
@@ -146,6 +146,6 @@ fn draw_tile(survey: Survey, core: Rect, interval: relief.Interval, terrain: Ter
     },
   )
 
-  if terrain is some(kept) { kept.put_inks(drawn.inks) }
+  if terrain is some(kept) { kept.put_paints(drawn.paints) }
   drawn
 }

@@ -31,12 +31,17 @@ pub fn ink_for(cover: Cover, mark: Mark?) -> Ink {
   }
 }
 
-// An Ink's number, plus `more` if there's more to the cell than its ink shows: it's green and would
-// otherwise be forest, or it's a contour or a cliff that lies over green.
+// An Ink's number, and above it one bit for what that ink hides.
 pub type Paint = u8 where it < 16
-pub const more = 8
+pub const hidden_bit = 8
 
-pub inline fn number_in(paint: Paint) -> u8 { paint % more }
+// In a green, that bit says that the cell would otherwise be forest, and not open land.
+const hides_forest = hidden_bit
+
+// In a contour or a cliff, it says that the cell would otherwise be green.
+const hides_green = hidden_bit
+
+pub inline fn number_in(paint: Paint) -> u8 { paint % hidden_bit }
 pub inline fn ink_in(paint: Paint) -> Ink { Ink.all[number_in(paint)] }
 
 // Whether a cell is green, or would be without its contour or cliff.
@@ -44,7 +49,7 @@ pub fn is_green(paint: Paint) -> Bool {
   match ink_in(paint) {
     :unknown | :open | :forest => false
     :slow | :walk | :fight => true
-    :contour | :cliff => paint >= more
+    :contour | :cliff => paint >= hides_green
   }
 }
 
@@ -55,7 +60,7 @@ pub fn cleared(paint: Paint) -> Paint {
   claim if ink_in(paint) is not :slow | :walk | :fight { ink_in(result) == ink_in(paint) }
 
   if ink_in(paint) is not :slow | :walk | :fight { return number_in(paint) }
-  Paint(Int(if paint >= more { Ink.forest } else { Ink.open }))
+  Paint(Int(if paint >= hides_forest { Ink.forest } else { Ink.open }))
 }
 
 // Whether a paint that isn't violet tells the truth about a cell with this grade.
@@ -73,7 +78,7 @@ pub spec fn suits(paint: Paint, grade: Grade) -> Bool {
 pub inline fn paint_for(grade: StoredGrade, finding: Finding) -> Paint {
   claim (result == 0) == (cover.cover_in(grade) == :unknown or finding == relief.unknown)
   claim if ink_in(result) is :open | :forest {
-    cover.cover_in(grade) is :open | :forest and finding == 0
+    cover.cover_in(grade) is :open | :forest and finding == relief.unmarked
   }
 
   claim result == 0 or suits(result, grade)
@@ -86,14 +91,18 @@ const paints = all_paints()
 fn all_paints() -> [Paint; 64] {
   var all = [Paint(Int(Ink.unknown)); 64]
   for grade in 0..12 {
-    under = cover.cover_in(grade)
     for finding, mark in relief.marks {
-      has_more = under is :slow | :walk | :fight and (mark is not none or cover.is_wooded(grade))
-      all[5 * grade + finding] = Paint(Int(ink_for(under, mark)) + more * Int(has_more))
+      ink = ink_for(cover.cover_in(grade), mark)
+      all[5 * grade + finding] = Paint(Int(ink) + hidden_in(grade, mark))
     }
   }
 
   all
+}
+
+fn hidden_in(grade: Grade, mark: Mark?) -> Int {
+  if cover.cover_in(grade) is not :slow | :walk | :fight { return 0 }
+  if mark is not none { hides_green } else if cover.is_wooded(grade) { hides_forest } else { 0 }
 }
 
 test "unknown ground is unknown, however it's graded" {

@@ -60,9 +60,9 @@ spec fn are_drawn_from(rows: [List<u8>], tiles: [Swatch], min_green: Int, area: 
   every at in 0..rows.size {
     every column in 0..rows[at].size {
       (pixel, x, y) = (Int(rows[at][column]), area.west + column, area.north - 1 - at)
-      pixel < inks.more
+      pixel < inks.hidden_bit
         and (is_from(pixel, tiles, min_green, x, y)
-          or is_from(pixel + inks.more, tiles, min_green, x, y))
+          or is_from(pixel + inks.hidden_bit, tiles, min_green, x, y))
     }
   }
 }

@@ -23,10 +23,18 @@ const sheer_drop: F32 = 300.0
 // cross.
 pub const reach = 4
 
-// What's found in a cell, as a number: a place in `marks`, or else `unknown`.
+// What's found in a cell, as a number: a place in `marks`, or else `unknown`. Where two marks meet,
+// the greater one is drawn.
 pub type Finding = u8 where it <= 4
 pub const marks: [Mark?; 4] = [none, :contour, :index_contour, :cliff]
+pub const unmarked = 0
+const on_contour = 1
+const on_index_contour = 2
+const on_cliff = 3
 pub const unknown = 4
+
+expect [unmarked, on_contour, on_index_contour, on_cliff].map(finding => marks[finding])
+  == [none, :contour, :index_contour, :cliff]
 
 // - `heights`: the medians. `precise` has the same numbers, for adding up.
 // - `levels`: the number of the highest contour that isn't above the smoothed ground.
@@ -288,7 +296,7 @@ inline fn cliffs_at(rows: [[F32]; 7], at: Int) -> [i32; 16] {
       | is_step(y, north.beside[k])
       | is_step(gentler(northeast.rise[k], (y + x) * diagonal), northeast.beside[k])
       | is_step(gentler(northwest.rise[k], (y - x) * diagonal), northwest.beside[k])
-    if is_cliff { 3 } else { 0 }
+    if is_cliff { on_cliff } else { unmarked }
   })
 }
 
@@ -344,5 +352,5 @@ inline fn contour_at(own: F64, a: F64, b: F64, c: F64, d: F64) -> i32 {
   highest = greater(a, greater(b, greater(c, greater(d, own))))
   index = ((own + 0.5) * (1.0 / F64(index_every))).floor() * F64(index_every)
   is_index = (lowest < index) | (highest >= index + F64(index_every))
-  if is_index { 2 } else if lowest < own { 1 } else { 0 }
+  if is_index { on_index_contour } else if lowest < own { on_contour } else { unmarked }
 }

@@ -1,4 +1,4 @@
-// A finished tile, and what has to be true of its inks.
+// A finished tile, and what has to be true of its paints.
 import ./bins { Bin }
 import ./classes { Census }
 import ./grid { Rect }
@@ -16,7 +16,7 @@ import ./windows
 // - `samples`: the measurements of the ground, as they stood when each row was fitted.
 // - `is_intact`: whether every read of a scratch file gave what had been written there.
 pub data Sheet {
-  inks: Swatch,
+  paints: Swatch,
   census: Census,
   hits: ProofOnly<List<Hit>> = proof_only([]),
   samples: ProofOnly<Samples> = proof_only(SpecMap()),
@@ -37,23 +37,23 @@ pub spec fn may_show(paint: Paint, x: Int, y: Int, samples: Samples, all: [Hit])
 }
 
 // Whether that's so of each cell before row `north`, and the rest are violet.
-pub spec fn is_honest(inks: Swatch, north: Int, samples: Samples, all: [Hit]) -> Bool {
-  every y in inks.area.south..inks.area.north {
-    every x in inks.area.west..inks.area.east {
+pub spec fn is_honest(paints: Swatch, north: Int, samples: Samples, all: [Hit]) -> Bool {
+  every y in paints.area.south..paints.area.north {
+    every x in paints.area.west..paints.area.east {
       if y < north {
-        may_show(inks.paint(x, y), x, y, samples, all)
+        may_show(paints.paint(x, y), x, y, samples, all)
       } else {
-        inks.paint(x, y) == Int(Ink.unknown)
+        paints.paint(x, y) == Int(Ink.unknown)
       }
     }
   }
 }
 
 // Whether each cell that's not violet has at least 20 of the survey's points within 3 cells.
-pub spec fn is_backed_by(inks: Swatch, survey: [Point]) -> Bool {
-  every y in inks.area.south..inks.area.north {
-    every x in inks.area.west..inks.area.east {
-      inks.paint(x, y) == Int(Ink.unknown) or has_enough_near(survey, x, y)
+pub spec fn is_backed_by(paints: Swatch, survey: [Point]) -> Bool {
+  every y in paints.area.south..paints.area.north {
+    every x in paints.area.west..paints.area.east {
+      paints.paint(x, y) == Int(Ink.unknown) or has_enough_near(survey, x, y)
     }
   }
 }
@@ -63,21 +63,21 @@ pub spec fn has_enough_near(survey: [Point], x: Int, y: Int) -> Bool {
 }
 
 pub proof fn honest_is_backed(
-  inks: Swatch,
+  paints: Swatch,
   north: Int,
   samples: Samples,
   all: [Hit],
   survey: [Point],
   graded: Rect,
 ) {
-  require is_honest(inks, north, samples, all) and hits.are_one_for_each(all, survey, graded)
-  require graded.west == inks.area.west - 3 and graded.east == inks.area.east + 3
-  require graded.south == inks.area.south - 3 and graded.north == inks.area.north + 3
-  claim is_backed_by(inks, survey)
+  require is_honest(paints, north, samples, all) and hits.are_one_for_each(all, survey, graded)
+  require graded.west == paints.area.west - 3 and graded.east == paints.area.east + 3
+  require graded.south == paints.area.south - 3 and graded.north == paints.area.north + 3
+  claim is_backed_by(paints, survey)
 
-  prove every y in inks.area.south..inks.area.north {
-    every x in inks.area.west..inks.area.east {
-      inks.paint(x, y) == Int(Ink.unknown) or has_enough_near(survey, x, y)
+  prove every y in paints.area.south..paints.area.north {
+    every x in paints.area.west..paints.area.east {
+      paints.paint(x, y) == Int(Ink.unknown) or has_enough_near(survey, x, y)
     }
   } by {
     near = Rect { west: x - 3, south: y - 3, east: x + 4, north: y + 4 }
@@ -87,19 +87,19 @@ pub proof fn honest_is_backed(
 
 // A bin's points change the grade of no cell that's been painted.
 pub proof fn stays_honest(
-  inks: Swatch,
+  paints: Swatch,
   north: Int,
   samples: Samples,
   all: [Hit],
   more: [Hit],
   bin: Bin,
 ) {
-  require is_honest(inks, north, samples, all) and hits.are_in(more, bin)
-  require north <= inks.area.south or min(north, inks.area.north) + 3 <= 64 * bin.y
-  claim is_honest(inks, north, samples, all + more)
+  require is_honest(paints, north, samples, all) and hits.are_in(more, bin)
+  require north <= paints.area.south or min(north, paints.area.north) + 3 <= 64 * bin.y
+  claim is_honest(paints, north, samples, all + more)
 
-  prove every y in inks.area.south..min(north, inks.area.north) {
-    every x in inks.area.west..inks.area.east {
+  prove every y in paints.area.south..min(north, paints.area.north) {
+    every x in paints.area.west..paints.area.east {
       windows.grade_at(all + more, x, y) == windows.grade_at(all, x, y)
     }
   } by {

@@ -11,14 +11,14 @@ import ./swatch { Swatch }
 
 const height_size = 8
 
-pub type Terrain { pub readonly area: Rect, inks: io.File, heights: io.File }
+pub type Terrain { pub readonly area: Rect, paints: io.File, heights: io.File }
 
 // The files go on the disk that holds `folder`. They start as zeros, which is violet.
 pub fn Terrain.new(area: Rect, folder: Path) -> Terrain {
-  (inks, heights) = (file_changes.create_unnamed(folder), file_changes.create_unnamed(folder))
-  inks.resize(area.cell_count())
+  (paints, heights) = (file_changes.create_unnamed(folder), file_changes.create_unnamed(folder))
+  paints.resize(area.cell_count())
   heights.resize(area.cell_count() * height_size)
-  Terrain { area, inks, heights }
+  Terrain { area, paints, heights }
 }
 
 fn Terrain.place(self, x: Int, y: Int) -> Size {
@@ -33,11 +33,11 @@ pub fn Terrain.put_heights(self, west: Int, y: Int, heights: [F64]) {
   @heights.write_at(@place(west, y) * height_size, bytes)
 }
 
-pub fn Terrain.put_inks(self, tile: Swatch) {
+pub fn Terrain.put_paints(self, tile: Swatch) {
   var row = List.filled(tile.area.width(), Paint(0))
   for y in tile.area.south..tile.area.north {
     tile.copy_row(y, edit row)
-    @inks.write_at(@place(tile.area.west, y), row)
+    @paints.write_at(@place(tile.area.west, y), row)
   }
 }
 
@@ -45,9 +45,9 @@ pub fn Terrain.read_row(self, y: Int, interval: Interval, edit centers: [Center]
   require centers.size == @area.width()
 
   start = @place(@area.west, y)
-  inks = read_part(@inks, start, centers.size)
+  paints = read_part(@paints, start, centers.size)
   heights = read_part(@heights, start * height_size, centers.size * height_size)
-  for at, paint in inks {
+  for at, paint in paints {
     centers[at] =
       Center(ink_in(Paint(paint)), F64.from_bits(heights.load_le64(at * height_size)), interval)
   }

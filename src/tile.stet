@@ -41,12 +41,12 @@ type Tile {
   relief: Relief,
   classifier: Classifier,
   grader: Grader,
-  inks: Swatch,
+  paints: Swatch,
   painted: Int,
   survey: ProofOnly<List<Point>>,
   samples: ProofOnly<Samples> = proof_only(SpecMap()),
 }
-  claim @inks.area == @core and @relief.area == @core
+  claim @paints.area == @core and @relief.area == @core
   claim @surface.span.west <= @core.west and @core.east <= @surface.span.west + @surface.span.size
   claim every y, _ in @samples { y <= @surface.z.newest }
   claim every x in @core.west..@core.east {
@@ -54,7 +54,7 @@ type Tile {
       if @surface.knows(x, y) or @relief.knows(x, y) { was_measured(@samples, x, y) }
     }
   }
-  claim is_honest(@inks, @painted, @samples, @grader.hits)
+  claim is_honest(@paints, @painted, @samples, @grader.hits)
   claim @painted == @core.south
     or (@core.south < @painted <= @core.north and @painted + 3 <= 64 * @grader.next.y)
   claim @grader.core == @core and @classifier.area == @grader.area and @grader.is_emptied()
@@ -108,10 +108,10 @@ pub fn draw<E>(
   // Ground with too few measurements is violet, and any other cell that isn't violet is a cliff, a
   // contour or the color that the points near it call for.
   claim if succeeds {
-    result.inks.area == core and is_honest(result.inks, core.north, result.samples, result.hits)
+    result.paints.area == core and is_honest(result.paints, core.north, result.samples, result.hits)
   }
 
-  claim if succeeds and result.is_intact { is_backed_by(result.inks, index.points) }
+  claim if succeeds and result.is_intact { is_backed_by(result.paints, index.points) }
 
   window = core.grown(border)
   var tile = Tile.new(core, interval, index, min(index.most_in_a_band(window), max_held))
@@ -134,13 +134,13 @@ pub fn draw<E>(
   proof if are_intact(tile.bands) {
     hits.match_at_last(tile.grader.hits, index.points, tile.grader.area, tile.grader.next)
     sheet.honest_is_backed(
-      tile.inks, tile.painted, tile.samples, tile.grader.hits, index.points, tile.grader.area,
+      tile.paints, tile.painted, tile.samples, tile.grader.hits, index.points, tile.grader.area,
     )
   }
 
   spec is_intact = are_intact(tile.bands)
   Sheet {
-    inks: take tile.inks,
+    paints: take tile.paints,
     census: tile.grader.census,
     hits: tile.grader.hits,
     samples: tile.samples,
@@ -166,7 +166,7 @@ fn Tile.new(core: Rect, interval: Interval, index: Index, band_points: Size) -> 
     relief: Relief.new(core, interval),
     classifier: Classifier.new(core.grown(cover.reach)),
     grader,
-    inks: Swatch.unknown(core),
+    paints: Swatch.unknown(core),
     painted: core.south,
     survey: index.points,
   }
@@ -252,7 +252,7 @@ fn Tile.count_bin<E>(edit self, bin: Bin, index: Index, read: fn(Run, edit [u8])
     hits.match_after(@grader.hits, more, stored, @survey, @grader.area, bin)
   }
 
-  proof sheet.stays_honest(@inks, @painted, @samples, @grader.hits, more, bin)
+  proof sheet.stays_honest(@paints, @painted, @samples, @grader.hits, more, bin)
   @grader.add(bin, more)
 }
 
@@ -270,7 +270,7 @@ fn Tile.paint_row(edit self, edit row: [Paint]) {
 
   (y, span) = (@painted, Span { west: @core.west, size: row.size })
   paints_for(@grader.windows.grades.row(y, span), @relief.findings.row(y, span), edit row)
-  @inks.put_row(y, row[..@core.width()])
+  @paints.put_row(y, row[..@core.width()])
   prove every x in @core.west..@core.east {
     may_show(row[x - @core.west], x, y, @samples, @grader.hits)
   }

@@ -32,7 +32,7 @@ fn draw_all(core: Rect, survey: [Point], interval: relief.Interval = 500) -> Dra
 
   var paints = Grid.filled(core, Paint(0))
   for y in core.south..core.north {
-    sheet.inks.copy_row(y, edit paints.row(y, core.west, core.east))
+    sheet.paints.copy_row(y, edit paints.row(y, core.west, core.east))
   }
 
   cells = Grid.of(core, paints.cells().map(paint => plain.cell_of(paint)))
@@ -465,7 +465,7 @@ test "a tile reads again the points that it has no room to hold, and draws the s
   }
 
   expect sheets[0].census.total() == survey.size
-  expect sheets.all(sheet => (sheet.inks, sheet.census) == (sheets[0].inks, sheets[0].census))
+  expect sheets.all(sheet => (sheet.paints, sheet.census) == (sheets[0].paints, sheets[0].census))
   expect (points_read[0], points_read[2]) == (survey.size, 2 * survey.size)
   expect points_read[0] < points_read[1] < points_read[2]
 }
