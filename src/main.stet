@@ -1,22 +1,19 @@
 // The command line.
 import cli
 import cores
-import file_changes
-import file_details
 import io
 import system
 import ./draft
 import ./grid { Rect }
 import ./landscape { Landscape }
-import ./lines { Totals }
 import ./picture
 import ./plan { Positive, Tiling }
-import ./relief { Interval }
 import ./report
 import ./sample
 import ./specks { MinGreen }
 import ./survey
 import ./terrain { Terrain }
+import ./saving
 
 // Drafts an orienteering map from airborne laser points.
 type Command =
@@ -85,67 +82,11 @@ fn draw_map(files: Files, options: Draw) {
   loaded.free_scratch()
   var summary = report.summary(drafted)
   (png, world_file) = ((take drafted.picture).into_png(), picture.world_file(area))
-  if save_map(folder, png, world_file, terrain, options.contours.units) is some(totals) {
+  if saving.save_map(folder, png, world_file, terrain, options.contours.units) is some(totals) {
     summary.add(report.lines_section(totals))
   }
 
   io.write_stdout(summary)
-}
-
-// Runs take turns. It saves lines if there's a `terrain`, and then returns their totals.
-fn save_map(
-  folder: Path,
-  png: [u8],
-  world_file: Str,
-  terrain: Terrain?,
-  interval: Interval,
-) -> Totals? {
-  _lock = io.lock("{folder}/")
-  kept = terrain else {
-    replace_picture(folder, png, world_file)
-    return none
-  }
-
-  // The lines are written first, so that the last map stays if there's no room for them, but they
-  // only get their name once their picture is in place. `inside` refuses a link, whose target would
-  // be saved after the link itself had been removed.
-  path = folder.inside("map.dxf") else panic("it's a plain name")
-  var totals: Totals? = none
-  file_changes.save_by_writer(path, (edit writer) => {
-    totals = lines.write(
-      kept.area,
-      interval,
-      folder,
-      (y, edit row) => kept.read_row(y, interval, edit row),
-      bytes => writer.add(bytes),
-    )
-
-    writer.sync()
-    replace_picture(folder, png, world_file)
-  })
-
-  totals
-}
-
-// Nothing is removed until the picture is written, and nothing is in the way. It only gets its name
-// after that, so a crash can't leave it with another map's lines or place.
-fn replace_picture(folder: Path, png: [u8], world_file: Str) {
-  outdated: List<Path> = ["{folder}/map.dxf", "{folder}/map.pgw"]
-  file_changes.save_by_writer("{folder}/map.png", (edit writer) => {
-    writer.add(png)
-    writer.sync()
-    for path in outdated { check_removable(path) }
-    for path in outdated { io.remove(path) }
-  })
-
-  io.save("{folder}/map.pgw", world_file)
-}
-
-fn check_removable(path: Path) {
-  found = file_details.metadata(path, follow: false) else return
-  if found.kind == :folder and not io.list_names(path).is_empty() {
-    fail io.error(path, :not_empty)
-  }
 }
 
 fn make_sample(options: Sample) {
