@@ -1,4 +1,5 @@
-// Fits the cubic surfaces of ./rounded to eight patches at once, one in each lane of a vector.
+// Fits the cubic surfaces of ./rounded to eight neighborhoods at once, one in each lane of a
+// vector.
 //
 // This solves the same equations in fewer steps, so its rounding differs, by about a millionth of a
 // millimeter. Wherever a choice is close enough for that to matter, it says that it's unsure.
@@ -15,23 +16,23 @@ const close_misfit = 0.1
 pub const slots = 25
 const middle = slots / 2
 
-// The points of each patch, as in `rounded.Offset`. An empty slot's rise is `absent`.
-pub data Patches { east: [Lanes; slots], north: [Lanes; slots], rise: [Lanes; slots] }
+// The points of each neighborhood, as in `rounded.Offset`. An empty slot's rise is `absent`.
+pub data LanePoints { east: [Lanes; slots], north: [Lanes; slots], rise: [Lanes; slots] }
 
 pub const absent = -1.0e9
 
-pub fn Patches.new() -> Patches {
-  Patches { east: [all(0.0); slots], north: [all(0.0); slots], rise: [all(absent); slots] }
+pub fn LanePoints.new() -> LanePoints {
+  LanePoints { east: [all(0.0); slots], north: [all(0.0); slots], rise: [all(absent); slots] }
 }
 
 pub type Verdict = fits(Surface) | misfit | unsure
 
-// Follows `rounded.surface_of`, for the patches in the first `count` lanes. Each has its own point
-// in the middle slot.
-pub simd fn judge(edit patches: Patches, count: Int, edit verdicts: [Verdict?; lanes]) {
-  var cubic = Cubic.through(patches)
+// Follows `rounded.surface_of`, for the neighborhoods in the first `count` lanes. Each has its own
+// point in the middle slot.
+pub simd fn judge(edit spread: LanePoints, count: Int, edit verdicts: [Verdict?; lanes]) {
+  var cubic = Cubic.through(spread)
   var east = [all(0.0); rounded.max_bushes], north = copy east, rise = copy east
-  patches.rise[middle] = all(absent)
+  spread.rise[middle] = all(absent)
   for lane in 0..lanes {
     verdicts[lane] = if lane < count { none } else { :misfit }
   }
@@ -46,7 +47,7 @@ pub simd fn judge(edit patches: Patches, count: Int, edit verdicts: [Verdict?; l
       }
     }
 
-    highest = cubic.highest(patches)
+    highest = cubic.highest(spread)
     var is_done = true
     for lane in 0..lanes {
       if verdicts[lane] is not none { continue }
@@ -67,9 +68,9 @@ pub simd fn judge(edit patches: Patches, count: Int, edit verdicts: [Verdict?; l
     // A lane that has its verdict takes a point out too, and what comes of that is ignored.
     for lane in 0..lanes {
       slot = highest.slot[lane].to_int_clamped(0, slots - 1)
-      east[bushes][lane] = patches.east[slot][lane]
-      north[bushes][lane] = patches.north[slot][lane]
-      rise[bushes][lane] = replace(edit patches.rise[slot][lane], absent)
+      east[bushes][lane] = spread.east[slot][lane]
+      north[bushes][lane] = spread.north[slot][lane]
+      rise[bushes][lane] = replace(edit spread.rise[slot][lane], absent)
     }
 
     cubic.take_out(east[bushes], north[bushes], highest.gap)
@@ -94,9 +95,10 @@ inline fn verdict_of(round: Round) -> Verdict? {
   if round.over_middle < close_gap or round.lead < close_gap { :unsure } else { none }
 }
 
-// Returns the `rise` and the `misfit` that `rounded.top_of` gives for each patch, or near them.
-pub simd fn tops(patches: Patches) -> (Lanes, Lanes) {
-  cubic = Cubic.through(patches)
+// Returns the `rise` and the `misfit` that `rounded.top_of` gives for each neighborhood, or near
+// them.
+pub simd fn tops(spread: LanePoints) -> (Lanes, Lanes) {
+  cubic = Cubic.through(spread)
   var misfit = all(0.0)
   for term in 0..10 {
     factor = cubic.factors[term]
@@ -105,8 +107,8 @@ pub simd fn tops(patches: Patches) -> (Lanes, Lanes) {
 
   // `cubic.misfit` could lose too many digits, since these points may lie in a line.
   for slot in 0..slots {
-    gap = cubic.gap(patches.east[slot], patches.north[slot], patches.rise[slot])
-    counted = each_lane(k => if patches.rise[slot][k] == absent { 0.0 } else { gap[k] })
+    gap = cubic.gap(spread.east[slot], spread.north[slot], spread.rise[slot])
+    counted = each_lane(k => if spread.rise[slot][k] == absent { 0.0 } else { gap[k] })
     misfit = plus_product(misfit, counted, counted)
   }
 
@@ -121,9 +123,9 @@ data Cubic { points: Lanes, factors: [Lanes; 10], inverse: [[Lanes; 10]; 10], mi
 const east_powers = [0, 1, 0, 2, 1, 0, 3, 2, 1, 0]
 const north_powers = [0, 0, 1, 0, 1, 2, 0, 1, 2, 3]
 
-inline fn Cubic.through(patches: Patches) -> Cubic {
-  sums = power_sums(patches)
-  (weighed, squares) = rise_sums(patches)
+inline fn Cubic.through(spread: LanePoints) -> Cubic {
+  sums = power_sums(spread)
+  (weighed, squares) = rise_sums(spread)
   var inverse = [[all(0.0); 10]; 10]
   for i in 0..10 {
     for j in 0..10 {
@@ -142,17 +144,17 @@ inline fn Cubic.through(patches: Patches) -> Cubic {
 }
 
 // Returns at [a][b] the sum of east to the power of a times north to the power of b.
-inline fn power_sums(patches: Patches) -> [[Lanes; 7]; 7] {
+inline fn power_sums(spread: LanePoints) -> [[Lanes; 7]; 7] {
   var sums = [[all(0.0); 7]; 7]
   for slot in 0..slots {
     var across = [all(0.0); 7], along = [all(1.0); 7]
     for k in 0..lanes {
-      across[0][k] = if patches.rise[slot][k] == absent { 0.0 } else { 1.0 }
+      across[0][k] = if spread.rise[slot][k] == absent { 0.0 } else { 1.0 }
     }
 
     for power in 1..7 {
-      across[power] = times(across[power - 1], patches.east[slot])
-      along[power] = times(along[power - 1], patches.north[slot])
+      across[power] = times(across[power - 1], spread.east[slot])
+      along[power] = times(along[power - 1], spread.north[slot])
     }
 
     for a in 0..7 {
@@ -166,15 +168,15 @@ inline fn power_sums(patches: Patches) -> [[Lanes; 7]; 7] {
 }
 
 // Returns the sums of the rise times each term, and the sum of its square.
-inline fn rise_sums(patches: Patches) -> ([Lanes; 10], Lanes) {
+inline fn rise_sums(spread: LanePoints) -> ([Lanes; 10], Lanes) {
   var sums = [all(0.0); 10], squares = all(0.0)
   for slot in 0..slots {
-    var rise = patches.rise[slot]
+    var rise = spread.rise[slot]
     for k in 0..lanes {
       rise[k] = if rise[k] == absent { 0.0 } else { rise[k] }
     }
 
-    terms = terms_at(patches.east[slot], patches.north[slot])
+    terms = terms_at(spread.east[slot], spread.north[slot])
     for term in 0..10 { sums[term] = plus_product(sums[term], rise, terms[term]) }
     squares = plus_product(squares, rise, rise)
   }
@@ -243,10 +245,10 @@ inline fn Cubic.take_out(edit self, east: Lanes, north: Lanes, gap: Lanes) {
 // The point that's farthest above the surface, and the gap of the one that's next.
 data Highest { slot: Lanes, gap: Lanes, runner_up: Lanes }
 
-inline fn Cubic.highest(self, patches: Patches) -> Highest {
+inline fn Cubic.highest(self, spread: LanePoints) -> Highest {
   var at = all(0.0), best = all(absent), second = all(absent)
   for slot in 0..slots {
-    gap = @gap(patches.east[slot], patches.north[slot], patches.rise[slot])
+    gap = @gap(spread.east[slot], spread.north[slot], spread.rise[slot])
     for k in 0..lanes {
       second[k] = greater(second[k], lesser(gap[k], best[k]))
       at[k] = if gap[k] > best[k] { F64(slot) } else { at[k] }

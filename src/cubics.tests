@@ -1,4 +1,4 @@
-// A random patch is hardly ever a close call, so these tests move one point until it is.
+// A random neighborhood is hardly ever a close call, so these tests move one point until it is.
 import random { Rng }
 import ./rounded { Offset }
 
@@ -25,15 +25,15 @@ fn raised(take around: List<Offset>, at: Int, by: F64) -> List<Offset> {
 }
 
 fn verdict_for(around: [Offset]) -> Verdict? {
-  var patches = Patches.new(), verdicts: [Verdict?; lanes] = [none; lanes]
-  patches.rise[middle] = all(0.0)
+  var spread = LanePoints.new(), verdicts: [Verdict?; lanes] = [none; lanes]
+  spread.rise[middle] = all(0.0)
   for at, point in around {
     slot = if at < middle { at } else { at + 1 }
-    (patches.east[slot], patches.north[slot]) = (all(point.east), all(point.north))
-    patches.rise[slot] = all(point.rise)
+    (spread.east[slot], spread.north[slot]) = (all(point.east), all(point.north))
+    spread.rise[slot] = all(point.rise)
   }
 
-  judge(edit patches, 1, edit verdicts)
+  judge(edit spread, 1, edit verdicts)
   verdicts[0]
 }
 

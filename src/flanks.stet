@@ -7,9 +7,10 @@ import masks
 import ./blocks
 import ./edges
 import ./grid { Rect }
+import ./lips
 import ./lows { Level, Lows, Nearby, vacant }
 import ./opening
-import ./patches { Patch }
+import ./neighborhoods { Neighborhood }
 import ./picked
 import ./regrowth { Regrowth }
 import ./rings { Ring, Span }
@@ -79,8 +80,8 @@ pub fn Flanks.add_rounded(edit self, heights: Ring<Level>, row: Filtered, x: Int
 }
 
 // Adds a cell with no steep fall that isn't rounded, if it's on a crest.
-pub fn Flanks.add_if_crest(edit self, patch: Patch, x: Int) {
-  patch.unpack(edit @around)
+pub fn Flanks.add_if_crest(edit self, neighborhood: Neighborhood, x: Int) {
+  neighborhood.unpack(edit @around)
   if edges.is_crest(@around) { @way.add_candidate(x, max_step) }
 }
 
@@ -102,14 +103,7 @@ pub simd fn Flanks.add_candidates(edit self, lows: Lows, row: Filtered) {
       (verdict[k] >= opening.smooth) & (height[k] != vacant) & (drop[k] <= tilted.max_drop)
     })
 
-    if shaved != 0 {
-      picked.each_lane(shaved & patches.may_be_lips(nearby, at), k => {
-        if @way.is_candidate(span.west + at + k) { return }
-        patches.measure_around(nearby, at + k, edit @around)
-        if edges.is_lip(@around) { found |= 1 << k }
-      })
-    }
-
+    found |= lips.among(shaved & ~@way.candidates(span.west + at), nearby, at, edit @around)
     picked.each_lane(found, k => {
       x = span.west + at + k
       if row.area.has(x, y) { @way.add_candidate(x, max_step) }

@@ -5,7 +5,7 @@ import ./flanks { Filtered, Flanks }
 import ./grid { Rect }
 import ./lows { Level, Lows, Nearby, vacant }
 import ./opening { Opening }
-import ./patches { Patch }
+import ./neighborhoods { Neighborhood }
 import ./picked
 import ./regrowth { Regrowth }
 import ./rings { Ring, Span }
@@ -51,7 +51,7 @@ pub type Ground {
   found: Ring<Level>,
   pub readonly samples: Ring<Level>,
   candidates: List<Int> = [],
-  patches: List<Patch> = [],
+  neighborhoods: List<Neighborhood> = [],
 }
 
 pub fn Ground.new(area: Rect) -> Ground {
@@ -107,9 +107,9 @@ simd fn Ground.add_candidates(edit self, lows: Lows, area: Rect, y: Int) {
   (heights, verdicts) = (lows.heights.row(y, span), @verdicts.row(y, span))
   nearest = @opening.nearest.row(y, span)
   nearby = Nearby.new(lows.heights, lows.places, span, y)
-  var patch = Patch { words: [0; 48] }
+  var neighborhood = Neighborhood.empty()
   @candidates.clear()
-  @patches.clear()
+  @neighborhoods.clear()
   for at in 0..span.size - 15 by 16 {
     (height, verdict) = (blocks.load(heights, at), blocks.load(verdicts, at))
     (lowest, west) = (blocks.load(nearest, at), span.west + at)
@@ -125,15 +125,15 @@ simd fn Ground.add_candidates(edit self, lows: Lows, area: Rect, y: Int) {
     })
 
     picked.each_lane(worth_trying, k => {
-      if patches.around_lowest(nearby, at + k, edit patch) and area.has(west + k, y) {
+      if neighborhoods.around_lowest(nearby, at + k, edit neighborhood) and area.has(west + k, y) {
         @candidates.push(west + k)
-        @patches.push(patch)
+        @neighborhoods.push(neighborhood)
       }
     })
   }
 
   row = Filtered { area, y, verdicts, nearest, drops: @tilted.drops.row(y, span) }
-  for index, surface in patches.surfaces_of(@patches) {
+  for index, surface in neighborhoods.surfaces_of(@neighborhoods) {
     x = @candidates[index]
 
     // On a slope, even a low step leads from a return under a thicket to the top that's downhill.
@@ -141,7 +141,7 @@ simd fn Ground.add_candidates(edit self, lows: Lows, area: Rect, y: Int) {
       @knolls.add_candidate(x, max_rounded_step(kind))
       @flanks.add_rounded(lows.heights, row, x, max_rounded_step(kind))
     } else {
-      @flanks.add_if_crest(@patches[index], x)
+      @flanks.add_if_crest(@neighborhoods[index], x)
     }
   }
 

@@ -52,7 +52,11 @@ pub inline fn Regrowth.add_candidate(edit self, x: Int, max_rise: u8) {
   @max_rise[x - @span.west] = max_rise
 }
 
-pub fn Regrowth.is_candidate(self, x: Int) -> Bool { @max_rise[x - @span.west] > 0 }
+// Returns the candidates so far among 16 cells.
+pub inline fn Regrowth.candidates(self, west: Int) -> u16 {
+  limit = blocks.load(@max_rise, west - @span.west)
+  masks.bitmask_x16(k => limit[k] > 0)
+}
 
 // Wins back a cell in the candidates' row, as if it were one step from the kept ground.
 pub fn Regrowth.add_start(edit self, x: Int) {

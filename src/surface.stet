@@ -3,10 +3,10 @@
 // With one height for each cell, the uphill side of a steep cell would look like undergrowth.
 import masks
 import ./blocks
+import ./gaps { Gap }
 import ./grid { Rect }
 import ./lows { Level, Nearby, Place, steps_east, steps_north, vacant }
 import ./measured { is_measured }
-import ./patches { Gap }
 import ./picked
 import ./planes { Plane, Sums }
 import ./points
@@ -132,7 +132,7 @@ inline fn Surface.arch_gaps(edit self, samples: Nearby, y: Int) {
   proved require samples.y == y and @is_under(samples)
   claim @adds_only_measured(old self, samples)
 
-  for index, may_arch in patches.may_arch(samples, @gaps) {
+  for index, may_arch in gaps.may_arch(samples, @gaps) {
     gap = @gaps[index]
     if may_arch {
       @put(samples, gap.at, y, planes.arched(samples, gap.at, 2, gap.plane))

@@ -192,8 +192,8 @@ fn win_back(
       around = lows.around(x, y)
 
       // Most of what was shaved off is canopy, and is far too high for a fit to be worth trying.
-      patch = if fall > rounded.max_fall { none } else { gentle(around) }
-      var fitted = if patch is some(near) { rounded.surface_of(near) } else { none }
+      gentle_points = if fall > rounded.max_fall { none } else { gentle(around) }
+      var fitted = if gentle_points is some(near) { rounded.surface_of(near) } else { none }
       if fitted == :bushy and standings.at(x, y) == :on_step { fitted = none }
       if fitted is some(surface) {
         knoll = Candidate { ..cell, max_step: max_rounded_step(surface) }
@@ -205,7 +205,7 @@ fn win_back(
         }
       }
 
-      is_crest = fitted is none and patch is some(near) and edges.is_crest(near)
+      is_crest = fitted is none and gentle_points is some(near) and edges.is_crest(near)
       if is_crest or (not standings.at(x, y).is_raised() and edges.is_lip(around)) {
         flanks.push(Candidate { ..cell, max_step: max_flank_step })
       }
