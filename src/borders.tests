@@ -73,7 +73,9 @@ test "the filter looks 32 cells toward each corner, and no farther" {
 
       var filter = Opening.new(area)
       for y in -opening.reach..=opening.reach { filter.add_row(heights, y) }
-      expect filter.verdicts.at(place, 0) == if survives { i32(base + 700) } else { opening.smooth }
+      outcome = filter.outcome(place)
+      expect (outcome.kept & 1 == 1, outcome.smooth & 1 == 1) == (survives, not survives)
+      if survives { expect outcome.opened[0] == base + 700 }
     }
   }
 }

@@ -1,16 +1,15 @@
 // Finds the cells whose lowest point is on the ground, a row at a time.
 import masks
 import ./blocks
-import ./flanks { Filtered, Flanks }
+import ./filter { Filter }
+import ./flanks { Flanks }
 import ./grid { Rect }
 import ./lows { Level, Lows, Nearby, vacant }
-import ./opening { Opening }
 import ./neighborhoods { Neighborhood }
 import ./picked
 import ./regrowth { Regrowth }
 import ./rings { Ring, Span }
 import ./rounded
-import ./tilted { TiltedPass }
 
 // Wide windows also shave off the top of a spur between cliffs. So a cell that's smooth is won
 // back if it's next to ground that's within this many centimeters.
@@ -32,19 +31,15 @@ const stray_gap = 100
 const stray_radius = 2
 
 // How many cells away a point can change what's said of a cell.
-pub const reach =
-  max(opening.reach, max(tilted.reach, rounded.reach)) + regrowth.reach + stray_radius
+pub const reach = max(filter.reach, rounded.reach) + regrowth.reach + stray_radius
 
 // Spurs and knolls are won back separately. Otherwise the small steps that cross a spur would lead
 // from the side of a knoll onto a thicket that's just below it.
-// - `verdicts`: the opening's, and `vacant` where the tilted pass shaves a cell off.
 // - `found`: the heights of the cells that were kept or won back, and `vacant` for the rest.
 // - `samples`: the same without the false echoes. These are the measurements of the ground.
 pub type Ground {
   area: Rect,
-  opening: Opening,
-  tilted: TiltedPass,
-  verdicts: Ring<Level>,
+  filter: Filter,
   spurs: Regrowth,
   knolls: Regrowth,
   flanks: Flanks,
@@ -58,9 +53,7 @@ pub fn Ground.new(area: Rect) -> Ground {
   filtered = area.grown(stray_radius + regrowth.reach)
   Ground {
     area,
-    opening: Opening.new(filtered),
-    tilted: TiltedPass.new(filtered),
-    verdicts: Ring.new(filtered, 2, vacant),
+    filter: Filter.new(filtered),
     spurs: Regrowth.new(filtered, max_steps),
     knolls: Regrowth.new(filtered, max_steps),
     flanks: Flanks.new(filtered),
@@ -74,78 +67,53 @@ pub fn Ground.new(area: Rect) -> Ground {
 pub simd fn Ground.add_row(edit self, lows: Lows, y: Int) {
   require lows.heights.area.covers(@area.grown(reach))
 
-  (filtered, row) = (@verdicts.area, y - opening.reach)
-  @opening.add_row(lows.heights, y)
-  if row + tilted.reach < filtered.south - tilted.reach { return }
-  @tilted.add_row(lows, @opening.nearest, row + tilted.reach)
-  if row < filtered.south { return }
+  @filter.add_row(lows, y)
+  row = y - filter.reach
+  if row < @filter.area.south { return }
 
-  @add_verdicts(row)
-  if row - 1 > filtered.south { @add_candidates(lows, filtered.grown(-1), row - 1) }
-  @spurs.add_row(@verdicts, lows.heights, row)
-  @knolls.add_row(@verdicts, lows.heights, row)
-  @flanks.add_row(@verdicts, @tilted, lows.heights, row)
+  @spurs.add_row(@filter.verdicts.kept, lows.heights, row)
+  @knolls.add_row(@filter.verdicts.kept, lows.heights, row)
+  @flanks.add_row(@filter.verdicts, lows.heights)
+  @add_candidates(lows, row)
   if row - regrowth.reach >= @area.south - stray_radius { @settle(lows, row - regrowth.reach) }
   if y - reach >= @area.south { @drop_strays(y - reach) }
 }
 
-inline fn Ground.add_verdicts(edit self, y: Int) {
-  span = Span.around(@verdicts.area)
-  (level, drops) = (@opening.verdicts.row(y, span), @tilted.drops.row(y, span))
-  @verdicts.advance(y)
-  edit verdicts = @verdicts.row(y, span)
-  for at in 0..span.size - 15 by 16 {
-    (verdict, drop) = (blocks.load(level, at), blocks.load(drops, at))
-    blocks.store(edit verdicts, at, blocks.of(k => {
-      if drop[k] > tilted.max_drop { vacant } else { verdict[k] }
-    }))
-  }
-}
-
-simd fn Ground.add_candidates(edit self, lows: Lows, area: Rect, y: Int) {
-  span = Span.around(area)
-  (heights, verdicts) = (lows.heights.row(y, span), @verdicts.row(y, span))
-  nearest = @opening.nearest.row(y, span)
+simd fn Ground.add_candidates(edit self, lows: Lows, y: Int) {
+  span = @filter.verdicts.span
+  (heights, nearest) = (lows.heights.row(y, span), @filter.nearest())
   nearby = Nearby.new(lows.heights, lows.places, span, y)
   var neighborhood = Neighborhood.empty()
   @candidates.clear()
   @neighborhoods.clear()
-  for at in 0..span.size - 15 by 16 {
-    (height, verdict) = (blocks.load(heights, at), blocks.load(verdicts, at))
-    (lowest, west) = (blocks.load(nearest, at), span.west + at)
-    picked.each_lane(masks.bitmask_x16(k => verdict[k] == opening.smooth), k => {
-      if area.has(west + k, y) { @spurs.add_candidate(west + k, max_step) }
-    })
+  for word in 0..span.size / 16 {
+    (at, west) = (16 * word, span.west + 16 * word)
+    picked.each_lane(@filter.verdicts.smooth[word], k => @spurs.add_candidate(west + k, max_step))
 
     // Most of what was shaved off is canopy, and is far too high for a fit to be worth trying.
-    worth_trying = masks.bitmask_x16(k => {
-      (verdict[k] >= opening.smooth)
-        & (height[k] != vacant)
-        & (height[k] <= lowest[k] + rounded.max_fall)
-    })
-
-    picked.each_lane(worth_trying, k => {
-      if neighborhoods.around_lowest(nearby, at + k, edit neighborhood) and area.has(west + k, y) {
+    (height, lowest) = (blocks.load(heights, at), blocks.load(nearest, at))
+    low_enough = masks.bitmask_x16(k => height[k] <= lowest[k] + rounded.max_fall)
+    picked.each_lane(@filter.verdicts.shaved[word] & low_enough, k => {
+      if neighborhoods.around_lowest(nearby, at + k, edit neighborhood) {
         @candidates.push(west + k)
         @neighborhoods.push(neighborhood)
       }
     })
   }
 
-  row = Filtered { area, y, verdicts, nearest, drops: @tilted.drops.row(y, span) }
   for index, surface in neighborhoods.surfaces_of(@neighborhoods) {
     x = @candidates[index]
 
     // On a slope, even a low step leads from a return under a thicket to the top that's downhill.
-    if surface is some(kind) and (kind == :bare or not @tilted.is_on_step(x, y)) {
+    if surface is some(kind) and (kind == :bare or not @filter.is_on_step(x)) {
       @knolls.add_candidate(x, max_rounded_step(kind))
-      @flanks.add_rounded(lows.heights, row, x, max_rounded_step(kind))
+      @flanks.add_rounded(lows.heights, @filter, x, max_rounded_step(kind))
     } else {
       @flanks.add_if_crest(@neighborhoods[index], x)
     }
   }
 
-  @flanks.add_candidates(lows, row)
+  @flanks.add_candidates(lows, @filter)
 }
 
 inline fn Ground.settle(edit self, lows: Lows, y: Int) {

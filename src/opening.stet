@@ -1,4 +1,5 @@
 // Progressive morphological filtering (Zhang and others, 2003), a row at a time.
+import masks
 import ./blocks
 import ./grid { Rect }
 import ./lows { Level, vacant }
@@ -27,15 +28,16 @@ pub const reach = 2 * passes[passes.size - 1].radius
 // A cell that survives the passes up to this radius is smooth.
 const smooth_radius = 2
 
-// A cell's verdict is `smooth` if only the wider passes shave it off, and `vacant` if a narrow one
-// does or it has no point. It's less than both if the cell survives.
-pub const smooth: Level = 1 << 29
+// A cell that's shaved off gets a mark in place of its height. That's `smooth_mark` if only the
+// wider passes do it, and `vacant` if a narrow one does. Outside this module, see `Outcome`.
+const smooth_mark: Level = 1 << 29
 
 const void: Level = -(1 << 29)
 
 // Opening by a small square and then a large one is the same as opening by the large one alone. So
 // every pass starts from the measured heights, and the passes' reaches don't add up.
 // - `nearest`: the lowest height within one cell.
+// - `surface`: the heights that the last pass leaves, or marks.
 pub type Opening {
   span: Span,
   next_row: Int,
@@ -43,7 +45,7 @@ pub type Opening {
   eroded: List<Level>,
   opened: List<Level>,
   pub readonly nearest: Ring<Level>,
-  pub readonly verdicts: Ring<Level>,
+  surface: Ring<Level>,
 }
 
 // `before` holds the last pass's surface until this one has caught up with it.
@@ -72,20 +74,20 @@ pub fn Opening.new(area: Rect) -> Opening {
     eroded: copy row,
     opened: row,
     nearest: Ring.new(area.grown(reach), 64, vacant),
-    verdicts: Ring.new(area, 2, vacant),
+    surface: Ring.new(area, 1, vacant),
   }
 }
 
-// Takes row y of `heights`, and makes row `y - reach` of the verdicts. The rows have to come in
+// Takes row y of `heights`, and makes row `y - reach` of the outcomes. The rows have to come in
 // order, starting `reach` south of the area.
 pub simd fn Opening.add_row(edit self, heights: Ring<Level>, y: Int) {
-  require y == @next_row, heights.area.covers(@verdicts.area.grown(reach))
+  require y == @next_row, heights.area.covers(@surface.area.grown(reach))
 
   @next_row += 1
   (span, wide) = (@span, @span.grown(reach))
   @eroded[..wide.size].copy_from(heights.row(y, wide))
-  @verdicts.advance(y - reach)
-  edit surface = @verdicts.row(y - reach, span)
+  @surface.advance(y - reach)
+  edit surface = @surface.row(y - reach, span)
   surface.copy_from(heights.row(y, span))
 
   for edit stage in @stages {
@@ -105,6 +107,20 @@ pub simd fn Opening.add_row(edit self, heights: Ring<Level>, y: Int) {
   }
 }
 
+// What the passes made of 16 cells. `smooth` has those that only the wider ones shave off. `opened`
+// is the height that the last one leaves, and only means anything where the cell is `kept`.
+pub data Outcome { kept: u16, smooth: u16, opened: [Level; 16] }
+
+// The cells are in the newest row.
+pub inline fn Opening.outcome(self, west: Int) -> Outcome {
+  opened = blocks.load(@surface.row(@surface.newest, Span { west, size: 16 }), 0)
+  Outcome {
+    kept: masks.bitmask_x16(k => opened[k] < smooth_mark),
+    smooth: masks.bitmask_x16(k => opened[k] == smooth_mark),
+    opened,
+  }
+}
+
 // A window only counts if there's a point next to its center. One that lay out over a lake could
 // hold nothing but a crown on the shore, which would then be its own ground.
 inline fn ignore_void(windows: [Level], nearest: [Level], edit out: [Level]) {
@@ -121,7 +137,7 @@ inline fn ignore_void(windows: [Level], nearest: [Level], edit out: [Level]) {
 inline fn mark_dropped(pass: Pass, edit earlier: [Level], opened: [Level], edit surface: [Level]) {
   require earlier.size == surface.size, opened.size == surface.size
 
-  mark: Level = if pass.radius <= smooth_radius { vacant } else { smooth }
+  mark: Level = if pass.radius <= smooth_radius { vacant } else { smooth_mark }
   for at in 0..surface.size - 15 by 16 {
     (before, after) = (blocks.load(earlier, at), blocks.load(opened, at))
     blocks.store(edit earlier, at, blocks.load(surface, at))

@@ -6,7 +6,6 @@ import masks
 import ./blocks
 import ./grid { Rect }
 import ./lows { Level }
-import ./opening
 import ./rings { Ring, Span }
 
 // No cell is won back that's more than this many steps from the kept ground. With any more, a
@@ -17,7 +16,7 @@ pub type Steps = Int where 1 <= it <= reach
 const neighbors = [(-1, -1), (0, -1), (1, -1), (-1, 0), (1, 0), (-1, 1), (0, 1), (1, 1)]
 
 // - `words`: how many a row has, in whole blocks of them, and with a spare one at each end.
-// - `max_rise`: for the next row of candidates, how many centimeters a step to each may go up or
+// - `max_rise`: for the newest row's candidates, how many centimeters a step to each may go up or
 //   down. It's 0 for the other cells.
 // - `starts`: the cells of that row that the first step reaches from nowhere.
 // - `links`: for each row and then each neighbor, the candidates to which a step leads from there.
@@ -64,22 +63,18 @@ pub fn Regrowth.add_start(edit self, x: Int) {
   @starts[at / 16] |= 1 << (at & 15)
 }
 
-// Takes row y of the verdicts, once the candidates in the row before it are added. That settles
-// row `y - reach`.
-pub simd fn Regrowth.add_row(edit self, verdicts: Ring<Level>, heights: Ring<Level>, y: Int) {
-  require verdicts.area.covers(@area), y == @reached.newest + 1
+// Takes the cells of row y that are ground already, which settles row `y - reach`. Row y's own
+// candidates are added after this.
+pub simd fn Regrowth.add_row(edit self, ground: [u16], heights: Ring<Level>, y: Int) {
+  require ground.size == @span.size / 16, y == @reached.newest + 1
 
   @link(heights, y - 1)
-  (row, words) = (verdicts.row(y, @span), @words)
+  words = @words
   (all, all_links) =
     (Span { west: 0, size: (@max_steps + 1) * words }, Span { west: 0, size: 8 * words })
   @reached.advance(y)
   @reached.edit_with_two_before(y, all, (edit now, last, earlier) => {
-    for word in 0..row.size / 16 {
-      block = blocks.load(row, 16 * word)
-      now[1 + word] = masks.bitmask_x16(k => block[k] < opening.smooth)
-    }
-
+    now[1..][..ground.size].copy_from(ground)
     for steps in 1..=@max_steps {
       (from, to) = ((steps - 1) * words, steps * words)
       links = @links.row(y - steps, all_links)

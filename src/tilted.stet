@@ -16,7 +16,7 @@ pub const reach = tilts.reach + 2 * radius
 
 // A cell is raised if the pass lowers it by more than this many centimeters, and it's as far above
 // a dip. Without a dip, it's just on land that bends.
-pub const max_drop: F32 = 60.0
+const max_drop: F32 = 60.0
 
 // A cell is a dip if two neighbors on opposite sides rise from it by `min_dip` together, and by no
 // more than a thicket does. On level land, whose edges the other passes see, both have to rise.
@@ -41,7 +41,7 @@ pub type TiltedPass {
   eroded: Window,
   opened: Window,
   lowest_dips: Window,
-  pub readonly drops: Ring<F32>,
+  drops: Ring<F32>,
 }
 
 pub fn TiltedPass.new(area: Rect) -> TiltedPass {
@@ -55,7 +55,7 @@ pub fn TiltedPass.new(area: Rect) -> TiltedPass {
     eroded: Window { half: Ring.new(outer, 16, 0.0), whole: Ring.new(inner, 16, 0.0) },
     opened: Window { half: Ring.new(inner, 1, 0.0), whole: Ring.new(area, 1, 0.0) },
     lowest_dips: Window { half: Ring.new(inner, 16, 0.0), whole: Ring.new(area, 1, 0.0) },
-    drops: Ring.new(area, 2, 0.0),
+    drops: Ring.new(area, 1, 0.0),
   }
 }
 
@@ -169,6 +169,12 @@ inline fn TiltedPass.add_drops(edit self, y: Int) {
   }
 }
 
+// Returns which of 16 cells in the newest row of the drops are raised.
+pub inline fn TiltedPass.raised(self, west: Int) -> u16 {
+  drop = blocks.load(@drops.row(@drops.newest, Span { west, size: 16 }), 0)
+  masks.bitmask_x16(k => drop[k] > max_drop)
+}
+
 // How far 16 cells in the newest row of the drops are above the lowest point in their own windows.
 pub inline fn TiltedPass.falls(self, west: Int) -> [F32; 16] {
   (y, span) = (@drops.newest, Span { west, size: 16 })
@@ -177,9 +183,9 @@ pub inline fn TiltedPass.falls(self, west: Int) -> [F32; 16] {
   blocks.of(k => own[k] - lowest[k])
 }
 
-// Whether a cell is raised, and right beside one that's as far below it. It has to be in one of the
-// newest two rows of the drops.
-pub fn TiltedPass.is_on_step(self, x: Int, y: Int) -> Bool {
+// Whether a cell in that row is raised, and right beside one that's as far below it.
+pub fn TiltedPass.is_on_step(self, x: Int) -> Bool {
+  y = @drops.newest
   own = @centers.at(x, y)
   @drops.at(x, y) > max_drop and lines.any(((east, north)) => {
     slope = F32(east) * @east.rises.at(x, y) + F32(north) * @north.rises.at(x, y)
