@@ -5,22 +5,26 @@
 // in centimeters.
 import masks
 import ./blocks
-import ./edges
-import ./filter { Filter, Verdicts }
-import ./grid { Rect }
+import ./filter { Filter }
+import ./knolls
 import ./lips
 import ./lows { Level, Lows, Nearby }
 import ./opening
-import ./neighborhoods { Neighborhood }
 import ./picked
 import ./regrowth { Regrowth }
 import ./rings { Ring, Span }
 import ./rounded { Offset }
+import ./shapes { Shapes }
 
-// The way up starts from firm ground. It leads over cells that are at least `min_rise` above a
-// neighbor, and are rounded or were kept, and then over lips and crests.
-const min_rise = 15
-const max_step = 120
+// The way up starts from firm ground. It leads over sloping cells that are rounded or were kept,
+// and then over lips and crests, for as many cells as a tile's border allows.
+pub const reach = regrowth.reach
+
+// A cell is sloping if it's at least this far above a neighbor.
+const min_over_neighbor = 15
+
+// A step may go this far up or down, unless it's onto a sloping rounded cell, as on a knoll.
+const max_flank_rise = 120
 
 // Behind a tall face, firm ground is too far away. So the way also starts at a rounded cell from
 // which the land falls evenly, as far as the widest window looks: by `min_even_fall` to
@@ -30,43 +34,35 @@ const min_even_fall = 100
 const max_even_fall = 380
 const max_unevenness = 60
 
-pub type Flanks { pub readonly way: Regrowth, around: List<Offset> = [] }
+pub simd fn add_row(edit way: Regrowth, lows: Lows, filter: Filter, shapes: Shapes) {
+  (verdicts, span, y) = (filter.verdicts, filter.verdicts.span, filter.verdicts.y)
+  (heights, nearest) = (lows.heights.row(y, span), filter.nearest())
+  way.add_row(verdicts.firm, lows.heights, y)
 
-pub fn Flanks.new(area: Rect) -> Flanks { Flanks { way: Regrowth.new(area, regrowth.reach) } }
+  for x in shapes.crests { way.add_candidate(x, max_flank_rise) }
+  for (x, surface) in shapes.rounded {
+    if verdicts.is_smooth(x) and is_even_slope(lows.heights, x, y) { way.add_start(x) }
+    if is_sloping(heights[x - span.west], nearest[x - span.west]) {
+      way.add_candidate(x, knolls.max_rounded_rise(surface))
+    }
+  }
 
-// Takes a row of verdicts, as a Regrowth does.
-pub inline fn Flanks.add_row(edit self, verdicts: Verdicts, heights: Ring<Level>) {
-  @way.add_row(verdicts.firm, heights, verdicts.y)
-}
-
-// Adds a cell on a rounded surface, to which a step may be `max_rise` high.
-pub fn Flanks.add_rounded(edit self, heights: Ring<Level>, filter: Filter, x: Int, max_rise: u8) {
-  (at, y) = (x - filter.verdicts.span.west, filter.verdicts.y)
-  if filter.verdicts.is_smooth(x) and is_even_slope(heights, x, y) { @way.add_start(x) }
-
-  if heights.at(x, y) >= filter.nearest()[at] + min_rise { @way.add_candidate(x, max_rise) }
-}
-
-// Adds a cell with no steep fall that isn't rounded, if it's on a crest.
-pub fn Flanks.add_if_crest(edit self, neighborhood: Neighborhood, x: Int) {
-  neighborhood.unpack(edit @around)
-  if edges.is_crest(@around) { @way.add_candidate(x, max_step) }
-}
-
-// Adds the cells that were kept but aren't firm, and the lips. This comes after the rounded cells
-// and the crests, which aren't tried again.
-pub simd fn Flanks.add_candidates(edit self, lows: Lows, filter: Filter) {
-  (verdicts, span) = (filter.verdicts, filter.verdicts.span)
-  (heights, nearest) = (lows.heights.row(verdicts.y, span), filter.nearest())
-  nearby = Nearby.new(lows.heights, lows.places, span, verdicts.y)
+  nearby = Nearby.new(lows.heights, lows.places, span, y)
+  var around = List<Offset>()
   for word in 0..span.size / 16 {
     (at, west) = (16 * word, span.west + 16 * word)
     (height, lowest) = (blocks.load(heights, at), blocks.load(nearest, at))
-    sloping = masks.bitmask_x16(k => height[k] >= lowest[k] + min_rise)
-    untried = verdicts.shaved[word] & ~verdicts.raised[word] & ~@way.candidates(west)
-    found = (verdicts.loose[word] & sloping) | lips.among(untried, nearby, at, edit @around)
-    picked.each_lane(found, k => @way.add_candidate(west + k, max_step))
+    loose = verdicts.loose[word] & masks.bitmask_x16(k => is_sloping(height[k], lowest[k]))
+
+    // A cell that's a candidate already keeps its own step, even if it's on a lip.
+    others = verdicts.shaved[word] & ~verdicts.raised[word] & ~way.candidates(west)
+    found = loose | lips.among(others, nearby, at, edit around)
+    picked.each_lane(found, k => way.add_candidate(west + k, max_flank_rise))
   }
+}
+
+inline fn is_sloping(height: Level, lowest_near: Level) -> Bool {
+  height >= lowest_near + min_over_neighbor
 }
 
 simd fn is_even_slope(heights: Ring<Level>, x: Int, y: Int) -> Bool {

@@ -1,30 +1,23 @@
-// Finds the cells whose lowest point is on the ground, a row at a time.
+// Finds the cells whose lowest point is on the ground, a row at a time, in these stages:
+// 1. ./filter shaves off whatever stands above the land around it. That takes some real ground too.
+// 2. ./shapes finds which of the shaved cells are rounded, or on a crest.
+// 3. ./spurs, ./knolls and ./flanks each win back some cells, by steps from the ground that was
+//    kept. Each says where its steps may lead, and a Regrowth takes them.
+// 4. `settle` joins what was kept and what those three won back.
+// 5. `drop_strays` takes out the false echoes.
 import masks
 import ./blocks
 import ./filter { Filter }
-import ./flanks { Flanks }
+import ./flanks
 import ./grid { Rect }
-import ./lows { Level, Lows, Nearby, vacant }
-import ./neighborhoods { Neighborhood }
+import ./knolls
+import ./lows { Level, Lows, vacant }
 import ./picked
 import ./regrowth { Regrowth }
 import ./rings { Ring, Span }
 import ./rounded
-
-// Wide windows also shave off the top of a spur between cliffs. So a cell that's smooth is won
-// back if it's next to ground that's within this many centimeters.
-const max_step = 30
-
-// Any window can shave off a knoll or a ridge, so a cell on a rounded surface is won back too, by
-// steps that can climb 40 degrees from corner to corner. Leaving points out of a fit can make the
-// edge of a thicket look rounded, so among bushes the steps are lower.
-table max_rounded_step(surface: rounded.Surface) -> u8 {
-  :bare  => 200
-  :bushy => 90
-}
-
-// Spurs and knolls are won back for this many cells.
-const max_steps = 16
+import ./shapes { Shapes }
+import ./spurs
 
 // A ground cell is a false echo if it's this many centimeters from all the others near it.
 const stray_gap = 100
@@ -33,20 +26,19 @@ const stray_radius = 2
 // How many cells away a point can change what's said of a cell.
 pub const reach = max(filter.reach, rounded.reach) + regrowth.reach + stray_radius
 
-// Spurs and knolls are won back separately. Otherwise the small steps that cross a spur would lead
+// Each kind of land is won back separately. Otherwise the small steps that cross a spur would lead
 // from the side of a knoll onto a thicket that's just below it.
 // - `found`: the heights of the cells that were kept or won back, and `vacant` for the rest.
 // - `samples`: the same without the false echoes. These are the measurements of the ground.
 pub type Ground {
   area: Rect,
   filter: Filter,
+  shapes: Shapes,
   spurs: Regrowth,
   knolls: Regrowth,
-  flanks: Flanks,
+  flanks: Regrowth,
   found: Ring<Level>,
   pub readonly samples: Ring<Level>,
-  candidates: List<Int> = [],
-  neighborhoods: List<Neighborhood> = [],
 }
 
 pub fn Ground.new(area: Rect) -> Ground {
@@ -54,9 +46,10 @@ pub fn Ground.new(area: Rect) -> Ground {
   Ground {
     area,
     filter: Filter.new(filtered),
-    spurs: Regrowth.new(filtered, max_steps),
-    knolls: Regrowth.new(filtered, max_steps),
-    flanks: Flanks.new(filtered),
+    shapes: Shapes.new(),
+    spurs: Regrowth.new(filtered, spurs.reach),
+    knolls: Regrowth.new(filtered, knolls.reach),
+    flanks: Regrowth.new(filtered, flanks.reach),
     found: Ring.new(area.grown(stray_radius), 8, vacant),
     samples: Ring.new(area, 16, vacant),
   }
@@ -71,67 +64,29 @@ pub simd fn Ground.add_row(edit self, lows: Lows, y: Int) {
   row = y - filter.reach
   if row < @filter.area.south { return }
 
-  @spurs.add_row(@filter.verdicts.kept, lows.heights, row)
-  @knolls.add_row(@filter.verdicts.kept, lows.heights, row)
-  @flanks.add_row(@filter.verdicts, lows.heights)
-  @add_candidates(lows, row)
+  @shapes.find(lows, @filter)
+  spurs.add_row(edit @spurs, lows, @filter.verdicts)
+  knolls.add_row(edit @knolls, lows, @filter.verdicts, @shapes)
+  flanks.add_row(edit @flanks, lows, @filter, @shapes)
   if row - regrowth.reach >= @area.south - stray_radius { @settle(lows, row - regrowth.reach) }
   if y - reach >= @area.south { @drop_strays(y - reach) }
-}
-
-simd fn Ground.add_candidates(edit self, lows: Lows, y: Int) {
-  span = @filter.verdicts.span
-  (heights, nearest) = (lows.heights.row(y, span), @filter.nearest())
-  nearby = Nearby.new(lows.heights, lows.places, span, y)
-  var neighborhood = Neighborhood.empty()
-  @candidates.clear()
-  @neighborhoods.clear()
-  for word in 0..span.size / 16 {
-    (at, west) = (16 * word, span.west + 16 * word)
-    picked.each_lane(@filter.verdicts.smooth[word], k => @spurs.add_candidate(west + k, max_step))
-
-    // Most of what was shaved off is canopy, and is far too high for a fit to be worth trying.
-    (height, lowest) = (blocks.load(heights, at), blocks.load(nearest, at))
-    low_enough = masks.bitmask_x16(k => height[k] <= lowest[k] + rounded.max_fall)
-    picked.each_lane(@filter.verdicts.shaved[word] & low_enough, k => {
-      if neighborhoods.around_lowest(nearby, at + k, edit neighborhood) {
-        @candidates.push(west + k)
-        @neighborhoods.push(neighborhood)
-      }
-    })
-  }
-
-  for index, surface in neighborhoods.surfaces_of(@neighborhoods) {
-    x = @candidates[index]
-
-    // On a slope, even a low step leads from a return under a thicket to the top that's downhill.
-    if surface is some(kind) and (kind == :bare or not @filter.is_on_step(x)) {
-      @knolls.add_candidate(x, max_rounded_step(kind))
-      @flanks.add_rounded(lows.heights, @filter, x, max_rounded_step(kind))
-    } else {
-      @flanks.add_if_crest(@neighborhoods[index], x)
-    }
-  }
-
-  @flanks.add_candidates(lows, @filter)
 }
 
 inline fn Ground.settle(edit self, lows: Lows, y: Int) {
   require @spurs.area.covers(@found.area.grown(regrowth.reach))
   require @knolls.area.covers(@found.area.grown(regrowth.reach))
-  require @flanks.way.area.covers(@found.area.grown(regrowth.reach))
+  require @flanks.area.covers(@found.area.grown(regrowth.reach))
 
   span = Span.around(@area.grown(stray_radius))
-  (spurs, knolls) = (@spurs.ground(y, span), @knolls.ground(y, span))
-  (flanks, heights) = (@flanks.way.ground(y, span), lows.heights.row(y, span))
+  ways = [@spurs.ground(y, span), @knolls.ground(y, span), @flanks.ground(y, span)]
+  heights = lows.heights.row(y, span)
   @found.advance(y)
   edit found = @found.row(y, span)
   for word in 0..span.size / 16 {
-    (ground, height) = (spurs[word] | knolls[word] | flanks[word], blocks.load(heights, 16 * word))
-    blocks.store(edit found, 16 * word, blocks.of(k => if (ground >> k) & 1 == 1 {
-      height[k]
-    } else {
-      vacant
+    (ground, height) =
+      (ways[0][word] | ways[1][word] | ways[2][word], blocks.load(heights, 16 * word))
+    blocks.store(edit found, 16 * word, blocks.of(k => {
+      if (ground >> k) & 1 == 1 { height[k] } else { vacant }
     }))
   }
 }

@@ -8,13 +8,14 @@ import ./grid { Rect }
 import ./lows { Level }
 import ./rings { Ring, Span }
 
-// No cell is won back that's more than this many steps from the kept ground. With any more, a
+// No cell is won back that's more than this many cells from the kept ground. With any more, a
 // tile's border would be wider than a bin.
 pub const reach = 22
-pub type Steps = Int where 1 <= it <= reach
+pub type Reach = Int where 1 <= it <= reach
 
 const neighbors = [(-1, -1), (0, -1), (1, -1), (-1, 0), (1, 0), (-1, 1), (0, 1), (1, 1)]
 
+// - `max_cells`: how far this one leads. Each step goes to the next cell, sideways or diagonally.
 // - `words`: how many a row has, in whole blocks of them, and with a spare one at each end.
 // - `max_rise`: for the newest row's candidates, how many centimeters a step to each may go up or
 //   down. It's 0 for the other cells.
@@ -23,7 +24,7 @@ const neighbors = [(-1, -1), (0, -1), (1, -1), (-1, 0), (1, 0), (-1, 1), (0, 1),
 // - `reached`: at y, the kept ground in row y, and then what step n has made of row `y - n`.
 pub type Regrowth {
   pub readonly area: Rect,
-  max_steps: Steps,
+  max_cells: Reach,
   span: Span,
   words: Size,
   max_rise: List<u8>,
@@ -32,18 +33,18 @@ pub type Regrowth {
   reached: Ring<u16>,
 }
 
-pub fn Regrowth.new(area: Rect, max_steps: Steps) -> Regrowth {
+pub fn Regrowth.new(area: Rect, max_cells: Reach) -> Regrowth {
   span = Span.around(area)
   words = (span.size / 16).round_up(16) + 2
   Regrowth {
     area,
-    max_steps,
+    max_cells,
     span,
     words,
     max_rise: List.filled(span.size, u8(0)),
     starts: List.filled(span.size / 16, u16(0)),
     links: Ring.new(Rect { ..area, west: 0, east: 8 * words }, 32, u16(0)),
-    reached: Ring.new(Rect { ..area, west: 0, east: (max_steps + 1) * words }, 8, u16(0)),
+    reached: Ring.new(Rect { ..area, west: 0, east: (max_cells + 1) * words }, 8, u16(0)),
   }
 }
 
@@ -71,11 +72,11 @@ pub simd fn Regrowth.add_row(edit self, ground: [u16], heights: Ring<Level>, y: 
   @link(heights, y - 1)
   words = @words
   (all, all_links) =
-    (Span { west: 0, size: (@max_steps + 1) * words }, Span { west: 0, size: 8 * words })
+    (Span { west: 0, size: (@max_cells + 1) * words }, Span { west: 0, size: 8 * words })
   @reached.advance(y)
   @reached.edit_with_two_before(y, all, (edit now, last, earlier) => {
     now[1..][..ground.size].copy_from(ground)
-    for steps in 1..=@max_steps {
+    for steps in 1..=@max_cells {
       (from, to) = ((steps - 1) * words, steps * words)
       links = @links.row(y - steps, all_links)
       step(earlier[from..to], last[from..to], now[from..to], links, edit now[to..to + words])
@@ -90,8 +91,8 @@ pub simd fn Regrowth.add_row(edit self, ground: [u16], heights: Ring<Level>, y: 
 
 // The cells of a settled row that were kept or won back, a word for each block of `span`.
 pub fn Regrowth.ground(self, y: Int, span: Span) -> [u16] {
-  first = @max_steps * @words + 1 + (span.west - @span.west) / 16
-  @reached.row(y + @max_steps, Span { west: first, size: span.size / 16 })
+  first = @max_cells * @words + 1 + (span.west - @span.west) / 16
+  @reached.row(y + @max_cells, Span { west: first, size: span.size / 16 })
 }
 
 inline fn Regrowth.link(edit self, heights: Ring<Level>, y: Int) {
