@@ -73,9 +73,10 @@ test "the filter looks 32 cells toward each corner, and no farther" {
 
       var filter = Opening.new(area)
       for y in -opening.reach..=opening.reach { filter.add_row(heights, y) }
-      outcome = filter.outcome(place)
-      expect (outcome.kept & 1 == 1, outcome.smooth & 1 == 1) == (survives, not survives)
-      if survives { expect outcome.opened[0] == base + 700 }
+      outcome = filter.outcomes().block(0)
+      expect (outcome.kept >> place) & 1 == u16(survives)
+      expect (outcome.smooth >> place) & 1 == u16(not survives)
+      if survives { expect outcome.opened[place] == base + 700 }
     }
   }
 }

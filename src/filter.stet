@@ -84,9 +84,11 @@ inline fn Filter.judge(edit self, lows: Lows, y: Int) {
   edit verdicts = @verdicts
   verdicts.y = y
   (heights, inner) = (lows.heights.row(y, verdicts.span), @area.grown(-1))
+  (outcomes, tilted_row) = (@opening.outcomes(), @tilted.newest_row())
   for word in 0..verdicts.span.size / 16 {
-    (west, height) = (verdicts.span.west + 16 * word, blocks.load(heights, 16 * word))
-    (level, raised, fall) = (@opening.outcome(west), @tilted.raised(west), @tilted.falls(west))
+    (at, west) = (16 * word, verdicts.span.west + 16 * word)
+    (height, level) = (blocks.load(heights, at), outcomes.block(at))
+    (raised, fall) = (tilted_row.raised(at), tilted_row.falls(at))
     kept = level.kept & ~raised
     firm = kept
       & masks.bitmask_x16(k => height[k] <= level.opened[k] + max_firm_loss)

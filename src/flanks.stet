@@ -50,6 +50,7 @@ pub simd fn add_row(edit way: Regrowth, lows: Lows, filter: Filter, shapes: Shap
   nearby = Nearby.new(lows.heights, lows.places, span, y)
   var around = List<Offset>()
   for word in 0..span.size / 16 {
+    if verdicts.loose[word] | verdicts.shaved[word] == 0 { continue }
     (at, west) = (16 * word, span.west + 16 * word)
     (height, lowest) = (blocks.load(heights, at), blocks.load(nearest, at))
     loose = verdicts.loose[word] & masks.bitmask_x16(k => is_sloping(height[k], lowest[k]))

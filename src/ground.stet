@@ -78,13 +78,13 @@ inline fn Ground.settle(edit self, lows: Lows, y: Int) {
   require @flanks.area.covers(@found.area.grown(regrowth.reach))
 
   span = Span.around(@area.grown(stray_radius))
-  ways = [@spurs.ground(y, span), @knolls.ground(y, span), @flanks.ground(y, span)]
-  heights = lows.heights.row(y, span)
+  (by_spurs, by_knolls) = (@spurs.ground(y, span), @knolls.ground(y, span))
+  (by_flanks, heights) = (@flanks.ground(y, span), lows.heights.row(y, span))
   @found.advance(y)
   edit found = @found.row(y, span)
   for word in 0..span.size / 16 {
-    (ground, height) =
-      (ways[0][word] | ways[1][word] | ways[2][word], blocks.load(heights, 16 * word))
+    ground = by_spurs[word] | by_knolls[word] | by_flanks[word]
+    height = blocks.load(heights, 16 * word)
     blocks.store(edit found, 16 * word, blocks.of(k => {
       if (ground >> k) & 1 == 1 { height[k] } else { vacant }
     }))

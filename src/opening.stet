@@ -111,9 +111,15 @@ pub simd fn Opening.add_row(edit self, heights: Ring<Level>, y: Int) {
 // is the height that the last one leaves, and only means anything where the cell is `kept`.
 pub data Outcome { kept: u16, smooth: u16, opened: [Level; 16] }
 
-// The cells are in the newest row.
-pub inline fn Opening.outcome(self, west: Int) -> Outcome {
-  opened = blocks.load(@surface.row(@surface.newest, Span { west, size: 16 }), 0)
+// The newest row's, over the span around the area.
+pub type Outcomes { surface: [Level] }
+
+pub inline fn Opening.outcomes(self) -> Outcomes {
+  Outcomes { surface: @surface.row(@surface.newest, @span) }
+}
+
+pub inline fn Outcomes.block(self, at: Size) -> Outcome {
+  opened = blocks.load(@surface, at)
   Outcome {
     kept: masks.bitmask_x16(k => opened[k] < smooth_mark),
     smooth: masks.bitmask_x16(k => opened[k] == smooth_mark),

@@ -56,7 +56,9 @@ test "the filter matches a plain one on ridges that run either way" (seed: u16, 
 
     filter.add_row(heights, y)
     if y < reach { continue }
-    for x in 0..east { kept.push(filter.outcome(x).kept & 1 == 1) }
+    for x in 0..east {
+      kept.push((filter.outcomes().block(x - x % 16).kept >> (x % 16)) & 1 == 1)
+    }
   }
 
   expect kept == plain_filter(line).map(z => z is not none)

@@ -169,21 +169,31 @@ inline fn TiltedPass.add_drops(edit self, y: Int) {
   }
 }
 
-// Returns which of 16 cells in the newest row of the drops are raised.
-pub inline fn TiltedPass.raised(self, west: Int) -> u16 {
-  drop = blocks.load(@drops.row(@drops.newest, Span { west, size: 16 }), 0)
+// The newest row of the drops, over the span around the area, and the heights that go with it.
+pub type TiltedRow { drops: [F32], centers: [F32], eroded: [F32] }
+
+pub inline fn TiltedPass.newest_row(self) -> TiltedRow {
+  (y, span) = (@drops.newest, Span.around(@drops.area))
+  TiltedRow {
+    drops: @drops.row(y, span),
+    centers: @centers.row(y, span),
+    eroded: @eroded.whole.row(y, span),
+  }
+}
+
+// Returns which of 16 cells are raised.
+pub inline fn TiltedRow.raised(self, at: Size) -> u16 {
+  drop = blocks.load(@drops, at)
   masks.bitmask_x16(k => drop[k] > max_drop)
 }
 
-// How far 16 cells in the newest row of the drops are above the lowest point in their own windows.
-pub inline fn TiltedPass.falls(self, west: Int) -> [F32; 16] {
-  (y, span) = (@drops.newest, Span { west, size: 16 })
-  (own, lowest) =
-    (blocks.load(@centers.row(y, span), 0), blocks.load(@eroded.whole.row(y, span), 0))
+// How far 16 cells are above the lowest point in their own windows.
+pub inline fn TiltedRow.falls(self, at: Size) -> [F32; 16] {
+  (own, lowest) = (blocks.load(@centers, at), blocks.load(@eroded, at))
   blocks.of(k => own[k] - lowest[k])
 }
 
-// Whether a cell in that row is raised, and right beside one that's as far below it.
+// Whether a cell in the newest row is raised, and right beside one that's as far below it.
 pub fn TiltedPass.is_on_step(self, x: Int) -> Bool {
   y = @drops.newest
   own = @centers.at(x, y)
