@@ -3,7 +3,7 @@
 import ../edges
 import ../grid { Rect }
 import ../points { Point }
-import ../rounded { Offset }
+import ../rounded { Offset, Surface }
 import ./grids { Grid }
 import ./morphology
 import ./tilted { Standing }
@@ -26,26 +26,40 @@ const passes = [
 // An opening erodes and then dilates, so it looks twice as far as its radius.
 const opening_reach = 2 * passes[passes.size - 1].radius
 
-// Wide windows also shave off the top of a spur between cliffs. So a cell that's `smooth` is won
-// back if it's next to ground that's within `max_step` centimeters, for up to `regrow_reach` cells.
+// Wide windows also shave off the top of a spur between cliffs. So a cell that survives the passes
+// up to `smooth_radius` is won back, if it's within `max_spur_rise` centimeters of the ground next
+// to it, for up to `spur_reach` cells.
 const smooth_radius = 2
-const max_step = 30
-const regrow_reach = 16
+const max_spur_rise = 30
+const spur_reach = 16
 
 // Any window can shave off a knoll or a ridge, so a cell on a rounded surface is won back too, by
 // steps that can climb 40 degrees from corner to corner. Leaving points out of a fit can make the
 // edge of a thicket look rounded, so among bushes the steps are lower.
-table max_rounded_step(surface: rounded.Surface) -> Int {
+table max_rounded_rise(surface: Surface) -> Int {
   :bare  => 200
   :bushy => 90
 }
 
+const knoll_reach = 16
+
 // The flank of a lip or a crest is won back from firm ground, which the filter lowers by no more
-// than `max_firm_loss`. The way leads over sloping cells that are rounded or were kept, and those.
+// than `max_firm_loss`. The way leads over sloping cells that are rounded or were kept, and then
+// over lips and crests. A cell is sloping if it's `min_over_neighbor` above a neighbor.
 const max_firm_loss = 100
-const min_flank_rise = 15
-const max_flank_step = 120
+const min_over_neighbor = 15
+const max_flank_rise = 120
 const flank_reach = 22
+
+// The way also starts on an even slope, where the lowest point falls by this much each time that a
+// window grows by 4 cells, and by the same to within `max_unevenness`.
+const min_even_fall = 100
+const max_even_fall = 380
+const max_unevenness = 60
+
+// A neighbor is steep if it's over `noise` off a slope of 40 degrees, which rises this much in 1 m.
+const max_gentle_rise = 84.0
+const noise = 18.0
 
 // A ground cell is a false echo if it's this many centimeters from all the others near it.
 const stray_gap = 100
@@ -103,7 +117,8 @@ pub fn find(lows: Lows) -> Grid<Sample?> {
     }
   }
 
-  heights = win_back(survivors, standings, lows, morphology.erode(measured, 1))
+  heights =
+    win_back(Filtered { survivors, standings, nearest: morphology.erode(measured, 1) }, lows)
   Grid.filled_by(heights.area.grown(-stray_radius), (x, y) => {
     if heights.at(x, y) == vacant or is_stray(heights, x, y) { return none }
     sample_of(lows.keys.at(x, y))
@@ -158,70 +173,103 @@ simd fn remove_dropped(before: [i32], after: [i32], max_drop: Int, edit kept: [i
   }
 }
 
-// A cell that was shaved off, and that's ground if it's within `max_step` of the ground next to it.
-data Candidate { x: Int, y: Int, height: i32, max_step: Int }
+// What's known of a cell that has a point. One that's `smooth` was only shaved off by wide passes.
+data Cell { x: Int, y: Int, height: i32, verdict: Verdict, is_sloping: Bool, shape: Shape }
+type Verdict = firm | loose | smooth | shaved
 
-// Spurs and knolls are won back separately. Otherwise the small steps that cross a spur would lead
+// One that's rounded may be on a lip too.
+data Shape { surface: Surface? = none, is_crest: Bool = false, is_lip: Bool = false }
+
+// A cell that's ground if it's within `max_rise` of the ground next to it.
+data Candidate { x: Int, y: Int, height: i32, max_rise: Int }
+
+fn Cell.candidate(self, max_rise: Int) -> Candidate {
+  Candidate { x: @x, y: @y, height: @height, max_rise }
+}
+
+// Each kind of land is won back separately. Otherwise the small steps that cross a spur would lead
 // from the side of a knoll onto a thicket that's just below it.
-fn win_back(
-  survivors: Survivors,
-  standings: Grid<Standing>,
-  lows: Lows,
-  nearest: Grid<i32>,
-) -> Grid<i32> {
-  var spurs = List<Candidate>(), knolls = List<Candidate>(), flanks = List<Candidate>()
-  var starts = List<Candidate>()
-  firm = Grid.filled_by(survivors.ground.area, (x, y) => {
-    height = survivors.ground.at(x, y)
-    loss = Int(height) - survivors.opened.at(x, y)
-    if loss <= max_firm_loss and standings.at(x, y) == :low { height } else { vacant }
-  })
+fn win_back(filtered: Filtered, lows: Lows) -> Grid<i32> {
+  kept = filtered.survivors.ground
+  firm =
+    Grid.filled_by(kept.area, (x, y) => if filtered.is_firm(x, y) { kept.at(x, y) } else { vacant })
+  cells = filtered.cells_to_win(lows)
+  starts = cells.filter_map(cell => cell.on_even_slope(lows))
 
-  inner = survivors.ground.area.grown(-1)
+  spurs = regrow(kept, cells.filter_map(cell => cell.on_spur()), spur_reach)
+  knolls = regrow(kept, cells.filter_map(cell => cell.on_knoll()), knoll_reach)
+  flanks = regrow(firm, cells.filter_map(cell => cell.on_flank()), flank_reach, starts)
+  Grid.filled_by(flanks.area, (x, y) => min(spurs.at(x, y), min(knolls.at(x, y), flanks.at(x, y))))
+}
+
+fn Cell.on_spur(self) -> Candidate? {
+  if @verdict == :smooth { @candidate(max_spur_rise) } else { none }
+}
+
+fn Cell.on_knoll(self) -> Candidate? { @candidate(max_rounded_rise(try @shape.surface)) }
+
+fn Cell.on_flank(self) -> Candidate? {
+  if @is_sloping and @shape.surface is not none { return @on_knoll() }
+  is_on_way = (@is_sloping and @verdict == :loose) or @shape.is_crest or @shape.is_lip
+  if is_on_way { @candidate(max_flank_rise) } else { none }
+}
+
+fn Cell.on_even_slope(self, lows: Lows) -> Candidate? {
+  knoll = try @on_knoll()
+  if @verdict == :smooth and lows.is_even_slope(@x, @y) { knoll } else { none }
+}
+
+// All that the filter found. `nearest` has the lowest height within one cell.
+data Filtered { survivors: Survivors, standings: Grid<Standing>, nearest: Grid<i32> }
+
+fn Filtered.is_firm(self, x: Int, y: Int) -> Bool {
+  loss = Int(@survivors.ground.at(x, y)) - @survivors.opened.at(x, y)
+  loss <= max_firm_loss and @standings.at(x, y) == :low
+}
+
+fn Filtered.verdict(self, x: Int, y: Int) -> Verdict {
+  if @survivors.ground.at(x, y) != vacant {
+    return if @is_firm(x, y) { :firm } else { :loose }
+  }
+
+  if @survivors.smooth.at(x, y) != vacant { :smooth } else { :shaved }
+}
+
+// Returns the cells that have a point and aren't firm, apart from the outermost.
+fn Filtered.cells_to_win(self, lows: Lows) -> List<Cell> {
+  inner = @survivors.ground.area.grown(-1)
+  var cells = List<Cell>()
   for y in inner.south..inner.north {
     for x in inner.west..inner.east {
-      height = height_of(lows.keys.at(x, y))
-      if height == firm.at(x, y) { continue }
-      (cell, fall) = (Candidate { x, y, height, max_step }, height - nearest.at(x, y))
-      if height == survivors.ground.at(x, y) {
-        if fall >= min_flank_rise { flanks.push(Candidate { ..cell, max_step: max_flank_step }) }
-        continue
+      (height, verdict) = (height_of(lows.keys.at(x, y)), @verdict(x, y))
+      if height == vacant or verdict == :firm { continue }
+      fall = height - @nearest.at(x, y)
+      shape = if verdict == :loose {
+        Shape {}
+      } else {
+        shape_of(lows.around(x, y), fall, @standings.at(x, y))
       }
 
-      if height == survivors.smooth.at(x, y) { spurs.push(cell) }
-      around = lows.around(x, y)
-
-      // Most of what was shaved off is canopy, and is far too high for a fit to be worth trying.
-      gentle_points = if fall > rounded.max_fall { none } else { gentle(around) }
-      var fitted = if gentle_points is some(near) { rounded.surface_of(near) } else { none }
-      if fitted == :bushy and standings.at(x, y) == :on_step { fitted = none }
-      if fitted is some(surface) {
-        knoll = Candidate { ..cell, max_step: max_rounded_step(surface) }
-        knolls.push(knoll)
-        if height == survivors.smooth.at(x, y) and lows.is_even_slope(x, y) { starts.push(knoll) }
-        if fall >= min_flank_rise {
-          flanks.push(knoll)
-          continue
-        }
-      }
-
-      is_crest = fitted is none and gentle_points is some(near) and edges.is_crest(near)
-      if is_crest or (not standings.at(x, y).is_raised() and edges.is_lip(around)) {
-        flanks.push(Candidate { ..cell, max_step: max_flank_step })
-      }
+      cells.push(Cell { x, y, height, verdict, is_sloping: fall >= min_over_neighbor, shape })
     }
   }
 
-  grown = [
-    regrow(survivors.ground, spurs, regrow_reach),
-    regrow(survivors.ground, knolls, regrow_reach),
-    regrow(firm, flanks, flank_reach, starts),
-  ]
+  cells
+}
 
-  Grid.filled_by(
-    grown[2].area,
-    (x, y) => min(grown[0].at(x, y), min(grown[1].at(x, y), grown[2].at(x, y))),
-  )
+// `fall` is how far the cell is above its lowest neighbor.
+fn shape_of(around: [Offset], fall: Int, standing: Standing) -> Shape {
+  is_lip = not standing.is_raised() and edges.is_lip(around)
+
+  // Most of what was shaved off is canopy, and is far too high for a fit to be worth trying.
+  if fall > rounded.max_fall { return Shape { is_lip } }
+  near = gentle(around) else return Shape { is_lip }
+  surface = rounded.surface_of(near)
+  if surface == :bare or (surface == :bushy and standing != :on_step) {
+    return Shape { surface, is_lip }
+  }
+
+  Shape { is_crest: edges.is_crest(near), is_lip }
 }
 
 // Whether the lowest point falls by about as much with each 4 cells that a window grows.
@@ -236,7 +284,7 @@ fn Lows.is_even_slope(self, x: Int, y: Int) -> Bool {
   })
 
   falls = List.filled_by(4, at => lowest[at] - lowest[at + 1]).sorted()
-  falls[0] >= 100 and falls[3] <= 380 and falls[3] - falls[0] <= 60
+  falls[0] >= min_even_fall and falls[3] <= max_even_fall and falls[3] - falls[0] <= max_unevenness
 }
 
 // Measures the lowest points around a cell from its own.
@@ -267,8 +315,9 @@ fn gentle(around: [Offset]) -> List<Offset>? {
 }
 
 fn is_steep(offset: Offset) -> Bool {
-  excess = offset.rise.abs() - 18.0
-  excess > 0.0 and excess * excess > 84.0 * 84.0 * (offset.east.powi(2) + offset.north.powi(2))
+  (excess, squared_distance) =
+    (offset.rise.abs() - noise, offset.east.powi(2) + offset.north.powi(2))
+  excess > 0.0 and excess * excess > max_gentle_rise * max_gentle_rise * squared_distance
 }
 
 // Each round looks only at the ground from before it, so the ground spreads by one cell at most.
@@ -293,7 +342,7 @@ fn regrow(
 fn is_step_from_ground(ground: Grid<i32>, cell: Candidate) -> Bool {
   [cell.y - 1, cell.y, cell.y + 1].any(row => {
     ground.row(row, cell.x - 1, cell.x + 2)
-      .any(other => (Int(cell.height) - other).abs() <= cell.max_step)
+      .any(other => (Int(cell.height) - other).abs() <= cell.max_rise)
   })
 }
 

@@ -7,10 +7,22 @@ import ./tilts
 const radius = 5
 pub const reach = tilts.reach + 2 * radius
 
+// A cell is raised if it's over this many centimeters above both the opened land and a dip.
 const max_drop: F32 = 60.0
 
+// A point that's farther below a cell than this is at the foot of a wall.
+const max_fall: F32 = 150.0
+
+// Two opposite neighbors rise from a dip by over `min_dip` together, and neither by over `max_dip`.
+// Land is level if its two tilts add up to less than `min_tilt`, and there each has to rise by
+// half.
+const min_dip: F32 = 70.0
+const max_dip: F32 = 250.0
+const min_tilt: F32 = 5.0
+
 // A cell that's `on_step` is raised, and right beside one that's as far below it. One that's
-// `over_fall` isn't raised, but has a point over 1.5 m below it in its own window, or no window.
+// `over_fall` isn't raised, but has a point over `max_fall` below it in its own window, or no
+// window.
 pub type Standing = low | over_fall | raised | on_step
 
 pub fn Standing.is_raised(self) -> Bool { self is :raised | :on_step }
@@ -47,7 +59,7 @@ pub fn standings(lows: Grid<Sample?>) -> Grid<Standing> {
     is_raised = own - opened.at(x, y) > max_drop and own - lowest_dips.at(x, y) > max_drop
     if lows.at(x, y) is none { return :low }
     if not is_raised {
-      return if own - windows.at(x, y) > 150.0 { :over_fall } else { :low }
+      return if own - windows.at(x, y) > max_fall { :over_fall } else { :low }
     }
 
     is_on_step = land.pairs(centers, x, y).any(((a, b)) => min(a, b) < -max_drop)
@@ -65,9 +77,9 @@ fn Land.pairs(self, centers: Grid<F32>, x: Int, y: Int) -> [(F32, F32); 4] {
 }
 
 fn Land.is_dip(self, centers: Grid<F32>, x: Int, y: Int) -> Bool {
-  is_level = @east.at(x, y).abs() + @north.at(x, y).abs() < 5.0
+  is_level = @east.at(x, y).abs() + @north.at(x, y).abs() < min_tilt
   @pairs(centers, x, y).any(((a, b)) => {
-    a + b > 70.0 and max(a, b) <= 250.0 and (min(a, b) > 35.0 or not is_level)
+    a + b > min_dip and max(a, b) <= max_dip and (min(a, b) > min_dip / 2.0 or not is_level)
   })
 }
 
