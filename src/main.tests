@@ -8,6 +8,7 @@ import ./las_files { Shot, grid, grid_and_heights, wkt }
 import ./inks { Ink }
 import ./plain/specks as plain_specks
 import ./plain/tile as plain
+import ./runs/summaries { brief, counts_in, rows_in }
 
 fn with_tool(scene: fn()) { scenarios.run(main, autostart: false, scene) }
 
@@ -36,12 +37,37 @@ fn refusal(message: Str) -> CommandResult {
   CommandResult { exit_code: 1, stderr: "forestmap: {message}\n" }
 }
 
+test "the summary's numbers line up in columns" with scenarios {
+  set_time_limit(120s)
+  with_tool(() => {
+    expect run_command("sample -o a.las --side 150 --density 4")
+      == CommandResult { stdout: "90,000 points\n" }
+    expect drawn("a.las --tile-points 1").0.lines() == [
+      "points                            90,000",
+      "  ground                          26,334   29.3%",
+      "  undergrowth                      2,395    2.7%",
+      "  canopy                          61,253   68.1%",
+      "  below the ground                     2    0.0%",
+      "  over unknown ground                 16    0.0%",
+      "  withheld by the surveyor             0    0.0%",
+      "square meters                     22,500",
+      "  unknown                             25    0.1%",
+      "  open land                          746    3.3%",
+      "  runnable forest                 16,044   71.3%",
+      "  slow running                     3,009   13.4%",
+      "  walk                             1,461    6.5%",
+      "  fight                              418    1.9%",
+      "  contours                           716    3.2%",
+      "  cliffs                              81    0.4%",
+    ]
+  })
+}
+
 test "a map is placed on the survey's grid, and accounts for every point and cell" with scenarios {
   with_tool(() => {
     _ = run_command("sample -o a.las --side 20 --density 3")
     (summary, png, world_file) = drawn("a.las")
-    totals = summary.lines().filter(line => not line.starts_with(" "))
-    expect totals.map(line => line.words().last()) == ["1,200", "400"]
+    expect brief(rows_in(summary).filter(row => row.is_total)) == "points 1,200, square meters 400"
     expect (png.be32(16), png.be32(20)) == (20, 20)
     expect world_file.utf8() == "1\n0\n0\n-1\n500000.5\n6600019.5\n"
   })
@@ -144,11 +170,7 @@ fn square_survey(side: Int, heights_at: fn(Int, Int) -> List<F64>) -> List<u8> {
 // Returns the rows of the summary that aren't zero.
 fn summary_of(survey: [u8], options: Str = "") -> Text {
   write_file("a.las", survey)
-  drawn("a.las --contours 1000 {options}").0
-    .lines()
-    .filter(line => line.starts_with(" ") and line[26..40].trim() != "0")
-    .map(line => "{line[..26].trim()} {line[26..40].trim()}")
-    .join(", ")
+  brief(rows_in(drawn("a.las --contours 1000 {options}").0).filter(row => not row.is_total))
 }
 
 fn wave(height: F64, width: F64, distance: F64) -> F64 {
@@ -283,11 +305,7 @@ fn draw_mixed(take shots: List<Shot>, format: Int, edit rng: Rng) -> (Map<Text, 
   if rng.chance(0.5) { rng.shuffle(edit shots) }
   write_file("a.las", las_files.of(shots, format))
   (summary, png, _) = drawn("a.las --contours 0.5")
-  numbers = Map.of(summary.lines(), line => {
-    (copy line[..26].trim(), line[26..40].trim().replace(",", "").to_int() else panic("a number"))
-  })
-
-  (numbers, png)
+  (counts_in(summary), png)
 }
 
 test "water and noise change nothing but the count of withheld points, in any point format"
@@ -453,10 +471,7 @@ fn drawn_with_lines(survey: [u8], options: Str) -> (Text, List<Drawn>) {
   expect (png, world_file) == (plain_png, plain_world_file)
   expect read_file_bytes("out/map.dxf") is none
 
-  rows = summary.lines()
-    .filter(line => line[26..40].trim() != "0")
-    .map(line => line.words().filter(word => not word.ends_with("%")).join(" "))
-  (rows.join(", "), found)
+  (brief(rows_in(summary)), found)
 }
 
 fn on_layer(found: [Drawn], layer: Str) -> Drawn {
@@ -811,8 +826,8 @@ test "a forest's specks are left out as the plain version does, and nothing else
 
       (rows, plain_rows) = (found.0.lines(), summary.lines())
       expect rows[..8] == plain_rows[..8] and rows[16..] == plain_rows[16..]
-      expect rows[8..16].map(row => row[26..40].trim().replace(",", "").to_int())
-        == Ink.all.map(ink => some(expected.cells().count(shown => shown == ink)))
+      expect rows_in(found.0)[8..16].map(row => row.count)
+        == Ink.all.map(ink => expected.cells().count(shown => shown == ink))
     }
   })
 }
