@@ -3,18 +3,6 @@
 // A point's cell, its height in meters, and the class that the surveyor gave it.
 pub data Shot { x: Int, y: Int, height: F64, class: u8 }
 
-// Points of the given heights and classes in each cell of a square.
-pub fn square(side: Int, shots_at: fn(Int, Int) -> List<(F64, u8)>) -> List<Shot> {
-  var shots = List<Shot>()
-  for y in 0..side {
-    for x in 0..side {
-      for (height, class) in shots_at(x, y) { shots.push(Shot { x, y, height, class }) }
-    }
-  }
-
-  shots
-}
-
 // A variable length record.
 pub data Record { user: Text = "LASF_Projection", id: u16, body: List<u8> }
 

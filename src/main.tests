@@ -1,5 +1,4 @@
 // These tests run the real main on a simulated machine.
-import math { pi }
 import random { Rng }
 import server/scenarios { CommandResult, read_file_bytes, run_command, write_file }
 import ./dxf_files { Drawn }
@@ -8,6 +7,7 @@ import ./las_files { Shot, grid, grid_and_heights, wkt }
 import ./inks { Ink }
 import ./plain/specks as plain_specks
 import ./plain/tile as plain
+import ./runs/fields { Clump, Field, classed_field, field, knoll, level, ridge, wood }
 import ./runs/summaries { brief, counts_in, rows_in }
 
 fn with_tool(scene: fn()) { scenarios.run(main, autostart: false, scene) }
@@ -162,36 +162,27 @@ test "two runs into one folder leave one's picture with its own world file" with
   })
 }
 
-// A LAS file with points at the given heights in each cell of a square.
-fn square_survey(side: Int, heights_at: fn(Int, Int) -> List<F64>) -> List<u8> {
-  las_files.of(las_files.square(side, (x, y) => heights_at(x, y).map(height => (height, u8(0)))))
+// Draws with no contours, and returns the rows of the summary that aren't totals or zero.
+fn parts_drawn(arguments: Str) -> Text {
+  brief(rows_in(drawn("--contours 1000 {arguments}").0).filter(row => not row.is_total))
 }
 
-// Returns the rows of the summary that aren't zero.
-fn summary_of(survey: [u8], options: Str = "") -> Text {
-  write_file("a.las", survey)
-  brief(rows_in(drawn("a.las --contours 1000 {options}").0).filter(row => not row.is_total))
-}
-
-fn wave(height: F64, width: F64, distance: F64) -> F64 {
-  height * (1.0 + (pi * min(2.0 * distance / width, 1.0)).cos()) / 2.0
-}
-
-fn knoll(height: F64, width: F64, east: Int, north: Int) -> F64 {
-  wave(height, width, F64(east * east + north * north).sqrt())
+fn summary_of(survey: Field, options: Str = "") -> Text {
+  write_file("a.las", survey.las())
+  parts_drawn("a.las {options}")
 }
 
 // In each of these, the four corners of the map have too few points near them.
 test "a bare knoll, ridge or hill is open land" with scenarios {
   set_time_limit(120s)
   with_tool(() => {
-    expect summary_of(square_survey(24, (x, y) => [knoll(2.0, 12.0, x - 12, y - 12)]))
+    expect summary_of(field(24, 24, (x, y) => [knoll(2.0, 12.0, F64(x - 12), F64(y - 12))]))
       == "ground 576, unknown 4, open land 572"
 
-    ridge = square_survey(28, (x, y) => [wave(2.0, 12.0, F64((x - y).abs()) / F64(2).sqrt())])
-    expect summary_of(ridge) == "ground 784, unknown 4, open land 780"
+    diagonal = field(28, 28, (x, y) => [ridge(2.0, 12.0, F64((x - y).abs()) / F64(2).sqrt())])
+    expect summary_of(diagonal) == "ground 784, unknown 4, open land 780"
 
-    hill = square_survey(46, (x, y) => [knoll(10.0, 40.0, x - 23, y - 23)])
+    hill = field(46, 46, (x, y) => [knoll(10.0, 40.0, F64(x - 23), F64(y - 23))])
     for options in ["", "--tile 7 --threads 3"] {
       expect summary_of(hill, options) == "ground 2,116, unknown 4, open land 2,112"
     }
@@ -200,15 +191,15 @@ test "a bare knoll, ridge or hill is open land" with scenarios {
 
 test "trees on a knoll are forest, and bushes on it are undergrowth" with scenarios {
   with_tool(() => {
-    wooded = square_survey(28, (x, y) => {
-      z = knoll(4.0, 20.0, x - 14, y - 14)
+    wooded = field(28, 28, (x, y) => {
+      z = knoll(4.0, 20.0, F64(x - 14), F64(y - 14))
       if (x + y) % 3 == 0 { [z, 7.0] } else { [z] }
     })
 
     expect summary_of(wooded) == "ground 784, canopy 262, unknown 4, runnable forest 780"
 
-    bushy = square_survey(28, (x, y) => {
-      z = knoll(4.0, 20.0, x - 14, y - 14)
+    bushy = field(28, 28, (x, y) => {
+      z = knoll(4.0, 20.0, F64(x - 14), F64(y - 14))
       if 10 <= x <= 14 and 12 <= y <= 16 { [z, z + 1.0] } else { [z] }
     })
 
@@ -219,16 +210,16 @@ test "trees on a knoll are forest, and bushes on it are undergrowth" with scenar
 
 test "a shed is unknown" with scenarios {
   with_tool(() => {
-    shed = square_survey(24, (x, y) => [if 8 <= x <= 16 and 8 <= y <= 16 { 3.0 } else { 0.0 }])
+    shed = field(24, 24, (x, y) => [if 8 <= x <= 16 and 8 <= y <= 16 { 3.0 } else { 0.0 }])
     expect summary_of(shed) == "ground 495, over unknown ground 81, unknown 85, open land 491"
   })
 }
 
 test "a bush that hides the top of a knoll is undergrowth" with scenarios {
   with_tool(() => {
-    survey = square_survey(28, (x, y) => {
+    survey = field(28, 28, (x, y) => {
       is_bush = max((x - 14).abs(), (y - 14).abs()) <= 2
-      [knoll(4.0, 20.0, x - 14, y - 14) + if is_bush { 1.0 } else { 0.0 }]
+      [knoll(4.0, 20.0, F64(x - 14), F64(y - 14)) + if is_bush { 1.0 } else { 0.0 }]
     })
 
     summary = summary_of(survey)
@@ -241,11 +232,8 @@ test "the land between two far parts of a survey is unknown, even in tiles with 
     with scenarios {
   set_time_limit(120s)
   with_tool(() => {
-    var survey = square_survey(12, (_, _) => [0.0, 0.0])
-    for at in survey.size - 20 * 144..survey.size by 20 {
-      survey.store_le32(at, survey.load_le32(at) + 600_000)
-    }
-
+    half = field(12, 6, (_, _) => [0.0, 0.0])
+    survey = half.with_shots(half.moved(600, 6).shots)
     whole = summary_of(survey)
     expect whole == "ground 288, unknown 7,200, open land 144"
     expect summary_of(survey, "--tile 64") == whole
@@ -254,26 +242,17 @@ test "the land between two far parts of a survey is unknown, even in tiles with 
 
 test "a file whose points are all withheld adds to that count alone" with scenarios {
   with_tool(() => {
-    field = square_survey(12, (_, _) => [0.0, 0.0])
-    var withheld = square_survey(40, (_, _) => [9.0])
-    for at in 227..withheld.size by 20 { withheld[at + 15] = 0x80 }
-    write_file("b.las", withheld)
-    expect summary_of(field, "b.las") == "ground 288, withheld by the surveyor 1,600, open land 144"
+    // The top bit of the class's byte says that a point is withheld.
+    write_file("b.las", classed_field(40, 40, (_, _) => [(9.0, 0x80)]).las())
+    expect summary_of(field(12, 12, (_, _) => [0.0, 0.0]), "b.las")
+      == "ground 288, withheld by the surveyor 1,600, open land 144"
     expect run_command("draw -o out b.las") == refusal("there are no points to draw")
   })
 }
 
-// Level ground, and in its middle a square of points that are at this height and in this class.
-fn field_with(side: Int, width: Int, height: F64, class: u8) -> List<u8> {
-  las_files.of(las_files.square(side, (x, y) => {
-    is_inside = max((2 * x + 1 - side).abs(), (2 * y + 1 - side).abs()) < width
-    [if is_inside { (height, class) } else { (0.0, u8(2)) }]
-  }))
-}
-
 test "a lake that's classed as water is unknown" with scenarios {
   with_tool(() => {
-    expect summary_of(field_with(24, 12, 0.0, 9))
+    expect summary_of(level(24).with_middle(12, 0.0, 9))
       == "ground 432, withheld by the surveyor 144, unknown 148, open land 428"
   })
 }
@@ -284,8 +263,8 @@ fn knoll_and_more(edit rng: Rng, lifts: [F64]) -> (List<Shot>, List<Shot>) {
   (width, tilt, top) = (rng.between(3, 19), 0.2 * rng.float(), 3.0 * rng.float())
   lift = lifts[rng.below(lifts.size)]
   var land = List<Shot>(), more = List<Shot>()
-  for shot in las_files.square(24, (_, _) => [(0.0, u8(2))]) {
-    height = tilt * F64(shot.x) + knoll(top, 20.0, shot.x - 12, shot.y - 12)
+  for shot in classed_field(24, 24, (_, _) => [(0.0, 2)]).shots {
+    height = tilt * F64(shot.x) + knoll(top, 20.0, F64(shot.x - 12), F64(shot.y - 12))
     if 3 <= min(shot.x, shot.y) and max(shot.x, shot.y) < 3 + width {
       more.push(Shot { ..shot, height: height + lift })
       continue
@@ -330,11 +309,11 @@ test "a roof, a thicket or a canopy that's classed as one and hides the ground i
     with scenarios {
   set_time_limit(120s)
   with_tool(() => {
-    expect summary_of(field_with(32, 18, 2.5, 6))
+    expect summary_of(level(32).with_middle(18, 2.5, 6))
       == "ground 700, over unknown ground 324, unknown 328, open land 696"
-    expect summary_of(field_with(24, 10, 1.4, 4), "--tile 7 --threads 3")
+    expect summary_of(level(24).with_middle(10, 1.4, 4), "--tile 7 --threads 3")
       == "ground 476, over unknown ground 100, unknown 104, open land 472"
-    expect summary_of(field_with(16, 16, 10.0, 5)) == "over unknown ground 256, unknown 256"
+    expect summary_of(level(16).with_middle(16, 10.0, 5)) == "over unknown ground 256, unknown 256"
   })
 }
 
@@ -343,26 +322,21 @@ test "a narrow pond or shed is drawn as the land around it, and one of 8 m is un
     with scenarios {
   set_time_limit(120s)
   with_tool(() => {
-    expect summary_of(field_with(24, 4, 0.0, 9)).ends_with(", unknown 4, open land 572")
-    expect summary_of(field_with(24, 4, 3.0, 6)).contains("runnable forest")
+    expect summary_of(level(24).with_middle(4, 0.0, 9)).ends_with(", unknown 4, open land 572")
+    expect summary_of(level(24).with_middle(4, 3.0, 6)).contains("runnable forest")
     for class in [u8(4), 5, 6, 9] {
-      expect summary_of(field_with(24, 8, 3.0, class)).ends_with(", unknown 68, open land 508")
+      expect summary_of(level(24).with_middle(8, 3.0, class))
+        .ends_with(", unknown 68, open land 508")
     }
   })
 }
 
-// Low vegetation, which is class 3, is all that's under the east half.
-fn wood() -> List<Shot> {
-  las_files.square(16, (x, _) => [(0.0, if x < 8 { u8(2) } else { 3 }), (1.0, 4), (10.0, 5)])
-}
-
 const meter = `"metre",1`
-const summary_of_wood = "ground 256, undergrowth 256, canopy 256, walk 256"
 
 test "points that are classed as vegetation are graded by their height" with scenarios {
   with_tool(() => {
-    system = wkt(grid_and_heights(meter, meter))
-    expect summary_of(las_files.of(wood(), before: [system])) == summary_of_wood
+    write_file("b.las", las_files.of(wood().shots, before: [wkt(grid_and_heights(meter, meter))]))
+    expect parts_drawn("b.las") == "ground 256, undergrowth 256, canopy 256, walk 256"
   })
 }
 
@@ -401,10 +375,10 @@ fn not_in_meters(name: Str) -> CommandResult {
 
 test "a survey in feet or degrees is refused, and the last map stays as it was" with scenarios {
   with_tool(() => {
-    write_file("west.las", las_files.of(wood(), before: [wkt(grid(meter))]))
+    write_file("west.las", las_files.of(wood().shots, before: [wkt(grid(meter))]))
     (_, png, world_file) = drawn("west.las")
 
-    thicket = las_files.square(16, (_, _) => [(0.0, u8(1)), (3.0, 1), (4.0, 1)])
+    thicket = field(16, 16, (_, _) => [0.0, 3.0, 4.0]).shots
     feet = grid(`"US survey foot",0.304800609601219`)
     write_file("feet.las", las_files.of(thicket, before: [wkt(feet)]))
     expect run_command("draw -o out feet.las") == not_in_meters("feet.las")
@@ -421,47 +395,19 @@ test "a survey in feet or degrees is refused, and the last map stays as it was" 
   })
 }
 
-// The ticket's surveys have a point in each cell, from this one to the east and north.
-const corner = 2_105_379
-
-// Their heights are in 2,048ths of a meter, moved so that the lowest byte is under 128.
-fn ticket_survey(width: Int, height: Int, shot_at: fn(Int, Int) -> (F64, u8)) -> List<u8> {
-  var shots = List<Shot>()
-  for y in 0..height {
-    for x in 0..width {
-      (meters, class) = shot_at(x, y)
-      units = (2048.0 * meters).round().to_int() else panic("a height is finite")
-      moved = match units % 256 {
-        128..=191 => units - units % 256 + 127
-        192..=255 => units.round_up(256)
-        else => units
-      }
-
-      centimeters = F64((100 * moved + 1024) / 2048)
-      shots.push(Shot { x: corner + x, y: corner + y, height: centimeters / 100.0, class })
-    }
-  }
-
-  las_files.of(shots)
+fn slope() -> Field {
+  field(24, 15, (x, y) => [0.35 + 0.2 * F64(x) + 0.01 * F64(y)]).as_in_examples()
 }
 
-fn bump(height: F64, width: F64, east: F64, north: F64) -> F64 {
-  wave(height, width, east.hypot(north))
-}
-
-fn slope_survey() -> List<u8> {
-  ticket_survey(24, 15, (x, y) => (0.35 + 0.2 * F64(x) + 0.01 * F64(y), 1))
-}
-
-fn lake_survey() -> List<u8> {
-  ticket_survey(34, 32, (x, y) => {
-    if 11 <= x <= 24 and 6 <= y <= 17 { (1.2, 9) } else { (0.35 + 0.15 * F64(x), 1) }
-  })
+fn slope_with_lake() -> Field {
+  classed_field(34, 32, (x, y) => {
+    if 11 <= x <= 24 and 6 <= y <= 17 { [(1.2, 9)] } else { [(0.35 + 0.15 * F64(x), 1)] }
+  }).as_in_examples()
 }
 
 // Returns the rows of the summary that aren't zero, without their percentages, and the lines.
-fn drawn_with_lines(survey: [u8], options: Str) -> (Text, List<Drawn>) {
-  write_file("a.las", survey)
+fn drawn_with_lines(survey: Field, options: Str) -> (Text, List<Drawn>) {
+  write_file("a.las", survey.las())
   (summary, png, world_file) = drawn("a.las {options} --lines")
   found = dxf_files.lines_in(saved("out/map.dxf"))
 
@@ -482,7 +428,7 @@ fn on_layer(found: [Drawn], layer: Str) -> Drawn {
 test "a slope has open contours, and the summary ends with their numbers and lengths"
     with scenarios {
   with_tool(() => {
-    (summary, found) = drawn_with_lines(slope_survey(), "--contours 1")
+    (summary, found) = drawn_with_lines(slope(), "--contours 1")
     expect summary.starts_with(
       "points 360, ground 360, square meters 360, unknown 4, open land 268, contours 88, lines 5, "
     )
@@ -506,8 +452,8 @@ test "a slope has open contours, and the summary ends with their numbers and len
 test "a knoll has rings, in tiles of any size" with scenarios {
   set_time_limit(120s)
   with_tool(() => {
-    survey =
-      ticket_survey(34, 31, (x, y) => (0.4 + bump(3.75, 28.0, F64(x) - 16.3, F64(y) - 15.2), 1))
+    survey = field(34, 31, (x, y) => [0.4 + knoll(3.75, 28.0, F64(x) - 16.3, F64(y) - 15.2)])
+      .as_in_examples()
     (summary, found) = drawn_with_lines(survey, "--contours 1")
     expect summary
       == "points 1,054, ground 1,054, square meters 1,054, unknown 4, open land 900, "
@@ -519,8 +465,8 @@ test "a knoll has rings, in tiles of any size" with scenarios {
 
 test "a hollow has depressions" with scenarios {
   with_tool(() => {
-    survey =
-      ticket_survey(34, 31, (x, y) => (4.4 - bump(2.9, 28.0, F64(x) - 16.2, F64(y) - 15.4), 1))
+    survey = field(34, 31, (x, y) => [4.4 - knoll(2.9, 28.0, F64(x) - 16.2, F64(y) - 15.4)])
+      .as_in_examples()
     expect drawn_with_lines(survey, "--contours 1").0
       == "points 1,054, ground 1,054, square meters 1,054, unknown 4, open land 888, "
         + "contours 162, lines 3, depressions 3 132 m"
@@ -529,9 +475,13 @@ test "a hollow has depressions" with scenarios {
 
 test "two knolls that touch at a corner have one ring" with scenarios {
   with_tool(() => {
-    survey = ticket_survey(34, 33, (x, y) => {
-      (0.97 + knoll(2.5, 22.0, x - 11, y - 11) + knoll(2.5, 22.0, x - 22, y - 22), 1)
-    })
+    survey = field(34, 33, (x, y) => {
+      [
+        0.97
+          + knoll(2.5, 22.0, F64(x - 11), F64(y - 11))
+          + knoll(2.5, 22.0, F64(x - 22), F64(y - 22)),
+      ]
+    }).as_in_examples()
 
     expect drawn_with_lines(survey, "--contours 2").0
       == "points 1,122, ground 1,122, square meters 1,122, unknown 4, open land 1,051, "
@@ -541,9 +491,9 @@ test "two knolls that touch at a corner have one ring" with scenarios {
 
 test "a cliff has a line along its top, with the drop on the right" with scenarios {
   with_tool(() => {
-    survey = ticket_survey(34, 31, (x, y) => {
-      (0.4 + 0.12 * F64(y) + if 10 * x + 3 * y > 170 { 3.5 } else { 0.0 }, 1)
-    })
+    survey = field(34, 31, (x, y) => {
+      [0.4 + 0.12 * F64(y) + if 10 * x + 3 * y > 170 { 3.5 } else { 0.0 }]
+    }).as_in_examples()
 
     (summary, found) = drawn_with_lines(survey, "--contours 2")
     expect summary
@@ -558,7 +508,7 @@ test "a cliff has a line along its top, with the drop on the right" with scenari
 
 test "contours end at a lake, and their short parts are left out" with scenarios {
   with_tool(() => {
-    expect drawn_with_lines(lake_survey(), "--contours 1").0
+    expect drawn_with_lines(slope_with_lake(), "--contours 1").0
       == "points 1,088, ground 920, withheld by the surveyor 168, square meters 1,088, "
         + "unknown 172, open land 772, contours 144, lines 5, contours 4 88 m, "
         + "index contours 1 13 m"
@@ -567,7 +517,7 @@ test "contours end at a lake, and their short parts are left out" with scenarios
 
 test "lines need contours that are at least 0.25 m apart" with scenarios {
   with_tool(() => {
-    write_file("a.las", lake_survey())
+    write_file("a.las", slope_with_lake().las())
     result = run_command("draw a.las --out out --contours 0.24 --lines")
     expect (result.exit_code, result.stdout) == (2, "") and result.stderr.contains("contours")
     expect read_file_bytes("out/map.png") is none
@@ -578,7 +528,7 @@ test "lines need contours that are at least 0.25 m apart" with scenarios {
 
 test "a map with no lines still gets a whole file" with scenarios {
   with_tool(() => {
-    survey = each(slope_survey(), square_survey(1, (_, _) => [0.0]))
+    survey = each(slope(), level(1))
     expect drawn_with_lines(survey, "--contours 92233720368547758.07").1 == []
   })
 }
@@ -603,7 +553,7 @@ test "the lines are the same for any tile size, thread count or order of points"
 test "no line enters ground that has a height but too few points to be graded" with scenarios {
   with_tool(() => {
     // The west is well measured. The east has a point in one cell of four.
-    survey = square_survey(40, (x, y) => {
+    survey = field(40, 40, (x, y) => {
       if x < 20 or (x % 2 == 0 and y % 2 == 0) { [0.1 * F64(y)] } else { [] }
     })
 
@@ -615,8 +565,8 @@ test "no line enters ground that has a height but too few points to be graded" w
 
 // Two small slopes with a contour each, whose pictures, places and lines all differ.
 fn write_two_slopes() {
-  write_file("a.las", square_survey(14, (x, _) => [2.3 + 0.1 * F64(x)]))
-  write_file("b.las", square_survey(15, (_, y) => [2.3 + 0.1 * F64(y)]))
+  write_file("a.las", field(14, 14, (x, _) => [2.3 + 0.1 * F64(x)]).las())
+  write_file("b.las", field(15, 15, (_, y) => [2.3 + 0.1 * F64(y)]).las())
 }
 
 fn saved_map() -> [List<u8>?; 3] {
@@ -629,8 +579,8 @@ test "a refused run leaves the last map's lines too" with scenarios {
     _ = drawn("a.las --lines")
     before = saved_map()
     write_file("short.las", saved("b.las")[..300])
-    write_file("water.las", field_with(4, 4, 0.0, 9))
-    write_file("far.las", las_files.of(wood().map(shot => Shot { ..shot, x: 200_000 + shot.x })))
+    write_file("water.las", level(4).with_middle(4, 0.0, 9).las())
+    write_file("far.las", wood().moved(200_000, 0).las())
     for files in ["short.las", "missing.las", "water.las", "a.las far.las --max-area 1"] {
       for option in ["", "--lines"] {
         expect run_command("draw -o out {files} {option}").exit_code == 1 and saved_map() == before
@@ -646,13 +596,13 @@ test "a run that's refused for a folder in the picture's place leaves the other 
     with scenarios {
   option = each("", "--lines")
   with_tool(() => {
-    field = square_survey(16, (_, _) => [0.0])
-    for name in ["a.las", "map/map.pgw", "map/map.dxf"] { write_file(name, field) }
+    file = level(16).las()
+    for name in ["a.las", "map/map.pgw", "map/map.dxf"] { write_file(name, file) }
     write_file("map/map.png/note.txt", "A folder, where the picture should go.")
     result = run_command("draw a.las --out map {option}")
     expect (result.exit_code, result.stdout) == (1, "") and result.stderr.contains("map.png")
-    expect (read_file_bytes("map/map.pgw"), read_file_bytes("map/map.dxf")) == (field, field)
-    expect summary_of(field, "map/map.pgw map/map.dxf") == "ground 768, open land 256"
+    expect (read_file_bytes("map/map.pgw"), read_file_bytes("map/map.dxf")) == (file, file)
+    expect parts_drawn("a.las map/map.pgw map/map.dxf") == "ground 768, open land 256"
   })
 }
 
@@ -693,7 +643,7 @@ test "if the disk has no room for the lines, the last map stays as it was" with 
     before = saved_map()
 
     // That's enough for the scratch files and the picture, but not for 28 contours.
-    write_file("b.las", square_survey(15, (x, _) => [0.5 * F64(x)]))
+    write_file("b.las", field(15, 15, (x, _) => [0.5 * F64(x)]).las())
     scenarios.main_host().edit_disk(disk => { disk.free_bytes = 6000 })
     result = run_command("draw -o out b.las --lines --contours 0.25")
     expect result.exit_code == 1 and result.stderr.contains("map.dxf")
@@ -707,7 +657,7 @@ test "if the disk has no room for the picture, the last map stays as it was" wit
     before = saved_map()
 
     // That's enough for the scratch file of one point, but not for a picture.
-    write_file("b.las", square_survey(1, (_, _) => [0.0]))
+    write_file("b.las", level(1).las())
     scenarios.main_host().edit_disk(disk => { disk.free_bytes = 20 })
     result = run_command("draw -o out b.las")
     expect result.exit_code == 1 and result.stderr.contains("map.png")
@@ -715,36 +665,15 @@ test "if the disk has no room for the picture, the last map stays as it was" wit
   })
 }
 
-// `count` more points in a cell, at this height above the ground.
-data Clump { x: Int, y: Int, count: Int = 8, height: F64 = 1.0 }
-
-// A ground point in each cell but the lake's, on a slope that rises to the east, and the clumps.
-fn field_of(
-  width: Int,
-  height: Int,
-  clumps: [Clump],
-  slope: F64 = 0.0,
-  lake: Rect? = none,
-) -> List<u8> {
-  var shots = List<Shot>()
-  for y in 0..height {
-    for x in 0..width {
-      if lake is some(water) and water.has(x, y) { continue }
-      ground = Shot { x: corner + x, y: corner + y, height: 1.03 + slope * F64(x), class: 1 }
-      shots.push(ground)
-      for clump in clumps.filter(clump => (clump.x, clump.y) == (x, y)) {
-        shots.grow_by(clump.count, Shot { ..ground, height: ground.height + clump.height })
-      }
-    }
-  }
-
-  las_files.of(shots)
+// Bare ground, which may rise to the east.
+fn meadow(width: Int, depth: Int, rise: F64 = 0.0) -> Field {
+  field(width, depth, (x, _) => [1.03 + rise * F64(x)])
 }
 
 test "a patch of fewer than N cells becomes open land or forest, and one of N stays"
     with scenarios {
   with_tool(() => {
-    bush = field_of(17, 17, [Clump { x: 8, y: 8 }, Clump { x: 12, y: 8, height: 8.0 }])
+    bush = meadow(17, 17).with_clumps([Clump { x: 8, y: 8 }, Clump { x: 12, y: 8, height: 8.0 }])
     same = "ground 289, undergrowth 8, canopy 8, unknown 4"
     expect summary_of(bush, "--min-green 50") == "{same}, open land 236, runnable forest 49"
     for options in ["--min-green 49", "--min-green 1", ""] {
@@ -757,14 +686,14 @@ test "a patch of fewer than N cells becomes open land or forest, and one of N st
 test "a patch is any mix of the three greens" with scenarios {
   with_tool(() => {
     clumps = [(7, 10), (8, 21), (9, 35), (20, 60)].map(((x, count)) => Clump { x, y: 9, count })
-    expect summary_of(field_of(27, 19, clumps), "--min-green 63")
+    expect summary_of(meadow(27, 19).with_clumps(clumps), "--min-green 63")
       == "ground 513, undergrowth 126, unknown 4, open land 446, slow running 7, walk 21, fight 35"
   })
 }
 
 test "two patches that meet at a corner are each left out" with scenarios {
   with_tool(() => {
-    survey = field_of(24, 24, [Clump { x: 8, y: 8 }, Clump { x: 15, y: 15 }])
+    survey = meadow(24, 24).with_clumps([Clump { x: 8, y: 8 }, Clump { x: 15, y: 15 }])
     expect summary_of(survey, "--min-green 50")
       == "ground 576, undergrowth 16, unknown 4, open land 572"
   })
@@ -772,7 +701,7 @@ test "two patches that meet at a corner are each left out" with scenarios {
 
 test "a contour neither cuts a patch nor makes it smaller, and is drawn as before" with scenarios {
   with_tool(() => {
-    survey = field_of(19, 17, [Clump { x: 9, y: 8 }], slope: 0.1)
+    survey = meadow(19, 17, rise: 0.1).with_clumps([Clump { x: 9, y: 8 }])
     same = "points 331, ground 323, undergrowth 8, square meters 323, unknown 4"
     line = "contours 17, lines 1, contours 1 16 m"
     (summary, found) = drawn_with_lines(survey, "--contours 1 --min-green 49")
@@ -786,7 +715,8 @@ test "a patch stays if it's beside violet or at the map's edge" with scenarios {
   with_tool(() => {
     clumps = [(8, 7), (16, 18), (3, 20)].map(((x, y)) => Clump { x, y })
       + [Clump { x: 0, y: 0, count: 88, height: 0.0 }]
-    survey = field_of(28, 28, clumps, lake: Rect { west: 20, south: 10, east: 28, north: 26 })
+    lake = Rect { west: 20, south: 10, east: 28, north: 26 }
+    survey = meadow(28, 28).without(lake).with_clumps(clumps)
     expect summary_of(survey, "--min-green 250")
       == "ground 744, undergrowth 24, unknown 144, open land 542, slow running 98"
   })
@@ -834,42 +764,41 @@ test "a forest's specks are left out as the plain version does, and nothing else
 
 test "a classed thicket is fight right up to a cliff" with scenarios {
   with_tool(() => {
-    shots = las_files.square(32, (x, _) => {
+    survey = classed_field(32, 16, (x, _) => {
       z = if x < 8 { 1.0 } else { 6.0 }
       [(z, u8(2)), (z + 1.0, 4), (z + 1.5, 4)]
     })
 
-    expect summary_of(las_files.of(shots.filter(shot => shot.y < 16)))
-      == "ground 512, undergrowth 1,024, fight 480, cliffs 32"
+    expect summary_of(survey) == "ground 512, undergrowth 1,024, fight 480, cliffs 32"
   })
 }
 
 // A thicket that's 21 m wide, with a return from the ground every 4 m each way.
-fn thicket_on(east: F64, north: F64, height: F64) -> List<u8> {
-  ticket_survey(32, 32, (x, y) => {
+fn thicket_on(east: F64, north: F64, height: F64) -> Field {
+  field(32, 32, (x, y) => {
     is_thicket = 6 <= min(x, y) and max(x, y) <= 26 and (x % 4, y % 4) != (0, 0)
-    (8.25 + east * F64(x) + north * F64(y) + if is_thicket { height } else { 0.0 }, 1)
-  })
+    [8.25 + east * F64(x) + north * F64(y) + if is_thicket { height } else { 0.0 }]
+  }).as_in_examples()
 }
 
 test "a thicket is drawn on a slope just as on level ground" with scenarios {
   with_tool(() => {
-    level = "ground 608, undergrowth 316, over unknown ground 100, "
+    on_level = "ground 608, undergrowth 316, over unknown ground 100, "
       + "unknown 121, open land 343, slow running 180, walk 128, fight 252"
-    expect summary_of(thicket_on(0.0, 0.0, 1.3)) == level
-    expect summary_of(thicket_on(0.3, 0.0, 1.3)) == level
-    expect summary_of(thicket_on(0.15, -0.25, 1.1), "--tile 7 --threads 3") == level
+    expect summary_of(thicket_on(0.0, 0.0, 1.3)) == on_level
+    expect summary_of(thicket_on(0.3, 0.0, 1.3)) == on_level
+    expect summary_of(thicket_on(0.15, -0.25, 1.1), "--tile 7 --threads 3") == on_level
   })
 }
 
 test "a cliff that faces uphill is black, and has its line" with scenarios {
   with_tool(() => {
-    face = ticket_survey(34, 31, (x, _) => (11.5 - 0.45 * F64(x) + 3.5 * F64(Int(x >= 9)), 1))
+    face = field(34, 31, (x, _) => [11.5 - 0.45 * F64(x) + 3.5 * F64(Int(x >= 9))]).as_in_examples()
     expect drawn_with_lines(face, "--contours 1000").0
       == "points 1,054, ground 1,054, square meters 1,054, unknown 4, open land 988, "
         + "cliffs 62, lines 1, cliffs 1 30 m"
 
-    ledge = ticket_survey(24, 34, (_, y) => (0.3 * F64(y) + 3.0 * F64(Int(y < 18)), 1))
+    ledge = field(24, 34, (_, y) => [0.3 * F64(y) + 3.0 * F64(Int(y < 18))]).as_in_examples()
     expect summary_of(ledge, "--tile 7 --threads 3")
       == "ground 816, unknown 4, open land 764, cliffs 48"
   })
@@ -877,7 +806,8 @@ test "a cliff that faces uphill is black, and has its line" with scenarios {
 
 test "a bare ridge with a sharp crest that runs northeast is open land" with scenarios {
   with_tool(() => {
-    crest = ticket_survey(28, 28, (x, y) => (13.5 - 0.65 * F64((x - y).abs()) / F64(2).sqrt(), 1))
+    crest =
+      field(28, 28, (x, y) => [13.5 - 0.65 * F64((x - y).abs()) / F64(2).sqrt()]).as_in_examples()
     expect summary_of(crest) == "ground 784, unknown 4, open land 780"
   })
 }
