@@ -122,24 +122,6 @@ test "a wrong command line exits with 2" with scenarios {
   })
 }
 
-test "whatever fails, a picture is whole, and is never placed by another's world file"
-    with scenarios {
-  set_time_limit(120s)
-  with_tool(() => {
-    _ = run_command("sample -o a.las --side 4")
-    _ = run_command("sample -o b.las --side 5")
-    (_, new_png, new_place) = drawn("b.las")
-    (_, old_png, old_place) = drawn("a.las")
-    result = simulate(() => run_command("draw -o out b.las"))
-    (png, place) = (saved("out/map.png"), read_file_bytes("out/map.pgw"))
-    if result.exit_code == 0 { expect png == new_png and place == new_place }
-    expect png == old_png or png == new_png
-    if place is some(lines) {
-      expect lines == if png == old_png { old_place } else { new_place }
-    }
-  })
-}
-
 test "a download that stopped halfway is refused, though its file has the full size"
     with scenarios {
   with_tool(() => {
@@ -150,15 +132,6 @@ test "a download that stopped halfway is refused, though its file has the full s
     write_file("a.las", file)
     expect run_command("draw -o out a.las")
       == refusal("a.las: some of its points are blank, as after an unfinished download or copy")
-  })
-}
-
-test "two runs into one folder leave one's picture with its own world file" with scenarios {
-  set_time_limit(120s)
-  with_tool(() => {
-    _ = run_command("sample -o a.las --side 4")
-    _ = run_command("sample -o b.las --side 5")
-    scenarios.check_concurrent("draw -o out a.las", "draw -o out b.las")
   })
 }
 
@@ -606,17 +579,18 @@ test "a run that's refused for a folder in the picture's place leaves the other 
   })
 }
 
-test "whatever fails, the lines are whole, and are never beside another map's picture"
+test "whatever fails, each file is whole, and is never beside another map's picture"
     with scenarios {
   set_time_limit(120s)
-  option = each("", "--lines")
+  (last_option, option) = each(("", ""), ("--lines", ""), ("--lines", "--lines"))
   with_tool(() => {
     write_two_slopes()
     _ = drawn("b.las {option}")
     new = saved_map()
-    _ = drawn("a.las --lines")
+    _ = drawn("a.las {last_option}")
     last = saved_map()
-    expect dxf_files.lines_in(saved("out/map.dxf")).size == 1 and last[0] != new[0]
+    expect last[0] != new[0] and last[1] != new[1]
+    if last_option == "--lines" { expect dxf_files.lines_in(saved("out/map.dxf")).size == 1 }
 
     result = simulate(() => run_command("draw -o out b.las {option}"))
     found = saved_map()
@@ -627,9 +601,10 @@ test "whatever fails, the lines are whole, and are never beside another map's pi
   })
 }
 
-test "two runs into one folder leave no lines but those of the picture" with scenarios {
+test "two runs into one folder leave one's picture, with only its own place and lines"
+    with scenarios {
   set_time_limit(120s)
-  (first, second) = each(("--lines", "--lines"), ("--lines", ""), ("", "--lines"))
+  (first, second) = (each("", "--lines"), each("", "--lines"))
   with_tool(() => {
     write_two_slopes()
     scenarios.check_concurrent("draw -o out a.las {first}", "draw -o out b.las {second}")
