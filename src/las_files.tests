@@ -64,6 +64,8 @@ pub const degrees = `GEOGCS["NAD83",DATUM["North_American_Datum_1983",`
   + `SPHEROID["GRS 1980",6378137,298.257222101]],PRIMEM["Greenwich",0],`
   + `UNIT["degree",0.0174532925199433]]`
 
+pub const meter = `"metre",1`
+
 pub fn grid(unit: Str) -> Text {
   `PROJCS["NAD83 / UTM zone 10N",`
     + degrees
