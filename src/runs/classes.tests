@@ -47,6 +47,20 @@ test "a file whose points are all withheld adds to that count alone" with scenar
   })
 }
 
+test "noise that's marked doesn't widen the map, and an unmarked echo is below the ground"
+    with scenarios {
+  with_tool(() => {
+    noisy = level(16).with_shots([
+      Shot { x: 8, y: 8, height: -2.5, class: 1 },
+      Shot { x: 90, y: 90, height: 0.0, class: 7 },
+      Shot { x: 80, y: 3, height: 10.0, class: 18 },
+    ])
+
+    expect summary_of(noisy.as_in_examples())
+      == "ground 256, below the ground 1, withheld by the surveyor 2, unknown 4, open land 252"
+  })
+}
+
 test "a lake that's classed as water is unknown" with scenarios {
   with_tool(() => {
     expect summary_of(level(24).with_middle(12, 0.0, 9))

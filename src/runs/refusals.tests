@@ -35,6 +35,28 @@ test "a survey that can't be drawn leaves the last map as it was" with scenarios
   })
 }
 
+test "a file that's named twice, is a byte short, has a stray point or is all water says so"
+    with scenarios {
+  with_tool(() => {
+    file = level(16).as_in_examples().las()
+    stray = Shot { x: 4096, y: 4096, height: 0.0, class: 1 }
+    write_file("west.las", file)
+    write_file("east.las", level(8).moved(24, 0).as_in_examples().las())
+    write_file("short.las", file[..file.size - 1])
+    write_file("stray.las", level(16).with_shots([stray]).as_in_examples().las())
+    write_file("water.las", level(4).with_middle(4, 0.0, 9).as_in_examples().las())
+    for (arguments, reason) in [
+      ("west.las east.las ./west.las", "twice"),
+      ("short.las", "last point"),
+      ("stray.las --max-area 16", "--max-area"),
+      ("water.las", "no points"),
+    ] {
+      result = run_command("draw {arguments} --out map")
+      expect (result.exit_code, result.stdout) == (1, "") and result.stderr.contains(reason)
+    }
+  })
+}
+
 test "a download that stopped halfway is refused, though its file has the full size"
     with scenarios {
   with_tool(() => {

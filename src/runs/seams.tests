@@ -3,7 +3,7 @@ import random
 import server/scenarios { run_command, write_file }
 import ../dxf_files
 import ../main { with_tool }
-import ./fields { field }
+import ./fields { field, level }
 import ./tool { drawn, saved, summary_of }
 
 test "the result is the same for any tile size, subdivision or thread count" with scenarios {
@@ -31,6 +31,16 @@ test "the lines are the same for any tile size, thread count or order of points"
     for options in ["a.las --tile 37 --threads 3", "a.las --tile-points 1", "shuffled.las"] {
       expect (drawn("{options} --lines --contours 1"), saved("out/map.dxf")) == whole
     }
+  })
+}
+
+test "two files make one map, in which the thin one and the land between them are unknown"
+    with scenarios {
+  with_tool(() => {
+    thin = field(16, 16, (x, y) => if x % 2 == 0 and y % 2 == 0 { [0.0] } else { [] })
+    write_file("east.las", thin.moved(24, 0).as_in_examples().las())
+    expect summary_of(level(16).as_in_examples(), "east.las")
+      == "ground 320, unknown 372, open land 252"
   })
 }
 
