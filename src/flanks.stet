@@ -34,7 +34,7 @@ const min_even_fall = 100
 const max_even_fall = 380
 const max_unevenness = 60
 
-pub simd fn add_row(edit way: Regrowth, lows: Lows, filter: Filter, shapes: Shapes) {
+pub fn add_row(edit way: Regrowth, lows: Lows, filter: Filter, shapes: Shapes) {
   (verdicts, span, y) = (filter.verdicts, filter.verdicts.span, filter.verdicts.y)
   (heights, nearest) = (lows.heights.row(y, span), filter.nearest())
   way.add_row(verdicts.firm, lows.heights, y)
@@ -47,6 +47,13 @@ pub simd fn add_row(edit way: Regrowth, lows: Lows, filter: Filter, shapes: Shap
     }
   }
 
+  add_loose_and_lips(edit way, lows, filter)
+}
+
+// A cell that's a candidate already keeps its own step, even if it's on a lip.
+simd fn add_loose_and_lips(edit way: Regrowth, lows: Lows, filter: Filter) {
+  (verdicts, span, y) = (filter.verdicts, filter.verdicts.span, filter.verdicts.y)
+  (heights, nearest) = (lows.heights.row(y, span), filter.nearest())
   nearby = Nearby.new(lows.heights, lows.places, span, y)
   var around = List<Offset>()
   for word in 0..span.size / 16 {
@@ -54,8 +61,6 @@ pub simd fn add_row(edit way: Regrowth, lows: Lows, filter: Filter, shapes: Shap
     (at, west) = (16 * word, span.west + 16 * word)
     (height, lowest) = (blocks.load(heights, at), blocks.load(nearest, at))
     loose = verdicts.loose[word] & masks.bitmask_x16(k => is_sloping(height[k], lowest[k]))
-
-    // A cell that's a candidate already keeps its own step, even if it's on a lip.
     others = verdicts.shaved[word] & ~verdicts.raised[word] & ~way.candidates(west)
     found = loose | lips.among(others, nearby, at, edit around)
     picked.each_lane(found, k => way.add_candidate(west + k, max_flank_rise))
@@ -66,6 +71,7 @@ inline fn is_sloping(height: Level, lowest_near: Level) -> Bool {
   height >= lowest_near + min_over_neighbor
 }
 
+// Its rows are short, so it's slower if it's inlined into a function with wider vectors.
 simd fn is_even_slope(heights: Ring<Level>, x: Int, y: Int) -> Bool {
   var last = heights.at(x, y), least = max_even_fall, most = min_even_fall
   for radius in even_stride..=opening.reach / 2 by even_stride {

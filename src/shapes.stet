@@ -22,7 +22,7 @@ pub type Shapes {
 pub fn Shapes.new() -> Shapes { Shapes {} }
 
 // Replaces the shapes with those in the filter's newest row.
-pub simd fn Shapes.find(edit self, lows: Lows, filter: Filter) {
+pub fn Shapes.find(edit self, lows: Lows, filter: Filter) {
   @gather(lows, filter)
   @rounded.clear()
   @crests.clear()
@@ -40,7 +40,7 @@ pub simd fn Shapes.find(edit self, lows: Lows, filter: Filter) {
 }
 
 // Picks the shaved cells that have no steep fall beside them.
-inline fn Shapes.gather(edit self, lows: Lows, filter: Filter) {
+simd fn Shapes.gather(edit self, lows: Lows, filter: Filter) {
   (span, y) = (filter.verdicts.span, filter.verdicts.y)
   (heights, nearest) = (lows.heights.row(y, span), filter.nearest())
   nearby = Nearby.new(lows.heights, lows.places, span, y)
