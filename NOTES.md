@@ -66,8 +66,8 @@ Where a rule has limits, it names their part of [Limits](README.md#limits) in RE
 - A cell is graded from the 7 by 7 m around it. If 15%, 35% or 55% of the ground and undergrowth
   points there are undergrowth, it's slow, walk or fight. It's also slow if one more undergrowth point
   in place of a ground point would make it so.
-- Easy ground is open land if under 10% of all those points and the canopy's are canopy, and otherwise
-  runnable forest. The same goes for a cell whose green `--min-green` leaves out.
+- Easy ground is open land if canopy is under 10% of the ground, undergrowth and canopy points there, and
+  otherwise runnable forest. The same goes for a cell whose green `--min-green` leaves out.
 - A cliff falls 3 m within 2 m, or else 1.5 m, if that's 1 m more than the slope beside it falls. It
   may face any way. The slope beside it is the mean of its two sides, on a diagonal the steeper one,
   and next to unknown ground the one that's known. (Limits: Rock and cliffs.)

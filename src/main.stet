@@ -10,10 +10,10 @@ import ./picture
 import ./plan { Positive, Tiling }
 import ./report
 import ./sample
+import ./saving
 import ./specks { MinGreen }
 import ./survey
 import ./terrain { Terrain }
-import ./saving
 
 // Drafts an orienteering map from airborne laser points.
 type Command =
